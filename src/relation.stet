@@ -1,0 +1,62 @@
+// A set of accounts for each account, which is called its row.
+import ./accounts { Account }
+
+// An empty row is removed, so an account that has left takes no room.
+pub type Relation { pub readonly rows: Map<Account, Set<Account>> = Map() }
+
+// How many accounts two rows share, and how many lookups it took to find them.
+pub data Overlap { count: Int = 0, probes: Int = 0 }
+
+pub fn Relation.new() -> Relation { Relation {} }
+
+pub fn Relation.has(self, owner: Account, member: Account) -> Bool {
+  @rows.get(owner) is some(row) and row.has(member)
+}
+
+pub fn Relation.row_size(self, owner: Account) -> Int {
+  if @rows.get(owner) is some(row) { row.size } else { 0 }
+}
+
+// Returns one member of the row, or none if it's empty. The last is the cheapest to remove.
+pub fn Relation.last_member(self, owner: Account) -> Account? {
+  row = try @rows.get(owner)
+  if row.is_empty() { none } else { row.key_at(row.size - 1) }
+}
+
+pub fn Relation.add(edit self, owner: Account, member: Account) {
+  @rows.get_or_insert(owner, Set()).add(member)
+}
+
+pub fn Relation.remove(edit self, owner: Account, member: Account) {
+  edit row = @rows.get(owner) else return
+  row.swap_remove(member)
+  if row.is_empty() { @rows.swap_remove(owner) }
+}
+
+// Compares a's row in `left` with b's row in `right`, by walking the shorter of the two.
+pub fn overlap(left: Relation, a: Account, right: Relation, b: Account) -> Overlap {
+  first = left.rows.get(a) else return Overlap {}
+  second = right.rows.get(b) else return Overlap {}
+  if first.size <= second.size { probe(first, second) } else { probe(second, first) }
+}
+
+fn probe(walked: Set<Account>, probed: Set<Account>) -> Overlap {
+  Overlap { count: walked.count(member => probed.has(member)), probes: walked.size }
+}
+
+test "an overlap walks the shorter row" {
+  var relation = Relation()
+  for member in [10, 11, 12, 13] { relation.add(1, member) }
+  for member in [13, 14] { relation.add(2, member) }
+  expect overlap(relation, 1, relation, 2) == Overlap { count: 1, probes: 2 }
+  expect overlap(relation, 2, relation, 1) == Overlap { count: 1, probes: 2 }
+  expect overlap(relation, 1, relation, 3) == Overlap {}
+}
+
+test "a row that empties takes no room" {
+  var relation = Relation()
+  relation.add(1, 2)
+  expect relation.last_member(1) == 2
+  relation.remove(1, 2)
+  expect relation.rows.is_empty() and relation.last_member(1) is none
+}
