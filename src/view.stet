@@ -35,6 +35,8 @@ pub type Plan =
 // `work` is the number of stored counts and contacts that were looked up.
 pub data Answer { count: Int, plan: Plan, work: Int }
 
+pub fn View.new() -> View { View {} }
+
 pub fn View.has_contact(self, account: Account, contact: Account) -> Bool {
   @loose.has(account, contact) or @stored.has(account, contact)
 }
@@ -79,8 +81,21 @@ fn View.patched(self, pair: Pair) -> Answer {
   }
 }
 
+// Adds a link that isn't there, with each end on its own side. Returns how many stored counts
+// changed.
+pub fn View.link(edit self, pair: Pair, low_side: Side, high_side: Side) -> Int {
+  changed = @attach(pair.low, pair.high, low_side)
+  changed + @attach(pair.high, pair.low, high_side)
+}
+
+// Removes a link. Returns how many stored counts changed.
+pub fn View.unlink(edit self, pair: Pair) -> Int {
+  changed = @detach(pair.low, pair.high)
+  changed + @detach(pair.high, pair.low)
+}
+
 // Gives an account a contact that it doesn't have. Returns how many stored counts changed.
-pub fn View.attach(edit self, account: Account, contact: Account, side: Side) -> Int {
+fn View.attach(edit self, account: Account, contact: Account, side: Side) -> Int {
   if side is :loose {
     @loose.add(account, contact)
     return 0
@@ -93,7 +108,7 @@ pub fn View.attach(edit self, account: Account, contact: Account, side: Side) ->
 }
 
 // Takes a contact from an account. Returns how many stored counts changed.
-pub fn View.detach(edit self, account: Account, contact: Account) -> Int {
+fn View.detach(edit self, account: Account, contact: Account) -> Int {
   if not @stored.has(account, contact) {
     @loose.remove(account, contact)
     return 0
