@@ -1,6 +1,8 @@
 // Applies changes to the view, and moves accounts between classes a step at a time.
 //
-// It uses no ports, and the same changes always lead to the same state.
+// It uses no ports, and the same changes always lead to the same state. Recovery relies on
+// that, since it replays changes: an edit to what a change does has to keep old journals in mind.
+import bytes { Bytes }
 import ./accounts { Account, Pair }
 import ./classes { Class, Threshold, is_popular }
 import ./view { Side, View }
@@ -39,6 +41,8 @@ pub type Engine {
   pub readonly moving: Set<Account> = Set(),
   pub readonly totals: Totals = Totals {},
 }
+
+pub Engine is Bytes { is_saved = true }
 
 pub fn Engine.new(settings: Settings) -> Engine { Engine { settings, view: View() } }
 

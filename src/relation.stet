@@ -1,8 +1,10 @@
 // A set of accounts for each account, which is called its row.
+import bytes { Bytes }
 import ./accounts { Account }
 
 // An empty row is removed, so an account that has left takes no room.
 pub type Relation { pub readonly rows: Map<Account, Set<Account>> = Map() }
+pub Relation is Bytes
 
 // How many accounts two rows share, and how many lookups it took to find them.
 pub data Overlap { count: Int = 0, probes: Int = 0 }

@@ -8,6 +8,7 @@
 //
 // So a count doesn't depend on the split, and an account can change class one contact at a time.
 // Which contacts ought to be stored is the engine's business.
+import bytes { Bytes }
 import ./accounts { Account, Pair }
 import ./relation { Overlap, Relation, overlap }
 
@@ -24,6 +25,8 @@ pub type View {
   // A pair whose count is 0 is left out.
   pub readonly counts: Map<Pair, Int> = Map(),
 }
+
+pub View is Bytes
 
 // How a count was found.
 pub type Plan =
