@@ -27,6 +27,7 @@ pub fn Report.work(self) -> Int { @links + @moved + @counts }
 
 // Totals over the database's whole life.
 pub data Totals {
+  links: Int = 0,  // Those added, less those removed.
   updates: Int = 0,
   work: Int = 0,
   max_work: Int = 0,
@@ -68,11 +69,13 @@ pub fn Engine.apply(edit self, change: Change) -> Report? {
     :add(pair) => {
       if @has_link(pair) { return none }
       report.counts = @view.link(pair, @side(pair.low), @side(pair.high))
+      @totals.links += 1
       @finish_update(pair, edit report)
     }
     :remove(pair) => {
       if not @has_link(pair) { return none }
       report.counts = @view.unlink(pair)
+      @totals.links -= 1
       @finish_update(pair, edit report)
     }
     :step => if @moving.is_empty() { return none }

@@ -48,6 +48,11 @@ pub fn View.degree(self, account: Account) -> Int {
   @loose.row_size(account) + @stored.row_size(account)
 }
 
+// Counts the accounts that have a link.
+pub fn View.account_count(self) -> Int {
+  @loose.rows.size + @stored.rows.count((account, _) => not @loose.rows.has(account))
+}
+
 // Returns the side that has all of the account's contacts, or none if each has some.
 fn View.only_side(self, account: Account) -> Side? {
   if @stored.row_size(account) == 0 { return :loose }
