@@ -9,6 +9,7 @@ import ./database
 import ./engine { Settings, StepSize }
 import ./journal
 import ./requests { BadRequest, Request, pair_of }
+import ./session
 
 // Counts the contacts that two accounts share, while links come and go. DB is a folder.
 data Options { folder: cli.File, command: Command }
@@ -21,6 +22,7 @@ type Command =
   | show(account: Account)          // print an account's class and its number of links
   | step                            // take one step of a move between classes
   | stats                           // print the database's sizes and its totals of work
+  | run                             // answer a request on each line of standard input
 
 data Init {
   threshold: Threshold = 1000,  // an account turns heavy at N links, and light again at half that
@@ -47,6 +49,7 @@ fn perform(folder: Path, command: Command) {
     :show(account) => answer(folder, :show(account))
     :step => answer(folder, :change(:step))
     :stats => answer(folder, :stats)
+    :run => session.run(folder)
   }
 }
 
@@ -55,6 +58,7 @@ fn main() -> u8 {
   perform(options.folder.path(), options.command) catch failure {
     return match failure {
       BadRequest(bad) => io.report(2, "mutuals: {bad.message}")
+      session.Refused(refused) => io.report(2, "mutuals: {refused}")
       journal.Problem(problem) => io.report(1, "mutuals: {options.folder}: {problem.message}")
       io.Error(error) => io.report(1, "mutuals: {error}")
     }

@@ -1,6 +1,9 @@
 // These tests run the real main on a simulated machine.
+import tasks
 import server/scenarios { CommandResult, check_all_or_nothing, check_concurrent, run_command }
+import server/scenarios { HostProcess, becomes_true, power_loss, start_command }
 import server/scenarios { read_file_bytes, write_file }
+import ./model { Model }
 
 // Runs a command that has to succeed, and returns what it printed.
 fn ask(command: Str) -> ignorable Text {
@@ -100,4 +103,83 @@ test "two commands at once act as if one ran after the other" (
   second: Concurrent,
 ) with scenarios {
   with_database(() => check_concurrent(first.arguments, second.arguments, reads: reads))
+}
+
+type Few = Int where 0 <= it < 7
+type Offset = Int where 1 <= it < 7
+type Verb = add | remove | count
+
+test "a session's replies match the model's" (lines: List<(Verb, Few, Offset)>) with scenarios {
+  // Begin with a full graph whose moves aren't finished.
+  var script = List<(Verb, Int, Int)>(), model = Model(4), input = "", expected = List<Text>()
+  for high in 0..7 {
+    for low in 0..high { script.push((:add, low, high)) }
+  }
+
+  for (verb, a, offset) in lines { script.push((verb, a, (a + offset) % 7)) }
+  for (verb, a, b) in script {
+    input.add("{verb.name} {a} {b}\n")
+    expected.push(match verb {
+      :add => if model.set_link(a, b, true) { "added" } else { "unchanged" }
+      :remove => if model.set_link(a, b, false) { "removed" } else { "unchanged" }
+      :count => "{model.mutual(a, b)}"
+    })
+  }
+
+  scenarios.run(main, autostart: false, () => {
+    ask("init --threshold 4 --step 1")
+    outcome = run_command("db run", input: input)
+    expect outcome.exit_code == 0
+    expect outcome.stdout.lines().map(line => copy line.cut(' ').0) == expected
+  })
+}
+
+test "a session refuses a bad or unfinished line, and answers the rest" with scenarios {
+  with_database(() => {
+    outcome = run_command("db run", input: "add 5 x\n\nshow 2\r\nadd 2 1")
+    expect outcome.stdout.lines() == [
+      "error: an account is a number from 0 to 9223372036854775807",
+      "error: expected add A B, remove A B, count A B, show A, step or stats",
+      "light links=3 stored=0",
+      "error: the last line has no newline, so it may have been cut short",
+    ]
+    expect outcome.exit_code == 2 and outcome.stderr == "mutuals: refused 3 of the input's lines\n"
+    expect ask("show 2") == "light links=3 stored=0"
+  })
+}
+
+fn expect_reply(session: HostProcess, typed: Str, reply: Str) {
+  session.type_text(typed)
+  expect becomes_true(1s, () => session.stdout().ends_with("{reply}\n"))
+}
+
+test "an open session sees others' updates, and its own outlast a power cut" with scenarios {
+  with_database(() => {
+    session = start_command("db run")
+    expect_reply(session, "count 1 2\nadd 2 1", "3 plan=probe work=3")
+    ask("remove 1 10")
+    expect_reply(session, "3\n", "added work=5 moved=2 counts=2 2:promoting")
+    power_loss()
+    expect ask("show 2") == "promoting links=4 stored=2"
+    expect ask("count 1 2") == "3 plan=patch work=3"
+  })
+}
+
+test "several sessions at once lose nothing, whatever fails" with scenarios {
+  with_database(() => {
+    outcomes = simulate(() => tasks.map_index(3, i => {
+      run_command("db run", input: "add 1 {20 + i}\nadd 2 {20 + i}\n")
+    }))
+
+    // Each session's two links are there together or not at all.
+    var shared = 3
+    for i, outcome in outcomes {
+      links = ask("show {20 + i}")
+      is_saved = links == "light links=2 stored=0"
+      expect is_saved or (links == "light links=0 stored=0" and outcome.stdout == "")
+      shared += Int(is_saved)
+    }
+
+    expect ask("count 1 2").starts_with("{shared} ")
+  })
 }

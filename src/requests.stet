@@ -7,9 +7,40 @@ pub type Request = change(Change) | count(Pair) | show(Account) | stats
 
 pub table BadRequest | message: Literal {
   same_account       | "the two accounts have to be different"
+  bad_account        | "an account is a number from 0 to 9223372036854775807"
+  unknown            | "expected add A B, remove A B, count A B, show A, step or stats"
+  cut_short          | "the last line has no newline, so it may have been cut short"
 }
 
 pub fn pair_of(a: Account, b: Account) -> Pair { Pair.of(a, b) else fail BadRequest.same_account }
+
+pub fn parse(line: [u8]) -> Request {
+  text = line.utf8() else fail BadRequest.unknown
+  match text.words().list() {
+    ["add", a, b] => :change(:add(parse_pair(a, b)))
+    ["remove", a, b] => :change(:remove(parse_pair(a, b)))
+    ["count", a, b] => :count(parse_pair(a, b))
+    ["show", account] => :show(parse_account(account))
+    ["step"] => :change(:step)
+    ["stats"] => :stats
+    else => fail BadRequest.unknown
+  }
+}
+
+fn parse_pair(a: Str, b: Str) -> Pair { pair_of(parse_account(a), parse_account(b)) }
+
+fn parse_account(word: Str) -> Account {
+  number = word.to_int() else fail BadRequest.bad_account
+  Account.of(number) else fail BadRequest.bad_account
+}
+
+expect parse(" add  2\t1\r") == :change(:add(Pair { low: 1, high: 2 }))
+expect parse("show 9223372036854775807") == :show(Int.max_value())
+expect parse("show 9223372036854775808") fails BadRequest.bad_account
+expect parse("count -1 2") fails BadRequest.bad_account
+expect parse("remove 7 007") fails BadRequest.same_account
+expect parse("add 1 2 3") fails BadRequest.unknown
+expect parse([0xff]) fails BadRequest.unknown
 
 pub fn respond(edit transaction: Transaction, request: Request) -> Text {
   match request {
