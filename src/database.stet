@@ -11,12 +11,37 @@ data Record { changes: List<Change> }
 Record is Bytes { is_saved = true }
 
 // The only way to change a database's engine, so that no change can miss the journal.
-pub type Transaction { pub readonly engine: Engine, unsaved: List<Change> }
+pub type Transaction {
+  pub readonly engine: Engine,
+  unsaved: List<Change> = [],
+  snapshot_size: Int,
+
+  // What it would take to replay the changes since the snapshot, in the units of a report's work.
+  replay_cost: Int = 0,
+}
+
+// Apart from its work, a change costs about this much to read and to look up.
+const cost_of_change = 16
+
+// Below this, a replay is too quick to be worth a snapshot.
+const min_replay_cost = 200_000
 
 pub fn Transaction.apply(edit self, change: Change) -> Report? {
-  report = try @engine.apply(change)
+  report = try @redo(change)
   @unsaved.push(change)
   report
+}
+
+fn Transaction.redo(edit self, change: Change) -> Report? {
+  report = try @engine.apply(change)
+  @replay_cost += cost_of_change + report.work()
+  report
+}
+
+// A snapshot is due once a replay would take about as long as reading one. That keeps opening quick
+// and the file small, and spreads the cost of a snapshot over as much other work.
+fn Transaction.is_snapshot_due(self) -> Bool {
+  @replay_cost >= max(min_replay_cost, @snapshot_size)
 }
 
 pub type Database {
@@ -48,7 +73,7 @@ fn read_journal(folder: Path) -> (Position, News) {
 
 fn restore(snapshot: [u8]) -> Transaction {
   engine = bytes.try_decode<Engine>(snapshot) else fail Problem.unknown_format
-  Transaction { engine, unsaved: [] }
+  Transaction { engine, snapshot_size: snapshot.size }
 }
 
 fn Database.replay(edit self, records: [List<u8>]) {
@@ -56,7 +81,7 @@ fn Database.replay(edit self, records: [List<u8>]) {
     record = bytes.try_decode<Record>(encoded) else fail Problem.unknown_format
     for change in record.changes {
       // Only changes that did something are saved.
-      if @state.engine.apply(change) is none { fail Problem.damaged }
+      if @state.redo(change) is none { fail Problem.damaged }
     }
   }
 }
@@ -74,10 +99,27 @@ fn Database.catch_up(edit self) -> Turn {
 pub fn Database.transact<T: Owned>(edit self, work: fn(edit Transaction) -> T) -> T {
   var turn = @catch_up()
   outcome = work(edit @state)
-  if not @state.unsaved.is_empty() {
+  has_changes = not @state.unsaved.is_empty()
+  if has_changes {
     turn.append(bytes.encode(Record { changes: replace(edit @state.unsaved, []) }))
   }
 
   @position = turn.position
+  if has_changes and @state.is_snapshot_due() {
+    // The changes are saved either way, so this mustn't fail them.
+    @save_snapshot(turn) catch e { Log.line("mutuals: couldn't compact the database: {e}") }
+  }
+
   outcome
+}
+
+// Replaces the journal with a snapshot now.
+pub fn Database.compact(edit self) { @save_snapshot(@catch_up()) }
+
+fn Database.save_snapshot(edit self, take turn: Turn) {
+  snapshot = bytes.encode(@state.engine)
+
+  // This comes first, so that a full disk isn't tried again after every transaction.
+  (@state.snapshot_size, @state.replay_cost) = (snapshot.size, 0)
+  @position = turn.replace_with(snapshot)
 }

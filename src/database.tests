@@ -33,6 +33,7 @@ test "two programs that take turns act as one engine, which reopens as it was" (
   for _ in 0..40 {
     change = random_change(edit rng)
     which = rng.below(2)
+    if rng.below(8) == 0 { programs[rng.below(2)].compact() }
     expect programs[which].apply(change) == expected.apply(change)
   }
 
@@ -90,4 +91,37 @@ test "after a power cut during a move, it goes on from its last saved step" {
   expect states[confirmed..].first_items(2).has(database.latest())
   while database.apply(:step) is not none {}
   expect reopened() == expected
+}
+
+fn file_size() -> Int { Fs.files["db/journal"].size }
+
+// Adds and removes one link, often enough to make a snapshot due.
+fn Database.churn(edit self) {
+  @transact(
+    (edit transaction) => for _ in 0..6000 {
+      _ = transaction.apply(add(8, 9))
+      _ = transaction.apply(:remove(Pair { low: 8, high: 9 }))
+    }
+  )
+}
+
+test "churn doesn't make the file grow" {
+  create("db", settings)
+  var database = open("db")
+  database.apply(add(1, 2))
+  for _ in 0..3 { database.churn() }
+  expect file_size() < 500
+  expect reopened() == database.latest() and reopened().totals.updates == 36_001
+}
+
+test "changes are saved even if there's no room to compact" {
+  create("db", settings)
+  var database = open("db")
+  database.apply(add(1, 2))
+  Fs.failing_changes = [3]  // The record's write, sync and mark go through.
+  database.churn()
+  expect file_size() > 100_000
+
+  database.apply(add(1, 3))
+  expect reopened() == database.latest() and reopened().totals.updates == 12_002
 }

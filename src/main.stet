@@ -23,6 +23,7 @@ type Command =
   | step                            // take one step of a move between classes
   | stats                           // print the database's sizes and its totals of work
   | run                             // answer a request on each line of standard input
+  | compact                         // rewrite the file as one snapshot, as happens now and then
 
 data Init {
   threshold: Threshold = 1000,  // an account turns heavy at N links, and light again at half that
@@ -50,6 +51,10 @@ fn perform(folder: Path, command: Command) {
     :step => answer(folder, :change(:step))
     :stats => answer(folder, :stats)
     :run => session.run(folder)
+    :compact => {
+      var opened = database.open(folder)
+      opened.compact()
+    }
   }
 }
 

@@ -88,6 +88,14 @@ test "whatever fails, a move's last step is saved whole or not at all" with scen
   })
 }
 
+test "whatever fails, compacting in the middle of a move changes no answer" with scenarios {
+  with_database(() => {
+    ask("add 2 13")
+    check_all_or_nothing("db compact", reads: reads)
+    expect ask("step") == "stepped work=4 moved=2 counts=2 2:heavy"
+  })
+}
+
 test "whatever fails, init makes a whole database or none" with scenarios {
   scenarios.run(main, autostart: false, () => check_all_or_nothing("db init", reads: ["db stats"]))
 }
@@ -96,6 +104,7 @@ table Concurrent | arguments: Str {
   promote        | "db add 2 13"
   remove         | "db remove 1 10"
   count          | "db count 1 2"
+  compact        | "db compact"
 }
 
 test "two commands at once act as if one ran after the other" (
