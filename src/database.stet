@@ -65,6 +65,9 @@ pub fn open(folder: Path) -> Database {
   database
 }
 
+// The state as of the last turn, for a long read that shouldn't hold other programs up.
+pub fn Database.engine(self) -> read Engine { @state.engine }
+
 // This ends its turn before anything is decoded, so opening a large database holds nobody up.
 fn read_journal(folder: Path) -> (Position, News) {
   (turn, news) = journal.take_turn(folder, none)

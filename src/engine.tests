@@ -1,4 +1,5 @@
 import random
+import ./audit
 import ./model { Model }
 
 fn pair(a: Int, b: Int) -> Pair { Pair.of(a, b) else panic("a test named one account twice") }
@@ -65,6 +66,7 @@ test "the engine agrees with the model as the graph fills and drains" (
   }
 
   expect engine.totals.work == work
+  audit.check(engine)
   engine.settle()
   expect_same(engine, model)
 }

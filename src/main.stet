@@ -4,6 +4,7 @@
 import cli
 import io
 import ./accounts { Account }
+import ./audit
 import ./classes { Threshold }
 import ./database
 import ./engine { Settings, StepSize }
@@ -24,6 +25,7 @@ type Command =
   | stats                           // print the database's sizes and its totals of work
   | run                             // answer a request on each line of standard input
   | compact                         // rewrite the file as one snapshot, as happens now and then
+  | verify                          // check every stored count and class against the links
 
 data Init {
   threshold: Threshold = 1000,  // an account turns heavy at N links, and light again at half that
@@ -55,6 +57,10 @@ fn perform(folder: Path, command: Command) {
       var opened = database.open(folder)
       opened.compact()
     }
+    :verify => {
+      audit.check(database.open(folder).engine())
+      io.write_stdout("ok\n")
+    }
   }
 }
 
@@ -65,6 +71,7 @@ fn main() -> u8 {
       BadRequest(bad) => io.report(2, "mutuals: {bad.message}")
       session.Refused(refused) => io.report(2, "mutuals: {refused}")
       journal.Problem(problem) => io.report(1, "mutuals: {options.folder}: {problem.message}")
+      audit.Flaw(flaw) => io.report(1, "mutuals: {options.folder}: {flaw.message}")
       io.Error(error) => io.report(1, "mutuals: {error}")
     }
   }

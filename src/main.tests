@@ -22,7 +22,7 @@ fn with_database(scene: fn()) {
   })
 }
 
-const reads: List<Text> = ["db count 1 2", "db show 2", "db stats"]
+const reads: List<Text> = ["db count 1 2", "db show 2", "db stats", "db verify"]
 
 test "an account goes from light to heavy and back, and its count stays exact" with scenarios {
   with_database(() => {
@@ -140,6 +140,7 @@ test "a session's replies match the model's" (lines: List<(Verb, Few, Offset)>) 
     outcome = run_command("db run", input: input)
     expect outcome.exit_code == 0
     expect outcome.stdout.lines().map(line => copy line.cut(' ').0) == expected
+    expect ask("verify") == "ok"
   })
 }
 
