@@ -22,10 +22,12 @@ type Command =
   | count(a: Account, b: Account)   // count the contacts that two accounts share
   | show(account: Account)          // print an account's class and its number of links
   | step                            // take one step of a move between classes
+  | settle                          // take steps until no account is moving
   | stats                           // print the database's sizes and its totals of work
   | run                             // answer a request on each line of standard input
   | compact                         // rewrite the file as one snapshot, as happens now and then
   | verify                          // check every stored count and class against the links
+  | export                          // print every link, as input for run
 
 data Init {
   threshold: Threshold = 1000,  // an account turns heavy at N links, and light again at half that
@@ -41,6 +43,33 @@ fn answer(folder: Path, request: Request) {
   io.write_stdout("{reply}\n")
 }
 
+// A kill loses at most this many of settle's steps, and other programs wait for no more.
+const steps_per_save = 32
+
+fn settle(folder: Path) {
+  var opened = database.open(folder), steps = 0, work = 0
+  loop {
+    is_settled = opened.transact((edit transaction) => {
+      for _ in 0..steps_per_save {
+        report = transaction.apply(:step) else break
+        steps += 1
+        work += report.work()
+      }
+
+      transaction.engine.moving.is_empty()
+    })
+
+    if is_settled { break }
+  }
+
+  io.write_stdout("settled work={work} steps={steps}\n")
+}
+
+fn export(folder: Path) {
+  links = database.open(folder).engine().view.links()
+  io.with_stdout(add => for link in links { add("add {link.low} {link.high}\n") })
+}
+
 fn perform(folder: Path, command: Command) {
   match command {
     :init(init) => {
@@ -51,6 +80,8 @@ fn perform(folder: Path, command: Command) {
     :count(a, b) => answer(folder, :count(pair_of(a, b)))
     :show(account) => answer(folder, :show(account))
     :step => answer(folder, :change(:step))
+    :settle => settle(folder)
+    :export => export(folder)
     :stats => answer(folder, :stats)
     :run => session.run(folder)
     :compact => {

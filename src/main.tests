@@ -193,3 +193,35 @@ test "several sessions at once lose nothing, whatever fails" with scenarios {
     expect ask("count 1 2").starts_with("{shared} ")
   })
 }
+
+test "export makes the input for a database with another threshold" with scenarios {
+  with_database(() => {
+    ask("add 2 13")
+    ask("remove 1 11")
+    links = ask("export")
+    expect links == "add 1 10\nadd 1 12\nadd 1 13\nadd 2 10\nadd 2 11\nadd 2 12\nadd 2 13"
+
+    expect run_command("other init").exit_code == 0
+    expect run_command("other run", input: "{links}\n").exit_code == 0
+    expect run_command("other count 1 2").stdout == "3 plan=intersect work=3\n"
+  })
+}
+
+test "counts are exact wherever a long move is cut off, and settle finishes it" with scenarios {
+  scenarios.run(main, autostart: false, () => {
+    ask("init --threshold 40 --step 1")
+    var input = ""
+    for contact in 100..140 { input.add("add 1 {contact}\nadd 2 {contact}\n") }
+    expect run_command("db run", input: input).exit_code == 0
+    expect ask("show 1") == "promoting links=40 stored=2"
+
+    _ = simulate(() => run_command("db settle"))
+    expect ask("count 1 2").starts_with("40 ") and ask("verify") == "ok"
+
+    // Of the 78 steps, each group of 32 was saved or not, and none is taken twice.
+    expect ["work=118 steps=78", "work=86 steps=46", "work=28 steps=14", "work=0 steps=0"].has(
+      ask("settle").trim_prefix("settled ")
+    )
+    expect ask("count 1 2") == "40 plan=lookup work=1"
+  })
+}
