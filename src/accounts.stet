@@ -8,12 +8,14 @@ pub data Pair { low: Account, high: Account } where low < high
 // Returns none if the two are the same account.
 pub fn Pair.of(a: Account, b: Account) -> Pair? {
   claim (result is none) == (a == b)
-  claim if result is some(pair) {
-    (pair.low, pair.high) == (a, b) or (pair.low, pair.high) == (b, a)
-  }
+  claim if result is some(pair) { joins(pair, a, b) }
 
   if a == b { return none }
   Pair { low: min(a, b), high: max(a, b) }
+}
+
+pub spec fn joins(pair: Pair, a: Account, b: Account) -> Bool {
+  (pair.low == a and pair.high == b) or (pair.low == b and pair.high == a)
 }
 
 // Every id there could be, once each. Claims count over this, so that what a count means doesn't

@@ -21,7 +21,7 @@ fn expect_same(engine: Engine, model: Model) {
     expect engine.moving.has(high) == (class is :promoting | :demoting)
     expect engine.view.degree(high) == model.degree(high)
     for low in 0..high {
-      answer = engine.view.mutual(pair(low, high))
+      answer = engine.count(pair(low, high))
       expect answer.count == model.mutual(low, high)
       match (engine.class(low), class) {
         (:heavy, :heavy) => expect answer.plan == :lookup and answer.work == 1

@@ -49,7 +49,7 @@ pub fn respond(edit transaction: Transaction, request: Request) -> Text {
       describe_change(change, report)
     }
     :count(pair) => {
-      answer = transaction.engine.view.mutual(pair)
+      answer = transaction.engine.count(pair)
       "{answer.count} plan={answer.plan.name} work={answer.work}"
     }
     :show(account) => describe_account(transaction.engine, account)

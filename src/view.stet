@@ -9,7 +9,7 @@
 // So a count doesn't depend on the split, and an account can change class one contact at a time.
 // Which contacts ought to be stored is the engine's business.
 import bytes { Bytes }
-import ./accounts { Account, Pair, all_accounts, count_differs_on }
+import ./accounts { Account, Pair, all_accounts, count_differs_on, joins }
 import ./relation { Overlap, Relation, in_both, overlap }
 
 pub type Side = loose | stored
@@ -57,13 +57,19 @@ pub spec fn View.is_sound(self) -> Bool {
     }
 }
 
+pub spec fn View.size_on(self, side: Side, account: Account) -> Int {
+  if side is :loose { @loose.row_size(account) } else { @stored.row_size(account) }
+}
+
 pub fn View.new() -> View {
   claim result.is_sound()
   claim every a: Account {
     every b: Account { not result.has_contact(a, b) }
   }
 
-  claim every a: Account { result.degree(a) == 0 }
+  claim every a: Account {
+    result.loose.row_size(a) == 0 and result.stored.row_size(a) == 0
+  }
 
   View {}
 }
@@ -164,6 +170,23 @@ pub fn View.link(edit self, pair: Pair, low_side: Side, high_side: Side) -> Int 
     @is_sound()
   }
 
+  claim every a: Account {
+    every b: Account {
+      @has_contact(a, b) == ((old self).has_contact(a, b) or joins(pair, a, b))
+    }
+  }
+
+  claim if not (old self).has_contact(pair.low, pair.high)
+      and not (old self).has_contact(pair.high, pair.low) {
+    every side: Side {
+      every a: Account {
+        @size_on(side, a)
+          == (old self).size_on(side, a)
+            + Int((a == pair.low and side == low_side) or (a == pair.high and side == high_side))
+      }
+    }
+  }
+
   changed = @attach(pair.low, pair.high, low_side)
   changed + @attach(pair.high, pair.low, high_side)
 }
@@ -171,6 +194,22 @@ pub fn View.link(edit self, pair: Pair, low_side: Side, high_side: Side) -> Int 
 // Removes a link. Returns how many stored counts changed.
 pub fn View.unlink(edit self, pair: Pair) -> Int {
   claim if (old self).is_sound() { @is_sound() }
+  claim if (old self).is_sound() {
+    every a: Account {
+      every b: Account {
+        @has_contact(a, b) == ((old self).has_contact(a, b) and not joins(pair, a, b))
+      }
+    }
+  }
+
+  claim if (old self).has_contact(pair.low, pair.high)
+      and (old self).has_contact(pair.high, pair.low) {
+    every a: Account {
+      @degree(a) == (old self).degree(a) - Int(a == pair.low or a == pair.high)
+        and @loose.row_size(a) <= (old @loose).row_size(a)
+        and @stored.row_size(a) <= (old @stored).row_size(a)
+    }
+  }
 
   changed = @detach(pair.low, pair.high)
   changed + @detach(pair.high, pair.low)
@@ -214,6 +253,18 @@ fn View.detach(edit self, account: Account, contact: Account) -> Int {
 // Returns none if they're all there already.
 pub fn View.move_contact(edit self, account: Account, to: Side) -> Int? {
   claim if (old self).is_sound() { @is_sound() }
+  claim if (old self).is_sound() {
+    every a: Account {
+      every b: Account { @has_contact(a, b) == (old self).has_contact(a, b) }
+    }
+  }
+
+  claim if (old self).is_sound() {
+    every a: Account {
+      @degree(a) == (old self).degree(a)
+        and @size_on(to, a) == (old self).size_on(to, a) + Int(a == account and result is not none)
+    }
+  }
 
   contact = try match to {
     :stored => @loose.last_member(account)
