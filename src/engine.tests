@@ -39,6 +39,26 @@ fn expect_same(engine: Engine, model: Model) {
   }
 }
 
+// Compares a report with how the view really changed.
+fn expect_true_report(report: Report, before: View, after: View) {
+  var moved = 0, net_counts = 0
+  for a in 0..account_count {
+    for b in 0..account_count {
+      is_kept = before.has_contact(a, b) and after.has_contact(a, b)
+      moved += Int(is_kept and before.stored.has(a, b) != after.stored.has(a, b))
+      if a < b {
+        was = before.counts.get(pair(a, b)) else 0
+        net_counts += ((after.counts.get(pair(a, b)) else 0) - was).abs()
+      }
+    }
+  }
+
+  // A step may also move the two ends of a new link, and may undo the link's change to a count.
+  expect moved <= report.moved <= moved + 2
+  expect net_counts <= report.counts and (report.counts - net_counts) % 2 == 0
+  if report.moved == 0 { expect report.counts == net_counts }
+}
+
 type SmallThreshold = Int where 4 <= it <= 7
 type SmallStep = Int where 1 <= it <= 3
 
@@ -58,6 +78,7 @@ test "the engine agrees with the model as the graph fills and drains" (
     expect (outcome is not none) == model.set_link(a, b, is_add)
     if outcome is some(report) {
       expect report.moved <= step_size
+      expect_true_report(report, before.view, engine.view)
       work += report.work()
       expect_same(engine, model)
     } else {
