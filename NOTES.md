@@ -18,3 +18,22 @@
    list of contacts, and nothing is stored for a pair that has a light account in it.
 6. No update pays for a whole move, and the work that it reports is the work that it did.
 7. A damaged file is refused, and never turned into a wrong count.
+
+## Other rules
+- An account needs no creating, and one with no links is light and shares nothing. It can't be linked
+  to itself or counted against itself.
+- The threshold is at least 4, and half of an odd one is rounded down.
+- An update that changes nothing takes no step, isn't written, and isn't counted in `stats`.
+- One account moves at a time, in no promised order. A move turns around if its account reaches the
+  other line meanwhile. With a step under 4, steady churn can start moves faster than they finish.
+- `run` answers a bad or blank line with `error: …`, goes on, and exits with 2 at the end. It refuses
+  a last line that has no newline, since that may be half of a request.
+- The lines that `run` gets in one read are saved together. `settle` saves after every 32 steps.
+- An update that got no reply, because of a kill or a failure, may or may not have been saved. It's
+  safe to send it again.
+- Programs wait for their turns with no time limit. The update that makes a snapshot due waits for
+  it to be written, which its `work` doesn't include. If that fails, it's logged, and the update stands.
+- Every command needs permission to write, since any of them may have to recover. After a kill or a
+  power cut, that can take room for a second copy of the file.
+- A damaged file is refused and left as it is. But if a power cut came just after a batch was saved,
+  damage to that batch before the next command looks like an unfinished write, and it's dropped.
