@@ -9,7 +9,7 @@ import ./classes { Threshold }
 import ./database
 import ./engine { Settings, StepSize }
 import ./journal
-import ./requests { BadRequest, Request, pair_of }
+import ./requests { BadRequest, Request, about_pair }
 import ./session
 
 // Counts the contacts that two accounts share, while links come and go. DB is a folder.
@@ -75,14 +75,14 @@ fn perform(folder: Path, command: Command) {
     :init(init) => {
       database.create(folder, Settings { threshold: init.threshold, step_size: init.step })
     }
-    :add(a, b) => answer(folder, :change(:add(pair_of(a, b))))
-    :remove(a, b) => answer(folder, :change(:remove(pair_of(a, b))))
-    :count(a, b) => answer(folder, :count(pair_of(a, b)))
-    :show(account) => answer(folder, :show(account))
-    :step => answer(folder, :change(:step))
+    :add(a, b) => answer(folder, about_pair(:add, a, b))
+    :remove(a, b) => answer(folder, about_pair(:remove, a, b))
+    :count(a, b) => answer(folder, about_pair(:count, a, b))
+    :show(account) => answer(folder, requests.show(account))
+    :step => answer(folder, Request { verb: :step })
     :settle => settle(folder)
     :export => export(folder)
-    :stats => answer(folder, :stats)
+    :stats => answer(folder, Request { verb: :stats })
     :run => session.run(folder)
     :compact => {
       var opened = database.open(folder)

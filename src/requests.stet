@@ -1,9 +1,14 @@
 // What a caller can ask of an open database, and the one line that answers it.
+import masks
 import ./accounts { Account, Pair }
 import ./database { Transaction }
 import ./engine { Change, Engine, Report }
 
-pub type Request = change(Change) | count(Pair) | show(Account) | stats
+pub type Verb = add | remove | count | step | show | stats | refuse(BadRequest)
+
+// `show` names its account twice, and a verb that names none has zeros. Every request has the same
+// fields, so that reading one needs no branch on its verb.
+pub data Request { verb: Verb, low: Account = 0, high: Account = 0 }
 
 pub table BadRequest | message: Literal {
   same_account       | "the two accounts have to be different"
@@ -12,49 +17,154 @@ pub table BadRequest | message: Literal {
   cut_short          | "the last line has no newline, so it may have been cut short"
 }
 
-pub fn pair_of(a: Account, b: Account) -> Pair { Pair.of(a, b) else fail BadRequest.same_account }
+pub fn about_pair(verb: Verb, a: Account, b: Account) -> Request {
+  pair = Pair.of(a, b) else fail BadRequest.same_account
+  Request { verb, low: pair.low, high: pair.high }
+}
 
-pub fn parse(line: [u8]) -> Request {
+pub fn show(account: Account) -> Request { Request { verb: :show, low: account, high: account } }
+
+fn parse(line: [u8]) -> Request {
   text = line.utf8() else fail BadRequest.unknown
   match text.words().list() {
-    ["add", a, b] => :change(:add(parse_pair(a, b)))
-    ["remove", a, b] => :change(:remove(parse_pair(a, b)))
-    ["count", a, b] => :count(parse_pair(a, b))
-    ["show", account] => :show(parse_account(account))
-    ["step"] => :change(:step)
-    ["stats"] => :stats
+    ["add", a, b] => about_pair(:add, parse_account(a), parse_account(b))
+    ["remove", a, b] => about_pair(:remove, parse_account(a), parse_account(b))
+    ["count", a, b] => about_pair(:count, parse_account(a), parse_account(b))
+    ["show", account] => show(parse_account(account))
+    ["step"] => Request { verb: :step }
+    ["stats"] => Request { verb: :stats }
     else => fail BadRequest.unknown
   }
 }
-
-fn parse_pair(a: Str, b: Str) -> Pair { pair_of(parse_account(a), parse_account(b)) }
 
 fn parse_account(word: Str) -> Account {
   number = word.to_int() else fail BadRequest.bad_account
   Account.of(number) else fail BadRequest.bad_account
 }
 
-expect parse(" add  2\t1\r") == :change(:add(Pair { low: 1, high: 2 }))
-expect parse("show 9223372036854775807") == :show(Int.max_value())
+expect parse(" add  2\t1\r") == Request { verb: :add, low: 1, high: 2 }
+expect parse("show 9223372036854775807") == show(Int.max_value())
 expect parse("show 9223372036854775808") fails BadRequest.bad_account
 expect parse("count -1 2") fails BadRequest.bad_account
 expect parse("remove 7 007") fails BadRequest.same_account
 expect parse("add 1 2 3") fails BadRequest.unknown
 expect parse([0xff]) fails BadRequest.unknown
 
-pub fn respond(edit transaction: Transaction, request: Request) -> Text {
-  match request {
-    :change(change) => {
-      report = transaction.apply(change) else return "unchanged"
-      describe_change(change, report)
+fn parse_or_refuse(line: [u8]) -> Request {
+  parse(line) catch reason { Request { verb: :refuse(reason) } }
+}
+
+// Adds a request for each line that ends in a newline, and returns how many bytes those lines have.
+fn plain_parse_lines(text: [u8], edit requests: List<Request>) -> Size {
+  newline = text.find_last('\n') else return 0
+  for line in text[..newline].split('\n') { requests.push(parse_or_refuse(line)) }
+  newline + 1
+}
+
+// A number is read backward from its end, 8 digits at a time, so it needs some text before it.
+const look_behind = 24
+const look_ahead = 64
+
+pub simd fn parse_lines(text: [u8], edit requests: List<Request>) -> Size {
+  tested claim same as plain_parse_lines
+
+  var at: Size = 0
+  loop {
+    if look_behind <= at <= text.size - look_ahead
+        and parse_usual(text[at - look_behind..at + look_ahead]) is some((request, size)) {
+      requests.push(request)
+      at += size
+    } else {
+      size = text[at..].find('\n') else return at
+      requests.push(parse_or_refuse(text[at..at + size]))
+      at += size + 1
     }
-    :count(pair) => {
-      answer = transaction.engine.count(pair)
-      "{answer.count} plan={answer.plan.name} work={answer.work}"
-    }
-    :show(account) => describe_account(transaction.engine, account)
-    :stats => describe_totals(transaction.engine)
   }
+}
+
+// How a line starts, up to and including its first space.
+data Opening { bytes: u64, mask: u64, size: Int where 4 <= it <= 7, verb: Verb }
+
+fn opening(text: Str, verb: Verb) -> Opening {
+  mask = (u64(1) << (8 * text.size)) - 1
+  Opening { bytes: text.bytes.load_le64_padded(), mask, size: text.size, verb }
+}
+
+// By the low two bits of the first letter.
+const openings = [
+  opening("add ", :add),
+  opening("add ", :add),
+  opening("remove ", :remove),
+  opening("count ", :count),
+]
+
+// Reads a line such as "add 1 2", which starts `look_behind` bytes into the window, and returns its
+// size too. Returns none for any other kind of line, even a valid one.
+inline fn parse_usual(window: [u8]) -> (Request, Size)? {
+  require window.size == look_behind + look_ahead
+
+  first = window.load_le64(look_behind)
+  start = openings[Int(first & 3)]
+  others = masks.bitmask_x64(k => window[look_behind + k] -% '0' > 9)
+
+  // The verb's own letters are skipped by their shape, so that finding the next line doesn't wait
+  // for the lookup above.
+  after_verb = others & (others +% 1)
+  space = after_verb.trailing_zeros()
+  end = (after_verb & (after_verb -% 1)).trailing_zeros()
+  (a_size, b_size) = (space - start.size, end - space - 1)
+  if first & start.mask != start.bytes or (~others).trailing_zeros() != start.size { return none }
+  if not (1 <= a_size <= 19 and 1 <= b_size <= 19) { return none }
+  if window[look_behind + space] != ' ' { return none }
+
+  newline = end + Int(window[look_behind + end] == '\r')
+  if window[look_behind + newline] != '\n' { return none }
+
+  a = number_before(window, look_behind + space, a_size)
+  b = number_before(window, look_behind + end, b_size)
+  if a == b or max(a, b) >= 1 << 63 { return none }
+  (Request { verb: start.verb, low: Int(min(a, b)), high: Int(max(a, b)) }, newline + 1)
+}
+
+// Read at offset n, 24 of these keep the values of a number's last n digits.
+const digit_masks = List.filled_by(48, i => if i < 24 { u8(0) } else { 0x0f })
+
+inline fn number_before(text: [u8], end: Int, digits: Int) -> u64 {
+  require 24 <= end <= text.size, 1 <= digits <= 19
+
+  var number: u64 = 0
+  for part in 0..3 {
+    eight = text.load_le64(end - 24 + 8 * part) & digit_masks.load_le64(digits + 8 * part)
+    number = number * 100_000_000 + value_of_digits(eight)
+  }
+
+  number
+}
+
+// Each multiplication joins neighbors: digits into pairs, then into fours, then into all eight.
+// What it pushes off the top isn't wanted.
+inline fn value_of_digits(eight: u64) -> u64 {
+  pairs = ((eight *% (1 + (10 << 8))) >> 8) & 0x00ff_00ff_00ff_00ff
+  fours = ((pairs *% (1 + (100 << 16))) >> 16) & 0x0000_ffff_0000_ffff
+  (fours *% (1 + (10_000 << 32))) >> 32
+}
+
+pub fn respond(edit transaction: Transaction, request: Request) -> Text {
+  change: Change = match request.verb {
+    :add => :add(Pair { low: request.low, high: request.high })
+    :remove => :remove(Pair { low: request.low, high: request.high })
+    :step => :step
+    :count => {
+      answer = transaction.engine.count(Pair { low: request.low, high: request.high })
+      return "{answer.count} plan={answer.plan.name} work={answer.work}"
+    }
+    :show => return describe_account(transaction.engine, request.low)
+    :stats => return describe_totals(transaction.engine)
+    :refuse(reason) => return "error: {reason.message}"
+  }
+
+  report = transaction.apply(change) else return "unchanged"
+  describe_change(change, report)
 }
 
 fn describe_change(change: Change, report: Report) -> Text {

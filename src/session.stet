@@ -4,7 +4,7 @@
 // their turns between transactions.
 import io
 import ./database { Transaction }
-import ./requests { BadRequest }
+import ./requests { Request }
 
 // The session went on to the end of its input, but refused some of the lines.
 pub data Refused { lines: Int }
@@ -13,53 +13,32 @@ pub Refused is Shown {
   fn text(self) -> LogLine { "refused {@lines} of the input's lines" }
 }
 
-data Replies { text: Text = "", refused: Int = 0 }
-
-fn Replies.refuse(edit self, reason: BadRequest) {
-  @text.add("error: {reason.message}\n")
-  @refused += 1
-}
-
 pub fn run(folder: Path) {
   var opened = database.open(folder), unread = List<u8>(), refused = 0
   while io.read_stdin_chunk() is some(chunk) {
-    newline = chunk.find_last('\n') else {
-      unread.extend(chunk)
-      continue
-    }
+    unread.extend(chunk)
+    if not chunk.has('\n') { continue }
 
-    unread.extend(chunk[..newline])
-    replies = opened.transact((edit transaction) => answer_lines(edit transaction, unread))
-    refused += send(replies)
-    unread = copy chunk[newline + 1..]
+    var batch = List<Request>()
+    unread.remove_range(0, requests.parse_lines(unread, edit batch))
+    refused += batch.count(request => request.verb is :refuse(_))
+    io.write_stdout(opened.transact((edit transaction) => answer_all(edit transaction, batch)))
   }
 
   // A writer that died in the middle of "add 1 234" mustn't link 1 to 23.
   if not unread.is_empty() {
-    var replies = Replies {}
-    replies.refuse(:cut_short)
-    refused += send(replies)
+    io.write_stdout("error: {requests.BadRequest.cut_short.message}\n")
+    refused += 1
   }
 
   if refused > 0 { fail Refused { lines: refused } }
 }
 
-fn answer_lines(edit transaction: Transaction, lines: [u8]) -> Replies {
-  var replies = Replies {}
-  for line in lines.split('\n') {
-    request = requests.parse(line) catch reason {
-      replies.refuse(reason)
-      continue
-    }
-
-    replies.text.add("{requests.respond(edit transaction, request)}\n")
+fn answer_all(edit transaction: Transaction, batch: [Request]) -> Text {
+  var replies = ""
+  for request in batch {
+    replies.add("{requests.respond(edit transaction, request)}\n")
   }
 
   replies
-}
-
-// Returns how many of the replies were refusals.
-fn send(replies: Replies) -> Int {
-  io.write_stdout(replies.text)
-  replies.refused
 }
