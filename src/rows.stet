@@ -1,0 +1,325 @@
+// Each account's loose contacts, in the order of a Set, and its holders: the contacts that store
+// it.
+//
+// An account's *head* is one cache line, and for most accounts that's everything. One with more
+// contacts than fit there, or with a hub (src/hubs.stet), has *spilled* its row into a pool.
+import masks
+import ./directory { Number, nobody }
+
+// Both kinds of head have `degree` and `marks`. The low bits of `marks` say which lanes are
+// holders.
+//
+//     short:    14 lanes of contacts                                         | marks | degree
+//     spilled:  10 lanes of holders  | hub | size class | block | loose size | marks | degree
+//
+// A short head's spare lanes are 0.
+pub type Head { words: [u32; 16] }
+
+pub const short_lanes = 14
+const holder_lanes = 10
+const hub_word = 10
+const class_word = 11
+const block_word = 12
+const loose_word = 13
+const marks_word = 14
+const degree_word = 15
+
+const lane_marks: u32 = (1 << short_lanes) - 1
+const spilled_mark: u32 = 1 << 16
+const crowded_mark: u32 = 1 << 17  // It has more holders than lanes.
+const hub_mark: u32 = 1 << 18
+const popular_mark: u32 = 1 << 19
+
+pub inline fn Head.degree(self) -> Size { @words[degree_word] }
+pub inline fn Head.is_spilled(self) -> Bool { @words[marks_word] & spilled_mark != 0 }
+pub inline fn Head.is_popular(self) -> Bool { @words[marks_word] & popular_mark != 0 }
+pub inline fn Head.has_hub(self) -> Bool { @words[marks_word] & hub_mark != 0 }
+pub inline fn Head.hub(self) -> u32 { @words[hub_word] }
+inline fn Head.is_crowded(self) -> Bool { @words[marks_word] & crowded_mark != 0 }
+inline fn Head.held_lanes(self) -> u32 { @words[marks_word] & lane_marks }
+inline fn Head.start(self) -> Size { block_size * Int(@words[block_word]) }
+
+pub inline fn Head.loose_size(self) -> Size { @words[loose_word + 2 * Int(not @is_spilled())] }
+
+pub inline fn Head.stored_size(self) -> Int { @degree() - @loose_size() }
+
+inline fn Head.lanes_with(self, contact: Number) -> u32 {
+  u32(masks.bitmask_x16(k => @words[k] == contact)) & lane_marks
+}
+
+// The pool is handed out in blocks of one cache line: 2, 3, 4, 6, 8, 12 and so on, by size class.
+const block_size = 16
+const class_count = 56
+
+inline fn capacity(class: u32) -> Size {
+  require class < class_count
+
+  (block_size * (2 + Int(class & 1))) << Int(class / 2)
+}
+
+// A row is scanned up to this class, which holds 1,024 contacts. Above it, each has a position.
+const last_scanned_class = 10
+
+inline fn Head.is_indexed(self) -> Bool { @words[class_word] > last_scanned_class }
+
+pub type Rows {
+  pub readonly heads: List<Head> = [Head { words: [0; 16] }],  // By number.
+  pool: List<Number> = [],
+  free_blocks: List<List<u32>> = List.filled(class_count, []),  // By size class.
+  positions: Map<(Number, Number), u32> = Map(),                // By account and contact.
+  more_holders: Map<Number, List<Number>> = Map(),
+}
+
+pub fn Rows.new() -> Rows { Rows {} }
+
+pub fn Rows.grow_to(edit self, numbers: Size) { @heads.grow_to(numbers, Head { words: [0; 16] }) }
+
+pub inline fn Rows.loose(self, account: Number) -> [Number] {
+  head = @heads[account]
+  if head.is_spilled() {
+    @pool[head.start()..head.start() + head.loose_size()]
+  } else {
+    head.words[..head.degree()]
+  }
+}
+
+// Neither account may be `nobody`.
+pub inline fn Rows.has_loose(self, account: Number, contact: Number) -> Bool {
+  head = @heads[account]
+  if not head.is_spilled() { return head.lanes_with(contact) != 0 }
+  @position(account, contact) is not none
+}
+
+// The account has spilled.
+inline fn Rows.position(self, account: Number, contact: Number) -> Size? {
+  head = @heads[account]
+  if head.is_indexed() { return Size(try @positions.get((account, contact))) }
+  for at in 0..head.loose_size() by block_size {
+    block = @pool[head.start() + at..head.start() + at + block_size]
+    matches = masks.bitmask_x16(k => block[k] == contact)
+    if matches != 0 {
+      found = at + matches.trailing_zeros()
+      return if found < head.loose_size() { found } else { none }
+    }
+  }
+
+  none
+}
+
+pub inline fn Rows.add_loose(edit self, account: Number, contact: Number, is_holder: Bool) {
+  edit head = @heads[account]
+  size = head.degree()
+  if not head.is_spilled() and size < short_lanes {
+    head.words[size] = contact
+    head.words[marks_word] |= u32(is_holder) << size
+    head.words[degree_word] += 1
+    return
+  }
+
+  if not head.is_spilled() { @spill(account) }
+  @push(account, contact)
+  @heads[account].words[degree_word] += 1
+  if is_holder { @add_holder(account, contact) }
+}
+
+// The account has spilled.
+inline fn Rows.push(edit self, account: Number, contact: Number) {
+  class = @heads[account].words[class_word]
+  size = @heads[account].words[loose_word]
+  if size == capacity(class) { @resize(account, class + 1) }
+
+  edit head = @heads[account]
+  @pool[head.start() + size] = contact
+  head.words[loose_word] = size + 1
+  if head.is_indexed() { @positions[(account, contact)] = size }
+}
+
+// Moves the last contact into the gap, and drops this one as a holder too. Returns false, and
+// changes nothing, if it isn't a loose contact.
+pub inline fn Rows.remove_loose(edit self, account: Number, contact: Number) -> Bool {
+  edit head = @heads[account]
+  if not head.is_spilled() {
+    lanes = head.lanes_with(contact)
+    if lanes == 0 { return false }
+    (lane, last, held) = (lanes.trailing_zeros(), head.degree() - 1, head.held_lanes())
+    head.words[lane] = head.words[last]
+    head.words[last] = nobody
+    head.words[marks_word] = ((held & ~lanes) | ((held >> last) << lane)) & ~(u32(1) << last)
+    head.words[degree_word] -= 1
+    return true
+  }
+
+  @swap_remove(account, @position(account, contact) else return false)
+  @heads[account].words[degree_word] -= 1
+  @remove_holder(account, contact)
+  @shorten_if_small(account)
+  true
+}
+
+// The account has spilled.
+inline fn Rows.swap_remove(edit self, account: Number, at: Size) {
+  edit head = @heads[account]
+  (start, last, class) = (head.start(), head.loose_size() - 1, head.words[class_word])
+  if head.is_indexed() {
+    @positions[(account, @pool[start + last])] = u32(at)
+    @positions.swap_remove((account, @pool[start + at]))
+  }
+
+  @pool[start + at] = @pool[start + last]
+  head.words[loose_word] -= 1
+  if class >= 2 and last <= capacity(class) / 4 { @resize(account, class - 2) }
+}
+
+// A stored contact is kept by the account's hub, and only counted here.
+pub inline fn Rows.add_stored(edit self, account: Number, contact: Number, is_holder: Bool) {
+  @heads[account].words[degree_word] += 1
+  if is_holder { @add_holder(account, contact) }
+}
+
+pub inline fn Rows.remove_stored(edit self, account: Number, contact: Number) {
+  @heads[account].words[degree_word] -= 1
+  @remove_holder(account, contact)
+}
+
+// Returns the last loose contact of an account that has a hub, which is about to store it.
+pub fn Rows.give_to_hub(edit self, account: Number) -> Number {
+  contact = @loose(account).last() else panic("a promoting account has nothing left to move")
+  @swap_remove(account, @heads[account].loose_size() - 1)
+  contact
+}
+
+pub fn Rows.take_from_hub(edit self, account: Number, contact: Number) { @push(account, contact) }
+
+pub fn Rows.set_hub(edit self, account: Number, hub: u32, is_popular: Bool) {
+  if not @heads[account].is_spilled() { @spill(account) }
+  edit words = @heads[account].words
+  words[hub_word] = hub
+  words[marks_word] &= ~popular_mark
+  words[marks_word] |= if is_popular { hub_mark | popular_mark } else { hub_mark }
+}
+
+pub fn Rows.clear_hub(edit self, account: Number) {
+  @heads[account].words[marks_word] &= ~(hub_mark | popular_mark)
+  @shorten_if_small(account)
+}
+
+pub inline fn Rows.has_holder(self, account: Number, holder: Number) -> Bool {
+  head = @heads[account]
+  if head.is_crowded() and @more_holders[account].has(holder) { return true }
+  head.lanes_with(holder) & head.held_lanes() != 0
+}
+
+pub inline fn Rows.each_holder(self, account: Number, visit: fn(Number)) {
+  head = @heads[account]
+  var lanes = head.held_lanes()
+  while lanes != 0 {
+    visit(head.words[lanes.trailing_zeros()])
+    lanes &= lanes - 1
+  }
+
+  if head.is_crowded() {
+    for holder in @more_holders[account] { visit(holder) }
+  }
+}
+
+pub fn Rows.holders(self, account: Number) -> List<Number> {
+  var holders = List<Number>()
+  @each_holder(account, holder => holders.push(holder))
+  holders
+}
+
+// The holder is one of the account's contacts.
+pub inline fn Rows.add_holder(edit self, account: Number, holder: Number) {
+  edit head = @heads[account]
+  if not head.is_spilled() {
+    head.words[marks_word] |= head.lanes_with(holder)
+    return
+  }
+
+  lane = (~head.held_lanes()).trailing_zeros()
+  if lane < holder_lanes {
+    head.words[lane] = holder
+    head.words[marks_word] |= u32(1) << lane
+  } else {
+    head.words[marks_word] |= crowded_mark
+    @more_holders.get_or_insert(account, []).push(holder)
+  }
+}
+
+// Does nothing if it isn't a holder.
+pub inline fn Rows.remove_holder(edit self, account: Number, holder: Number) {
+  edit head = @heads[account]
+  head.words[marks_word] &= ~head.lanes_with(holder)
+  if head.is_crowded() { @remove_from_crowd(account, holder) }
+}
+
+fn Rows.remove_from_crowd(edit self, account: Number, holder: Number) {
+  edit crowd = @more_holders[account]
+  crowd.swap_remove(crowd.find(holder) else return)
+  if crowd.is_empty() {
+    @more_holders.swap_remove(account)
+    @heads[account].words[marks_word] &= ~crowded_mark
+  }
+}
+
+fn Rows.allocate(edit self, class: u32) -> u32 {
+  @free_blocks[class].pop() else {
+    block = u32(@pool.size / block_size)
+    @pool.grow_by(capacity(class), nobody)
+    block
+  }
+}
+
+fn Rows.spill(edit self, account: Number) {
+  short = @heads[account].words
+  var words = [u32(0); 16]
+  words[block_word] = @allocate(0)
+  (words[loose_word], words[degree_word]) = (short[degree_word], short[degree_word])
+  words[marks_word] = spilled_mark
+  @heads[account].words = words
+  start = @heads[account].start()
+  @pool[start..start + short_lanes].copy_from(short[..short_lanes])
+
+  var lanes = short[marks_word]
+  while lanes != 0 {
+    @add_holder(account, short[lanes.trailing_zeros()])
+    lanes &= lanes - 1
+  }
+}
+
+fn Rows.resize(edit self, account: Number, class: u32) {
+  was = @heads[account]
+  block = @allocate(class)
+  @free_blocks[was.words[class_word]].push(was.words[block_word])
+  edit head = @heads[account]
+  (head.words[class_word], head.words[block_word]) = (class, block)
+  @pool.copy_items(was.start(), head.start(), head.loose_size())
+  if head.is_indexed() == was.is_indexed() { return }
+
+  for at, contact in @pool[head.start()..head.start() + head.loose_size()] {
+    if head.is_indexed() {
+      @positions[(account, contact)] = u32(at)
+    } else {
+      @positions.swap_remove((account, contact))
+    }
+  }
+}
+
+// This waits until the row is well short, so that one at the edge doesn't move with each link.
+inline fn Rows.shorten_if_small(edit self, account: Number) {
+  head = @heads[account]
+  if head.degree() <= short_lanes / 2 and not head.has_hub() { @shorten(account) }
+}
+
+fn Rows.shorten(edit self, account: Number) {
+  var words = [u32(0); 16]
+  for lane, contact in @loose(account) {
+    words[lane] = contact
+    words[marks_word] |= u32(@has_holder(account, contact)) << lane
+    words[degree_word] += 1
+  }
+
+  was = replace(edit @heads[account].words, words)
+  @free_blocks[was[class_word]].push(was[block_word])
+  @more_holders.swap_remove(account)
+}
