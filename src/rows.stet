@@ -68,11 +68,15 @@ pub type Rows {
   free_blocks: List<List<u32>> = List.filled(class_count, []),  // By size class.
   positions: Map<(Number, Number), u32> = Map(),                // By account and contact.
   more_holders: Map<Number, List<Number>> = Map(),
+  scratch: List<u32> = [0],  // A bit for each number, all 0 between calls.
 }
 
 pub fn Rows.new() -> Rows { Rows {} }
 
-pub fn Rows.grow_to(edit self, numbers: Size) { @heads.grow_to(numbers, Head { words: [0; 16] }) }
+pub fn Rows.grow_to(edit self, numbers: Size) {
+  @heads.grow_to(numbers, Head { words: [0; 16] })
+  @scratch.grow_to(numbers.ceil_div(32), 0)
+}
 
 pub inline fn Rows.loose(self, account: Number) -> [Number] {
   head = @heads[account]
@@ -104,6 +108,48 @@ inline fn Rows.position(self, account: Number, contact: Number) -> Size? {
   }
 
   none
+}
+
+// Counts the loose contacts that two accounts share. It's quickest if `few` has fewer.
+pub inline fn Rows.overlap(edit self, few: Number, many: Number) -> Int {
+  (small, large) = (@heads[few], @heads[many])
+  if not small.is_spilled() and not large.is_spilled() {
+    return small.count_among(large.words, large.degree())
+  }
+
+  if large.is_spilled() and large.is_indexed() {
+    return @loose(few).count(contact => @positions.has((many, contact)))
+  }
+
+  if small.is_spilled() { return @overlap_by_marking(few, many) }
+  var count = 0
+  for at in 0..large.loose_size() by block_size {
+    block = @pool[large.start() + at..large.start() + at + block_size]
+    count += small.count_among(block, min(block_size, large.loose_size() - at))
+  }
+
+  count
+}
+
+// Counts the first `size` of a block's numbers that are this short head's contacts.
+inline fn Head.count_among(self, block: [Number], size: Int) -> Int {
+  require block.size == block_size, 0 <= size <= block_size
+
+  var nearest = [u32.max_value(); block_size]
+  for lane in 0..short_lanes {
+    for k in 0..block_size { nearest[k] = min(nearest[k], block[k] ^ @words[lane]) }
+  }
+
+  (u32(masks.bitmask_x16(k => nearest[k] == 0)) & ((u32(1) << size) - 1)).count_ones()
+}
+
+fn Rows.overlap_by_marking(edit self, few: Number, many: Number) -> Int {
+  var marks = @scratch.take(), count = 0
+  for contact in @loose(few) { marks[contact / 32] |= u32(1) << Int(contact % 32) }
+  for contact in @loose(many) { count += Int((marks[contact / 32] >> Int(contact % 32)) & 1) }
+  for contact in @loose(few) { marks[contact / 32] = 0 }
+  @scratch = marks
+  count
 }
 
 pub inline fn Rows.add_loose(edit self, account: Number, contact: Number, is_holder: Bool) {
@@ -149,9 +195,10 @@ pub inline fn Rows.remove_loose(edit self, account: Number, contact: Number) -> 
     return true
   }
 
-  @swap_remove(account, @position(account, contact) else return false)
-  @heads[account].words[degree_word] -= 1
+  at = @position(account, contact) else return false
   @remove_holder(account, contact)
+  @swap_remove(account, at)
+  @heads[account].words[degree_word] -= 1
   @shorten_if_small(account)
   true
 }
@@ -176,9 +223,9 @@ pub inline fn Rows.add_stored(edit self, account: Number, contact: Number, is_ho
   if is_holder { @add_holder(account, contact) }
 }
 
-pub inline fn Rows.remove_stored(edit self, account: Number, contact: Number) {
+pub inline fn Rows.remove_stored(edit self, account: Number, contact: Number, is_holder: Bool) {
+  if is_holder { @remove_holder(account, contact) }
   @heads[account].words[degree_word] -= 1
-  @remove_holder(account, contact)
 }
 
 // Returns the last loose contact of an account that has a hub, which is about to store it.

@@ -64,7 +64,22 @@ test "a contact that goes to the hub and back stays a holder" {
   expect rows.heads[1].stored_size() == 2 and rows.holders(1) == [12]
 
   rows.take_from_hub(1, 12)
-  rows.remove_stored(1, 11)
+  rows.remove_stored(1, 11, false)
   rows.clear_hub(1)
   expect rows.loose(1) == [10, 12] and rows.holders(1) == [12] and not rows.heads[1].is_spilled()
+}
+
+test "rows of any two lengths overlap as sets do" {
+  sizes = [0, 1, 14, 15, 33, 1030]
+  (a_size, b_size) = (sizes[each(0..6)], sizes[each(0..6)])
+  var rows = Rows()
+  rows.grow_to(4000)
+  for i in 0..a_size { rows.add_loose(1, u32(6 + 2 * i), false) }
+
+  // The contact that's removed leaves a stale copy just past the end of a spilled row.
+  for i in 0..=b_size { rows.add_loose(2, u32(6 + 3 * i), false) }
+  expect rows.remove_loose(2, u32(6 + 3 * b_size))
+
+  shared = rows.loose(1).count(contact => contact % 3 == 0 and contact < 6 + 3 * b_size)
+  expect rows.overlap(1, 2) == shared and rows.overlap(2, 1) == shared
 }

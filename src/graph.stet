@@ -1,0 +1,314 @@
+// The engine that the program runs. It does just what the plain one in src/engine.stet does, down
+// to the order in which a move takes contacts, but it knows accounts by number
+// (src/directory.stet).
+//
+// It uses no ports, and the same changes always lead to the same answers. Recovery relies on that,
+// since it replays changes: an edit to what a change does has to keep old journals in mind.
+import ./classes { Class, is_popular }
+import ./directory { Number, nobody }
+import ./engine { Settings, Totals }
+import ./hubs { Hub }
+import ./pair_counts { PairCounts }
+import ./rows { Rows }
+import ./view { Answer }
+
+// What one change did, apart from adding or removing its link.
+pub data Work { moved: Int = 0, counts: Int = 0 }
+
+pub type Graph {
+  pub readonly settings: Settings,
+  pub readonly rows: Rows = Rows(),
+
+  // An account has a hub unless it's light. One that's free belongs to `nobody`.
+  pub readonly hubs: List<Hub> = [],
+  free_hubs: List<u32> = [],
+
+  pub readonly counts: PairCounts = PairCounts(),
+  pub readonly moving: Set<Number> = Set(),
+  pub readonly totals: Totals = Totals {},
+  pub readonly account_count: Size = 0,  // Of those that have a link.
+
+  // These two are for the caller to take. An account that was emptied may have a link again since.
+  pub new_classes: List<(Number, Class)> = [],
+  pub emptied: List<Number> = [],
+}
+
+pub fn Graph.new(settings: Settings) -> Graph { Graph { settings } }
+
+// Call this before naming a new number.
+pub fn Graph.grow_to(edit self, numbers: Size) { @rows.grow_to(numbers) }
+
+pub fn Graph.class(self, account: Number) -> Class {
+  head = @rows.heads[account]
+  if head.is_popular() {
+    if head.loose_size() == 0 { :heavy } else { :promoting }
+  } else {
+    if head.stored_size() == 0 { :light } else { :demoting }
+  }
+}
+
+pub fn Graph.stored(self, account: Number) -> List<Number> {
+  head = @rows.heads[account]
+  if head.has_hub() { @hubs[head.hub()].contacts() } else { [] }
+}
+
+pub fn Graph.contacts(self, account: Number) -> List<Number> {
+  @stored(account) + @rows.loose(account).list()
+}
+
+// Puts the account with fewer links first. That one nearly always has a short head, so the branches
+// on it are easy to predict.
+inline fn Graph.by_degree(self, a: Number, b: Number) -> (Number, Number) {
+  flip = (a ^ b) * u32(@rows.heads[a].degree() > @rows.heads[b].degree())
+  (a ^ flip, b ^ flip)
+}
+
+inline fn Graph.stores(self, account: Number, contact: Number) -> Bool {
+  @rows.heads[account].has_hub() and @rows.has_holder(contact, account)
+}
+
+// The two are different accounts, or else both `nobody`.
+pub inline fn Graph.count(edit self, a: Number, b: Number) -> Answer {
+  (small, large) = @by_degree(a, b)
+  (few, many) = (@rows.heads[small], @rows.heads[large])
+  if not few.has_hub() {
+    work = few.degree()
+    if not many.has_hub() {
+      return Answer { count: @rows.overlap(small, large), plan: :intersect, work }
+    }
+
+    if many.loose_size() == 0 {
+      return Answer { count: @probe(small, large), plan: :probe, work }
+    }
+  } else if many.has_hub() and few.loose_size() + many.loose_size() == 0 {
+    return Answer { count: @counts.get(few.hub(), many.hub()), plan: :lookup, work: 1 }
+  }
+
+  @count_by_parts(small, large)
+}
+
+// Counts the account's loose contacts that the holder stores.
+inline fn Graph.probe(self, account: Number, holder: Number) -> Int {
+  hub = @hubs[@rows.heads[holder].hub()]
+  hub.count_among(@rows.loose(account), contact => @rows.has_holder(contact, holder))
+}
+
+// The equation at the top of src/view.stet, which serves for any two accounts.
+fn Graph.count_by_parts(edit self, a: Number, b: Number) -> Answer {
+  (first, second) = (@rows.heads[a], @rows.heads[b])
+  (loose_a, stored_a) = (first.loose_size(), first.stored_size())
+  (loose_b, stored_b) = (second.loose_size(), second.stored_size())
+  var count = if loose_a <= loose_b { @rows.overlap(a, b) } else { @rows.overlap(b, a) }
+  if stored_b > 0 { count += @probe(a, b) }
+  if stored_a > 0 { count += @probe(b, a) }
+  if stored_a > 0 and stored_b > 0 {
+    count += @counts.get(@rows.heads[a].hub(), @rows.heads[b].hub())
+  }
+
+  work = min(loose_a, loose_b) + min(loose_a, stored_b) + min(stored_a, loose_b)
+  if min(loose_a, stored_a) > 0 or min(loose_b, stored_b) > 0 {
+    return Answer { count, plan: :patch, work: work + 1 }
+  }
+
+  match Int(stored_a > 0) + Int(stored_b > 0) {
+    0 => Answer { count, plan: :intersect, work }
+    1 => Answer { count, plan: :probe, work }
+    else => Answer { count, plan: :lookup, work: 1 }
+  }
+}
+
+// `low` has the lower id, and neither is `nobody`. Like `remove` and `step`, this returns none and
+// changes nothing if there's nothing to do.
+pub inline fn Graph.add(edit self, low: Number, high: Number) -> Work? {
+  (small, large) = @by_degree(low, high)
+  if @rows.has_loose(small, large) or @stores(small, large) { return none }
+
+  // A new contact goes straight to where it belongs, so a move never gets longer.
+  (small_stores, large_stores) = (@rows.heads[small].is_popular(), @rows.heads[large].is_popular())
+  var counts = if small_stores { @store(small, large) } else { 0 }
+  if large_stores {
+    counts += @store(large, small)
+    @rows.add_stored(large, small, small_stores)
+  } else {
+    @rows.add_loose(large, small, small_stores)
+  }
+
+  if small_stores {
+    @rows.add_stored(small, large, large_stores)
+  } else {
+    @rows.add_loose(small, large, large_stores)
+  }
+
+  @totals.links += 1
+  degrees = (@rows.heads[small].degree(), @rows.heads[large].degree())
+  @account_count += Int(degrees.0 == 1) + Int(degrees.1 == 1)
+  @finish_update(low, high, counts, degrees, @settings.threshold)
+}
+
+pub inline fn Graph.remove(edit self, low: Number, high: Number) -> Work? {
+  (small, large) = @by_degree(low, high)
+  if @rows.heads[small].degree() == 0 { return none }
+
+  (small_stores, large_stores) = (@stores(small, large), @rows.has_holder(small, large))
+  if small_stores {
+    @rows.remove_stored(small, large, large_stores)
+  } else if not @rows.remove_loose(small, large) {
+    return none
+  }
+
+  var counts = 0
+  if large_stores {
+    @rows.remove_stored(large, small, small_stores)
+    counts += @unstore(large, small)
+  } else if not @rows.remove_loose(large, small) {
+    panic("a link was at only one of its ends")
+  }
+
+  if small_stores { counts += @unstore(small, large) }
+
+  @totals.links -= 1
+  degrees = (@rows.heads[small].degree(), @rows.heads[large].degree())
+  if degrees.0 == 0 { @note_emptied(small) }
+  if degrees.1 == 0 { @note_emptied(large) }
+  @finish_update(low, high, counts, degrees, @settings.threshold / 2)
+}
+
+pub fn Graph.step(edit self) -> Work? {
+  if @moving.is_empty() { return none }
+  work = @take_step(0)
+  @add_to_totals(work.moved + work.counts)
+  work
+}
+
+fn Graph.note_emptied(edit self, account: Number) {
+  @account_count -= 1
+  @emptied.push(account)
+}
+
+// Unless an account is moving, classes change only when a degree has just reached the `line`.
+inline fn Graph.finish_update(
+  edit self,
+  low: Number,
+  high: Number,
+  counts: Int,
+  degrees: (Size, Size),
+  line: Int,
+) -> Work {
+  var work = Work { counts }
+  if degrees.0 == line or degrees.1 == line or not @moving.is_empty() {
+    @reclassify(low)
+    @reclassify(high)
+    work = @take_step(counts)
+  }
+
+  @totals.updates += 1
+  @add_to_totals(1 + work.moved + work.counts)
+  work
+}
+
+inline fn Graph.add_to_totals(edit self, work: Int) {
+  @totals.work += work
+  @totals.max_work = max(@totals.max_work, work)
+}
+
+// These two return how many stored counts changed. The account isn't among the contact's holders.
+inline fn Graph.store(edit self, account: Number, contact: Number) -> Int {
+  hub = @rows.heads[account].hub()
+  @hubs[hub].add(contact)
+  adjust_counts(edit @counts, @rows, hub, contact, 1)
+}
+
+inline fn Graph.unstore(edit self, account: Number, contact: Number) -> Int {
+  hub = @rows.heads[account].hub()
+  @hubs[hub].remove(contact)
+  adjust_counts(edit @counts, @rows, hub, contact, -1)
+}
+
+inline fn adjust_counts(
+  edit counts: PairCounts,
+  table: Rows,
+  hub: u32,
+  contact: Number,
+  change: Int,
+) -> Int {
+  var changed = 0
+  table.each_holder(contact, holder => {
+    counts.add(hub, table.heads[holder].hub(), change)
+    changed += 1
+  })
+
+  changed
+}
+
+// Starts, turns around or ends the account's move, after its number of links has changed.
+fn Graph.reclassify(edit self, account: Number) {
+  head = copy @rows.heads[account]
+  popular = is_popular(head.is_popular(), head.degree(), @settings.threshold)
+  if popular == head.is_popular() {
+    if head.has_hub() and @moving.has(account) { @end_move_if_done(account) }
+    return
+  }
+
+  if popular { @totals.promotions += 1 } else { @totals.demotions += 1 }
+  hub = if head.has_hub() { head.hub() } else { @new_hub(account) }
+  @rows.set_hub(account, hub, popular)
+  @hubs[hub].set_demoting(not popular)
+  if @class(account).is_moving {
+    @moving.add(account)
+    @new_classes.push((account, @class(account)))
+  } else {
+    @end_move_if_done(account)
+  }
+}
+
+fn Graph.new_hub(edit self, account: Number) -> u32 {
+  hub = @free_hubs.pop() else u32(@hubs.size)
+  if hub == @hubs.size { @hubs.push(Hub(account)) } else { @hubs[hub] = Hub(account) }
+  @counts.make_room(hub)
+  hub
+}
+
+fn Graph.take_step(edit self, counts: Int) -> Work {
+  var work = Work { counts }
+  while work.moved < @settings.step_size and not @moving.is_empty() {
+    account = @moving.key_at(0)
+    work.counts += if @rows.heads[account].is_popular() {
+      @promote_one(account)
+    } else {
+      @demote_one(account)
+    }
+
+    work.moved += 1
+    @end_move_if_done(account)
+  }
+
+  work
+}
+
+fn Graph.promote_one(edit self, account: Number) -> Int {
+  contact = @rows.give_to_hub(account)
+  counts = @store(account, contact)
+  @rows.add_holder(contact, account)
+  counts
+}
+
+fn Graph.demote_one(edit self, account: Number) -> Int {
+  hub = @rows.heads[account].hub()
+  contact = @hubs[hub].remove_last()
+  @rows.take_from_hub(account, contact)
+  @rows.remove_holder(contact, account)
+  adjust_counts(edit @counts, @rows, hub, contact, -1)
+}
+
+fn Graph.end_move_if_done(edit self, account: Number) {
+  class = @class(account)
+  if class.is_moving { return }
+  @moving.swap_remove(account)
+  @new_classes.push((account, class))
+  if class is :light {
+    hub = @rows.heads[account].hub()
+    @hubs[hub] = Hub(nobody)
+    @free_hubs.push(hub)
+    @rows.clear_hub(account)
+  }
+}

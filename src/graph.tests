@@ -1,0 +1,99 @@
+import random
+import ./accounts { Account, Pair }
+import ./engine { Change, Engine, Report }
+
+// Here an account's id is its number.
+fn Graph.apply(edit self, change: Change) -> Report? {
+  work = try match change {
+    :add(pair) => @add(u32(pair.low), u32(pair.high))
+    :remove(pair) => @remove(u32(pair.low), u32(pair.high))
+    :step => @step()
+  }
+
+  new_classes = @new_classes.take().map(((account, class)) => (Account(account), class))
+  Report { links: Int(change is not :step), moved: work.moved, counts: work.counts, new_classes }
+}
+
+fn in_order(numbers: [Number]) -> List<Account> { numbers.map(number => Account(number)) }
+
+fn row_of(rows: Map<Account, Set<Account>>, account: Int) -> List<Account> {
+  if rows.get(account) is some(row) { row.keys() } else { [] }
+}
+
+fn expect_same_state(graph: Graph, plain: Engine, ids: [Int]) {
+  expect graph.totals == plain.totals and graph.account_count == plain.view.account_count()
+  expect in_order(graph.moving.keys()) == plain.moving.keys()
+  expect graph.counts.size == plain.view.counts.size
+  for id in ids {
+    expect graph.class(u32(id)) == plain.class(id)
+    expect graph.rows.heads[id].has_hub() == (plain.class(id) != :light)
+    expect in_order(graph.rows.loose(u32(id))) == row_of(plain.view.loose.rows, id)
+    expect in_order(graph.stored(u32(id))) == row_of(plain.view.stored.rows, id)
+    expect in_order(graph.rows.holders(u32(id))).sorted()
+      == row_of(plain.view.holders.rows, id).sorted()
+  }
+}
+
+// Fills and drains both engines twice. The first few accounts are named far more than the rest.
+fn compare(settings: Settings, ids: [Int], popular: Int, turns: Int, seed: Int) {
+  var graph = Graph(settings), plain = Engine(settings), rng = random.new(seed)
+  var links = List<Pair>()
+  graph.grow_to(1 + (ids.max() else 0))
+  for turn in 0..turns {
+    a = ids[rng.below(if rng.below(4) == 0 { ids.size } else { popular })]
+    b = ids[rng.below(if rng.below(4) == 0 { popular } else { ids.size })]
+    pair = Pair.of(a, b) else continue
+    is_filling = 4 * turn / turns % 2 == 0
+    change: Change = match rng.below(20) {
+      0 => :step
+      1 => :remove(pair)
+      draw if (draw > 3) == is_filling or links.is_empty() => :add(pair)
+      else => :remove(links.swap_remove(rng.below(links.size)))
+    }
+
+    report = plain.apply(change)
+    expect graph.apply(change) == report
+    if change is :add(_) and report is not none { links.push(pair) }
+
+    other = Pair.of(a, ids[rng.below(ids.size)]) else pair
+    for asked in [pair, other] {
+      expect graph.count(u32(asked.high), u32(asked.low)) == plain.count(asked)
+    }
+
+    if turn % (turns / 6) == 0 { expect_same_state(graph, plain, ids) }
+  }
+
+  expect_same_state(graph, plain, ids)
+}
+
+type SmallThreshold = Int where 4 <= it <= 24
+type SmallStep = Int where 1 <= it <= 4
+type Few = Int where 2 <= it <= 16
+
+test "a small, dense graph acts as the plain engine does" (
+  threshold: SmallThreshold,
+  step_size: SmallStep,
+  popular: Few,
+  seed: u16,
+) {
+  ids = List.filled_by(threshold + 16, i => 1 + i * (1 + Int(seed) % 40))
+  compare(Settings { threshold, step_size }, ids, popular, 60 * threshold, seed)
+}
+
+test "so does one whose rows are long, at the default threshold and far above it" {
+  set_time_limit(120s)
+  settings = Settings { threshold: each(1000, 1300, Int.max_value()), step_size: each(1, 8) }
+  compare(settings, List.filled_by(6000, i => 1 + 13 * i), 2, 28_000, 1)
+}
+
+test "nobody shares nothing, and has no link to remove" {
+  var graph = Graph(Settings { threshold: 4, step_size: 8 })
+  graph.grow_to(10)
+  for contact in 2..6 { _ = graph.add(1, u32(contact)) }
+  expect graph.count(nobody, nobody) == Answer { count: 0, plan: :intersect, work: 0 }
+  expect graph.count(2, nobody) == Answer { count: 0, plan: :intersect, work: 0 }
+  expect graph.count(nobody, 1) == Answer { count: 0, plan: :probe, work: 0 }
+  for other in [nobody, 1, 2, 9] {
+    expect graph.remove(nobody, other) is none and graph.remove(other, nobody) is none
+  }
+}
