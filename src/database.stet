@@ -4,7 +4,7 @@
 // later record lists the changes of one transaction, so a link is saved together with its step.
 import bytes { Bytes }
 import ./engine { Change, Engine, Report, Settings }
-import ./journal { News, Problem, Turn }
+import ./journal { Entry, Problem, Turn }
 import ./layout { Position }
 
 data Record { changes: List<Change> }
@@ -54,47 +54,46 @@ pub type Database {
 }
 
 pub fn create(folder: Path, settings: Settings) {
-  journal.create(folder, bytes.encode(Engine(settings)))
+  journal.create(folder, _ => bytes.encode(Engine(settings)))
 }
 
 pub fn open(folder: Path) -> Database {
-  (position, news) = read_journal(folder)
-  snapshot = news.snapshot else panic("a journal that's read from its start has a snapshot")
-  var database = Database { folder, state: restore(snapshot), position }
-  database.replay(news.records)
+  // The journal's snapshot replaces this.
+  engine = Engine(Settings { threshold: 4, step_size: 1 })
+  var database = Database {
+    folder,
+    state: Transaction { engine, snapshot_size: 0 },
+    position: none,
+  }
+
+  database.position = database.catch_up().position
   database
 }
 
 // The state as of the last turn, for a long read that shouldn't hold other programs up.
 pub fn Database.engine(self) -> read Engine { @state.engine }
 
-// This ends its turn before anything is decoded, so opening a large database holds nobody up.
-fn read_journal(folder: Path) -> (Position, News) {
-  (turn, news) = journal.take_turn(folder, none)
-  (turn.position, news)
-}
-
-fn restore(snapshot: [u8]) -> Transaction {
-  engine = bytes.try_decode<Engine>(snapshot) else fail Problem.unknown_format
-  Transaction { engine, snapshot_size: snapshot.size }
-}
-
-fn Database.replay(edit self, records: [List<u8>]) {
-  for encoded in records {
-    record = bytes.try_decode<Record>(encoded) else fail Problem.unknown_format
-    for change in record.changes {
-      // Only changes that did something are saved.
-      if @state.redo(change) is none { fail Problem.damaged }
+fn Transaction.take_in(edit self, entry: Entry) {
+  match entry {
+    :piece(_) => fail Problem.unknown_format
+    :last_piece(snapshot) => {
+      engine = bytes.try_decode<Engine>(snapshot) else fail Problem.unknown_format
+      self = Transaction { engine, snapshot_size: snapshot.size }
+    }
+    :record(encoded) => {
+      record = bytes.try_decode<Record>(encoded) else fail Problem.unknown_format
+      for change in record.changes {
+        // Only changes that did something are saved.
+        if @redo(change) is none { fail Problem.damaged }
+      }
     }
   }
 }
 
 // Waits for a turn, and takes in what other programs have saved meanwhile.
 fn Database.catch_up(edit self) -> Turn {
-  (turn, news) = journal.take_turn(@folder, @position.take())
-  if news.snapshot is some(snapshot) { @state = restore(snapshot) }
-  @replay(news.records)
-  turn
+  known = @position.take()
+  journal.take_turn(@folder, known, entry => @state.take_in(entry))
 }
 
 // Runs `work` on the latest state, while other programs wait. Its changes are saved all or nothing,
@@ -124,5 +123,5 @@ fn Database.save_snapshot(edit self, take turn: Turn) {
 
   // This comes first, so that a full disk isn't tried again after every transaction.
   (@state.snapshot_size, @state.replay_cost) = (snapshot.size, 0)
-  @position = turn.replace_with(snapshot)
+  @position = turn.replace_with(_ => snapshot)
 }

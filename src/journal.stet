@@ -13,8 +13,9 @@ pub table Problem | message: LogLine {
   damaged         | "its file is damaged"
 }
 
-// The records that a reader hasn't seen. With a snapshot, it has to start again from that.
-pub data News { snapshot: List<u8>?, records: List<List<u8>> }
+// A snapshot comes in pieces, so that it's never all in memory. A reader that's given one has to
+// start again from that.
+pub type Entry = piece([u8]) | last_piece([u8]) | record([u8])
 
 // Other programs wait until this is dropped.
 pub type Turn {
@@ -25,13 +26,18 @@ pub type Turn {
   pub readonly position: Position,
 }
 
+fn after(position: Position, record: [u8], checksum: u64) -> Position {
+  Position { end: position.end + wrapping_size + record.size, checksum }
+}
+
 fn file_in(folder: Path) -> Path { "{folder}/journal" }
 
 fn open_file(folder: Path) -> io.File {
   io.open_to_write(file_in(folder), create: false, durable: false)
 }
 
-pub fn create(folder: Path, snapshot: [u8]) {
+// `snapshot` passes each of its pieces but the last to its argument, and returns the last.
+pub fn create(folder: Path, snapshot: fn(fn([u8]) fails io.Error) -> List<u8> fails io.Error) {
   io.make_folders(folder)
   _lock = io.lock("{folder}/")
   if io.exists(file_in(folder)) { fail Problem.exists }
@@ -40,21 +46,38 @@ pub fn create(folder: Path, snapshot: [u8]) {
 
 // The mark starts at 0, since a kill could come before the file's name is durable. The next turn
 // makes sure of that.
-fn write_new_file(folder: Path, snapshot: [u8]) -> Position {
+fn write_new_file(
+  folder: Path,
+  snapshot: fn(fn([u8]) fails io.Error) -> List<u8> fails io.Error,
+) -> Position {
   salt = Random.bytes(8).le64(0) else panic("asked for 8 random bytes")
-  wrapping = layout.wrap(snapshot, salt)
+  header = Header { salt, synced_size: 0 }
+  var position = header.start()
   io.save_with(file_in(folder), add => {
-    add(Header { salt, synced_size: 0 }.encode())
-    add(wrapping.prefix)
-    add(snapshot)
-    add(wrapping.checksum.le_bytes())
+    add(header.encode())
+    last = snapshot(piece => write_frame(edit position, piece, true, add))
+    write_frame(edit position, last, false, add)
   })
 
-  Position { end: header_size + wrapping_size + snapshot.size, checksum: wrapping.checksum }
+  position
 }
 
-// Waits for a turn, and returns what has been saved since `known`. All of that is durable.
-pub fn take_turn(folder: Path, known: Position?) -> (Turn, News) {
+fn write_frame(
+  edit position: Position,
+  record: [u8],
+  continues: Bool,
+  add: fn([u8]) fails io.Error,
+) {
+  wrapping = layout.wrap(record, position.checksum, continues)
+  add(wrapping.prefix)
+  add(record)
+  add(wrapping.checksum.le_bytes())
+  position = after(position, record, wrapping.checksum)
+}
+
+// Waits for a turn, and passes on what has been saved since `known`. All of that is durable if this
+// returns, and none of it can be trusted if it fails.
+pub fn take_turn<E>(folder: Path, known: Position?, receive: fn(Entry) fails E) -> Turn {
   if not io.exists(file_in(folder)) { fail Problem.missing }
   lock = io.lock("{folder}/")
   file = open_file(folder)
@@ -63,8 +86,8 @@ pub fn take_turn(folder: Path, known: Position?) -> (Turn, News) {
 
   var turn = Turn { folder, lock, file, header, position: header.start() }
   if known is some(position) and turn.has(position) { turn.position = position }
-  news = turn.read_on()
-  (turn, news)
+  turn.read_on(receive)
+  turn
 }
 
 // Returns false if the file has been replaced since it had this position.
@@ -72,33 +95,52 @@ fn Turn.has(self, position: Position) -> Bool {
   @file.read_exact(position.end - 8, 8) is some(last) and last.le64(0) == position.checksum
 }
 
-fn Turn.read_on(edit self) -> News {
+fn Turn.read_on<E>(edit self, receive: fn(Entry) fails E) {
   size = @file.size()
-  unread = @file.read_exact(@position.end, size - @position.end) else fail @file.error(:changed)
-  var rest = unread[..], news = News { snapshot: none, records: [] }
+  var window = Window { start: @position.end }, is_in_snapshot = @position.end == header_size
   var durable_size = max(@header.synced_size, @position.end)
-  while layout.first_frame(rest, @position.checksum) is some(frame) {
-    is_snapshot = @position.end == header_size
-    frame_size = wrapping_size + frame.record.size
-    rest = rest[frame_size..]
-    @position = Position { end: @position.end + frame_size, checksum: frame.checksum }
-    if is_snapshot {
-      news.snapshot = copy frame.record
-      durable_size = max(durable_size, @position.end)  // It was synced before it got its name.
+  loop {
+    window.reach_frame(@file, size, @position.end)
+    frame = layout.first_frame(window.from(@position.end), @position.checksum) else break
+    @position = after(@position, frame.record, frame.checksum)
+    if not is_in_snapshot {
+      receive(:record(frame.record))
+    } else if frame.continues {
+      receive(:piece(frame.record))
     } else {
-      news.records.push(copy frame.record)
+      receive(:last_piece(frame.record))
+      is_in_snapshot = false
+      durable_size = max(durable_size, @position.end)  // It was synced before it got its name.
     }
   }
 
-  if @position.end == header_size or @position.end < durable_size { fail Problem.damaged }
-  if not rest.is_empty() { @file.resize(@position.end) }
+  if is_in_snapshot or @position.end < durable_size { fail Problem.damaged }
+  if size > @position.end { @file.resize(@position.end) }
   if @position.end > durable_size { @save_again() }
   if @position.end > @header.synced_size {
     io.sync(@folder)
     @mark_synced()
   }
+}
 
-  news
+// The part of a file that was read last.
+type Window { start: Size, size: Size = 0, buffer: List<u8> = [] }
+
+const min_read = 64 * 1024
+
+fn Window.from(self, at: Size) -> [u8] { @buffer[at - @start..@size] }
+
+// Takes in the whole frame that starts at `at`, unless the file ends first.
+fn Window.reach_frame(edit self, file: io.File, file_size: Size, at: Size) {
+  loop {
+    needed = wrapping_size + (layout.record_size(@from(at)) else 0)
+    if needed <= @from(at).size or needed > file_size - at { return }
+
+    // Read a little past it, to learn the next one's size.
+    (@start, @size) = (at, min(max(needed + wrapping_size, min_read), file_size - at))
+    @buffer.grow_to(@size, 0)
+    if file.read_at(at, edit @buffer[..@size]) < @size { fail file.error(:changed) }
+  }
 }
 
 // Whole frames past the mark may have been reported, so they're kept. But their sync may also have
@@ -120,7 +162,7 @@ pub fn Turn.append(edit self, record: [u8]) {
     fail failure
   }
 
-  @position = Position { end: @position.end + frame.size, checksum: wrapping.checksum }
+  @position = after(@position, record, wrapping.checksum)
   @mark_synced()
 }
 
@@ -131,6 +173,9 @@ fn Turn.mark_synced(edit self) {
 }
 
 // Replaces the whole file with one snapshot, or else leaves it as it was. This ends the turn.
-pub fn Turn.replace_with(take self, snapshot: [u8]) -> Position {
+pub fn Turn.replace_with(
+  take self,
+  snapshot: fn(fn([u8]) fails io.Error) -> List<u8> fails io.Error,
+) -> Position {
   write_new_file(@folder, snapshot)
 }

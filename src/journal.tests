@@ -2,24 +2,30 @@ import system { FakeDisk }
 
 with Fs, Disk, FileInfo, FileControl = FakeDisk.new()
 
+fn create_with(snapshot: Str) { create("db", _ => concat([snapshot])) }
+
 fn append(record: Str) -> ignorable Position {
-  var (turn, _) = take_turn("db", none)
+  var turn = take_turn("db", none, _ => {})
   turn.append(record)
   turn.position
 }
 
 // Shows a snapshot in brackets.
 fn news_since(known: Position?) -> Text {
-  (_, news) = take_turn("db", known)
-  var parts = news.records.map(record => record.utf8_lossy())
-  if news.snapshot is some(snapshot) { parts.insert(0, "[{snapshot.utf8_lossy()}]") }
+  var parts = List<Text>()
+  _ = take_turn("db", known, entry => parts.push(match entry {
+    :piece(piece) => "[{piece.utf8_lossy()}"
+    :last_piece(piece) => "[{piece.utf8_lossy()}]"
+    :record(record) => record.utf8_lossy()
+  }))
+
   parts.join(" ")
 }
 
 test "a reader gets just what it hasn't seen" {
   expect news_since(none) fails Problem.missing
-  create("db", "start")
-  expect create("db", "again") fails Problem.exists
+  create_with("start")
+  expect create_with("again") fails Problem.exists
 
   first = append("one")
   second = append("two")
@@ -28,16 +34,16 @@ test "a reader gets just what it hasn't seen" {
 }
 
 test "a reader starts again after the file is replaced, even by one of the same size" {
-  create("db", "start")
-  (turn, _) = take_turn("db", none)
+  create_with("start")
+  turn = take_turn("db", none, _ => {})
   before = turn.position
-  after = turn.replace_with("fresh")
+  after = turn.replace_with(_ => concat(["fresh"]))
   append("one")
   expect news_since(before) == "[fresh] one" and news_since(after) == "one"
 }
 
 test "part of a frame is dropped, and the journal goes on" {
-  create("db", "start")
+  create_with("start")
   append("one")
   saved = copy Fs.files["db/journal"]
   append("two")
@@ -50,7 +56,7 @@ test "part of a frame is dropped, and the journal goes on" {
 }
 
 test "a changed byte is refused, unless it's in the mark" {
-  create("db", "start")
+  create_with("start")
   append("one")
   end = append("two").end
   expect end == 91
@@ -69,7 +75,7 @@ test "a changed byte is refused, unless it's in the mark" {
 }
 
 test "a file that has lost its end is refused" {
-  create("db", "start")
+  create_with("start")
   append("one")
   size = each(32..72)
   Fs.files["db/journal"].truncate(size)
@@ -77,7 +83,7 @@ test "a file that has lost its end is refused" {
 }
 
 test "a power cut at any moment keeps each record that was confirmed" {
-  create("db", "start")
+  create_with("start")
   Fs.garbles_torn_writes = each(false, true)
   Disk.power_loss_after = each(0..12)
   var confirmed = 0
@@ -93,7 +99,7 @@ test "a power cut at any moment keeps each record that was confirmed" {
 }
 
 test "a record that's seen after a failed write or sync survives a power cut" {
-  create("db", "start")
+  create_with("start")
   append("one")
 
   // The write, the sync or the mark fails, or else both the sync and the cut that follows it.
@@ -105,4 +111,32 @@ test "a record that's seen after a failed write or sync survives a power cut" {
   append("three")
   Disk.restart(each(0..10))
   expect news_since(none) == "{seen} three"
+}
+
+fn create_in_pieces(pieces: [Text]) {
+  create("db", add => {
+    for piece in pieces { add(piece) }
+    concat(["end"])
+  })
+}
+
+test "pieces and records are read whole, wherever the reads end" {
+  long = "x".repeat(min_read - 80 + each(0..90))
+  create_in_pieces(["a", long, "", long])
+  append(long)
+  append("one")
+  expect news_since(none) == "[a [{long} [ [{long} [end] {long} one"
+}
+
+test "a snapshot that lacks a piece is refused, though no mark covers it yet" {
+  create_in_pieces(["a", "b"])
+  expect Fs.files["db/journal"].size == 85
+  at = each(32..85)
+  if each(false, true) {
+    Fs.files["db/journal"].truncate(at)
+  } else {
+    Fs.files["db/journal"][at] ^= 0x80
+  }
+
+  expect news_since(none) fails Problem.damaged
 }
