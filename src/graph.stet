@@ -8,7 +8,7 @@ import ./classes { Class, is_popular }
 import ./directory { Number, nobody }
 import ./engine { Settings, Totals }
 import ./hubs { Hub }
-import ./pair_counts { PairCounts }
+import ./pair_counts { PairCount, PairCounts }
 import ./rows { Rows }
 import ./view { Answer }
 
@@ -34,6 +34,30 @@ pub type Graph {
 }
 
 pub fn Graph.new(settings: Settings) -> Graph { Graph { settings } }
+
+// Puts together a graph that was saved. The rows already know their hubs.
+pub fn Graph.of(
+  settings: Settings,
+  totals: Totals,
+  take table: Rows,
+  take hubs: List<Hub>,
+  stored_counts: [PairCount],
+  moving: [Number],
+  account_count: Size,
+) -> Graph {
+  var graph = Graph { settings, totals, rows: table, hubs, moving: Set.of(moving), account_count }
+  for at, edit hub in graph.hubs {
+    graph.counts.make_room(u32(at))
+    if hub.account == nobody {
+      graph.free_hubs.push(u32(at))
+    } else if not graph.rows.heads[hub.account].is_popular() {
+      hub.set_demoting(true)
+    }
+  }
+
+  for each in stored_counts { graph.counts.add(each.low, each.high, each.count) }
+  graph
+}
 
 // Call this before naming a new number.
 pub fn Graph.grow_to(edit self, numbers: Size) { @rows.grow_to(numbers) }

@@ -1,5 +1,7 @@
 import random
 import ./accounts { Account, Pair }
+import ./comparison { expect_same_state }
+import ./directory { unused }
 import ./engine { Change, Engine, Report }
 
 // Here an account's id is its number.
@@ -14,31 +16,12 @@ fn Graph.apply(edit self, change: Change) -> Report? {
   Report { links: Int(change is not :step), moved: work.moved, counts: work.counts, new_classes }
 }
 
-fn in_order(numbers: [Number]) -> List<Account> { numbers.map(number => Account(number)) }
-
-fn row_of(rows: Map<Account, Set<Account>>, account: Int) -> List<Account> {
-  if rows.get(account) is some(row) { row.keys() } else { [] }
-}
-
-fn expect_same_state(graph: Graph, plain: Engine, ids: [Int]) {
-  expect graph.totals == plain.totals and graph.account_count == plain.view.account_count()
-  expect in_order(graph.moving.keys()) == plain.moving.keys()
-  expect graph.counts.size == plain.view.counts.size
-  for id in ids {
-    expect graph.class(u32(id)) == plain.class(id)
-    expect graph.rows.heads[id].has_hub() == (plain.class(id) != :light)
-    expect in_order(graph.rows.loose(u32(id))) == row_of(plain.view.loose.rows, id)
-    expect in_order(graph.stored(u32(id))) == row_of(plain.view.stored.rows, id)
-    expect in_order(graph.rows.holders(u32(id))).sorted()
-      == row_of(plain.view.holders.rows, id).sorted()
-  }
-}
-
 // Fills and drains both engines twice. The first few accounts are named far more than the rest.
 fn compare(settings: Settings, ids: [Int], popular: Int, turns: Int, seed: Int) {
   var graph = Graph(settings), plain = Engine(settings), rng = random.new(seed)
-  var links = List<Pair>()
-  graph.grow_to(1 + (ids.max() else 0))
+  var links = List<Pair>(), ids_by_number = List.filled(1 + (ids.max() else 0), unused)
+  for id in ids { ids_by_number[id] = id }
+  graph.grow_to(ids_by_number.size)
   for turn in 0..turns {
     a = ids[rng.below(if rng.below(4) == 0 { ids.size } else { popular })]
     b = ids[rng.below(if rng.below(4) == 0 { popular } else { ids.size })]
@@ -60,10 +43,10 @@ fn compare(settings: Settings, ids: [Int], popular: Int, turns: Int, seed: Int) 
       expect graph.count(u32(asked.high), u32(asked.low)) == plain.count(asked)
     }
 
-    if turn % (turns / 6) == 0 { expect_same_state(graph, plain, ids) }
+    if turn % (turns / 6) == 0 { expect_same_state(graph, ids_by_number, plain) }
   }
 
-  expect_same_state(graph, plain, ids)
+  expect_same_state(graph, ids_by_number, plain)
 }
 
 type SmallThreshold = Int where 4 <= it <= 24

@@ -370,3 +370,90 @@ fn Rows.shorten(edit self, account: Number) {
   @free_blocks[was[class_word]].push(was[block_word])
   @more_holders.swap_remove(account)
 }
+
+// The rows of some accounts whose numbers are consecutive, as a snapshot keeps them.
+pub data PackedRows {
+  // One for each account: how many lanes it uses, or else `spilled_shape`.
+  shapes: List<u8> = [],
+
+  // For each short head that isn't empty: which lanes are holders, and what they hold.
+  held: List<u16> = [],
+  contacts: List<Number> = [],
+
+  // For each spilled one: its degree, loose size, loose contacts, number of holders and holders.
+  spilled: List<u32> = [],
+}
+
+const spilled_shape: u8 = 15
+
+pub simd fn Rows.pack(self, first: Size, end: Size) -> PackedRows {
+  var packed = PackedRows {}
+  for account in first..end {
+    head = @heads[account]
+    if head.is_spilled() {
+      packed.shapes.push(spilled_shape)
+      packed.spilled.extend([u32(head.degree()), u32(head.loose_size())])
+      packed.spilled.extend(@loose(u32(account)))
+      holders = @holders(u32(account))
+      packed.spilled.push(u32(holders.size))
+      packed.spilled.extend(holders)
+      continue
+    }
+
+    packed.shapes.push(u8(head.degree()))
+    if head.degree() == 0 { continue }
+    packed.held.push(u16(head.held_lanes()))
+
+    // Copying a whole head and cutting it back needs no branch on its size.
+    size = packed.contacts.size + head.degree()
+    packed.contacts.extend(head.words)
+    packed.contacts.truncate(size)
+  }
+
+  packed
+}
+
+// Adds rows for the next numbers. Their hubs are left for `set_hub`.
+pub simd fn Rows.unpack(edit self, take packed: PackedRows) {
+  first = @heads.size
+  @grow_to(first + packed.shapes.size)
+  packed.contacts.grow_by(block_size, nobody)
+  var shorts = 0, at = 0, spilled = packed.spilled[..]
+  for i, shape in packed.shapes {
+    if shape == spilled_shape {
+      spilled = spilled[@unpack_spilled(u32(first + i), spilled)..]
+    } else if shape > 0 {
+      lanes = packed.contacts[at..at + block_size]
+      var words = [u32(0); 16]
+      for k in 0..16 {
+        words[k] = if k < shape { lanes[k] } else { nobody }
+      }
+
+      edit head = @heads[first + i]
+      head.words = words
+      (head.words[marks_word], head.words[degree_word]) = (packed.held[shorts], shape)
+      (shorts, at) = (shorts + 1, at + shape)
+    }
+  }
+}
+
+// Returns how many of the words were this account's.
+fn Rows.unpack_spilled(edit self, account: Number, packed: [u32]) -> Size {
+  (degree, loose) = (packed[0], packed[2..2 + Int(packed[1])])
+  holders = packed[3 + loose.size..3 + loose.size + Int(packed[2 + loose.size])]
+  var class: u32 = 0
+  while capacity(class) < loose.size { class += 1 }
+
+  block = @allocate(class)
+  edit head = @heads[account]
+  (head.words[marks_word], head.words[degree_word]) = (spilled_mark, degree)
+  (head.words[class_word], head.words[block_word]) = (class, block)
+  head.words[loose_word] = u32(loose.size)
+  @pool[head.start()..head.start() + loose.size].copy_from(loose)
+  if head.is_indexed() {
+    for at, contact in loose { @positions[(account, contact)] = u32(at) }
+  }
+
+  for holder in holders { @add_holder(account, holder) }
+  3 + loose.size + holders.size
+}
