@@ -1,0 +1,76 @@
+// The line that answers a request. The usual ones stay as numbers until they're printed, so that
+// the engine doesn't spend its time on text.
+import ./requests { BadRequest }
+import ./view { Answer, Plan }
+
+pub type Effect = added | removed | stepped
+
+pub type Reply =
+  | changed(effect: Effect, moved: u32, counts: u32)
+  | counted(plan: Plan, count: u32, work: u32)
+  | unchanged
+  | refused(BadRequest)
+  | written(line: u32, is_change: Bool)  // Its text is in a list of such lines.
+
+pub fn describe_change(effect: Effect, moved: Int, counts: Int) -> Text {
+  work = Int(effect is not :stepped) + moved + counts
+  "{effect.name} work={work} moved={moved} counts={counts}"
+}
+
+pub fn describe_count(answer: Answer) -> Text {
+  "{answer.count} plan={answer.plan.name} work={answer.work}"
+}
+
+fn describe(reply: Reply, lines: [Text]) -> Text {
+  match reply {
+    :changed(effect, moved, counts) => describe_change(effect, moved, counts)
+    :counted(plan, count, work) => describe_count(Answer { count, plan, work })
+    :unchanged => "unchanged"
+    :refused(reason) => "error: {reason.message}"
+    :written(line, _) => lines[line]
+  }
+}
+
+// Text that's copied with one instruction, padding and all.
+data Phrase { bytes: [u8; 32], size: u8 }
+
+fn phrase(text: Str) -> Phrase {
+  var bytes = [u8(0); 32]
+  bytes[..text.size].copy_from(text)
+  Phrase { bytes, size: u8(text.size) }
+}
+
+inline fn put(edit out: List<u8>, words: Phrase) {
+  size = out.size + words.size
+  out.extend(words.bytes)
+  out.truncate(size)
+}
+
+const few_counts = 9
+
+const usual_changes = List.filled_by(3 * few_counts, i => {
+  phrase("{describe_change(Effect.all[i / few_counts], 0, i % few_counts)}\n")
+})
+
+const plans = Plan.all.map(plan => phrase(" plan={plan.name} work="))
+
+// Adds a line for each reply.
+pub simd fn print(replies: [Reply], lines: [Text], edit out: List<u8>) {
+  for reply in replies {
+    match reply {
+      :changed(effect, 0, counts) if counts < few_counts => {
+        put(edit out, usual_changes[Int(effect) * few_counts + counts])
+      }
+      :counted(plan, count, work) => {
+        out.extend_number(count, 10)
+        put(edit out, plans[Int(plan)])
+        out.extend_number(work, 10)
+        out.push('\n')
+      }
+      else => {
+        out.extend(describe(reply, lines))
+        out.push('\n')
+      }
+    }
+  }
+}
