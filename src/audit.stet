@@ -1,9 +1,9 @@
 // Works out from the links alone what an engine should hold, and compares. Checksums show that the
 // file has what was written, and this shows that what was written is right.
-import ./accounts { Pair }
 import ./classes { is_popular }
-import ./engine { Engine }
-import ./relation { Relation }
+import ./directory { Number }
+import ./graph { Graph }
+import ./snapshot { State }
 
 pub table Flaw | message: LogLine {
   links        | "a link is missing at one end, or is there twice"
@@ -12,51 +12,70 @@ pub table Flaw | message: LogLine {
   classes      | "an account is in the wrong class"
 }
 
-pub fn check(engine: Engine) {
-  view = engine.view
-  check_links(view.loose, view.stored, engine.totals.links)
-  check_holders(view.stored, view.holders)
-  check_counts(view.holders, view.counts)
-  for account, _ in view.loose.rows { check_class(engine, account) }
-  for account, _ in view.stored.rows { check_class(engine, account) }
-  for account in engine.popular { check_class(engine, account) }
-  for account in engine.moving { check_class(engine, account) }
+// An account, and another that's in one of its lists.
+type Entry = (Number, Number)
+
+pub fn check(state: State) {
+  graph = state.graph
+  var loose = List<Entry>(), stored = List<Entry>(), holders = List<Entry>()
+  for at, head in graph.rows.heads {
+    account = u32(at)
+    before = loose.size + stored.size
+    for contact in graph.rows.loose(account) { loose.push((account, contact)) }
+    for contact in graph.stored(account) { stored.push((account, contact)) }
+    for holder in graph.rows.holders(account) { holders.push((account, holder)) }
+    if head.degree() != loose.size + stored.size - before { fail Flaw.links }
+    if head.degree() > 0 and not state.directory.is_in_use(account) { fail Flaw.links }
+  }
+
+  check_links(loose, stored, graph.totals.links)
+  check_holders(stored, holders)
+  check_counts(holders, Map.of(graph.counts.list(), each => {
+    (a, b) = (graph.hubs[each.low].account, graph.hubs[each.high].account)
+    ((min(a, b), max(a, b)), Int(each.count))
+  }))
+
+  for account in 0..graph.rows.heads.size { check_class(graph, u32(account)) }
 }
 
-fn size_of(relation: Relation) -> Int { relation.rows.map((_, row) => row.size).sum() }
-
-fn all_of(relation: Relation, holds: fn(Int, Int) -> Bool) -> Bool {
-  relation.rows.all((owner, row) => row.all(member => holds(owner, member)))
+fn in_order(take entries: List<Entry>) -> List<Entry> {
+  entries.sort_by_int(entry => (Int(entry.0) - (1 << 31)) * (1 << 32) + entry.1)
+  entries
 }
 
-fn check_links(loose: Relation, stored: Relation, link_count: Int) {
-  are_right = size_of(loose) + size_of(stored) == 2 * link_count
-    and all_of(loose, (a, b) => a != b and loose.has(b, a) != stored.has(b, a))
-    and all_of(stored, (a, b) => a != b and loose.has(b, a) != stored.has(b, a))
+fn turned_around(entries: [Entry]) -> List<Entry> { in_order(entries.map(((a, b)) => (b, a))) }
+
+fn check_links(take loose: List<Entry>, stored: [Entry], link_count: Int) {
+  loose.extend(stored)
+  ends = in_order(loose)
+  are_right = ends.size == 2 * link_count
+    and ends.all(((a, b)) => a != b)
+    and (every at in 1..ends.size { ends[at - 1] != ends[at] })
+    and turned_around(ends) == ends
   if not are_right { fail Flaw.links }
 }
 
-fn check_holders(stored: Relation, holders: Relation) {
-  if size_of(holders) != size_of(stored) or not all_of(stored, (a, b) => holders.has(b, a)) {
-    fail Flaw.holders
-  }
+fn check_holders(stored: [Entry], holders: [Entry]) {
+  if in_order(holders.list()) != turned_around(stored) { fail Flaw.holders }
 }
 
-fn check_counts(holders: Relation, counts: Map<Pair, Int>) {
-  var expected = Map<Pair, Int>()
-  for _, row in holders.rows {
-    accounts = row.keys().sorted()
-    for at, high in accounts {
-      for low in accounts[..at] { expected.increment(Pair { low, high }) }
+fn check_counts(holders: [Entry], counts: Map<Entry, Int>) {
+  var expected = Map<Entry, Int>()
+  entries = in_order(holders.list())
+  for row in entries.chunks_by(entry => entry.0) {
+    for at, high in row {
+      for low in row[..at] { expected.increment((low.1, high.1)) }
     }
   }
 
   if counts != expected { fail Flaw.counts }
 }
 
-fn check_class(engine: Engine, account: Int) {
-  popular = engine.popular.has(account)
-  is_right = is_popular(popular, engine.view.degree(account), engine.settings.threshold) == popular
-    and engine.moving.has(account) == engine.class(account).is_moving
+fn check_class(graph: Graph, account: Number) {
+  (head, class) = (graph.rows.heads[account], graph.class(account))
+  popular = head.is_popular()
+  is_right = is_popular(popular, head.degree(), graph.settings.threshold) == popular
+    and graph.moving.has(account) == class.is_moving
+    and head.has_hub() == (class != :light)
   if not is_right { fail Flaw.classes }
 }

@@ -1,127 +1,151 @@
 // An engine in memory, kept in step with a journal on disk.
 //
 // The journal's snapshot is the whole engine, stored counts and unfinished moves included. Each
-// later record lists the changes of one transaction, so a link is saved together with its step.
-import bytes { Bytes }
-import ./engine { Change, Engine, Report, Settings }
-import ./journal { Entry, Problem, Turn }
+// later record lists the changes of one batch, so a link is saved together with its step.
+import io
+import ./batch { Batch }
+import ./engine { Settings }
+import ./journal { Problem, Turn }
 import ./layout { Position }
+import ./records
+import ./snapshot { Loader, State, UnknownFormat }
 
-data Record { changes: List<Change> }
-Record is Bytes { is_saved = true }
+pub type Database {
+  folder: Path,
+  seed: u64,
 
-// The only way to change a database's engine, so that no change can miss the journal.
-pub type Transaction {
-  pub readonly engine: Engine,
-  unsaved: List<Change> = [],
-  snapshot_size: Int,
+  // As of the last turn. Only this module changes it, so no change can miss the journal.
+  pub readonly state: State,
+
+  // How much of the journal `state` stands for. It's none if a turn failed partway, so that the
+  // next one reads everything again.
+  position: Position? = none,
 
   // What it would take to replay the changes since the snapshot, in the units of a report's work.
   replay_cost: Int = 0,
+  has_saved_changes: Bool = false,
+
+  record: List<u8> = [],  // Only a buffer.
 }
 
 // Apart from its work, a change costs about this much to read and to look up.
 const cost_of_change = 16
 
+// Each byte of the first version's snapshot costs about this much, so it's soon replaced.
+const cost_of_converting = 8
+
 // Below this, a replay is too quick to be worth a snapshot.
 const min_replay_cost = 200_000
 
-pub fn Transaction.apply(edit self, change: Change) -> Report? {
-  report = try @redo(change)
-  @unsaved.push(change)
-  report
+// About how many bytes a snapshot would have now. Writing one costs about half a unit for each.
+fn Database.snapshot_size(self) -> Int {
+  graph = @state.graph
+  graph.rows.heads.size + 10 * (graph.account_count + graph.totals.links + graph.counts.size)
 }
 
-fn Transaction.redo(edit self, change: Change) -> Report? {
-  report = try @engine.apply(change)
-  @replay_cost += cost_of_change + report.work()
-  report
-}
-
-// A snapshot is due once a replay would take about as long as reading one. That keeps opening quick
-// and the file small, and spreads the cost of a snapshot over as much other work.
-fn Transaction.is_snapshot_due(self) -> Bool {
-  @replay_cost >= max(min_replay_cost, @snapshot_size)
-}
-
-pub type Database {
-  folder: Path,
-  state: Transaction,
-
-  // How much of the journal `state` stands for. It's none if a transaction failed partway, so that
-  // the next one reads everything again.
-  position: Position?,
+// While it's busy, a program lets the journal run longer, so that growth alone never stops it for
+// a snapshot. When it's done, it takes one if that's quicker than the next program's replay.
+fn Database.is_snapshot_due(self, is_done: Bool) -> Bool {
+  limit = if is_done { @snapshot_size() / 2 } else { 2 * @snapshot_size() }
+  @has_saved_changes and @replay_cost >= max(min_replay_cost, limit)
 }
 
 pub fn create(folder: Path, settings: Settings) {
-  journal.create(folder, _ => bytes.encode(Engine(settings)))
+  journal.create(folder, add => State(settings, 0).save(add))
 }
 
 pub fn open(folder: Path) -> Database {
-  // The journal's snapshot replaces this.
-  engine = Engine(Settings { threshold: 4, step_size: 1 })
-  var database = Database {
-    folder,
-    state: Transaction { engine, snapshot_size: 0 },
-    position: none,
-  }
+  seed = Random.bytes(8).le64(0) else panic("asked for 8 random bytes")
 
+  // The journal's snapshot replaces this state.
+  state = State(Settings { threshold: 4, step_size: 1 }, seed)
+  var database = Database { folder, seed, state }
   database.position = database.catch_up().position
   database
 }
 
-// The state as of the last turn, for a long read that shouldn't hold other programs up.
-pub fn Database.engine(self) -> read Engine { @state.engine }
-
-fn Transaction.take_in(edit self, entry: Entry) {
-  match entry {
-    :piece(_) => fail Problem.unknown_format
-    :last_piece(snapshot) => {
-      engine = bytes.try_decode<Engine>(snapshot) else fail Problem.unknown_format
-      self = Transaction { engine, snapshot_size: snapshot.size }
-    }
-    :record(encoded) => {
-      record = bytes.try_decode<Record>(encoded) else fail Problem.unknown_format
-      for change in record.changes {
-        // Only changes that did something are saved.
-        if @redo(change) is none { fail Problem.damaged }
-      }
-    }
-  }
-}
-
 // Waits for a turn, and takes in what other programs have saved meanwhile.
 fn Database.catch_up(edit self) -> Turn {
-  known = @position.take()
-  journal.take_turn(@folder, known, entry => @state.take_in(entry))
+  (folder, known) = (copy @folder, @position.take())
+  var loader = Loader(), batch = Batch()
+  turn = journal.take_turn(folder, known, entry => match entry {
+    :piece(piece) => loader.add(piece)
+    :last_piece(piece) => {
+      is_first_version = loader.is_empty()
+      @state = replace(edit loader, Loader()).finish(piece, @seed)
+      @replay_cost = if is_first_version { cost_of_converting * piece.size } else { 0 }
+    }
+    :record(record) => {
+      if not records.decode(record, edit batch.requests) { fail Problem.unknown_format }
+      if batch.requests.size >= min_replay_batch { @replay(edit batch) }
+    }
+  }) catch UnknownFormat(_) {
+    fail Problem.unknown_format
+  }
+
+  @replay(edit batch)
+  turn
 }
 
-// Runs `work` on the latest state, while other programs wait. Its changes are saved all or nothing,
-// and are durable when this returns. If there are none, nothing is written.
-pub fn Database.transact<T: Owned>(edit self, work: fn(edit Transaction) -> T) -> T {
+// Short records are replayed together, so that their lookups overlap.
+const min_replay_batch = 1024
+
+fn Database.replay(edit self, edit batch: Batch) {
+  @apply(edit batch)
+
+  // Only changes that did something are saved.
+  if batch.changes != batch.requests.size { fail Problem.damaged }
+  batch.requests.clear()
+}
+
+fn Database.apply(edit self, edit batch: Batch) {
+  batch.look_up(edit @state.directory)
+  batch.apply(edit @state.graph)
+  batch.name_classes(@state.directory)
+  @replay_cost += cost_of_change * batch.changes + batch.work
+  @state.forget_emptied()
+}
+
+// Answers a batch on the latest state, while other programs wait. Its changes are saved all or
+// nothing, and are durable when this returns. If there are none, nothing is written.
+pub fn Database.answer(edit self, edit batch: Batch) {
   var turn = @catch_up()
-  outcome = work(edit @state)
-  has_changes = not @state.unsaved.is_empty()
-  if has_changes {
-    turn.append(bytes.encode(Record { changes: replace(edit @state.unsaved, []) }))
+  @apply(edit batch)
+  if batch.changes > 0 {
+    records.encode(batch, edit @record)
+    turn.append(@record)
+    @has_saved_changes = true
   }
 
   @position = turn.position
-  if has_changes and @state.is_snapshot_due() {
-    // The changes are saved either way, so this mustn't fail them.
-    @save_snapshot(turn) catch e { Log.line("mutuals: couldn't compact the database: {e}") }
+  if batch.changes > 0 and @is_snapshot_due(false) {
+    @save_snapshot(turn) catch e { warn(e) }
   }
-
-  outcome
 }
+
+// Call this after the last batch. A program that has changed nothing writes nothing here.
+pub fn Database.finish(edit self) {
+  if not @is_snapshot_due(true) { return }
+  {
+    turn = @catch_up()
+    @position = turn.position
+    if @is_snapshot_due(true) { @save_snapshot(turn) }
+  } catch e {
+    match e {
+      io.Error(error) => warn(error)
+      Problem(problem) => warn(problem.message)
+    }
+  }
+}
+
+// The changes are saved either way, so a snapshot that fails mustn't fail them.
+fn warn<T: Shown>(reason: T) { Log.line("mutuals: couldn't compact the database: {reason}") }
 
 // Replaces the journal with a snapshot now.
 pub fn Database.compact(edit self) { @save_snapshot(@catch_up()) }
 
 fn Database.save_snapshot(edit self, take turn: Turn) {
-  snapshot = bytes.encode(@state.engine)
-
-  // This comes first, so that a full disk isn't tried again after every transaction.
-  (@state.snapshot_size, @state.replay_cost) = (snapshot.size, 0)
-  @position = turn.replace_with(_ => snapshot)
+  // This comes first, so that a full disk isn't tried again after every batch.
+  @replay_cost = 0
+  @position = turn.replace_with(add => @state.save(add))
 }

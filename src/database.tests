@@ -1,29 +1,51 @@
 import io
 import random
 import system { FakeDisk }
-import ./accounts { Pair }
+import ./comparison { expect_same_state }
+import ./engine { Engine }
+import ./plain_replies { respond }
+import ./requests { Request }
 
 with Fs, Disk, FileInfo, FileControl = FakeDisk.new()
 
 const settings = Settings { threshold: 4, step_size: 1 }
 
-fn Database.apply(edit self, change: Change) -> ignorable Report? {
-  @transact((edit transaction) => transaction.apply(change))
+// Returns the reply.
+fn Database.ask(edit self, request: Request) -> ignorable Text {
+  var batch = Batch([request]), reply = List<u8>()
+  @answer(edit batch)
+  batch.print(edit reply)
+  reply.utf8_lossy().trim_suffix("\n")
 }
 
-fn Database.latest(edit self) -> Engine { @transact((edit transaction) => copy transaction.engine) }
+const step = Request { verb: :step }
 
-fn reopened() -> Engine { open("db").state.engine }
+fn add(low: Int, high: Int) -> Request { Request { verb: :add, low, high } }
 
-fn add(low: Int, high: Int) -> Change { :add(Pair { low, high }) }
+fn remove(low: Int, high: Int) -> Request { Request { verb: :remove, low, high } }
 
-fn random_change(edit rng: random.Rng) -> Change {
+fn after(changes: [Request]) -> Engine {
+  var plain = Engine(settings)
+  for change in changes { _ = respond(edit plain, change) }
+  plain
+}
+
+// Both this program and one that opens the file now have to be in the plain engine's state.
+fn Database.expect_state(edit self, plain: Engine) {
+  @ask(Request { verb: :stats })
+  reopened = open("db")
+  for state in [@state, reopened.state] {
+    expect_same_state(state.graph, state.directory.ids, plain)
+  }
+}
+
+fn random_change(edit rng: random.Rng) -> Request {
   low = rng.below(7)
-  pair = Pair { low, high: low + 1 + rng.below(7 - low) }
+  high = low + 1 + rng.below(7 - low)
   match rng.below(10) {
-    0 => :step
-    1..=5 => :add(pair)
-    else => :remove(pair)
+    0 => step
+    1..=5 => add(low, high)
+    else => remove(low, high)
   }
 }
 
@@ -34,35 +56,33 @@ test "two programs that take turns act as one engine, which reopens as it was" (
     change = random_change(edit rng)
     which = rng.below(2)
     if rng.below(8) == 0 { programs[rng.below(2)].compact() }
-    expect programs[which].apply(change) == expected.apply(change)
+    expect programs[which].ask(change) == respond(edit expected, change)
   }
 
-  // Bytes also show the order of the sets, which decides what a step moves next.
-  expect bytes.encode(reopened()) == bytes.encode(expected)
+  programs[0].expect_state(expected)
 }
 
 test "a change that does nothing writes nothing" {
   create("db", settings)
   var database = open("db")
-  database.apply(add(1, 2))
+  database.ask(add(1, 2))
   writes = Fs.changes_tried
-  expect database.apply(add(1, 2)) is none and database.apply(:step) is none
+  expect database.ask(add(1, 2)) == "unchanged" and database.ask(step) == "unchanged"
   expect Fs.changes_tried == writes
 }
 
 test "a change that couldn't be saved is forgotten" {
   create("db", settings)
   var database = open("db")
-  database.apply(add(1, 2))
-  saved = database.latest()
+  database.ask(add(1, 2))
 
   Fs.free_bytes = each(0, 5)
-  expect database.apply(add(1, 3)) fails io.Error { reason: :full, .. }
-  expect database.latest() == saved and reopened() == saved
+  expect database.ask(add(1, 3)) fails io.Error { reason: :full, .. }
+  database.expect_state(after([add(1, 2)]))
 
   Fs.free_bytes = 1000
-  expect database.apply(add(1, 3)) is not none
-  expect database.latest() == reopened()
+  expect database.ask(add(1, 3)) != "unchanged"
+  database.expect_state(after([add(1, 2), add(1, 3)]))
 }
 
 test "after a power cut during a move, it goes on from its last saved step" {
@@ -70,8 +90,8 @@ test "after a power cut during a move, it goes on from its last saved step" {
   var database = open("db"), expected = Engine(settings), states = List<Engine>()
   for contact in 10..14 {
     for account in [1, 2] {
-      database.apply(add(account, contact))
-      _ = expected.apply(add(account, contact))
+      database.ask(add(account, contact))
+      _ = respond(edit expected, add(account, contact))
     }
   }
 
@@ -82,46 +102,45 @@ test "after a power cut during a move, it goes on from its last saved step" {
   Disk.power_loss_after = each(0..20)
   var confirmed = 0
   {
-    while database.apply(:step) is not none { confirmed += 1 }
+    while database.ask(step) != "unchanged" { confirmed += 1 }
   } catch _ {}
 
   Disk.restart(each(0..10))
 
   database = open("db")
-  expect states[confirmed..].first_items(2).has(database.latest())
-  while database.apply(:step) is not none {}
-  expect reopened() == expected
+  saved = states[confirmed..].first_items(2)
+  database.expect_state(try saved.first_where(state => state.totals == database.state.graph.totals))
+  while database.ask(step) != "unchanged" {}
+  database.expect_state(expected)
 }
 
 fn file_size() -> Int { Fs.files["db/journal"].size }
 
 // Adds and removes one link, often enough to make a snapshot due.
+const churn = [add(8, 9), remove(8, 9)].repeat(6000)
+
 fn Database.churn(edit self) {
-  @transact(
-    (edit transaction) => for _ in 0..6000 {
-      _ = transaction.apply(add(8, 9))
-      _ = transaction.apply(:remove(Pair { low: 8, high: 9 }))
-    }
-  )
+  var batch = Batch(churn)
+  @answer(edit batch)
 }
 
 test "churn doesn't make the file grow" {
   create("db", settings)
   var database = open("db")
-  database.apply(add(1, 2))
+  database.ask(add(1, 2))
   for _ in 0..3 { database.churn() }
   expect file_size() < 500
-  expect reopened() == database.latest() and reopened().totals.updates == 36_001
+  database.expect_state(after([add(1, 2)] + churn.repeat(3)))
 }
 
 test "changes are saved even if there's no room to compact" {
   create("db", settings)
   var database = open("db")
-  database.apply(add(1, 2))
+  database.ask(add(1, 2))
   Fs.failing_changes = [3]  // The record's write, sync and mark go through.
   database.churn()
   expect file_size() > 100_000
 
-  database.apply(add(1, 3))
-  expect reopened() == database.latest() and reopened().totals.updates == 12_002
+  database.ask(add(1, 3))
+  database.expect_state(after([add(1, 2)] + churn + [add(1, 3)]))
 }

@@ -94,6 +94,10 @@ inline fn Directory.search(self, id: Account) -> Size {
   }
 }
 
+pub fn Directory.is_in_use(self, number: Number) -> Bool {
+  Account.of(@ids[number]) is some(id) and @find(id) == number
+}
+
 // Frees a number for another account, unless it's free already.
 pub fn Directory.forget(edit self, number: Number) {
   id = Account.of(@ids[number]) else return

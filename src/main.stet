@@ -5,6 +5,7 @@ import cli
 import io
 import ./accounts { Account }
 import ./audit
+import ./batch { Batch }
 import ./classes { Threshold }
 import ./database
 import ./engine { Settings, StepSize }
@@ -38,9 +39,11 @@ Options is cli.Cli { folder as "DB", command as "COMMAND" }
 Init is cli.Cli
 
 fn answer(folder: Path, request: Request) {
-  var opened = database.open(folder)
-  reply = opened.transact((edit transaction) => requests.respond(edit transaction, request))
-  io.write_stdout("{reply}\n")
+  var opened = database.open(folder), batch = Batch([request]), reply = List<u8>()
+  opened.answer(edit batch)
+  batch.print(edit reply)
+  io.write_stdout(reply)
+  opened.finish()
 }
 
 // A kill loses at most this many of settle's steps, and other programs wait for no more.
@@ -48,25 +51,20 @@ const steps_per_save = 32
 
 fn settle(folder: Path) {
   var opened = database.open(folder), steps = 0, work = 0
+  var batch = Batch(List.filled(steps_per_save, Request { verb: :step }))
   loop {
-    is_settled = opened.transact((edit transaction) => {
-      for _ in 0..steps_per_save {
-        report = transaction.apply(:step) else break
-        steps += 1
-        work += report.work()
-      }
-
-      transaction.engine.moving.is_empty()
-    })
-
-    if is_settled { break }
+    opened.answer(edit batch)
+    steps += batch.changes
+    work += batch.work
+    if opened.state.graph.moving.is_empty() { break }
   }
 
   io.write_stdout("settled work={work} steps={steps}\n")
+  opened.finish()
 }
 
 fn export(folder: Path) {
-  links = database.open(folder).engine().view.links()
+  links = database.open(folder).state.links()
   io.with_stdout(add => for link in links { add("add {link.low} {link.high}\n") })
 }
 
@@ -89,7 +87,7 @@ fn perform(folder: Path, command: Command) {
       opened.compact()
     }
     :verify => {
-      audit.check(database.open(folder).engine())
+      audit.check(database.open(folder).state)
       io.write_stdout("ok\n")
     }
   }

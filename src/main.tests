@@ -1,4 +1,5 @@
 // These tests run the real main on a simulated machine.
+import codec
 import tasks
 import server/scenarios { CommandResult, check_all_or_nothing, check_concurrent, run_command }
 import server/scenarios { HostProcess, becomes_true, power_loss, start_command }
@@ -223,5 +224,28 @@ test "counts are exact wherever a long move is cut off, and settle finishes it" 
       ask("settle").trim_prefix("settled ")
     )
     expect ask("count 1 2") == "40 plan=lookup work=1"
+  })
+}
+
+// The first version wrote this. It has a snapshot that was taken during two moves, and then a
+// record of a remove, a step and an add.
+const first_version_file =
+  "bXV0dWFsczHihcaP3byOxsgAAAAAAAAAJxJiVswbxc1lAAAAAAAAAIUOE1wv3JeypL/egsG6A9YEAYQ0EbFSs5N64oGv"
+    + "mWQNYQEMYQGBr5lsAWIKCwpiAQICZAoLDA0LYgECDGIBAg1iAQKBr5liAWINDGCGOAGDECRz+IkrrgzVAAgICgICYgEC"
+    + "YgECQPZWK3INKt4jAAAAAAAAAIFj7GPBb86C0CUghAELwEvdwU0pgtAlIIQCH/////////9/GExr+ktaCrI="
+
+test "a file from the first version opens, and takes changes" with scenarios {
+  scenarios.run(main, autostart: false, () => {
+    ask("init")
+    write_file("db/journal", codec.from_base64(first_version_file) else panic("bad base64"))
+    expect ask("stats")
+      == "accounts=7 links=8 heavy=1 moving=1 stored_counts=1 updates=10 work=17 max_work=3 "
+        + "promotions=2 demotions=0 threshold=4 step=1"
+    expect ask("count 1 2") == "3 plan=patch work=3"
+
+    expect ask("remove 2 9223372036854775807") == "removed work=2 moved=1 counts=0"
+    if each(false, true) { ask("compact") }
+    expect ask("step") == "stepped work=2 moved=1 counts=1 2:heavy"
+    expect ask("count 1 2") == "3 plan=lookup work=1" and ask("verify") == "ok"
   })
 }

@@ -1,8 +1,6 @@
-// What a caller can ask of an open database, and the one line that answers it.
+// What a caller can ask of an open database.
 import masks
 import ./accounts { Account, Pair }
-import ./database { Transaction }
-import ./engine { Change, Engine, Report }
 
 pub type Verb = add | remove | count | step | show | stats | refuse(BadRequest)
 
@@ -147,59 +145,4 @@ inline fn value_of_digits(eight: u64) -> u64 {
   pairs = ((eight *% (1 + (10 << 8))) >> 8) & 0x00ff_00ff_00ff_00ff
   fours = ((pairs *% (1 + (100 << 16))) >> 16) & 0x0000_ffff_0000_ffff
   (fours *% (1 + (10_000 << 32))) >> 32
-}
-
-pub fn respond(edit transaction: Transaction, request: Request) -> Text {
-  change: Change = match request.verb {
-    :add => :add(Pair { low: request.low, high: request.high })
-    :remove => :remove(Pair { low: request.low, high: request.high })
-    :step => :step
-    :count => {
-      answer = transaction.engine.count(Pair { low: request.low, high: request.high })
-      return "{answer.count} plan={answer.plan.name} work={answer.work}"
-    }
-    :show => return describe_account(transaction.engine, request.low)
-    :stats => return describe_totals(transaction.engine)
-    :refuse(reason) => return "error: {reason.message}"
-  }
-
-  report = transaction.apply(change) else return "unchanged"
-  describe_change(change, report)
-}
-
-fn describe_change(change: Change, report: Report) -> Text {
-  verb = match change {
-    :add(_) => "added"
-    :remove(_) => "removed"
-    :step => "stepped"
-  }
-
-  var line = "{verb} work={report.work()} moved={report.moved} counts={report.counts}"
-  for (account, class) in report.new_classes { line.add(" {account}:{class.name}") }
-  line
-}
-
-fn describe_account(engine: Engine, account: Account) -> Text {
-  stored = engine.view.stored.row_size(account)
-  "{engine.class(account).name} links={engine.view.degree(account)} stored={stored}"
-}
-
-fn describe_totals(engine: Engine) -> Text {
-  heavy = engine.popular.count(account => engine.class(account) is :heavy)
-  fields = [
-    "accounts={engine.view.account_count()}",
-    "links={engine.totals.links}",
-    "heavy={heavy}",
-    "moving={engine.moving.size}",
-    "stored_counts={engine.view.counts.size}",
-    "updates={engine.totals.updates}",
-    "work={engine.totals.work}",
-    "max_work={engine.totals.max_work}",
-    "promotions={engine.totals.promotions}",
-    "demotions={engine.totals.demotions}",
-    "threshold={engine.settings.threshold}",
-    "step={engine.settings.step_size}",
-  ]
-
-  fields.join(" ")
 }

@@ -3,8 +3,9 @@
 // The lines that arrive together are one transaction, and so share one sync. Other programs get
 // their turns between transactions.
 import io
-import ./database { Transaction }
-import ./requests { Request }
+import ./batch { Batch }
+import ./database
+import ./requests
 
 // The session went on to the end of its input, but refused some of the lines.
 pub data Refused { lines: Int }
@@ -15,14 +16,18 @@ pub Refused is Shown {
 
 pub fn run(folder: Path) {
   var opened = database.open(folder), unread = List<u8>(), refused = 0
+  var batch = Batch(), text = List<u8>()
   while io.read_stdin_chunk() is some(chunk) {
     unread.extend(chunk)
     if not chunk.has('\n') { continue }
 
-    var batch = List<Request>()
-    unread.remove_range(0, requests.parse_lines(unread, edit batch))
-    refused += batch.count(request => request.verb is :refuse(_))
-    io.write_stdout(opened.transact((edit transaction) => answer_all(edit transaction, batch)))
+    batch.requests.clear()
+    unread.remove_range(0, requests.parse_lines(unread, edit batch.requests))
+    refused += batch.requests.count(request => request.verb is :refuse(_))
+    opened.answer(edit batch)
+    text.clear()
+    batch.print(edit text)
+    io.write_stdout(text)
   }
 
   // A writer that died in the middle of "add 1 234" mustn't link 1 to 23.
@@ -31,14 +36,6 @@ pub fn run(folder: Path) {
     refused += 1
   }
 
+  opened.finish()
   if refused > 0 { fail Refused { lines: refused } }
-}
-
-fn answer_all(edit transaction: Transaction, batch: [Request]) -> Text {
-  var replies = ""
-  for request in batch {
-    replies.add("{requests.respond(edit transaction, request)}\n")
-  }
-
-  replies
 }

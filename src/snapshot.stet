@@ -1,6 +1,6 @@
 // Saves a graph and its directory in pieces, and puts them together again.
 import bytes { Bytes }
-import ./accounts { Account }
+import ./accounts { Account, Pair }
 import ./directory { Directory, Number, nobody, unused }
 import ./engine { Engine, Settings, Totals }
 import ./graph { Graph }
@@ -27,6 +27,28 @@ const contacts_per_piece = 64 * 1024
 
 pub fn State.new(settings: Settings, seed: u64) -> State {
   State { directory: Directory(seed), graph: Graph(settings) }
+}
+
+// Frees the numbers of accounts that have lost their last link. No batch may be under way.
+pub fn State.forget_emptied(edit self) {
+  for number in @graph.emptied.take() {
+    if @graph.rows.heads[number].degree() == 0 { @directory.forget(number) }
+  }
+}
+
+// Returns every link once, in order.
+pub fn State.links(self) -> List<Pair> {
+  var links = List<Pair>()
+  for number, low in @directory.ids {
+    for contact in @graph.contacts(u32(number)) {
+      high = @directory.ids[contact]
+      if low < high { links.push(Pair { low, high }) }
+    }
+  }
+
+  links.sort_by_int(link => link.high)
+  links.sort_by_int(link => link.low)
+  links
 }
 
 // Passes each piece but the last to `add`, and returns the last.
@@ -73,6 +95,8 @@ pub type Loader {
 }
 
 pub fn Loader.new() -> Loader { Loader {} }
+
+pub fn Loader.is_empty(self) -> Bool { @ids.size == 1 }
 
 pub fn Loader.add(edit self, piece: [u8]) {
   decoded = bytes.try_decode<Piece>(piece) else fail UnknownFormat {}

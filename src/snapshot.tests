@@ -16,9 +16,7 @@ fn State.change(edit self, edit plain: Engine, pair: Pair, is_add: Bool) {
   report = plain.apply(if is_add { :add(pair) } else { :remove(pair) })
   expect work?.counts == report?.counts and work?.moved == report?.moved
   expect @graph.count(low, high) == plain.count(pair)
-  for number in [low, high] {
-    if @graph.rows.heads[number].degree() == 0 { @directory.forget(number) }
-  }
+  @forget_emptied()
 }
 
 fn State.expect_same(self, plain: Engine) { expect_same_state(@graph, @directory.ids, plain) }
