@@ -1,7 +1,8 @@
 // Requests that are answered and saved together.
 //
 // A batch goes through stages, each of which needs only one part of the database, so several
-// batches can be in different stages at once: `look_up`, `apply`, `name_classes` and `print`.
+// batches can be in different stages at once: `look_up`, `apply`, `each_change` and `print`.
+import ./accounts { Account, Pair }
 import ./classes { Class }
 import ./directory { Directory, Number }
 import ./graph { Graph, Work }
@@ -19,7 +20,6 @@ pub type Batch {
 
   replies: List<Reply> = [],
   lines: List<Text> = [],
-  new_classes: List<(Size, Number, Class)> = [],  // With the line that each belongs at the end of.
 
   // How many of the requests changed something, and the sum of the work that they reported.
   pub readonly changes: Size = 0,
@@ -82,8 +82,8 @@ pub simd fn Batch.apply(edit self, edit graph: Graph) {
     }
 
     reply = match job.verb {
-      :add => @report(:added, graph.add(job.low, job.high), edit graph)
-      :remove => @report(:removed, graph.remove(job.low, job.high), edit graph)
+      :add => @report(:added, graph.add(job.low, job.high, () => @ids(at)), edit graph)
+      :remove => @report(:removed, graph.remove(job.low, job.high, () => @ids(at)), edit graph)
       :step => {
         steps += Int(not graph.moving.is_empty())
         @report(:stepped, graph.step(), edit graph)
@@ -124,10 +124,15 @@ fn Batch.report_in_full(
   edit self,
   effect: Effect,
   work: Work,
-  classes: [(Number, Class)],
+  new_classes: [(Account, Class)],
 ) -> Reply {
-  for (account, class) in classes { @new_classes.push((@lines.size, account, class)) }
-  @write(describe_change(effect, work.moved, work.counts), true)
+  var line = describe_change(effect, work.moved, work.counts)
+  for (account, class) in new_classes { line.add(" {account}:{class.name}") }
+  @write(line, true)
+}
+
+inline fn Batch.ids(self, at: Size) -> Pair {
+  Pair { low: @requests[at].low, high: @requests[at].high }
 }
 
 fn Batch.write(edit self, take line: Text, is_change: Bool) -> Reply {
@@ -163,13 +168,6 @@ fn describe_totals(graph: Graph) -> Text {
 pub inline fn Batch.each_change(self, visit: fn(Request)) {
   for at, reply in @replies {
     if reply is :changed(_, _, _) | :written(_, true) { visit(@requests[at]) }
-  }
-}
-
-// This has to come before the directory forgets an account that the batch emptied.
-pub fn Batch.name_classes(edit self, directory: Directory) {
-  for (line, account, class) in @new_classes.take() {
-    @lines[line].add(" {directory.ids[account]}:{class.name}")
   }
 }
 

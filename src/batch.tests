@@ -44,7 +44,6 @@ test "batches print what the plain engine does" (
 
     batch.look_up(edit directory)
     batch.apply(edit graph)
-    batch.name_classes(directory)
     var printed = List<u8>(), reported = List<Request>()
     batch.print(edit printed)
     batch.each_change(request => reported.push(request))

@@ -14,7 +14,7 @@ pub type Database {
   folder: Path,
   seed: u64,
 
-  // As of the last turn. Only this module changes it, so no change can miss the journal.
+  // As of the last turn.
   pub readonly state: State,
 
   // How much of the journal `state` stands for. It's none if a turn failed partway, so that the
@@ -47,7 +47,7 @@ fn Database.snapshot_size(self) -> Int {
 // a snapshot. When it's done, it takes one if that's quicker than the next program's replay.
 fn Database.is_snapshot_due(self, is_done: Bool) -> Bool {
   limit = if is_done { @snapshot_size() / 2 } else { 2 * @snapshot_size() }
-  @has_saved_changes and @replay_cost >= max(min_replay_cost, limit)
+  @replay_cost >= max(min_replay_cost, limit)
 }
 
 pub fn create(folder: Path, settings: Settings) {
@@ -56,10 +56,7 @@ pub fn create(folder: Path, settings: Settings) {
 
 pub fn open(folder: Path) -> Database {
   seed = Random.bytes(8).le64(0) else panic("asked for 8 random bytes")
-
-  // The journal's snapshot replaces this state.
-  state = State(Settings { threshold: 4, step_size: 1 }, seed)
-  var database = Database { folder, seed, state }
+  var database = Database { folder, seed, state: State.placeholder() }
   database.position = database.catch_up().position
   database
 }
@@ -91,41 +88,60 @@ fn Database.catch_up(edit self) -> Turn {
 const min_replay_batch = 1024
 
 fn Database.replay(edit self, edit batch: Batch) {
-  @apply(edit batch)
+  apply(edit batch, edit @state)
+  @state.forget_emptied()
+  @replay_cost += replay_cost_of(batch)
 
   // Only changes that did something are saved.
   if batch.changes != batch.requests.size { fail Problem.damaged }
   batch.requests.clear()
 }
 
-fn Database.apply(edit self, edit batch: Batch) {
-  batch.look_up(edit @state.directory)
-  batch.apply(edit @state.graph)
-  batch.name_classes(@state.directory)
-  @replay_cost += cost_of_change * batch.changes + batch.work
-  @state.forget_emptied()
+fn apply(edit batch: Batch, edit state: State) {
+  batch.look_up(edit state.directory)
+  batch.apply(edit state.graph)
 }
 
-// Answers a batch on the latest state, while other programs wait. Its changes are saved all or
-// nothing, and are durable when this returns. If there are none, nothing is written.
-pub fn Database.answer(edit self, edit batch: Batch) {
-  var turn = @catch_up()
-  @apply(edit batch)
-  if batch.changes > 0 {
-    records.encode(batch, edit @record)
-    turn.append(@record)
-    @has_saved_changes = true
-  }
+fn replay_cost_of(batch: Batch) -> Int { cost_of_change * batch.changes + batch.work }
 
-  @position = turn.position
-  if batch.changes > 0 and @is_snapshot_due(false) {
+// Runs `work` on the latest state, while other programs wait. It has to pass each batch that it
+// applies to `save`, in order. The batches of one call are saved all or nothing, and are durable
+// when it returns. If they changed nothing, nothing is written.
+pub fn Database.take_turn(
+  edit self,
+  work: fn(edit State, fn([Batch]) fails io.Error) fails io.Error,
+) {
+  var turn = @catch_up(), cost = 0, record = @record.take()
+  work(edit @state, batches => if batches.any(batch => batch.changes > 0) {
+    records.encode(batches, edit record)
+    turn.append(record)
+    cost += batches.sum(replay_cost_of)
+  })
+
+  @state.forget_emptied()
+  (@position, @record) = (turn.position, record)
+  if cost == 0 { return }
+
+  (@has_saved_changes, @replay_cost) = (true, @replay_cost + cost)
+  if @is_snapshot_due(false) {
     @save_snapshot(turn) catch e { warn(e) }
   }
 }
 
+// Answers one batch in a turn of its own, and returns it once it's durable.
+pub fn Database.answer(edit self, take batch: Batch) -> Batch {
+  var batches = [batch]
+  @take_turn((edit state, save) => {
+    apply(edit batches[0], edit state)
+    save(batches)
+  })
+
+  replace(edit batches[0], Batch())
+}
+
 // Call this after the last batch. A program that has changed nothing writes nothing here.
 pub fn Database.finish(edit self) {
-  if not @is_snapshot_due(true) { return }
+  if not (@has_saved_changes and @is_snapshot_due(true)) { return }
   {
     turn = @catch_up()
     @position = turn.position

@@ -12,9 +12,8 @@ const settings = Settings { threshold: 4, step_size: 1 }
 
 // Returns the reply.
 fn Database.ask(edit self, request: Request) -> ignorable Text {
-  var batch = Batch([request]), reply = List<u8>()
-  @answer(edit batch)
-  batch.print(edit reply)
+  var reply = List<u8>()
+  @answer(Batch([request])).print(edit reply)
   reply.utf8_lossy().trim_suffix("\n")
 }
 
@@ -119,10 +118,7 @@ fn file_size() -> Int { Fs.files["db/journal"].size }
 // Adds and removes one link, often enough to make a snapshot due.
 const churn = [add(8, 9), remove(8, 9)].repeat(6000)
 
-fn Database.churn(edit self) {
-  var batch = Batch(churn)
-  @answer(edit batch)
-}
+fn Database.churn(edit self) { _ = @answer(Batch(churn)) }
 
 test "churn doesn't make the file grow" {
   create("db", settings)

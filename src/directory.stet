@@ -16,6 +16,7 @@ const bucket_size = 16
 pub type Directory {
   pub readonly ids: List<Int>,  // By number.
   free: List<Number> = [],
+  pub readonly given: Int = 0,  // How many times a number has been given out.
 
   // A hash table with linear probing, whose size is a power of two. A slot is 0, or has a number in
   // the bits of `slots.size - 1`, and more of its id's hash in the bits above those.
@@ -70,6 +71,7 @@ pub inline fn Directory.find_or_add(edit self, id: Account, guess: Number = nobo
   if @slots[at] != 0 { return @slots[at] & @number_bits() }
 
   number = @free.pop() else u32.of(@ids.size) else panic("there are over 4 billion accounts")
+  @given += 1
   if number == @ids.size { @ids.push(id) } else { @ids[number] = id }
   @slots[at] = @tag(@hash(id)) | number
   if @slots.size < slots_for(@ids.size) { @rebuild() }

@@ -4,6 +4,7 @@
 //
 // It uses no ports, and the same changes always lead to the same answers. Recovery relies on that,
 // since it replays changes: an edit to what a change does has to keep old journals in mind.
+import ./accounts { Account, Pair }
 import ./classes { Class, is_popular }
 import ./directory { Number, nobody }
 import ./engine { Settings, Totals }
@@ -29,7 +30,7 @@ pub type Graph {
   pub readonly account_count: Size = 0,  // Of those that have a link.
 
   // These two are for the caller to take. An account that was emptied may have a link again since.
-  pub new_classes: List<(Number, Class)> = [],
+  pub new_classes: List<(Account, Class)> = [],
   pub emptied: List<Number> = [],
 }
 
@@ -141,9 +142,9 @@ fn Graph.count_by_parts(edit self, a: Number, b: Number) -> Answer {
   }
 }
 
-// `low` has the lower id, and neither is `nobody`. Like `remove` and `step`, this returns none and
-// changes nothing if there's nothing to do.
-pub inline fn Graph.add(edit self, low: Number, high: Number) -> Work? {
+// `ids` returns the two accounts' ids, which are seldom needed. Neither account is `nobody`. Like
+// `remove` and `step`, this returns none and changes nothing if there's nothing to do.
+pub inline fn Graph.add(edit self, low: Number, high: Number, ids: fn() -> Pair) -> Work? {
   (small, large) = @by_degree(low, high)
   if @rows.has_loose(small, large) or @stores(small, large) { return none }
 
@@ -166,10 +167,10 @@ pub inline fn Graph.add(edit self, low: Number, high: Number) -> Work? {
   @totals.links += 1
   degrees = (@rows.heads[small].degree(), @rows.heads[large].degree())
   @account_count += Int(degrees.0 == 1) + Int(degrees.1 == 1)
-  @finish_update(low, high, counts, degrees, @settings.threshold)
+  @finish_update(low, high, ids, counts, degrees, @settings.threshold)
 }
 
-pub inline fn Graph.remove(edit self, low: Number, high: Number) -> Work? {
+pub inline fn Graph.remove(edit self, low: Number, high: Number, ids: fn() -> Pair) -> Work? {
   (small, large) = @by_degree(low, high)
   if @rows.heads[small].degree() == 0 { return none }
 
@@ -194,7 +195,7 @@ pub inline fn Graph.remove(edit self, low: Number, high: Number) -> Work? {
   degrees = (@rows.heads[small].degree(), @rows.heads[large].degree())
   if degrees.0 == 0 { @note_emptied(small) }
   if degrees.1 == 0 { @note_emptied(large) }
-  @finish_update(low, high, counts, degrees, @settings.threshold / 2)
+  @finish_update(low, high, ids, counts, degrees, @settings.threshold / 2)
 }
 
 pub fn Graph.step(edit self) -> Work? {
@@ -214,14 +215,15 @@ inline fn Graph.finish_update(
   edit self,
   low: Number,
   high: Number,
+  ids: fn() -> Pair,
   counts: Int,
   degrees: (Size, Size),
   line: Int,
 ) -> Work {
   var work = Work { counts }
   if degrees.0 == line or degrees.1 == line or not @moving.is_empty() {
-    @reclassify(low)
-    @reclassify(high)
+    @reclassify(low, ids().low)
+    @reclassify(high, ids().high)
     work = @take_step(counts)
   }
 
@@ -265,7 +267,7 @@ inline fn adjust_counts(
 }
 
 // Starts, turns around or ends the account's move, after its number of links has changed.
-fn Graph.reclassify(edit self, account: Number) {
+fn Graph.reclassify(edit self, account: Number, id: Account) {
   head = copy @rows.heads[account]
   popular = is_popular(head.is_popular(), head.degree(), @settings.threshold)
   if popular == head.is_popular() {
@@ -274,20 +276,20 @@ fn Graph.reclassify(edit self, account: Number) {
   }
 
   if popular { @totals.promotions += 1 } else { @totals.demotions += 1 }
-  hub = if head.has_hub() { head.hub() } else { @new_hub(account) }
+  hub = if head.has_hub() { head.hub() } else { @new_hub(Hub(account, id)) }
   @rows.set_hub(account, hub, popular)
   @hubs[hub].set_demoting(not popular)
   if @class(account).is_moving {
     @moving.add(account)
-    @new_classes.push((account, @class(account)))
+    @new_classes.push((id, @class(account)))
   } else {
     @end_move_if_done(account)
   }
 }
 
-fn Graph.new_hub(edit self, account: Number) -> u32 {
+fn Graph.new_hub(edit self, take fresh: Hub) -> u32 {
   hub = @free_hubs.pop() else u32(@hubs.size)
-  if hub == @hubs.size { @hubs.push(Hub(account)) } else { @hubs[hub] = Hub(account) }
+  if hub == @hubs.size { @hubs.push(fresh) } else { @hubs[hub] = fresh }
   @counts.make_room(hub)
   hub
 }
@@ -328,10 +330,10 @@ fn Graph.end_move_if_done(edit self, account: Number) {
   class = @class(account)
   if class.is_moving { return }
   @moving.swap_remove(account)
-  @new_classes.push((account, class))
+  hub = @rows.heads[account].hub()
+  @new_classes.push((@hubs[hub].id, class))
   if class is :light {
-    hub = @rows.heads[account].hub()
-    @hubs[hub] = Hub(nobody)
+    @hubs[hub] = Hub(nobody, 0)
     @free_hubs.push(hub)
     @rows.clear_hub(account)
   }

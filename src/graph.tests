@@ -1,5 +1,4 @@
 import random
-import ./accounts { Account, Pair }
 import ./comparison { expect_same_state }
 import ./directory { unused }
 import ./engine { Change, Engine, Report }
@@ -7,12 +6,12 @@ import ./engine { Change, Engine, Report }
 // Here an account's id is its number.
 fn Graph.apply(edit self, change: Change) -> Report? {
   work = try match change {
-    :add(pair) => @add(u32(pair.low), u32(pair.high))
-    :remove(pair) => @remove(u32(pair.low), u32(pair.high))
+    :add(pair) => @add(u32(pair.low), u32(pair.high), () => pair)
+    :remove(pair) => @remove(u32(pair.low), u32(pair.high), () => pair)
     :step => @step()
   }
 
-  new_classes = @new_classes.take().map(((account, class)) => (Account(account), class))
+  new_classes = @new_classes.take()
   Report { links: Int(change is not :step), moved: work.moved, counts: work.counts, new_classes }
 }
 
@@ -72,11 +71,12 @@ test "so does one whose rows are long, at the default threshold and far above it
 test "nobody shares nothing, and has no link to remove" {
   var graph = Graph(Settings { threshold: 4, step_size: 8 })
   graph.grow_to(10)
-  for contact in 2..6 { _ = graph.add(1, u32(contact)) }
+  for contact in 2..6 { _ = graph.apply(:add(Pair { low: 1, high: contact })) }
   expect graph.count(nobody, nobody) == Answer { count: 0, plan: :intersect, work: 0 }
   expect graph.count(2, nobody) == Answer { count: 0, plan: :intersect, work: 0 }
   expect graph.count(nobody, 1) == Answer { count: 0, plan: :probe, work: 0 }
   for other in [nobody, 1, 2, 9] {
-    expect graph.remove(nobody, other) is none and graph.remove(other, nobody) is none
+    expect graph.remove(nobody, other, () => panic("nothing changes")) is none
+    expect graph.remove(other, nobody, () => panic("nothing changes")) is none
   }
 }

@@ -1,4 +1,5 @@
 // The stored contacts of an account that isn't light.
+import ./accounts { Account }
 import ./directory { Number }
 
 // A demotion gives contacts back in the order that a Set would have them in. Keeping that order
@@ -6,7 +7,13 @@ import ./directory { Number }
 // history, each mention of a contact adds it if it's absent, and removes it if it's there.
 type Order = history(List<Number>) | demoting(Set<Number>)
 
-pub type Hub { pub readonly account: Number, order: Order, size: Size, filter: Filter }
+pub type Hub {
+  pub readonly account: Number,
+  pub readonly id: Account,
+  order: Order,
+  size: Size,
+  filter: Filter,
+}
 
 // A bit for each contact, in a power of two of words. If it's exact, a contact's bit is its number,
 // and the last word stays 0 to answer for any larger one. That would be mostly empty for a small
@@ -31,8 +38,13 @@ fn Filter.of(history: [Number]) -> Filter {
 
 inline fn bit_of(contact: Number) -> u32 { u32(1) << Int(contact % 32) }
 
-pub fn Hub.new(account: Number, size: Size = 0, take history: List<Number> = []) -> Hub {
-  Hub { account, filter: Filter.of(history), size, order: :history(history) }
+pub fn Hub.new(
+  account: Number,
+  id: Account,
+  size: Size = 0,
+  take history: List<Number> = [],
+) -> Hub {
+  Hub { account, id, filter: Filter.of(history), size, order: :history(history) }
 }
 
 fn replay(history: [Number]) -> Set<Number> {
@@ -88,7 +100,7 @@ pub inline fn Hub.remove(edit self, contact: Number) {
 }
 
 // As when a table is rehashed, the cost is spread over the many changes that led here.
-fn Hub.tidy(edit self) { self = Hub(@account, @size, @contacts()) }
+fn Hub.tidy(edit self) { self = Hub(@account, @id, @size, @contacts()) }
 
 pub fn Hub.remove_last(edit self) -> Number {
   :demoting(contacts) = @order else panic("only a demoting account gives contacts back")

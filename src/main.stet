@@ -39,9 +39,8 @@ Options is cli.Cli { folder as "DB", command as "COMMAND" }
 Init is cli.Cli
 
 fn answer(folder: Path, request: Request) {
-  var opened = database.open(folder), batch = Batch([request]), reply = List<u8>()
-  opened.answer(edit batch)
-  batch.print(edit reply)
+  var opened = database.open(folder), reply = List<u8>()
+  opened.answer(Batch([request])).print(edit reply)
   io.write_stdout(reply)
   opened.finish()
 }
@@ -53,7 +52,7 @@ fn settle(folder: Path) {
   var opened = database.open(folder), steps = 0, work = 0
   var batch = Batch(List.filled(steps_per_save, Request { verb: :step }))
   loop {
-    opened.answer(edit batch)
+    batch = opened.answer(batch)
     steps += batch.changes
     work += batch.work
     if opened.state.graph.moving.is_empty() { break }

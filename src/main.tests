@@ -1,10 +1,13 @@
 // These tests run the real main on a simulated machine.
 import codec
+import random
 import tasks
 import server/scenarios { CommandResult, check_all_or_nothing, check_concurrent, run_command }
 import server/scenarios { HostProcess, becomes_true, power_loss, start_command }
 import server/scenarios { read_file_bytes, write_file }
+import ./engine { Engine }
 import ./model { Model }
+import ./plain_replies { respond }
 
 // Runs a command that has to succeed, and returns what it printed.
 fn ask(command: Str) -> ignorable Text {
@@ -140,7 +143,7 @@ test "a session's replies match the model's" (lines: List<(Verb, Few, Offset)>) 
     ask("init --threshold 4 --step 1")
     outcome = run_command("db run", input: input)
     expect outcome.exit_code == 0
-    expect outcome.stdout.lines().map(line => copy line.cut(' ').0) == expected
+    expect first_words(outcome.stdout) == expected
     expect ask("verify") == "ok"
   })
 }
@@ -249,3 +252,62 @@ test "a file from the first version opens, and takes changes" with scenarios {
     expect ask("count 1 2") == "3 plan=lookup work=1" and ask("verify") == "ok"
   })
 }
+
+// Returns input that takes several reads and batches, and the plain engine's replies to it.
+fn long_session(first_account: Int) -> (Text, Text) {
+  var plain = Engine(Settings { threshold: 20, step_size: 1 }), rng = random.new(1)
+  var input = "", replies = ""
+  for line in 0..12_000 {
+    (low, high) = (first_account + rng.below(4), first_account + 4 + rng.below(40))
+    is_add = (rng.below(8) > 0) == (line / 500 % 2 == 0)
+    (word, verb): (Str, requests.Verb) = if line % 5 == 0 {
+      ("count", :count)
+    } else if is_add {
+      ("add", :add)
+    } else {
+      ("remove", :remove)
+    }
+
+    input.add("{word} {high} {low}\n")
+    replies.add("{respond(edit plain, Request { verb, low, high })}\n")
+  }
+
+  (input, replies)
+}
+
+const long = long_session(1_000_000_000_000)
+
+fn updates_in(replies: Str) -> Int { replies.count(" moved=") }
+
+fn saved_updates() -> Int {
+  ask("stats").cut_text("updates=").1?.cut(' ').0.to_int() else panic("stats has no updates")
+}
+
+test "whatever fails, a long session prints the plain engine's replies, and only saved ones"
+    with scenarios {
+  set_time_limit(120s)
+  scenarios.run(main, autostart: false, () => {
+    ask("init --threshold 20 --step 1")
+    outcome = simulate(() => run_command("db run", input: long.0))
+    expect long.1.starts_with(outcome.stdout)
+    if outcome.exit_code == 0 { expect outcome.stdout == long.1 }
+    expect updates_in(outcome.stdout) <= saved_updates() <= updates_in(long.1)
+    expect ask("verify") == "ok"
+  })
+}
+
+test "long sessions at once each get their own answers, and lose nothing" with scenarios {
+  scenarios.run(main, autostart: false, () => {
+    ask("init --threshold 20 --step 1")
+    sessions = [long, long_session(100)]
+    outcomes = tasks.map(sessions, session => run_command("db run", input: session.0))
+    for i, outcome in outcomes {
+      expect outcome.exit_code == 0
+      expect first_words(outcome.stdout) == first_words(sessions[i].1)
+    }
+
+    expect saved_updates() == 2 * updates_in(long.1) and ask("verify") == "ok"
+  })
+}
+
+fn first_words(replies: Str) -> List<Text> { replies.lines().map(line => copy line.cut(' ').0) }

@@ -10,17 +10,21 @@ import ./requests { Request }
 
 const change_size = 16
 
-pub fn encode(batch: Batch, edit record: List<u8>) {
-  record.grow_to(1 + change_size * batch.changes, 0)
-  record.truncate(1 + change_size * batch.changes)
-  record[0] = 0
+pub fn encode(batches: [Batch], edit record: List<u8>) {
+  size = 1 + change_size * batches.sum(batch => batch.changes)
+  record.grow_to(size, 0)
+  record.truncate(size)
+  edit out = record[..]
+  out[0] = 0
   var at = 1
-  batch.each_change(request => {
-    flip = (request.low ^ request.high) * Int(request.verb is :remove)
-    record.store_le64(at, u64(request.low ^ flip))
-    record.store_le64(at + 8, u64(request.high ^ flip))
-    at += change_size
-  })
+  for batch in batches {
+    batch.each_change(request => {
+      flip = (request.low ^ request.high) * Int(request.verb is :remove)
+      out.store_le64(at, u64(request.low ^ flip))
+      out.store_le64(at + 8, u64(request.high ^ flip))
+      at += change_size
+    })
+  }
 }
 
 // Adds the record's changes to `changes`. Returns false if it isn't a record.

@@ -29,6 +29,9 @@ pub fn State.new(settings: Settings, seed: u64) -> State {
   State { directory: Directory(seed), graph: Graph(settings) }
 }
 
+// Stands in for a state that hasn't been read yet, or that other threads have.
+pub fn State.placeholder() -> State { State(Settings { threshold: 4, step_size: 1 }, 0) }
+
 // Frees the numbers of accounts that have lost their last link. No batch may be under way.
 pub fn State.forget_emptied(edit self) {
   for number in @graph.emptied.take() {
@@ -118,7 +121,8 @@ pub fn Loader.add(edit self, piece: [u8]) {
 fn Loader.add_hub(edit self, take saved: SavedHub) {
   SavedHub { account, is_popular, history } = take saved
   if account != nobody { @rows.set_hub(account, u32(@hubs.size), is_popular) }
-  @hubs.push(Hub(account, @rows.heads[account].stored_size(), history))
+  id = if account == nobody { 0 } else { Account(@ids[account]) }
+  @hubs.push(Hub(account, id, @rows.heads[account].stored_size(), history))
 }
 
 pub fn Loader.finish(take self, last_piece: [u8], seed: u64) -> State {
@@ -139,6 +143,7 @@ fn from_plain(plain: Engine, seed: u64) -> State {
   view = plain.view
   for id, _ in view.loose.rows { _ = numbers.find_or_add(id) }
   for id, _ in view.stored.rows { _ = numbers.find_or_add(id) }
+  loader.ids = numbers.ids
   loader.rows.grow_to(numbers.ids.size)
   for id, row in view.loose.rows {
     account = numbers.find(id)

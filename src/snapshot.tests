@@ -12,9 +12,15 @@ fn State.reloaded(self) -> State {
 fn State.change(edit self, edit plain: Engine, pair: Pair, is_add: Bool) {
   (low, high) = (@directory.find_or_add(pair.low), @directory.find_or_add(pair.high))
   @graph.grow_to(@directory.ids.size)
-  work = if is_add { @graph.add(low, high) } else { @graph.remove(low, high) }
+  work = if is_add {
+    @graph.add(low, high, () => pair)
+  } else {
+    @graph.remove(low, high, () => pair)
+  }
+
   report = plain.apply(if is_add { :add(pair) } else { :remove(pair) })
   expect work?.counts == report?.counts and work?.moved == report?.moved
+  expect @graph.new_classes.take() == (report?.new_classes else [])
   expect @graph.count(low, high) == plain.count(pair)
   @forget_emptied()
 }
