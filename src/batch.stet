@@ -65,8 +65,28 @@ pub simd fn Batch.look_up(edit self, edit directory: Directory) {
   @numbers = directory.ids.size
 }
 
-// How many jobs ahead the heads are fetched.
-const heads_ahead = 16
+// Memory is fetched for a group of jobs at a time. A prefetch holds the processor up until it has
+// found the page, and in a tight loop those waits overlap.
+const group_size = 16
+
+inline fn prefetch(jobs: [Job], graph: Graph) {
+  (next, later) = (jobs.first_items(group_size), jobs[min(group_size, jobs.size)..])
+  for job in later.first_items(group_size) {
+    graph.rows.prefetch_head(job.low)
+    graph.rows.prefetch_head(job.high)
+  }
+
+  var has_rows: u64 = 0
+  for at, job in next {
+    has_rows |= u64(graph.prefetch(job.low, job.high, job.verb is :count, job.verb is :add)) << at
+  }
+
+  while has_rows != 0 {
+    job = next[has_rows.trailing_zeros()]
+    graph.prefetch_rows(job.low, job.high, job.verb is :count, job.verb is :add)
+    has_rows &= has_rows - 1
+  }
+}
 
 pub simd fn Batch.apply(edit self, edit graph: Graph) {
   graph.grow_to(@numbers)
@@ -76,11 +96,7 @@ pub simd fn Batch.apply(edit self, edit graph: Graph) {
   var steps = 0
   jobs = @jobs.take()
   for at, job in jobs {
-    if jobs.get(at + heads_ahead) is some(later) {
-      graph.rows.heads.prefetch(later.low)
-      graph.rows.heads.prefetch(later.high)
-    }
-
+    if at % group_size == 0 { prefetch(jobs[at..], graph) }
     reply = match job.verb {
       :add => @report(:added, graph.add(job.low, job.high, () => @ids(at)), edit graph)
       :remove => @report(:removed, graph.remove(job.low, job.high, () => @ids(at)), edit graph)

@@ -29,6 +29,8 @@ pub type Graph {
   pub readonly totals: Totals = Totals {},
   pub readonly account_count: Size = 0,  // Of those that have a link.
 
+  scratch: List<Number> = [],  // Only a buffer.
+
   // These two are for the caller to take. An account that was emptied may have a link again since.
   pub new_classes: List<(Account, Class)> = [],
   pub emptied: List<Number> = [],
@@ -92,6 +94,35 @@ inline fn Graph.stores(self, account: Number, contact: Number) -> Bool {
   @rows.heads[account].has_hub() and @rows.has_holder(contact, account)
 }
 
+// Starts to fetch what an update will usually need beyond the two heads, with no branch that's hard
+// to predict. Returns true if it's worth calling `prefetch_rows` too.
+pub inline fn Graph.prefetch(self, a: Number, b: Number, is_count: Bool, is_add: Bool) -> Bool {
+  (small, large) = @by_degree(a, b)
+  (few, many) = (@rows.heads[small], @rows.heads[large])
+  @rows.prefetch_end(large)
+  is_stored = many.has_hub() & (not is_count)
+  if @hubs.get(many.hub() * u32(is_stored)) is some(hub) {
+    hub.prefetch(small * u32(is_stored))
+    hub.prefetch_end()
+  }
+
+  few.is_spilled() | (many.is_spilled() & (not is_add) & (not is_stored))
+}
+
+pub inline fn Graph.prefetch_rows(self, a: Number, b: Number, is_count: Bool, is_add: Bool) {
+  (small, large) = @by_degree(a, b)
+  (few, many) = (@rows.heads[small], @rows.heads[large])
+  if few.is_spilled() {
+    @rows.prefetch_row(small)
+    if few.has_hub() and many.has_hub() { @counts.prefetch(few.hub(), many.hub()) }
+  } else if many.has_hub() and is_count {
+    hub = @hubs[many.hub()]
+    for contact in few.lanes() { hub.prefetch(contact) }
+  }
+
+  if many.is_spilled() and not is_add { @rows.prefetch_row(large) }
+}
+
 // The two are different accounts, or else both `nobody`.
 pub inline fn Graph.count(edit self, a: Number, b: Number) -> Answer {
   (small, large) = @by_degree(a, b)
@@ -113,9 +144,9 @@ pub inline fn Graph.count(edit self, a: Number, b: Number) -> Answer {
 }
 
 // Counts the account's loose contacts that the holder stores.
-inline fn Graph.probe(self, account: Number, holder: Number) -> Int {
+inline fn Graph.probe(edit self, account: Number, holder: Number) -> Int {
   hub = @hubs[@rows.heads[holder].hub()]
-  hub.count_among(@rows.loose(account), contact => @rows.has_holder(contact, holder))
+  hub.count_among(@rows.loose(account), edit @scratch, contact => @rows.has_holder(contact, holder))
 }
 
 // The equation at the top of src/view.stet, which serves for any two accounts.
@@ -313,6 +344,7 @@ fn Graph.take_step(edit self, counts: Int) -> Work {
 
 fn Graph.promote_one(edit self, account: Number) -> Int {
   contact = @rows.give_to_hub(account)
+  @rows.prefetch_head(@rows.loose(account).last_items(8).first() else nobody)
   counts = @store(account, contact)
   @rows.add_holder(contact, account)
   counts

@@ -1,4 +1,5 @@
 // The stored contacts of an account that isn't light.
+import masks
 import ./accounts { Account }
 import ./directory { Number }
 
@@ -15,28 +16,38 @@ pub type Hub {
   filter: Filter,
 }
 
-// A bit for each contact, in a power of two of words. If it's exact, a contact's bit is its number,
-// and the last word stays 0 to answer for any larger one. That would be mostly empty for a small
-// hub in a large graph, so there numbers wrap around, and a bit that's set only means "perhaps".
-type Filter { words: List<u32>, is_exact: Bool }
+// Marks the contacts in a power of two of words. If it's exact, a contact's bit is its number, and
+// the last word stays 0 to answer for any larger one. That would be mostly empty for a small hub in
+// a large graph, so there it's a Bloom filter: numbers wrap around, each sets two bits of its word,
+// and finding both only means "perhaps".
+type Filter { words: List<u32>, is_exact: Bool } where words.size > 0
 
-// How sparse a filter is kept, for each mention in the history.
-const bits_per_contact = 32
+// A Bloom filter has at least this many bits for each mention in the history. More would spare
+// some false alarms, but filters would fall out of the cache.
+const bits_per_contact = 12
+
+inline fn bloom_size(history: Size) -> Size { 1 + history * bits_per_contact / 32 }
 
 fn Filter.of(history: [Number]) -> Filter {
   exact_size = Int(history.max() else 0) / 32 + 2
-  wanted = min(exact_size, 1 + history.size * bits_per_contact / 32)
+  wanted = min(exact_size, bloom_size(history.size))
   var words = List.filled(1 << (wanted - 1).bit_width(), u32(0))
-  is_exact = words.size >= exact_size
-  for contact in history {
-    edit word = words[Int(contact / 32) & (words.size - 1)]
-    word = if is_exact { word ^ bit_of(contact) } else { word | bit_of(contact) }
+  if words.size >= exact_size {
+    for contact in history { words[contact / 32] ^= exact_bit(contact) }
+  } else {
+    for contact in history {
+      words[Int(contact / 32) & (words.size - 1)] |= bloom_bits(contact)
+    }
   }
 
-  Filter { words, is_exact }
+  Filter { is_exact: words.size >= exact_size, words }
 }
 
-inline fn bit_of(contact: Number) -> u32 { u32(1) << Int(contact % 32) }
+inline fn exact_bit(contact: Number) -> u32 { u32(1) << Int(contact % 32) }
+
+inline fn bloom_bits(contact: Number) -> u32 {
+  exact_bit(contact) | (u32(1) << Int((contact *% 0x9e37_79b1) >> 27))
+}
 
 pub fn Hub.new(
   account: Number,
@@ -76,11 +87,14 @@ pub inline fn Hub.add(edit self, contact: Number) {
   history.push(contact)
   @size += 1
 
-  (at, words) = (Int(contact / 32), @filter.words.size)
-  is_sparse = history.size * bits_per_contact < words * 32
-  has_room = if @filter.is_exact { at < words - 1 } else { is_sparse }
-  if has_room {
-    @filter.words[at & (words - 1)] |= bit_of(contact)
+  (at, words, is_exact) = (Int(contact / 32), @filter.words.size, @filter.is_exact)
+  needed = if is_exact { at + 2 } else { bloom_size(history.size) }
+  if needed <= words {
+    @filter.words[at & (words - 1)] |= if is_exact {
+      exact_bit(contact)
+    } else {
+      bloom_bits(contact)
+    }
   } else {
     @filter = Filter.of(history)
   }
@@ -89,7 +103,7 @@ pub inline fn Hub.add(edit self, contact: Number) {
 // The contact is there.
 pub inline fn Hub.remove(edit self, contact: Number) {
   @size -= 1
-  if @filter.is_exact { @filter.words[contact / 32] &= ~bit_of(contact) }
+  if @filter.is_exact { @filter.words[contact / 32] &= ~exact_bit(contact) }
   match edit @order {
     :history(history) => {
       history.push(contact)
@@ -109,20 +123,59 @@ pub fn Hub.remove_last(edit self) -> Number {
   last
 }
 
-// Counts those of `contacts` that are stored here. `is_stored` knows, but is slow to ask.
-pub inline fn Hub.count_among(self, contacts: [Number], is_stored: fn(Number) -> Bool) -> Int {
-  words = @filter.words[..]
-  last = words.size - 1
+pub inline fn Hub.prefetch(self, contact: Number) {
+  @filter.words.prefetch(Int(contact / 32) & (@filter.words.size - 1))
+}
+
+pub inline fn Hub.prefetch_end(self) {
+  if @order is :history(history) { history.prefetch(history.size) }
+}
+
+// Counts those of `contacts` that are stored here. `is_stored` knows, but is slow to ask, so it's
+// only asked about the filter's suspects. `scratch` is only a buffer.
+pub inline fn Hub.count_among(
+  self,
+  contacts: [Number],
+  edit scratch: List<u32>,
+  is_stored: fn(Number) -> Bool,
+) -> Int {
+  if @filter.is_exact { return @filter.count_exactly(contacts) }
+  scratch.grow_to(contacts.size + lanes, 0)
+  suspects = @filter.find_suspects(contacts, edit scratch)
+  scratch[..suspects].count(is_stored)
+}
+
+const lanes = 16
+
+inline fn Filter.count_exactly(self, contacts: [Number]) -> Int {
+  words = @words[..]
   var count = 0
-  if @filter.is_exact {
-    for contact in contacts {
-      count += Int(words[min(Int(contact / 32), last)] & bit_of(contact) != 0)
-    }
-  } else {
-    for contact in contacts {
-      if words[Int(contact / 32) & last] & bit_of(contact) != 0 { count += Int(is_stored(contact)) }
-    }
+  for contact in contacts {
+    count += Int((words[min(Int(contact / 32), words.size - 1)] >> Int(contact % 32)) & 1)
   }
 
   count
+}
+
+// Puts the contacts that may be there at the start of `out`, and returns how many those are.
+inline fn Filter.find_suspects(self, contacts: [Number], edit out: [u32]) -> Size {
+  require out.size >= contacts.size + lanes
+
+  words = @words[..]
+
+  // Nothing here waits for a word to arrive, so many are on their way at once.
+  for at, contact in contacts { out[at] = words[Int(contact / 32) & (words.size - 1)] }
+  for at, contact in contacts { out[at] = ~out[at] & bloom_bits(contact) }
+  for k in 0..lanes { out[contacts.size + k] = 1 }
+  var suspects = 0
+  for at in 0..contacts.size by lanes {
+    var found = masks.bitmask_x16(k => out[at + k] == 0)
+    while found != 0 {
+      out[suspects] = contacts[at + found.trailing_zeros()]
+      suspects += 1
+      found &= found - 1
+    }
+  }
+
+  suspects
 }

@@ -5,6 +5,7 @@ type Stride = Int where 1 <= it <= 300
 // The stride decides whether the filter is exact, and it changes as the hub grows.
 test "a hub acts as a Set, in its order too" (seed: u16, stride: Stride) {
   var hub = Hub(1, 7), expected = Set<Number>(), rng = random.new(seed), is_demoting = false
+  var scratch = List<Number>()
   everyone = List.filled_by(60, i => u32(1 + i * stride))
   for turn in 0..300 {
     contact = everyone[rng.below(min(everyone.size, 2 + turn / 2))]
@@ -21,12 +22,13 @@ test "a hub acts as a Set, in its order too" (seed: u16, stride: Stride) {
       hub.add(contact)
     }
 
-    expect hub.count_among([contact, u32.max_value()], each => expected.has(each))
+    expect hub.count_among([contact, u32.max_value()], edit scratch, each => expected.has(each))
       == Int(expected.has(contact))
     if turn % 10 == 0 {
       expect hub.contacts() == expected.keys() and hub.history().size <= 3 * expected.size + 16
       for each in [hub, Hub(1, 7, hub.size, hub.history())] {
-        expect each.count_among(everyone, other => expected.has(other)) == expected.size
+        expect each.count_among(everyone, edit scratch, other => expected.has(other))
+          == expected.size
       }
     }
   }

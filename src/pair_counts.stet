@@ -21,6 +21,10 @@ pub fn PairCounts.make_room(edit self, hub: u32) {
   if hub < max_dense_hubs { @dense.grow_to(triangle(Int(hub) + 1), 0) }
 }
 
+pub inline fn PairCounts.prefetch(self, a: u32, b: u32) {
+  @dense.prefetch(triangle(min(max(a, b), max_dense_hubs)) + min(a, b))
+}
+
 pub inline fn PairCounts.get(self, a: u32, b: u32) -> u32 {
   (low, high) = (min(a, b), max(a, b))
   if high < max_dense_hubs { return @dense[triangle(high) + low] }

@@ -105,8 +105,9 @@ inline fn parse_usual(window: [u8]) -> (Request, Size)? {
   start = openings[Int(first & 3)]
   others = masks.bitmask_x64(k => window[look_behind + k] -% '0' > 9)
 
-  // The verb's own letters are skipped by their shape, so that finding the next line doesn't wait
-  // for the lookup above.
+  // The next line can't start until this is known, so it depends on nothing else.
+  newline = masks.bitmask_x64(k => window[look_behind + k] == '\n').trailing_zeros()
+
   after_verb = others & (others +% 1)
   space = after_verb.trailing_zeros()
   end = (after_verb & (after_verb -% 1)).trailing_zeros()
@@ -115,8 +116,7 @@ inline fn parse_usual(window: [u8]) -> (Request, Size)? {
   if not (1 <= a_size <= 19 and 1 <= b_size <= 19) { return none }
   if window[look_behind + space] != ' ' { return none }
 
-  newline = end + Int(window[look_behind + end] == '\r')
-  if window[look_behind + newline] != '\n' { return none }
+  if newline != end + Int(window[look_behind + end] == '\r') { return none }
 
   a = number_before(window, look_behind + space, a_size)
   b = number_before(window, look_behind + end, b_size)

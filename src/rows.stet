@@ -3,7 +3,9 @@
 //
 // An account's *head* is one cache line, and for most accounts that's everything. One with more
 // contacts than fit there, or with a hub (src/hubs.stet), has *spilled* its row into a pool.
+import hint
 import masks
+import cpu/simd512
 import ./directory { Number, nobody }
 
 // Both kinds of head have `degree` and `marks`. The low bits of `marks` say which lanes are
@@ -40,6 +42,9 @@ inline fn Head.held_lanes(self) -> u32 { @words[marks_word] & lane_marks }
 inline fn Head.start(self) -> Size { block_size * Int(@words[block_word]) }
 
 pub inline fn Head.loose_size(self) -> Size { @words[loose_word + 2 * Int(not @is_spilled())] }
+
+// A short head's contacts, and then `nobody` in each spare lane.
+pub inline fn Head.lanes(self) -> [Number] { @words[..short_lanes] }
 
 pub inline fn Head.stored_size(self) -> Int { @degree() - @loose_size() }
 
@@ -87,6 +92,20 @@ pub inline fn Rows.loose(self, account: Number) -> [Number] {
   }
 }
 
+pub inline fn Rows.prefetch_head(self, account: Number) { @heads[account].words.prefetch(0) }
+
+// The account has spilled.
+pub inline fn Rows.prefetch_row(self, account: Number) {
+  head = @heads[account]
+  if head.is_indexed() { return }
+  for at in 0..head.loose_size() by block_size { @pool.prefetch(head.start() + at) }
+}
+
+pub inline fn Rows.prefetch_end(self, account: Number) {
+  head = @heads[account]
+  @pool.prefetch((head.start() + head.words[loose_word]) * Int(head.is_spilled()))
+}
+
 // Neither account may be `nobody`.
 pub inline fn Rows.has_loose(self, account: Number, contact: Number) -> Bool {
   head = @heads[account]
@@ -122,10 +141,17 @@ pub inline fn Rows.overlap(edit self, few: Number, many: Number) -> Int {
   }
 
   if small.is_spilled() { return @overlap_by_marking(few, many) }
+  size = large.loose_size()
+  small.count_in_row(@pool[large.start()..large.start() + size.round_up(block_size)], size)
+}
+
+// `blocks` has a row of `size` contacts, and whatever follows it in its last block.
+simd fn Head.count_in_row(self, blocks: [Number], size: Size) -> Int {
+  hint.no_inline()
+  simd512.enable()
   var count = 0
-  for at in 0..large.loose_size() by block_size {
-    block = @pool[large.start() + at..large.start() + at + block_size]
-    count += small.count_among(block, min(block_size, large.loose_size() - at))
+  for at in 0..size by block_size {
+    count += @count_among(blocks[at..at + block_size], min(block_size, size - at))
   }
 
   count
