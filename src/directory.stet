@@ -126,7 +126,9 @@ inline fn slots_for(numbers: Size) -> Size { min(numbers + numbers / 3 + 1, 1 <<
 
 simd fn Directory.rebuild(edit self) {
   @slots = []
-  @slots = List.filled(max(bucket_size, 1 << (slots_for(@ids.size) - 1).bit_width()), 0)
+
+  // This writes the zeros. A page that's first read and then written would be mapped twice.
+  @slots.grow_by(max(bucket_size, 1 << (slots_for(@ids.size) - 1).bit_width()), 0)
   @free.clear()
   for number in 1..@ids.size {
     if @ids.get(number + 32) is some(later) { @slots.prefetch(@home(@hash(later))) }

@@ -5,6 +5,7 @@
 // contacts than fit there, or with a hub (src/hubs.stet), has *spilled* its row into a pool.
 import hint
 import masks
+import parallel
 import cpu/simd512
 import ./directory { Number, nobody }
 
@@ -68,15 +69,26 @@ const last_scanned_class = 10
 inline fn Head.is_indexed(self) -> Bool { @words[class_word] > last_scanned_class }
 
 pub type Rows {
-  pub readonly heads: List<Head> = [Head { words: [0; 16] }],  // By number.
+  pub readonly heads: List<Head>,  // By number.
   pool: List<Number> = [],
   free_blocks: List<List<u32>> = List.filled(class_count, []),  // By size class.
   positions: Map<(Number, Number), u32> = Map(),                // By account and contact.
   more_holders: Map<Number, List<Number>> = Map(),
-  scratch: List<u32> = [0],  // A bit for each number, all 0 between calls.
+  scratch: List<u32>,  // A bit for each number, all 0 between calls.
 }
 
-pub fn Rows.new() -> Rows { Rows {} }
+pub fn Rows.new(numbers: Size = 1, pool_size: Size = 0) -> Rows {
+  var table = Rows {
+    heads: List.filled(numbers, Head { words: [0; 16] }),
+    scratch: List.filled(numbers.ceil_div(32), 0),
+  }
+
+  // A list that's large from the start gets huge pages.
+  table.pool.reserve(pool_size)
+  table
+}
+
+pub fn Rows.pool_size(self) -> Size { @pool.size }
 
 pub fn Rows.grow_to(edit self, numbers: Size) {
   @heads.grow_to(numbers, Head { words: [0; 16] })
@@ -406,7 +418,8 @@ pub data PackedRows {
   held: List<u16> = [],
   contacts: List<Number> = [],
 
-  // For each spilled one: its degree, loose size, loose contacts, number of holders and holders.
+  // For each spilled one: its place among these accounts, its degree, and then its loose contacts
+  // and its holders, each after their count.
   spilled: List<u32> = [],
 }
 
@@ -418,7 +431,7 @@ pub simd fn Rows.pack(self, first: Size, end: Size) -> PackedRows {
     head = @heads[account]
     if head.is_spilled() {
       packed.shapes.push(spilled_shape)
-      packed.spilled.extend([u32(head.degree()), u32(head.loose_size())])
+      packed.spilled.extend([u32(account - first), u32(head.degree()), u32(head.loose_size())])
       packed.spilled.extend(@loose(u32(account)))
       holders = @holders(u32(account))
       packed.spilled.push(u32(holders.size))
@@ -439,29 +452,45 @@ pub simd fn Rows.pack(self, first: Size, end: Size) -> PackedRows {
   packed
 }
 
-// Adds rows for the next numbers. Their hubs are left for `set_hub`.
-pub simd fn Rows.unpack(edit self, take packed: PackedRows) {
-  first = @heads.size
-  @grow_to(first + packed.shapes.size)
-  packed.contacts.grow_by(block_size, nobody)
-  var shorts = 0, at = 0, spilled = packed.spilled[..]
-  for i, shape in packed.shapes {
-    if shape == spilled_shape {
-      spilled = spilled[@unpack_spilled(u32(first + i), spilled)..]
-    } else if shape > 0 {
-      lanes = packed.contacts[at..at + block_size]
-      var words = [u32(0); 16]
-      for k in 0..16 {
-        words[k] = if k < shape { lanes[k] } else { nobody }
-      }
-
-      edit head = @heads[first + i]
-      head.words = words
-      (head.words[marks_word], head.words[degree_word]) = (packed.held[shorts], shape)
-      (shorts, at) = (shorts + 1, at + shape)
+// Fills empty rows from `first` on, with `size` accounts in each piece but the last. Their hubs are
+// left for `set_hub`.
+pub fn Rows.unpack(edit self, first: Size, size: Size, pieces: [PackedRows]) {
+  edit heads = @heads[first..]
+  parallel.each_index(pieces.size, k => unpack_short(pieces[k], edit heads.chunk_up_to(k, size)))
+  for k, packed in pieces {
+    var at = 0
+    while at < packed.spilled.size {
+      at += 1
+        + @unpack_spilled(u32(first + k * size + packed.spilled[at]), packed.spilled[at + 1..])
     }
   }
 }
+
+simd fn unpack_short(packed: PackedRows, edit heads: [Head]) {
+  var shorts = 0, at = 0
+  for i, shape in packed.shapes {
+    if shape == 0 or shape == spilled_shape { continue }
+    edit words = heads[i].words
+    if at + block_size <= packed.contacts.size {
+      lanes = packed.contacts[at..at + block_size]
+      for k in 0..block_size { words[k] = lanes[k] & lane_masks[Int(shape)][k] }
+    } else {
+      words[..shape].copy_from(packed.contacts[at..at + shape])
+    }
+
+    words[marks_word] = packed.held[shorts]
+    words[degree_word] = shape
+    shorts += 1
+    at += shape
+  }
+}
+
+// For each size, all ones in that many lanes.
+const lane_masks = List.filled_by(short_lanes + 1, size => {
+  var mask = [u32(0); block_size]
+  mask[..size].fill(u32.max_value())
+  mask
+})
 
 // Returns how many of the words were this account's.
 fn Rows.unpack_spilled(edit self, account: Number, packed: [u32]) -> Size {

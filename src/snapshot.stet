@@ -1,5 +1,6 @@
 // Saves a graph and its directory in pieces, and puts them together again.
 import bytes { Bytes }
+import parallel
 import ./accounts { Account, Pair }
 import ./directory { Directory, Number, nobody, unused }
 import ./engine { Engine, Settings, Totals }
@@ -10,10 +11,14 @@ import ./rows { PackedRows, Rows }
 
 pub data State { directory: Directory, graph: Graph }
 
-// Accounts come first, in the order of their numbers from 1, and then hubs in the order of theirs.
-// There's an id for each account that has a link.
-type Piece = accounts(ids: List<Account>, rows: PackedRows) | hubs(List<SavedHub>)
+// After `start` come the accounts in the order of their numbers, with an id for each that has a
+// link, and then the hubs in the order of theirs.
+type Piece = start(Sizes) | accounts(ids: List<Account>, rows: PackedRows) | hubs(List<SavedHub>)
+
 Piece is Bytes { is_saved = true }
+
+// `pool` is only a hint of the room that long rows will need.
+data Sizes { numbers: Size = 0, accounts_per_piece: Size = 0, pool: Size = 0 }
 
 data SavedHub { account: Number, is_popular: Bool, history: List<Number> }
 
@@ -21,9 +26,10 @@ data SavedHub { account: Number, is_popular: Bool, history: List<Number> }
 data Summary { settings: Settings, totals: Totals, counts: List<PairCount>, moving: List<Number> }
 Summary is Bytes { is_saved = true }
 
-// These keep a usual piece small enough for the processor's cache.
-const accounts_per_piece = 4096
-const contacts_per_piece = 64 * 1024
+// A usual piece fits in a core's cache, and the cores share out this many at a time.
+const accounts_per_piece = 1024
+const contacts_per_piece = 16 * 1024
+const pieces_at_once = 32
 
 pub fn State.new(settings: Settings, seed: u64) -> State {
   State { directory: Directory(seed), graph: Graph(settings) }
@@ -54,29 +60,57 @@ pub fn State.links(self) -> List<Pair> {
   links
 }
 
-// Passes each piece but the last to `add`, and returns the last.
-pub fn State.save<E>(self, add: fn([u8]) fails E) -> List<u8> {
-  heads = @graph.rows.heads[..]
-  for first in 1..heads.size by accounts_per_piece {
-    end = min(first + accounts_per_piece, heads.size)
-    var ids = List<Account>()
-    for number in first..end {
-      if heads[number].degree() > 0 { ids.push(Account(@directory.ids[number])) }
-    }
+// Which numbers or hubs go in a piece.
+type Part = accounts(first: Size, end: Size) | hubs(first: Size, end: Size)
 
-    add(bytes.encode(Piece.accounts(ids, @graph.rows.pack(first, end))))
+fn State.parts(self) -> List<Part> {
+  var parts = List<Part>(), first_hub = 0, contacts = 0
+  heads = @graph.rows.heads[..]
+  for first in 0..heads.size by accounts_per_piece {
+    parts.push(:accounts(first, min(first + accounts_per_piece, heads.size)))
   }
 
-  var saved = List<SavedHub>(), contacts = 0
   for at, hub in @graph.hubs {
-    history = hub.history()
-    contacts += 1 + history.size
-    is_popular = heads[hub.account].is_popular()
-    saved.push(SavedHub { account: hub.account, is_popular, history })
+    contacts += 1 + heads[hub.account].stored_size()
     if contacts >= contacts_per_piece or at == @graph.hubs.size - 1 {
-      add(bytes.encode(Piece.hubs(saved.take())))
-      contacts = 0
+      parts.push(:hubs(first_hub, at + 1))
+      (first_hub, contacts) = (at + 1, 0)
     }
+  }
+
+  parts
+}
+
+fn State.piece(self, part: Part) -> Piece {
+  heads = @graph.rows.heads[..]
+  match part {
+    :accounts(first, end) => {
+      var ids = List<Account>()
+      for number in first..end {
+        if heads[number].degree() > 0 { ids.push(Account(@directory.ids[number])) }
+      }
+
+      :accounts(ids, @graph.rows.pack(first, end))
+    }
+    :hubs(first, end) => :hubs(@graph.hubs[first..end].map(hub => SavedHub {
+      account: hub.account,
+      is_popular: heads[hub.account].is_popular(),
+      history: hub.history(),
+    }))
+  }
+}
+
+// Passes each piece but the last to `add`, and returns the last.
+pub fn State.save<E>(self, add: fn([u8]) fails E) -> List<u8> {
+  sizes = Sizes {
+    numbers: @graph.rows.heads.size,
+    accounts_per_piece,
+    pool: @graph.rows.pool_size(),
+  }
+
+  add(bytes.encode(Piece.start(sizes)))
+  for parts in @parts().chunks(pieces_at_once) {
+    for piece in parallel.map(parts, part => bytes.encode(@piece(part))) { add(piece) }
   }
 
   bytes.encode(Summary {
@@ -91,86 +125,144 @@ pub data UnknownFormat {}
 
 // What has been read of a snapshot.
 pub type Loader {
-  ids: List<Int> = [unused],
+  waiting: List<List<u8>> = [],
+  sizes: Sizes = Sizes {},
+  next_number: Size = 0,
+  ids: List<Int> = [],
   rows: Rows = Rows(),
-  hubs: List<Hub> = [],
+  hubs: List<SavedHub> = [],
   account_count: Size = 0,
 }
 
 pub fn Loader.new() -> Loader { Loader {} }
 
-pub fn Loader.is_empty(self) -> Bool { @ids.size == 1 }
+pub fn Loader.is_empty(self) -> Bool { @waiting.is_empty() and @ids.is_empty() }
 
 pub fn Loader.add(edit self, piece: [u8]) {
-  decoded = bytes.try_decode<Piece>(piece) else fail UnknownFormat {}
-  match take decoded {
-    :accounts(ids, packed) => {
-      var named = 0
-      for shape in packed.shapes {
-        @ids.push(if shape > 0 { ids[named] } else { unused })
-        named += Int(shape > 0)
-      }
+  @waiting.push(copy piece)
+  if @waiting.size == pieces_at_once { @decode_waiting() }
+}
 
-      @account_count += named
-      @rows.unpack(packed)
+fn Loader.decode_waiting(edit self) {
+  pieces = parallel.map(@waiting.take(), piece => {
+    bytes.try_decode<Piece>(piece) else fail UnknownFormat {}
+  })
+
+  var named = List<List<Account>>(), packed = List<PackedRows>()
+  for piece in take pieces {
+    match take piece {
+      :start(sizes) => {
+        (@sizes, @ids) = (sizes, List.filled(sizes.numbers, 0))
+        @rows = Rows(sizes.numbers, sizes.pool)
+      }
+      :accounts(ids, some_rows) => {
+        @account_count += ids.size
+        named.push(ids)
+        packed.push(some_rows)
+      }
+      :hubs(saved) => @hubs.append(saved)
     }
-    :hubs(saved) => for hub in take saved { @add_hub(hub) }
+  }
+
+  size = @sizes.accounts_per_piece
+  edit ids = @ids[@next_number..]
+  parallel.each_index(named.size, k => {
+    spread_ids(named[k], packed[k].shapes, edit ids.chunk_up_to(k, size))
+  })
+
+  @rows.unpack(@next_number, size, packed)
+  @next_number += packed.sum(each => each.shapes.size)
+}
+
+fn spread_ids(named: [Account], shapes: [u8], edit ids: [Int]) {
+  var next = 0
+  for at, shape in shapes {
+    ids[at] = if shape > 0 { named[next] } else { unused }
+    next += Int(shape > 0)
   }
 }
 
-fn Loader.add_hub(edit self, take saved: SavedHub) {
-  SavedHub { account, is_popular, history } = take saved
-  if account != nobody { @rows.set_hub(account, u32(@hubs.size), is_popular) }
-  id = if account == nobody { 0 } else { Account(@ids[account]) }
-  @hubs.push(Hub(account, id, @rows.heads[account].stored_size(), history))
-}
-
 pub fn Loader.finish(take self, last_piece: [u8], seed: u64) -> State {
-  summary = bytes.try_decode<Summary>(last_piece)
-    else return from_plain(bytes.try_decode<Engine>(last_piece) else fail UnknownFormat {}, seed)
+  if @is_empty() {
+    return from_plain(bytes.try_decode<Engine>(last_piece) else fail UnknownFormat {}, seed)
+  }
 
-  directory = Directory(seed, take @ids)
-  State { directory, graph: assemble(summary, take @rows, take @hubs, @account_count) }
+  summary = bytes.try_decode<Summary>(last_piece) else fail UnknownFormat {}
+  @decode_waiting()
+  Loader { ids, rows: table, hubs: saved, account_count, .. } = take self
+  var (own_ids, own_rows, own_hubs) = (ids, table, saved)
+  hub_ids = own_hubs.map(hub => own_ids[hub.account])
+  (graph, directory) = parallel.both_complete(
+    () => assemble(
+      summary,
+      replace(edit own_rows, Rows()),
+      own_hubs.take(),
+      hub_ids,
+      account_count,
+    ),
+    () => Directory(seed, own_ids.take()),
+  )
+
+  State { directory, graph }
 }
 
-fn assemble(summary: Summary, take table: Rows, take hubs: List<Hub>, accounts: Size) -> Graph {
+fn assemble(
+  summary: Summary,
+  take table: Rows,
+  take saved: List<SavedHub>,
+  hub_ids: [Int],
+  accounts: Size,
+) -> Graph {
+  var hubs = List<Hub>()
+  for each in take saved {
+    SavedHub { account, is_popular, history } = take each
+    if account == nobody {
+      hubs.push(Hub(nobody, 0))
+    } else {
+      table.set_hub(account, u32(hubs.size), is_popular)
+      hubs.push(
+        Hub(account, Account(hub_ids[hubs.size]), table.heads[account].stored_size(), history)
+      )
+    }
+  }
+
   Graph.of(summary.settings, summary.totals, table, hubs, summary.counts, summary.moving, accounts)
 }
 
 // The first version saved the plain engine, in one piece.
 fn from_plain(plain: Engine, seed: u64) -> State {
-  var numbers = Directory(seed), loader = Loader()
+  var numbers = Directory(seed)
   view = plain.view
   for id, _ in view.loose.rows { _ = numbers.find_or_add(id) }
   for id, _ in view.stored.rows { _ = numbers.find_or_add(id) }
-  loader.ids = numbers.ids
-  loader.rows.grow_to(numbers.ids.size)
+  var table = Rows(numbers.ids.size), saved = List<SavedHub>()
   for id, row in view.loose.rows {
     account = numbers.find(id)
-    for contact in numbers_of(row, numbers) { loader.rows.add_loose(account, contact, false) }
+    for contact in numbers_of(row, numbers) { table.add_loose(account, contact, false) }
   }
 
   for id in Set.of(view.stored.rows.keys() + plain.popular.keys()) {
     (account, is_popular) = (numbers.find(id), plain.popular.has(id))
     history = if view.stored.rows.get(id) is some(row) { numbers_of(row, numbers) } else { [] }
-    loader.rows.set_hub(account, u32(loader.hubs.size), is_popular)
-    for contact in history { loader.rows.add_stored(account, contact, false) }
-    loader.add_hub(SavedHub { account, is_popular, history })
+    table.set_hub(account, u32(saved.size), is_popular)
+    for contact in history { table.add_stored(account, contact, false) }
+    saved.push(SavedHub { account, is_popular, history })
   }
 
-  for hub in loader.hubs {
-    for contact in hub.history() { loader.rows.add_holder(contact, hub.account) }
+  for hub in saved {
+    for contact in hub.history { table.add_holder(contact, hub.account) }
   }
 
   counts = view.counts.map((pair, count) => PairCount {
-    low: loader.rows.heads[numbers.find(pair.low)].hub(),
-    high: loader.rows.heads[numbers.find(pair.high)].hub(),
+    low: table.heads[numbers.find(pair.low)].hub(),
+    high: table.heads[numbers.find(pair.high)].hub(),
     count: u32(count),
   })
 
   moving = numbers_of(plain.moving, numbers)
   summary = Summary { settings: plain.settings, totals: plain.totals, counts, moving }
-  graph = assemble(summary, take loader.rows, take loader.hubs, numbers.ids.size - 1)
+  hub_ids = saved.map(hub => numbers.ids[hub.account])
+  graph = assemble(summary, table, saved, hub_ids, numbers.ids.size - 1)
   State { directory: numbers, graph }
 }
 

@@ -49,10 +49,11 @@ test "a graph goes on as it was from a snapshot of either version" (
 }
 
 test "a graph that takes many pieces reads back, with rows too long to scan" {
+  set_time_limit(120s)
   settings = Settings { threshold: each(1000, 100_000), step_size: 8 }
   var state = State(settings, 1), plain = Engine(settings)
-  for high in 10..3 * accounts_per_piece {
-    for low in 0..7 {
+  for high in 10..(pieces_at_once + 2) * accounts_per_piece {
+    for low in 0..4 {
       state.change(edit plain, Pair { low, high }, high % 9 != low)
     }
   }
@@ -63,11 +64,11 @@ test "a graph that takes many pieces reads back, with rows too long to scan" {
 }
 
 test "a piece of another kind is refused" {
-  var loader = Loader()
-  expect loader.add(bytes.encode(Engine(Settings {
-    threshold: 4,
-    step_size: 1,
-  }))) fails UnknownFormat {}
+  expect Loader().finish([], 1) fails UnknownFormat {}
 
-  expect loader.finish([], 1) fails UnknownFormat {}
+  var loader = Loader()
+  last = State.placeholder().save(piece => loader.add(piece))
+  expect (copy loader).finish([], 1) fails UnknownFormat {}
+  loader.add(bytes.encode(Engine(Settings { threshold: 4, step_size: 1 })))
+  expect loader.finish(last, 1) fails UnknownFormat {}
 }
