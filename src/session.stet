@@ -28,7 +28,7 @@ type ToSave = batch(Batch) | state(State)
 
 // Batches go round from `spare` and back to it, so there are never more than this. Only `parsed`
 // can fill, and so a slow reader of the output never keeps a turn from ending.
-const batch_count = 24
+const batch_count = 16
 const waiting_reads = 32
 
 locked port Parsed = Queue<List<Request>> { handle }
@@ -186,14 +186,19 @@ fn save_all(folder: Path) {
   for _ in 0..batch_count { _ = queue.put(spare, Batch()) }
   take_turns(edit opened) catch failure {
     // Failing stops the other threads, so first let what was saved be printed.
-    queue.close(saved)
-    while queue.pop(spare) is :ok(_) {}
+    finish_printing()
     fail failure
   }
 
   queue.close(lent)
-  queue.close(saved)
+  finish_printing()
   if not tasks.is_canceled() { opened.finish() }
+}
+
+// This frees the batches too, which makes room for a snapshot's buffers.
+fn finish_printing() {
+  queue.close(saved)
+  while queue.pop(spare) is :ok(_) {}
 }
 
 // Fewer lines than this are answered sooner than the other threads would wake.

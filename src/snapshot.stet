@@ -29,7 +29,7 @@ Summary is Bytes { is_saved = true }
 // A usual piece fits in a core's cache, and the cores share out this many at a time.
 const accounts_per_piece = 1024
 const contacts_per_piece = 16 * 1024
-const pieces_at_once = 32
+const pieces_at_once = 8
 
 pub fn State.new(settings: Settings, seed: u64) -> State {
   State { directory: Directory(seed), graph: Graph(settings) }
