@@ -311,3 +311,21 @@ test "long sessions at once each get their own answers, and lose nothing" with s
 }
 
 fn first_words(replies: Str) -> List<Text> { replies.lines().map(line => copy line.cut(' ').0) }
+
+test "a session lets others in after bulk input, and goes on line by line" with scenarios {
+  scenarios.run(main, autostart: false, () => {
+    ask("init --threshold 20 --step 1")
+    session = start_command("db run")
+    expect_reply(session, long.0, long.1.trim_suffix("\n"))
+    for contact in 1..=80 {
+      ask("add 100 {contact}")
+      expect_reply(session, "count {contact} 200\nshow 2", "0 plan=intersect work=0")
+      expect_reply(session, "00\n", "light links=0 stored=0")
+    }
+
+    session.type_text("count 1 2\n".repeat(10_000))
+    expect_reply(session, "count 79 80\nadd 3 3\n", "have to be different")
+    expect session.stdout().count("1 plan=intersect work=1\n")
+      == long.1.count("1 plan=intersect work=1\n") + 10_001
+  })
+}

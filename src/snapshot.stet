@@ -63,16 +63,16 @@ pub fn State.links(self) -> List<Pair> {
 // Which numbers or hubs go in a piece.
 type Part = accounts(first: Size, end: Size) | hubs(first: Size, end: Size)
 
-fn State.parts(self) -> List<Part> {
+fn State.parts(self, numbers: Size) -> List<Part> {
   var parts = List<Part>(), first_hub = 0, contacts = 0
-  heads = @graph.rows.heads[..]
-  for first in 0..heads.size by accounts_per_piece {
-    parts.push(:accounts(first, min(first + accounts_per_piece, heads.size)))
+  for first in 0..numbers by accounts_per_piece {
+    parts.push(:accounts(first, min(first + accounts_per_piece, numbers)))
   }
 
-  for at, hub in @graph.hubs {
-    contacts += 1 + heads[hub.account].stored_size()
-    if contacts >= contacts_per_piece or at == @graph.hubs.size - 1 {
+  last_hub = @graph.hubs.find_last_where(hub => hub.account != nobody) else return parts
+  for at, hub in @graph.hubs[..last_hub + 1] {
+    contacts += 1 + @graph.rows.heads[hub.account].stored_size()
+    if contacts >= contacts_per_piece or at == last_hub {
       parts.push(:hubs(first_hub, at + 1))
       (first_hub, contacts) = (at + 1, 0)
     }
@@ -102,14 +102,11 @@ fn State.piece(self, part: Part) -> Piece {
 
 // Passes each piece but the last to `add`, and returns the last.
 pub fn State.save<E>(self, add: fn([u8]) fails E) -> List<u8> {
-  sizes = Sizes {
-    numbers: @graph.rows.heads.size,
-    accounts_per_piece,
-    pool: @graph.rows.pool_size(),
-  }
-
+  // Free numbers at the end are left out, and any other takes a byte.
+  numbers = 1 + (@graph.rows.heads.find_last_where(head => head.degree() > 0) else 0)
+  sizes = Sizes { numbers, accounts_per_piece, pool: @graph.rows.pool_size() }
   add(bytes.encode(Piece.start(sizes)))
-  for parts in @parts().chunks(pieces_at_once) {
+  for parts in @parts(numbers).chunks(pieces_at_once) {
     for piece in parallel.map(parts, part => bytes.encode(@piece(part))) { add(piece) }
   }
 

@@ -72,3 +72,17 @@ test "a piece of another kind is refused" {
   loader.add(bytes.encode(Engine(Settings { threshold: 4, step_size: 1 })))
   expect loader.finish(last, 1) fails UnknownFormat {}
 }
+
+test "a graph that has been emptied takes no room" {
+  settings = Settings { threshold: 4, step_size: 8 }
+  var state = State(settings, 1), plain = Engine(settings), size = 0
+  for is_add in [true, false] {
+    for high in 10..2000 {
+      state.change(edit plain, Pair { low: high / 5 - 2, high }, is_add)
+    }
+  }
+
+  last = state.save(piece => size += piece.size)
+  expect size + last.size < 200
+  state.reloaded().expect_same(plain)
+}

@@ -1,0 +1,229 @@
+// Answers standard input as fast as it can, for as long as it comes in bulk.
+//
+// Five threads take the lines through five stages, so that none waits for the disk but the one that
+// saves. All the batches that are ready to be saved share one sync.
+//
+//     read -> parsed -> look up -> looked_up -> apply -> applied -> save -> saved -> print
+import cores
+import io
+import queue { Queue }
+import tasks
+import ./batch { Batch }
+import ./database { Database }
+import ./directory { Directory }
+import ./graph { Graph }
+import ./input { Input }
+import ./requests { Request }
+import ./snapshot { State }
+
+// In each turn, the state is lent to the threads that use it, and comes back after the batches.
+type ToApply = graph(Graph) | batch(Batch) | directory(Directory)
+type ToSave = batch(Batch) | state(State)
+
+// Batches go round from `spare` and back to it, so there are never more than this. Only `parsed`
+// can fill, and so a slow reader of the output never keeps a turn from ending.
+const batch_count = 16
+const waiting_reads = 32
+
+locked port Parsed = Queue<List<Request>> { handle }
+locked port Lent = Queue<State> { handle }
+locked port LookedUp = Queue<ToApply> { handle }
+locked port Applied = Queue<ToSave> { handle }
+locked port Saved = Queue<Batch> { handle }
+locked port Spare = Queue<Batch> { handle }
+
+fn parsed(take call: queue.Request<List<Request>>) -> queue.Response<List<Request>> {
+  Parsed.handle(call)
+}
+
+fn lent(take call: queue.Request<State>) -> queue.Response<State> { Lent.handle(call) }
+
+fn looked_up(take call: queue.Request<ToApply>) -> queue.Response<ToApply> { LookedUp.handle(call) }
+
+fn applied(take call: queue.Request<ToSave>) -> queue.Response<ToSave> { Applied.handle(call) }
+
+fn saved(take call: queue.Request<Batch>) -> queue.Response<Batch> { Saved.handle(call) }
+
+fn spare(take call: queue.Request<Batch>) -> queue.Response<Batch> { Spare.handle(call) }
+
+// These carry a value into the thread that owns it, and out again.
+type Slot<T: Owned> { value: T? }
+
+fn Slot.swap<T: Owned>(edit self, take value: T?) -> T? { replace(edit @value, value) }
+
+locked port HeldDatabase = Slot<Database> { swap }
+locked port HeldInput = Slot<Input> { swap }
+
+// A read that fails is reported after the replies to the lines before it.
+locked port ReadFailure = Slot<io.Error> { swap }
+
+// Returns once the input has ended or slowed to a trickle, and all that was read is answered.
+pub fn run(take opened: Database, take source: Input) -> (Database, Input) {
+  with Parsed = Queue<List<Request>>.new(waiting_reads),
+      Lent = Queue<State>.new(1),
+      LookedUp = Queue<ToApply>.new(batch_count + 2),
+      Applied = Queue<ToSave>.new(batch_count + 1),
+      Saved = Queue<Batch>.new(batch_count),
+      Spare = Queue<Batch>.new(batch_count),
+      HeldDatabase = Slot<Database> { value: opened },
+      HeldInput = Slot<Input> { value: source },
+      ReadFailure = Slot<io.Error> { value: none } {
+    cores.each(5, thread => match thread {
+      0 => save_all()
+      1 => read_all()
+      2 => look_up_all()
+      3 => apply_all()
+      else => print_all()
+    })
+
+    if ReadFailure.swap(none) is some(failure) { fail failure }
+    (held(HeldDatabase.swap(none)), held(HeldInput.swap(none)))
+  }
+}
+
+fn held<T: Owned>(take value: T?) -> T { value else panic("a slot was left empty") }
+
+// It's a trickle after this many reads in a row, each of fewer bytes than this.
+const short_reads_to_stop = 64
+const short_read = 1024
+
+fn read_all() {
+  var source = held(HeldInput.swap(none)), short_reads = 0
+  {
+    while short_reads < short_reads_to_stop and source.read() is some(lines) {
+      if not queue.put(parsed, lines) { break }
+      short_reads = if source.last_read_size < short_read { short_reads + 1 } else { 0 }
+    }
+  } catch failure {
+    _ = ReadFailure.swap(failure)
+  }
+
+  _ = HeldInput.swap(source)
+  queue.close(parsed)
+}
+
+// A batch takes no more reads once it has this many lines.
+const batch_lines = 8000
+
+// Returns the lines that have arrived. It waits for a first one and for a spare batch, and returns
+// none if that's cut short or the input has ended.
+fn next_batch() -> Batch? {
+  if not queue.wait_for_item(parsed) { return none }
+  :ok(empty) = queue.pop(spare) else return none
+  var batch = empty
+  batch.requests.clear()
+  while batch.requests.size < batch_lines and queue.try_pop(parsed) is :ok(lines) {
+    batch.requests.extend(lines)
+  }
+
+  batch
+}
+
+// A turn ends once there has been nothing to do for this long.
+const longest_idle = 2ms
+
+// A program that's waiting for its turn tries about once a millisecond. So one that always has more
+// to do stands back now and then, for long enough to let it in.
+const longest_turn = 200ms
+const pause_after_long_turn = 2ms
+
+// Numbers are only freed between turns, so this bounds the room that passing accounts can take.
+const numbers_per_turn = 250_000
+
+fn look_up_all() {
+  while queue.pop(lent) is :ok(state) {
+    State { directory, graph } = take state
+    _ = queue.put(looked_up, :graph(graph))
+    _ = queue.put(looked_up, :directory(look_up_for_a_turn(directory)))
+  }
+
+  queue.close(looked_up)
+}
+
+fn look_up_for_a_turn(take directory: Directory) -> Directory {
+  (deadline, given_before) = (Clock.monotonic() + longest_turn, directory.given)
+  while Clock.monotonic() < deadline and directory.given - given_before < numbers_per_turn {
+    var batch = tasks.limit_waits(longest_idle, next_batch) else break
+    batch.look_up(edit directory)
+    _ = queue.put(looked_up, :batch(batch))
+  }
+
+  directory
+}
+
+fn apply_all() {
+  var graph = State.placeholder().graph
+  while queue.pop(looked_up) is :ok(item) {
+    match take item {
+      :graph(given) => graph = given
+      :batch(given) => {
+        var batch = given
+        batch.apply(edit graph)
+        _ = queue.put(applied, :batch(batch))
+      }
+      :directory(directory) => {
+        state = State { directory, graph: replace(edit graph, State.placeholder().graph) }
+        _ = queue.put(applied, :state(state))
+      }
+    }
+  }
+}
+
+fn save_all() {
+  var opened = held(HeldDatabase.swap(none))
+  for _ in 0..batch_count { _ = queue.put(spare, Batch()) }
+  take_turns(edit opened) catch failure {
+    // Failing stops the other threads, so first let what was saved be printed.
+    finish_printing()
+    fail failure
+  }
+
+  queue.close(lent)
+  finish_printing()
+  _ = HeldDatabase.swap(opened)
+}
+
+// This frees the batches too, which makes room for a snapshot's buffers.
+fn finish_printing() {
+  queue.close(saved)
+  while queue.pop(spare) is :ok(_) {}
+}
+
+fn take_turns(edit opened: Database) {
+  // A turn doesn't start until it can get somewhere.
+  while queue.wait_for_item(parsed) and queue.wait_for_item(spare) {
+    deadline = Clock.monotonic() + longest_turn
+    opened.take_turn(lend_and_save)
+    if Clock.monotonic() >= deadline { _ = tasks.sleep(pause_after_long_turn) }
+  }
+}
+
+fn lend_and_save(edit state: State, save: fn([Batch]) fails io.Error) {
+  _ = queue.put(lent, replace(edit state, State.placeholder()))
+  var is_back = false
+  while not is_back {
+    :ok(items) = queue.pop_many(applied, batch_count) else fail io.error("./", :canceled)
+    var batches = List<Batch>()
+    for item in take items {
+      match take item {
+        :batch(batch) => batches.push(batch)
+        :state(returned) => (state, is_back) = (returned, true)
+      }
+    }
+
+    save(batches)
+    for batch in take batches { _ = queue.put(saved, batch) }
+  }
+}
+
+fn print_all() {
+  var text = List<u8>()
+  while queue.pop(saved) is :ok(batch) {
+    text.clear()
+    batch.print(edit text)
+    _ = queue.put(spare, batch)
+    io.write_stdout(text)
+  }
+
+  queue.close(spare)
+}
