@@ -20,7 +20,7 @@ Piece is Bytes { is_saved = true }
 // `pool` is only a hint of the room that long rows will need.
 data Sizes { numbers: Size = 0, accounts_per_piece: Size = 0, pool: Size = 0 }
 
-data SavedHub { account: Number, is_popular: Bool, history: List<Number> }
+data SavedHub { account: Number, id: Account, is_popular: Bool, history: List<Number> }
 
 // The last piece.
 data Summary { settings: Settings, totals: Totals, counts: List<PairCount>, moving: List<Number> }
@@ -30,6 +30,11 @@ Summary is Bytes { is_saved = true }
 const accounts_per_piece = 1024
 const contacts_per_piece = 16 * 1024
 const pieces_at_once = 8
+
+// A small database is done sooner than other threads would start.
+fn map_group<T: Any, U, E>(group: [T], f: pure fn(T) -> U fails E) -> List<U> {
+  if group.size < pieces_at_once { group.map(f) } else { parallel.map(group, f) }
+}
 
 pub fn State.new(settings: Settings, seed: u64) -> State {
   State { directory: Directory(seed), graph: Graph(settings) }
@@ -94,6 +99,7 @@ fn State.piece(self, part: Part) -> Piece {
     }
     :hubs(first, end) => :hubs(@graph.hubs[first..end].map(hub => SavedHub {
       account: hub.account,
+      id: hub.id,
       is_popular: heads[hub.account].is_popular(),
       history: hub.history(),
     }))
@@ -107,7 +113,7 @@ pub fn State.save<E>(self, add: fn([u8]) fails E) -> List<u8> {
   sizes = Sizes { numbers, accounts_per_piece, pool: @graph.rows.pool_size() }
   add(bytes.encode(Piece.start(sizes)))
   for parts in @parts(numbers).chunks(pieces_at_once) {
-    for piece in parallel.map(parts, part => bytes.encode(@piece(part))) { add(piece) }
+    for piece in map_group(parts, part => bytes.encode(@piece(part))) { add(piece) }
   }
 
   bytes.encode(Summary {
@@ -141,7 +147,7 @@ pub fn Loader.add(edit self, piece: [u8]) {
 }
 
 fn Loader.decode_waiting(edit self) {
-  pieces = parallel.map(@waiting.take(), piece => {
+  pieces = map_group(@waiting.take(), piece => {
     bytes.try_decode<Piece>(piece) else fail UnknownFormat {}
   })
 
@@ -186,44 +192,28 @@ pub fn Loader.finish(take self, last_piece: [u8], seed: u64) -> State {
 
   summary = bytes.try_decode<Summary>(last_piece) else fail UnknownFormat {}
   @decode_waiting()
-  Loader { ids, rows: table, hubs: saved, account_count, .. } = take self
-  var (own_ids, own_rows, own_hubs) = (ids, table, saved)
-  hub_ids = own_hubs.map(hub => own_ids[hub.account])
-  (graph, directory) = parallel.both_complete(
-    () => assemble(
-      summary,
-      replace(edit own_rows, Rows()),
-      own_hubs.take(),
-      hub_ids,
-      account_count,
-    ),
-    () => Directory(seed, own_ids.take()),
-  )
+  var ids = @ids.take()
+  if ids.size < pieces_at_once * accounts_per_piece {
+    return State { directory: Directory(seed, ids), graph: @take_graph(summary) }
+  }
+
+  (graph, directory) =
+    parallel.both_complete(() => @take_graph(summary), () => Directory(seed, ids.take()))
 
   State { directory, graph }
 }
 
-fn assemble(
-  summary: Summary,
-  take table: Rows,
-  take saved: List<SavedHub>,
-  hub_ids: [Int],
-  accounts: Size,
-) -> Graph {
-  var hubs = List<Hub>()
-  for each in take saved {
-    SavedHub { account, is_popular, history } = take each
-    if account == nobody {
-      hubs.push(Hub(nobody, 0))
-    } else {
-      table.set_hub(account, u32(hubs.size), is_popular)
-      hubs.push(
-        Hub(account, Account(hub_ids[hubs.size]), table.heads[account].stored_size(), history)
-      )
-    }
+fn Loader.take_graph(edit self, summary: Summary) -> Graph {
+  var table = replace(edit @rows, Rows()), hubs = List<Hub>()
+  all_saved = @hubs.take()
+  for saved in take all_saved {
+    SavedHub { account, id, is_popular, history } = take saved
+    if account != nobody { table.set_hub(account, u32(hubs.size), is_popular) }
+    hubs.push(Hub(account, id, table.heads[account].stored_size(), history))
   }
 
-  Graph.of(summary.settings, summary.totals, table, hubs, summary.counts, summary.moving, accounts)
+  (settings, totals) = (summary.settings, summary.totals)
+  Graph.of(settings, totals, table, hubs, summary.counts, summary.moving, @account_count)
 }
 
 // The first version saved the plain engine, in one piece.
@@ -243,7 +233,7 @@ fn from_plain(plain: Engine, seed: u64) -> State {
     history = if view.stored.rows.get(id) is some(row) { numbers_of(row, numbers) } else { [] }
     table.set_hub(account, u32(saved.size), is_popular)
     for contact in history { table.add_stored(account, contact, false) }
-    saved.push(SavedHub { account, is_popular, history })
+    saved.push(SavedHub { account, id, is_popular, history })
   }
 
   for hub in saved {
@@ -258,9 +248,8 @@ fn from_plain(plain: Engine, seed: u64) -> State {
 
   moving = numbers_of(plain.moving, numbers)
   summary = Summary { settings: plain.settings, totals: plain.totals, counts, moving }
-  hub_ids = saved.map(hub => numbers.ids[hub.account])
-  graph = assemble(summary, table, saved, hub_ids, numbers.ids.size - 1)
-  State { directory: numbers, graph }
+  var loader = Loader { rows: table, hubs: saved, account_count: numbers.ids.size - 1 }
+  State { directory: numbers, graph: loader.take_graph(summary) }
 }
 
 fn numbers_of(ids: Set<Account>, numbers: Directory) -> List<Number> {
