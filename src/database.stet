@@ -54,9 +54,14 @@ pub fn create(folder: Path, settings: Settings) {
   journal.create(folder, add => State(settings, 0).save(add))
 }
 
-pub fn open(folder: Path) -> Database {
+// Reads nothing until its first turn, so that a command with one request needs only one.
+pub fn Database.new(folder: Path) -> Database {
   seed = Random.bytes(8).le64(0) else panic("asked for 8 random bytes")
-  var database = Database { folder, seed, state: State.placeholder() }
+  Database { folder, seed, state: State.placeholder() }
+}
+
+pub fn open(folder: Path) -> Database {
+  var database = Database(folder)
   database.position = database.catch_up().position
   database
 }

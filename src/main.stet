@@ -7,7 +7,7 @@ import ./accounts { Account }
 import ./audit
 import ./batch { Batch }
 import ./classes { Threshold }
-import ./database
+import ./database { Database }
 import ./engine { Settings, StepSize }
 import ./journal
 import ./requests { BadRequest, Request, about_pair }
@@ -39,7 +39,7 @@ Options is cli.Cli { folder as "DB", command as "COMMAND" }
 Init is cli.Cli
 
 fn answer(folder: Path, request: Request) {
-  var opened = database.open(folder), reply = List<u8>()
+  var opened = Database(folder), reply = List<u8>()
   opened.answer(Batch([request])).print(edit reply)
   io.write_stdout(reply)
   opened.finish()
@@ -49,7 +49,7 @@ fn answer(folder: Path, request: Request) {
 const steps_per_save = 32
 
 fn settle(folder: Path) {
-  var opened = database.open(folder), steps = 0, work = 0
+  var opened = Database(folder), steps = 0, work = 0
   var batch = Batch(List.filled(steps_per_save, Request { verb: :step }))
   loop {
     batch = opened.answer(batch)
@@ -82,7 +82,7 @@ fn perform(folder: Path, command: Command) {
     :stats => answer(folder, Request { verb: :stats })
     :run => session.run(folder)
     :compact => {
-      var opened = database.open(folder)
+      var opened = Database(folder)
       opened.compact()
     }
     :verify => {

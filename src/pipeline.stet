@@ -125,7 +125,7 @@ const longest_idle = 2ms
 // A program that's waiting for its turn tries about once a millisecond. So one that always has more
 // to do stands back now and then, for long enough to let it in.
 const longest_turn = 200ms
-const pause_after_long_turn = 2ms
+const pause_after_long_turn = 4ms
 
 // Numbers are only freed between turns, so this bounds the room that passing accounts can take.
 const numbers_per_turn = 250_000
@@ -190,11 +190,15 @@ fn finish_printing() {
 }
 
 fn take_turns(edit opened: Database) {
+  var last_pause = Clock.monotonic()
+
   // A turn doesn't start until it can get somewhere.
   while queue.wait_for_item(parsed) and queue.wait_for_item(spare) {
-    deadline = Clock.monotonic() + longest_turn
     opened.take_turn(lend_and_save)
-    if Clock.monotonic() >= deadline { _ = tasks.sleep(pause_after_long_turn) }
+    if Clock.monotonic() - last_pause >= longest_turn {
+      _ = tasks.sleep(pause_after_long_turn)
+      last_pause = Clock.monotonic()
+    }
   }
 }
 
