@@ -37,13 +37,11 @@ contacts = collections.defaultdict(set)
 source, waiting = updates(), []
 saved = kills_during_moves = 0
 
-for _ in range(60):
-    waiting += itertools.islice(source, 1500 - len(waiting))
+
+def kill_between_batches(lines):
+    """Waits for the replies to one batch, and kills it somewhere in the next."""
     session = subprocess.Popen([PROGRAM, "db", "run"], stdin=subprocess.PIPE,
                                stdout=subprocess.PIPE, bufsize=0)
-    lines = [f"{verb} {a} {b}\n".encode() for verb, a, b in waiting]
-
-    # Wait for the replies to one batch, and kill it somewhere in the next.
     reported = rng.randrange(1, 1000)
     session.stdin.write(b"".join(lines[:reported]))
     for _ in range(reported):
@@ -51,8 +49,25 @@ for _ in range(60):
     session.stdin.write(b"".join(lines[reported:]))
     time.sleep(rng.random() * 0.002)
     session.kill()
-    reported += session.communicate()[0].count(b"\n")
+    return reported + session.communicate()[0].count(b"\n")
 
+
+def kill_in_bulk(lines):
+    """Kills it while its threads have many batches under way."""
+    with open("input", "wb") as file:
+        file.writelines(lines)
+    with open("input") as file:
+        session = subprocess.Popen([PROGRAM, "db", "run"], stdin=file, stdout=subprocess.PIPE)
+    printed = session.stdout.read(rng.randrange(200_000, 800_000))
+    session.kill()
+    printed += session.stdout.read()
+    session.wait()
+    return printed.count(b"\n")
+
+
+for kill, size in [(kill_between_batches, 1500)] * 60 + [(kill_in_bulk, 200_000)] * 12:
+    waiting += itertools.islice(source, size - len(waiting))
+    reported = kill([f"{verb} {a} {b}\n".encode() for verb, a, b in waiting])
     found = stats()
     kept = found["updates"] - saved
     assert reported <= kept <= len(waiting), (reported, kept)
@@ -70,4 +85,4 @@ for _ in range(60):
 assert kills_during_moves >= 5, kills_during_moves
 ask("settle")
 assert stats()["moving"] == 0 and ask("verify") == ["ok"]
-print(f"{kills_during_moves} of 60 kills came during a move")
+print(f"{kills_during_moves} of 72 kills came during a move")
