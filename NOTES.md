@@ -6,7 +6,8 @@
 - **Should the threshold follow the size of the graph?** The spec speaks of "the threshold", so it's
   one number, chosen when the database is made.
 - **Must the data outgrow memory?** We assume not. The files are the durable copy, and a running
-  program holds all of it in memory.
+  program holds all of it in memory. Accounts are numbered in 32 bits there, so 4 billion can have
+  links at once, which would take over 300 GB.
 
 ## Rules that must always hold
 1. Every count is exact, whatever classes the two accounts are in, even partway through a move.
@@ -28,11 +29,16 @@
   other line meanwhile. With a step under 4, steady churn can start moves faster than they finish.
 - `run` answers a bad or blank line with `error: …`, goes on, and exits with 2 at the end. It refuses
   a last line that has no newline, since that may be half of a request.
-- The lines that `run` gets in one read are saved together. `settle` saves after every 32 steps.
+- The lines that `run` gets in one read are saved together, and with later ones if input comes in
+  bulk. `settle` saves after every 32 steps.
 - An update that got no reply, because of a kill or a failure, may or may not have been saved. It's
   safe to send it again.
-- Programs wait for their turns with no time limit. The update that makes a snapshot due waits for
-  it to be written, which its `work` doesn't include. If that fails, it's logged, and the update stands.
+- Programs wait for their turns with no time limit, and loading the file is part of a turn. A `run`
+  that's kept busy stands back about every 200 ms, to let others in.
+- A snapshot is taken between turns once the journal is long, and sooner by a program that has changed
+  something and is ending. Later requests and the exit wait for it, which no `work` includes. If it
+  fails, that's logged, and the updates stand.
+- Now and then an update also regrows or tidies a list or a table, which its `work` doesn't include.
 - Every command needs permission to write, since any of them may have to recover. After a kill or a
   power cut, that can take room for a second copy of the file.
 - A damaged file is refused and left as it is. But if a power cut came just after a batch was saved,

@@ -1,7 +1,9 @@
-// Applies changes to the view, and moves accounts between classes a step at a time.
+// The plain engine, which applies changes to the view, and moves accounts between classes a step at
+// a time.
 //
-// It uses no ports, and the same changes always lead to the same state. Recovery relies on
-// that, since it replays changes: an edit to what a change does has to keep old journals in mind.
+// The program runs src/graph.stet instead, and tests compare the two. This one says what each
+// change has to do, and is the one that's proved. It's also what the first version's snapshots
+// hold.
 import bytes { Bytes }
 import ./accounts { Account, Pair, joins }
 import ./classes { Class, Threshold, is_popular }

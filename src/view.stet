@@ -87,23 +87,6 @@ pub fn View.account_count(self) -> Int {
   @loose.rows.size + @stored.rows.count((account, _) => not @loose.rows.has(account))
 }
 
-// Returns every link once, in order.
-pub fn View.links(self) -> List<Pair> {
-  var links = List<Pair>()
-  add_links(edit links, @loose)
-  add_links(edit links, @stored)
-  links.sort_by(link => (link.low, link.high))
-  links
-}
-
-fn add_links(edit links: List<Pair>, contacts: Relation) {
-  for low, row in contacts.rows {
-    for high in row {
-      if low < high { links.push(Pair { low, high }) }
-    }
-  }
-}
-
 // Returns the side that has all of the account's contacts, or none if each has some.
 fn View.only_side(self, account: Account) -> Side? {
   if @stored.row_size(account) == 0 { return :loose }
