@@ -3,10 +3,8 @@
 //
 // An account's *head* is one cache line, and for most accounts that's everything. One with more
 // contacts than fit there, or with a hub (src/hubs.stet), has *spilled* its row into a pool.
-import hint
 import masks
 import parallel
-import cpu/simd512
 import ./directory { Number, nobody }
 
 // Both kinds of head have `degree` and `marks`. The low bits of `marks` say which lanes are
@@ -159,8 +157,6 @@ pub inline fn Rows.overlap(edit self, few: Number, many: Number) -> Int {
 
 // `blocks` has a row of `size` contacts, and whatever follows it in its last block.
 simd fn Head.count_in_row(self, blocks: [Number], size: Size) -> Int {
-  hint.no_inline()
-  simd512.enable()
   var count = 0
   for at in 0..size by block_size {
     count += @count_among(blocks[at..at + block_size], min(block_size, size - at))
