@@ -71,7 +71,7 @@ pub type Rows {
   pool: List<Number> = [],
   free_blocks: List<List<u32>> = List.filled(class_count, []),  // By size class.
   positions: Map<(Number, Number), u32> = Map(),                // By account and contact.
-  more_holders: Map<Number, List<Number>> = Map(),
+  more_holders: Map<Number, Set<Number>> = Map(),
   scratch: List<u32>,  // A bit for each number, all 0 between calls.
 }
 
@@ -286,8 +286,12 @@ pub fn Rows.clear_hub(edit self, account: Number) {
 
 pub inline fn Rows.has_holder(self, account: Number, holder: Number) -> Bool {
   head = @heads[account]
-  if head.is_crowded() and @more_holders[account].has(holder) { return true }
   head.lanes_with(holder) & head.held_lanes() != 0
+    or (head.is_crowded() and @is_in_crowd(account, holder))
+}
+
+fn Rows.is_in_crowd(self, account: Number, holder: Number) -> Bool {
+  @more_holders[account].has(holder)
 }
 
 pub inline fn Rows.each_holder(self, account: Number, visit: fn(Number)) {
@@ -323,7 +327,7 @@ pub inline fn Rows.add_holder(edit self, account: Number, holder: Number) {
     head.words[marks_word] |= u32(1) << lane
   } else {
     head.words[marks_word] |= crowded_mark
-    @more_holders.get_or_insert(account, []).push(holder)
+    @more_holders.get_or_insert(account, Set()).add(holder)
   }
 }
 
@@ -336,7 +340,7 @@ pub inline fn Rows.remove_holder(edit self, account: Number, holder: Number) {
 
 fn Rows.remove_from_crowd(edit self, account: Number, holder: Number) {
   edit crowd = @more_holders[account]
-  crowd.swap_remove(crowd.find(holder) else return)
+  crowd.swap_remove(holder)
   if crowd.is_empty() {
     @more_holders.swap_remove(account)
     @heads[account].words[marks_word] &= ~crowded_mark
