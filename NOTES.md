@@ -38,7 +38,8 @@
 - A snapshot is taken between turns once the journal is long, and sooner by a program that has changed
   something and is ending. Later requests and the exit wait for it, which no `work` includes. If it
   fails, that's logged, and the updates stand.
-- Now and then an update also regrows or tidies a list or a table, which its `work` doesn't include.
+- Now and then an update also regrows a list, a hash table or a filter, which its `work` doesn't
+  include. That takes a few milliseconds for an account with a million links.
 - Every command needs permission to write, since any of them may have to recover. After a kill or a
   power cut, that can take room for a second copy of the file.
 - A damaged file is refused and left as it is. But if a power cut came just after a batch was saved,

@@ -49,13 +49,9 @@ pub fn Graph.of(
   account_count: Size,
 ) -> Graph {
   var graph = Graph { settings, totals, rows: table, hubs, moving: Set.of(moving), account_count }
-  for at, edit hub in graph.hubs {
+  for at, hub in graph.hubs {
     graph.counts.make_room(u32(at))
-    if hub.account == nobody {
-      graph.free_hubs.push(u32(at))
-    } else if not graph.rows.heads[hub.account].is_popular() {
-      hub.set_demoting(true)
-    }
+    if hub.account == nobody { graph.free_hubs.push(u32(at)) }
   }
 
   for each in stored_counts { graph.counts.add(each.low, each.high, each.count) }
@@ -307,9 +303,8 @@ fn Graph.reclassify(edit self, account: Number, id: Account) {
   }
 
   if popular { @totals.promotions += 1 } else { @totals.demotions += 1 }
-  hub = if head.has_hub() { head.hub() } else { @new_hub(Hub(account, id)) }
+  hub = if head.has_hub() { head.hub() } else { @new_hub(account, id) }
   @rows.set_hub(account, hub, popular)
-  @hubs[hub].set_demoting(not popular)
   if @class(account).is_moving {
     @moving.add(account)
     @new_classes.push((id, @class(account)))
@@ -318,7 +313,8 @@ fn Graph.reclassify(edit self, account: Number, id: Account) {
   }
 }
 
-fn Graph.new_hub(edit self, take fresh: Hub) -> u32 {
+fn Graph.new_hub(edit self, account: Number, id: Account) -> u32 {
+  fresh = Hub(account, id, @settings.threshold / 2)
   hub = @free_hubs.pop() else u32(@hubs.size)
   if hub == @hubs.size { @hubs.push(fresh) } else { @hubs[hub] = fresh }
   @counts.make_room(hub)
@@ -365,7 +361,7 @@ fn Graph.end_move_if_done(edit self, account: Number) {
   hub = @rows.heads[account].hub()
   @new_classes.push((@hubs[hub].id, class))
   if class is :light {
-    @hubs[hub] = Hub(nobody, 0)
+    @hubs[hub] = Hub(nobody, 0, 0)
     @free_hubs.push(hub)
     @rows.clear_hub(account)
   }

@@ -209,7 +209,8 @@ fn Loader.take_graph(edit self, summary: Summary) -> Graph {
   for saved in take all_saved {
     SavedHub { account, id, is_popular, history } = take saved
     if account != nobody { table.set_hub(account, u32(hubs.size), is_popular) }
-    hubs.push(Hub(account, id, table.heads[account].stored_size(), history))
+    size = table.heads[account].stored_size()
+    hubs.push(Hub(account, id, summary.settings.threshold / 2, size, history))
   }
 
   (settings, totals) = (summary.settings, summary.totals)
