@@ -32,7 +32,7 @@ Each is `mutuals DB COMMAND`, where DB is a folder. An account is a number from 
 | `step`, `settle` | Take one step of a move, or all that are left. Updates do this too. |
 | `stats` | Prints sizes, and the work done since `init`. |
 | `run` | Answers `add`, `remove`, `count`, `show`, `step` and `stats` from standard input, a line for each. |
-| `verify` | Recomputes the stored counts and the classes from the links, and compares. |
+| `verify` | Recomputes the stored counts, the classes, the filters and the indexes from the links, and compares. |
 | `compact` | Rewrites the file as one snapshot. This also happens by itself. |
 | `export` | Prints every link as input for `run`, as for a database with another threshold. |
 

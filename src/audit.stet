@@ -1,7 +1,7 @@
 // Works out from the links alone what an engine should hold, and compares. Checksums show that the
 // file has what was written, and this shows that what was written is right.
 import ./classes { is_popular }
-import ./directory { Number }
+import ./directory { Number, nobody }
 import ./graph { Graph }
 import ./snapshot { State }
 
@@ -9,6 +9,9 @@ pub table Flaw | message: LogLine {
   links        | "a link is missing at one end, or is there twice"
   holders      | "the index of stored contacts is wrong"
   counts       | "a stored count is wrong"
+  positions    | "the index of loose contacts is wrong"
+  hubs         | "a heavy account's id, size or filter is wrong"
+  sizes        | "the number of accounts or of stored counts is wrong"
   classes      | "an account is in the wrong class"
 }
 
@@ -36,6 +39,23 @@ pub fn check(state: State) {
   }))
 
   for account in 0..graph.rows.heads.size { check_class(graph, u32(account)) }
+  if not graph.rows.is_index_right() { fail Flaw.positions }
+  check_hubs(graph, state.directory.ids)
+  if graph.account_count != graph.rows.heads.count(head => head.degree() > 0)
+      or graph.counts.size != graph.counts.list().size {
+    fail Flaw.sizes
+  }
+}
+
+fn check_hubs(graph: Graph, ids: [Int]) {
+  for at, hub in graph.hubs {
+    head = graph.rows.heads[hub.account]
+    is_right = hub.size == head.stored_size()
+      and hub.is_filter_right()
+      and (hub.account == nobody
+        or (head.has_hub() and head.hub() == at and hub.id == ids[hub.account]))
+    if not is_right { fail Flaw.hubs }
+  }
 }
 
 fn in_order(take entries: List<Entry>) -> List<Entry> {

@@ -1,6 +1,8 @@
 import bytes
 import ./accounts { Pair }
+import ./comparison { two_stars, with_parts }
 import ./engine { Engine, Settings }
+import ./hubs { Hub }
 import ./snapshot { Loader }
 
 test "a link has to be at both ends, once" {
@@ -38,4 +40,17 @@ test "an account on the wrong side of the threshold is found" {
   at = try saved.find_bytes(bytes.encode(201))
   saved = concat([saved[..at], bytes.encode(4), saved[at + 2..]])
   expect check(Loader().finish(saved, 1)) fails Flaw.classes
+}
+
+test "a hub with the wrong id or size is found" {
+  state = two_stars(8, 40, 1)
+  var hubs = copy state.graph.hubs
+  (account, id, size) = each((u32(1), 2, 40), (u32(1), 1, 39))
+  hubs[0] = Hub(account, id, 4, size, hubs[0].history())
+  expect check(with_parts(state, state.graph.rows, hubs)) fails Flaw.hubs
+}
+
+test "a wrong number of accounts is found" {
+  state = two_stars(8, 40, 1)
+  expect check(with_parts(state, state.graph.rows, state.graph.hubs, miscount: 1)) fails Flaw.sizes
 }

@@ -1,9 +1,12 @@
 // Compares the fast engine with the plain one.
-import ./accounts { Account }
-import ./directory { Number, unused }
-import ./engine { Engine }
+import ./accounts { Account, Pair }
+import ./directory { Directory, Number, unused }
+import ./engine { Engine, Settings }
 import ./graph { Graph }
+import ./hubs { Hub }
 import ./relation { Relation }
+import ./rows { Rows }
+import ./snapshot { State }
 
 fn named(numbers: [Number], ids: [Int]) -> List<Account> {
   numbers.map(number => Account(ids[number]))
@@ -36,4 +39,29 @@ pub fn expect_same_state(graph: Graph, ids: [Int], plain: Engine) {
 
   expected = plain.view.counts.map((pair, count) => (Int(pair.low), Int(pair.high), count))
   expect counts.sorted() == expected.sorted() and graph.counts.size == expected.size
+}
+
+// An account's id is its number. Accounts 1 and 2 each have `links` contacts, `stride` apart.
+pub fn two_stars(threshold: Int, links: Int, stride: Int) -> State {
+  ids = List.filled_by(3 + links * stride, id => if id == 0 { unused } else { id })
+  var graph = Graph(Settings { threshold, step_size: 8 })
+  graph.grow_to(ids.size)
+  for high in 3..ids.size by stride {
+    for low in 1..=2 { _ = graph.add(u32(low), u32(high), () => Pair { low, high }) }
+  }
+
+  State { directory: Directory(1, ids), graph }
+}
+
+// The same state with other rows and hubs, which a test may have damaged.
+pub fn with_parts(
+  state: State,
+  take table: Rows,
+  take hubs: List<Hub>,
+  miscount: Int = 0,
+) -> State {
+  Graph { settings, totals, counts, moving, account_count, .. } = state.graph
+  graph =
+    Graph.of(settings, totals, table, hubs, counts.list(), moving.keys(), account_count + miscount)
+  State { directory: state.directory, graph }
 }

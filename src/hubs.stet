@@ -126,6 +126,24 @@ pub fn Hub.contacts(self) -> List<Number> {
   order.settled.keys()
 }
 
+// Tests that the filter marks every contact, and nothing else if it's exact.
+pub fn Hub.is_filter_right(self) -> Bool {
+  (contacts, words) = (@contacts(), @filter.words[..])
+  if not @filter.is_exact {
+    return contacts.all(
+      contact => ~words[Int(contact / 32) % words.size] & bloom_bits(contact) == 0
+    )
+  }
+
+  var expected = List.filled(words.size, u32(0))
+  for contact in contacts {
+    if exact_size(contact) > words.size { return false }
+    expected[contact / 32] |= exact_bit(contact)
+  }
+
+  expected == words
+}
+
 // The contact isn't there.
 pub inline fn Hub.add(edit self, contact: Number) {
   @size += 1

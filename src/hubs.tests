@@ -1,4 +1,6 @@
 import random
+import ./audit
+import ./comparison { two_stars, with_parts }
 
 type Stride = Int where 1 <= it <= 300
 type Few = Int where 2 <= it <= 60
@@ -60,4 +62,16 @@ test "steady churn seldom rebuilds a Bloom filter, and doesn't make it grow" {
   }
 
   expect not hub.filter.is_exact and rebuilds <= 25 and hub.filter.words.size <= 8 * size
+}
+
+test "verify finds a wrong bit in a bitmap, and a missing one in a Bloom filter" {
+  is_exact = each(true, false)
+  state = two_stars(8, 40, if is_exact { 1 } else { 500 })
+  var hubs = copy state.graph.hubs
+  audit.check(with_parts(state, state.graph.rows, hubs))
+
+  edit filter = hubs[1].filter
+  expect filter.is_exact == is_exact
+  filter.words[0] ^= exact_bit(if is_exact { u32(each(0, 3)) } else { 3 })
+  expect audit.check(with_parts(state, state.graph.rows, hubs)) fails audit.Flaw.hubs
 }

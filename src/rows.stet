@@ -139,6 +139,25 @@ inline fn Rows.position(self, account: Number, contact: Number) -> Size? {
   none
 }
 
+// Tests what a search of a row relies on: that each contact of a long row has its position, that
+// there are no others, and that a short head has nothing in its spare lanes.
+pub fn Rows.is_index_right(self) -> Bool {
+  var indexed = 0
+  for number, head in @heads {
+    account = u32(number)
+    if not head.is_spilled() {
+      if head.lanes()[head.degree()..].any(lane => lane != nobody) { return false }
+    } else if head.is_indexed() {
+      indexed += head.loose_size()
+      for at, contact in @loose(account) {
+        if @positions.get((account, contact)) != u32(at) { return false }
+      }
+    }
+  }
+
+  @positions.size == indexed
+}
+
 // Counts the loose contacts that two accounts share. It's quickest if `few` has fewer.
 pub inline fn Rows.overlap(edit self, few: Number, many: Number) -> Int {
   (small, large) = (@heads[few], @heads[many])

@@ -1,4 +1,6 @@
 import random
+import ./audit
+import ./comparison { two_stars, with_parts }
 
 // Grows a row to about `peak` contacts and drains it again, beside two Sets that do the same.
 fn fill_and_drain(edit rows: Rows, account: Number, peak: Int, edit rng: random.Rng) {
@@ -82,4 +84,18 @@ test "rows of any two lengths overlap as sets do" {
 
   shared = rows.loose(1).count(contact => contact % 3 == 0 and contact < 6 + 3 * b_size)
   expect rows.overlap(1, 2) == shared and rows.overlap(2, 1) == shared
+}
+
+test "verify finds a position that's wrong, missing or extra, and a spare lane that isn't empty" {
+  state = two_stars(5000, 1100, 1)
+  var rows = copy state.graph.rows
+  audit.check(with_parts(state, rows, []))
+  match each(0..4) {
+    0 => rows.positions[(1, 3)] = 7
+    1 => rows.positions.swap_remove((1, 3))
+    2 => rows.positions[(1, 2)] = 0
+    else => rows.heads[3].words[5] = 4
+  }
+
+  expect audit.check(with_parts(state, rows, [])) fails audit.Flaw.positions
 }
