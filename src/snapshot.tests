@@ -1,5 +1,6 @@
 import random
 import ./accounts { Pair }
+import ./audit
 import ./comparison { expect_same_state }
 
 fn State.reloaded(self) -> State {
@@ -85,4 +86,38 @@ test "a graph that has been emptied takes no room" {
   last = state.save(piece => size += piece.size)
   expect size + last.size < 200
   state.reloaded().expect_same(plain)
+}
+
+// The stored counts of hubs from number 2,048 on are in a map, and not in the triangle.
+test "thousands of heavy accounts go through snapshots, demotions and new promotions" {
+  set_time_limit(120s)
+  settings = Settings { threshold: 4, step_size: each(1, 8) }
+  var state = State(settings, 1), plain = Engine(settings)
+
+  // Each account in a ring is linked to the three on either side, and to one far away.
+  ring = 2400
+  links = [1, 2, 3, ring / 2].flat_map(gap => {
+    List.filled_by(ring, a => Pair.of(a, (a + gap) % ring) else panic("no gap is 0"))
+  })
+
+  for is_add in [true, false, true] {
+    for at, pair in links {
+      if is_add or pair.low % 100 < 60 { state.change(edit plain, pair, is_add) }
+      if at % 4000 == 3999 { state = state.reloaded() }
+    }
+
+    state = if is_add { state.reloaded() } else { Loader().finish(bytes.encode(plain), 2) }
+    state.expect_same(plain)
+    audit.check(state)
+    for pair in links {
+      (low, high) = (state.directory.find(pair.low), state.directory.find(pair.high))
+      expect state.graph.count(low, high) == plain.count(pair)
+    }
+  }
+
+  expect plain.totals.demotions > 1000
+  if settings.step_size == 8 {
+    expect state.graph.counts.list().any(each => each.low < 2048 <= each.high)
+    expect state.graph.counts.list().any(each => each.low >= 2048)
+  }
 }
