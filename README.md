@@ -58,6 +58,8 @@ An account turns *heavy* when it reaches the threshold, and *light* again when i
 | light and light | `intersect` compares the two short lists | under the threshold |
 | one is partway through a move | `patch` tops up the stored count with the contacts that it doesn't cover | at most 3 × threshold + 1 |
 
+An account that's still waiting for its move's first step has its old class's plan.
+
 A count's `work` is the size of the shorter of each two lists that it compared, plus 1 if it's a
 `lookup` or a `patch`.
 

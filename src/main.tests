@@ -253,6 +253,42 @@ test "a file from the first version opens, and takes changes" with scenarios {
   })
 }
 
+// The second version wrote this. Its snapshot has a hub with removes in its history and a promotion
+// under way, and its record starts a demotion.
+const second_version_file =
+  "bXV0dWFsczJEHx+x0/K0R70BAAAAAAAAmwzJNJVD39UQAAAAAAAAgMH0YYO6OZ7YXugMGQAEGGAHb7a6uFaul1UAAAAA"
+    + "AACAwmu5SwEKAgsMDQ4PEBEDhNdnLHaAkA+gUQEGAAADCAAACwYFBQYHCAkAVAMDAQEDCwMLAQMLAQMLAQMLAQMLTAAP"
+    + "AQ8CAwIDAwMDD0gBAwMBAwMDBz47hk8PXhXlLgAAAAAAAIDB2A+jBIRL2F2uyxPuAQFMCAcJBgUKBAIEBAYCAQECSAkK"
+    + "CAcGBQQCAwEDQQoLQ3804ORDKXU4AAAAAAAAAIQOE9yXsqR64oLBugPWBgGGOAGDECRz+IkrrgzVABgaFBgvAwRBC6MD"
+    + "0CUghEXkAAEGAAIBAQIB9Z2lbdhTWYRhAAAAAAAAAAAMAAAAAAAAAAEAAAAAAAAAEAAAAAAAAAABAAAAAAAAAA4AAAAA"
+    + "AAAAAQAAAAAAAAAAAAAAAAAAAAAAAAAAAAAAAAAAAAAAAAAAAAAAAAAAAAsAAAAAAAAAAQAAAAAAAABf4HRKJCaSKxEA"
+    + "AAAAAAAAAAAAAAAAAAAAAAAAAAAAAABrg+q3gyBxfw=="
+
+test "a file from the second version opens in the state that it was left in" with scenarios {
+  scenarios.run(main, autostart: false, () => {
+    ask("init")
+    write_file("db/journal", codec.from_base64(second_version_file) else panic("bad base64"))
+    expect ask("stats")
+      == "accounts=11 links=16 heavy=2 moving=1 stored_counts=3 updates=30 work=71 max_work=6 "
+        + "promotions=3 demotions=1 threshold=6 step=1"
+    expect ask("show 1") == "demoting links=2 stored=1" and ask("verify") == "ok"
+    expect ask("count 1 2") == "2 plan=patch work=2" and ask("settle") == "settled work=3 steps=1"
+  })
+}
+
+test "an account that's waiting for its first step has its old class's plan" with scenarios {
+  scenarios.run(main, autostart: false, () => {
+    ask("init --threshold 4 --step 1")
+    for contact in 10..14 {
+      for account in [1, 2] { ask("add {account} {contact}") }
+    }
+
+    expect ask("show 2") == "promoting links=4 stored=0"
+    expect ask("count 2 10") == "0 plan=intersect work=2"
+    expect ask("count 1 10") == "0 plan=patch work=5"
+  })
+}
+
 // Returns input that takes several reads and batches, and the plain engine's replies to it.
 fn long_session(first_account: Int) -> (Text, Text) {
   var plain = Engine(Settings { threshold: 20, step_size: 1 }), rng = random.new(1)
