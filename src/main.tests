@@ -256,13 +256,12 @@ test "a file from the first version opens, and takes changes" with scenarios {
 // The second version wrote this. Its snapshot has a hub with removes in its history and a promotion
 // under way, and its record starts a demotion.
 const second_version_file =
-  "bXV0dWFsczJEHx+x0/K0R70BAAAAAAAAmwzJNJVD39UQAAAAAAAAgMH0YYO6OZ7YXugMGQAEGGAHb7a6uFaul1UAAAAA"
+  "bXV0dWFsczJc+M5IyDQaUpwBAAAAAAAA6NM6qX1EdnAQAAAAAAAAgMH0YYO6OZ7YXugMGQAEGGBc6t1bVhJhcVUAAAAA"
     + "AACAwmu5SwEKAgsMDQ4PEBEDhNdnLHaAkA+gUQEGAAADCAAACwYFBQYHCAkAVAMDAQEDCwMLAQMLAQMLAQMLAQMLTAAP"
-    + "AQ8CAwIDAwMDD0gBAwMBAwMDBz47hk8PXhXlLgAAAAAAAIDB2A+jBIRL2F2uyxPuAQFMCAcJBgUKBAIEBAYCAQECSAkK"
-    + "CAcGBQQCAwEDQQoLQ3804ORDKXU4AAAAAAAAAIQOE9yXsqR64oLBugPWBgGGOAGDECRz+IkrrgzVABgaFBgvAwRBC6MD"
-    + "0CUghEXkAAEGAAIBAQIB9Z2lbdhTWYRhAAAAAAAAAAAMAAAAAAAAAAEAAAAAAAAAEAAAAAAAAAABAAAAAAAAAA4AAAAA"
-    + "AAAAAQAAAAAAAAAAAAAAAAAAAAAAAAAAAAAAAAAAAAAAAAAAAAAAAAAAAAsAAAAAAAAAAQAAAAAAAABf4HRKJCaSKxEA"
-    + "AAAAAAAAAAAAAAAAAAAAAAAAAAAAAABrg+q3gyBxfw=="
+    + "AQ8CAwIDAwMDD0gBAwMBAwMDB0/plw4T/cT6LgAAAAAAAIDB2A+jBIRL2F2uyxPuAQFMCAcJBgUKBAIEBAYCAQECSAkK"
+    + "CAcGBQQCAwEDQQoL8DEO5cnL3zk4AAAAAAAAAIQOE9yXsqR64oLBugPWBgGGOAGDECRz+IkrrgzVABgaFBgvAwRBC6MD"
+    + "0CUghEXkAAEGAAIBAQIBiTLPZQKAz/9hAAAAAAAAAAAMAAAAAAAAAAEAAAAAAAAAEAAAAAAAAAABAAAAAAAAAA4AAAAA"
+    + "AAAAAQAAAAAAAAAAAAAAAAAAAAAAAAAAAAAAAAAAAAAAAAAAAAAAAAAAAAsAAAAAAAAAAQAAAAAAAABYergVClyffA=="
 
 test "a file from the second version opens in the state that it was left in" with scenarios {
   scenarios.run(main, autostart: false, () => {
