@@ -1,8 +1,8 @@
 // Works out from the links alone what an engine should hold, and compares. Checksums show that the
 // file has what was written, and this shows that what was written is right.
 import ./classes { is_popular }
-import ./directory { Number, nobody }
 import ./graph { Graph }
+import ./numbers { Number, nobody }
 import ./snapshot { State }
 
 pub table Flaw | message: LogLine {

@@ -4,8 +4,9 @@
 // batches can be in different stages at once: `look_up`, `apply`, `each_change` and `print`.
 import ./accounts { Account, Pair }
 import ./classes { Class }
-import ./directory { Directory, Number }
+import ./directory { Directory }
 import ./graph { Graph, Work }
+import ./numbers { Number }
 import ./replies { Effect, Reply, describe_change, describe_count }
 import ./requests { Request, Verb }
 

@@ -1,9 +1,10 @@
 // Compares the fast engine with the plain one.
 import ./accounts { Account, Pair }
-import ./directory { Directory, Number, unused }
+import ./directory { Directory, unused }
 import ./engine { Engine, Settings }
 import ./graph { Graph }
 import ./hubs { Hub }
+import ./numbers { Number }
 import ./relation { Relation }
 import ./rows { Rows }
 import ./snapshot { State }

@@ -1,11 +1,7 @@
 // Gives each account that has a link a small number, so that the graph can be kept in plain lists.
 import masks
 import ./accounts { Account }
-
-pub type Number = u32
-
-// Stands for every account that has no number. It never has a link.
-pub const nobody: Number = 0
+import ./numbers { Number, nobody }
 
 // The id of a number that isn't in use.
 pub const unused = -1

@@ -6,9 +6,9 @@
 // since it replays changes: an edit to what a change does has to keep old journals in mind.
 import ./accounts { Account, Pair }
 import ./classes { Class, is_popular }
-import ./directory { Number, nobody }
 import ./engine { Settings, Totals }
 import ./hubs { Hub }
+import ./numbers { Number, nobody }
 import ./pair_counts { PairCount, PairCounts }
 import ./rows { Rows }
 import ./view { Answer }

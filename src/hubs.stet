@@ -1,7 +1,7 @@
 // The stored contacts of an account that isn't light.
 import masks
 import ./accounts { Account }
-import ./directory { Number }
+import ./numbers { Number }
 
 pub type Hub {
   pub readonly account: Number,

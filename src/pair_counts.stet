@@ -12,12 +12,42 @@ pub type PairCounts {
 
 pub data PairCount { low: u32, high: u32, count: u32 }
 
-pub fn PairCounts.new() -> PairCounts { PairCounts {} }
+// The count that's stored for two different hubs, in either order.
+pub spec fn PairCounts.between(self, a: u32, b: u32) -> Int {
+  opaque
+
+  (low, high) = (min(a, b), max(a, b))
+  if high < max_dense_hubs {
+    @dense.get(place(low, high)) else 0
+  } else {
+    @sparse.get((low, high)) else 0
+  }
+}
+
+spec fn place(low: Int, high: Int) -> Int { high * (high - 1) / 2 + low }
+
+// No two pairs share a place in the triangle.
+proof fn places_rise(low: Int, high: Int, higher: Int) {
+  require 0 <= low < high < higher
+  claim place(low, high) < place(0, higher)
+}
+
+pub fn PairCounts.new() -> PairCounts {
+  claim every x: u32 {
+    every y: u32 { result.between(x, y) == 0 }
+  }
+
+  PairCounts {}
+}
 
 inline fn triangle(rows: Int) -> Int { rows * (rows - 1) / 2 }
 
 // Call this before a hub's first count.
 pub fn PairCounts.make_room(edit self, hub: u32) {
+  claim every x: u32 {
+    every y: u32 { @between(x, y) == (old self).between(x, y) }
+  }
+
   if hub < max_dense_hubs { @dense.grow_to(triangle(Int(hub) + 1), 0) }
 }
 
@@ -26,13 +56,35 @@ pub inline fn PairCounts.prefetch(self, a: u32, b: u32) {
 }
 
 pub inline fn PairCounts.get(self, a: u32, b: u32) -> u32 {
+  claim result == @between(a, b) and result == @between(b, a)
+
   (low, high) = (min(a, b), max(a, b))
   if high < max_dense_hubs { return @dense[triangle(high) + low] }
   if @sparse.get((low, high)) is some(count) { count } else { 0 }
 }
 
 pub inline fn PairCounts.add(edit self, a: u32, b: u32, change: Int) {
+  claim if a != b {
+    every x: u32 {
+      every y: u32 {
+        x == y
+          or @between(x, y)
+            == (old self).between(x, y)
+              + if (x == a and y == b) or (x == b and y == a) { change } else { 0 }
+      }
+    }
+  }
+
   (low, high) = (min(a, b), max(a, b))
+  prove every y: u32 {
+    every x: u32 {
+      if low < high and x < y and place(x, y) == place(low, high) { x == low and y == high }
+    }
+  } by {
+    if y < high { places_rise(x, y, high) }
+    if high < y { places_rise(low, high, y) }
+  }
+
   if high >= max_dense_hubs { return @add_sparse(low, high, change) }
   edit count = @dense[triangle(high) + low]
   was = Int(count)

@@ -5,7 +5,7 @@
 // contacts than fit there, or with a hub (src/hubs.stet), has *spilled* its row into a pool.
 import masks
 import parallel
-import ./directory { Number, nobody }
+import ./numbers { Number, nobody }
 
 // Both kinds of head have `degree` and `marks`. The low bits of `marks` say which lanes are
 // holders.

@@ -2,10 +2,11 @@
 import bytes { Bytes }
 import parallel
 import ./accounts { Account, Pair }
-import ./directory { Directory, Number, nobody, unused }
+import ./directory { Directory, unused }
 import ./engine { Engine, Settings, Totals }
 import ./graph { Graph }
 import ./hubs { Hub }
+import ./numbers { Number, nobody }
 import ./pair_counts { PairCount }
 import ./rows { PackedRows, Rows }
 
