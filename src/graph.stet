@@ -142,7 +142,11 @@ pub inline fn Graph.count(edit self, a: Number, b: Number) -> Answer {
 // Counts the account's loose contacts that the holder stores.
 inline fn Graph.probe(edit self, account: Number, holder: Number) -> Int {
   hub = @hubs[@rows.heads[holder].hub()]
-  hub.count_among(@rows.loose(account), edit @scratch, contact => @rows.has_holder(contact, holder))
+  if hub.is_sure() { return hub.count_among(@rows.loose(account)) }
+
+  // The contacts' own heads know, but are slow to ask.
+  suspects = hub.find_suspects(@rows.loose(account), edit @scratch)
+  @scratch[..suspects].count(contact => @rows.has_holder(contact, holder))
 }
 
 // The equation at the top of src/view.stet, which serves for any two accounts.

@@ -5,13 +5,19 @@ import ./comparison { two_stars, with_parts }
 type Stride = Int where 1 <= it <= 300
 type Few = Int where 2 <= it <= 60
 
+fn Hub.count(self, contacts: [Number], stored: Set<Number>) -> Int {
+  if @is_sure() { return @count_among(contacts) }
+  var suspects = List<Number>()
+  size = @find_suspects(contacts, edit suspects)
+  suspects[..size].count(each => stored.has(each))
+}
+
 // The stride decides whether the filter is exact, and it changes as the hub grows.
 test "a hub acts as a Set, in its order too" (seed: u16, stride: Stride, demotion_size: Few) {
   var hub = Hub(1, 7, demotion_size)
   var expected = Set<Number>()
   var rng = random.new(seed)
   var is_demoting = false
-  var scratch = List<Number>()
   everyone = List.filled_by(60, i => u32(1 + i * stride))
   for turn in 0..300 {
     contact = everyone[rng.below(min(everyone.size, 2 + turn / 2))]
@@ -27,13 +33,11 @@ test "a hub acts as a Set, in its order too" (seed: u16, stride: Stride, demotio
       hub.add(contact)
     }
 
-    expect hub.count_among([contact, u32.max_value()], edit scratch, each => expected.has(each))
-      == Int(expected.has(contact))
+    expect hub.count([contact, u32.max_value()], expected) == Int(expected.has(contact))
     if turn % 10 == 0 {
       expect hub.contacts() == expected.keys() and hub.history().size <= 3 * expected.size + 16
       for each in [hub, Hub(1, 7, demotion_size, hub.size, hub.history())] {
-        expect each.count_among(everyone, edit scratch, other => expected.has(other))
-          == expected.size
+        expect each.count(everyone, expected) == expected.size
       }
     }
   }
