@@ -6,12 +6,13 @@
 import masks
 import parallel
 import ./numbers { Number, nobody }
+import ./pool { Block, Pool, capacity, line_size }
 
 // Both kinds of head have `degree` and `marks`. The low bits of `marks` say which lanes are
 // holders.
 //
 //     short:    14 lanes of contacts                                         | marks | degree
-//     spilled:  10 lanes of holders  | hub | size class | block | loose size | marks | degree
+//     spilled:  10 lanes of holders  | hub | size class | line  | loose size | marks | degree
 //
 // A short head's spare lanes are 0.
 pub type Head { words: [u32; 16] }
@@ -20,7 +21,7 @@ pub const short_lanes = 14
 const holder_lanes = 10
 const hub_word = 10
 const class_word = 11
-const block_word = 12
+const line_word = 12
 const loose_word = 13
 const marks_word = 14
 const degree_word = 15
@@ -38,7 +39,8 @@ pub inline fn Head.has_hub(self) -> Bool { @words[marks_word] & hub_mark != 0 }
 pub inline fn Head.hub(self) -> u32 { @words[hub_word] }
 inline fn Head.is_crowded(self) -> Bool { @words[marks_word] & crowded_mark != 0 }
 inline fn Head.held_lanes(self) -> u32 { @words[marks_word] & lane_marks }
-inline fn Head.start(self) -> Size { block_size * Int(@words[block_word]) }
+inline fn Head.block(self) -> Block { Block { class: @words[class_word], line: @words[line_word] } }
+inline fn Head.start(self) -> Size { @block().start() }
 
 pub inline fn Head.loose_size(self) -> Size { @words[loose_word + 2 * Int(not @is_spilled())] }
 
@@ -51,16 +53,6 @@ inline fn Head.lanes_with(self, contact: Number) -> u32 {
   u32(masks.bitmask_x16(k => @words[k] == contact)) & lane_marks
 }
 
-// The pool is handed out in blocks of one cache line: 2, 3, 4, 6, 8, 12 and so on, by size class.
-const block_size = 16
-const class_count = 56
-
-inline fn capacity(class: u32) -> Size {
-  require class < class_count
-
-  (block_size * (2 + Int(class & 1))) << Int(class / 2)
-}
-
 // A row is scanned up to this class, which holds 1,024 contacts. Above it, each has a position.
 const last_scanned_class = 10
 
@@ -68,9 +60,8 @@ inline fn Head.is_indexed(self) -> Bool { @words[class_word] > last_scanned_clas
 
 pub type Rows {
   pub readonly heads: List<Head>,  // By number.
-  pool: List<Number> = [],
-  free_blocks: List<List<u32>> = List.filled(class_count, []),  // By size class.
-  positions: Map<(Number, Number), u32> = Map(),                // By account and contact.
+  pool: Pool = Pool(),
+  positions: Map<(Number, Number), u32> = Map(),  // By account and contact.
   more_holders: Map<Number, Set<Number>> = Map(),
   scratch: List<u32>,  // A bit for each number, all 0 between calls.
 }
@@ -82,11 +73,11 @@ pub fn Rows.new(numbers: Size = 1, pool_size: Size = 0) -> Rows {
   }
 
   // A list that's large from the start gets huge pages.
-  table.pool.reserve(pool_size)
+  table.pool.words.reserve(pool_size)
   table
 }
 
-pub fn Rows.pool_size(self) -> Size { @pool.size }
+pub fn Rows.pool_size(self) -> Size { @pool.words.size }
 
 pub fn Rows.grow_to(edit self, numbers: Size) {
   @heads.grow_to(numbers, Head { words: [0; 16] })
@@ -96,7 +87,7 @@ pub fn Rows.grow_to(edit self, numbers: Size) {
 pub inline fn Rows.loose(self, account: Number) -> [Number] {
   head = @heads[account]
   if head.is_spilled() {
-    @pool[head.start()..head.start() + head.loose_size()]
+    @pool.words[head.start()..head.start() + head.loose_size()]
   } else {
     head.words[..head.degree()]
   }
@@ -108,12 +99,12 @@ pub inline fn Rows.prefetch_head(self, account: Number) { @heads[account].words.
 pub inline fn Rows.prefetch_row(self, account: Number) {
   head = @heads[account]
   if head.is_indexed() { return }
-  for at in 0..head.loose_size() by block_size { @pool.prefetch(head.start() + at) }
+  for at in 0..head.loose_size() by line_size { @pool.words.prefetch(head.start() + at) }
 }
 
 pub inline fn Rows.prefetch_end(self, account: Number) {
   head = @heads[account]
-  @pool.prefetch((head.start() + head.words[loose_word]) * Int(head.is_spilled()))
+  @pool.words.prefetch((head.start() + head.words[loose_word]) * Int(head.is_spilled()))
 }
 
 // Neither account may be `nobody`.
@@ -127,8 +118,8 @@ pub inline fn Rows.has_loose(self, account: Number, contact: Number) -> Bool {
 inline fn Rows.position(self, account: Number, contact: Number) -> Size? {
   head = @heads[account]
   if head.is_indexed() { return Size(try @positions.get((account, contact))) }
-  for at in 0..head.loose_size() by block_size {
-    block = @pool[head.start() + at..head.start() + at + block_size]
+  for at in 0..head.loose_size() by line_size {
+    block = @pool.words[head.start() + at..head.start() + at + line_size]
     matches = masks.bitmask_x16(k => block[k] == contact)
     if matches != 0 {
       found = at + matches.trailing_zeros()
@@ -171,14 +162,14 @@ pub inline fn Rows.overlap(edit self, few: Number, many: Number) -> Int {
 
   if small.is_spilled() { return @overlap_by_marking(few, many) }
   size = large.loose_size()
-  small.count_in_row(@pool[large.start()..large.start() + size.round_up(block_size)], size)
+  small.count_in_row(@pool.words[large.start()..large.start() + size.round_up(line_size)], size)
 }
 
 // `blocks` has a row of `size` contacts, and whatever follows it in its last block.
 simd fn Head.count_in_row(self, blocks: [Number], size: Size) -> Int {
   var count = 0
-  for at in 0..size by block_size {
-    count += @count_among(blocks[at..at + block_size], min(block_size, size - at))
+  for at in 0..size by line_size {
+    count += @count_among(blocks[at..at + line_size], min(line_size, size - at))
   }
 
   count
@@ -186,11 +177,11 @@ simd fn Head.count_in_row(self, blocks: [Number], size: Size) -> Int {
 
 // Counts the first `size` of a block's numbers that are this short head's contacts.
 inline fn Head.count_among(self, block: [Number], size: Int) -> Int {
-  require block.size == block_size, 0 <= size <= block_size
+  require block.size == line_size, 0 <= size <= line_size
 
-  var nearest = [u32.max_value(); block_size]
+  var nearest = [u32.max_value(); line_size]
   for lane in 0..short_lanes {
-    for k in 0..block_size { nearest[k] = min(nearest[k], block[k] ^ @words[lane]) }
+    for k in 0..line_size { nearest[k] = min(nearest[k], block[k] ^ @words[lane]) }
   }
 
   (u32(masks.bitmask_x16(k => nearest[k] == 0)) & ((u32(1) << size) - 1)).count_ones()
@@ -228,7 +219,7 @@ inline fn Rows.push(edit self, account: Number, contact: Number) {
   if size == capacity(class) { @resize(account, class + 1) }
 
   edit head = @heads[account]
-  @pool[head.start() + size] = contact
+  @pool.words[head.start() + size] = contact
   head.words[loose_word] = size + 1
   if head.is_indexed() { @positions[(account, contact)] = size }
 }
@@ -261,11 +252,11 @@ inline fn Rows.swap_remove(edit self, account: Number, at: Size) {
   edit head = @heads[account]
   (start, last, class) = (head.start(), head.loose_size() - 1, head.words[class_word])
   if head.is_indexed() {
-    @positions[(account, @pool[start + last])] = u32(at)
-    @positions.swap_remove((account, @pool[start + at]))
+    @positions[(account, @pool.words[start + last])] = u32(at)
+    @positions.swap_remove((account, @pool.words[start + at]))
   }
 
-  @pool[start + at] = @pool[start + last]
+  @pool.words[start + at] = @pool.words[start + last]
   head.words[loose_word] -= 1
   if class >= 2 and last <= capacity(class) / 4 { @resize(account, class - 2) }
 }
@@ -366,23 +357,15 @@ fn Rows.remove_from_crowd(edit self, account: Number, holder: Number) {
   }
 }
 
-fn Rows.allocate(edit self, class: u32) -> u32 {
-  @free_blocks[class].pop() else {
-    block = u32(@pool.size / block_size)
-    @pool.grow_by(capacity(class), nobody)
-    block
-  }
-}
-
 fn Rows.spill(edit self, account: Number) {
   short = @heads[account].words
   var words = [u32(0); 16]
-  words[block_word] = @allocate(0)
+  words[line_word] = @pool.allocate(0).line
   (words[loose_word], words[degree_word]) = (short[degree_word], short[degree_word])
   words[marks_word] = spilled_mark
   @heads[account].words = words
   start = @heads[account].start()
-  @pool[start..start + short_lanes].copy_from(short[..short_lanes])
+  @pool.words[start..start + short_lanes].copy_from(short[..short_lanes])
 
   var lanes = short[marks_word]
   while lanes != 0 {
@@ -393,14 +376,14 @@ fn Rows.spill(edit self, account: Number) {
 
 fn Rows.resize(edit self, account: Number, class: u32) {
   was = @heads[account]
-  block = @allocate(class)
-  @free_blocks[was.words[class_word]].push(was.words[block_word])
+  line = @pool.allocate(class).line
+  @pool.free(was.block())
   edit head = @heads[account]
-  (head.words[class_word], head.words[block_word]) = (class, block)
-  @pool.copy_items(was.start(), head.start(), head.loose_size())
+  (head.words[class_word], head.words[line_word]) = (class, line)
+  @pool.words.copy_items(was.start(), head.start(), head.loose_size())
   if head.is_indexed() == was.is_indexed() { return }
 
-  for at, contact in @pool[head.start()..head.start() + head.loose_size()] {
+  for at, contact in @pool.words[head.start()..head.start() + head.loose_size()] {
     if head.is_indexed() {
       @positions[(account, contact)] = u32(at)
     } else {
@@ -423,8 +406,7 @@ fn Rows.shorten(edit self, account: Number) {
     words[degree_word] += 1
   }
 
-  was = replace(edit @heads[account].words, words)
-  @free_blocks[was[class_word]].push(was[block_word])
+  @pool.free(replace(edit @heads[account], Head { words }).block())
   @more_holders.swap_remove(account)
 }
 
@@ -490,9 +472,9 @@ simd fn unpack_short(packed: PackedRows, edit heads: [Head]) {
   for i, shape in packed.shapes {
     if shape == 0 or shape == spilled_shape { continue }
     edit words = heads[i].words
-    if at + block_size <= packed.contacts.size {
-      lanes = packed.contacts[at..at + block_size]
-      for k in 0..block_size { words[k] = lanes[k] & lane_masks[Int(shape)][k] }
+    if at + line_size <= packed.contacts.size {
+      lanes = packed.contacts[at..at + line_size]
+      for k in 0..line_size { words[k] = lanes[k] & lane_masks[Int(shape)][k] }
     } else {
       words[..shape].copy_from(packed.contacts[at..at + shape])
     }
@@ -506,7 +488,7 @@ simd fn unpack_short(packed: PackedRows, edit heads: [Head]) {
 
 // For each size, all ones in that many lanes.
 const lane_masks = List.filled_by(short_lanes + 1, size => {
-  var mask = [u32(0); block_size]
+  var mask = [u32(0); line_size]
   mask[..size].fill(u32.max_value())
   mask
 })
@@ -518,12 +500,12 @@ fn Rows.unpack_spilled(edit self, account: Number, packed: [u32]) -> Size {
   var class: u32 = 0
   while capacity(class) < loose.size { class += 1 }
 
-  block = @allocate(class)
+  line = @pool.allocate(class).line
   edit head = @heads[account]
   (head.words[marks_word], head.words[degree_word]) = (spilled_mark, degree)
-  (head.words[class_word], head.words[block_word]) = (class, block)
+  (head.words[class_word], head.words[line_word]) = (class, line)
   head.words[loose_word] = u32(loose.size)
-  @pool[head.start()..head.start() + loose.size].copy_from(loose)
+  @pool.words[head.start()..head.start() + loose.size].copy_from(loose)
   if head.is_indexed() {
     for at, contact in loose { @positions[(account, contact)] = u32(at) }
   }

@@ -32,8 +32,8 @@ fn fill_and_drain(edit rows: Rows, account: Number, peak: Int, edit rng: random.
 
 fn Rows.is_all_free(self) -> Bool {
   var free = 0
-  for class, blocks in @free_blocks { free += blocks.size * capacity(u32(class)) }
-  free == @pool.size
+  for class, blocks in @pool.free_lines { free += blocks.size * capacity(u32(class)) }
+  free == @pool.words.size
     and @positions.is_empty()
     and @more_holders.is_empty()
     and @heads.all(head => head.words == [0; 16])
@@ -52,9 +52,9 @@ test "so does a row that's too long to scan, and its room is used again" {
   var rows = Rows(), rng = random.new(each(0..3))
   rows.grow_to(3)
   fill_and_drain(edit rows, 1, 1600, edit rng)
-  pool_size = rows.pool.size
+  pool_size = rows.pool.words.size
   fill_and_drain(edit rows, 2, 1600, edit rng)
-  expect rows.is_all_free() and rows.pool.size == pool_size
+  expect rows.is_all_free() and rows.pool.words.size == pool_size
 }
 
 test "a contact that goes to the hub and back stays a holder" {
