@@ -15,3 +15,25 @@ pub proof fn lowest_bit(mask: u32) {
     }
   }
 }
+
+// If a mask has a bit for each item that passes a test, counting its bits counts those.
+pub proof fn ones_count_items(mask: u32, items: [u32], f: fn(u32) -> Bool) {
+  require items.size <= 16, every k, item in items { is_set(mask, k) == f(item) }
+  claim ones_below(mask, items.size) == items.count(f)
+
+  if items.size > 0 {
+    ones_count_items(mask, items[..items.size - 1], f)
+    one_more_bit(mask, items.size - 1)
+  }
+}
+
+pub spec fn ones_below(mask: u32, end: Int) -> Int {
+  require 0 <= end <= 16
+
+  (mask & ((u32(1) << end) - 1)).count_ones()
+}
+
+proof fn one_more_bit(mask: u32, lane: Int) {
+  require 0 <= lane < 16
+  claim ones_below(mask, lane + 1) == ones_below(mask, lane) + Int(is_set(mask, lane)) by bits
+}

@@ -288,11 +288,18 @@ inline fn adjust_counts(
   contact: Number,
   change: Int,
 ) -> Int {
-  var changed = 0
-  table.each_holder(contact, holder => {
+  head = table.heads[contact]
+  var changed = 0, lanes = head.held_lanes()
+  while head.next_holder(edit lanes) is some(holder) {
     counts.add(hub, table.heads[holder].hub(), change)
     changed += 1
-  })
+  }
+
+  if not head.is_crowded() { return changed }
+  for holder in table.crowd(contact) {
+    counts.add(hub, table.heads[holder].hub(), change)
+    changed += 1
+  }
 
   changed
 }

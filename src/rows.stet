@@ -3,60 +3,13 @@
 //
 // An account's *head* is one cache line, and for most accounts that's everything. One with more
 // contacts than fit there, or with a hub (src/hubs.stet), has *spilled* its row into a pool.
+part head
+
 import masks
 import parallel
+import ./bits { is_set, lowest_bit, ones_count_items }
 import ./numbers { Number, nobody }
 import ./pool { Block, Pool, capacity, line_size }
-
-// Both kinds of head have `degree` and `marks`. The low bits of `marks` say which lanes are
-// holders.
-//
-//     short:    14 lanes of contacts                                         | marks | degree
-//     spilled:  10 lanes of holders  | hub | size class | line  | loose size | marks | degree
-//
-// A short head's spare lanes are 0.
-pub type Head { words: [u32; 16] }
-
-pub const short_lanes = 14
-const holder_lanes = 10
-const hub_word = 10
-const class_word = 11
-const line_word = 12
-const loose_word = 13
-const marks_word = 14
-const degree_word = 15
-
-const lane_marks: u32 = (1 << short_lanes) - 1
-const spilled_mark: u32 = 1 << 16
-const crowded_mark: u32 = 1 << 17  // It has more holders than lanes.
-const hub_mark: u32 = 1 << 18
-const popular_mark: u32 = 1 << 19
-
-pub inline fn Head.degree(self) -> Size { @words[degree_word] }
-pub inline fn Head.is_spilled(self) -> Bool { @words[marks_word] & spilled_mark != 0 }
-pub inline fn Head.is_popular(self) -> Bool { @words[marks_word] & popular_mark != 0 }
-pub inline fn Head.has_hub(self) -> Bool { @words[marks_word] & hub_mark != 0 }
-pub inline fn Head.hub(self) -> u32 { @words[hub_word] }
-inline fn Head.is_crowded(self) -> Bool { @words[marks_word] & crowded_mark != 0 }
-inline fn Head.held_lanes(self) -> u32 { @words[marks_word] & lane_marks }
-inline fn Head.block(self) -> Block { Block { class: @words[class_word], line: @words[line_word] } }
-inline fn Head.start(self) -> Size { @block().start() }
-
-pub inline fn Head.loose_size(self) -> Size { @words[loose_word + 2 * Int(not @is_spilled())] }
-
-// A short head's contacts, and then `nobody` in each spare lane.
-pub inline fn Head.lanes(self) -> [Number] { @words[..short_lanes] }
-
-pub inline fn Head.stored_size(self) -> Int { @degree() - @loose_size() }
-
-inline fn Head.lanes_with(self, contact: Number) -> u32 {
-  u32(masks.bitmask_x16(k => @words[k] == contact)) & lane_marks
-}
-
-// A row is scanned up to this class, which holds 1,024 contacts. Above it, each has a position.
-const last_scanned_class = 10
-
-inline fn Head.is_indexed(self) -> Bool { @words[class_word] > last_scanned_class }
 
 pub type Rows {
   pub readonly heads: List<Head>,  // By number.
@@ -68,7 +21,7 @@ pub type Rows {
 
 pub fn Rows.new(numbers: Size = 1, pool_size: Size = 0) -> Rows {
   var table = Rows {
-    heads: List.filled(numbers, Head { words: [0; 16] }),
+    heads: List.filled(numbers, Head.empty()),
     scratch: List.filled(numbers.ceil_div(32), 0),
   }
 
@@ -80,7 +33,7 @@ pub fn Rows.new(numbers: Size = 1, pool_size: Size = 0) -> Rows {
 pub fn Rows.pool_size(self) -> Size { @pool.words.size }
 
 pub fn Rows.grow_to(edit self, numbers: Size) {
-  @heads.grow_to(numbers, Head { words: [0; 16] })
+  @heads.grow_to(numbers, Head.empty())
   @scratch.grow_to(numbers.ceil_div(32), 0)
 }
 
@@ -110,7 +63,7 @@ pub inline fn Rows.prefetch_end(self, account: Number) {
 // Neither account may be `nobody`.
 pub inline fn Rows.has_loose(self, account: Number, contact: Number) -> Bool {
   head = @heads[account]
-  if not head.is_spilled() { return head.lanes_with(contact) != 0 }
+  if not head.is_spilled() { return head.has_contact(contact) }
   @position(account, contact) is not none
 }
 
@@ -165,28 +118,6 @@ pub inline fn Rows.overlap(edit self, few: Number, many: Number) -> Int {
   small.count_in_row(@pool.words[large.start()..large.start() + size.round_up(line_size)], size)
 }
 
-// `blocks` has a row of `size` contacts, and whatever follows it in its last block.
-simd fn Head.count_in_row(self, blocks: [Number], size: Size) -> Int {
-  var count = 0
-  for at in 0..size by line_size {
-    count += @count_among(blocks[at..at + line_size], min(line_size, size - at))
-  }
-
-  count
-}
-
-// Counts the first `size` of a block's numbers that are this short head's contacts.
-inline fn Head.count_among(self, block: [Number], size: Int) -> Int {
-  require block.size == line_size, 0 <= size <= line_size
-
-  var nearest = [u32.max_value(); line_size]
-  for lane in 0..short_lanes {
-    for k in 0..line_size { nearest[k] = min(nearest[k], block[k] ^ @words[lane]) }
-  }
-
-  (u32(masks.bitmask_x16(k => nearest[k] == 0)) & ((u32(1) << size) - 1)).count_ones()
-}
-
 fn Rows.overlap_by_marking(edit self, few: Number, many: Number) -> Int {
   var marks = @scratch.take(), count = 0
   for contact in @loose(few) { marks[contact / 32] |= u32(1) << Int(contact % 32) }
@@ -198,17 +129,13 @@ fn Rows.overlap_by_marking(edit self, few: Number, many: Number) -> Int {
 
 pub inline fn Rows.add_loose(edit self, account: Number, contact: Number, is_holder: Bool) {
   edit head = @heads[account]
-  size = head.degree()
-  if not head.is_spilled() and size < short_lanes {
-    head.words[size] = contact
-    head.words[marks_word] |= u32(is_holder) << size
-    head.words[degree_word] += 1
-    return
+  if not head.is_spilled() and head.degree() < short_lanes {
+    return head.push_lane(contact, is_holder)
   }
 
   if not head.is_spilled() { @spill(account) }
   @push(account, contact)
-  @heads[account].words[degree_word] += 1
+  @heads[account].add_to_degree(1)
   if is_holder { @add_holder(account, contact) }
 }
 
@@ -220,7 +147,7 @@ inline fn Rows.push(edit self, account: Number, contact: Number) {
 
   edit head = @heads[account]
   @pool.words[head.start() + size] = contact
-  head.words[loose_word] = size + 1
+  head.set_loose_size(Int(size) + 1)
   if head.is_indexed() { @positions[(account, contact)] = size }
 }
 
@@ -228,21 +155,11 @@ inline fn Rows.push(edit self, account: Number, contact: Number) {
 // changes nothing, if it isn't a loose contact.
 pub inline fn Rows.remove_loose(edit self, account: Number, contact: Number) -> Bool {
   edit head = @heads[account]
-  if not head.is_spilled() {
-    lanes = head.lanes_with(contact)
-    if lanes == 0 { return false }
-    (lane, last, held) = (lanes.trailing_zeros(), head.degree() - 1, head.held_lanes())
-    head.words[lane] = head.words[last]
-    head.words[last] = nobody
-    head.words[marks_word] = ((held & ~lanes) | ((held >> last) << lane)) & ~(u32(1) << last)
-    head.words[degree_word] -= 1
-    return true
-  }
-
+  if not head.is_spilled() { return head.remove_lane(contact) }
   at = @position(account, contact) else return false
   @remove_holder(account, contact)
   @swap_remove(account, at)
-  @heads[account].words[degree_word] -= 1
+  @heads[account].add_to_degree(-1)
   @shorten_if_small(account)
   true
 }
@@ -257,19 +174,19 @@ inline fn Rows.swap_remove(edit self, account: Number, at: Size) {
   }
 
   @pool.words[start + at] = @pool.words[start + last]
-  head.words[loose_word] -= 1
+  head.set_loose_size(last)
   if class >= 2 and last <= capacity(class) / 4 { @resize(account, class - 2) }
 }
 
 // A stored contact is kept by the account's hub, and only counted here.
 pub inline fn Rows.add_stored(edit self, account: Number, contact: Number, is_holder: Bool) {
-  @heads[account].words[degree_word] += 1
+  @heads[account].add_to_degree(1)
   if is_holder { @add_holder(account, contact) }
 }
 
 pub inline fn Rows.remove_stored(edit self, account: Number, contact: Number, is_holder: Bool) {
   if is_holder { @remove_holder(account, contact) }
-  @heads[account].words[degree_word] -= 1
+  @heads[account].add_to_degree(-1)
 }
 
 // Returns the last loose contact of an account that has a hub, which is about to store it.
@@ -283,68 +200,43 @@ pub fn Rows.take_from_hub(edit self, account: Number, contact: Number) { @push(a
 
 pub fn Rows.set_hub(edit self, account: Number, hub: u32, is_popular: Bool) {
   if not @heads[account].is_spilled() { @spill(account) }
-  edit words = @heads[account].words
-  words[hub_word] = hub
-  words[marks_word] &= ~popular_mark
-  words[marks_word] |= if is_popular { hub_mark | popular_mark } else { hub_mark }
+  @heads[account].set_hub(hub, is_popular)
 }
 
 pub fn Rows.clear_hub(edit self, account: Number) {
-  @heads[account].words[marks_word] &= ~(hub_mark | popular_mark)
+  @heads[account].set_hub(none, false)
   @shorten_if_small(account)
 }
 
 pub inline fn Rows.has_holder(self, account: Number, holder: Number) -> Bool {
   head = @heads[account]
-  head.lanes_with(holder) & head.held_lanes() != 0
-    or (head.is_crowded() and @is_in_crowd(account, holder))
+  head.has_holder(holder) or (head.is_crowded() and @is_in_crowd(account, holder))
 }
 
 fn Rows.is_in_crowd(self, account: Number, holder: Number) -> Bool {
   @more_holders[account].has(holder)
 }
 
-pub inline fn Rows.each_holder(self, account: Number, visit: fn(Number)) {
-  head = @heads[account]
-  var lanes = head.held_lanes()
-  while lanes != 0 {
-    visit(head.words[lanes.trailing_zeros()])
-    lanes &= lanes - 1
-  }
-
-  if head.is_crowded() {
-    for holder in @more_holders[account] { visit(holder) }
-  }
-}
+// The holders of a crowded account that have no lane in its head.
+pub inline fn Rows.crowd(self, account: Number) -> read Set<Number> { @more_holders[account] }
 
 pub fn Rows.holders(self, account: Number) -> List<Number> {
-  var holders = List<Number>()
-  @each_holder(account, holder => holders.push(holder))
+  head = @heads[account]
+  var holders = List<Number>(), lanes = head.held_lanes()
+  while head.next_holder(edit lanes) is some(holder) { holders.push(holder) }
+  if head.is_crowded() { holders.extend(@crowd(account).keys()) }
   holders
 }
 
 // The holder is one of the account's contacts.
 pub inline fn Rows.add_holder(edit self, account: Number, holder: Number) {
-  edit head = @heads[account]
-  if not head.is_spilled() {
-    head.words[marks_word] |= head.lanes_with(holder)
-    return
-  }
-
-  lane = (~head.held_lanes()).trailing_zeros()
-  if lane < holder_lanes {
-    head.words[lane] = holder
-    head.words[marks_word] |= u32(1) << lane
-  } else {
-    head.words[marks_word] |= crowded_mark
-    @more_holders.get_or_insert(account, Set()).add(holder)
-  }
+  if not @heads[account].hold(holder) { @more_holders.get_or_insert(account, Set()).add(holder) }
 }
 
 // Does nothing if it isn't a holder.
 pub inline fn Rows.remove_holder(edit self, account: Number, holder: Number) {
   edit head = @heads[account]
-  head.words[marks_word] &= ~head.lanes_with(holder)
+  head.release(holder)
   if head.is_crowded() { @remove_from_crowd(account, holder) }
 }
 
@@ -353,33 +245,26 @@ fn Rows.remove_from_crowd(edit self, account: Number, holder: Number) {
   crowd.swap_remove(holder)
   if crowd.is_empty() {
     @more_holders.swap_remove(account)
-    @heads[account].words[marks_word] &= ~crowded_mark
+    @heads[account].clear_crowd()
   }
 }
 
 fn Rows.spill(edit self, account: Number) {
-  short = @heads[account].words
-  var words = [u32(0); 16]
-  words[line_word] = @pool.allocate(0).line
-  (words[loose_word], words[degree_word]) = (short[degree_word], short[degree_word])
-  words[marks_word] = spilled_mark
-  @heads[account].words = words
-  start = @heads[account].start()
-  @pool.words[start..start + short_lanes].copy_from(short[..short_lanes])
+  short = copy @heads[account]
+  (block, size) = (@pool.allocate(0), u32(short.degree()))
+  @heads[account] = Head.spilled(block, size, size)
+  @pool.words[block.start()..block.start() + short_lanes].copy_from(short.lanes())
 
-  var lanes = short[marks_word]
-  while lanes != 0 {
-    @add_holder(account, short[lanes.trailing_zeros()])
-    lanes &= lanes - 1
-  }
+  var lanes = short.held_lanes()
+  while short.next_holder(edit lanes) is some(holder) { @add_holder(account, holder) }
 }
 
 fn Rows.resize(edit self, account: Number, class: u32) {
   was = @heads[account]
-  line = @pool.allocate(class).line
+  block = @pool.allocate(class)
   @pool.free(was.block())
   edit head = @heads[account]
-  (head.words[class_word], head.words[line_word]) = (class, line)
+  head.set_block(block)
   @pool.words.copy_items(was.start(), head.start(), head.loose_size())
   if head.is_indexed() == was.is_indexed() { return }
 
@@ -399,14 +284,9 @@ inline fn Rows.shorten_if_small(edit self, account: Number) {
 }
 
 fn Rows.shorten(edit self, account: Number) {
-  var words = [u32(0); 16]
-  for lane, contact in @loose(account) {
-    words[lane] = contact
-    words[marks_word] |= u32(@has_holder(account, contact)) << lane
-    words[degree_word] += 1
-  }
-
-  @pool.free(replace(edit @heads[account], Head { words }).block())
+  var short = Head.empty()
+  for contact in @loose(account) { short.push_lane(contact, @has_holder(account, contact)) }
+  @pool.free(replace(edit @heads[account], short).block())
   @more_holders.swap_remove(account)
 }
 
@@ -500,11 +380,8 @@ fn Rows.unpack_spilled(edit self, account: Number, packed: [u32]) -> Size {
   var class: u32 = 0
   while capacity(class) < loose.size { class += 1 }
 
-  line = @pool.allocate(class).line
-  edit head = @heads[account]
-  (head.words[marks_word], head.words[degree_word]) = (spilled_mark, degree)
-  (head.words[class_word], head.words[line_word]) = (class, line)
-  head.words[loose_word] = u32(loose.size)
+  @heads[account] = Head.spilled(@pool.allocate(class), u32(loose.size), degree)
+  head = @heads[account]
   @pool.words[head.start()..head.start() + loose.size].copy_from(loose)
   if head.is_indexed() {
     for at, contact in loose { @positions[(account, contact)] = u32(at) }
