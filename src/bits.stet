@@ -2,6 +2,11 @@
 
 pub spec fn is_set(mask: u32, lane: Int) -> Bool { 0 <= lane < 32 and (mask >> lane) & 1 == 1 }
 
+// A bitmap has a bit for each number.
+pub spec fn has_number(words: [u32], number: u32) -> Bool {
+  number / 32 < words.size and is_set(words[number / 32], number % 32)
+}
+
 pub proof fn lowest_bit(mask: u32) {
   claim 0 <= mask.trailing_zeros() <= 32 and (mask == 0) == (mask.trailing_zeros() == 32)
   claim if mask != 0 { is_set(mask, mask.trailing_zeros()) }

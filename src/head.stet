@@ -112,7 +112,7 @@ spec fn Head.is_sound(self) -> Bool {
   }
 }
 
-pub proof fn Head.what_is_sound(self) {
+proof fn Head.what_is_sound(self) {
   require @is_sound()
   claim @are_distinct(@held_lanes())
   claim if not @is_spilled() {

@@ -1,7 +1,7 @@
 // The stored contacts of an account that isn't light.
 import masks
 import ./accounts { Account }
-import ./bits { is_set, lowest_bit }
+import ./bits { has_number, is_set, lowest_bit }
 import ./numbers { Number, all_numbers, count_differs_on, count_has }
 
 pub type Hub {
@@ -102,11 +102,7 @@ type Filter {
 } where words.size > 0
 
 spec fn Filter.marks(self, contact: Number) -> Bool {
-  if @is_exact { has_exactly(@words, contact) } else { perhaps_has(@words, contact) }
-}
-
-spec fn has_exactly(words: [u32], contact: Number) -> Bool {
-  contact / 32 < words.size and is_set(words[contact / 32], contact % 32)
+  if @is_exact { has_number(@words, contact) } else { perhaps_has(@words, contact) }
 }
 
 spec fn perhaps_has(words: [u32], contact: Number) -> Bool {
@@ -143,7 +139,7 @@ fn Filter.of(history: [Number], spare: Size = 0) -> Filter {
   if words.size >= needed {
     for at, contact in history {
       invariant words[words.size - 1] == 0
-      invariant every each: Number { has_exactly(words, each) == is_in(history[..at], each) }
+      invariant every each: Number { has_number(words, each) == is_in(history[..at], each) }
 
       flip_bit(edit words, contact)
     }
@@ -166,7 +162,7 @@ inline fn bloom_bits(contact: Number) -> u32 {
 
 inline fn flip_bit(edit words: [u32], contact: Number) {
   claim every each: Number {
-    has_exactly(words, each) == (has_exactly(old words, each) != (each == contact))
+    has_number(words, each) == (has_number(old words, each) != (each == contact))
   }
 
   words[contact / 32] ^= exact_bit(contact)
@@ -357,13 +353,13 @@ pub inline fn Hub.find_suspects(self, contacts: [Number], edit out: List<u32>) -
 const lanes = 16
 
 inline fn Filter.count_exactly(self, contacts: [Number]) -> Int {
-  claim if @is_exact and @is_sound() { result == contacts.count(each => has_exactly(@words, each)) }
+  claim if @is_exact and @is_sound() { result == contacts.count(each => has_number(@words, each)) }
 
   words = @words[..]
   var count = 0
   for at, contact in contacts {
     invariant if @is_exact and @is_sound() {
-      count == contacts[..at].count(each => has_exactly(@words, each))
+      count == contacts[..at].count(each => has_number(@words, each))
     }
 
     count += Int((words[min(Int(contact / 32), words.size - 1)] >> Int(contact % 32)) & 1)
