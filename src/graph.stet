@@ -4,13 +4,15 @@
 //
 // It uses no ports, and the same changes always lead to the same answers. Recovery relies on that,
 // since it replays changes: an edit to what a change does has to keep old journals in mind.
+part proofs/graph
+
 import ./accounts { Account, Pair }
 import ./classes { Class, is_popular }
 import ./engine { Settings, Totals }
 import ./hubs { Hub }
-import ./numbers { Number, nobody }
+import ./numbers { Number, all_numbers, count_by_walking, nobody }
 import ./pair_counts { PairCount, PairCounts }
-import ./rows { Rows }
+import ./rows { Rows, Standing }
 import ./view { Answer }
 
 // What one change did, apart from adding or removing its link.
@@ -36,7 +38,30 @@ pub type Graph {
   pub emptied: List<Number> = [],
 }
 
-pub fn Graph.new(settings: Settings) -> Graph { Graph { settings } }
+// A new graph is sound, and each change keeps it so. src/proofs/graph.stet has the details.
+pub spec fn Graph.is_sound(self) -> Bool {
+  opaque
+
+  @is_coherent() and every account: Number { @is_in_order(account) }
+}
+
+pub spec fn Graph.is_linked(self, a: Number, b: Number) -> Bool { has_contact(@rows, a, b) }
+
+// What a count means: the number of accounts that are linked to both.
+pub spec fn Graph.true_count(self, a: Number, b: Number) -> Int {
+  all_numbers().count(each => @is_linked(a, each) and @is_linked(b, each))
+}
+
+pub spec fn Graph.class_of(self, account: Number) -> Class { class_for(@rows.standing(account)) }
+
+pub fn Graph.new(settings: Settings) -> Graph {
+  claim result.is_sound()
+  claim every a: Number {
+    every b: Number { not result.is_linked(a, b) }
+  }
+
+  Graph { settings }
+}
 
 // Puts together a graph that was saved. The rows already know their hubs.
 pub fn Graph.of(
@@ -59,9 +84,20 @@ pub fn Graph.of(
 }
 
 // Call this before naming a new number.
-pub fn Graph.grow_to(edit self, numbers: Size) { @rows.grow_to(numbers) }
+pub fn Graph.grow_to(edit self, numbers: Size) {
+  claim if (old self).is_sound() {
+    @is_sound() and every a: Number {
+      @class_of(a) == (old self).class_of(a)
+        and every b: Number { @is_linked(a, b) == (old self).is_linked(a, b) }
+    }
+  }
+
+  @rows.grow_to(numbers)
+}
 
 pub fn Graph.class(self, account: Number) -> Class {
+  claim result == class_for(@rows.heads[account].standing())
+
   head = @rows.heads[account]
   if head.is_popular() {
     if head.loose_size() == 0 { :heavy } else { :promoting }
@@ -82,6 +118,8 @@ pub fn Graph.contacts(self, account: Number) -> List<Number> {
 // Puts the account with fewer links first. That one nearly always has a short head, so the branches
 // on it are easy to predict.
 inline fn Graph.by_degree(self, a: Number, b: Number) -> (Number, Number) {
+  claim result == if @rows.heads[a].degree() > @rows.heads[b].degree() { (b, a) } else { (a, b) }
+
   flip = (a ^ b) * u32(@rows.heads[a].degree() > @rows.heads[b].degree())
   (a ^ flip, b ^ flip)
 }
@@ -121,7 +159,29 @@ pub inline fn Graph.prefetch_rows(self, a: Number, b: Number, is_count: Bool, is
 
 // The two are different accounts, or else both `nobody`.
 pub inline fn Graph.count(edit self, a: Number, b: Number) -> Answer {
+  claim if (old self).is_sound() { identical(self, Graph { ..old self, scratch: @scratch }) }
+
+  // It's exact, whatever classes the two are in, and however far a move has got.
+  claim if (old self).is_sound() and (a != b or a == nobody) {
+    result.count == (old self).true_count(a, b)
+  }
+
+  // However popular they are, it's never slow.
+  claim if (old self).is_sound() { result.work <= 3 * @settings.threshold + 1 }
+  claim if (old self).is_sound()
+      and (old self).class_of(a) is :heavy
+      and (old self).class_of(b) is :heavy {
+    result.work == 1
+  }
+
   (small, large) = @by_degree(a, b)
+  proof if @is_sound() {
+    @sizes_agree(small)
+    @sizes_agree(large)
+    @count_splits(small, large)
+    prove @is_in_order(small) and @is_in_order(large)
+  }
+
   (few, many) = (@rows.heads[small], @rows.heads[large])
   if not few.has_hub() {
     work = few.degree()
@@ -139,18 +199,67 @@ pub inline fn Graph.count(edit self, a: Number, b: Number) -> Answer {
   @count_by_parts(small, large)
 }
 
+// Popular accounts don't make the stored counts explode. A light account has no hub to keep counts
+// under, and a hub that's free has none left.
+pub proof fn light_accounts_store_nothing(graph: Graph, x: u32, y: u32) {
+  require graph.is_sound(), x != y, graph.counts.between(x, y) != 0
+  claim x < graph.hubs.size and graph.class_of(graph.hubs[x].account) != :light
+  claim y < graph.hubs.size and graph.class_of(graph.hubs[y].account) != :light
+
+  prove in_both(graph.hubs, x, y) != 0
+  prove any each: Number { has_at(graph.hubs, x, each) and has_at(graph.hubs, y, each) }
+}
+
 // Counts the account's loose contacts that the holder stores.
 inline fn Graph.probe(edit self, account: Number, holder: Number) -> Int {
+  claim identical(self, Graph { ..old self, scratch: @scratch })
+  claim if (old self).is_coherent() and @rows.standing(holder).hub is not none {
+    result == loose_in_stored(@rows, account, holder)
+  }
+
   hub = @hubs[@rows.heads[holder].hub()]
-  if hub.is_sure() { return hub.count_among(@rows.loose(account)) }
+  loose = @rows.loose(account)
+  spec is_fit = @is_coherent() and @rows.standing(holder).hub is not none
+  proof if is_fit {
+    @sizes_agree(holder)
+    prove hub.is_sound() and every each: Number { hub.has(each) == @rows.is_holder(each, holder) }
+    count_by_walking(loose, each => hub.has(each))
+    prove loose.count(each => hub.has(each)) == loose_in_stored(@rows, account, holder)
+  }
+
+  if hub.is_sure() { return hub.count_among(loose) }
 
   // The contacts' own heads know, but are slow to ask.
-  suspects = hub.find_suspects(@rows.loose(account), edit @scratch)
-  @scratch[..suspects].count(contact => @rows.has_holder(contact, holder))
+  suspects = hub.find_suspects(loose, edit @scratch)
+  var count = 0
+  for at, contact in @scratch[..suspects] {
+    invariant if is_fit {
+      count == @scratch[..suspects][..at].count(each => hub.has(each))
+    }
+
+    count += Int(@rows.has_holder(contact, holder))
+  }
+
+  count
 }
 
 // The equation at the top of src/view.stet, which serves for any two accounts.
 fn Graph.count_by_parts(edit self, a: Number, b: Number) -> Answer {
+  claim if (old self).is_coherent() { identical(self, Graph { ..old self, scratch: @scratch }) }
+  claim if (old self).is_coherent() and (a != b or a == nobody) {
+    result.count == (old self).true_count(a, b)
+  }
+
+  claim if (old self).is_coherent() {
+    result.work <= 1 + 2 * @rows.standing(a).loose + @rows.standing(b).loose
+  }
+
+  proof if @is_coherent() {
+    @sizes_agree(a)
+    @sizes_agree(b)
+    @count_splits(a, b)
+  }
+
   (first, second) = (@rows.heads[a], @rows.heads[b])
   (loose_a, stored_a) = (first.loose_size(), first.stored_size())
   (loose_b, stored_b) = (second.loose_size(), second.stored_size())

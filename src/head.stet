@@ -56,6 +56,8 @@ inline fn Head.is_indexed(self) -> Bool { @words[class_word] > last_scanned_clas
 // What a head says about its account's class.
 pub spec data Standing { degree: Int, loose: Int, hub: u32?, is_popular: Bool }
 
+pub spec fn Standing.stored(self) -> Int { @degree - @loose }
+
 pub spec fn Head.standing(self) -> Standing {
   Standing {
     degree: @degree(),
