@@ -110,6 +110,15 @@ pub proof fn Rows.sizes_agree(self, account: Number) {
   if account < @heads.size { @what_is_intact(account) }
 }
 
+pub proof fn Rows.has_a_loose_contact(self, account: Number) {
+  require @is_sound()
+  claim @standing(account).loose == 0 or any c: Number { @is_loose(account, c) }
+
+  @what_is_sound(account)
+  if account < @heads.size { @what_is_intact(account) }
+  if @row(account).size > 0 { prove @is_loose(account, @row(account)[0]) }
+}
+
 pub spec fn no_standing() -> Standing {
   Standing { degree: 0, loose: 0, hub: none, is_popular: false }
 }

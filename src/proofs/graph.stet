@@ -129,6 +129,14 @@ proof fn Graph.sizes_agree(self, account: Number) {
   prove not has_contact(@rows, nobody, account)
 }
 
+proof fn Graph.nobody_has_no_links(self) {
+  require @is_coherent()
+  claim @rows.standing(nobody).degree == 0
+
+  @sizes_agree(nobody)
+  @rows.has_a_loose_contact(nobody)
+}
+
 spec fn loose_in_stored(table: Rows, a: Number, b: Number) -> Int {
   all_numbers().count(each => table.is_loose(a, each) and table.is_holder(each, b))
 }
@@ -166,5 +174,271 @@ proof fn Graph.count_splits(self, a: Number, b: Number) {
       each => @rows.is_holder(each, a) and @rows.is_holder(each, b),
       each => has_at(@hubs, x, each) and has_at(@hubs, y, each),
     )
+  }
+}
+
+// The contact's holders are the accounts whose hubs have it, leaving one account out.
+spec fn Graph.has_other_holders(self, contact: Number, account: Number) -> Bool {
+  every h: Number {
+    @rows.is_holder(contact, h) == (h != account and @hub_has(h, contact))
+  }
+}
+
+spec fn Graph.can_store(self, account: Number, contact: Number) -> Bool {
+  @rows.standing(account).hub is not none
+    and not @hub_has(account, contact)
+    and @has_other_holders(contact, account)
+}
+
+spec fn Graph.can_unstore(self, account: Number, contact: Number) -> Bool {
+  @hub_has(account, contact) and @has_other_holders(contact, account)
+}
+
+// The counts between `hub` and each other hub that has the contact have changed, and no others.
+spec fn is_adjusted(
+  counts: PairCounts,
+  before: PairCounts,
+  hubs: [Hub],
+  hub: u32,
+  contact: Number,
+  change: Int,
+) -> Bool {
+  every x: u32 {
+    every y: u32 {
+      x == y
+        or counts.between(x, y)
+          == before.between(x, y)
+            + if (x == hub and has_at(hubs, y, contact))
+                or (y == hub and has_at(hubs, x, contact)) {
+                  change
+                } else {
+                  0
+                }
+    }
+  }
+}
+
+// The same, partway through the contact's holders.
+spec fn is_adjusted_for(
+  counts: PairCounts,
+  before: PairCounts,
+  hub: u32,
+  change: Int,
+  is_done: fn(u32) -> Bool,
+) -> Bool {
+  every x: u32 {
+    every y: u32 {
+      x == y
+        or counts.between(x, y)
+          == before.between(x, y)
+            + if (x == hub and is_done(y)) or (y == hub and is_done(x)) { change } else { 0 }
+    }
+  }
+}
+
+// Each of the contact's holders has a hub of its own, which isn't `hub`.
+spec fn are_holders_placed(table: Rows, hubs: [Hub], hub: u32, contact: Number) -> Bool {
+  (every h: Number {
+    if table.is_holder(contact, h) {
+      h < table.heads.size
+        and table.heads[h].hub() != hub
+        and has_at(hubs, table.heads[h].hub(), contact)
+        and hubs[table.heads[h].hub()].account == h
+    }
+  })
+    and every x: u32 {
+      if x != hub and has_at(hubs, x, contact) {
+        table.is_holder(contact, hubs[x].account) and table.heads[hubs[x].account].hub() == x
+      }
+    }
+}
+
+proof fn Graph.holders_are_placed(self, account: Number, hub: u32, contact: Number) {
+  require @rows.is_sound(), are_hubs_placed(@rows, @hubs, @free_hubs, @settings.threshold)
+  require @rows.standing(account).hub == hub, @has_other_holders(contact, account)
+  claim are_holders_placed(@rows, @hubs, hub, contact)
+
+  prove every h: Number {
+    if @rows.standing(h).hub is some(x) { h < @rows.heads.size and @rows.heads[h].hub() == x }
+  } by {
+    @rows.sizes_agree(h)
+  }
+}
+
+// One hub has gained or lost a contact, and the others are as they were.
+spec fn is_one_change(hubs: [Hub], before: [Hub], hub: u32, contact: Number, change: Int) -> Bool {
+  hub < hubs.size
+    and hubs.size == before.size
+    and hubs[hub].is_changed(before[hub], contact, change)
+    and change == (if before[hub].has(contact) { -1 } else { 1 })
+    and every x in 0..hubs.size { x == hub or identical(hubs[x], before[x]) }
+}
+
+proof fn counts_stay_right(
+  counts: PairCounts,
+  old_counts: PairCounts,
+  hubs: [Hub],
+  before: [Hub],
+  hub: u32,
+  contact: Number,
+  change: Int,
+) {
+  require are_counts_right(old_counts, before), is_one_change(hubs, before, hub, contact, change)
+  require is_adjusted(counts, old_counts, hubs, hub, contact, change)
+  claim are_counts_right(counts, hubs)
+
+  prove every x: u32 {
+    every y: u32 { x == y or counts.between(x, y) == in_both(hubs, x, y) }
+  } by {
+    count_differs_on(
+      contact,
+      each => has_at(hubs, x, each) and has_at(hubs, y, each),
+      each => has_at(before, x, each) and has_at(before, y, each),
+    )
+  }
+}
+
+// The account's hub has gained or lost the contact, and the counts have followed.
+spec fn Graph.has_restocked(
+  self,
+  before: Graph,
+  account: Number,
+  contact: Number,
+  change: Int,
+) -> Bool {
+  @has_sound_parts()
+    and (every a: Number {
+      @hub_size(a) == before.hub_size(a) + if a == account { change } else { 0 }
+    })
+    and every a: Number {
+      every c: Number {
+        @hub_has(a, c)
+          == if a == account and c == contact { change > 0 } else { before.hub_has(a, c) }
+      }
+    }
+}
+
+proof fn hub_changed(
+  before: Graph,
+  after: Graph,
+  account: Number,
+  hub: u32,
+  contact: Number,
+  change: Int,
+) {
+  require before.has_sound_parts(), before.rows.standing(account).hub == hub
+  require is_one_change(after.hubs, before.hubs, hub, contact, change)
+  require identical(after.rows, before.rows),
+    after.free_hubs == before.free_hubs,
+    after.settings == before.settings
+  claim are_hubs_placed(after.rows, after.hubs, after.free_hubs, after.settings.threshold)
+  claim every a: Number {
+    after.hub_size(a) == before.hub_size(a) + if a == account { change } else { 0 }
+  }
+
+  claim every a: Number {
+    every c: Number {
+      after.hub_has(a, c)
+        == if a == account and c == contact { change > 0 } else { before.hub_has(a, c) }
+    }
+  }
+}
+
+spec fn joins(a: Number, b: Number, one: Number, other: Number) -> Bool {
+  (a == one and b == other) or (a == other and b == one)
+}
+
+// The link between the two has been added or removed, and no other.
+spec fn Graph.has_relinked(
+  self,
+  before: Graph,
+  one: Number,
+  other: Number,
+  is_there: Bool,
+) -> Bool {
+  every a: Number {
+    every b: Number {
+      @is_linked(a, b) == if joins(a, b, one, other) { is_there } else { before.is_linked(a, b) }
+    }
+  }
+}
+
+spec fn with_contact(standing: Standing, is_stored: Bool, change: Int) -> Standing {
+  if is_stored { standing.plus(0, change) } else { standing.plus(change, 0) }
+}
+
+// The two ends of a link, and whether each stores the other.
+spec data Ends { small: Number, large: Number, small_stores: Bool, large_stores: Bool }
+
+spec fn Ends.stores(self, a: Number, c: Number) -> Bool {
+  (a == @small and c == @large and @small_stores) or (a == @large and c == @small and @large_stores)
+}
+
+spec fn Ends.stored_by(self, a: Number) -> Int {
+  Int((a == @small and @small_stores) or (a == @large and @large_stores))
+}
+
+// The rows have gained or lost both ends of the link.
+spec fn has_new_ends(table: Rows, before: Rows, ends: Ends, change: Int) -> Bool {
+  table.is_sound()
+    and (every a: Number {
+      table.standing(a)
+        == if a == ends.small or a == ends.large {
+          with_contact(before.standing(a), ends.stored_by(a) == 1, change)
+        } else {
+          before.standing(a)
+        }
+    })
+    and every a: Number {
+      every c: Number {
+        if joins(a, c, ends.small, ends.large) {
+          table.is_loose(a, c) == (change > 0 and not ends.stores(a, c))
+            and table.is_holder(c, a) == (change > 0 and ends.stores(a, c))
+        } else {
+          table.is_loose(a, c) == before.is_loose(a, c)
+            and table.is_holder(c, a) == before.is_holder(c, a)
+        }
+      }
+    }
+}
+
+// So have the hubs.
+spec fn Graph.has_new_stock(self, before: Graph, ends: Ends, change: Int) -> Bool {
+  @has_sound_parts()
+    and (every a: Number {
+      @hub_size(a) == before.hub_size(a) + if ends.stored_by(a) == 1 { change } else { 0 }
+    })
+    and every a: Number {
+      every c: Number {
+        @hub_has(a, c) == if ends.stores(a, c) { change > 0 } else { before.hub_has(a, c) }
+      }
+    }
+}
+
+proof fn link_stays_coherent(before: Graph, after: Graph, ends: Ends, change: Int) {
+  require before.is_coherent(), change == 1 or change == -1
+  require ends.small != ends.large, ends.small != nobody, ends.large != nobody
+  require before.rows.is_holder(ends.large, ends.small) == (change < 0 and ends.small_stores)
+  require before.rows.is_holder(ends.small, ends.large) == (change < 0 and ends.large_stores)
+  require has_new_ends(after.rows, before.rows, ends, change),
+    after.has_new_stock(before, ends, change)
+  claim after.is_coherent() and after.has_relinked(before, ends.small, ends.large, change > 0)
+
+  prove after.has_relinked(before, ends.small, ends.large, change > 0)
+  prove are_links_sound(after.rows)
+}
+
+// What the hubs have depends on nothing else in the rows.
+proof fn stock_stays(before: Graph, after: Graph) {
+  require before.has_sound_parts(), after.rows.is_sound()
+  require identical(after.hubs, before.hubs),
+    identical(after.counts, before.counts),
+    after.free_hubs == before.free_hubs,
+    after.settings == before.settings
+  require every a: Number { after.rows.standing(a).hub == before.rows.standing(a).hub }
+  claim after.has_sound_parts()
+  claim every a: Number { after.hub_size(a) == before.hub_size(a) }
+  claim every a: Number {
+    every c: Number { after.hub_has(a, c) == before.hub_has(a, c) }
   }
 }
