@@ -10,7 +10,7 @@ import ./accounts { Account, Pair }
 import ./classes { Class, is_popular }
 import ./engine { Settings, Totals }
 import ./hubs { Hub }
-import ./numbers { Number, all_numbers, count_by_walking, count_differs_on, nobody }
+import ./numbers { Number, all_numbers, count_by_walking, count_differs_on, nobody, sum_differs_on }
 import ./pair_counts { PairCount, PairCounts }
 import ./rows { Rows, Standing }
 import ./view { Answer }
@@ -53,6 +53,17 @@ pub spec fn Graph.true_count(self, a: Number, b: Number) -> Int {
 }
 
 pub spec fn Graph.class_of(self, account: Number) -> Class { class_for(@rows.standing(account)) }
+
+pub spec fn Graph.has_links_of(self, other: Graph) -> Bool {
+  every a: Number {
+    every b: Number { @is_linked(a, b) == other.is_linked(a, b) }
+  }
+}
+
+// How many contacts the moves that are under way have yet to take.
+pub spec fn Graph.backlog(self) -> Int {
+  all_numbers().sum(each => left_to_move(@rows.standing(each)))
+}
 
 pub fn Graph.new(settings: Settings) -> Graph {
   claim result.is_sound()
@@ -495,7 +506,32 @@ inline fn Graph.unlink(edit self, small: Number, large: Number) -> Int? {
   counts
 }
 
+// No change pays for more than one step, and a step is short only if it ends the last move.
+spec fn is_one_step(work: Work, after: Graph) -> Bool {
+  step_size = after.settings.step_size
+  work.moved == step_size or (0 <= work.moved < step_size and after.moving.is_empty())
+}
+
+spec fn Graph.has_stepped(self, before: Graph, moved: Int) -> Bool {
+  @is_sound()
+    and @has_links_of(before)
+    and @backlog() == before.backlog() - moved
+    and every a: Number {
+      (now, was) = (@rows.standing(a), before.rows.standing(a))
+      now.degree == was.degree
+        and now.is_popular == was.is_popular
+        and left_to_move(now) <= left_to_move(was)
+    }
+}
+
 pub fn Graph.step(edit self) -> Work? {
+  claim (result is none) == (old @moving).is_empty()
+  claim if result is none { identical(self, old self) }
+  claim if result is some(work) { is_one_step(work, self) }
+
+  // It changes no link, and what it reports as moved comes off the backlog.
+  claim if (old self).is_sound() and result is some(work) { @has_stepped(old self, work.moved) }
+
   if @moving.is_empty() { return none }
   work = @take_step(0)
   @add_to_totals(work.moved + work.counts)
@@ -629,6 +665,19 @@ inline fn Graph.adjust_counts(edit self, hub: u32, contact: Number, change: Int)
 
 // Starts, turns around or ends the account's move, after its number of links has changed.
 fn Graph.reclassify(edit self, account: Number, id: Account) {
+  spec was = (old @rows).standing(account)
+  spec is_fit =
+    (old self).is_coherent() and account != nobody and (old self).is_nearly_in_order(account)
+  claim if is_fit {
+    now = @rows.standing(account)
+    @has_reshaped(old self, account)
+      and @is_in_order(account)
+      and now
+        == Standing { ..was, hub: now.hub, is_popular: is_due_popular(was, @settings.threshold) }
+      and every a: Number { a == account or @moving.has(a) == (old @moving).has(a) }
+  }
+
+  proof if is_fit { @sizes_agree(account) }
   head = copy @rows.heads[account]
   popular = is_popular(head.is_popular(), head.degree(), @settings.threshold)
   if popular == head.is_popular() {
@@ -637,8 +686,8 @@ fn Graph.reclassify(edit self, account: Number, id: Account) {
   }
 
   if popular { @totals.promotions += 1 } else { @totals.demotions += 1 }
-  hub = if head.has_hub() { head.hub() } else { @new_hub(account, id) }
-  @rows.set_hub(account, hub, popular)
+  @turn(account, id, popular)
+  proof if is_fit { @sizes_agree(account) }
   if @class(account).is_moving {
     @moving.add(account)
     @new_classes.push((id, @class(account)))
@@ -647,7 +696,28 @@ fn Graph.reclassify(edit self, account: Number, id: Account) {
   }
 }
 
-fn Graph.new_hub(edit self, account: Number, id: Account) -> u32 {
+// Gives the account a hub, unless it has one.
+fn Graph.turn(edit self, account: Number, id: Account, popular: Bool) {
+  spec was = (old @rows).standing(account)
+  spec is_fit = (old self).is_coherent() and account != nobody
+  claim if is_fit {
+    now = @rows.standing(account)
+    @has_reshaped(old self, account)
+      and now.hub is not none
+      and now == Standing { ..was, hub: now.hub, is_popular: popular }
+  }
+
+  proof if is_fit { @sizes_agree(account) }
+  head = @rows.heads[account]
+  hub = if head.has_hub() { head.hub() } else { @new_hub(account, id) }
+  @rows.set_hub(account, hub, popular)
+  proof if is_fit {
+    prove are_hubs_placed(@rows, @hubs, @free_hubs, @settings.threshold)
+    rehousing_stays_coherent(old self, self, account)
+  }
+}
+
+inline fn Graph.new_hub(edit self, account: Number, id: Account) -> u32 {
   fresh = Hub(account, id, @settings.threshold / 2)
   hub = @free_hubs.pop() else u32(@hubs.size)
   if hub == @hubs.size { @hubs.push(fresh) } else { @hubs[hub] = fresh }
@@ -656,47 +726,158 @@ fn Graph.new_hub(edit self, account: Number, id: Account) -> u32 {
 }
 
 fn Graph.take_step(edit self, counts: Int) -> Work {
+  claim if (old self).is_sound() { @has_stepped(old self, result.moved) }
+  claim is_one_step(result, self)
+
   var work = Work { counts }
   while work.moved < @settings.step_size and not @moving.is_empty() {
-    account = @moving.key_at(0)
-    work.counts += if @rows.heads[account].is_popular() {
-      @promote_one(account)
-    } else {
-      @demote_one(account)
-    }
+    invariant if (old self).is_sound() { @has_stepped(old self, work.moved) }
+    invariant 0 <= work.moved <= @settings.step_size and @settings == old @settings
 
+    work.counts += @move_one(@moving.key_at(0))
     work.moved += 1
-    @end_move_if_done(account)
   }
 
   work
 }
 
+fn Graph.move_one(edit self, account: Number) -> Int {
+  spec is_fit = (old self).is_sound() and (old @moving).has(account)
+  claim if is_fit { @has_stepped(old self, 1) }
+
+  proof if is_fit {
+    prove @is_coherent() and @is_in_order(account)
+    @sizes_agree(account)
+  }
+
+  counts = if @rows.heads[account].is_popular() {
+    @promote_one(account)
+  } else {
+    @demote_one(account)
+  }
+
+  prove if is_fit { @has_reshaped(old self, account) }
+  @end_move_if_done(account)
+  proof if is_fit {
+    prove @has_reshaped(old self, account) and @is_in_order(account)
+    prove every a: Number { @is_in_order(a) }
+    sum_differs_on(
+      account,
+      each => left_to_move(@rows.standing(each)),
+      each => left_to_move((old @rows).standing(each)),
+    )
+  }
+
+  counts
+}
+
 fn Graph.promote_one(edit self, account: Number) -> Int {
+  spec was = (old @rows).standing(account)
+  spec is_fit = (old self).is_coherent() and was.hub is not none
+  claim if is_fit {
+    @has_reshaped(old self, account) and @rows.standing(account) == was.plus(-1, 1)
+  }
+
   contact = @rows.give_to_hub(account)
   @rows.prefetch_head(@rows.loose(account).last_items(8).first() else nobody)
+  proof if is_fit {
+    (old self).sizes_agree(contact)
+    stock_stays(old self, self)
+    prove contact != account
+      and (old self).is_linked(contact, account)
+      and not (old @rows).is_holder(contact, account)
+    prove @can_store(account, contact)
+  }
+
   counts = @store(account, contact)
+  spec stocked = self
   @rows.add_holder(contact, account)
+  proof if is_fit {
+    prove has_shifted(@rows, old @rows, account, contact, 1)
+    stock_stays(stocked, self)
+    move_stays_coherent(old self, self, account, contact, 1)
+  }
+
   counts
 }
 
 fn Graph.demote_one(edit self, account: Number) -> Int {
+  spec was = (old @rows).standing(account)
+  spec is_fit = (old self).is_coherent() and was.hub is not none
+  claim if is_fit {
+    @has_reshaped(old self, account) and @rows.standing(account) == was.plus(1, -1)
+  }
+
+  proof if is_fit { @sizes_agree(account) }
   hub = @rows.heads[account].hub()
   contact = @hubs[hub].remove_last()
+  proof if is_fit {
+    hub_changed(old self, self, account, hub, contact, -1)
+    prove (old self).hub_has(account, contact)
+    prove @rows.is_holder(contact, account)
+      and not @rows.is_loose(account, contact)
+      and contact != account
+  }
+
+  spec emptied = self
   @rows.take_from_hub(account, contact)
   @rows.remove_holder(contact, account)
-  @adjust_counts(hub, contact, -1)
+  proof if is_fit {
+    prove has_shifted(@rows, old @rows, account, contact, -1)
+    hubs_stay(emptied, self)
+    @holders_are_placed(account, hub, contact)
+  }
+
+  changed = @adjust_counts(hub, contact, -1)
+  proof if is_fit {
+    counts_stay_right(@counts, old @counts, @hubs, old @hubs, hub, contact, -1)
+    move_stays_coherent(old self, self, account, contact, -1)
+  }
+
+  changed
 }
 
 fn Graph.end_move_if_done(edit self, account: Number) {
+  spec was = (old @rows).standing(account)
+  spec is_fit = (old self).is_coherent() and was.hub is not none
+  claim if is_fit {
+    @has_reshaped(old self, account)
+      and @rows.standing(account)
+        == (if class_for(was) is :light { Standing { ..was, hub: none } } else { was })
+      and every a: Number {
+        @moving.has(a) == ((old @moving).has(a) and (a != account or class_for(was).is_moving))
+      }
+  }
+
+  proof if is_fit { @sizes_agree(account) }
   class = @class(account)
   if class.is_moving { return }
   @moving.swap_remove(account)
+  @new_classes.push((@hubs[@rows.heads[account].hub()].id, class))
+  if class is :light { @free_hub(account) }
+}
+
+fn Graph.free_hub(edit self, account: Number) {
+  spec was = (old @rows).standing(account)
+  spec is_fit = (old self).is_coherent() and was.hub is not none and class_for(was) is :light
+  claim if is_fit {
+    @has_reshaped(old self, account) and @rows.standing(account) == Standing { ..was, hub: none }
+  }
+
   hub = @rows.heads[account].hub()
-  @new_classes.push((@hubs[hub].id, class))
-  if class is :light {
-    @hubs[hub] = Hub(nobody, 0, 0)
-    @free_hubs.push(hub)
-    @rows.clear_hub(account)
+  proof if is_fit {
+    @sizes_agree(account)
+    prove every c: Number { not @hub_has(account, c) }
+    prove every c: Number {
+      if @rows.is_holder(account, c) { @is_linked(account, c) }
+    }
+  }
+
+  @hubs[hub] = Hub(nobody, 0, 0)
+  @free_hubs.push(hub)
+  @rows.clear_hub(account)
+  proof if is_fit {
+    prove are_hubs_placed(@rows, @hubs, @free_hubs, @settings.threshold)
+    rehousing_stays_coherent(old self, self, account)
   }
 }

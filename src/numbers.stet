@@ -31,6 +31,13 @@ pub proof fn count_differs_on(one: Number, f: fn(Number) -> Bool, g: fn(Number) 
   count_differs_at(all_numbers(), one, f, g)
 }
 
+pub proof fn sum_differs_on(one: Number, f: fn(Number) -> Int, g: fn(Number) -> Int) {
+  require every other: Number { other == one or f(other) == g(other) }
+  claim all_numbers().sum(f) - f(one) == all_numbers().sum(g) - g(one)
+
+  sum_differs_at(all_numbers(), one, f, g)
+}
+
 // A count is 0 only if no number passes the test.
 pub proof fn count_has(one: Number, f: fn(Number) -> Bool) {
   claim all_numbers().count(f) >= Int(f(one))

@@ -93,7 +93,7 @@ spec fn class_for(standing: Standing) -> Class {
 
 // The account is in the right class, is queued if it's moving, and has few contacts to walk.
 spec fn is_in_order(standing: Standing, is_queued: Bool, threshold: Int) -> Bool {
-  (if standing.is_popular { standing.degree > threshold / 2 } else { standing.degree < threshold })
+  is_due_popular(standing, threshold) == standing.is_popular
     and is_queued == class_for(standing).is_moving
     and (standing.hub is none) == (class_for(standing) is :light)
     and has_few_to_move(standing, threshold)
@@ -428,6 +428,19 @@ proof fn link_stays_coherent(before: Graph, after: Graph, ends: Ends, change: In
   prove are_links_sound(after.rows)
 }
 
+proof fn hubs_stay(before: Graph, after: Graph) {
+  require are_hubs_placed(before.rows, before.hubs, before.free_hubs, before.settings.threshold)
+  require identical(after.hubs, before.hubs),
+    after.free_hubs == before.free_hubs,
+    after.settings == before.settings
+  require every a: Number { after.rows.standing(a).hub == before.rows.standing(a).hub }
+  claim are_hubs_placed(after.rows, after.hubs, after.free_hubs, after.settings.threshold)
+  claim every a: Number { after.hub_size(a) == before.hub_size(a) }
+  claim every a: Number {
+    every c: Number { after.hub_has(a, c) == before.hub_has(a, c) }
+  }
+}
+
 // What the hubs have depends on nothing else in the rows.
 proof fn stock_stays(before: Graph, after: Graph) {
   require before.has_sound_parts(), after.rows.is_sound()
@@ -441,4 +454,121 @@ proof fn stock_stays(before: Graph, after: Graph) {
   claim every a: Number {
     every c: Number { after.hub_has(a, c) == before.hub_has(a, c) }
   }
+}
+
+// It's coherent, with the same links, and only this account's standing may have changed.
+spec fn Graph.has_reshaped(self, before: Graph, account: Number) -> Bool {
+  @is_coherent()
+    and @has_links_of(before)
+    and every a: Number { a == account or @rows.standing(a) == before.rows.standing(a) }
+}
+
+// In the rows, the contact has gone from loose to stored, or back.
+spec fn has_shifted(
+  table: Rows,
+  before: Rows,
+  account: Number,
+  contact: Number,
+  change: Int,
+) -> Bool {
+  table.is_sound()
+    and before.is_loose(account, contact) == (change > 0)
+    and before.is_holder(contact, account) == (change < 0)
+    and (every a: Number {
+      table.standing(a)
+        == if a == account { before.standing(a).plus(-change, change) } else { before.standing(a) }
+    })
+    and every a: Number {
+      every c: Number {
+        if a == account and c == contact {
+          table.is_loose(a, c) == (change < 0) and table.is_holder(c, a) == (change > 0)
+        } else {
+          table.is_loose(a, c) == before.is_loose(a, c)
+            and table.is_holder(c, a) == before.is_holder(c, a)
+        }
+      }
+    }
+}
+
+proof fn move_stays_coherent(
+  before: Graph,
+  after: Graph,
+  account: Number,
+  contact: Number,
+  change: Int,
+) {
+  require before.is_coherent(), change == 1 or change == -1
+  require has_shifted(after.rows, before.rows, account, contact, change),
+    after.has_restocked(before, account, contact, change)
+  claim after.has_reshaped(before, account)
+
+  prove after.has_links_of(before)
+  prove are_links_sound(after.rows)
+}
+
+// No count changes when an empty hub is added or replaced.
+proof fn counts_ignore_empty_hubs(
+  counts: PairCounts,
+  old_counts: PairCounts,
+  hubs: [Hub],
+  before: [Hub],
+) {
+  require are_counts_right(old_counts, before)
+  require every x: u32 {
+    every y: u32 { counts.between(x, y) == old_counts.between(x, y) }
+  }
+
+  require every x: u32 {
+    every c: Number { has_at(hubs, x, c) == has_at(before, x, c) }
+  }
+
+  claim are_counts_right(counts, hubs)
+
+  prove every x: u32 {
+    every y: u32 { in_both(hubs, x, y) == in_both(before, x, y) }
+  } by {
+    count_same(
+      all_numbers(),
+      each => has_at(hubs, x, each) and has_at(hubs, y, each),
+      each => has_at(before, x, each) and has_at(before, y, each),
+    )
+  }
+}
+
+// The account has been given an empty hub, has given one up, or has kept its own.
+proof fn rehousing_stays_coherent(before: Graph, after: Graph, account: Number) {
+  require before.is_coherent(), after.rows.has_contacts_of(before.rows, account)
+  require after.rows.standing(account).stored() == before.rows.standing(account).stored()
+  require are_hubs_placed(after.rows, after.hubs, after.free_hubs, after.settings.threshold)
+  require every x: u32 {
+    every y: u32 { after.counts.between(x, y) == before.counts.between(x, y) }
+  }
+
+  require every x: u32 {
+    every c: Number { has_at(after.hubs, x, c) == has_at(before.hubs, x, c) }
+  }
+
+  require every a: Number { after.hub_size(a) == before.hub_size(a) }
+  require every c: Number { after.hub_has(account, c) == before.hub_has(account, c) }
+  claim after.has_reshaped(before, account)
+
+  counts_ignore_empty_hubs(after.counts, before.counts, after.hubs, before.hubs)
+  prove after.has_links_of(before)
+  prove are_links_sound(after.rows)
+}
+
+// An account whose number of links has just changed by one, and that has yet to be reclassified.
+spec fn Graph.is_nearly_in_order(self, account: Number) -> Bool {
+  (standing, is_queued) = (@rows.standing(account), @moving.has(account))
+  has_few_to_move(standing, @settings.threshold)
+    and (is_queued or not class_for(standing).is_moving)
+    and (standing.hub is not none) == (is_queued or standing.is_popular)
+}
+
+spec fn is_due_popular(standing: Standing, threshold: Int) -> Bool {
+  if standing.is_popular { standing.degree > threshold / 2 } else { standing.degree >= threshold }
+}
+
+spec fn left_to_move(standing: Standing) -> Int {
+  if standing.is_popular { standing.loose } else { standing.stored() }
 }
