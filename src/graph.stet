@@ -299,24 +299,169 @@ fn Graph.count_by_parts(edit self, a: Number, b: Number) -> Answer {
 // `ids` returns the two accounts' ids, which are seldom needed. Neither account is `nobody`. Like
 // `remove` and `step`, this returns none and changes nothing if there's nothing to do.
 pub inline fn Graph.add(edit self, low: Number, high: Number, ids: fn() -> Pair) -> Work? {
+  spec is_fit = (old self).is_sound() and low != high and low != nobody and high != nobody
+  claim if is_fit { @is_sound() and @has_relinked(old self, low, high, true) }
+  claim if is_fit { (result is none) == (old self).is_linked(low, high) }
+  claim if result is none { identical(self, old self) }
+  claim if result is some(work) { is_one_step(work, self) }
+  claim if is_fit {
+    turns_only_at_lines(old self, self) and no_move_grows(old self, self)
+  }
+
   (small, large) = @by_degree(low, high)
+  prove if is_fit {
+    @is_coherent() and @is_linked(low, high) == @is_linked(high, low)
+  }
+
   if @rows.has_loose(small, large) or @stores(small, large) { return none }
 
   counts = @link(small, large)
   @totals.links += 1
   degrees = (@rows.heads[small].degree(), @rows.heads[large].degree())
   @account_count += Int(degrees.0 == 1) + Int(degrees.1 == 1)
-  @finish_update(low, high, ids, counts, degrees, @settings.threshold)
+  spec linked = self
+  proof if is_fit {
+    ready_for_classes(old self, self, small, large, 1)
+    @sizes_agree(small)
+    @sizes_agree(large)
+    prove @has_relinked(old self, low, high, true)
+  }
+
+  work = @finish_update(low, high, ids, counts, degrees, @settings.threshold)
+  proof if is_fit { update_is_fair(old self, linked, self, low, high, 1) }
+  work
 }
 
 pub inline fn Graph.remove(edit self, low: Number, high: Number, ids: fn() -> Pair) -> Work? {
+  spec is_fit = (old self).is_sound()
+  claim if is_fit { @is_sound() and @has_relinked(old self, low, high, false) }
+  claim if is_fit { (result is none) == not (old self).is_linked(low, high) }
+  claim if result is none { identical(self, old self) }
+  claim if result is some(work) { is_one_step(work, self) }
+  claim if is_fit {
+    turns_only_at_lines(old self, self) and no_move_grows(old self, self)
+  }
+
   (small, large) = @by_degree(low, high)
-  counts = try @unlink(small, large)
+  proof if is_fit {
+    prove @is_coherent() and @is_linked(low, high) == @is_linked(high, low)
+    prove if @is_linked(low, high) { low != high and low != nobody and high != nobody }
+    @sizes_agree(small)
+    @sizes_agree(large)
+  }
+
+  counts = @unlink(small, large) else {
+    proof if is_fit { same_is_sound(old self, self) }
+    return none
+  }
+
   @totals.links -= 1
   degrees = (@rows.heads[small].degree(), @rows.heads[large].degree())
   if degrees.0 == 0 { @note_emptied(small) }
   if degrees.1 == 0 { @note_emptied(large) }
-  @finish_update(low, high, ids, counts, degrees, @settings.threshold / 2)
+  spec unlinked = self
+  proof if is_fit {
+    ready_for_classes(old self, self, small, large, -1)
+    @sizes_agree(small)
+    @sizes_agree(large)
+    prove @has_relinked(old self, low, high, false)
+  }
+
+  work = @finish_update(low, high, ids, counts, degrees, @settings.threshold / 2)
+  proof if is_fit {
+    prove @has_finished(unlinked, low, high)
+    prove @is_sound()
+    prove @has_relinked(old self, low, high, false)
+    update_is_fair(old self, unlinked, self, low, high, -1)
+  }
+
+  work
+}
+
+// An account turns around only at one of the two lines, and gets there one link at a time. It's
+// never past a line without having turned, since `is_sound` rules that out.
+pub spec fn turns_only_at_lines(before: Graph, after: Graph) -> Bool {
+  threshold = before.settings.threshold
+  after.settings == before.settings and every account: Number {
+    (now, was) = (after.rows.standing(account), before.rows.standing(account))
+    -1 <= now.degree - was.degree <= 1
+      and if now.is_popular != was.is_popular {
+        now.degree == if now.is_popular { threshold } else { threshold / 2 }
+      }
+  }
+}
+
+// A move never gets longer, unless it turns around.
+pub spec fn no_move_grows(before: Graph, after: Graph) -> Bool {
+  every account: Number {
+    (now, was) = (after.rows.standing(account), before.rows.standing(account))
+    now.is_popular != was.is_popular or left_to_move(now) <= left_to_move(was)
+  }
+}
+
+// The harm that the two lines are there to prevent: whatever two changes come in a row, they can't
+// turn an account around and then back.
+pub proof fn never_flips_back(first: Graph, second: Graph, third: Graph, account: Number) {
+  require turns_only_at_lines(first, second), turns_only_at_lines(second, third)
+
+  spec between = second.rows.standing(account).is_popular
+  claim first.rows.standing(account).is_popular == between
+    or third.rows.standing(account).is_popular == between
+}
+
+// The degree that decides an account's class is its real number of links.
+pub proof fn degrees_are_true(graph: Graph, account: Number) {
+  require graph.is_sound()
+  claim graph.rows.standing(account).degree
+    == all_numbers().count(each => graph.is_linked(account, each))
+
+  prove graph.is_coherent()
+
+  graph.rows.loose_size_counts(account)
+  if graph.rows.standing(account).hub is some(x) {
+    graph.hubs[x].size_counts()
+    count_same(
+      all_numbers(),
+      each => graph.hubs[x].has(each),
+      each => graph.rows.is_holder(each, account),
+    )
+  }
+
+  prove graph.hub_size(account) == all_numbers().count(each => graph.rows.is_holder(each, account))
+}
+
+// Each step takes at least one contact off the backlog, so moves finish.
+pub proof fn moves_end_with_the_backlog(graph: Graph) {
+  require graph.is_sound()
+  claim graph.backlog() >= 0 and (graph.backlog() == 0) == graph.moving.is_empty()
+
+  prove every a: Number {
+    left = left_to_move(graph.rows.standing(a))
+    left >= 0 and graph.moving.has(a) == (left > 0)
+  } by {
+    prove graph.is_in_order(a)
+    graph.sizes_agree(a)
+  }
+
+  if graph.moving.size > 0 {
+    first = graph.moving.key_at(0)
+    sum_differs_on(
+      first,
+      each => left_to_move(graph.rows.standing(each)),
+      each => if each == first { 0 } else { left_to_move(graph.rows.standing(each)) },
+    )
+  }
+}
+
+// So `Hub.remove_last` has few changes to make first.
+pub proof fn demoting_hubs_are_small(graph: Graph, account: Number) {
+  require graph.is_sound(), graph.class_of(account) is :demoting
+  claim graph.rows.standing(account).hub is some(x)
+    and x < graph.hubs.size
+    and graph.hubs[x].is_sound()
+    and graph.hubs[x].size <= graph.hubs[x].demotion_size
+
+  prove graph.is_coherent() and graph.is_in_order(account)
 }
 
 // A new contact goes straight to where it belongs, so a move never gets longer. This and `unlink`
@@ -528,6 +673,7 @@ pub fn Graph.step(edit self) -> Work? {
   claim (result is none) == (old @moving).is_empty()
   claim if result is none { identical(self, old self) }
   claim if result is some(work) { is_one_step(work, self) }
+  claim if (old self).is_sound() { turns_only_at_lines(old self, self) }
 
   // It changes no link, and what it reports as moved comes off the backlog.
   claim if (old self).is_sound() and result is some(work) { @has_stepped(old self, work.moved) }
@@ -553,12 +699,25 @@ inline fn Graph.finish_update(
   degrees: (Size, Size),
   line: Int,
 ) -> Work {
+  spec ends = ((old @rows).standing(low).degree, (old @rows).standing(high).degree)
+  spec is_fit = (old self).awaits_classes(low, high)
+    and (degrees == ends or degrees == (ends.1, ends.0))
+    and (old self).can_only_turn_at(low, line)
+    and (old self).can_only_turn_at(high, line)
+  claim if is_fit { @has_finished(old self, low, high) }
+  claim is_one_step(result, self)
+
   var work = Work { counts }
   if degrees.0 == line or degrees.1 == line or not @moving.is_empty() {
     @reclassify(low, ids().low)
     @reclassify(high, ids().high)
+    prove if is_fit { @has_finished(old self, low, high) }
     work = @take_step(counts)
+  } else {
+    prove if is_fit { @is_in_order(low) and @is_in_order(high) }
   }
+
+  prove if is_fit { @has_finished(old self, low, high) }
 
   @totals.updates += 1
   @add_to_totals(1 + work.moved + work.counts)

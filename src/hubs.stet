@@ -48,6 +48,7 @@ pub spec fn Hub.is_sound(self) -> Bool {
 
 pub proof fn Hub.size_counts(self) {
   require @is_sound()
+  claim @size == all_numbers().count(each => @has(each))
   claim every contact: Number {
     if @has(contact) { @size > 0 }
   } by {

@@ -110,13 +110,13 @@ pub proof fn Rows.sizes_agree(self, account: Number) {
   if account < @heads.size { @what_is_intact(account) }
 }
 
-pub proof fn Rows.has_a_loose_contact(self, account: Number) {
+pub proof fn Rows.loose_size_counts(self, account: Number) {
   require @is_sound()
-  claim @standing(account).loose == 0 or any c: Number { @is_loose(account, c) }
+  claim @standing(account).loose == all_numbers().count(each => @is_loose(account, each))
 
   @what_is_sound(account)
   if account < @heads.size { @what_is_intact(account) }
-  if @row(account).size > 0 { prove @is_loose(account, @row(account)[0]) }
+  count_by_walking(@row(account), _ => true)
 }
 
 pub spec fn no_standing() -> Standing {

@@ -134,7 +134,7 @@ proof fn Graph.nobody_has_no_links(self) {
   claim @rows.standing(nobody).degree == 0
 
   @sizes_agree(nobody)
-  @rows.has_a_loose_contact(nobody)
+  @rows.loose_size_counts(nobody)
 }
 
 spec fn loose_in_stored(table: Rows, a: Number, b: Number) -> Int {
@@ -571,4 +571,96 @@ spec fn is_due_popular(standing: Standing, threshold: Int) -> Bool {
 
 spec fn left_to_move(standing: Standing) -> Int {
   if standing.is_popular { standing.loose } else { standing.stored() }
+}
+
+// The same, for both ends of a link, while every other account is in order.
+spec fn Graph.awaits_classes(self, low: Number, high: Number) -> Bool {
+  @is_coherent()
+    and low != high
+    and low != nobody
+    and high != nobody
+    and @is_nearly_in_order(low)
+    and @is_nearly_in_order(high)
+    and every a: Number { a == low or a == high or @is_in_order(a) }
+}
+
+// The account won't turn around unless its degree is `line`.
+spec fn Graph.can_only_turn_at(self, account: Number, line: Int) -> Bool {
+  standing = @rows.standing(account)
+  standing.degree == line or is_due_popular(standing, @settings.threshold) == standing.is_popular
+}
+
+// The two ends have been reclassified, and a step has been taken.
+spec fn Graph.has_finished(self, before: Graph, low: Number, high: Number) -> Bool {
+  @is_sound() and @has_links_of(before) and every a: Number {
+    (now, was) = (@rows.standing(a), before.rows.standing(a))
+    now.degree == was.degree
+      and now.is_popular
+        == (if a == low or a == high {
+          is_due_popular(was, @settings.threshold)
+        } else {
+          was.is_popular
+        })
+      and (now.is_popular != was.is_popular or left_to_move(now) <= left_to_move(was))
+  }
+}
+
+proof fn same_is_sound(before: Graph, after: Graph) {
+  require before.is_sound(), identical(after, before)
+  claim after.is_sound()
+}
+
+proof fn ready_for_classes(before: Graph, after: Graph, one: Number, other: Number, change: Int) {
+  require before.is_sound(), after.is_coherent(), change == 1 or change == -1
+  require one != other, one != nobody, other != nobody
+  require identical(after.moving, before.moving), after.settings == before.settings
+  require every a: Number {
+    (now, was) = (after.rows.standing(a), before.rows.standing(a))
+    if a != one and a != other {
+      now == was
+    } else if change > 0 {
+      now == with_contact(was, was.is_popular, 1)
+    } else {
+      now == was.plus(-1, 0) or now == was.plus(0, -1)
+    }
+  }
+
+  spec line = if change > 0 { after.settings.threshold } else { after.settings.threshold / 2 }
+  claim after.awaits_classes(one, other) and after.awaits_classes(other, one)
+  claim after.can_only_turn_at(one, line) and after.can_only_turn_at(other, line)
+
+  prove before.is_coherent() and every a: Number { before.is_in_order(a) }
+  prove before.is_in_order(one) and before.is_in_order(other)
+  before.sizes_agree(one)
+  before.sizes_agree(other)
+  after.sizes_agree(one)
+  after.sizes_agree(other)
+}
+
+proof fn update_is_fair(
+  before: Graph,
+  linked: Graph,
+  after: Graph,
+  low: Number,
+  high: Number,
+  change: Int,
+) {
+  require before.is_sound(),
+    after.has_finished(linked, low, high),
+    after.settings == before.settings
+  require change == 1 or change == -1
+  require every a: Number {
+    (now, was) = (linked.rows.standing(a), before.rows.standing(a))
+    if a != low and a != high {
+      now == was
+    } else if change > 0 {
+      now == with_contact(was, was.is_popular, 1)
+    } else {
+      now == was.plus(-1, 0) or now == was.plus(0, -1)
+    }
+  }
+
+  claim turns_only_at_lines(before, after) and no_move_grows(before, after)
+
+  prove before.is_in_order(low) and before.is_in_order(high)
 }
