@@ -6,6 +6,7 @@ import ./accounts { Account, Pair }
 import ./classes { Class }
 import ./directory { Directory }
 import ./graph { Graph, Work }
+import ./hubs { Hub }
 import ./numbers { Number }
 import ./replies { Effect, Reply, describe_change, describe_count }
 import ./requests { Request, Verb }
@@ -90,6 +91,10 @@ inline fn prefetch(jobs: [Job], graph: Graph) {
 }
 
 pub simd fn Batch.apply(edit self, edit graph: Graph) {
+  // No request goes through all of a heavy account's contacts, but to regrow its filter.
+  claim never uses hubs.Order.mentions except [Hub.regrow_filter]
+  claim never uses Hub.contacts
+
   graph.grow_to(@numbers)
   @replies.clear()
   @lines.clear()

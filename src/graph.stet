@@ -304,6 +304,7 @@ pub inline fn Graph.add(edit self, low: Number, high: Number, ids: fn() -> Pair)
   claim if is_fit { (result is none) == (old self).is_linked(low, high) }
   claim if result is none { identical(self, old self) }
   claim if result is some(work) { is_one_step(work, self) }
+  claim if result is some(work) { is_true(work) }
   claim if is_fit {
     turns_only_at_lines(old self, self) and no_move_grows(old self, self)
   }
@@ -338,6 +339,7 @@ pub inline fn Graph.remove(edit self, low: Number, high: Number, ids: fn() -> Pa
   claim if is_fit { (result is none) == not (old self).is_linked(low, high) }
   claim if result is none { identical(self, old self) }
   claim if result is some(work) { is_one_step(work, self) }
+  claim if result is some(work) { is_true(work) }
   claim if is_fit {
     turns_only_at_lines(old self, self) and no_move_grows(old self, self)
   }
@@ -476,6 +478,8 @@ inline fn Graph.link(edit self, small: Number, large: Number) -> Int {
     @is_coherent() and @has_relinked(old self, small, large, true)
   }
 
+  claim result == PairCounts.add.calls.size
+
   claim if is_fit {
     every a: Number {
       was = (old @rows).standing(a)
@@ -520,6 +524,8 @@ inline fn Graph.store_ends(
     @has_new_stock(old self, Ends { small, large, small_stores, large_stores }, 1)
   }
 
+  claim result == PairCounts.add.calls.size
+
   counts = if small_stores { @store(small, large) } else { 0 }
   if not large_stores { return counts }
   prove if is_fit { @has_sound_parts() and @can_store(large, small) }
@@ -540,6 +546,8 @@ inline fn Graph.unstore_ends(
   claim if is_fit {
     @has_new_stock(old self, Ends { small, large, small_stores, large_stores }, -1)
   }
+
+  claim result == PairCounts.add.calls.size
 
   counts = if large_stores { @unstore(large, small) } else { 0 }
   if not small_stores { return counts }
@@ -604,6 +612,7 @@ inline fn Graph.unlink(edit self, small: Number, large: Number) -> Int? {
   spec is_fit = (old self).is_coherent()
     and (old @rows).standing(small).degree <= (old @rows).standing(large).degree
   claim if result is none { identical(self, old self) }
+  claim (result else 0) == PairCounts.add.calls.size
   claim if is_fit { (result is none) == not (old self).is_linked(small, large) }
   claim if is_fit and result is not none {
     @is_coherent() and @has_relinked(old self, small, large, false)
@@ -651,6 +660,12 @@ inline fn Graph.unlink(edit self, small: Number, large: Number) -> Int? {
   counts
 }
 
+// The work that's reported is the work that was done. Each of these calls changes one stored count,
+// or moves one contact.
+spec fn is_true(work: Work) -> Bool {
+  work.counts == PairCounts.add.calls.size and work.moved == Graph.move_one.calls.size
+}
+
 // No change pays for more than one step, and a step is short only if it ends the last move.
 spec fn is_one_step(work: Work, after: Graph) -> Bool {
   step_size = after.settings.step_size
@@ -673,6 +688,7 @@ pub fn Graph.step(edit self) -> Work? {
   claim (result is none) == (old @moving).is_empty()
   claim if result is none { identical(self, old self) }
   claim if result is some(work) { is_one_step(work, self) }
+  claim if result is some(work) { is_true(work) }
   claim if (old self).is_sound() { turns_only_at_lines(old self, self) }
 
   // It changes no link, and what it reports as moved comes off the backlog.
@@ -706,6 +722,8 @@ inline fn Graph.finish_update(
     and (old self).can_only_turn_at(high, line)
   claim if is_fit { @has_finished(old self, low, high) }
   claim is_one_step(result, self)
+  claim result.counts == counts + PairCounts.add.calls.size
+    and result.moved == Graph.move_one.calls.size
 
   var work = Work { counts }
   if degrees.0 == line or degrees.1 == line or not @moving.is_empty() {
@@ -733,6 +751,7 @@ inline fn Graph.add_to_totals(edit self, work: Int) {
 inline fn Graph.store(edit self, account: Number, contact: Number) -> Int {
   spec is_fit = (old self).has_sound_parts() and (old self).can_store(account, contact)
   claim if is_fit { @has_restocked(old self, account, contact, 1) }
+  claim result == PairCounts.add.calls.size
 
   hub = @rows.heads[account].hub()
   proof if is_fit { @rows.sizes_agree(account) }
@@ -753,6 +772,7 @@ inline fn Graph.store(edit self, account: Number, contact: Number) -> Int {
 inline fn Graph.unstore(edit self, account: Number, contact: Number) -> Int {
   spec is_fit = (old self).has_sound_parts() and (old self).can_unstore(account, contact)
   claim if is_fit { @has_restocked(old self, account, contact, -1) }
+  claim result == PairCounts.add.calls.size
 
   hub = @rows.heads[account].hub()
   proof if is_fit { @rows.sizes_agree(account) }
@@ -776,10 +796,13 @@ inline fn Graph.adjust_counts(edit self, hub: u32, contact: Number, change: Int)
     is_adjusted(@counts, old @counts, @hubs, hub, contact, change)
   }
 
+  claim result == PairCounts.add.calls.size
+
   head = @rows.heads[contact]
   proof if is_fit { @rows.holders_split(contact) }
   var changed = 0, lanes = head.held_lanes()
   while head.next_holder(edit lanes) is some(holder) {
+    invariant changed == PairCounts.add.calls.size
     invariant if is_fit {
       head.are_distinct(lanes) and every h: Number {
         if head.has_in(lanes, h) { head.holds(h) }
@@ -805,6 +828,7 @@ inline fn Graph.adjust_counts(edit self, hub: u32, contact: Number, change: Int)
   if not head.is_crowded() { return changed }
   crowd = @rows.crowd(contact)
   for holder in crowd {
+    invariant changed == PairCounts.add.calls.size
     invariant if is_fit {
       is_adjusted_for(
         @counts,
@@ -887,11 +911,15 @@ inline fn Graph.new_hub(edit self, account: Number, id: Account) -> u32 {
 fn Graph.take_step(edit self, counts: Int) -> Work {
   claim if (old self).is_sound() { @has_stepped(old self, result.moved) }
   claim is_one_step(result, self)
+  claim result.counts == counts + PairCounts.add.calls.size
+    and result.moved == Graph.move_one.calls.size
 
   var work = Work { counts }
   while work.moved < @settings.step_size and not @moving.is_empty() {
     invariant if (old self).is_sound() { @has_stepped(old self, work.moved) }
     invariant 0 <= work.moved <= @settings.step_size and @settings == old @settings
+    invariant work.counts == counts + PairCounts.add.calls.size
+      and work.moved == Graph.move_one.calls.size
 
     work.counts += @move_one(@moving.key_at(0))
     work.moved += 1
@@ -903,6 +931,7 @@ fn Graph.take_step(edit self, counts: Int) -> Work {
 fn Graph.move_one(edit self, account: Number) -> Int {
   spec is_fit = (old self).is_sound() and (old @moving).has(account)
   claim if is_fit { @has_stepped(old self, 1) }
+  claim result == PairCounts.add.calls.size
 
   proof if is_fit {
     prove @is_coherent() and @is_in_order(account)
@@ -937,6 +966,8 @@ fn Graph.promote_one(edit self, account: Number) -> Int {
     @has_reshaped(old self, account) and @rows.standing(account) == was.plus(-1, 1)
   }
 
+  claim result == PairCounts.add.calls.size
+
   contact = @rows.give_to_hub(account)
   @rows.prefetch_head(@rows.loose(account).last_items(8).first() else nobody)
   proof if is_fit {
@@ -966,6 +997,8 @@ fn Graph.demote_one(edit self, account: Number) -> Int {
   claim if is_fit {
     @has_reshaped(old self, account) and @rows.standing(account) == was.plus(1, -1)
   }
+
+  claim result == PairCounts.add.calls.size
 
   proof if is_fit { @sizes_agree(account) }
   hub = @rows.heads[account].hub()
