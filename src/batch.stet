@@ -2,12 +2,14 @@
 //
 // A batch goes through stages, each of which needs only one part of the database, so several
 // batches can be in different stages at once: `look_up`, `apply`, `each_change` and `print`.
-import ./accounts { Account, Pair }
+part proofs/batch
+
+import ./accounts { Account, Pair, all_accounts }
 import ./classes { Class }
 import ./directory { Directory }
 import ./graph { Graph, Work }
 import ./hubs { Hub }
-import ./numbers { Number }
+import ./numbers { Number, all_numbers, nobody }
 import ./replies { Effect, Reply, describe_change, describe_count }
 import ./requests { Request, Verb }
 
@@ -30,41 +32,193 @@ pub type Batch {
 
 pub fn Batch.new(take requests: List<Request> = []) -> Batch { Batch { requests } }
 
+// Both are sound, and each number that has a link has an id.
+pub spec fn are_sound(directory: Directory, graph: Graph) -> Bool {
+  directory.is_sound() and graph.is_sound() and every n: Number {
+    every m: Number {
+      if graph.is_linked(n, m) { directory.id_of(n) >= 0 }
+    }
+  }
+}
+
+pub spec fn is_linked(directory: Directory, graph: Graph, a: Account, b: Account) -> Bool {
+  graph.is_linked(directory.number_of(a), directory.number_of(b))
+}
+
+// What requests mean. Two accounts are linked if the last add or remove that named both was an add.
+spec fn is_linked_after(
+  directory: Directory,
+  graph: Graph,
+  earlier: [Request],
+  a: Account,
+  b: Account,
+) -> Bool {
+  request = earlier.last() else return is_linked(directory, graph, a, b)
+  if changes(request, a, b) { return request.verb is :add }
+  is_linked_after(directory, graph, earlier[..earlier.size - 1], a, b)
+}
+
+spec fn changes(request: Request, a: Account, b: Account) -> Bool {
+  (request.verb is :add | :remove)
+    and ((a == request.low and b == request.high) or (a == request.high and b == request.low))
+}
+
+// The reply is right for a request that comes after `earlier`.
+spec fn is_true_reply(
+  reply: Reply,
+  request: Request,
+  directory: Directory,
+  graph: Graph,
+  earlier: [Request],
+) -> Bool {
+  (a, b) = (request.low, request.high)
+  shared = all_accounts().count(
+    each => is_linked_after(directory, graph, earlier, a, each)
+      and is_linked_after(directory, graph, earlier, b, each)
+  )
+  is_right(reply, request.verb, is_linked_after(directory, graph, earlier, a, b), shared)
+}
+
+// A count is `written` only if its work is over 4 billion, and that text is only tested.
+spec fn is_right(reply: Reply, verb: Verb, was_linked: Bool, shared: Int) -> Bool {
+  match verb {
+    :count => (reply is :counted(_, count, _) and count == shared) or reply is :written(_, false)
+    :add => if was_linked {
+      reply is :unchanged
+    } else {
+      reply is :changed(:added, _, _) | :written(_, true)
+    }
+    :remove => if was_linked {
+      reply is :changed(:removed, _, _) | :written(_, true)
+    } else {
+      reply is :unchanged
+    }
+    else => true
+  }
+}
+
+// Takes the batch through its first two stages.
+pub fn Batch.answer(edit self, edit directory: Directory, edit graph: Graph) {
+  spec is_fit = are_sound(old directory, old graph)
+  claim if is_fit { are_sound(directory, graph) }
+
+  // The links are just what the requests made them.
+  claim if is_fit {
+    every a: Account {
+      every b: Account {
+        is_linked(directory, graph, a, b)
+          == is_linked_after(old directory, old graph, old @requests, a, b)
+      }
+    }
+  }
+
+  // Each count is exact, and an add or a remove is `unchanged` just when there's nothing to do.
+  claim if is_fit {
+    @replies.size == old @requests.size and every at, request in old @requests {
+      is_true_reply(@replies[at], request, old directory, old graph, (old @requests)[..at])
+    }
+  }
+
+  @look_up(edit directory)
+  proof if is_fit {
+    prove every at, job in @jobs { job.is_valid() } by {
+      prove stands_for(job, @requests[at], old directory, directory, @requests[..at])
+    }
+  }
+
+  @apply(edit graph)
+  proof if is_fit {
+    prove is_ready(@jobs, @requests, old directory, directory, old graph)
+    state_follows_ids(@jobs, @requests, old directory, directory, old graph, graph)
+    prove every at, request in @requests {
+      is_true_reply(@replies[at], request, old directory, old graph, @requests[..at])
+    } by {
+      reply_follows_ids(@jobs, @requests, old directory, directory, old graph, at, @replies[at])
+    }
+  }
+}
+
 // Enough lookups to keep the memory busy, and few enough to stay in the nearest cache.
 const lookups_at_once = 64
 
 // Only `add` gives out a number, and it always leaves that account with a link.
 pub simd fn Batch.look_up(edit self, edit directory: Directory) {
+  spec is_fit = (old directory).is_sound()
+  claim if is_fit {
+    extends(directory, old directory) and are_looked_up(@jobs, @requests, old directory, directory)
+  }
+
   @jobs.clear()
-  for group in @requests.chunks(lookups_at_once) {
+  for first in 0..@requests.size by lookups_at_once {
+    invariant @jobs.size == min(first, @requests.size)
+    invariant if is_fit {
+      extends(directory, old directory)
+        and are_looked_up(@jobs, @requests[..@jobs.size], old directory, directory)
+    }
+
+    group = @requests[first..].first_items(lookups_at_once)
     for request in group {
       directory.prefetch(request.low)
       directory.prefetch(request.high)
     }
 
-    first = @jobs.size
-    for request in group {
-      (low, high) = (directory.guess(request.low), directory.guess(request.high))
-      @jobs.push(Job { verb: request.verb, low, high })
+    var guesses = [(nobody, nobody); lookups_at_once]
+    for at, request in group {
+      guesses[at] = (directory.guess(request.low), directory.guess(request.high))
     }
 
     for at, request in group {
-      edit job = @jobs[first + at]
-      if directory.ids[job.low] == request.low and directory.ids[job.high] == request.high {
-        continue
+      invariant @jobs.size == first + at
+      invariant if is_fit {
+        extends(directory, old directory)
+          and are_looked_up(@jobs, @requests[..@jobs.size], old directory, directory)
       }
 
-      if request.verb is :add {
-        job.low = directory.find_or_add(request.low, job.low)
-        job.high = directory.find_or_add(request.high, job.high)
-      } else {
-        job.low = directory.find(request.low, job.low)
-        job.high = directory.find(request.high, job.high)
+      spec before = directory
+      job = look_up_one(request, guesses[at], edit directory)
+      proof if is_fit {
+        one_more_lookup(
+          @jobs,
+          @requests[..@jobs.size],
+          job,
+          request,
+          old directory,
+          before,
+          directory,
+        )
+        prove @requests[..@jobs.size + 1] == @requests[..@jobs.size] + [request]
       }
+
+      @jobs.push(job)
     }
   }
 
   @numbers = directory.ids.size
+}
+
+inline fn look_up_one(request: Request, guess: (Number, Number), edit directory: Directory) -> Job {
+  claim result.verb == request.verb
+  claim if (old directory).is_sound() {
+    extends(directory, old directory)
+      and directory.is_number_of(request.low, result.low)
+      and directory.is_number_of(request.high, result.high)
+      and (request.verb is not :add or (result.low != nobody and result.high != nobody))
+  }
+
+  var job = Job { verb: request.verb, low: guess.0, high: guess.1 }
+  if directory.ids[job.low] == request.low and directory.ids[job.high] == request.high {
+    return job
+  }
+
+  if request.verb is :add {
+    job.low = directory.find_or_add(request.low, job.low)
+    job.high = directory.find_or_add(request.high, job.high)
+  } else {
+    job.low = directory.find(request.low, job.low)
+    job.high = directory.find(request.high, job.high)
+  }
+
+  job
 }
 
 // Memory is fetched for a group of jobs at a time. A prefetch holds the processor up until it has
@@ -95,6 +249,16 @@ pub simd fn Batch.apply(edit self, edit graph: Graph) {
   claim never uses hubs.Order.mentions except [Hub.regrow_filter]
   claim never uses Hub.contacts
 
+  spec is_fit = (old graph).is_sound() and every job in old @jobs { job.is_valid() }
+  claim @jobs == old @jobs and @replies.size == @jobs.size
+  claim if is_fit {
+    graph.is_sound() and has_links_after(graph, old graph, @jobs)
+  }
+
+  claim if is_fit {
+    every at, job in @jobs { answers(@replies[at], job, old graph, @jobs[..at]) }
+  }
+
   graph.grow_to(@numbers)
   @replies.clear()
   @lines.clear()
@@ -102,25 +266,21 @@ pub simd fn Batch.apply(edit self, edit graph: Graph) {
   var steps = 0
   jobs = @jobs.take()
   for at, job in jobs {
+    invariant @replies.size == at
+    invariant if is_fit {
+      graph.is_sound() and has_links_after(graph, old graph, jobs[..at])
+    }
+
+    invariant if is_fit {
+      every i in 0..at { answers(@replies[i], jobs[i], old graph, jobs[..i]) }
+    }
+
     if at % group_size == 0 { prefetch(jobs[at..], graph) }
-    reply = match job.verb {
-      :add => @report(:added, graph.add(job.low, job.high, () => @ids(at)), edit graph)
-      :remove => @report(:removed, graph.remove(job.low, job.high, () => @ids(at)), edit graph)
-      :step => {
-        steps += Int(not graph.moving.is_empty())
-        @report(:stepped, graph.step(), edit graph)
-      }
-      :count => {
-        answer = graph.count(job.low, job.high)
-        if u32.of(answer.work) is some(work) {
-          Reply.counted(answer.plan, u32(answer.count), work)
-        } else {
-          @write(describe_count(answer), false)
-        }
-      }
-      :show => @write(describe_account(graph, job.low), false)
-      :stats => @write(describe_totals(graph), false)
-      :refuse(reason) => :refused(reason)
+    spec before = graph
+    reply = @perform(at, job, edit graph, edit steps)
+    proof if is_fit {
+      answers_after(reply, job, old graph, jobs[..at], before)
+      prove jobs[..at + 1][..at] == jobs[..at]
     }
 
     @replies.push(reply)
@@ -131,7 +291,66 @@ pub simd fn Batch.apply(edit self, edit graph: Graph) {
     (graph.totals.updates - updates_before + steps, graph.totals.work - work_before)
 }
 
+inline fn Batch.perform(
+  edit self,
+  at: Size,
+  job: Job,
+  edit graph: Graph,
+  edit steps: Int,
+) -> Reply {
+  spec is_fit = (old graph).is_sound() and job.is_valid()
+  claim if is_fit { graph.is_sound() }
+  claim if is_fit {
+    every a: Number {
+      every b: Number {
+        graph.is_linked(a, b)
+          == if job.changes(a, b) { job.verb is :add } else { (old graph).is_linked(a, b) }
+      }
+    }
+  }
+
+  claim if is_fit {
+    is_right(
+      result,
+      job.verb,
+      (old graph).is_linked(job.low, job.high),
+      (old graph).true_count(job.low, job.high),
+    )
+  }
+
+  match job.verb {
+    :add => @report(:added, graph.add(job.low, job.high, () => @ids(at)), edit graph)
+    :remove => @report(:removed, graph.remove(job.low, job.high, () => @ids(at)), edit graph)
+    :step => {
+      steps += Int(not graph.moving.is_empty())
+      @report(:stepped, graph.step(), edit graph)
+    }
+    :count => {
+      answer = graph.count(job.low, job.high)
+      if u32.of(answer.work) is some(work) {
+        Reply.counted(answer.plan, u32(answer.count), work)
+      } else {
+        @write(describe_count(answer), false)
+      }
+    }
+    :show => @write(describe_account(graph, job.low), false)
+    :stats => @write(describe_totals(graph), false)
+    :refuse(reason) => :refused(reason)
+  }
+}
+
 inline fn Batch.report(edit self, effect: Effect, outcome: Work?, edit graph: Graph) -> Reply {
+  claim if (old graph).is_sound() { graph.is_sound() and graph.has_links_of(old graph) }
+  claim if outcome is none {
+    result is :unchanged
+  } else {
+    (result is :changed(said, _, _) and said == effect) or result is :written(_, true)
+  }
+
+  claim if outcome is some(work) and result is :changed(_, moved, counts) {
+    moved == work.moved and counts == work.counts
+  }
+
   work = outcome else return :unchanged
   if graph.new_classes.is_empty()
       and u32.of(work.moved) is some(moved)

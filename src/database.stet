@@ -93,18 +93,13 @@ fn Database.catch_up(edit self) -> Turn {
 const min_replay_batch = 1024
 
 fn Database.replay(edit self, edit batch: Batch) {
-  apply(edit batch, edit @state)
+  batch.answer(edit @state.directory, edit @state.graph)
   @state.forget_emptied()
   @replay_cost += replay_cost_of(batch)
 
   // Only changes that did something are saved.
   if batch.changes != batch.requests.size { fail Problem.damaged }
   batch.requests.clear()
-}
-
-fn apply(edit batch: Batch, edit state: State) {
-  batch.look_up(edit state.directory)
-  batch.apply(edit state.graph)
 }
 
 fn replay_cost_of(batch: Batch) -> Int { cost_of_change * batch.changes + batch.work }
@@ -137,7 +132,7 @@ pub fn Database.take_turn(
 pub fn Database.answer(edit self, take batch: Batch) -> Batch {
   var batches = [batch]
   @take_turn((edit state, save) => {
-    apply(edit batches[0], edit state)
+    batches[0].answer(edit state.directory, edit state.graph)
     save(batches)
   })
 

@@ -2,9 +2,9 @@
 part proofs/directory
 
 import masks
-import ./accounts { Account }
+import ./accounts { Account, all_accounts }
 import ./bits { is_set, lowest_bit }
-import ./numbers { Number, nobody }
+import ./numbers { Number, all_numbers, nobody }
 
 // The id of a number that isn't in use.
 pub const unused = -1
@@ -47,6 +47,27 @@ pub spec fn Directory.is_number_of(self, id: Account, number: Number) -> Bool {
   } else {
     @id_of(number) == id
   }
+}
+
+pub spec fn Directory.number_of(self, id: Account) -> Number {
+  opaque
+
+  claim if @is_sound() { @is_number_of(id, result) }
+
+  if @ids.find(id) is some(at) and Number.of(at) is some(number) { number } else { nobody }
+}
+
+// Counting numbers is the same as counting their ids.
+pub proof fn Directory.count_by_number(self, f: fn(Number) -> Bool, g: fn(Account) -> Bool) {
+  require @is_sound()
+  require every n: Number { f(n) == (Account.of(@id_of(n)) is some(id) and g(id)) }
+  require every id: Account {
+    if g(id) { @number_of(id) != nobody }
+  }
+
+  claim all_numbers().count(f) == all_accounts().count(g)
+
+  count_below(self, f, g, 1 << 32)
 }
 
 pub fn Directory.new(seed: u64, take ids: List<Int> = [unused]) -> Directory {

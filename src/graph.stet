@@ -60,6 +60,14 @@ pub spec fn Graph.has_links_of(self, other: Graph) -> Bool {
   }
 }
 
+pub proof fn Graph.links_are_mutual(self, a: Number, b: Number) {
+  require @is_sound()
+  claim @is_linked(a, b) == @is_linked(b, a)
+  claim if @is_linked(a, b) { a != b and a != nobody and b != nobody }
+
+  prove @is_coherent()
+}
+
 // How many contacts the moves that are under way have yet to take.
 pub spec fn Graph.backlog(self) -> Int {
   all_numbers().sum(each => left_to_move(@rows.standing(each)))
@@ -115,6 +123,15 @@ pub fn Graph.class(self, account: Number) -> Class {
   } else {
     if head.stored_size() == 0 { :light } else { :demoting }
   }
+}
+
+pub inline fn Graph.has_no_links(self, account: Number) -> Bool {
+  claim if @is_sound() and result {
+    every other: Number { not @is_linked(account, other) }
+  }
+
+  proof if @is_sound() { @sizes_agree(account) }
+  @rows.heads[account].degree() == 0
 }
 
 pub fn Graph.stored(self, account: Number) -> List<Number> {

@@ -7,6 +7,7 @@ pub type Verb = add | remove | count | step | show | stats | refuse(BadRequest)
 // `show` names its account twice, and a verb that names none has zeros. Every request has the same
 // fields, so that reading one needs no branch on its verb.
 pub data Request { verb: Verb, low: Account = 0, high: Account = 0 }
+  where low < high or not (verb is :add | :remove | :count)
 
 pub table BadRequest | message: Literal {
   same_account       | "the two accounts have to be different"

@@ -2,6 +2,7 @@
 import bytes { Bytes }
 import parallel
 import ./accounts { Account, Pair }
+import ./batch { are_sound, is_linked }
 import ./directory { Directory, unused }
 import ./engine { Engine, Settings, Totals }
 import ./graph { Graph }
@@ -38,6 +39,11 @@ fn map_group<T: Any, U, E>(group: [T], f: pure fn(T) -> U fails E) -> List<U> {
 }
 
 pub fn State.new(settings: Settings, seed: u64) -> State {
+  claim are_sound(result.directory, result.graph)
+  claim every a: Account {
+    every b: Account { not is_linked(result.directory, result.graph, a, b) }
+  }
+
   State { directory: Directory(seed), graph: Graph(settings) }
 }
 
@@ -46,8 +52,29 @@ pub fn State.placeholder() -> State { State(Settings { threshold: 4, step_size: 
 
 // Frees the numbers of accounts that have lost their last link. No batch may be under way.
 pub fn State.forget_emptied(edit self) {
-  for number in @graph.emptied.take() {
-    if @graph.rows.heads[number].degree() == 0 { @directory.forget(number) }
+  spec is_fit = are_sound(old @directory, old @graph)
+  claim if is_fit { are_sound(@directory, @graph) }
+  claim every a: Account {
+    every b: Account {
+      if is_fit {
+        is_linked(@directory, @graph, a, b) == is_linked(old @directory, old @graph, a, b)
+      }
+    }
+  } by {
+    @graph.links_are_mutual(@directory.number_of(a), @directory.number_of(b))
+    @graph.links_are_mutual((old @directory).number_of(a), (old @directory).number_of(b))
+  }
+
+  emptied = @graph.emptied.take()
+  for number in emptied {
+    invariant if is_fit { are_sound(@directory, @graph) }
+    invariant if is_fit {
+      every n: Number {
+        @directory.id_of(n) < 0 or @directory.id_of(n) == (old @directory).id_of(n)
+      }
+    }
+
+    if @graph.has_no_links(number) { @directory.forget(number) }
   }
 }
 

@@ -231,3 +231,34 @@ proof fn gap_opens(before: Directory, ids: [Int], number: Number, gap: Int) {
       or id_in(before.slots, ids, i) == id_in(before.slots, before.ids, i)
   }
 }
+
+proof fn count_below(
+  directory: Directory,
+  f: fn(Number) -> Bool,
+  g: fn(Account) -> Bool,
+  end: Int,
+) {
+  require directory.is_sound(), 0 <= end <= 1 << 32
+  require every n: Number {
+    f(n) == (Account.of(directory.id_of(n)) is some(id) and g(id))
+  }
+
+  require every id: Account {
+    if g(id) { directory.number_of(id) != nobody }
+  }
+
+  decreases end
+  claim all_numbers().count(n => n < end and f(n))
+    == all_accounts().count(id => directory.number_of(id) < end and g(id))
+
+  if end > 0 {
+    last = Number(end - 1)
+    count_below(directory, f, g, end - 1)
+    numbers.count_differs_on(last, n => n < end and f(n), n => n < end - 1 and f(n))
+    accounts.count_differs_on(
+      Account.of(directory.id_of(last)) else 0,
+      id => directory.number_of(id) < end and g(id),
+      id => directory.number_of(id) < end - 1 and g(id),
+    )
+  }
+}

@@ -1,0 +1,338 @@
+// Why answering by number gives the answers that were asked for by id.
+part of batch
+
+// Whether the graph has the link once these jobs are done.
+spec fn has_link_after(graph: Graph, jobs: [Job], a: Number, b: Number) -> Bool {
+  job = jobs.last() else return graph.is_linked(a, b)
+  if job.changes(a, b) {
+    job.verb is :add
+  } else {
+    has_link_after(graph, jobs[..jobs.size - 1], a, b)
+  }
+}
+
+spec fn has_links_after(now: Graph, first: Graph, jobs: [Job]) -> Bool {
+  every a: Number {
+    every b: Number { now.is_linked(a, b) == has_link_after(first, jobs, a, b) }
+  }
+}
+
+spec fn Job.changes(self, a: Number, b: Number) -> Bool {
+  (@verb is :add | :remove) and ((a == @low and b == @high) or (a == @high and b == @low))
+}
+
+spec fn Job.is_valid(self) -> Bool {
+  match @verb {
+    :add => @low != @high and @low != nobody and @high != nobody
+    :count => @low != @high or @low == nobody
+    else => true
+  }
+}
+
+spec fn shared_after(graph: Graph, jobs: [Job], a: Number, b: Number) -> Int {
+  all_numbers()
+    .count(each => has_link_after(graph, jobs, a, each) and has_link_after(graph, jobs, b, each))
+}
+
+// The reply is right for a job that comes after `earlier`.
+spec fn answers(reply: Reply, job: Job, graph: Graph, earlier: [Job]) -> Bool {
+  opaque
+
+  is_right(
+    reply,
+    job.verb,
+    has_link_after(graph, earlier, job.low, job.high),
+    shared_after(graph, earlier, job.low, job.high),
+  )
+}
+
+proof fn answers_after(reply: Reply, job: Job, first: Graph, earlier: [Job], now: Graph) {
+  require every a: Number {
+    every b: Number { now.is_linked(a, b) == has_link_after(first, earlier, a, b) }
+  }
+
+  require is_right(
+    reply,
+    job.verb,
+    now.is_linked(job.low, job.high),
+    now.true_count(job.low, job.high),
+  )
+  claim answers(reply, job, first, earlier)
+
+  count_same(
+    all_numbers(),
+    each => now.is_linked(job.low, each) and now.is_linked(job.high, each),
+    each => has_link_after(first, earlier, job.low, each)
+      and has_link_after(first, earlier, job.high, each),
+  )
+}
+
+// The id had a number by the time of the request that follows `earlier`.
+spec fn is_known(directory: Directory, earlier: [Request], id: Account) -> Bool {
+  directory.number_of(id) != nobody or any request in earlier {
+    request.verb is :add and (request.low == id or request.high == id)
+  }
+}
+
+spec fn names(
+  number: Number,
+  id: Account,
+  before: Directory,
+  after: Directory,
+  earlier: [Request],
+) -> Bool {
+  if number == nobody { not is_known(before, earlier, id) } else { after.id_of(number) == id }
+}
+
+// Each job stands for its request.
+spec fn are_looked_up(jobs: [Job], asked: [Request], before: Directory, after: Directory) -> Bool {
+  jobs.size == asked.size
+    and every at, job in jobs { stands_for(job, asked[at], before, after, asked[..at]) }
+}
+
+spec fn stands_for(
+  job: Job,
+  request: Request,
+  before: Directory,
+  after: Directory,
+  earlier: [Request],
+) -> Bool {
+  job.verb == request.verb
+    and (job.verb is not :add or (job.low != nobody and job.high != nobody))
+    and names(job.low, request.low, before, after, earlier)
+    and names(job.high, request.high, before, after, earlier)
+}
+
+// Ids have only been added.
+spec fn extends(after: Directory, before: Directory) -> Bool {
+  after.is_sound() and every n: Number { before.id_of(n) < 0 or after.id_of(n) == before.id_of(n) }
+}
+
+proof fn one_more_lookup(
+  jobs: [Job],
+  asked: [Request],
+  job: Job,
+  request: Request,
+  first: Directory,
+  before: Directory,
+  after: Directory,
+) {
+  require first.is_sound(),
+    extends(before, first),
+    extends(after, before),
+    are_looked_up(jobs, asked, first, before)
+  require job.verb == request.verb,
+    job.verb is not :add or (job.low != nobody and job.high != nobody)
+  require after.is_number_of(request.low, job.low), after.is_number_of(request.high, job.high)
+  claim are_looked_up(jobs + [job], asked + [request], first, after) and extends(after, first)
+
+  prove every at, each in jobs { stands_for(each, asked[at], first, after, asked[..at]) }
+  prove stands_for(job, request, first, after, asked)
+  prove every at in 0..=jobs.size { (asked + [request])[..at] == asked[..at] }
+}
+
+// The same as `is_linked_after`, for ids that may be `unused`.
+spec fn are_ids_linked(
+  directory: Directory,
+  graph: Graph,
+  earlier: [Request],
+  a: Int,
+  b: Int,
+) -> Bool {
+  Account.of(a) is some(one)
+    and Account.of(b) is some(other)
+    and is_linked_after(directory, graph, earlier, one, other)
+}
+
+proof fn only_known_ids_have_links(
+  directory: Directory,
+  graph: Graph,
+  earlier: [Request],
+  a: Account,
+  b: Account,
+) {
+  require graph.is_sound(), is_linked_after(directory, graph, earlier, a, b)
+  claim is_known(directory, earlier, a) and is_known(directory, earlier, b)
+
+  graph.links_are_mutual(directory.number_of(a), directory.number_of(b))
+  if earlier.last() is some(request) and not changes(request, a, b) {
+    only_known_ids_have_links(directory, graph, earlier[..earlier.size - 1], a, b)
+  }
+}
+
+spec fn is_ready(
+  jobs: [Job],
+  asked: [Request],
+  before: Directory,
+  after: Directory,
+  graph: Graph,
+) -> Bool {
+  are_sound(before, graph) and extends(after, before) and are_looked_up(jobs, asked, before, after)
+}
+
+proof fn numbers_follow_ids(
+  jobs: [Job],
+  asked: [Request],
+  before: Directory,
+  after: Directory,
+  graph: Graph,
+  done: Int,
+  n: Number,
+  m: Number,
+) {
+  require is_ready(jobs, asked, before, after, graph), 0 <= done <= jobs.size
+  decreases done
+
+  spec (a, b) = (after.id_of(n), after.id_of(m))
+  claim has_link_after(graph, jobs[..done], n, m)
+    == are_ids_linked(before, graph, asked[..done], a, b)
+
+  if done == 0 {
+    graph.links_are_mutual(n, m)
+    if Account.of(a) is some(one) and Account.of(b) is some(other) {
+      graph.links_are_mutual(before.number_of(one), before.number_of(other))
+      prove before.number_of(one) == (if before.id_of(n) < 0 { nobody } else { n })
+      prove before.number_of(other) == (if before.id_of(m) < 0 { nobody } else { m })
+    }
+  } else {
+    (job, request) = (jobs[done - 1], asked[done - 1])
+    numbers_follow_ids(jobs, asked, before, after, graph, done - 1, n, m)
+    prove stands_for(job, request, before, after, asked[..done - 1])
+    prove jobs[..done][..done - 1] == jobs[..done - 1]
+      and asked[..done][..done - 1] == asked[..done - 1]
+    if Account.of(a) is some(one)
+        and Account.of(b) is some(other)
+        and is_linked_after(before, graph, asked[..done - 1], one, other) {
+      only_known_ids_have_links(before, graph, asked[..done - 1], one, other)
+    }
+  }
+}
+
+proof fn known_ids_have_numbers(
+  jobs: [Job],
+  asked: [Request],
+  before: Directory,
+  after: Directory,
+  done: Int,
+  id: Account,
+) {
+  require before.is_sound(),
+    extends(after, before),
+    are_looked_up(jobs, asked, before, after),
+    0 <= done <= jobs.size
+  require is_known(before, asked[..done], id)
+  claim after.number_of(id) != nobody
+
+  prove every at in 0..done { stands_for(jobs[at], asked[at], before, after, asked[..at]) }
+}
+
+// What a job's number is linked to is what its request's id is linked to.
+proof fn job_follows_id(
+  jobs: [Job],
+  asked: [Request],
+  before: Directory,
+  after: Directory,
+  graph: Graph,
+  done: Int,
+  n: Number,
+  id: Account,
+) {
+  require is_ready(jobs, asked, before, after, graph),
+    0 <= done <= jobs.size,
+    names(n, id, before, after, asked[..done])
+  claim every m: Number {
+    has_link_after(graph, jobs[..done], n, m)
+      == are_ids_linked(before, graph, asked[..done], id, after.id_of(m))
+  } by {
+    numbers_follow_ids(jobs, asked, before, after, graph, done, n, m)
+    if Account.of(after.id_of(m)) is some(other)
+        and is_linked_after(before, graph, asked[..done], id, other) {
+      only_known_ids_have_links(before, graph, asked[..done], id, other)
+    }
+  }
+
+  claim every other: Account {
+    if is_linked_after(before, graph, asked[..done], id, other) {
+      is_known(before, asked[..done], other) and after.number_of(other) != nobody
+    }
+  } by {
+    only_known_ids_have_links(before, graph, asked[..done], id, other)
+    known_ids_have_numbers(jobs, asked, before, after, done, other)
+  }
+}
+
+proof fn reply_follows_ids(
+  jobs: [Job],
+  asked: [Request],
+  before: Directory,
+  after: Directory,
+  graph: Graph,
+  at: Int,
+  reply: Reply,
+) {
+  require is_ready(jobs, asked, before, after, graph),
+    0 <= at < jobs.size,
+    answers(reply, jobs[at], graph, jobs[..at])
+  claim is_true_reply(reply, asked[at], before, graph, asked[..at])
+
+  (job, request) = (jobs[at], asked[at])
+  prove stands_for(job, request, before, after, asked[..at])
+  job_follows_id(jobs, asked, before, after, graph, at, job.low, request.low)
+  job_follows_id(jobs, asked, before, after, graph, at, job.high, request.high)
+  prove has_link_after(graph, jobs[..at], job.low, job.high)
+    == is_linked_after(before, graph, asked[..at], request.low, request.high)
+  (done, earlier) = (jobs[..at], asked[..at])
+  after.count_by_number(
+    each => has_link_after(graph, done, job.low, each)
+      and has_link_after(graph, done, job.high, each),
+    each => is_linked_after(before, graph, earlier, request.low, each)
+      and is_linked_after(before, graph, earlier, request.high, each),
+  )
+}
+
+proof fn state_follows_ids(
+  jobs: [Job],
+  asked: [Request],
+  before: Directory,
+  after: Directory,
+  first: Graph,
+  last: Graph,
+) {
+  require is_ready(jobs, asked, before, after, first), last.is_sound()
+  require every n: Number {
+    every m: Number { last.is_linked(n, m) == has_link_after(first, jobs, n, m) }
+  }
+
+  claim are_sound(after, last)
+  claim every a: Account {
+    every b: Account {
+      is_linked(after, last, a, b) == is_linked_after(before, first, asked, a, b)
+    }
+  } by {
+    prove jobs[..jobs.size] == jobs and asked[..jobs.size] == asked
+    numbers_follow_ids(
+      jobs,
+      asked,
+      before,
+      after,
+      first,
+      jobs.size,
+      after.number_of(a),
+      after.number_of(b),
+    )
+    if is_linked_after(before, first, asked, a, b) {
+      only_known_ids_have_links(before, first, asked, a, b)
+      known_ids_have_numbers(jobs, asked, before, after, jobs.size, a)
+      known_ids_have_numbers(jobs, asked, before, after, jobs.size, b)
+    }
+  }
+
+  prove every n: Number {
+    every m: Number {
+      if last.is_linked(n, m) { after.id_of(n) >= 0 }
+    }
+  } by {
+    prove jobs[..jobs.size] == jobs
+    numbers_follow_ids(jobs, asked, before, after, first, jobs.size, n, m)
+  }
+}
