@@ -1,4 +1,6 @@
 // What a caller can ask of an open database.
+part proofs/requests
+
 import masks
 import ./accounts { Account, Pair }
 
@@ -60,12 +62,47 @@ fn plain_parse_lines(text: [u8], edit requests: List<Request>) -> Size {
   newline + 1
 }
 
+// A step between the two, for the proof.
+fn parse_line_by_line(text: [u8], edit requests: List<Request>) -> Size {
+  claim same as plain_parse_lines
+
+  var at: Size = 0
+  spec var done = 0
+  loop {
+    invariant at <= text.size and done >= 0 and (at == 0 or text[at - 1] == '\n')
+    invariant if text[at..].has('\n') {
+      plain_parse_lines.reaches(done)
+        and requests == plain_parse_lines.after(done).requests
+        and text.find_last('\n') is some(last)
+        and at <= last
+        and plain_parse_lines.after(done)._rest.remaining() == text[at..last].parts('\n')
+    } else if at == 0 {
+      requests == old requests
+    } else {
+      plain_parse_lines.passes() == done and requests == plain_parse_lines.after(done).requests
+    }
+
+    size = text[at..].find('\n') else return at
+    proof if text.find_last('\n') is some(last) {
+      parts_one(text[at..at + size], '\n')
+      if at + size < last {
+        prove text[at..last] == text[at..at + size] + ['\n'] + text[at + size + 1..last]
+        parts_join(text[at..at + size], '\n', text[at + size + 1..last])
+      }
+    }
+
+    requests.push(parse_or_refuse(text[at..at + size]))
+    at += size + 1
+    spec done += 1
+  }
+}
+
 // A number is read backward from its end, 8 digits at a time, so it needs some text before it.
 const look_behind = 24
 const look_ahead = 64
 
 pub simd fn parse_lines(text: [u8], edit requests: List<Request>) -> Size {
-  tested claim same as plain_parse_lines
+  claim same as parse_line_by_line
 
   var at: Size = 0
   loop {
@@ -101,13 +138,21 @@ const openings = [
 // size too. Returns none for any other kind of line, even a valid one.
 inline fn parse_usual(window: [u8]) -> (Request, Size)? {
   require window.size == look_behind + look_ahead
+  claim never panics
+  claim if result is some((request, size)) {
+    1 <= size <= look_ahead
+      and window[look_behind + size - 1] == '\n'
+      and not window[look_behind..look_behind + size - 1].has('\n')
+      and parse_or_refuse(window[look_behind..look_behind + size - 1]) == request
+  }
 
   first = window.load_le64(look_behind)
   start = openings[Int(first & 3)]
   others = masks.bitmask_x64(k => window[look_behind + k] -% '0' > 9)
 
   // The next line can't start until this is known, so it depends on nothing else.
-  newline = masks.bitmask_x64(k => window[look_behind + k] == '\n').trailing_zeros()
+  newlines = masks.bitmask_x64(k => window[look_behind + k] == '\n')
+  newline = newlines.trailing_zeros()
 
   after_verb = others & (others +% 1)
   space = after_verb.trailing_zeros()
@@ -119,10 +164,32 @@ inline fn parse_usual(window: [u8]) -> (Request, Size)? {
 
   if newline != end + Int(window[look_behind + end] == '\r') { return none }
 
+  proof {
+    two_runs_of_digits(others)
+    first_bit(newlines)
+    prove every i in look_behind..look_behind + end {
+      has_bit(others, i - look_behind) == not ('0' <= window[i] <= '9')
+    }
+
+    prove are_digits(window, look_behind + start.size, look_behind + space)
+    prove are_digits(window, look_behind + space + 1, look_behind + end)
+    prove window[look_behind + newline] == '\n'
+  }
+
   a = number_before(window, look_behind + space, a_size)
   b = number_before(window, look_behind + end, b_size)
   if a == b or max(a, b) >= 1 << 63 { return none }
-  (Request { verb: start.verb, low: Int(min(a, b)), high: Int(max(a, b)) }, newline + 1)
+  request = Request { verb: start.verb, low: Int(min(a, b)), high: Int(max(a, b)) }
+  proof {
+    line = window[look_behind..look_behind + newline]
+    opening_is_spelled(window, start)
+    prove line[start.size..space] == window[look_behind + start.size..look_behind + space]
+    prove line[space + 1..end] == window[look_behind + space + 1..look_behind + end]
+    prove is_usual(line, start.verb, space, end)
+    usual_line_parses(request, line, space, end)
+  }
+
+  (request, newline + 1)
 }
 
 // Read at offset n, 24 of these keep the values of a number's last n digits.
@@ -130,19 +197,52 @@ const digit_masks = List.filled_by(48, i => if i < 24 { u8(0) } else { 0x0f })
 
 inline fn number_before(text: [u8], end: Int, digits: Int) -> u64 {
   require 24 <= end <= text.size, 1 <= digits <= 19
+  proved require are_digits(text, end - digits, end)
+  claim result == value_between(text, end - digits, end)
+  claim never panics
 
-  var number: u64 = 0
-  for part in 0..3 {
-    eight = text.load_le64(end - 24 + 8 * part) & digit_masks.load_le64(digits + 8 * part)
-    number = number * 100_000_000 + value_of_digits(eight)
+  (high, middle, low) = (
+    eight_digits(text, end, digits, 0),
+    eight_digits(text, end, digits, 1),
+    eight_digits(text, end, digits, 2),
+  )
+  (high * 100_000_000 + middle) * 100_000_000 + low
+}
+
+inline fn eight_digits(text: [u8], end: Int, digits: Int, part: Int) -> u64 {
+  require 24 <= end <= text.size, 1 <= digits <= 19, 0 <= part < 3
+  proved require are_digits(text, end - digits, end)
+  spec from = end - digits
+  spec first = end - 24 + 8 * part
+  claim value_between(text, from, first + 8)
+    == 100_000_000 * value_between(text, from, first) + result
+  claim result < if part == 0 { 1000 } else { 100_000_000 }
+  claim never panics
+
+  (word, mask) = (text.load_le64(end - 24 + 8 * part), digit_masks.load_le64(digits + 8 * part))
+  proof {
+    loaded_word_has_bytes(text, first)
+    loaded_word_has_bytes(digit_masks, digits + 8 * part)
+    prove every k in 0..8 {
+      byte_of(word & mask, k) == byte_of(word, k) & byte_of(mask, k)
+    }
+
+    prove every k in 0..8 {
+      byte_of(mask, k) == if first + k < from { 0 } else { 0x0f }
+    }
+
+    prove every k in 0..8 { byte_of(word & mask, k) == digit_at(text, from, first + k) }
+    eight_more_digits(text, from, end, first, word & mask)
   }
 
-  number
+  value_of_eight(word & mask)
 }
 
 // Each multiplication joins neighbors: digits into pairs, then into fours, then into all eight.
 // What it pushes off the top isn't wanted.
-inline fn value_of_digits(eight: u64) -> u64 {
+inline fn value_of_eight(eight: u64) -> u64 {
+  claim if (every k in 0..8 { byte_of(eight, k) <= 9 }) { result == value_of_bytes(eight) }
+
   pairs = ((eight *% (1 + (10 << 8))) >> 8) & 0x00ff_00ff_00ff_00ff
   fours = ((pairs *% (1 + (100 << 16))) >> 16) & 0x0000_ffff_0000_ffff
   (fours *% (1 + (10_000 << 32))) >> 32
