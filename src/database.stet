@@ -130,6 +130,8 @@ pub fn Database.take_turn(
 
 // Answers one batch in a turn of its own, and returns it once it's durable.
 pub fn Database.answer(edit self, take batch: Batch) -> Batch {
+  claim if succeeds and result.changes > 0 { Turn.append returned _ }
+
   var batches = [batch]
   @take_turn((edit state, save) => {
     batches[0].answer(edit state.directory, edit state.graph)

@@ -43,7 +43,7 @@ pub spec fn Hub.is_sound(self) -> Bool {
   @size == all_numbers().count(contact => @has(contact))
     and @filter.is_sound()
     and (every contact: Number { @filter.agrees(contact, @has(contact)) })
-    and @order.waiting() <= @max_waiting()
+    and @order.waiting() <= @queue_limit()
 }
 
 pub proof fn Hub.size_counts(self) {
@@ -88,7 +88,13 @@ fn Order.catch_up(edit self, limit: Size) {
 const waiting_per_contact = 4
 const min_waiting = 16
 
+spec fn Hub.queue_limit(self) -> Int {
+  min_waiting + waiting_per_contact * max(0, @size - @demotion_size)
+}
+
 inline fn Hub.max_waiting(self) -> Size {
+  claim result == @queue_limit()
+
   min_waiting + waiting_per_contact * max(0, @size - @demotion_size)
 }
 
@@ -304,7 +310,7 @@ inline fn Hub.note_change(edit self, contact: Number) {
     @order.has(each) == ((old @order).has(each) != (each == contact))
   }
 
-  claim @order.waiting() == min((old @order).waiting() + 1, @max_waiting())
+  claim @order.waiting() == min((old @order).waiting() + 1, @queue_limit())
 
   @order.newer.push(contact)
   if @order.waiting() > @max_waiting() { @order.catch_up(@max_waiting()) }

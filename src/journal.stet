@@ -152,6 +152,10 @@ fn Turn.save_again(edit self) {
 
 // The record is durable when this returns. If it fails, the next turn finds all of it or none.
 pub fn Turn.append(edit self, record: [u8]) {
+  claim if succeeds { io.File.sync returned _ }
+  claim before io.File.sync(_) { io.File.write_at returned _ }
+  claim before Turn.mark_synced(_) { io.File.sync returned _ }
+
   wrapping = layout.wrap(record, @position.checksum)
   frame = concat([wrapping.prefix, record, wrapping.checksum.le_bytes()])
   @file.write_at(@position.end, frame)

@@ -67,6 +67,14 @@ pub fn record_size(rest: [u8]) -> Size? { Size.of((try rest.le64(0)) & ~continue
 
 // Returns the frame that `rest` begins with, or none if it's cut short or isn't intact.
 pub fn first_frame(rest: [u8], previous_checksum: u64) -> Frame? {
+  // A frame is only accepted with the checksum of its own bytes, continued from the one before.
+  claim if result is some(frame) {
+    end = 8 + frame.record.size
+    frame.record == rest[8..end]
+      and frame.checksum == rest.load_le64(end)
+      and frame.checksum == wrap(frame.record, previous_checksum, frame.continues).checksum
+  }
+
   size = try record_size(rest)
   if size > rest.size - wrapping_size { return none }
   record = rest[8..8 + size]

@@ -19,12 +19,28 @@ pub fn encode(batches: [Batch], edit record: List<u8>) {
   var at = 1
   for batch in batches {
     batch.each_change(request => {
-      flip = (request.low ^ request.high) * Int(request.verb is :remove)
-      out.store_le64(at, u64(request.low ^ flip))
-      out.store_le64(at + 8, u64(request.high ^ flip))
+      (first, second) = ids_of(request)
+      out.store_le64(at, first)
+      out.store_le64(at + 8, second)
       at += change_size
     })
   }
+}
+
+inline fn ids_of(change: Request) -> (u64, u64) {
+  flip = (change.low ^ change.high) * Int(change.verb is :remove)
+  (u64(change.low ^ flip), u64(change.high ^ flip))
+}
+
+inline fn change_from(first: u64, second: u64) -> Request? {
+  (a, b) = (try Account.of(first), try Account.of(second))
+  verb = [:add, :step, requests.Verb.remove][Int(a >= b) + Int(a > b)]
+  Request { verb, low: min(a, b), high: max(a, b) }
+}
+
+pub proof fn changes_read_back(change: Request) {
+  require (change.verb is :add | :remove) or change == Request { verb: :step }
+  claim change_from(ids_of(change).0, ids_of(change).1) == change
 }
 
 // Adds the record's changes to `changes`. Returns false if it isn't a record.
@@ -32,10 +48,7 @@ pub fn decode(record: [u8], edit changes: List<Request>) -> Bool {
   ids = record.strip_prefix([0]) else return decode_first_version(record, edit changes)
   if ids.size % change_size != 0 { return false }
   for at in 0..ids.size by change_size {
-    a = Account.of(ids.load_le64(at)) else return false
-    b = Account.of(ids.load_le64(at + 8)) else return false
-    verb = [:add, :step, requests.Verb.remove][Int(a >= b) + Int(a > b)]
-    changes.push(Request { verb, low: min(a, b), high: max(a, b) })
+    changes.push(change_from(ids.load_le64(at), ids.load_le64(at + 8)) else return false)
   }
 
   true
