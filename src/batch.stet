@@ -76,13 +76,23 @@ spec fn is_true_reply(
     each => is_linked_after(directory, graph, earlier, a, each)
       and is_linked_after(directory, graph, earlier, b, each)
   )
-  is_right(reply, request.verb, is_linked_after(directory, graph, earlier, a, b), shared)
+  is_right(
+    reply,
+    request.verb,
+    is_linked_after(directory, graph, earlier, a, b),
+    shared,
+    graph.settings.threshold,
+  )
 }
 
-// A count is `written` only if its work is over 4 billion, and that text is only tested.
-spec fn is_right(reply: Reply, verb: Verb, was_linked: Bool, shared: Int) -> Bool {
+// A count is `written` only if its work can be over 4 billion, and that text is only tested.
+spec fn is_right(reply: Reply, verb: Verb, was_linked: Bool, shared: Int, threshold: Int) -> Bool {
   match verb {
-    :count => (reply is :counted(_, count, _) and count == shared) or reply is :written(_, false)
+    :count => if reply is :counted(_, count, work) {
+      count == shared and work <= 3 * threshold + 1
+    } else {
+      reply is :written(_, false) and threshold > 1_000_000_000
+    }
     :add => if was_linked {
       reply is :unchanged
     } else {
@@ -266,7 +276,7 @@ pub simd fn Batch.apply(edit self, edit graph: Graph) {
   var steps = 0
   jobs = @jobs.take()
   for at, job in jobs {
-    invariant @replies.size == at
+    invariant @replies.size == at and graph.settings == old graph.settings
     invariant if is_fit {
       graph.is_sound() and has_links_after(graph, old graph, jobs[..at])
     }
@@ -299,6 +309,7 @@ inline fn Batch.perform(
   edit steps: Int,
 ) -> Reply {
   spec is_fit = (old graph).is_sound() and job.is_valid()
+  claim graph.settings == old graph.settings
   claim if is_fit { graph.is_sound() }
   claim if is_fit {
     every a: Number {
@@ -315,6 +326,7 @@ inline fn Batch.perform(
       job.verb,
       (old graph).is_linked(job.low, job.high),
       (old graph).true_count(job.low, job.high),
+      graph.settings.threshold,
     )
   }
 

@@ -43,6 +43,7 @@ spec fn answers(reply: Reply, job: Job, graph: Graph, earlier: [Job]) -> Bool {
     job.verb,
     has_link_after(graph, earlier, job.low, job.high),
     shared_after(graph, earlier, job.low, job.high),
+    graph.settings.threshold,
   )
 }
 
@@ -56,6 +57,7 @@ proof fn answers_after(reply: Reply, job: Job, first: Graph, earlier: [Job], now
     job.verb,
     now.is_linked(job.low, job.high),
     now.true_count(job.low, job.high),
+    first.settings.threshold,
   )
   claim answers(reply, job, first, earlier)
 
