@@ -203,26 +203,34 @@ pub fn Hub.new(
     and result.id == id
     and result.demotion_size == demotion_size
     and result.size == size
+  claim every contact: Number { result.has(contact) == is_in(old history, contact) }
+  claim if size == all_numbers().count(contact => is_in(old history, contact)) { result.is_sound() }
   claim if size == 0 and (old history).is_empty() {
     result.is_sound() and every contact: Number { not result.has(contact) }
   }
 
+  spec changes = history
   filter = Filter.of(history)
   var hub = Hub { account, id, size, demotion_size, filter, order: Order { newer: history } }
   hub.order.catch_up(hub.max_waiting())
+  proof count_same(all_numbers(), contact => hub.has(contact), contact => is_in(changes, contact))
   hub
 }
 
 // With this and its size, `Hub.new` makes the same hub again.
 pub fn Hub.history(self) -> List<Number> {
+  claim every contact: Number { is_in(result, contact) == @has(contact) }
+
   is_short = @order.settled.size + @order.waiting() <= 3 * @size + min_waiting
   if is_short { @order.mentions() } else { @contacts() }
 }
 
 pub fn Hub.contacts(self) -> List<Number> {
+  claim every contact: Number { is_in(result, contact) == @has(contact) }
+
   var order = copy @order
   order.catch_up(0)
-  order.settled.keys()
+  order.mentions()
 }
 
 // Tests that the filter marks every contact, and nothing else if it's exact.

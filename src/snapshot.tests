@@ -46,6 +46,29 @@ test "a graph goes on as it was from a snapshot of either version" (
     }
 
     state.expect_same(plain)
+    audit.check(state)
+  }
+}
+
+type Crowd = Int where 9 <= it <= 18
+
+// A short head has lanes for 14 holders, and a spilled one for 10.
+test "accounts that more heavy ones store than a head has lanes for read back" (
+  heavy: Crowd,
+  seed: u16,
+) {
+  settings = Settings { threshold: 20, step_size: 2 }
+  var state = State(settings, 1), plain = Engine(settings), rng = random.new(seed)
+  for turn in 0..2400 {
+    pair = Pair.of(rng.below(heavy), rng.below(40)) else continue
+    state.change(edit plain, pair, (rng.below(20) > 0) == (turn < 1500))
+    if turn % 300 != 0 { continue }
+    state = state.reloaded()
+    state.expect_same(plain)
+    audit.check(state)
+    if turn == 1500 {
+      expect plain.view.holders.rows.any((_, holders) => holders.size >= heavy - 1)
+    }
   }
 }
 
@@ -60,6 +83,7 @@ test "a graph that takes many pieces reads back, with rows too long to scan" {
   }
 
   state = state.reloaded()
+  audit.check(state)
   for high in 10..5000 { state.change(edit plain, Pair { low: 3, high }, false) }
   state.expect_same(plain)
 }
