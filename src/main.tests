@@ -162,6 +162,34 @@ test "a session refuses a bad or unfinished line, and answers the rest" with sce
   })
 }
 
+test "a session answers step and stats as the commands do" with scenarios {
+  with_database(() => {
+    ask("add 2 13")
+    outcome = run_command("db run", input: "step\nstats\n")
+    expect outcome.stdout.lines() == ["stepped work=4 moved=2 counts=2 2:heavy", ask("stats")]
+  })
+}
+
+test "whichever byte of a real file is damaged, a count is refused or right" with scenarios {
+  with_database(() => {
+    ask("add 2 13")
+    ask("compact")
+    ask("remove 1 10")
+    file = read_file_bytes("db/journal") else panic("init made no file")
+    for at in 0..file.size {
+      var damaged = copy file
+      damaged[at] ^= 1
+      write_file("db/journal", damaged)
+      expect run_command("db count 1 2") == match at {
+        0..=7 => refusal(1, "db: its file is damaged, or isn't one that this version can read")
+        // Only the mark.
+        16..=31 => CommandResult { exit_code: 0, stdout: "3 plan=lookup work=1\n" }
+        else => refusal(1, "db: its file is damaged")
+      }
+    }
+  })
+}
+
 fn expect_reply(session: HostProcess, typed: Str, reply: Str) {
   session.type_text(typed)
   expect becomes_true(1s, () => session.stdout().ends_with("{reply}\n"))
