@@ -130,15 +130,9 @@ pub fn Batch.answer(edit self, edit directory: Directory, edit graph: Graph) {
   }
 
   @look_up(edit directory)
-  proof if is_fit {
-    prove every at, job in @jobs { job.is_valid() } by {
-      prove stands_for(job, @requests[at], old directory, directory, @requests[..at])
-    }
-  }
 
   @apply(edit graph)
   proof if is_fit {
-    prove is_ready(@jobs, @requests, old directory, directory, old graph)
     state_follows_ids(@jobs, @requests, old directory, directory, old graph, graph)
     prove every at, request in @requests {
       is_true_reply(@replies[at], request, old directory, old graph, @requests[..at])
@@ -178,26 +172,12 @@ pub simd fn Batch.look_up(edit self, edit directory: Directory) {
     }
 
     for at, request in group {
-      invariant @jobs.size == first + at
       invariant if is_fit {
         extends(directory, old directory)
           and are_looked_up(@jobs, @requests[..@jobs.size], old directory, directory)
       }
 
-      spec before = directory
       job = look_up_one(request, guesses[at], edit directory)
-      proof if is_fit {
-        one_more_lookup(
-          @jobs,
-          @requests[..@jobs.size],
-          job,
-          request,
-          old directory,
-          before,
-          directory,
-        )
-        prove @requests[..@jobs.size + 1] == @requests[..@jobs.size] + [request]
-      }
 
       @jobs.push(job)
     }
@@ -281,17 +261,10 @@ pub simd fn Batch.apply(edit self, edit graph: Graph) {
       graph.is_sound() and has_links_after(graph, old graph, jobs[..at])
     }
 
-    invariant if is_fit {
-      every i in 0..at { answers(@replies[i], jobs[i], old graph, jobs[..i]) }
-    }
-
     if at % group_size == 0 { prefetch(jobs[at..], graph) }
     spec before = graph
     reply = @perform(at, job, edit graph, edit steps)
-    proof if is_fit {
-      answers_after(reply, job, old graph, jobs[..at], before)
-      prove jobs[..at + 1][..at] == jobs[..at]
-    }
+    proof if is_fit { answers_after(reply, job, old graph, jobs[..at], before) }
 
     @replies.push(reply)
   }

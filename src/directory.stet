@@ -167,7 +167,6 @@ pub inline fn Directory.find_or_add(edit self, id: Account, guess: Number = nobo
   if number == @ids.size { @ids.push(id) } else { @ids[number] = id }
   @slots[at] = @slot_for(id, number)
   proof if is_fit {
-    prove 0 < number < @slots.size and (old self).id_of(number) < 0
     prove every n: Number {
       @id_of(n) == if n == number { id } else { (old self).id_of(n) }
     }
@@ -233,7 +232,6 @@ pub fn Directory.forget(edit self, number: Number) {
   proof if is_fit and @slots[gap] == 0 { @is_missing(id, gap, @ids.size) }
   @ids[number] = unused
   @free.push(number)
-  proof if is_fit { gap_opens(old self, @ids, number, gap) }
   @close_gap(gap)
 }
 
@@ -247,30 +245,21 @@ fn Directory.close_gap(edit self, first_gap: Size) {
   var gap = first_gap, at = @after(gap)
   while @slots[at] != 0 {
     invariant if is_fit and @slots.has(0) { is_closing(@slots, @ids, @seed, gap, at) }
-    invariant if is_fit { gap < @slots.size and @slots[gap] != 0 }
 
     spec (slots, was_gap) = (@slots, gap)
     home = @home_for(@ids[@number_at(at)])
     if @distance(home, at) >= @distance(gap, at) {
       @slots[gap] = @slots[at]
       gap = at
-      proof if is_fit and @slots.has(0) {
-        prove slots.has(0)
-        entry_moves(slots, @slots, @ids, @seed, was_gap, at)
-      }
-    } else {
-      proof if is_fit and @slots.has(0) { entry_stays(@slots, @ids, @seed, gap, at) }
-    }
+      proof if is_fit and @slots.has(0) { entry_moves(slots, @slots, @ids, @seed, was_gap, at) }
+    } else {}
 
     at = @after(at)
   }
 
   spec slots = @slots
   @slots[gap] = 0
-  proof if is_fit {
-    prove slots.has(0)
-    gap_closes(slots, @slots, @ids, @seed, gap, at)
-  }
+  proof if is_fit { gap_closes(slots, @slots, @ids, @seed, gap, at) }
 }
 
 inline fn Directory.distance(self, from: Size, to: Size) -> Int {

@@ -64,8 +64,6 @@ pub proof fn Graph.links_are_mutual(self, a: Number, b: Number) {
   require @is_sound()
   claim @is_linked(a, b) == @is_linked(b, a)
   claim if @is_linked(a, b) { a != b and a != nobody and b != nobody }
-
-  prove @is_coherent()
 }
 
 // How many contacts the moves that are under way have yet to take.
@@ -155,7 +153,6 @@ inline fn Graph.by_degree(self, a: Number, b: Number) -> (Number, Number) {
 inline fn Graph.stores(self, account: Number, contact: Number) -> Bool {
   claim if @is_coherent() { result == @rows.is_holder(contact, account) }
 
-  proof if @is_coherent() { @sizes_agree(account) }
   @rows.heads[account].has_hub() and @rows.has_holder(contact, account)
 }
 
@@ -210,7 +207,6 @@ pub inline fn Graph.count(edit self, a: Number, b: Number) -> Answer {
     @sizes_agree(small)
     @sizes_agree(large)
     @count_splits(small, large)
-    prove @is_in_order(small) and @is_in_order(large)
   }
 
   (few, many) = (@rows.heads[small], @rows.heads[large])
@@ -238,7 +234,6 @@ pub proof fn light_accounts_store_nothing(graph: Graph, x: u32, y: u32) {
   claim y < graph.hubs.size and graph.class_of(graph.hubs[y].account) != :light
 
   prove in_both(graph.hubs, x, y) != 0
-  prove any each: Number { has_at(graph.hubs, x, each) and has_at(graph.hubs, y, each) }
 }
 
 // Counts the account's loose contacts that the holder stores.
@@ -252,7 +247,6 @@ inline fn Graph.probe(edit self, account: Number, holder: Number) -> Int {
   loose = @rows.loose(account)
   spec is_fit = @is_coherent() and @rows.standing(holder).hub is not none
   proof if is_fit {
-    @sizes_agree(holder)
     prove hub.is_sound() and every each: Number { hub.has(each) == @rows.is_holder(each, holder) }
     count_by_walking(loose, each => hub.has(each))
     prove loose.count(each => hub.has(each)) == loose_in_stored(@rows, account, holder)
@@ -340,8 +334,6 @@ pub inline fn Graph.add(edit self, low: Number, high: Number, ids: fn() -> Pair)
   spec linked = self
   proof if is_fit {
     ready_for_classes(old self, self, small, large, 1)
-    @sizes_agree(small)
-    @sizes_agree(large)
     prove @has_relinked(old self, low, high, true)
   }
 
@@ -364,15 +356,11 @@ pub inline fn Graph.remove(edit self, low: Number, high: Number, ids: fn() -> Pa
   (small, large) = @by_degree(low, high)
   proof if is_fit {
     prove @is_coherent() and @is_linked(low, high) == @is_linked(high, low)
-    prove if @is_linked(low, high) { low != high and low != nobody and high != nobody }
     @sizes_agree(small)
     @sizes_agree(large)
   }
 
-  counts = @unlink(small, large) else {
-    proof if is_fit { same_is_sound(old self, self) }
-    return none
-  }
+  counts = try @unlink(small, large)
 
   @totals.links -= 1
   degrees = (@rows.heads[small].degree(), @rows.heads[large].degree())
@@ -388,8 +376,6 @@ pub inline fn Graph.remove(edit self, low: Number, high: Number, ids: fn() -> Pa
 
   work = @finish_update(low, high, ids, counts, degrees, @settings.threshold / 2)
   proof if is_fit {
-    prove @has_finished(unlinked, low, high)
-    prove @is_sound()
     prove @has_relinked(old self, low, high, false)
     update_is_fair(old self, unlinked, self, low, high, -1)
   }
@@ -454,14 +440,6 @@ pub proof fn moves_end_with_the_backlog(graph: Graph) {
   require graph.is_sound()
   claim graph.backlog() >= 0 and (graph.backlog() == 0) == graph.moving.is_empty()
 
-  prove every a: Number {
-    left = left_to_move(graph.rows.standing(a))
-    left >= 0 and graph.moving.has(a) == (left > 0)
-  } by {
-    prove graph.is_in_order(a)
-    graph.sizes_agree(a)
-  }
-
   if graph.moving.size > 0 {
     first = graph.moving.key_at(0)
     sum_differs_on(
@@ -479,8 +457,6 @@ pub proof fn demoting_hubs_are_small(graph: Graph, account: Number) {
     and x < graph.hubs.size
     and graph.hubs[x].is_sound()
     and graph.hubs[x].size <= graph.hubs[x].demotion_size
-
-  prove graph.is_coherent() and graph.is_in_order(account)
 }
 
 // A new contact goes straight to where it belongs, so a move never gets longer. This and `unlink`
@@ -545,7 +521,6 @@ inline fn Graph.store_ends(
 
   counts = if small_stores { @store(small, large) } else { 0 }
   if not large_stores { return counts }
-  prove if is_fit { @has_sound_parts() and @can_store(large, small) }
   counts + @store(large, small)
 }
 
@@ -568,7 +543,6 @@ inline fn Graph.unstore_ends(
 
   counts = if large_stores { @unstore(large, small) } else { 0 }
   if not small_stores { return counts }
-  prove if is_fit { @has_sound_parts() and @can_unstore(small, large) }
   counts + @unstore(small, large)
 }
 
@@ -773,10 +747,7 @@ inline fn Graph.store(edit self, account: Number, contact: Number) -> Int {
   hub = @rows.heads[account].hub()
   proof if is_fit { @rows.sizes_agree(account) }
   @hubs[hub].add(contact)
-  proof if is_fit {
-    hub_changed(old self, self, account, hub, contact, 1)
-    @holders_are_placed(account, hub, contact)
-  }
+  proof if is_fit { @holders_are_placed(account, hub, contact) }
 
   changed = @adjust_counts(hub, contact, 1)
   proof if is_fit {
@@ -794,10 +765,7 @@ inline fn Graph.unstore(edit self, account: Number, contact: Number) -> Int {
   hub = @rows.heads[account].hub()
   proof if is_fit { @rows.sizes_agree(account) }
   @hubs[hub].remove(contact)
-  proof if is_fit {
-    hub_changed(old self, self, account, hub, contact, -1)
-    @holders_are_placed(account, hub, contact)
-  }
+  proof if is_fit { @holders_are_placed(account, hub, contact) }
 
   changed = @adjust_counts(hub, contact, -1)
   proof if is_fit {
@@ -933,7 +901,6 @@ fn Graph.take_step(edit self, counts: Int) -> Work {
 
   var work = Work { counts }
   while work.moved < @settings.step_size and not @moving.is_empty() {
-    invariant if (old self).is_sound() { @has_stepped(old self, work.moved) }
     invariant 0 <= work.moved <= @settings.step_size and @settings == old @settings
     invariant work.counts == counts + PairCounts.add.calls.size
       and work.moved == Graph.move_one.calls.size
@@ -1058,7 +1025,6 @@ fn Graph.end_move_if_done(edit self, account: Number) {
       }
   }
 
-  proof if is_fit { @sizes_agree(account) }
   class = @class(account)
   if class.is_moving { return }
   @moving.swap_remove(account)

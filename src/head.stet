@@ -160,7 +160,6 @@ inline fn Head.has_contact(self, contact: Number) -> Bool {
   }
 
   lanes = @lanes_with(contact)
-  proof lowest_bit(lanes)
   lanes != 0
 }
 
@@ -168,10 +167,6 @@ inline fn Head.has_holder(self, holder: Number) -> Bool {
   claim result == @holds(holder)
 
   lanes = @lanes_with(holder) & @held_lanes()
-  proof lowest_bit(lanes)
-  prove every k in 0..short_lanes {
-    is_set(lanes, k) == (@words[k] == holder and is_set(@held_lanes(), k))
-  }
 
   lanes != 0
 }
@@ -185,7 +180,6 @@ pub inline fn Head.next_holder(self, edit lanes: u32) -> Number? {
     }
   }
 
-  proof lowest_bit(lanes)
   if lanes == 0 { return none }
   holder = @words[lanes.trailing_zeros()]
   lanes &= lanes - 1
@@ -310,7 +304,6 @@ inline fn Head.hold(edit self, holder: Number) -> Bool {
   lane = (~@held_lanes()).trailing_zeros()
   if lane >= holder_lanes {
     @words[marks_word] |= crowded_mark
-    prove @held_lanes() == (old self).held_lanes()
     return false
   }
 
@@ -356,7 +349,6 @@ fn Head.clear_crowd(edit self) {
   }
 
   @words[marks_word] &= ~crowded_mark
-  prove @held_lanes() == (old self).held_lanes()
 }
 
 inline fn Head.add_to_degree(edit self, change: Int) {
@@ -415,13 +407,6 @@ simd fn Head.count_in_row(self, lines: [Number], size: Size) -> Int {
 
   var count = 0
   for at in 0..size by line_size {
-    invariant if @is_sound()
-        and not @is_spilled()
-        and size <= lines.size
-        and not lines[..size].has(nobody) {
-      count == lines[..min(at, size)].count(each => @short_row().has(each))
-    }
-
     count += @count_among(lines[at..at + line_size], min(line_size, size - at))
   }
 
@@ -439,18 +424,11 @@ inline fn Head.count_among(self, line: [Number], size: Int) -> Int {
   for lane in 0..short_lanes {
     invariant every k in 0..line_size { (nearest[k] == 0) == @words[..lane].has(line[k]) }
 
-    for k in 0..line_size {
-      invariant every i in 0..line_size {
-        (nearest[i] == 0) == (@words[..lane].has(line[i]) or (i < k and line[i] == @words[lane]))
-      }
-
-      nearest[k] = min(nearest[k], line[k] ^ @words[lane])
-    }
+    for k in 0..line_size { nearest[k] = min(nearest[k], line[k] ^ @words[lane]) }
   }
 
   found = u32(masks.bitmask_x16(k => nearest[k] == 0))
   proof if @is_sound() and not @is_spilled() and not line[..size].has(nobody) {
-    prove every k in 0..size { is_set(found, k) == @short_row().has(line[k]) }
     ones_count_items(found, line[..size], each => @short_row().has(each))
   }
 

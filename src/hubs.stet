@@ -2,7 +2,7 @@
 import masks
 import ./accounts { Account }
 import ./bits { has_number, is_set, lowest_bit }
-import ./numbers { Number, all_numbers, count_differs_on, count_has }
+import ./numbers { Number, all_numbers, count_differs_on }
 
 pub type Hub {
   pub readonly account: Number,
@@ -51,8 +51,6 @@ pub proof fn Hub.size_counts(self) {
   claim @size == all_numbers().count(each => @has(each))
   claim every contact: Number {
     if @has(contact) { @size > 0 }
-  } by {
-    count_has(contact, each => @has(each))
   }
 }
 
@@ -145,17 +143,12 @@ fn Filter.of(history: [Number], spare: Size = 0) -> Filter {
   var words = List.filled(power_of_two(min(needed, bloom_size(history.size + spare))), u32(0))
   if words.size >= needed {
     for at, contact in history {
-      invariant words[words.size - 1] == 0
       invariant every each: Number { has_number(words, each) == is_in(history[..at], each) }
 
       flip_bit(edit words, contact)
     }
   } else {
-    for at, contact in history {
-      invariant every each in history[..at] { perhaps_has(words, each) }
-
-      set_bloom_bits(edit words, contact)
-    }
+    for contact in history { set_bloom_bits(edit words, contact) }
   }
 
   Filter { is_exact: words.size >= needed, words, marked: history.size }
@@ -209,11 +202,9 @@ pub fn Hub.new(
     result.is_sound() and every contact: Number { not result.has(contact) }
   }
 
-  spec changes = history
   filter = Filter.of(history)
   var hub = Hub { account, id, size, demotion_size, filter, order: Order { newer: history } }
   hub.order.catch_up(hub.max_waiting())
-  proof count_same(all_numbers(), contact => hub.has(contact), contact => is_in(changes, contact))
   hub
 }
 
@@ -360,7 +351,6 @@ pub inline fn Hub.find_suspects(self, contacts: [Number], edit out: List<u32>) -
     out[..result].count(each => @has(each)) == contacts.count(each => @has(each))
   }
 
-  proof if @is_sound() and not @is_sure() { count_suspects(self, contacts) }
   out.grow_to(contacts.size + lanes, 0)
   @filter.find_suspects(contacts, edit out)
 }
@@ -372,11 +362,7 @@ inline fn Filter.count_exactly(self, contacts: [Number]) -> Int {
 
   words = @words[..]
   var count = 0
-  for at, contact in contacts {
-    invariant if @is_exact and @is_sound() {
-      count == contacts[..at].count(each => has_number(@words, each))
-    }
-
+  for contact in contacts {
     count += Int((words[min(Int(contact / 32), words.size - 1)] >> Int(contact % 32)) & 1)
   }
 
@@ -416,11 +402,6 @@ inline fn Filter.find_suspects(self, contacts: [Number], edit out: [u32]) -> Siz
       }
 
       proof lowest_bit(found)
-      prove every i in done..at + found.trailing_zeros() {
-        not is_suspect(@words, contacts, i)
-      } by {
-        prove not is_set(found, i - at)
-      }
 
       proof skip_others(@words, contacts, done, at + found.trailing_zeros())
       spec done = at + found.trailing_zeros() + 1
@@ -429,13 +410,8 @@ inline fn Filter.find_suspects(self, contacts: [Number], edit out: [u32]) -> Siz
       found &= found - 1
     }
 
-    prove every i in done..min(at + lanes, contacts.size) {
-      not is_suspect(@words, contacts, i)
-    } by {
-      prove not is_set(found, i - at)
-    }
+    prove every i in done..min(at + lanes, contacts.size) { not is_suspect(@words, contacts, i) }
 
-    proof skip_others(@words, contacts, done, min(at + lanes, contacts.size))
     spec done = min(at + lanes, contacts.size)
   }
 
@@ -453,16 +429,4 @@ proof fn skip_others(words: [u32], contacts: [Number], from: Int, to: Int) {
     == contacts[..from].filter(each => perhaps_has(words, each))
 
   if from < to { skip_others(words, contacts, from, to - 1) }
-}
-
-// A Bloom filter misses no contact.
-proof fn count_suspects(hub: Hub, contacts: [Number]) {
-  require every each: Number {
-    if hub.has(each) { perhaps_has(hub.filter.words, each) }
-  }
-
-  claim contacts.filter(each => perhaps_has(hub.filter.words, each)).count(each => hub.has(each))
-    == contacts.count(each => hub.has(each))
-
-  if contacts.size > 0 { count_suspects(hub, contacts[..contacts.size - 1]) }
 }

@@ -38,13 +38,6 @@ pub proof fn sum_differs_on(one: Number, f: fn(Number) -> Int, g: fn(Number) -> 
   sum_differs_at(all_numbers(), one, f, g)
 }
 
-// A count is 0 only if no number passes the test.
-pub proof fn count_has(one: Number, f: fn(Number) -> Bool) {
-  claim all_numbers().count(f) >= Int(f(one))
-
-  count_differs_on(one, f, each => each != one and f(each))
-}
-
 // Walking a list with no repeats counts the same as trying every number.
 pub proof fn count_by_walking(walked: [Number], f: fn(Number) -> Bool) {
   require walked.all_distinct(each => each)

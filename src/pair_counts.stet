@@ -24,13 +24,8 @@ pub spec fn PairCounts.between(self, a: u32, b: u32) -> Int {
   }
 }
 
-spec fn place(low: Int, high: Int) -> Int { high * (high - 1) / 2 + low }
-
 // No two pairs share a place in the triangle.
-proof fn places_rise(low: Int, high: Int, higher: Int) {
-  require 0 <= low < high < higher
-  claim place(low, high) < place(0, higher)
-}
+spec fn place(low: Int, high: Int) -> Int { high * (high - 1) / 2 + low }
 
 pub fn PairCounts.new() -> PairCounts {
   claim every x: u32 {
@@ -76,14 +71,6 @@ pub inline fn PairCounts.add(edit self, a: u32, b: u32, change: Int) {
   }
 
   (low, high) = (min(a, b), max(a, b))
-  prove every y: u32 {
-    every x: u32 {
-      if low < high and x < y and place(x, y) == place(low, high) { x == low and y == high }
-    }
-  } by {
-    if y < high { places_rise(x, y, high) }
-    if high < y { places_rise(low, high, y) }
-  }
 
   if high >= max_dense_hubs { return @add_sparse(low, high, change) }
   edit count = @dense[triangle(high) + low]

@@ -25,9 +25,7 @@ pub spec fn room(class: u32) -> Int {
 }
 
 pub proof fn room_grows(class: u32) {
-  claim if class + 1 < class_count { room(class) < room(class + 1) <= 2 * room(class) } by {
-    cases class < class_count
-  }
+  claim if class + 1 < class_count { room(class) < room(class + 1) <= 2 * room(class) }
 
   claim if 2 <= class < class_count { room(class) == 2 * room(class - 2) }
   claim if 10 < class < class_count { room(class) > 1024 }
@@ -102,21 +100,10 @@ pub fn Pool.allocate(edit self, class: u32) -> Block {
     }
   }
 
-  if @free_lines[class].pop() is some(line) {
-    spec block = Block { class, line }
-    prove is_free(old @free_lines, block)
-    prove if (old self).is_sound() {
-      every each: Block {
-        is_free(@free_lines, each) == (is_free(old @free_lines, each) and each != block)
-      }
-    }
-
-    return Block { class, line }
-  }
+  if @free_lines[class].pop() is some(line) { return Block { class, line } }
 
   line = u32(@words.size / line_size)
   @words.grow_by(capacity(class), nobody)
-  prove every each: Block { is_free(@free_lines, each) == is_free(old @free_lines, each) }
   Block { class, line }
 }
 
@@ -129,7 +116,4 @@ pub fn Pool.free(edit self, freed: Block) {
   }
 
   @free_lines[freed.class].push(freed.line)
-  prove every each: Block {
-    is_free(@free_lines, each) == (is_free(old @free_lines, each) or each == freed)
-  }
 }

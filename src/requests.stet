@@ -87,7 +87,6 @@ fn parse_line_by_line(text: [u8], edit requests: List<Request>) -> Size {
       parts_one(text[at..at + size], '\n')
       if at + size < last {
         prove text[at..last] == text[at..at + size] + ['\n'] + text[at + size + 1..last]
-        parts_join(text[at..at + size], '\n', text[at + size + 1..last])
       }
     }
 
@@ -223,13 +222,6 @@ inline fn eight_digits(text: [u8], end: Int, digits: Int, part: Int) -> u64 {
   proof {
     loaded_word_has_bytes(text, first)
     loaded_word_has_bytes(digit_masks, digits + 8 * part)
-    prove every k in 0..8 {
-      byte_of(word & mask, k) == byte_of(word, k) & byte_of(mask, k)
-    }
-
-    prove every k in 0..8 {
-      byte_of(mask, k) == if first + k < from { 0 } else { 0x0f }
-    }
 
     prove every k in 0..8 { byte_of(word & mask, k) == digit_at(text, from, first + k) }
     eight_more_digits(text, from, end, first, word & mask)

@@ -105,9 +105,6 @@ pub proof fn Rows.sizes_agree(self, account: Number) {
   } else {
     standing == no_standing()
   }
-
-  @what_is_sound(account)
-  if account < @heads.size { @what_is_intact(account) }
 }
 
 pub proof fn Rows.loose_size_counts(self, account: Number) {
@@ -160,11 +157,8 @@ pub fn Rows.grow_to(edit self, numbers: Size) {
 
   @heads.grow_to(numbers, Head.empty())
   @scratch.grow_to(numbers.ceil_div(32), 0)
-  prove every a: Number { identical(@head(a), (old self).head(a)) }
   prove every a: Number {
     if (old self).is_sound() and a < @heads.size { @is_in_order(a) }
-  } by {
-    if (old self).is_sound() and a < old @heads.size { (old self).what_is_sound(a) }
   }
 }
 
@@ -176,10 +170,7 @@ pub inline fn Rows.loose(self, account: Number) -> [Number] {
       and every c: Number { result.has(c) == @is_loose(account, c) }
   }
 
-  proof if @is_sound() and account < @heads.size {
-    @what_is_sound(account)
-    @what_is_intact(account)
-  }
+  proof if @is_sound() and account < @heads.size { @what_is_sound(account) }
 
   head = @heads[account]
   if head.is_spilled() {
@@ -334,15 +325,7 @@ inline fn count_by_marking(few: [Number], many: [Number], edit marks: [u32]) -> 
     count += Int((marks[contact / 32] >> Int(contact % 32)) & 1)
   }
 
-  for at, contact in few {
-    invariant if is_clear {
-      every i, word in marks {
-        word == 0 or any each in few[at..] { each / 32 == i }
-      }
-    }
-
-    marks[contact / 32] = 0
-  }
+  for contact in few { marks[contact / 32] = 0 }
 
   count
 }
@@ -655,7 +638,6 @@ pub inline fn Rows.has_holder(self, account: Number, holder: Number) -> Bool {
   claim if @has_crowd(account) { result == @holds(account, holder) }
   claim if @is_sound() { result == @is_holder(account, holder) }
 
-  proof if @is_sound() { @what_is_sound(account) }
   head = @heads[account]
   head.has_holder(holder) or (head.is_crowded() and @is_in_crowd(account, holder))
 }
@@ -675,7 +657,6 @@ pub proof fn Rows.holders_split(self, account: Number) {
       and (not @in_crowd(account, holder) or (head.is_crowded() and not head.holds(holder)))
   }
 
-  @what_is_sound(account)
   head.what_is_sound()
 }
 
@@ -778,7 +759,6 @@ fn Rows.spill(edit self, account: Number) {
   @pool.words[block.start()..block.start() + short_lanes].copy_from(short.lanes())
 
   var lanes = short.held_lanes()
-  proof if short.is_sound() { short.what_is_sound() }
   while short.next_holder(edit lanes) is some(holder) {
     invariant if (old self).is_intact(account) and not short.is_spilled() {
       @is_good_edit(old self, account)
@@ -875,12 +855,6 @@ inline fn Rows.shorten_if_small(edit self, account: Number) {
       and @holds_as(old self, account)
       and @row(account) == (old self).row(account)
       and @head(account).standing() == was.standing()
-  }
-
-  proof if is_fit {
-    no_edit(self, account)
-    @what_is_intact(account)
-    room_grows(was.block().class)
   }
 
   head = @heads[account]

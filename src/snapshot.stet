@@ -67,7 +67,6 @@ pub fn State.forget_emptied(edit self) {
 
   emptied = @graph.emptied.take()
   for number in emptied {
-    invariant if is_fit { are_sound(@directory, @graph) }
     invariant if is_fit {
       every n: Number {
         @directory.id_of(n) < 0 or @directory.id_of(n) == (old @directory).id_of(n)

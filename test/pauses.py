@@ -12,7 +12,7 @@ import subprocess
 PROGRAM = os.environ["PROGRAM"]
 LINKS, THRESHOLD, STRETCH = 1_000_000, 600_000, 2000
 
-# Regrowing a hash table takes up to 10 times a usual stretch, and replaying every contact about 100.
+# Regrowing a hash table takes up to 10 times a usual stretch, and replaying every contact 100.
 MAX_RATIO = 30
 
 
@@ -29,7 +29,8 @@ def processor_time(pid):
 
 def time_stretches():
     shutil.copytree("full", "db", dirs_exist_ok=True)
-    session = subprocess.Popen([PROGRAM, "db", "run"], stdin=subprocess.PIPE, stdout=subprocess.PIPE)
+    session = subprocess.Popen([PROGRAM, "db", "run"], stdin=subprocess.PIPE,
+                               stdout=subprocess.PIPE)
 
     def answer(lines):
         session.stdin.write("".join(lines).encode())

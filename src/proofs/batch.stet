@@ -60,13 +60,6 @@ proof fn answers_after(reply: Reply, job: Job, first: Graph, earlier: [Job], now
     first.settings.threshold,
   )
   claim answers(reply, job, first, earlier)
-
-  count_same(
-    all_numbers(),
-    each => now.is_linked(job.low, each) and now.is_linked(job.high, each),
-    each => has_link_after(first, earlier, job.low, each)
-      and has_link_after(first, earlier, job.high, each),
-  )
 }
 
 // The id had a number by the time of the request that follows `earlier`.
@@ -110,29 +103,6 @@ spec fn extends(after: Directory, before: Directory) -> Bool {
   after.is_sound() and every n: Number { before.id_of(n) < 0 or after.id_of(n) == before.id_of(n) }
 }
 
-proof fn one_more_lookup(
-  jobs: [Job],
-  asked: [Request],
-  job: Job,
-  request: Request,
-  first: Directory,
-  before: Directory,
-  after: Directory,
-) {
-  require first.is_sound(),
-    extends(before, first),
-    extends(after, before),
-    are_looked_up(jobs, asked, first, before)
-  require job.verb == request.verb,
-    job.verb is not :add or (job.low != nobody and job.high != nobody)
-  require after.is_number_of(request.low, job.low), after.is_number_of(request.high, job.high)
-  claim are_looked_up(jobs + [job], asked + [request], first, after) and extends(after, first)
-
-  prove every at, each in jobs { stands_for(each, asked[at], first, after, asked[..at]) }
-  prove stands_for(job, request, first, after, asked)
-  prove every at in 0..=jobs.size { (asked + [request])[..at] == asked[..at] }
-}
-
 // The same as `is_linked_after`, for ids that may be `unused`.
 spec fn are_ids_linked(
   directory: Directory,
@@ -156,7 +126,6 @@ proof fn only_known_ids_have_links(
   require graph.is_sound(), is_linked_after(directory, graph, earlier, a, b)
   claim is_known(directory, earlier, a) and is_known(directory, earlier, b)
 
-  graph.links_are_mutual(directory.number_of(a), directory.number_of(b))
   if earlier.last() is some(request) and not changes(request, a, b) {
     only_known_ids_have_links(directory, graph, earlier[..earlier.size - 1], a, b)
   }
@@ -191,17 +160,8 @@ proof fn numbers_follow_ids(
 
   if done == 0 {
     graph.links_are_mutual(n, m)
-    if Account.of(a) is some(one) and Account.of(b) is some(other) {
-      graph.links_are_mutual(before.number_of(one), before.number_of(other))
-      prove before.number_of(one) == (if before.id_of(n) < 0 { nobody } else { n })
-      prove before.number_of(other) == (if before.id_of(m) < 0 { nobody } else { m })
-    }
   } else {
-    (job, request) = (jobs[done - 1], asked[done - 1])
     numbers_follow_ids(jobs, asked, before, after, graph, done - 1, n, m)
-    prove stands_for(job, request, before, after, asked[..done - 1])
-    prove jobs[..done][..done - 1] == jobs[..done - 1]
-      and asked[..done][..done - 1] == asked[..done - 1]
     if Account.of(a) is some(one)
         and Account.of(b) is some(other)
         and is_linked_after(before, graph, asked[..done - 1], one, other) {
@@ -224,8 +184,6 @@ proof fn known_ids_have_numbers(
     0 <= done <= jobs.size
   require is_known(before, asked[..done], id)
   claim after.number_of(id) != nobody
-
-  prove every at in 0..done { stands_for(jobs[at], asked[at], before, after, asked[..at]) }
 }
 
 // What a job's number is linked to is what its request's id is linked to.
@@ -257,9 +215,6 @@ proof fn job_follows_id(
     if is_linked_after(before, graph, asked[..done], id, other) {
       is_known(before, asked[..done], other) and after.number_of(other) != nobody
     }
-  } by {
-    only_known_ids_have_links(before, graph, asked[..done], id, other)
-    known_ids_have_numbers(jobs, asked, before, after, done, other)
   }
 }
 
@@ -278,11 +233,8 @@ proof fn reply_follows_ids(
   claim is_true_reply(reply, asked[at], before, graph, asked[..at])
 
   (job, request) = (jobs[at], asked[at])
-  prove stands_for(job, request, before, after, asked[..at])
   job_follows_id(jobs, asked, before, after, graph, at, job.low, request.low)
   job_follows_id(jobs, asked, before, after, graph, at, job.high, request.high)
-  prove has_link_after(graph, jobs[..at], job.low, job.high)
-    == is_linked_after(before, graph, asked[..at], request.low, request.high)
   (done, earlier) = (jobs[..at], asked[..at])
   after.count_by_number(
     each => has_link_after(graph, done, job.low, each)
@@ -311,7 +263,6 @@ proof fn state_follows_ids(
       is_linked(after, last, a, b) == is_linked_after(before, first, asked, a, b)
     }
   } by {
-    prove jobs[..jobs.size] == jobs and asked[..jobs.size] == asked
     numbers_follow_ids(
       jobs,
       asked,
@@ -334,7 +285,6 @@ proof fn state_follows_ids(
       if last.is_linked(n, m) { after.id_of(n) >= 0 }
     }
   } by {
-    prove jobs[..jobs.size] == jobs
     numbers_follow_ids(jobs, asked, before, after, first, jobs.size, n, m)
   }
 }

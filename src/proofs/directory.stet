@@ -124,8 +124,6 @@ spec fn Directory.has_passed(self, id: Int, at: Int) -> Bool {
 proof fn Directory.is_missing(self, id: Account, at: Int, end: Int) {
   require @has_table(end), @is_place_of(id, at), @slots[at] == 0
   claim every n: Number { n >= end or id_at(@ids, n) != id }
-
-  prove every i in 0..@slots.size { @slots[i] == 0 or id_in(@slots, @ids, i) != id }
 }
 
 // The number has been given the id, and the empty slot where a search for that stopped.
@@ -183,24 +181,12 @@ spec fn next_slot(at: Int, size: Int) -> Int {
   if at + 1 == size { 0 } else { at + 1 }
 }
 
-proof fn entry_stays(slots: [u32], ids: [Int], seed: u64, gap: Int, at: Int) {
-  require is_closing(slots, ids, seed, gap, at), slots.has(0), slots[at] != 0
-  require not is_between(home_of(seed, slots.size, id_in(slots, ids, at)), gap, at)
-  claim is_closing(slots, ids, seed, gap, next_slot(at, slots.size))
-}
-
 proof fn entry_moves(slots: [u32], moved: [u32], ids: [Int], seed: u64, gap: Int, at: Int) {
   require is_closing(slots, ids, seed, gap, at),
     slots[at] != 0,
     moved == slots.with_item_at(gap, slots[at])
   require is_between(home_of(seed, slots.size, id_in(slots, ids, at)), gap, at)
   claim is_closing(moved, ids, seed, at, next_slot(at, slots.size))
-
-  prove every i in 0..slots.size {
-    id_in(moved, ids, i) == id_in(slots, ids, if i == gap { at } else { i })
-  }
-
-  prove is_table(moved, ids, seed, ids.size, at)
 }
 
 proof fn gap_closes(slots: [u32], closed: [u32], ids: [Int], seed: u64, gap: Int, at: Int) {
@@ -208,28 +194,6 @@ proof fn gap_closes(slots: [u32], closed: [u32], ids: [Int], seed: u64, gap: Int
     slots[at] == 0,
     closed == slots.with_item_at(gap, 0)
   claim is_table(closed, ids, seed, ids.size, -1)
-
-  prove every i in 0..slots.size {
-    if i != gap and slots[i] != 0 {
-      not is_between(home_of(seed, slots.size, id_in(slots, ids, i)), gap, i)
-    }
-  }
-}
-
-proof fn gap_opens(before: Directory, ids: [Int], number: Number, gap: Int) {
-  require before.has_table(before.ids.size),
-    are_ids_distinct(before.ids),
-    id_at(before.ids, number) >= 0
-  require before.is_place_of(id_at(before.ids, number), gap), before.slots[gap] != 0
-  require ids == before.ids.with_item_at(number, unused)
-  claim is_closing(before.slots, ids, before.seed, gap, next_slot(gap, before.slots.size))
-
-  prove number_in(before.slots[gap], before.slots.size) == number
-  prove every i in 0..before.slots.size {
-    i == gap
-      or before.slots[i] == 0
-      or id_in(before.slots, ids, i) == id_in(before.slots, before.ids, i)
-  }
 }
 
 proof fn count_below(

@@ -126,14 +126,12 @@ proof fn Graph.sizes_agree(self, account: Number) {
 
   @rows.sizes_agree(account)
   if standing.hub is some(x) { @hubs[x].size_counts() }
-  prove not has_contact(@rows, nobody, account)
 }
 
 proof fn Graph.nobody_has_no_links(self) {
   require @is_coherent()
   claim @rows.standing(nobody).degree == 0
 
-  @sizes_agree(nobody)
   @rows.loose_size_counts(nobody)
 }
 
@@ -257,12 +255,6 @@ proof fn Graph.holders_are_placed(self, account: Number, hub: u32, contact: Numb
   require @rows.is_sound(), are_hubs_placed(@rows, @hubs, @free_hubs, @settings.threshold)
   require @rows.standing(account).hub == hub, @has_other_holders(contact, account)
   claim are_holders_placed(@rows, @hubs, hub, contact)
-
-  prove every h: Number {
-    if @rows.standing(h).hub is some(x) { h < @rows.heads.size and @rows.heads[h].hub() == x }
-  } by {
-    @rows.sizes_agree(h)
-  }
 }
 
 // One hub has gained or lost a contact, and the others are as they were.
@@ -424,7 +416,6 @@ proof fn link_stays_coherent(before: Graph, after: Graph, ends: Ends, change: In
     after.has_new_stock(before, ends, change)
   claim after.is_coherent() and after.has_relinked(before, ends.small, ends.large, change > 0)
 
-  prove after.has_relinked(before, ends.small, ends.large, change > 0)
   prove are_links_sound(after.rows)
 }
 
@@ -502,7 +493,6 @@ proof fn move_stays_coherent(
     after.has_restocked(before, account, contact, change)
   claim after.has_reshaped(before, account)
 
-  prove after.has_links_of(before)
   prove are_links_sound(after.rows)
 }
 
@@ -526,12 +516,6 @@ proof fn counts_ignore_empty_hubs(
 
   prove every x: u32 {
     every y: u32 { in_both(hubs, x, y) == in_both(before, x, y) }
-  } by {
-    count_same(
-      all_numbers(),
-      each => has_at(hubs, x, each) and has_at(hubs, y, each),
-      each => has_at(before, x, each) and has_at(before, y, each),
-    )
   }
 }
 
@@ -605,11 +589,6 @@ spec fn Graph.has_finished(self, before: Graph, low: Number, high: Number) -> Bo
   }
 }
 
-proof fn same_is_sound(before: Graph, after: Graph) {
-  require before.is_sound(), identical(after, before)
-  claim after.is_sound()
-}
-
 proof fn ready_for_classes(before: Graph, after: Graph, one: Number, other: Number, change: Int) {
   require before.is_sound(), after.is_coherent(), change == 1 or change == -1
   require one != other, one != nobody, other != nobody
@@ -661,6 +640,4 @@ proof fn update_is_fair(
   }
 
   claim turns_only_at_lines(before, after) and no_move_grows(before, after)
-
-  prove before.is_in_order(low) and before.is_in_order(high)
 }

@@ -21,8 +21,6 @@ proof fn one_more_digit(text: [u8], from: Int, end: Int, at: Int) {
   require are_digits(text, from, end), at < end
   claim value_between(text, from, at + 1)
     == 10 * value_between(text, from, at) + digit_at(text, from, at)
-
-  if from <= at { prove text[from..at + 1][..at - from] == text[from..at] }
 }
 
 spec fn value_of_bytes(eight: u64) -> Int {
@@ -43,13 +41,6 @@ proof fn eight_more_digits(text: [u8], from: Int, end: Int, at: Int, eight: u64)
     == 100_000_000 * value_between(text, from, at) + value_of_bytes(eight)
 
   one_more_digit(text, from, end, at)
-  one_more_digit(text, from, end, at + 1)
-  one_more_digit(text, from, end, at + 2)
-  one_more_digit(text, from, end, at + 3)
-  one_more_digit(text, from, end, at + 4)
-  one_more_digit(text, from, end, at + 5)
-  one_more_digit(text, from, end, at + 6)
-  one_more_digit(text, from, end, at + 7)
 }
 
 // The bits up to `end` are a run of ones, a run of zeros, a one and more zeros.
@@ -88,41 +79,10 @@ spec fn is_usual(line: [u8], verb: Verb, space: Int, end: Int) -> Bool {
     and (line.size == end or (line.size == end + 1 and line[end] == '\r'))
 }
 
-proof fn word_comes_first(text: [u8], size: Int) {
-  require 0 < size <= text.size, every i in 0..size { text[i] > ' ' }
-  require size == text.size or text[size] is ' ' | '\r'
-  claim text.word_list() == [text[..size]] + text[size..].word_list()
-
-  prove text.word_start(0) == 0
-  prove every i in 1..=size { text.word_end(i) == text.word_end(1) }
-  prove text.word_end(1) == size
-}
-
-proof fn space_is_skipped(text: [u8]) {
-  require text.size > 0, text[0] is ' ' | '\r'
-  claim text.word_list() == text[1..].word_list()
-
-  rest = text[1..]
-  start = rest.word_start(0)
-  prove text.word_start(0) == start + 1
-  if start < rest.size {
-    end = rest.word_end(start + 1)
-    prove text.word_end(start + 2) == end + 1
-    prove text[start + 1..end + 1] == rest[start..end] and text[end + 1..] == rest[end..]
-  }
-}
-
 proof fn next_word(line: [u8], from: Int, to: Int) {
   require 0 <= from < to <= line.size, every i in from..to { line[i] > ' ' }
   require to == line.size or line[to] is ' ' | '\r'
   claim line[from..].word_list() == [line[from..to]] + line[min(to + 1, line.size)..].word_list()
-
-  word_comes_first(line[from..], to - from)
-  prove line[from..][to - from..] == line[to..] and line[from..][..to - from] == line[from..to]
-  if to < line.size {
-    space_is_skipped(line[to..])
-    prove line[to..][1..] == line[to + 1..]
-  }
 }
 
 proof fn usual_words(line: [u8], verb: Verb, space: Int, end: Int) {
@@ -134,13 +94,7 @@ proof fn usual_words(line: [u8], verb: Verb, space: Int, end: Int) {
   claim parsed_int(line[first..space]) == value_between(line, first, space)
   claim parsed_int(line[space + 1..end]) == value_between(line, space + 1, end)
 
-  prove every i in 0..first - 1 { line[i] == word_for(verb)[i] }
-  prove every i in 0..first - 1 { 'a' <= line[i] <= 'z' }
   next_word(line, 0, first - 1)
-  next_word(line, first, space)
-  next_word(line, space + 1, end)
-  prove line[0..] == line and line[line.size..].word_list().size == 0
-  utf8_ascii(line)
 }
 
 // The request is what a usual line says.
@@ -168,6 +122,4 @@ proof fn opening_is_spelled(window: [u8], start: Opening) {
   claim (start.verb is :add | :remove | :count) and start.size == word_for(start.verb).size + 1
   claim window[look_behind..look_behind + start.size - 1] == word_for(start.verb)
     and window[look_behind + start.size - 1] == ' '
-
-  loaded_word_has_bytes(window, look_behind)
 }

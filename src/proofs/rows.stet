@@ -224,7 +224,6 @@ proof fn keeps_another(before: Rows, after: Rows, account: Number, other: Number
     prove before.is_intact(other)
     if before.head(other).is_spilled() {
       prove before.head(account).is_apart(before.head(other).block())
-      prove agree_on(after.pool.words, before.pool.words, before.head(other).block())
     }
 
     prove after.row(other) == before.row(other)
@@ -257,19 +256,9 @@ proof fn stays_sound(before: Rows, after: Rows, account: Number) {
     if other != account and before.head(other).is_spilled() {
       after.head(account).is_apart(before.head(other).block())
     }
-  } by {
-    if other < before.heads.size {
-      prove before.is_in_order(other)
-      prove before.is_intact(other)
-    }
   }
 
   prove after.are_sound()
-}
-
-proof fn no_edit(table: Rows, account: Number) {
-  require table.is_intact(account)
-  claim table.is_good_edit(table, account)
 }
 
 proof fn shared_by_walking(table: Rows, walked: Number, other: Number) {
@@ -277,8 +266,5 @@ proof fn shared_by_walking(table: Rows, walked: Number, other: Number) {
   claim table.row(walked).count(each => table.row(other).has(each)) == table.shared(walked, other)
   claim table.shared(walked, other) == table.shared(other, walked)
 
-  table.what_is_sound(walked)
-  table.what_is_sound(other)
-  table.what_is_intact(walked)
   count_by_walking(table.row(walked), each => table.row(other).has(each))
 }
