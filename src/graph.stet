@@ -4,7 +4,7 @@
 //
 // It uses no ports, and the same changes always lead to the same answers. Recovery relies on that,
 // since it replays changes: an edit to what a change does has to keep old journals in mind.
-part proofs/graph
+part links, moves, graph_rules, proofs/graph
 
 import ./accounts { Account, Pair }
 import ./classes { Class, is_popular }
@@ -36,39 +36,6 @@ pub type Graph {
   // These two are for the caller to take. An account that was emptied may have a link again since.
   pub new_classes: List<(Account, Class)> = [],
   pub emptied: List<Number> = [],
-}
-
-// A new graph is sound, and each change keeps it so. src/proofs/graph.stet has the details.
-pub spec fn Graph.is_sound(self) -> Bool {
-  opaque
-
-  @is_coherent() and every account: Number { @is_in_order(account) }
-}
-
-pub spec fn Graph.is_linked(self, a: Number, b: Number) -> Bool { has_contact(@rows, a, b) }
-
-// What a count means: the number of accounts that are linked to both.
-pub spec fn Graph.true_count(self, a: Number, b: Number) -> Int {
-  all_numbers().count(each => @is_linked(a, each) and @is_linked(b, each))
-}
-
-pub spec fn Graph.class_of(self, account: Number) -> Class { class_for(@rows.standing(account)) }
-
-pub spec fn Graph.has_links_of(self, other: Graph) -> Bool {
-  every a: Number {
-    every b: Number { @is_linked(a, b) == other.is_linked(a, b) }
-  }
-}
-
-pub proof fn Graph.links_are_mutual(self, a: Number, b: Number) {
-  require @is_sound()
-  claim @is_linked(a, b) == @is_linked(b, a)
-  claim if @is_linked(a, b) { a != b and a != nobody and b != nobody }
-}
-
-// How many contacts the moves that are under way have yet to take.
-pub spec fn Graph.backlog(self) -> Int {
-  all_numbers().sum(each => left_to_move(@rows.standing(each)))
 }
 
 pub fn Graph.new(settings: Settings) -> Graph {
@@ -226,16 +193,6 @@ pub inline fn Graph.count(edit self, a: Number, b: Number) -> Answer {
   @count_by_parts(small, large)
 }
 
-// Popular accounts don't make the stored counts explode. A light account has no hub to keep counts
-// under, and a hub that's free has none left.
-pub proof fn light_accounts_store_nothing(graph: Graph, x: u32, y: u32) {
-  require graph.is_sound(), x != y, graph.counts.between(x, y) != 0
-  claim x < graph.hubs.size and graph.class_of(graph.hubs[x].account) != :light
-  claim y < graph.hubs.size and graph.class_of(graph.hubs[y].account) != :light
-
-  prove in_both(graph.hubs, x, y) != 0
-}
-
 // Counts the account's loose contacts that the holder stores.
 inline fn Graph.probe(edit self, account: Number, holder: Number) -> Int {
   claim identical(self, Graph { ..old self, scratch: @scratch })
@@ -383,298 +340,6 @@ pub inline fn Graph.remove(edit self, low: Number, high: Number, ids: fn() -> Pa
   work
 }
 
-// An account turns around only at one of the two lines, and gets there one link at a time. It's
-// never past a line without having turned, since `is_sound` rules that out.
-pub spec fn turns_only_at_lines(before: Graph, after: Graph) -> Bool {
-  threshold = before.settings.threshold
-  after.settings == before.settings and every account: Number {
-    (now, was) = (after.rows.standing(account), before.rows.standing(account))
-    -1 <= now.degree - was.degree <= 1
-      and if now.is_popular != was.is_popular {
-        now.degree == if now.is_popular { threshold } else { threshold / 2 }
-      }
-  }
-}
-
-// A move never gets longer, unless it turns around.
-pub spec fn no_move_grows(before: Graph, after: Graph) -> Bool {
-  every account: Number {
-    (now, was) = (after.rows.standing(account), before.rows.standing(account))
-    now.is_popular != was.is_popular or left_to_move(now) <= left_to_move(was)
-  }
-}
-
-// The harm that the two lines are there to prevent: whatever two changes come in a row, they can't
-// turn an account around and then back.
-pub proof fn never_flips_back(first: Graph, second: Graph, third: Graph, account: Number) {
-  require turns_only_at_lines(first, second), turns_only_at_lines(second, third)
-
-  spec between = second.rows.standing(account).is_popular
-  claim first.rows.standing(account).is_popular == between
-    or third.rows.standing(account).is_popular == between
-}
-
-// The degree that decides an account's class is its real number of links.
-pub proof fn degrees_are_true(graph: Graph, account: Number) {
-  require graph.is_sound()
-  claim graph.rows.standing(account).degree
-    == all_numbers().count(each => graph.is_linked(account, each))
-
-  prove graph.is_coherent()
-
-  graph.rows.loose_size_counts(account)
-  if graph.rows.standing(account).hub is some(x) {
-    graph.hubs[x].size_counts()
-    count_same(
-      all_numbers(),
-      each => graph.hubs[x].has(each),
-      each => graph.rows.is_holder(each, account),
-    )
-  }
-
-  prove graph.hub_size(account) == all_numbers().count(each => graph.rows.is_holder(each, account))
-}
-
-// Each step takes at least one contact off the backlog, so moves finish.
-pub proof fn moves_end_with_the_backlog(graph: Graph) {
-  require graph.is_sound()
-  claim graph.backlog() >= 0 and (graph.backlog() == 0) == graph.moving.is_empty()
-
-  if graph.moving.size > 0 {
-    first = graph.moving.key_at(0)
-    sum_differs_on(
-      first,
-      each => left_to_move(graph.rows.standing(each)),
-      each => if each == first { 0 } else { left_to_move(graph.rows.standing(each)) },
-    )
-  }
-}
-
-// So `Hub.remove_last` has few changes to make first.
-pub proof fn demoting_hubs_are_small(graph: Graph, account: Number) {
-  require graph.is_sound(), graph.class_of(account) is :demoting
-  claim graph.rows.standing(account).hub is some(x)
-    and x < graph.hubs.size
-    and graph.hubs[x].is_sound()
-    and graph.hubs[x].size <= graph.hubs[x].demotion_size
-}
-
-// A new contact goes straight to where it belongs, so a move never gets longer. This and `unlink`
-// return how many stored counts changed.
-inline fn Graph.link(edit self, small: Number, large: Number) -> Int {
-  spec is_fit = (old self).is_coherent()
-    and small != large
-    and small != nobody
-    and large != nobody
-    and not (old self).is_linked(small, large)
-  claim if is_fit {
-    @is_coherent() and @has_relinked(old self, small, large, true)
-  }
-
-  claim result == PairCounts.add.calls.size
-
-  claim if is_fit {
-    every a: Number {
-      was = (old @rows).standing(a)
-      @rows.standing(a)
-        == if a == small or a == large { with_contact(was, was.is_popular, 1) } else { was }
-    }
-  }
-
-  proof if is_fit {
-    @sizes_agree(small)
-    @sizes_agree(large)
-    prove not @is_linked(large, small)
-  }
-
-  (small_stores, large_stores) = (@rows.heads[small].is_popular(), @rows.heads[large].is_popular())
-  spec ends = Ends { small, large, small_stores, large_stores }
-  counts = @store_ends(small, large, small_stores, large_stores)
-  spec stocked = self
-  add_end(edit @rows, large, small, large_stores, small_stores)
-  add_end(edit @rows, small, large, small_stores, large_stores)
-  proof if is_fit {
-    prove has_new_ends(@rows, old @rows, ends, 1)
-    stock_stays(stocked, self)
-    link_stays_coherent(old self, self, ends, 1)
-  }
-
-  counts
-}
-
-inline fn Graph.store_ends(
-  edit self,
-  small: Number,
-  large: Number,
-  small_stores: Bool,
-  large_stores: Bool,
-) -> Int {
-  spec is_fit = (old self).has_sound_parts()
-    and small != large
-    and (not small_stores or (old self).can_store(small, large))
-    and (not large_stores or (old self).can_store(large, small))
-  claim if is_fit {
-    @has_new_stock(old self, Ends { small, large, small_stores, large_stores }, 1)
-  }
-
-  claim result == PairCounts.add.calls.size
-
-  counts = if small_stores { @store(small, large) } else { 0 }
-  if not large_stores { return counts }
-  counts + @store(large, small)
-}
-
-inline fn Graph.unstore_ends(
-  edit self,
-  small: Number,
-  large: Number,
-  small_stores: Bool,
-  large_stores: Bool,
-) -> Int {
-  spec is_fit = (old self).has_sound_parts()
-    and small != large
-    and (not small_stores or (old self).can_unstore(small, large))
-    and (not large_stores or (old self).can_unstore(large, small))
-  claim if is_fit {
-    @has_new_stock(old self, Ends { small, large, small_stores, large_stores }, -1)
-  }
-
-  claim result == PairCounts.add.calls.size
-
-  counts = if large_stores { @unstore(large, small) } else { 0 }
-  if not small_stores { return counts }
-  counts + @unstore(small, large)
-}
-
-inline fn add_end(
-  edit table: Rows,
-  account: Number,
-  contact: Number,
-  is_stored: Bool,
-  is_holder: Bool,
-) {
-  spec was = (old table).standing(account)
-  claim if (old table).is_sound()
-      and contact != nobody
-      and (was.hub is not none or not is_stored)
-      and not (old table).is_loose(account, contact)
-      and not (old table).is_holder(account, contact) {
-    table.has_changed(old table, account, contact, not is_stored, is_holder)
-      and table.standing(account) == with_contact(was, is_stored, 1)
-  }
-
-  if is_stored {
-    table.add_stored(account, contact, is_holder)
-  } else {
-    table.add_loose(account, contact, is_holder)
-  }
-}
-
-// Returns false, and changes nothing, if it should be loose and isn't.
-inline fn remove_end(
-  edit table: Rows,
-  account: Number,
-  contact: Number,
-  is_stored: Bool,
-  is_holder: Bool,
-) -> Bool {
-  spec was = (old table).standing(account)
-  spec is_fit = (old table).is_sound()
-    and contact != nobody
-    and is_holder == (old table).is_holder(account, contact)
-    and (not is_stored or (was.hub is not none and not (old table).is_loose(account, contact)))
-  claim result or identical(table, old table)
-  claim if is_fit {
-    result == (is_stored or (old table).is_loose(account, contact))
-  }
-
-  claim if is_fit and result {
-    table.has_changed(old table, account, contact, false, false)
-      and table.standing(account) == with_contact(was, is_stored, -1)
-  }
-
-  if not is_stored { return table.remove_loose(account, contact) }
-  table.remove_stored(account, contact, is_holder)
-  true
-}
-
-// `small` has no more links than `large`. Returns none if they aren't linked.
-inline fn Graph.unlink(edit self, small: Number, large: Number) -> Int? {
-  spec is_fit = (old self).is_coherent()
-    and (old @rows).standing(small).degree <= (old @rows).standing(large).degree
-  claim if result is none { identical(self, old self) }
-  claim (result else 0) == PairCounts.add.calls.size
-  claim if is_fit { (result is none) == not (old self).is_linked(small, large) }
-  claim if is_fit and result is not none {
-    @is_coherent() and @has_relinked(old self, small, large, false)
-  }
-
-  claim if is_fit and result is not none {
-    every a: Number {
-      was = (old @rows).standing(a)
-      @rows.standing(a)
-        == if a == small or a == large {
-          with_contact(was, (old @rows).is_holder(if a == small { large } else { small }, a), -1)
-        } else {
-          was
-        }
-    }
-  }
-
-  proof if is_fit {
-    @sizes_agree(small)
-    @sizes_agree(large)
-    @nobody_has_no_links()
-  }
-
-  if @rows.heads[small].degree() == 0 { return none }
-  (small_stores, large_stores) = (@stores(small, large), @rows.has_holder(small, large))
-  if not remove_end(edit @rows, small, large, small_stores, large_stores) { return none }
-  prove if is_fit {
-    small != large and (old self).is_linked(large, small) and small != nobody and large != nobody
-  }
-
-  if not remove_end(edit @rows, large, small, large_stores, small_stores) {
-    panic("a link was at only one of its ends")
-  }
-
-  spec ends = Ends { small, large, small_stores, large_stores }
-  proof if is_fit {
-    prove has_new_ends(@rows, old @rows, ends, -1)
-    stock_stays(old self, self)
-    prove not small_stores or @can_unstore(small, large)
-    prove not large_stores or @can_unstore(large, small)
-  }
-
-  counts = @unstore_ends(small, large, small_stores, large_stores)
-  proof if is_fit { link_stays_coherent(old self, self, ends, -1) }
-  counts
-}
-
-// The work that's reported is the work that was done. Each of these calls changes one stored count,
-// or moves one contact.
-spec fn is_true(work: Work) -> Bool {
-  work.counts == PairCounts.add.calls.size and work.moved == Graph.move_one.calls.size
-}
-
-// No change pays for more than one step, and a step is short only if it ends the last move.
-spec fn is_one_step(work: Work, after: Graph) -> Bool {
-  step_size = after.settings.step_size
-  work.moved == step_size or (0 <= work.moved < step_size and after.moving.is_empty())
-}
-
-spec fn Graph.has_stepped(self, before: Graph, moved: Int) -> Bool {
-  @is_sound()
-    and @has_links_of(before)
-    and @backlog() == before.backlog() - moved
-    and every a: Number {
-      (now, was) = (@rows.standing(a), before.rows.standing(a))
-      now.degree == was.degree
-        and now.is_popular == was.is_popular
-        and left_to_move(now) <= left_to_move(was)
-    }
-}
-
 pub fn Graph.step(edit self) -> Work? {
   claim (result is none) == (old @moving).is_empty()
   claim if result is none { identical(self, old self) }
@@ -736,323 +401,4 @@ inline fn Graph.finish_update(
 inline fn Graph.add_to_totals(edit self, work: Int) {
   @totals.work += work
   @totals.max_work = max(@totals.max_work, work)
-}
-
-// These two return how many stored counts changed. The account isn't among the contact's holders.
-inline fn Graph.store(edit self, account: Number, contact: Number) -> Int {
-  spec is_fit = (old self).has_sound_parts() and (old self).can_store(account, contact)
-  claim if is_fit { @has_restocked(old self, account, contact, 1) }
-  claim result == PairCounts.add.calls.size
-
-  hub = @rows.heads[account].hub()
-  proof if is_fit { @rows.sizes_agree(account) }
-  @hubs[hub].add(contact)
-  proof if is_fit { @holders_are_placed(account, hub, contact) }
-
-  changed = @adjust_counts(hub, contact, 1)
-  proof if is_fit {
-    counts_stay_right(@counts, old @counts, @hubs, old @hubs, hub, contact, 1)
-  }
-
-  changed
-}
-
-inline fn Graph.unstore(edit self, account: Number, contact: Number) -> Int {
-  spec is_fit = (old self).has_sound_parts() and (old self).can_unstore(account, contact)
-  claim if is_fit { @has_restocked(old self, account, contact, -1) }
-  claim result == PairCounts.add.calls.size
-
-  hub = @rows.heads[account].hub()
-  proof if is_fit { @rows.sizes_agree(account) }
-  @hubs[hub].remove(contact)
-  proof if is_fit { @holders_are_placed(account, hub, contact) }
-
-  changed = @adjust_counts(hub, contact, -1)
-  proof if is_fit {
-    counts_stay_right(@counts, old @counts, @hubs, old @hubs, hub, contact, -1)
-  }
-
-  changed
-}
-
-inline fn Graph.adjust_counts(edit self, hub: u32, contact: Number, change: Int) -> Int {
-  spec is_fit = (old @rows).is_sound() and are_holders_placed(old @rows, old @hubs, hub, contact)
-  claim if is_fit {
-    is_adjusted(@counts, old @counts, @hubs, hub, contact, change)
-  }
-
-  claim result == PairCounts.add.calls.size
-
-  head = @rows.heads[contact]
-  proof if is_fit { @rows.holders_split(contact) }
-  var changed = 0, lanes = head.held_lanes()
-  while head.next_holder(edit lanes) is some(holder) {
-    invariant changed == PairCounts.add.calls.size
-    invariant if is_fit {
-      head.are_distinct(lanes) and every h: Number {
-        if head.has_in(lanes, h) { head.holds(h) }
-      }
-    }
-
-    invariant if is_fit {
-      is_adjusted_for(
-        @counts,
-        old @counts,
-        hub,
-        change,
-        x => has_at(@hubs, x, contact)
-          and head.holds(@hubs[x].account)
-          and not head.has_in(lanes, @hubs[x].account),
-      )
-    }
-
-    @counts.add(hub, @rows.heads[holder].hub(), change)
-    changed += 1
-  }
-
-  if not head.is_crowded() { return changed }
-  crowd = @rows.crowd(contact)
-  for holder in crowd {
-    invariant changed == PairCounts.add.calls.size
-    invariant if is_fit {
-      is_adjusted_for(
-        @counts,
-        old @counts,
-        hub,
-        change,
-        x => has_at(@hubs, x, contact) and not _rest.has(@hubs[x].account),
-      )
-    }
-
-    @counts.add(hub, @rows.heads[holder].hub(), change)
-    changed += 1
-  }
-
-  changed
-}
-
-// Starts, turns around or ends the account's move, after its number of links has changed.
-fn Graph.reclassify(edit self, account: Number, id: Account) {
-  spec was = (old @rows).standing(account)
-  spec is_fit =
-    (old self).is_coherent() and account != nobody and (old self).is_nearly_in_order(account)
-  claim if is_fit {
-    now = @rows.standing(account)
-    @has_reshaped(old self, account)
-      and @is_in_order(account)
-      and now
-        == Standing { ..was, hub: now.hub, is_popular: is_due_popular(was, @settings.threshold) }
-      and every a: Number { a == account or @moving.has(a) == (old @moving).has(a) }
-  }
-
-  proof if is_fit { @sizes_agree(account) }
-  head = copy @rows.heads[account]
-  popular = is_popular(head.is_popular(), head.degree(), @settings.threshold)
-  if popular == head.is_popular() {
-    if head.has_hub() and @moving.has(account) { @end_move_if_done(account) }
-    return
-  }
-
-  if popular { @totals.promotions += 1 } else { @totals.demotions += 1 }
-  @turn(account, id, popular)
-  proof if is_fit { @sizes_agree(account) }
-  if @class(account).is_moving {
-    @moving.add(account)
-    @new_classes.push((id, @class(account)))
-  } else {
-    @end_move_if_done(account)
-  }
-}
-
-// Gives the account a hub, unless it has one.
-fn Graph.turn(edit self, account: Number, id: Account, popular: Bool) {
-  spec was = (old @rows).standing(account)
-  spec is_fit = (old self).is_coherent() and account != nobody
-  claim if is_fit {
-    now = @rows.standing(account)
-    @has_reshaped(old self, account)
-      and now.hub is not none
-      and now == Standing { ..was, hub: now.hub, is_popular: popular }
-  }
-
-  proof if is_fit { @sizes_agree(account) }
-  head = @rows.heads[account]
-  hub = if head.has_hub() { head.hub() } else { @new_hub(account, id) }
-  @rows.set_hub(account, hub, popular)
-  proof if is_fit {
-    prove are_hubs_placed(@rows, @hubs, @free_hubs, @settings.threshold)
-    rehousing_stays_coherent(old self, self, account)
-  }
-}
-
-inline fn Graph.new_hub(edit self, account: Number, id: Account) -> u32 {
-  fresh = Hub(account, id, @settings.threshold / 2)
-  hub = @free_hubs.pop() else u32(@hubs.size)
-  if hub == @hubs.size { @hubs.push(fresh) } else { @hubs[hub] = fresh }
-  @counts.make_room(hub)
-  hub
-}
-
-fn Graph.take_step(edit self, counts: Int) -> Work {
-  claim if (old self).is_sound() { @has_stepped(old self, result.moved) }
-  claim is_one_step(result, self)
-  claim result.counts == counts + PairCounts.add.calls.size
-    and result.moved == Graph.move_one.calls.size
-
-  var work = Work { counts }
-  while work.moved < @settings.step_size and not @moving.is_empty() {
-    invariant 0 <= work.moved <= @settings.step_size and @settings == old @settings
-    invariant work.counts == counts + PairCounts.add.calls.size
-      and work.moved == Graph.move_one.calls.size
-
-    work.counts += @move_one(@moving.key_at(0))
-    work.moved += 1
-  }
-
-  work
-}
-
-fn Graph.move_one(edit self, account: Number) -> Int {
-  spec is_fit = (old self).is_sound() and (old @moving).has(account)
-  claim if is_fit { @has_stepped(old self, 1) }
-  claim result == PairCounts.add.calls.size
-
-  proof if is_fit {
-    prove @is_coherent() and @is_in_order(account)
-    @sizes_agree(account)
-  }
-
-  counts = if @rows.heads[account].is_popular() {
-    @promote_one(account)
-  } else {
-    @demote_one(account)
-  }
-
-  prove if is_fit { @has_reshaped(old self, account) }
-  @end_move_if_done(account)
-  proof if is_fit {
-    prove @has_reshaped(old self, account) and @is_in_order(account)
-    prove every a: Number { @is_in_order(a) }
-    sum_differs_on(
-      account,
-      each => left_to_move(@rows.standing(each)),
-      each => left_to_move((old @rows).standing(each)),
-    )
-  }
-
-  counts
-}
-
-fn Graph.promote_one(edit self, account: Number) -> Int {
-  spec was = (old @rows).standing(account)
-  spec is_fit = (old self).is_coherent() and was.hub is not none
-  claim if is_fit {
-    @has_reshaped(old self, account) and @rows.standing(account) == was.plus(-1, 1)
-  }
-
-  claim result == PairCounts.add.calls.size
-
-  contact = @rows.give_to_hub(account)
-  @rows.prefetch_head(@rows.loose(account).last_items(8).first() else nobody)
-  proof if is_fit {
-    (old self).sizes_agree(contact)
-    stock_stays(old self, self)
-    prove contact != account
-      and (old self).is_linked(contact, account)
-      and not (old @rows).is_holder(contact, account)
-    prove @can_store(account, contact)
-  }
-
-  counts = @store(account, contact)
-  spec stocked = self
-  @rows.add_holder(contact, account)
-  proof if is_fit {
-    prove has_shifted(@rows, old @rows, account, contact, 1)
-    stock_stays(stocked, self)
-    move_stays_coherent(old self, self, account, contact, 1)
-  }
-
-  counts
-}
-
-fn Graph.demote_one(edit self, account: Number) -> Int {
-  spec was = (old @rows).standing(account)
-  spec is_fit = (old self).is_coherent() and was.hub is not none
-  claim if is_fit {
-    @has_reshaped(old self, account) and @rows.standing(account) == was.plus(1, -1)
-  }
-
-  claim result == PairCounts.add.calls.size
-
-  proof if is_fit { @sizes_agree(account) }
-  hub = @rows.heads[account].hub()
-  contact = @hubs[hub].remove_last()
-  proof if is_fit {
-    hub_changed(old self, self, account, hub, contact, -1)
-    prove (old self).hub_has(account, contact)
-    prove @rows.is_holder(contact, account)
-      and not @rows.is_loose(account, contact)
-      and contact != account
-  }
-
-  spec emptied = self
-  @rows.take_from_hub(account, contact)
-  @rows.remove_holder(contact, account)
-  proof if is_fit {
-    prove has_shifted(@rows, old @rows, account, contact, -1)
-    hubs_stay(emptied, self)
-    @holders_are_placed(account, hub, contact)
-  }
-
-  changed = @adjust_counts(hub, contact, -1)
-  proof if is_fit {
-    counts_stay_right(@counts, old @counts, @hubs, old @hubs, hub, contact, -1)
-    move_stays_coherent(old self, self, account, contact, -1)
-  }
-
-  changed
-}
-
-fn Graph.end_move_if_done(edit self, account: Number) {
-  spec was = (old @rows).standing(account)
-  spec is_fit = (old self).is_coherent() and was.hub is not none
-  claim if is_fit {
-    @has_reshaped(old self, account)
-      and @rows.standing(account)
-        == (if class_for(was) is :light { Standing { ..was, hub: none } } else { was })
-      and every a: Number {
-        @moving.has(a) == ((old @moving).has(a) and (a != account or class_for(was).is_moving))
-      }
-  }
-
-  class = @class(account)
-  if class.is_moving { return }
-  @moving.swap_remove(account)
-  @new_classes.push((@hubs[@rows.heads[account].hub()].id, class))
-  if class is :light { @free_hub(account) }
-}
-
-fn Graph.free_hub(edit self, account: Number) {
-  spec was = (old @rows).standing(account)
-  spec is_fit = (old self).is_coherent() and was.hub is not none and class_for(was) is :light
-  claim if is_fit {
-    @has_reshaped(old self, account) and @rows.standing(account) == Standing { ..was, hub: none }
-  }
-
-  hub = @rows.heads[account].hub()
-  proof if is_fit {
-    @sizes_agree(account)
-    prove every c: Number { not @hub_has(account, c) }
-    prove every c: Number {
-      if @rows.is_holder(account, c) { @is_linked(account, c) }
-    }
-  }
-
-  @hubs[hub] = Hub(nobody, 0, 0)
-  @free_hubs.push(hub)
-  @rows.clear_hub(account)
-  proof if is_fit {
-    prove are_hubs_placed(@rows, @hubs, @free_hubs, @settings.threshold)
-    rehousing_stays_coherent(old self, self, account)
-  }
 }
