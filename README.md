@@ -77,26 +77,54 @@ The one file, DB/journal, holds a snapshot and then checksummed batches of chang
 (src/journal.stet). A reply is printed only once its batch has been synced.
 
 ## What's proved, and what's tested
-**The proofs are about the plain engine, and not the one that the program runs.** So for the program
-itself, these rules rest on the tests that compare the two.
+The proofs are about the engine that the program runs, in memory. They cover every call that returns,
+on an engine that's *sound*, which means that its parts agree. A new engine is proved to be sound, and
+each request to keep it so. **That an engine read from the file is sound is only tested,** and every
+command starts from one.
 
-**Proved,** for a plain engine that starts empty and takes any changes, in every call that returns:
-- Every count is exact, whatever the two classes are, and at any point in a move.
-- An update adds or removes its own link and no other. Adding an existing link, or removing a
-  missing one, changes nothing in the engine.
-- An account starts toward heavy only at the threshold, and toward light only at half of it. No two
-  changes in a row can turn it around and back.
-- No count is stored for a pair that has a light account in it.
-- A count reports work of at most 3 × threshold + 1, and 1 for two heavy accounts. A change reports
-  at most one step's worth of contacts moved.
+**Proved,** for any batch of requests (`Batch.answer` in src/batch.stet):
+- Every count is exact for the two ids that it names, whatever their classes are, and at any point in
+  a move. It reports work of at most 3 × threshold + 1. At a threshold over a billion, this leaves out
+  a reply whose work is too large for 32 bits.
+- The links are just what the adds and removes made them. One of those is `unchanged` exactly when
+  the link was already as asked.
+
+**Proved,** for each change and count (src/graph.stet and src/graph_rules.stet):
+- Adding an existing link, or removing a missing one, changes nothing in the graph.
+- An account starts toward heavy just when its real number of links reaches the threshold, and toward
+  light just when that's down to half. No two changes in a row can turn it around and back.
+- No count is stored for a pair that has a light account in it, and a count of two heavy accounts
+  reports work of 1.
+- A change moves at most one step's worth of contacts. The `moved` and `counts` that it reports are
+  the numbers of contacts that it moved, and of changes that it made to stored counts.
+- Each `step` takes what it moved off the contacts that are left to move, and no move gets longer
+  unless it turns around. So steps alone finish every move.
+- Storing or dropping a contact makes at most 17 of the changes that a heavy account has put off
+  (src/hubs.stet). No request calls the functions that list all of its stored contacts, except to
+  regrow its filter.
+
+**Proved,** around the engine:
+- Freeing the numbers of accounts that have no links left changes no link.
+- The fast reading of request lines gives what the plain one does.
+- `Database.answer` returns a batch that changed something only after a record was written and
+  synced. `layout.first_frame` accepts a frame only if its checksum matches.
+- The plain engine keeps the same rules for counts, links and classes.
 
 **Only tested:**
-- That the fast engine gives the plain one's replies and reaches its state, on generated graphs that
-  fill and drain, at many thresholds.
 - That the engine that's read from the file is the one that was saved, and that no reported update
-  is lost. That's tried with simulated kills, power cuts, failing disks and concurrent runs, and with
-  real kills during moves and bulk input. Files from the first version are tried too.
-- That the reported work is the work that was done, and that moves finish.
-- Reading requests and printing replies, against a plain model and on a million updates.
+  is lost. That's tried with simulated kills, power cuts, failing disks and concurrent runs, with real
+  kills during moves and bulk input, and with files from both versions. Of a snapshot, only a hub's
+  history and the rebuilding of the directory are proved, and of a record, only one change's ids.
+- That a damaged file is refused, by changing each byte of one in turn.
+- That the five threads of bulk input act as `Batch.answer` does, and print only what's saved. They
+  call the same two proved stages.
+- That no request panics or hangs.
+- How long an update really takes, in test/pauses.py. A count's `work` is worked out from the sizes of
+  its lists, and only compared with the plain engine's.
+- That the fast engine gives the plain one's replies in full, and moves contacts in the same order, on
+  generated graphs that fill and drain, with up to 2,400 heavy accounts.
+- The plain reading of lines, the printing of replies, and `show`, `stats`, `export` and `verify`.
 
-**Checked at run time:** every record's checksum when it's read, and all the rest by `verify`.
+**Checked at run time:** every frame's checksum when it's read. `verify` checks that each link is at
+both its ends, and checks the stored counts, the classes, the bitmaps, the Bloom filters, the row
+positions and the numbers of accounts and links against those. It can't check the totals of past work.

@@ -2,8 +2,7 @@
 // a time.
 //
 // The program runs src/graph.stet instead, and tests compare the two. This one says what each
-// change has to do, and is the one that's proved. It's also what the first version's snapshots
-// hold.
+// change has to do, down to the order of a move. It's also what the first version's snapshots hold.
 import bytes { Bytes }
 import ./accounts { Account, Pair, joins }
 import ./classes { Class, Threshold, is_popular }

@@ -86,6 +86,9 @@ fn Graph.move_one(edit self, account: Number) -> Int {
   spec is_fit = (old self).is_sound() and (old @moving).has(account)
   claim if is_fit { @has_stepped(old self, 1) }
   claim result == PairCounts.add.calls.size
+  claim before Hub.remove_last(hub) {
+    not is_fit or (hub.is_sound() and hub.size <= hub.demotion_size)
+  }
 
   proof if is_fit {
     prove @is_coherent() and @is_in_order(account)
