@@ -1,6 +1,7 @@
 import io
 import random
 import system { FakeDisk }
+import tasks
 import ./comparison { expect_same_state }
 import ./engine { Engine }
 import ./plain_replies { respond }
@@ -139,4 +140,34 @@ test "changes are saved even if there's no room to compact" {
 
   database.ask(add(1, 3))
   database.expect_state(after([add(1, 2)] + churn + [add(1, 3)]))
+}
+
+type Millis = Int where 1 <= it <= 3000
+
+// Takes one turn straight after another.
+fn Database.stay_busy(edit self, turn: Duration, until: MonotonicTime) {
+  while Clock.monotonic() < until {
+    @take_turn((edit _state, _save) => { _ = tasks.sleep(turn) })
+  }
+}
+
+test "however long a busy program's turns are, it lets another in after 200 ms and one turn" (
+  turn_ms: Millis,
+  arrival_ms: Millis,
+) {
+  create("db", settings)
+  (turn, arrival) = (Duration.from_ms(turn_ms), Duration.from_ms(arrival_ms))
+  due = Clock.monotonic() + arrival + 220ms + turn
+  var busy = open("db")
+  (_, answered) = tasks.all(
+    () => busy.stay_busy(turn, due + 1s),
+    () => {
+      _ = tasks.sleep(arrival)
+      var other = Database("db")
+      other.ask(add(1, 2))
+      Clock.monotonic()
+    },
+  )
+
+  expect answered <= due
 }
