@@ -33,8 +33,9 @@
   bulk. `settle` saves after every 32 steps.
 - An update that got no reply, because of a kill or a failure, may or may not have been saved. It's
   safe to send it again.
-- Programs wait for their turns with no time limit, and loading the file is part of a turn. A `run`
-  that's kept busy stands back about every 200 ms, to let others in.
+- Programs wait for their turns with no time limit, and say so after 10 s. Loading the file is part
+  of a turn. To let others in, a `run` or a `settle` that has been busy for about 200 ms finishes the
+  lines that are under way, and stands back for 4 ms. With bulk input, that's some 20,000 lines.
 - A snapshot is taken between turns once the journal is long, and sooner by a program that has changed
   something and is ending. Later requests and the exit wait for it, which no `work` includes. If it
   fails, that's logged, and the updates stand.

@@ -3,6 +3,7 @@
 // The journal's snapshot is the whole engine, stored counts and unfinished moves included. Each
 // later record lists the changes of one batch, so a link is saved together with its step.
 import io
+import tasks
 import ./batch { Batch }
 import ./engine { Settings }
 import ./journal { Problem, Turn }
@@ -25,8 +26,13 @@ pub type Database {
   replay_cost: Int = 0,
   has_saved_changes: Bool = false,
 
+  // Its latest turns, if they came one straight after another.
+  busy: Stretch? = none,
+
   record: List<u8> = [],  // Only a buffer.
 }
+
+data Stretch { start: MonotonicTime, end: MonotonicTime }
 
 // Apart from its work, a change costs about this much to read and to look up.
 const cost_of_change = 16
@@ -104,6 +110,22 @@ fn Database.replay(edit self, edit batch: Batch) {
 
 fn replay_cost_of(batch: Batch) -> Int { cost_of_change * batch.changes + batch.work }
 
+// A program that's waiting for its turn tries about once a millisecond. So one that always has more
+// to do stands back after this long, for long enough to let it in.
+pub const longest_stretch = 200ms
+const pause = 4ms
+
+fn Database.stand_back_if_due(edit self) {
+  stretch = @busy else return
+  rest_of_pause = stretch.end + pause - Clock.monotonic()
+  if rest_of_pause > 0s {
+    if stretch.end - stretch.start < longest_stretch { return }
+    _ = tasks.sleep(rest_of_pause)
+  }
+
+  @busy = none
+}
+
 // Runs `work` on the latest state, while other programs wait. It has to pass each batch that it
 // applies to `save`, in order. The batches of one call are saved all or nothing, and are durable
 // when it returns. If they changed nothing, nothing is written.
@@ -111,7 +133,9 @@ pub fn Database.take_turn(
   edit self,
   work: fn(edit State, fn([Batch]) fails io.Error) fails io.Error,
 ) {
+  @stand_back_if_due()
   var turn = @catch_up(), cost = 0, record = @record.take()
+  start = @busy?.start else Clock.monotonic()
   work(edit @state, batches => if batches.any(batch => batch.changes > 0) {
     records.encode(batches, edit record)
     turn.append(record)
@@ -120,12 +144,14 @@ pub fn Database.take_turn(
 
   @state.forget_emptied()
   (@position, @record) = (turn.position, record)
-  if cost == 0 { return }
-
-  (@has_saved_changes, @replay_cost) = (true, @replay_cost + cost)
-  if @is_snapshot_due(false) {
-    @save_snapshot(turn) catch e { warn(e) }
+  if cost > 0 {
+    (@has_saved_changes, @replay_cost) = (true, @replay_cost + cost)
+    if @is_snapshot_due(false) {
+      @save_snapshot(turn) catch e { warn(e) }
+    }
   }
+
+  @busy = Stretch { start, end: Clock.monotonic() }
 }
 
 // Answers one batch in a turn of its own, and returns it once it's durable.

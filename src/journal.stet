@@ -36,10 +36,26 @@ fn open_file(folder: Path) -> io.File {
   io.open_to_write(file_in(folder), create: false, durable: false)
 }
 
+// `io.lock` tries about once a millisecond, but less often after a second, and would then miss the
+// short pauses of a busy program. So this starts again before that.
+const lock_wait = 500ms
+const waits_before_saying = 20
+
+fn wait_for_lock(folder: Path) -> io.Lock {
+  var waits = 0
+  loop {
+    return io.lock("{folder}/", lock_wait) catch io.Error { reason: :busy, .. } {
+      waits += 1
+      if waits == waits_before_saying { Log.line("mutuals: {folder}: waiting for another program") }
+      continue
+    }
+  }
+}
+
 // `snapshot` passes each of its pieces but the last to its argument, and returns the last.
 pub fn create(folder: Path, snapshot: fn(fn([u8]) fails io.Error) -> List<u8> fails io.Error) {
   io.make_folders(folder)
-  _lock = io.lock("{folder}/")
+  _lock = wait_for_lock(folder)
   if io.exists(file_in(folder)) { fail Problem.exists }
   _ = write_new_file(folder, snapshot)
 }
@@ -79,7 +95,7 @@ fn write_frame(
 // returns, and none of it can be trusted if it fails.
 pub fn take_turn<E>(folder: Path, known: Position?, receive: fn(Entry) fails E) -> Turn {
   if not io.exists(file_in(folder)) { fail Problem.missing }
-  lock = io.lock("{folder}/")
+  lock = wait_for_lock(folder)
   file = open_file(folder)
   header_bytes = file.read_exact(0, header_size) else fail Problem.unknown_format
   header = Header.decode(header_bytes) else fail Problem.unknown_format

@@ -115,6 +115,7 @@ test "two commands at once act as if one ran after the other" (
   first: Concurrent,
   second: Concurrent,
 ) with scenarios {
+  set_time_limit(120s)  // The second tries the lock each millisecond while the first is paused.
   with_database(() => check_concurrent(first.arguments, second.arguments, reads: reads))
 }
 

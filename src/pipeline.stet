@@ -9,7 +9,7 @@ import io
 import queue { Queue }
 import tasks
 import ./batch { Batch }
-import ./database { Database }
+import ./database { Database, longest_stretch }
 import ./directory { Directory }
 import ./graph { Graph }
 import ./input { Input }
@@ -20,10 +20,13 @@ import ./snapshot { State }
 type ToApply = graph(Graph) | batch(Batch) | directory(Directory)
 type ToSave = batch(Batch) | state(State)
 
-// Batches go round from `spare` and back to it, so there are never more than this. Only `parsed`
-// can fill, and so a slow reader of the output never keeps a turn from ending.
+// Batches go round from `spare` and back to it, so there are never more than this. The queues after
+// `apply` can't fill, and so a slow reader of the output never keeps a turn from ending.
 const batch_count = 16
 const waiting_reads = 32
+
+// A turn can't end until each batch that it has looked up is applied, however slow its lines are.
+const waiting_to_apply = 1
 
 locked port Parsed = Queue<List<Request>> { handle }
 locked port Lent = Queue<State> { handle }
@@ -61,7 +64,7 @@ locked port ReadFailure = Slot<io.Error> { swap }
 pub fn run(take opened: Database, take source: Input) -> (Database, Input) {
   with Parsed = Queue<List<Request>>.new(waiting_reads),
       Lent = Queue<State>.new(1),
-      LookedUp = Queue<ToApply>.new(batch_count + 2),
+      LookedUp = Queue<ToApply>.new(waiting_to_apply),
       Applied = Queue<ToSave>.new(batch_count + 1),
       Saved = Queue<Batch>.new(batch_count),
       Spare = Queue<Batch>.new(batch_count),
@@ -102,7 +105,7 @@ fn read_all() {
   queue.close(parsed)
 }
 
-// A batch takes no more reads once it has this many lines.
+// A batch takes no more reads if another like the last would give it over this many lines.
 const batch_lines = 8000
 
 // Returns the lines that have arrived. It waits for a first one and for a spare batch, and returns
@@ -112,8 +115,9 @@ fn next_batch() -> Batch? {
   :ok(empty) = queue.pop(spare) else return none
   var batch = empty
   batch.requests.clear()
-  while batch.requests.size < batch_lines and queue.try_pop(parsed) is :ok(lines) {
+  while queue.try_pop(parsed) is :ok(lines) {
     batch.requests.extend(lines)
+    if batch.requests.size + lines.size > batch_lines { break }
   }
 
   batch
@@ -121,11 +125,6 @@ fn next_batch() -> Batch? {
 
 // A turn ends once there has been nothing to do for this long.
 const longest_idle = 2ms
-
-// A program that's waiting for its turn tries about once a millisecond. So one that always has more
-// to do stands back now and then, for long enough to let it in.
-const longest_turn = 200ms
-const pause_after_long_turn = 4ms
 
 // Numbers are only freed between turns, so this bounds the room that passing accounts can take.
 const numbers_per_turn = 250_000
@@ -141,7 +140,7 @@ fn look_up_all() {
 }
 
 fn look_up_for_a_turn(take directory: Directory) -> Directory {
-  (deadline, given_before) = (Clock.monotonic() + longest_turn, directory.given)
+  (deadline, given_before) = (Clock.monotonic() + longest_stretch, directory.given)
   while Clock.monotonic() < deadline and directory.given - given_before < numbers_per_turn {
     var batch = tasks.limit_waits(longest_idle, next_batch) else break
     batch.look_up(edit directory)
@@ -190,15 +189,9 @@ fn finish_printing() {
 }
 
 fn take_turns(edit opened: Database) {
-  var last_pause = Clock.monotonic()
-
   // A turn doesn't start until it can get somewhere.
   while queue.wait_for_item(parsed) and queue.wait_for_item(spare) {
     opened.take_turn(lend_and_save)
-    if Clock.monotonic() - last_pause >= longest_turn {
-      _ = tasks.sleep(pause_after_long_turn)
-      last_pause = Clock.monotonic()
-    }
   }
 }
 
