@@ -191,6 +191,17 @@ test "whichever byte of a real file is damaged, a count is refused or right" wit
   })
 }
 
+test "damage to the mark doesn't hide damage to an early update" with scenarios {
+  with_database(() => {
+    var file = read_file_bytes("db/journal") else panic("init made no file")
+    file[17] ^= 1
+    file[file.size - 180] ^= 1  // In the second of the seven records.
+    write_file("db/journal", file)
+    expect run_command("db count 1 2") == refusal(1, "db: its file is damaged")
+    expect read_file_bytes("db/journal") == file
+  })
+}
+
 fn expect_reply(session: HostProcess, typed: Str, reply: Str) {
   session.type_text(typed)
   expect becomes_true(1s, () => session.stdout().ends_with("{reply}\n"))
