@@ -74,6 +74,30 @@ test "a changed byte is refused, unless it's in the mark" {
   }
 }
 
+test "whichever two bytes after the salt change, at most the last record is dropped" {
+  create_with("start")
+  append("one")
+  last_start = append("two").end
+  end = append("three").end
+  file = copy Fs.files["db/journal"]
+  for second in layout.mark_offset..end {
+    for first in layout.mark_offset..second {
+      var damaged = copy file
+      for at in [first, second] { damaged[at] ^= 1 }
+      Fs.files["db/journal"] = damaged
+      if first is 16..=31 and second is 16..=31 {
+        expect news_since(none) == "[start] one two three"
+      } else if first is 16..=31 and second >= last_start {
+        // A power cut that tore both the mark and a write would leave just this.
+        expect news_since(none) == "[start] one two"
+      } else {
+        expect news_since(none) fails Problem.damaged
+        expect Fs.files["db/journal"] == damaged
+      }
+    }
+  }
+}
+
 test "a file that has lost its end is refused" {
   create_with("start")
   append("one")
