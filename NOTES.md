@@ -43,5 +43,6 @@
   include. That takes a few milliseconds for an account with a million links.
 - Every command needs permission to write, since any of them may have to recover. After a kill or a
   power cut, that can take room for a second copy of the file.
-- A damaged file is refused and left as it is. But if a power cut came just after a batch was saved,
-  damage to that batch before the next command looks like an unfinished write, and it's dropped.
+- A damaged file is refused and left as it is. But the header's mark of how much is saved can be lost,
+  to damage or to a power cut just after a batch. Alone, that's mended. If the file's end is damaged or
+  cut off too, that looks like an unfinished write, and it's dropped from the first bad batch on.

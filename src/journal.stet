@@ -2,7 +2,8 @@
 //
 // Programs take turns at it, under a lock on the folder. A record is written, then synced, and only
 // then does the header's mark move past it. So a bad frame before the mark is damage, and whatever
-// is after the mark was left by a turn that didn't finish.
+// is after the mark was left by a turn that didn't finish. If the mark can't be read, a bad frame
+// is still damage unless it could be the last, since each was synced before the next was written.
 import io
 import ./layout { Header, Position, header_size, wrapping_size }
 
@@ -102,7 +103,7 @@ pub fn take_turn<E>(folder: Path, known: Position?, receive: fn(Entry) fails E) 
 
   var turn = Turn { folder, lock, file, header, position: header.start() }
   if known is some(position) and turn.has(position) { turn.position = position }
-  turn.read_on(receive)
+  turn.read_on(header_bytes.ends_with(header.mark()), receive)
   turn
 }
 
@@ -111,7 +112,7 @@ fn Turn.has(self, position: Position) -> Bool {
   @file.read_exact(position.end - 8, 8) is some(last) and last.le64(0) == position.checksum
 }
 
-fn Turn.read_on<E>(edit self, receive: fn(Entry) fails E) {
+fn Turn.read_on<E>(edit self, has_mark: Bool, receive: fn(Entry) fails E) {
   size = @file.size()
   var window = Window { start: @position.end }, is_in_snapshot = @position.end == header_size
   var durable_size = max(@header.synced_size, @position.end)
@@ -131,12 +132,21 @@ fn Turn.read_on<E>(edit self, receive: fn(Entry) fails E) {
   }
 
   if is_in_snapshot or @position.end < durable_size { fail Problem.damaged }
-  if size > @position.end { @file.resize(@position.end) }
+  if size > @position.end {
+    if not has_mark and @has_later_frame(size) { fail Problem.damaged }
+    @file.resize(@position.end)
+  }
+
   if @position.end > durable_size { @save_again() }
   if @position.end > @header.synced_size {
     io.sync(@folder)
     @mark_synced()
   }
+}
+
+fn Turn.has_later_frame(self, size: Size) -> Bool {
+  rest = @file.read_exact(@position.end, size - @position.end) else fail @file.error(:changed)
+  layout.ends_with_later_frame(rest, @position.checksum)
 }
 
 // The part of a file that was read last.

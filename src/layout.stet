@@ -84,6 +84,20 @@ pub fn first_frame(rest: [u8], previous_checksum: u64) -> Frame? {
   Frame { record, checksum, continues }
 }
 
+// `rest` begins with a frame that isn't intact. Returns true if it ends with a later one that is.
+pub fn ends_with_later_frame(rest: [u8], previous_checksum: u64) -> Bool {
+  for at in wrapping_size..=rest.size - wrapping_size {
+    last = rest[at..]
+    if record_size(last) != last.size - wrapping_size { continue }
+
+    // It continues from the 8 bytes before it, unless those are what's wrong with the first frame.
+    checksums = [rest.load_le64(at - 8), wrap(rest[8..at - 8], previous_checksum).checksum]
+    if checksums.any(checksum => first_frame(last, checksum) is not none) { return true }
+  }
+
+  false
+}
+
 test "a header reads back" (header: Header) { expect Header.decode(header.encode()) == header }
 
 test "a frame reads back only if it's whole and in its place" (
