@@ -1,10 +1,19 @@
 #!/usr/bin/env python3
-"""Checks that `verify` is no slower than building the database, if its accounts share a lot."""
+"""Checks that no command is slower than building the database, if its accounts share a lot."""
 import os
+import random
 import resource
 import subprocess
 
 PROGRAM = os.environ["PROGRAM"]
+rng = random.Random(1)
+
+# Each has a threshold and its links. Stored counts are kept another way past 2,048 heavy accounts.
+SHAPES = {
+    "group": (1000, [(a, b) for a in range(1200) for b in range(a)]),
+    "fans": (1000, [(a, 10_000 + b) for a in range(900) for b in range(1100)]),
+    "many": (200, [(a, 10_000 + b) for b in range(300) for a in rng.sample(range(2400), 2000)]),
+}
 
 
 def seconds(folder, *arguments, lines=()):
@@ -15,8 +24,15 @@ def seconds(folder, *arguments, lines=()):
     return resource.getrusage(resource.RUSAGE_CHILDREN).ru_utime - before
 
 
-seconds("group", "init")
-building = seconds("group", "run", lines=[f"add {a} {b}\n" for a in range(1200) for b in range(a)])
-verifying = seconds("group", "verify")
-print(f"run {building:.2f} s, verify {verifying:.2f} s")
-assert verifying <= building
+slow = []
+for shape, (threshold, links) in SHAPES.items():
+    seconds(shape, "init", "--threshold", str(threshold))
+    building = seconds(shape, "run", lines=[f"add {a} {b}\n" for a, b in links])
+    building += seconds(shape, "settle")
+    for command in ["stats", "compact", "export", "verify"]:
+        spent = seconds(shape, command)
+        print(f"{shape}: {command} took {spent:.2f} s, and building {building:.2f} s")
+        if spent > building:
+            slow.append(f"{shape}: {command}")
+
+assert not slow, slow
