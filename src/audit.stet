@@ -79,16 +79,37 @@ fn check_holders(stored: [Entry], holders: [Entry]) {
   if in_order(holders.list()) != turned_around(stored) { fail Flaw.holders }
 }
 
+// A map is too slow to be told of each contact that two accounts share. So this tallies one
+// account's counts at a time in a list, and looks each up once.
 fn check_counts(holders: [Entry], counts: Map<Entry, Int>) {
-  var expected = Map<Entry, Int>()
   entries = in_order(holders.list())
+
+  // Each holder, with where the later holders of the same contact are among the entries.
+  var later = List<(Number, Size, Size)>()
   for row in entries.chunks_by(entry => entry.0) {
-    for at, high in row {
-      for low in row[..at] { expected.increment((low.1, high.1)) }
-    }
+    end = later.size + row.size
+    for (_, holder) in row { later.push((holder, later.size + 1, end)) }
   }
 
-  if counts != expected { fail Flaw.counts }
+  later.sort_by_int(each => each.0)
+  var tally = List.filled(1 + Int(later.last()?.0 else 0), 0), sharers = List<Number>(), found = 0
+  for ranges in later.chunks_by(each => each.0) {
+    for (_, start, end) in ranges {
+      for (_, high) in entries[start..end] {
+        if tally[high] == 0 { sharers.push(high) }
+        tally[high] += 1
+      }
+    }
+
+    for high in sharers {
+      if counts.get((ranges[0].0, high)) != replace(edit tally[high], 0) { fail Flaw.counts }
+    }
+
+    found += sharers.size
+    sharers.clear()
+  }
+
+  if found != counts.size { fail Flaw.counts }
 }
 
 fn check_class(graph: Graph, account: Number) {
