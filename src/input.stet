@@ -3,6 +3,7 @@ import io
 import ./requests { Request }
 
 pub type Input {
+  reader: io.Reader,      // In a file, it stops at the size that the file had at first.
   unread: List<u8> = [],  // The start of a line.
   has_ended: Bool = false,
   expected_lines: Size = 0,
@@ -10,11 +11,11 @@ pub type Input {
   pub readonly refused: Int = 0,
 }
 
-pub fn Input.new() -> Input { Input {} }
+pub fn Input.new() -> Input { Input { reader: io.stdin() } }
 
 // Waits for a read that ends a line, and returns the lines that it ends. Returns none at the end.
 pub fn Input.read(edit self) -> List<Request>? {
-  while not @has_ended and io.read_stdin_chunk() is some(chunk) {
+  while not @has_ended and @reader.next() is some(chunk) {
     @last_read_size = chunk.size
     first_end = min(chunk.find_or_end('\n') + 1, chunk.size)
     @unread.extend(chunk[..first_end])
