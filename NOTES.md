@@ -8,6 +8,12 @@
 - **Must the data outgrow memory?** We assume not. The files are the durable copy, and a running
   program holds all of it in memory. Accounts are numbered in 32 bits there, so 4 billion can have
   links at once, which would take over 300 GB.
+- **Is it worth a second sync for each batch to notice damage just after a power cut?** We assume
+  not, since it would about double a caller's wait. The last rule below says what can be lost.
+- **Should an open `run` notice damage to what it has already read?** We assume not. It goes on
+  reporting updates as saved, to a file that every later program refuses, and nothing repairs one.
+- **Must counts work on a full disk after a kill?** We assume not. If the kill came between a write
+  and its mark, every command fails until there's room for a second copy of the file.
 
 ## Rules that must always hold
 1. Every count is exact, whatever classes the two accounts are in, even partway through a move.
@@ -28,7 +34,8 @@
 - One account moves at a time, in no promised order. A move turns around if its account reaches the
   other line meanwhile. With a step under 4, steady churn can start moves faster than they finish.
 - `run` answers a bad or blank line with `error: …`, goes on, and exits with 2 at the end. It refuses
-  a last line that has no newline, since that may be half of a request.
+  a last line that has no newline, since that may be half of a request. It reads a file only as far
+  as that went at the start.
 - The lines that `run` gets in one read are saved together, and with later ones if input comes in
   bulk. `settle` saves after every 32 steps.
 - An update that got no reply, because of a kill or a failure, may or may not have been saved. It's
@@ -40,7 +47,8 @@
   something and is ending. Later requests and the exit wait for it, which no `work` includes. If it
   fails, that's logged, and the updates stand.
 - Now and then an update also regrows a list, a hash table or a filter, which its `work` doesn't
-  include. That takes a few milliseconds for an account with a million links.
+  include. That takes a few milliseconds for an account with a million links, and about 30 ms for
+  each million accounts when their number has doubled.
 - Every command needs permission to write, since any of them may have to recover. After a kill or a
   power cut, that can take room for a second copy of the file.
 - A damaged file is refused and left as it is. But the header's mark of how much is saved can be lost,

@@ -84,8 +84,7 @@ command starts from one.
 
 **Proved,** for any batch of requests (`Batch.answer` in src/batch.stet):
 - Every count is exact for the two ids that it names, whatever their classes are, and at any point in
-  a move. It reports work of at most 3 × threshold + 1. At a threshold over a billion, this leaves out
-  a reply whose work is too large for 32 bits.
+  a move. It reports work of at most 3 × threshold + 1. This is for thresholds up to a billion.
 - The links are just what the adds and removes made them. One of those is `unchanged` exactly when
   the link was already as asked.
 
@@ -105,9 +104,10 @@ command starts from one.
 
 **Proved,** around the engine:
 - Freeing the numbers of accounts that have no links left changes no link.
-- The fast reading of request lines gives what the plain one does.
-- `Database.answer` returns a batch that changed something only after a record was written and
-  synced. `layout.first_frame` accepts a frame only if its checksum matches.
+- The fast reading of whole request lines gives what the plain one does.
+- `Database.answer` returns a batch that has counted a change only after a record was written and
+  synced. That it counts every change, and that the record lists them, is only tested.
+- `layout.first_frame` accepts a frame only if its checksum matches.
 - The plain engine keeps the same rules for counts, links and classes.
 
 **Only tested:**
@@ -115,15 +115,20 @@ command starts from one.
   is lost. That's tried with simulated kills, power cuts, failing disks and concurrent runs, with real
   kills during moves and bulk input, and with files from both versions. Of a snapshot, only a hub's
   history and the rebuilding of the directory are proved, and of a record, only one change's ids.
-- That a damaged file is refused, by changing each byte of one in turn.
+- That a damaged file is refused, by changing each byte of one in turn, and pairs of bytes. NOTES.md
+  says which damage isn't.
+- That a busy program lets others have their turns.
 - That the five threads of bulk input act as `Batch.answer` does, and print only what's saved. They
   call the same two proved stages.
 - That no request panics or hangs.
 - How long an update really takes, in test/pauses.py. A count's `work` is worked out from the sizes of
-  its lists, and only compared with the plain engine's.
+  its lists, and only compared with the plain engine's. The count may walk the longer of two lists,
+  though never one that's over the threshold.
 - That the fast engine gives the plain one's replies in full, and moves contacts in the same order, on
   generated graphs that fill and drain, with up to 2,400 heavy accounts.
-- The plain reading of lines, the printing of replies, and `show`, `stats`, `export` and `verify`.
+- The plain reading of lines, the joining of one that's split between reads, and the way from a
+  change's `moved` and `counts` to its reply.
+- The printing of replies, and `show`, `stats`, `export` and `verify`.
 
 **Checked at run time:** every frame's checksum when it's read. `verify` checks that each link is at
 both its ends, and checks the stored counts, the classes, the bitmaps, the Bloom filters, the row

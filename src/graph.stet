@@ -161,7 +161,7 @@ pub inline fn Graph.count(edit self, a: Number, b: Number) -> Answer {
     result.count == (old self).true_count(a, b)
   }
 
-  // However popular they are, it's never slow.
+  // However popular they are, it reports little work.
   claim if (old self).is_sound() { result.work <= 3 * @settings.threshold + 1 }
   claim if (old self).is_sound()
       and (old self).class_of(a) is :heavy

@@ -45,7 +45,7 @@ fn answer(folder: Path, request: Request) {
   opened.finish()
 }
 
-// A kill loses at most this many of settle's steps, and other programs wait for no more.
+// A kill loses at most this many of settle's steps.
 const steps_per_save = 32
 
 fn settle(folder: Path) {
