@@ -1,19 +1,9 @@
 # Notes
 
 ## Open questions about the spec
-- **Do links have a direction?** We assume not. A link makes each account a contact of the other,
-  and the count for two accounts is the number of accounts that are linked to both.
-- **Should the threshold follow the size of the graph?** The spec speaks of "the threshold", so it's
-  one number, chosen when the database is made.
-- **Must the data outgrow memory?** We assume not. The files are the durable copy, and a running
-  program holds all of it in memory. Accounts are numbered in 32 bits there, so 4 billion can have
-  links at once, which would take over 300 GB.
-- **Is it worth a second sync for each batch to notice damage just after a power cut?** We assume
-  not, since it would about double a caller's wait. The last rule below says what can be lost.
-- **Should an open `run` notice damage to what it has already read?** We assume not. It goes on
-  reporting updates as saved, to a file that every later program refuses, and nothing repairs one.
-- **Must counts work on a full disk after a kill?** We assume not. If the kill came between a write
-  and its mark, every command fails until there's room for a second copy of the file.
+- **Should the reply to a line that isn't understood name the four requests about watches?** We
+  assume not, since without watches every answer has to be as before. Only a line that starts with
+  one of their words is told how they're written.
 
 ## Rules that must always hold
 1. Every count is exact, whatever classes the two accounts are in, even partway through a move.
@@ -22,15 +12,31 @@
 3. An account that hovers near the threshold never flips back and forth with each link.
 4. Adding a link that's already there changes nothing, and nor does removing one that isn't.
 5. Popular accounts are neither slow to ask about nor costly to store: a count never walks a long
-   list of contacts, and nothing is stored for a pair that has a light account in it.
-6. No update pays for a whole move, and the work that it reports is the work that it did.
+   list of contacts, and nothing is stored for a pair that has a light account in it, unless that
+   pair is watched.
+6. No update pays for a whole move, and the work that it reports is the work that it did. Beyond its
+   `checks`, its time doesn't grow with an account's watches or links.
 7. A damaged file is refused, and never turned into a wrong count.
+8. Each time an armed watch reaches its goal there is exactly one notice, with the exact count, and
+   there are no others, whatever the classes and even during a move.
+9. A notice is saved with the request that made it, and waits unaltered until it's acked, through any
+   kill or compaction. Its number is never used again.
+10. Without watches or notices, every answer is what it was before there were any, and as fast.
 
 ## Other rules
+- A link has no direction. It makes each account a contact of the other, and the count for two
+  accounts is the number of accounts that are linked to both.
+- The threshold is one number, chosen when the database is made.
+- The files are the durable copy, and a running program holds all of it in memory. Accounts are
+  numbered in 32 bits there, so 4 billion can have links or watches at once.
 - An account needs no creating, and one with no links is light and shares nothing. It can't be linked
   to itself or counted against itself.
 - The threshold is at least 4, and half of an odd one is rounded down.
 - An update that changes nothing takes no step, isn't written, and isn't counted in `stats`.
+- Half of an odd goal isn't rounded, so a watch for 5 is armed again at 2, and one for 1 at 0.
+- A watch on the link's own two accounts counts among the watches of each, for `checks`.
+- `watch`, `unwatch` and `ack` are saved as updates are. They alter no class, move, `stored_counts`
+  or `accounts`, and aren't counted in the `updates` or `work` of `stats`.
 - One account moves at a time, in no promised order. A move turns around if its account reaches the
   other line meanwhile. With a step under 4, steady churn can start moves faster than they finish.
 - `run` answers a bad or blank line with `error: …`, goes on, and exits with 2 at the end. It refuses
@@ -50,7 +56,10 @@
   include. That takes a few milliseconds for an account with a million links, and about 30 ms for
   each million accounts when their number has doubled.
 - Every command needs permission to write, since any of them may have to recover. After a kill or a
-  power cut, that can take room for a second copy of the file.
+  power cut, that can take room for a second copy of the file, and until there is, even counts fail.
+- An open `run` doesn't notice damage to what it has already read. It goes on reporting updates as
+  saved, to a file that every later program refuses, and nothing repairs one.
 - A damaged file is refused and left as it is. But the header's mark of how much is saved can be lost,
-  to damage or to a power cut just after a batch. Alone, that's mended. If the file's end is damaged or
-  cut off too, that looks like an unfinished write, and it's dropped from the first bad batch on.
+  to damage or to a power cut just after a batch, since it has no sync of its own. Alone, that's mended.
+  If the file's end is damaged or cut off too, that looks like an unfinished write, and it's dropped
+  from the first bad batch on.
