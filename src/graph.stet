@@ -108,6 +108,17 @@ pub fn Graph.contacts(self, account: Number) -> List<Number> {
   @stored(account) + @rows.loose(account).list()
 }
 
+// Those of `wanted` that are the account's contacts. It walks the smaller of the two.
+pub fn Graph.contacts_among(self, account: Number, wanted: Set<Number>) -> List<Number> {
+  head = @rows.heads[account]
+  if wanted.size <= head.degree() {
+    return wanted.keys().filter(each => @rows.has_loose(account, each) or @stores(account, each))
+  }
+
+  loose = @rows.loose(account).filter(each => wanted.has(each))
+  if head.has_hub() { loose + @hubs[head.hub()].contacts_among(wanted) } else { loose }
+}
+
 // Puts the account with fewer links first. That one nearly always has a short head, so the branches
 // on it are easy to predict.
 inline fn Graph.by_degree(self, a: Number, b: Number) -> (Number, Number) {

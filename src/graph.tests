@@ -68,6 +68,28 @@ test "so does one whose rows are long, at the default threshold and far above it
   compare(settings, List.filled_by(6000, i => 1 + 13 * i), 2, 28_000, 1)
 }
 
+test "an account's contacts are found among few or many others, in any class" (
+  threshold: SmallThreshold,
+  seed: u16,
+) {
+  var graph = Graph(Settings { threshold, step_size: 1 }), rng = random.new(seed)
+  var contacts = Set<Number>()
+  graph.grow_to(60)
+  for turn in 0..400 {
+    pair = Pair { low: 1, high: 2 + rng.below(2 * threshold) }
+    if (rng.below(8) > 0) == (turn / 100 % 2 == 0) {
+      _ = graph.apply(:add(pair))
+      contacts.add(u32(pair.high))
+    } else {
+      _ = graph.apply(:remove(pair))
+      contacts.swap_remove(u32(pair.high))
+    }
+
+    wanted = Set.of(List.filled_by(rng.below(60), _ => u32(1 + rng.below(59))))
+    expect graph.contacts_among(1, wanted).sorted() == contacts.intersection(wanted).keys().sorted()
+  }
+}
+
 test "nobody shares nothing, and has no link to remove" {
   var graph = Graph(Settings { threshold: 4, step_size: 8 })
   graph.grow_to(10)

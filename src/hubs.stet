@@ -224,6 +224,14 @@ pub fn Hub.contacts(self) -> List<Number> {
   order.mentions()
 }
 
+// This goes through the queue as well, which is at most a few times as long as the hub's size. It
+// doesn't copy `settled`, whose table may be left from a time when the hub was far larger.
+pub fn Hub.contacts_among(self, wanted: Set<Number>) -> List<Number> {
+  var order = Order { newer: @order.mentions().filter(contact => wanted.has(contact)) }
+  order.catch_up(0)
+  order.settled.keys()
+}
+
 // Tests that the filter marks every contact, and nothing else if it's exact.
 pub fn Hub.is_filter_right(self) -> Bool {
   (contacts, words) = (@contacts(), @filter.words[..])
