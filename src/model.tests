@@ -4,7 +4,16 @@ pub type Model {
   threshold: Int,
   links: Set<(Int, Int)> = Set(),  // Each link is here twice, once from each end.
   popular: Set<Int> = Set(),
+
+  // By pair, with the smaller account first.
+  pub readonly goals: Map<(Int, Int), Int> = Map(),
+  disarmed: Set<(Int, Int)> = Set(),
+
+  pub readonly made: Int = 0,
+  pub readonly waiting: List<Notice> = [],
 }
+
+pub data Notice { number: Int, a: Int, b: Int, count: Int }
 
 pub fn Model.new(threshold: Int) -> Model { Model { threshold } }
 
@@ -17,6 +26,7 @@ pub fn Model.set_link(edit self, a: Int, b: Int, is_linked: Bool) -> Bool {
     if 2 * @degree(ends.0) <= @threshold { @popular.swap_remove(ends.0) }
   }
 
+  @look_at_every_watch()
   true
 }
 
@@ -27,3 +37,40 @@ pub fn Model.mutual(self, a: Int, b: Int) -> Int {
 }
 
 pub fn Model.is_popular(self, account: Int) -> Bool { @popular.has(account) }
+
+// This and `unwatch` take the smaller account first. They and `ack` return false if nothing
+// changed.
+pub fn Model.watch(edit self, a: Int, b: Int, goal: Int) -> Bool {
+  if @goals.put((a, b), goal) == goal { return false }
+  @disarmed.swap_remove((a, b))
+  @look_at_every_watch()
+  true
+}
+
+pub fn Model.unwatch(edit self, a: Int, b: Int) -> Bool { @goals.swap_remove((a, b)) is not none }
+
+pub fn Model.ack(edit self, highest: Int) -> Bool {
+  before = @waiting.size
+  @waiting.retain(notice => notice.number > highest)
+  @waiting.size < before
+}
+
+fn Model.look_at_every_watch(edit self) {
+  for (a, b) in @goals.keys().sorted() {
+    (count, goal) = (@mutual(a, b), @goals[(a, b)])
+    if F64(count) < F64(goal) / 2.0 { @disarmed.swap_remove((a, b)) }
+    if count >= goal and @disarmed.add((a, b)) {
+      @made += 1
+      @waiting.push(Notice { number: @made, a, b, count })
+    }
+  }
+}
+
+pub fn Model.checks(self, a: Int, b: Int) -> Int {
+  [(a, b), (b, a)].sum(
+    ((one, other)) => min(
+      @goals.count((pair, _) => pair.0 == one or pair.1 == one),
+      @links.count(ends => ends.0 == other and ends.1 != one),
+    )
+  )
+}
