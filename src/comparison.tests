@@ -8,6 +8,7 @@ import ./numbers { Number }
 import ./relation { Relation }
 import ./rows { Rows }
 import ./snapshot { State }
+import ./watches { Watches }
 
 fn named(numbers: [Number], ids: [Int]) -> List<Account> {
   numbers.map(number => Account(ids[number]))
@@ -51,7 +52,7 @@ pub fn two_stars(threshold: Int, links: Int, stride: Int) -> State {
     for low in 1..=2 { _ = graph.add(u32(low), u32(high), () => Pair { low, high }) }
   }
 
-  State { directory: Directory(1, ids), graph }
+  State { directory: Directory(1, ids), graph, watches: Watches() }
 }
 
 // The same state with other rows and hubs, which a test may have damaged.
@@ -64,5 +65,5 @@ pub fn with_parts(
   Graph { settings, totals, counts, moving, account_count, .. } = state.graph
   graph =
     Graph.of(settings, totals, table, hubs, counts.list(), moving.keys(), account_count + miscount)
-  State { directory: state.directory, graph }
+  State { ..state, graph }
 }

@@ -15,9 +15,10 @@ import ./graph { Graph }
 import ./input { Input }
 import ./requests { Request }
 import ./snapshot { State }
+import ./watches { Watches }
 
 // In each turn, the state is lent to the threads that use it, and comes back after the batches.
-type ToApply = graph(Graph) | batch(Batch) | directory(Directory)
+type ToApply = graph(Graph, Watches) | batch(Batch) | directory(Directory)
 type ToSave = batch(Batch) | state(State)
 
 // Batches go round from `spare` and back to it, so there are never more than this. The queues after
@@ -131,8 +132,8 @@ const numbers_per_turn = 250_000
 
 fn look_up_all() {
   while queue.pop(lent) is :ok(state) {
-    State { directory, graph } = take state
-    _ = queue.put(looked_up, :graph(graph))
+    State { directory, graph, watches } = take state
+    _ = queue.put(looked_up, :graph(graph, watches))
     _ = queue.put(looked_up, :directory(look_up_for_a_turn(directory)))
   }
 
@@ -151,17 +152,22 @@ fn look_up_for_a_turn(take directory: Directory) -> Directory {
 }
 
 fn apply_all() {
-  var graph = State.placeholder().graph
+  var graph = State.placeholder().graph, watches = Watches()
   while queue.pop(looked_up) is :ok(item) {
     match take item {
-      :graph(given) => graph = given
+      :graph(given, its_watches) => (graph, watches) = (given, its_watches)
       :batch(given) => {
         var batch = given
         batch.apply(edit graph)
         _ = queue.put(applied, :batch(batch))
       }
       :directory(directory) => {
-        state = State { directory, graph: replace(edit graph, State.placeholder().graph) }
+        state = State {
+          directory,
+          graph: replace(edit graph, State.placeholder().graph),
+          watches: replace(edit watches, Watches()),
+        }
+
         _ = queue.put(applied, :state(state))
       }
     }

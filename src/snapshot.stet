@@ -1,4 +1,4 @@
-// Saves a graph and its directory in pieces, and puts them together again.
+// Saves a graph, its directory and its watches in pieces, and puts them together again.
 import bytes { Bytes }
 import parallel
 import ./accounts { Account, Pair }
@@ -7,15 +7,25 @@ import ./directory { Directory, unused }
 import ./engine { Engine, Settings, Totals }
 import ./graph { Graph }
 import ./hubs { Hub }
+import ./notices { Notice, NoticeNumber, Notices }
 import ./numbers { Number, nobody }
 import ./pair_counts { PairCount }
 import ./rows { PackedRows, Rows }
+import ./watches { Watch, Watches }
 
-pub data State { directory: Directory, graph: Graph }
+pub data State { directory: Directory, graph: Graph, watches: Watches }
 
 // After `start` come the accounts in the order of their numbers, with an id for each that has a
-// link, and then the hubs in the order of theirs.
-type Piece = start(Sizes) | accounts(ids: List<Account>, rows: PackedRows) | hubs(List<SavedHub>)
+// link, and then the hubs in the order of theirs. Each of the last three is left out if it has
+// nothing to say, so a database that has never had a watch is saved as it was before there were
+// any.
+type Piece =
+  | start(Sizes)
+  | accounts(ids: List<Account>, rows: PackedRows)
+  | hubs(List<SavedHub>)
+  | watches(List<Watch>)
+  | acked(NoticeNumber)
+  | notices(List<Notice>)
 
 Piece is Bytes { is_saved = true }
 
@@ -31,6 +41,8 @@ Summary is Bytes { is_saved = true }
 // A usual piece fits in a core's cache, and the cores share out this many at a time.
 const accounts_per_piece = 1024
 const contacts_per_piece = 16 * 1024
+const watches_per_piece = 4096
+const notices_per_piece = 4096
 const pieces_at_once = 8
 
 // A small database is done sooner than other threads would start.
@@ -44,13 +56,13 @@ pub fn State.new(settings: Settings, seed: u64) -> State {
     every b: Account { not is_linked(result.directory, result.graph, a, b) }
   }
 
-  State { directory: Directory(seed), graph: Graph(settings) }
+  State { directory: Directory(seed), graph: Graph(settings), watches: Watches() }
 }
 
 // Stands in for a state that hasn't been read yet, or that other threads have.
 pub fn State.placeholder() -> State { State(Settings { threshold: 4, step_size: 1 }, 0) }
 
-// Frees the numbers of accounts that have lost their last link. No batch may be under way.
+// Frees the numbers of accounts that are left with no link and no watch. No batch may be under way.
 pub fn State.forget_emptied(edit self) {
   spec is_fit = are_sound(old @directory, old @graph)
   claim if is_fit { are_sound(@directory, @graph) }
@@ -65,7 +77,7 @@ pub fn State.forget_emptied(edit self) {
     @graph.links_are_mutual((old @directory).number_of(a), (old @directory).number_of(b))
   }
 
-  emptied = @graph.emptied.take()
+  emptied = @graph.emptied.take() + @watches.emptied.take()
   for number in emptied {
     invariant if is_fit {
       every n: Number {
@@ -73,7 +85,9 @@ pub fn State.forget_emptied(edit self) {
       }
     }
 
-    if @graph.has_no_links(number) { @directory.forget(number) }
+    if @graph.has_no_links(number) and not @watches.partners.has(number) {
+      @directory.forget(number)
+    }
   }
 }
 
@@ -92,8 +106,13 @@ pub fn State.links(self) -> List<Pair> {
   links
 }
 
-// Which numbers or hubs go in a piece.
-type Part = accounts(first: Size, end: Size) | hubs(first: Size, end: Size)
+// What goes in a piece.
+type Part =
+  | accounts(first: Size, end: Size)
+  | hubs(first: Size, end: Size)
+  | watches(first: Size, end: Size)
+  | acked
+  | notices(first: Size, end: Size)
 
 fn State.parts(self, numbers: Size) -> List<Part> {
   var parts = List<Part>(), first_hub = 0, contacts = 0
@@ -108,6 +127,21 @@ fn State.parts(self, numbers: Size) -> List<Part> {
       parts.push(:hubs(first_hub, at + 1))
       (first_hub, contacts) = (at + 1, 0)
     }
+  }
+
+  parts
+}
+
+fn State.watch_parts(self) -> List<Part> {
+  (watch_count, waiting) = (@watches.by_numbers.size, @watches.notices.waiting.size)
+  var parts = List<Part>()
+  for first in 0..watch_count by watches_per_piece {
+    parts.push(:watches(first, min(first + watches_per_piece, watch_count)))
+  }
+
+  if @watches.notices.acked > 0 { parts.push(:acked) }
+  for first in 0..waiting by notices_per_piece {
+    parts.push(:notices(first, min(first + notices_per_piece, waiting)))
   }
 
   parts
@@ -130,6 +164,13 @@ fn State.piece(self, part: Part) -> Piece {
       is_popular: heads[hub.account].is_popular(),
       history: hub.history(),
     }))
+    :watches(first, end) => {
+      :watches(List.filled_by(end - first, at => @watches.by_numbers.value_at(first + at)))
+    }
+    :acked => :acked(@watches.notices.acked)
+    :notices(first, end) => {
+      :notices(List.filled_by(end - first, at => @watches.notices.waiting[first + at]))
+    }
   }
 }
 
@@ -139,7 +180,7 @@ pub fn State.save<E>(self, add: fn([u8]) fails E) -> List<u8> {
   numbers = 1 + (@graph.rows.heads.find_last_where(head => head.degree() > 0) else 0)
   sizes = Sizes { numbers, accounts_per_piece, pool: @graph.rows.pool_size() }
   add(bytes.encode(Piece.start(sizes)))
-  for parts in @parts(numbers).chunks(pieces_at_once) {
+  for parts in (@parts(numbers) + @watch_parts()).chunks(pieces_at_once) {
     for piece in map_group(parts, part => bytes.encode(@piece(part))) { add(piece) }
   }
 
@@ -162,6 +203,8 @@ pub type Loader {
   rows: Rows = Rows(),
   hubs: List<SavedHub> = [],
   account_count: Size = 0,
+  watches: List<Watch> = [],
+  notices: Notices = Notices(),
 }
 
 pub fn Loader.new() -> Loader { Loader {} }
@@ -191,6 +234,9 @@ fn Loader.decode_waiting(edit self) {
         packed.push(some_rows)
       }
       :hubs(saved) => @hubs.append(saved)
+      :watches(saved) => @watches.append(saved)
+      :acked(number) => @notices = Notices(number)
+      :notices(saved) => for notice in saved { @notices.add(notice) }
     }
   }
 
@@ -220,14 +266,25 @@ pub fn Loader.finish(take self, last_piece: [u8], seed: u64) -> State {
   summary = bytes.try_decode<Summary>(last_piece) else fail UnknownFormat {}
   @decode_waiting()
   var ids = @ids.take()
-  if ids.size < pieces_at_once * accounts_per_piece {
-    return State { directory: Directory(seed, ids), graph: @take_graph(summary) }
+  (graph, directory) = if ids.size < pieces_at_once * accounts_per_piece {
+    (@take_graph(summary), Directory(seed, ids))
+  } else {
+    parallel.both_complete(() => @take_graph(summary), () => Directory(seed, ids.take()))
   }
 
-  (graph, directory) =
-    parallel.both_complete(() => @take_graph(summary), () => Directory(seed, ids.take()))
+  var state = State { directory, graph, watches: Watches(take @notices) }
+  state.restore(@watches)
+  state
+}
 
-  State { directory, graph }
+// Watches are saved by id, so an account that has no links gets a new number here.
+fn State.restore(edit self, saved: [Watch]) {
+  for watch in saved {
+    (a, b) = (@directory.find_or_add(watch.pair.low), @directory.find_or_add(watch.pair.high))
+    @watches.put(a, b, watch)
+  }
+
+  @graph.grow_to(@directory.ids.size)
 }
 
 fn Loader.take_graph(edit self, summary: Summary) -> Graph {
@@ -277,7 +334,7 @@ fn from_plain(plain: Engine, seed: u64) -> State {
   moving = numbers_of(plain.moving, numbers)
   summary = Summary { settings: plain.settings, totals: plain.totals, counts, moving }
   var loader = Loader { rows: table, hubs: saved, account_count: numbers.ids.size - 1 }
-  State { directory: numbers, graph: loader.take_graph(summary) }
+  State { directory: numbers, graph: loader.take_graph(summary), watches: Watches() }
 }
 
 fn numbers_of(ids: Set<Account>, numbers: Directory) -> List<Number> {

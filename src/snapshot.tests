@@ -1,7 +1,7 @@
 import random
 import ./accounts { Pair }
 import ./audit
-import ./comparison { expect_same_state }
+import ./comparison { expect_same_state, two_stars }
 
 fn State.reloaded(self) -> State {
   var loader = Loader()
@@ -143,5 +143,48 @@ test "thousands of heavy accounts go through snapshots, demotions and new promot
   if settings.step_size == 8 {
     expect state.graph.counts.list().any(each => each.low < 2048 <= each.high)
     expect state.graph.counts.list().any(each => each.low >= 2048)
+  }
+}
+
+fn State.watch(edit self, pair: Pair, goal: Int) {
+  (low, high) = (@directory.find_or_add(pair.low), @directory.find_or_add(pair.high))
+  @graph.grow_to(@directory.ids.size)
+  @watches.start(low, high, pair, goal, @graph.count(low, high).count)
+}
+
+fn State.unwatch(edit self, pair: Pair) {
+  expect @watches.stop(@directory.find(pair.low), @directory.find(pair.high))
+  @forget_emptied()
+}
+
+test "an account keeps its number just while it has a link or a watch" {
+  settings = Settings { threshold: 4, step_size: 1 }
+  var state = State(settings, 1), plain = Engine(settings)
+  state.watch(Pair { low: 1, high: 2 }, 1)
+  state.change(edit plain, Pair { low: 2, high: 3 }, true)
+  state.change(edit plain, Pair { low: 1, high: 4 }, true)
+  state.change(edit plain, Pair { low: 1, high: 4 }, false)
+  if each(false, true) { state = state.reloaded() }
+  expect state.directory.ids.filter(id => id != unused).sorted() == [1, 2, 3]
+  state.expect_same(plain)
+
+  state.unwatch(Pair { low: 1, high: 2 })
+  expect state.directory.ids.filter(id => id != unused).sorted() == [2, 3]
+}
+
+test "watches and notices that take many pieces read back, however many notices were acked" {
+  var state = two_stars(8, 3 * watches_per_piece, 1)
+  for high in 4..4 * watches_per_piece {
+    state.watch(Pair { low: 3, high }, if high % 5 == 0 { 3 } else { 2 })
+  }
+
+  expect state.watches.notices.waiting.size > 2 * notices_per_piece
+  _ = state.watches.ack(each(0, 1, 5000, Int.max_value()))
+  reloaded = state.reloaded()
+  expect reloaded.watches.notices == state.watches.notices
+  expect reloaded.watches.by_numbers.size == state.watches.by_numbers.size
+  for _, watch in state.watches.by_numbers {
+    (a, b) = (reloaded.directory.find(watch.pair.low), reloaded.directory.find(watch.pair.high))
+    expect reloaded.watches.get(a, b) == watch
   }
 }
