@@ -10,8 +10,11 @@ import ./directory { Directory }
 import ./graph { Graph, Work }
 import ./hubs { Hub }
 import ./numbers { Number, all_numbers, nobody }
-import ./replies { Effect, Reply, describe_change, describe_count }
+import ./replies {
+  Effect, Reply, add_new_notices, describe_change, describe_count, describe_notice,
+}
 import ./requests { Request, Verb }
+import ./watches { Goal, Watches }
 
 // A request whose accounts have been looked up.
 data Job { verb: Verb, low: Number, high: Number }
@@ -28,6 +31,11 @@ pub type Batch {
   // How many of the requests changed something, and the sum of the work that they reported.
   pub readonly changes: Size = 0,
   pub readonly work: Int = 0,
+
+  // How many of those were a `watch`, an `unwatch` or an `ack`, and the work of their counts, which
+  // isn't reported.
+  pub readonly watch_changes: Size = 0,
+  pub readonly watch_work: Int = 0,
 }
 
 pub fn Batch.new(take requests: List<Request> = []) -> Batch { Batch { requests } }
@@ -108,7 +116,12 @@ spec fn is_right(reply: Reply, verb: Verb, was_linked: Bool, shared: Int, thresh
 }
 
 // Takes the batch through its first two stages.
-pub fn Batch.answer(edit self, edit directory: Directory, edit graph: Graph) {
+pub fn Batch.answer(
+  edit self,
+  edit directory: Directory,
+  edit graph: Graph,
+  edit watches: Watches,
+) {
   spec is_fit = are_sound(old directory, old graph)
   claim if is_fit { are_sound(directory, graph) }
 
@@ -131,7 +144,7 @@ pub fn Batch.answer(edit self, edit directory: Directory, edit graph: Graph) {
 
   @look_up(edit directory)
 
-  @apply(edit graph)
+  @apply(edit graph, edit watches)
   proof if is_fit {
     state_follows_ids(@jobs, @requests, old directory, directory, old graph, graph)
     prove every at, request in @requests {
@@ -145,7 +158,7 @@ pub fn Batch.answer(edit self, edit directory: Directory, edit graph: Graph) {
 // Enough lookups to keep the memory busy, and few enough to stay in the nearest cache.
 const lookups_at_once = 64
 
-// Only `add` gives out a number, and it always leaves that account with a link.
+// Only `add` and `watch` give out a number, and they leave that account with a link or a watch.
 pub simd fn Batch.look_up(edit self, edit directory: Directory) {
   spec is_fit = (old directory).is_sound()
   claim if is_fit {
@@ -200,7 +213,7 @@ inline fn look_up_one(request: Request, guess: (Number, Number), edit directory:
     return job
   }
 
-  if request.verb is :add {
+  if request.verb is :add | :watch(_) {
     job.low = directory.find_or_add(request.low, job.low)
     job.high = directory.find_or_add(request.high, job.high)
   } else {
@@ -234,9 +247,11 @@ inline fn prefetch(jobs: [Job], graph: Graph) {
   }
 }
 
-pub simd fn Batch.apply(edit self, edit graph: Graph) {
-  // No request goes through all of a heavy account's contacts, but to regrow its filter.
-  claim never uses hubs.Order.mentions except [Hub.regrow_filter]
+pub simd fn Batch.apply(edit self, edit graph: Graph, edit watches: Watches) {
+  // No request goes through all of a heavy account's contacts, but to regrow its filter, or if
+  // they're fewer than the watches that an update would have to check instead.
+  claim never uses hubs.Order.mentions except [Hub.regrow_filter, Hub.contacts_among]
+  claim never uses Hub.contacts_among except [Graph.contacts_among]
   claim never uses Hub.contacts
 
   spec is_fit = (old graph).is_sound() and every job in old @jobs { job.is_valid() }
@@ -252,6 +267,7 @@ pub simd fn Batch.apply(edit self, edit graph: Graph) {
   graph.grow_to(@numbers)
   @replies.clear()
   @lines.clear()
+  (@watch_changes, @watch_work) = (0, 0)
   (updates_before, work_before) = (graph.totals.updates, graph.totals.work)
   var steps = 0
   jobs = @jobs.take()
@@ -263,15 +279,15 @@ pub simd fn Batch.apply(edit self, edit graph: Graph) {
 
     if at % group_size == 0 { prefetch(jobs[at..], graph) }
     spec before = graph
-    reply = @perform(at, job, edit graph, edit steps)
+    reply = @perform(at, job, edit graph, edit watches, edit steps)
     proof if is_fit { answers_after(reply, job, old graph, jobs[..at], before) }
 
     @replies.push(reply)
   }
 
   @jobs = jobs
-  (@changes, @work) =
-    (graph.totals.updates - updates_before + steps, graph.totals.work - work_before)
+  @changes = graph.totals.updates - updates_before + steps + @watch_changes
+  @work = graph.totals.work - work_before
 }
 
 inline fn Batch.perform(
@@ -279,6 +295,7 @@ inline fn Batch.perform(
   at: Size,
   job: Job,
   edit graph: Graph,
+  edit watches: Watches,
   edit steps: Int,
 ) -> Reply {
   spec is_fit = (old graph).is_sound() and job.is_valid()
@@ -304,8 +321,14 @@ inline fn Batch.perform(
   }
 
   match job.verb {
-    :add => @report(:added, graph.add(job.low, job.high, () => @ids(at)), edit graph)
-    :remove => @report(:removed, graph.remove(job.low, job.high, () => @ids(at)), edit graph)
+    :add => {
+      outcome = graph.add(job.low, job.high, () => @ids(at))
+      @finish_update(:added, job, outcome, edit graph, edit watches)
+    }
+    :remove => {
+      outcome = graph.remove(job.low, job.high, () => @ids(at))
+      @finish_update(:removed, job, outcome, edit graph, edit watches)
+    }
     :step => {
       steps += Int(not graph.moving.is_empty())
       @report(:stepped, graph.step(), edit graph)
@@ -319,9 +342,73 @@ inline fn Batch.perform(
       }
     }
     :show => @write(describe_account(graph, job.low), false)
-    :stats => @write(describe_totals(graph), false)
+    :stats => @write(describe_totals(graph, watches), false)
+    :watch(goal) => @watch(job, @ids(at), goal, edit graph, edit watches)
+    :unwatch => {
+      if not watches.stop(job.low, job.high) { return :unchanged }
+      @report_watch_change("unwatched")
+    }
+    :notice => @write(describe_notice(watches.notices, @requests[at].low), false)
+    :ack => {
+      if not watches.ack(@requests[at].low) { return :unchanged }
+      @report_watch_change("acked waiting={watches.notices.waiting.size}")
+    }
     :refuse(reason) => :refused(reason)
   }
+}
+
+inline fn Batch.finish_update(
+  edit self,
+  effect: Effect,
+  job: Job,
+  outcome: Work?,
+  edit graph: Graph,
+  edit watches: Watches,
+) -> Reply {
+  if outcome is some(work) and not watches.by_numbers.is_empty() {
+    return @check_watches(effect, job, work, edit graph, edit watches)
+  }
+
+  @report(effect, outcome, edit graph)
+}
+
+fn Batch.check_watches(
+  edit self,
+  effect: Effect,
+  job: Job,
+  work: Work,
+  edit graph: Graph,
+  edit watches: Watches,
+) -> Reply {
+  last_number = watches.notices.last_number()
+  checks = watches.follow(graph, job.low, job.high, effect is :added)
+  if checks == 0 { return @report(effect, work, edit graph) }
+  graph.add_checks(work, checks)
+  var line = describe_change(effect, work.moved, work.counts, checks)
+  add_new_notices(edit line, watches.notices, last_number)
+  @report_in_full(line, graph.new_classes.take())
+}
+
+fn Batch.watch(
+  edit self,
+  job: Job,
+  pair: Pair,
+  goal: Goal,
+  edit graph: Graph,
+  edit watches: Watches,
+) -> Reply {
+  if watches.get(job.low, job.high)?.goal == goal { return :unchanged }
+  (answer, last_number) = (graph.count(job.low, job.high), watches.notices.last_number())
+  watches.start(job.low, job.high, pair, goal, answer.count)
+  @watch_work += answer.work
+  var line = "watching count={answer.count}"
+  add_new_notices(edit line, watches.notices, last_number)
+  @report_watch_change(line)
+}
+
+fn Batch.report_watch_change(edit self, take line: Text) -> Reply {
+  @watch_changes += 1
+  @write(line, true)
 }
 
 inline fn Batch.report(edit self, effect: Effect, outcome: Work?, edit graph: Graph) -> Reply {
@@ -343,16 +430,10 @@ inline fn Batch.report(edit self, effect: Effect, outcome: Work?, edit graph: Gr
     return :changed(effect, moved, counts)
   }
 
-  @report_in_full(effect, work, graph.new_classes.take())
+  @report_in_full(describe_change(effect, work.moved, work.counts), graph.new_classes.take())
 }
 
-fn Batch.report_in_full(
-  edit self,
-  effect: Effect,
-  work: Work,
-  new_classes: [(Account, Class)],
-) -> Reply {
-  var line = describe_change(effect, work.moved, work.counts)
+fn Batch.report_in_full(edit self, take line: Text, new_classes: [(Account, Class)]) -> Reply {
   for (account, class) in new_classes { line.add(" {account}:{class.name}") }
   @write(line, true)
 }
@@ -371,8 +452,8 @@ fn describe_account(graph: Graph, account: Number) -> Text {
   "{graph.class(account).name} links={head.degree()} stored={head.stored_size()}"
 }
 
-fn describe_totals(graph: Graph) -> Text {
-  fields = [
+fn describe_totals(graph: Graph, watches: Watches) -> Text {
+  var fields: List<Text> = [
     "accounts={graph.account_count}",
     "links={graph.totals.links}",
     "heavy={graph.hubs.count(hub => graph.class(hub.account) is :heavy)}",
@@ -387,6 +468,8 @@ fn describe_totals(graph: Graph) -> Text {
     "step={graph.settings.step_size}",
   ]
 
+  (watch_count, waiting) = (watches.by_numbers.size, watches.notices.waiting.size)
+  if watch_count > 0 or waiting > 0 { fields.push("watches={watch_count} waiting={waiting}") }
   fields.join(" ")
 }
 

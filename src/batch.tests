@@ -29,7 +29,7 @@ test "batches print what the plain engine does" (
 ) {
   settings = Settings { threshold, step_size }
   var graph = Graph(settings), directory = Directory(seed), plain = Engine(settings)
-  var batch = Batch(), rng = random.new(seed)
+  var batch = Batch(), watches = Watches(), rng = random.new(seed)
   for turn in 0..16 {
     batch.requests =
       List.filled_by(rng.below(200), _ => { any_request(edit rng, threshold + 4, turn % 8 < 4) })
@@ -43,7 +43,7 @@ test "batches print what the plain engine does" (
     }
 
     batch.look_up(edit directory)
-    batch.apply(edit graph)
+    batch.apply(edit graph, edit watches)
     var printed = List<u8>(), reported = List<Request>()
     batch.print(edit printed)
     batch.each_change(request => reported.push(request))

@@ -37,6 +37,9 @@ data Stretch { start: MonotonicTime, end: MonotonicTime }
 // Apart from its work, a change costs about this much to read and to look up.
 const cost_of_change = 16
 
+// A change to the watches costs this much more, for its hash tables.
+const cost_of_watch_change = 48
+
 // Each byte of the first version's snapshot costs about this much, so it's soon replaced.
 const cost_of_converting = 8
 
@@ -45,8 +48,10 @@ const min_replay_cost = 200_000
 
 // About how many bytes a snapshot would have now. Writing one costs about half a unit for each.
 fn Database.snapshot_size(self) -> Int {
-  graph = @state.graph
-  graph.rows.heads.size + 10 * (graph.account_count + graph.totals.links + graph.counts.size)
+  (graph, watches) = (@state.graph, @state.watches)
+  graph.rows.heads.size
+    + 10 * (graph.account_count + graph.totals.links + graph.counts.size)
+    + 25 * (watches.by_numbers.size + watches.notices.waiting.size)
 }
 
 // While it's busy, a program lets the journal run longer, so that growth alone never stops it for
@@ -99,7 +104,7 @@ fn Database.catch_up(edit self) -> Turn {
 const min_replay_batch = 1024
 
 fn Database.replay(edit self, edit batch: Batch) {
-  batch.answer(edit @state.directory, edit @state.graph)
+  batch.answer(edit @state.directory, edit @state.graph, edit @state.watches)
   @state.forget_emptied()
   @replay_cost += replay_cost_of(batch)
 
@@ -108,7 +113,12 @@ fn Database.replay(edit self, edit batch: Batch) {
   batch.requests.clear()
 }
 
-fn replay_cost_of(batch: Batch) -> Int { cost_of_change * batch.changes + batch.work }
+fn replay_cost_of(batch: Batch) -> Int {
+  cost_of_change * batch.changes
+    + batch.work
+    + cost_of_watch_change * batch.watch_changes
+    + batch.watch_work
+}
 
 // A program that's waiting for its turn tries about once a millisecond. So one that always has more
 // to do stands back after this long, for long enough to let it in.
@@ -160,7 +170,7 @@ pub fn Database.answer(edit self, take batch: Batch) -> Batch {
 
   var batches = [batch]
   @take_turn((edit state, save) => {
-    batches[0].answer(edit state.directory, edit state.graph)
+    batches[0].answer(edit state.directory, edit state.graph, edit state.watches)
     save(batches)
   })
 

@@ -110,6 +110,8 @@ pub fn Graph.contacts(self, account: Number) -> List<Number> {
 
 // Those of `wanted` that are the account's contacts. It walks the smaller of the two.
 pub fn Graph.contacts_among(self, account: Number, wanted: Set<Number>) -> List<Number> {
+  claim if wanted.size <= @rows.heads[account].degree() { Hub.contacts_among never called }
+
   head = @rows.heads[account]
   if wanted.size <= head.degree() {
     return wanted.keys().filter(each => @rows.has_loose(account, each) or @stores(account, each))
@@ -407,6 +409,12 @@ inline fn Graph.finish_update(
   @totals.updates += 1
   @add_to_totals(1 + work.moved + work.counts)
   work
+}
+
+// Counts an update's checks of watches in the totals, where the rest of its work is already.
+pub fn Graph.add_checks(edit self, work: Work, checks: Int) {
+  @totals.work += checks
+  @totals.max_work = max(@totals.max_work, 1 + work.moved + work.counts + checks)
 }
 
 inline fn Graph.add_to_totals(edit self, work: Int) {

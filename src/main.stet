@@ -10,8 +10,10 @@ import ./classes { Threshold }
 import ./database { Database }
 import ./engine { Settings, StepSize }
 import ./journal
-import ./requests { BadRequest, Request, about_pair }
+import ./notices { NoticeNumber }
+import ./requests { BadRequest, Request, about_notice, about_pair }
 import ./session
+import ./watches { Goal }
 
 // Counts the contacts that two accounts share, while links come and go. DB is a folder.
 data Options { folder: cli.File, command: Command }
@@ -22,13 +24,18 @@ type Command =
   | remove(a: Account, b: Account)  // unlink two accounts
   | count(a: Account, b: Account)   // count the contacts that two accounts share
   | show(account: Account)          // print an account's class and its number of links
-  | step                            // take one step of a move between classes
-  | settle                          // take steps until no account is moving
-  | stats                           // print the database's sizes and its totals of work
-  | run                             // answer a request on each line of standard input
-  | compact                         // rewrite the file as one snapshot, as happens now and then
-  | verify                          // check every stored count and class against the links
-  | export                          // print every link, as input for run
+  // make a notice when two accounts share GOAL contacts
+  | watch(a: Account, b: Account, goal: Goal)
+  | unwatch(a: Account, b: Account)  // stop watching two accounts
+  | notice(number: NoticeNumber)     // print the first waiting notice from NUMBER on
+  | ack(number: NoticeNumber)        // drop the waiting notices up to NUMBER
+  | step                             // take one step of a move between classes
+  | settle                           // take steps until no account is moving
+  | stats                            // print the database's sizes and its totals of work
+  | run                              // answer a request on each line of standard input
+  | compact                          // rewrite the file as one snapshot, as happens now and then
+  | verify                           // check every stored count and class against the links
+  | export                           // print every link, as input for run
 
 data Init {
   threshold: Threshold = 1000,  // an account turns heavy at N links, and light again at half that
@@ -76,6 +83,10 @@ fn perform(folder: Path, command: Command) {
     :remove(a, b) => answer(folder, about_pair(:remove, a, b))
     :count(a, b) => answer(folder, about_pair(:count, a, b))
     :show(account) => answer(folder, requests.show(account))
+    :watch(a, b, goal) => answer(folder, about_pair(:watch(goal), a, b))
+    :unwatch(a, b) => answer(folder, about_pair(:unwatch, a, b))
+    :notice(number) => answer(folder, about_notice(:notice, number))
+    :ack(number) => answer(folder, about_notice(:ack, number))
     :step => answer(folder, Request { verb: :step })
     :settle => settle(folder)
     :export => export(folder)

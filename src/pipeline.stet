@@ -158,7 +158,7 @@ fn apply_all() {
       :graph(given, its_watches) => (graph, watches) = (given, its_watches)
       :batch(given) => {
         var batch = given
-        batch.apply(edit graph)
+        batch.apply(edit graph, edit watches)
         _ = queue.put(applied, :batch(batch))
       }
       :directory(directory) => {

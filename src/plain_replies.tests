@@ -14,6 +14,7 @@ pub fn respond(edit engine: Engine, request: Request) -> Text {
     }
     :show => return describe_account(engine, request.low)
     :stats => return describe_totals(engine)
+    :watch(_) | :unwatch | :notice | :ack => panic("the plain engine has no watches")
     :refuse(reason) => return "error: {reason.message}"
   }
 

@@ -1,5 +1,6 @@
 // The line that answers a request. The usual ones stay as numbers until they're printed, so that
 // the engine doesn't spend its time on text.
+import ./notices { NoticeNumber, Notices }
 import ./requests { BadRequest }
 import ./view { Answer, Plan }
 
@@ -12,9 +13,23 @@ pub type Reply =
   | refused(BadRequest)
   | written(line: u32, is_change: Bool)  // Its text is in a list of such lines.
 
-pub fn describe_change(effect: Effect, moved: Int, counts: Int) -> Text {
-  work = Int(effect is not :stepped) + moved + counts
-  "{effect.name} work={work} moved={moved} counts={counts}"
+pub fn describe_change(effect: Effect, moved: Int, counts: Int, checks: Int = 0) -> Text {
+  work = Int(effect is not :stepped) + moved + counts + checks
+  var line = "{effect.name} work={work} moved={moved} counts={counts}"
+  if checks > 0 { line.add(" checks={checks}") }
+  line
+}
+
+// Adds the numbers of the notices that were made since `last_number` was the latest.
+pub fn add_new_notices(edit line: Text, notices: Notices, last_number: Int) {
+  if notices.last_number() > last_number {
+    line.add(" notices={last_number + 1}..{notices.last_number()}")
+  }
+}
+
+pub fn describe_notice(notices: Notices, lowest: NoticeNumber) -> Text {
+  (number, notice) = notices.first_from(lowest) else return "none"
+  "notice={number} a={notice.pair.low} b={notice.pair.high} count={notice.count}"
 }
 
 pub fn describe_count(answer: Answer) -> Text {

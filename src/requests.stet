@@ -3,18 +3,34 @@ part proofs/requests
 
 import masks
 import ./accounts { Account, Pair }
+import ./notices { NoticeNumber }
+import ./watches { Goal }
 
-pub type Verb = add | remove | count | step | show | stats | refuse(BadRequest)
+pub type Verb =
+  | add
+  | remove
+  | count
+  | step
+  | show
+  | stats
+  | watch(Goal)
+  | unwatch
+  | notice
+  | ack
+  | refuse(BadRequest)
 
-// `show` names its account twice, and a verb that names none has zeros. Every request has the same
-// fields, so that reading one needs no branch on its verb.
+// `show` names its account twice, as `notice` and `ack` do their number, and a verb that names none
+// has zeros. Every request has the same fields, so that reading one needs no branch on its verb.
 pub data Request { verb: Verb, low: Account = 0, high: Account = 0 }
-  where low < high or not (verb is :add | :remove | :count)
+  where low < high or not (verb is :add | :remove | :count | :watch(_) | :unwatch)
 
 pub table BadRequest | message: Literal {
   same_account       | "the two accounts have to be different"
   bad_account        | "an account is a number from 0 to 9223372036854775807"
+  bad_goal           | "a goal is a number from 1 to 1000000000"
+  bad_notice         | "a notice is a number from 0 to 9223372036854775807"
   unknown            | "expected add A B, remove A B, count A B, show A, step or stats"
+  bad_watch_request  | "expected watch A B N, unwatch A B, notice K or ack K"
   cut_short          | "the last line has no newline, so it may have been cut short"
 }
 
@@ -25,6 +41,10 @@ pub fn about_pair(verb: Verb, a: Account, b: Account) -> Request {
 
 pub fn show(account: Account) -> Request { Request { verb: :show, low: account, high: account } }
 
+pub fn about_notice(verb: Verb, number: NoticeNumber) -> Request {
+  Request { verb, low: number, high: number }
+}
+
 fn parse(line: [u8]) -> Request {
   text = line.utf8() else fail BadRequest.unknown
   match text.words().list() {
@@ -34,6 +54,12 @@ fn parse(line: [u8]) -> Request {
     ["show", account] => show(parse_account(account))
     ["step"] => Request { verb: :step }
     ["stats"] => Request { verb: :stats }
+    ["watch", a, b, goal] =>
+      about_pair(:watch(parse_goal(goal)), parse_account(a), parse_account(b))
+    ["unwatch", a, b] => about_pair(:unwatch, parse_account(a), parse_account(b))
+    ["notice", number] => about_notice(:notice, parse_notice(number))
+    ["ack", number] => about_notice(:ack, parse_notice(number))
+    ["watch" | "unwatch" | "notice" | "ack", ..] => fail BadRequest.bad_watch_request
     else => fail BadRequest.unknown
   }
 }
@@ -43,6 +69,16 @@ fn parse_account(word: Str) -> Account {
   Account.of(number) else fail BadRequest.bad_account
 }
 
+fn parse_goal(word: Str) -> Goal {
+  number = word.to_int() else fail BadRequest.bad_goal
+  Goal.of(number) else fail BadRequest.bad_goal
+}
+
+fn parse_notice(word: Str) -> NoticeNumber {
+  number = word.to_int() else fail BadRequest.bad_notice
+  NoticeNumber.of(number) else fail BadRequest.bad_notice
+}
+
 expect parse(" add  2\t1\r") == Request { verb: :add, low: 1, high: 2 }
 expect parse("show 9223372036854775807") == show(Int.max_value())
 expect parse("show 9223372036854775808") fails BadRequest.bad_account
@@ -50,6 +86,12 @@ expect parse("count -1 2") fails BadRequest.bad_account
 expect parse("remove 7 007") fails BadRequest.same_account
 expect parse("add 1 2 3") fails BadRequest.unknown
 expect parse([0xff]) fails BadRequest.unknown
+expect parse("watch 2 1 1000000000") == Request { verb: :watch(1_000_000_000), low: 1, high: 2 }
+expect parse("watch 2 1 {each(-1, 0, 1_000_000_001, (1 << 32) + 1)}") fails BadRequest.bad_goal
+expect parse(each("watch 7 7 1", "unwatch 7 7")) fails BadRequest.same_account
+expect parse("ack 9223372036854775807") == about_notice(:ack, Int.max_value())
+expect parse(each("ack 9223372036854775808", "notice -1")) fails BadRequest.bad_notice
+expect parse(each("watch 1 2", "unwatch 1 2 3", "ack")) fails BadRequest.bad_watch_request
 
 fn parse_or_refuse(line: [u8]) -> Request {
   parse(line) catch reason { Request { verb: :refuse(reason) } }

@@ -146,7 +146,7 @@ test "thousands of heavy accounts go through snapshots, demotions and new promot
   }
 }
 
-fn State.watch(edit self, pair: Pair, goal: Int) {
+fn State.watch(edit self, pair: Pair, goal: watches.Goal) {
   (low, high) = (@directory.find_or_add(pair.low), @directory.find_or_add(pair.high))
   @graph.grow_to(@directory.ids.size)
   @watches.start(low, high, pair, goal, @graph.count(low, high).count)

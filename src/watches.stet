@@ -7,7 +7,7 @@ import ./graph { Graph }
 import ./notices { Notice, NoticeNumber, Notices }
 import ./numbers { Number }
 
-pub type Goal = Int where 1 <= it <= 1_000_000_000
+pub type Goal = u32 where 1 <= it <= 1_000_000_000
 
 pub data Watch { pair: Pair, goal: Goal, count: u32 = 0, is_armed: Bool = true }
 

@@ -38,7 +38,7 @@ test "watches make the model's notices and checks, while accounts change class" 
     match rng.below(10) {
       0 => expect watches.stop(b, a) == model.unwatch(pair.low, pair.high)
       1 | 2 => {
-        goal = 1 + rng.below(5)
+        goal = Goal(1 + rng.below(5))
         if model.watch(pair.low, pair.high, goal) {
           watches.start(a, b, pair, goal, graph.count(a, b).count)
         }
