@@ -4,6 +4,7 @@ import ./classes { is_popular }
 import ./graph { Graph }
 import ./numbers { Number, nobody }
 import ./snapshot { State }
+import ./watches { Watches }
 
 pub table Flaw | message: LogLine {
   links        | "a link is missing at one end, or is there twice"
@@ -13,6 +14,8 @@ pub table Flaw | message: LogLine {
   hubs         | "a heavy account's id, size or filter is wrong"
   sizes        | "the number of accounts or of stored counts is wrong"
   classes      | "an account is in the wrong class"
+  watches      | "a watch has the wrong count, or is wrongly armed"
+  partners     | "the index of watches is wrong"
 }
 
 // An account, and another that's in one of its lists.
@@ -45,6 +48,9 @@ pub fn check(state: State) {
       or graph.counts.size != graph.counts.list().size {
     fail Flaw.sizes
   }
+
+  check_partners(state.watches, state.directory.ids)
+  if not state.watches.by_numbers.is_empty() { check_watches(state.watches, graph) }
 }
 
 fn check_hubs(graph: Graph, ids: [Int]) {
@@ -119,4 +125,35 @@ fn check_class(graph: Graph, account: Number) {
     and graph.moving.has(account) == class.is_moving
     and head.has_hub() == (class != :light)
   if not is_right { fail Flaw.classes }
+}
+
+fn check_partners(watches: Watches, ids: [Int]) {
+  for (a, b), watch in watches.by_numbers {
+    is_right = a < b
+      and (min(ids[a], ids[b]), max(ids[a], ids[b])) == (Int(watch.pair.low), Int(watch.pair.high))
+      and watches.partners.get(a)?.has(b) == true
+      and watches.partners.get(b)?.has(a) == true
+    if not is_right { fail Flaw.partners }
+  }
+
+  var ends = 0
+  for _, partners in watches.partners { ends += partners.size }
+  if ends != 2 * watches.by_numbers.size { fail Flaw.partners }
+}
+
+// One account may have a million links and as many watches. So its contacts are marked once, and
+// each of its watches walks those of the other account, unless that one has more.
+fn check_watches(watches: Watches, graph: Graph) {
+  contacts = List.filled_by(graph.rows.heads.size, account => graph.contacts(u32(account)))
+  var known_to = List.filled(contacts.size, nobody)
+  for account, partners in watches.partners {
+    for contact in contacts[account] { known_to[contact] = account }
+    for partner in partners {
+      if (contacts[partner].size, partner) > (contacts[account].size, account) { continue }
+      count = contacts[partner].count(contact => known_to[contact] == account)
+      watch = watches.get(account, partner) else fail Flaw.partners
+      is_rightly_armed = if watch.is_armed { count < watch.goal } else { 2 * count >= watch.goal }
+      if watch.count != count or not is_rightly_armed { fail Flaw.watches }
+    }
+  }
 }

@@ -4,6 +4,7 @@ import ./comparison { two_stars, with_parts }
 import ./engine { Engine, Settings }
 import ./hubs { Hub }
 import ./snapshot { Loader }
+import ./watches { Watch }
 
 test "a link has to be at both ends, once" {
   check_links([(1, 2)], [(2, 1)], 1)
@@ -53,4 +54,21 @@ test "a hub with the wrong id or size is found" {
 test "a wrong number of accounts is found" {
   state = two_stars(8, 40, 1)
   expect check(with_parts(state, state.graph.rows, state.graph.hubs, miscount: 1)) fails Flaw.sizes
+}
+
+// Accounts 1 and 2 are heavy, and share 40 contacts.
+fn check_with(watch: Watch) {
+  var state = two_stars(8, 40, 1)
+  state.watches.put(1, 2, watch)
+  check(state)
+}
+
+test "a watch with the wrong count, state or accounts is found" {
+  right = Watch { pair: Pair { low: 1, high: 2 }, goal: 41, count: 40 }
+  check_with(right)
+  check_with(Watch { ..right, goal: 80, is_armed: false })
+  expect check_with(Watch { ..right, count: 39 }) fails Flaw.watches
+  expect check_with(Watch { ..right, goal: 40 }) fails Flaw.watches
+  expect check_with(Watch { ..right, goal: 81, is_armed: false }) fails Flaw.watches
+  expect check_with(Watch { ..right, pair: Pair { low: 1, high: 3 } }) fails Flaw.partners
 }

@@ -34,8 +34,8 @@ type Command =
   | stats                            // print the database's sizes and its totals of work
   | run                              // answer a request on each line of standard input
   | compact                          // rewrite the file as one snapshot, as happens now and then
-  | verify                           // check every stored count and class against the links
-  | export                           // print every link, as input for run
+  | verify                           // check every stored count, class and watch against the links
+  | export                           // print every link and watch, as input for run
 
 data Init {
   threshold: Threshold = 1000,  // an account turns heavy at N links, and light again at half that
@@ -70,8 +70,13 @@ fn settle(folder: Path) {
 }
 
 fn export(folder: Path) {
-  links = database.open(folder).state.links()
-  io.with_stdout(add => for link in links { add("add {link.low} {link.high}\n") })
+  opened = database.open(folder)
+  io.with_stdout(add => {
+    for link in opened.state.links() { add("add {link.low} {link.high}\n") }
+    for watch in opened.state.watches.list() {
+      add("watch {watch.pair.low} {watch.pair.high} {watch.goal}\n")
+    }
+  })
 }
 
 fn perform(folder: Path, command: Command) {

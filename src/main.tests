@@ -499,6 +499,12 @@ test "watches make their notices through promotions, restarts and a compaction" 
     expect ask("notice 1") == "notice=8 a=21 b=30 count=1"
     refused = run_command("db watch 1 2 0")
     expect refused.exit_code == 2 and refused.stdout == ""
+    expect ask("export")
+      == "add 1 10\nadd 1 11\nadd 1 12\nadd 1 13\nadd 2 10\nadd 2 11\nadd 2 12\nadd 2 13\n"
+        + "add 9 30\nadd 20 21\nadd 20 30\nadd 25 30\nadd 30 100\n"
+        + "watch 0 9223372036854775807 1000000000\nwatch 1 2 4\nwatch 20 25 1\nwatch 20 30 1\n"
+        + "watch 20 100 1\nwatch 21 30 1"
+    expect ask("verify") == "ok"
   })
 }
 

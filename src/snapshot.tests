@@ -181,6 +181,7 @@ test "watches and notices that take many pieces read back, however many notices 
   expect state.watches.notices.waiting.size > 2 * notices_per_piece
   _ = state.watches.ack(each(0, 1, 5000, Int.max_value()))
   reloaded = state.reloaded()
+  audit.check(reloaded)
   expect reloaded.watches.notices == state.watches.notices
   expect reloaded.watches.by_numbers.size == state.watches.by_numbers.size
   for _, watch in state.watches.by_numbers {

@@ -36,6 +36,11 @@ fn key_of(a: Number, b: Number) -> (Number, Number) { (min(a, b), max(a, b)) }
 
 pub fn Watches.get(self, a: Number, b: Number) -> Watch? { @by_numbers.get(key_of(a, b)) }
 
+// Returns every watch, in the order of its pair.
+pub fn Watches.list(self) -> List<Watch> {
+  @by_numbers.values().sorted_by(watch => (watch.pair.low, watch.pair.high))
+}
+
 // Puts in a watch just as it is. `a` and `b` are its pair's numbers.
 pub fn Watches.put(edit self, a: Number, b: Number, watch: Watch) {
   @by_numbers[key_of(a, b)] = watch
