@@ -2,10 +2,12 @@ import io
 import random
 import system { FakeDisk }
 import tasks
+import ./audit
 import ./comparison { expect_same_state }
 import ./engine { Engine }
-import ./plain_replies { respond }
+import ./plain_replies { Watcher, respond }
 import ./requests { Request }
+import ./watches
 
 with Fs, Disk, FileInfo, FileControl = FakeDisk.new()
 
@@ -60,6 +62,28 @@ test "two programs that take turns act as one engine, which reopens as it was" (
   }
 
   programs[0].expect_state(expected)
+}
+
+test "two programs share their watches and notices, through restarts and compactions" (seed: u16) {
+  create("db", settings)
+  var programs = [open("db"), open("db")], expected = Watcher(settings), rng = random.new(seed)
+  var turn = 0
+  while turn < 250 {
+    var asked = List<Request>(), replies = "", printed = List<u8>()
+    for _ in 0..=rng.below(12) {
+      request = expected.any_request(edit rng, turn).0
+      asked.push(request)
+      replies.add("{expected.respond(request)}\n")
+      turn += 1
+    }
+
+    edit program = programs[rng.below(2)]
+    if rng.below(4) == 0 { program.compact() }
+    if rng.below(4) == 0 { program = open("db") }
+    program.answer(Batch(asked)).print(edit printed)
+    expect printed.utf8() == replies
+    audit.check(program.state)
+  }
 }
 
 test "a change that does nothing writes nothing" {
@@ -128,6 +152,19 @@ test "churn doesn't make the file grow" {
   for _ in 0..3 { database.churn() }
   expect file_size() < 500
   database.expect_state(after([add(1, 2)] + churn.repeat(3)))
+}
+
+test "nor do watches that are costly to replay, though they report no work" {
+  create("db", Settings { threshold: 10_000, step_size: 1 })
+  var database = open("db")
+  _ = database.answer(Batch(List.filled_by(4000, i => add(1 + i % 2, 10 + i / 2))))
+  database.compact()
+  size = file_size()
+  _ = database.answer(Batch(List.filled_by(200, i => {
+    Request { verb: :watch(watches.Goal(3000 + i)), low: 1, high: 2 }
+  })))
+
+  expect file_size() < size + 100
 }
 
 test "changes are saved even if there's no room to compact" {

@@ -7,7 +7,7 @@ import server/scenarios { HostProcess, becomes_true, power_loss, start_command }
 import server/scenarios { read_file_bytes, write_file }
 import ./engine { Engine }
 import ./model { Model }
-import ./plain_replies { respond }
+import ./plain_replies { Watcher, respond }
 
 // Runs a command that has to succeed, and returns what it printed.
 fn ask(command: Str) -> ignorable Text {
@@ -530,5 +530,63 @@ test "each request about watches is a command, and writes only if it changes som
     expect ask("ack 2") == "acked waiting=0" and ask("stats").ends_with("step=2")
     ask("compact")
     expect ask("watch 1 2 1") == "watching count=3 notices=3..3"
+  })
+}
+
+// Notice 1 is waiting, and the link that promotes account 2 will make notice 2.
+fn with_watches(scene: fn()) {
+  with_database(() => {
+    ask("watch 10 11 2")
+    ask("watch 1 2 4")
+    scene()
+  })
+}
+
+const watch_reads: List<Text> = ["db stats", "db notice 0", "db notice 2", "db export", "db verify"]
+
+table WatchChange | arguments: Str {
+  reach_goal      | "db add 2 13"
+  watch           | "db watch 1 2 3"
+  unwatch         | "db unwatch 1 2"
+  ack             | "db ack 2"
+  compact         | "db compact"
+}
+
+test "whatever fails, a request and its notices are saved together" with scenarios {
+  set_time_limit(120s)
+  change = each(WatchChange.all)
+  with_watches(() => check_all_or_nothing(change.arguments, reads: watch_reads))
+}
+
+test "a command that races the link that reaches a goal comes before it or after" with scenarios {
+  set_time_limit(120s)
+  other = each(WatchChange.all)
+  with_watches(() => check_concurrent("db add 2 13", other.arguments, reads: watch_reads))
+}
+
+// Returns input that's long enough for the pipeline, and the model's replies to it.
+fn long_watching_session() -> (Text, Text) {
+  var watcher = Watcher(Settings { threshold: 4, step_size: 1 }), rng = random.new(1)
+  var input = "", replies = ""
+  for turn in 0..6000 {
+    (request, line) = watcher.any_request(edit rng, turn)
+    input.add("{line}\n")
+    replies.add("{watcher.respond(request)}\n")
+  }
+
+  (input, replies)
+}
+
+const long_watching = long_watching_session()
+
+test "a long session with watches prints the model's replies, in one run or two" with scenarios {
+  (input, replies) = long_watching
+  expect replies.count(" notices=") > 100
+  cut = input.bytes[..each(input.size / 2, input.size)].find_last('\n') else panic("it has lines")
+  scenarios.run(main, autostart: false, () => {
+    ask("init --threshold 4 --step 1")
+    first = run_command("db run", input: input[..cut + 1])
+    second = run_command("db run", input: input[cut + 1..])
+    expect first.stdout + second.stdout == replies and ask("verify") == "ok"
   })
 }
