@@ -110,6 +110,12 @@ pub fn Graph.contacts(self, account: Number) -> List<Number> {
 
 // Those of `wanted` that are the account's contacts. It walks the smaller of the two.
 pub fn Graph.contacts_among(self, account: Number, wanted: Set<Number>) -> List<Number> {
+  claim if @is_sound() and not wanted.has(nobody) {
+    result.all_distinct(each => each) and every each: Number {
+      result.has(each) == (wanted.has(each) and @is_linked(account, each))
+    }
+  }
+
   claim if wanted.size <= @rows.heads[account].degree() { Hub.contacts_among never called }
 
   head = @rows.heads[account]
@@ -413,6 +419,8 @@ inline fn Graph.finish_update(
 
 // Counts an update's checks of watches in the totals, where the rest of its work is already.
 pub fn Graph.add_checks(edit self, work: Work, checks: Int) {
+  claim if (old self).is_sound() { @is_sound() and @has_links_of(old self) }
+
   @totals.work += checks
   @totals.max_work = max(@totals.max_work, 1 + work.moved + work.counts + checks)
 }

@@ -227,6 +227,11 @@ pub fn Hub.contacts(self) -> List<Number> {
 // This goes through the queue as well, which is at most a few times as long as the hub's size. It
 // doesn't copy `settled`, whose table may be left from a time when the hub was far larger.
 pub fn Hub.contacts_among(self, wanted: Set<Number>) -> List<Number> {
+  claim result.all_distinct(each => each)
+  claim every contact: Number {
+    result.has(contact) == (@has(contact) and wanted.has(contact))
+  }
+
   var order = Order { newer: @order.mentions().filter(contact => wanted.has(contact)) }
   order.catch_up(0)
   order.settled.keys()

@@ -17,18 +17,58 @@ pub fn Notices.new(acked: NoticeNumber = 0) -> Notices { Notices { acked } }
 // The number of the latest notice, whether or not it's still waiting.
 pub fn Notices.last_number(self) -> Int { @acked + @waiting.size }
 
-pub fn Notices.add(edit self, notice: Notice) { @waiting.push_back(notice) }
+// The notice that's waiting under this number.
+pub spec fn Notices.numbered(self, number: Int) -> Notice? {
+  @waiting.items().get(number - @acked - 1)
+}
+
+// Each notice of `before` still waits as it was, and any others have numbers that were never used.
+pub spec fn Notices.extends(self, before: Notices) -> Bool {
+  @acked == before.acked and @waiting.items() == before.waiting.items() + @since(before)
+}
+
+pub spec fn Notices.since(self, before: Notices) -> [Notice] {
+  @waiting.items()[min(before.waiting.items().size, @waiting.items().size)..]
+}
+
+pub fn Notices.add(edit self, notice: Notice) {
+  claim @acked == old @acked and @waiting.items() == (old @waiting).items() + [notice]
+
+  @waiting.push_back(notice)
+}
 
 // Returns the first waiting notice that has this number or a higher one, after its own number.
 pub fn Notices.first_from(self, lowest: NoticeNumber) -> (Int, Notice)? {
+  claim if result is some((found, notice)) { found >= lowest and @numbered(found) == notice }
+  claim every other: Int {
+    if other >= lowest and @numbered(other) is not none {
+      result is some((found, _)) and found <= other
+    }
+  }
+
   number = max(lowest, @acked + 1)
   (number, try @waiting.get(number - @acked - 1))
 }
 
 // Drops the waiting notices that have this number or a lower one. Returns false if there are none.
 pub fn Notices.ack(edit self, highest: NoticeNumber) -> Bool {
+  claim every number: Int {
+    @numbered(number) == if number <= highest { none } else { (old self).numbered(number) }
+  }
+
+  claim @acked + @waiting.size == old @acked + old @waiting.size
+  claim result == (@waiting.size < old @waiting.size)
+
   before = @acked
-  while @acked < highest and @waiting.pop_front() is not none { @acked += 1 }
+  while @acked < highest and not @waiting.is_empty() {
+    invariant before <= @acked <= max(before, highest)
+      and @acked + @waiting.size == before + old @waiting.size
+    invariant @waiting.items() == (old @waiting).items()[@acked - before..]
+
+    @waiting.pop_front()
+    @acked += 1
+  }
+
   @acked > before
 }
 
