@@ -14,7 +14,7 @@ import ./replies {
   Effect, Reply, add_new_notices, describe_change, describe_count, describe_notice,
 }
 import ./requests { Request, Verb }
-import ./watches { Goal, Watches }
+import ./watches { Goal, Watch, Watches }
 
 // A request whose accounts have been looked up.
 data Job { verb: Verb, low: Number, high: Number }
@@ -115,6 +115,54 @@ spec fn is_right(reply: Reply, verb: Verb, was_linked: Bool, shared: Int, thresh
   }
 }
 
+// Each watch has the exact count, and is kept under the numbers of its pair.
+pub spec fn are_watches_sound(directory: Directory, graph: Graph, watches: Watches) -> Bool {
+  watches.is_true_to(graph) and every a: Number {
+    every b: Number {
+      if watches.get(a, b) is some(watch) {
+        (one, other) = (directory.id_of(a), directory.id_of(b))
+        watch.pair.low == min(one, other) and watch.pair.high == max(one, other)
+      }
+    }
+  }
+}
+
+// What a job has to do to the watches and the notices. `graph` is as the job leaves it.
+spec fn is_right_for_watches(
+  now: Watches,
+  was: Watches,
+  job: Job,
+  request: Request,
+  graph: Graph,
+) -> Bool {
+  match job.verb {
+    :add | :remove => now.has_followed(was, graph, job.low, job.high)
+    :watch(goal) => if was.get(job.low, job.high)?.goal == goal {
+      identical(now, was)
+    } else {
+      Pair.of(request.low, request.high) is some(pair)
+        and now.has_started(
+          was,
+          job.low,
+          job.high,
+          Watch { pair, goal },
+          graph.true_count(job.low, job.high),
+        )
+    }
+    :unwatch => now.has_set(was, job.low, job.high, none) and identical(now.notices, was.notices)
+    :ack =>
+      identical(now.by_numbers, was.by_numbers) and now.notices.has_acked(was.notices, request.low)
+    else => identical(now, was)
+  }
+}
+
+spec fn highest_ack(asked: [Request]) -> Int {
+  claim result >= 0 and every request in asked { request.verb is not :ack or request.low <= result }
+
+  last = asked.last() else return 0
+  max(highest_ack(asked[..asked.size - 1]), if last.verb is :ack { last.low } else { 0 })
+}
+
 // Takes the batch through its first two stages.
 pub fn Batch.answer(
   edit self,
@@ -140,6 +188,15 @@ pub fn Batch.answer(
     @replies.size == old @requests.size and every at, request in old @requests {
       is_true_reply(@replies[at], request, old directory, old graph, (old @requests)[..at])
     }
+  }
+
+  claim if is_fit and are_watches_sound(old directory, old graph, old watches) {
+    are_watches_sound(directory, graph, watches)
+  }
+
+  // Nothing but an ack drops a notice or alters one, and no number comes round again.
+  claim if is_fit {
+    watches.notices.has_kept(old watches.notices, highest_ack(old @requests))
   }
 
   @look_up(edit directory)
@@ -205,7 +262,7 @@ inline fn look_up_one(request: Request, guess: (Number, Number), edit directory:
     extends(directory, old directory)
       and directory.is_number_of(request.low, result.low)
       and directory.is_number_of(request.high, result.high)
-      and (request.verb is not :add or (result.low != nobody and result.high != nobody))
+      and (request.verb is not :add | :watch(_) or (result.low != nobody and result.high != nobody))
   }
 
   var job = Job { verb: request.verb, low: guess.0, high: guess.1 }
@@ -264,7 +321,17 @@ pub simd fn Batch.apply(edit self, edit graph: Graph, edit watches: Watches) {
     every at, job in @jobs { answers(@replies[at], job, old graph, @jobs[..at]) }
   }
 
+  spec are_watches_fit = is_fit and (old watches).is_true_to(old graph)
+  claim if are_watches_fit {
+    watches.is_true_to(graph) and has_pairs_from(watches, old watches, @jobs, @requests)
+  }
+
+  claim if are_verbs_kept(old @jobs, old @requests) {
+    watches.notices.has_kept(old watches.notices, highest_ack(@requests))
+  }
+
   graph.grow_to(@numbers)
+  proof if are_watches_fit { watches.stay_true(old graph, graph) }
   @replies.clear()
   @lines.clear()
   (@watch_changes, @watch_work) = (0, 0)
@@ -275,6 +342,14 @@ pub simd fn Batch.apply(edit self, edit graph: Graph, edit watches: Watches) {
     invariant @replies.size == at and graph.settings == old graph.settings
     invariant if is_fit {
       graph.is_sound() and has_links_after(graph, old graph, jobs[..at])
+    }
+
+    invariant if are_watches_fit {
+      watches.is_true_to(graph) and has_pairs_from(watches, old watches, jobs[..at], @requests)
+    }
+
+    invariant if are_verbs_kept(jobs, @requests) {
+      watches.notices.has_kept(old watches.notices, highest_ack(@requests))
     }
 
     if at % group_size == 0 { prefetch(jobs[at..], graph) }
@@ -320,13 +395,32 @@ inline fn Batch.perform(
     )
   }
 
+  spec are_watches_fit = is_fit and (old watches).is_true_to(old graph)
+  claim if are_watches_fit { watches.is_true_to(graph) }
+  claim if are_watches_fit and at < @requests.size {
+    is_right_for_watches(watches, old watches, job, @requests[at], graph)
+  }
+
+  claim watches.notices.has_kept(
+    old watches.notices,
+    if job.verb is :ack { @requests[at].low } else { 0 },
+  )
+
   match job.verb {
     :add => {
       outcome = graph.add(job.low, job.high, () => @ids(at))
+      proof if are_watches_fit {
+        watches.see_update(old graph, graph, job.low, job.high, true)
+      }
+
       @finish_update(:added, job, outcome, edit graph, edit watches)
     }
     :remove => {
       outcome = graph.remove(job.low, job.high, () => @ids(at))
+      proof if are_watches_fit {
+        watches.see_update(old graph, graph, job.low, job.high, false)
+      }
+
       @finish_update(:removed, job, outcome, edit graph, edit watches)
     }
     :step => {
@@ -365,10 +459,24 @@ inline fn Batch.finish_update(
   edit graph: Graph,
   edit watches: Watches,
 ) -> Reply {
+  spec is_fit = (old graph).is_sound()
+    and if outcome is none {
+      (old watches).is_true_to(old graph)
+    } else {
+      (old watches).are_behind(old graph, job.low, job.high, effect is :added)
+    }
+
+  claim if is_fit {
+    watches.is_true_to(graph) and watches.has_followed(old watches, graph, job.low, job.high)
+  }
+
+  claim watches.notices.extends(old watches.notices)
+
   if outcome is some(work) and not watches.by_numbers.is_empty() {
     return @check_watches(effect, job, work, edit graph, edit watches)
   }
 
+  proof if is_fit { watches.need_no_following(graph, job.low, job.high) }
   @report(effect, outcome, edit graph)
 }
 

@@ -31,6 +31,23 @@ pub spec fn Notices.since(self, before: Notices) -> [Notice] {
   @waiting.items()[min(before.waiting.items().size, @waiting.items().size)..]
 }
 
+// Just the notices of `before` up to this number are gone.
+pub spec fn Notices.has_acked(self, before: Notices, highest: Int) -> Bool {
+  @acked + @waiting.size == before.acked + before.waiting.size and every number: Int {
+    @numbered(number) == if number <= highest { none } else { before.numbered(number) }
+  }
+}
+
+// Under each number that `before` had used is the same notice, or else one that was acked is gone.
+pub spec fn Notices.has_kept(self, before: Notices, highest_acked: Int) -> Bool {
+  last_number = before.acked + before.waiting.size
+  @acked + @waiting.size >= last_number and every number: Int {
+    number > last_number
+      or @numbered(number) == before.numbered(number)
+      or (number <= highest_acked and @numbered(number) is none)
+  }
+}
+
 pub fn Notices.add(edit self, notice: Notice) {
   claim @acked == old @acked and @waiting.items() == (old @waiting).items() + [notice]
 
@@ -52,11 +69,7 @@ pub fn Notices.first_from(self, lowest: NoticeNumber) -> (Int, Notice)? {
 
 // Drops the waiting notices that have this number or a lower one. Returns false if there are none.
 pub fn Notices.ack(edit self, highest: NoticeNumber) -> Bool {
-  claim every number: Int {
-    @numbered(number) == if number <= highest { none } else { (old self).numbered(number) }
-  }
-
-  claim @acked + @waiting.size == old @acked + old @waiting.size
+  claim @has_acked(old self, highest)
   claim result == (@waiting.size < old @waiting.size)
 
   before = @acked

@@ -2,7 +2,7 @@
 import bytes { Bytes }
 import parallel
 import ./accounts { Account, Pair }
-import ./batch { are_sound, is_linked }
+import ./batch { are_sound, are_watches_sound, is_linked }
 import ./directory { Directory, unused }
 import ./engine { Engine, Settings, Totals }
 import ./graph { Graph }
@@ -52,6 +52,7 @@ fn map_group<T: Any, U, E>(group: [T], f: pure fn(T) -> U fails E) -> List<U> {
 
 pub fn State.new(settings: Settings, seed: u64) -> State {
   claim are_sound(result.directory, result.graph)
+  claim are_watches_sound(result.directory, result.graph, result.watches)
   claim every a: Account {
     every b: Account { not is_linked(result.directory, result.graph, a, b) }
   }
@@ -66,6 +67,10 @@ pub fn State.placeholder() -> State { State(Settings { threshold: 4, step_size: 
 pub fn State.forget_emptied(edit self) {
   spec is_fit = are_sound(old @directory, old @graph)
   claim if is_fit { are_sound(@directory, @graph) }
+  claim if is_fit and are_watches_sound(old @directory, old @graph, old @watches) {
+    are_watches_sound(@directory, @graph, @watches)
+  }
+
   claim every a: Account {
     every b: Account {
       if is_fit {

@@ -89,6 +89,7 @@ pub fn Watches.ack(edit self, highest: NoticeNumber) -> Bool { @notices.ack(high
 
 // Call this once the graph has added or removed the link. Returns the update's `checks`.
 pub fn Watches.follow(edit self, graph: Graph, a: Number, b: Number, is_added: Bool) -> Int {
+  claim @notices.extends(old @notices)
   claim if (old self).are_behind(graph, a, b, is_added) { @is_true_to(graph) }
   claim if (old self).are_behind(graph, a, b, is_added) { @has_followed(old self, graph, a, b) }
 

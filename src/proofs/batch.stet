@@ -23,7 +23,7 @@ spec fn Job.changes(self, a: Number, b: Number) -> Bool {
 
 spec fn Job.is_valid(self) -> Bool {
   match @verb {
-    :add => @low != @high and @low != nobody and @high != nobody
+    :add | :watch(_) => @low != @high and @low != nobody and @high != nobody
     :count => @low != @high or @low == nobody
     else => true
   }
@@ -65,7 +65,7 @@ proof fn answers_after(reply: Reply, job: Job, first: Graph, earlier: [Job], now
 // The id had a number by the time of the request that follows `earlier`.
 spec fn is_known(directory: Directory, earlier: [Request], id: Account) -> Bool {
   directory.number_of(id) != nobody or any request in earlier {
-    request.verb is :add and (request.low == id or request.high == id)
+    (request.verb is :add | :watch(_)) and (request.low == id or request.high == id)
   }
 }
 
@@ -93,7 +93,7 @@ spec fn stands_for(
   earlier: [Request],
 ) -> Bool {
   job.verb == request.verb
-    and (job.verb is not :add or (job.low != nobody and job.high != nobody))
+    and (job.verb is not :add | :watch(_) or (job.low != nobody and job.high != nobody))
     and names(job.low, request.low, before, after, earlier)
     and names(job.high, request.high, before, after, earlier)
 }
@@ -287,4 +287,24 @@ proof fn state_follows_ids(
   } by {
     numbers_follow_ids(jobs, asked, before, after, first, jobs.size, n, m)
   }
+}
+
+// Each watch has the pair that it had, or else that of a request that set it.
+spec fn has_pairs_from(now: Watches, first: Watches, jobs: [Job], asked: [Request]) -> Bool {
+  every a: Number {
+    every b: Number {
+      if now.get(a, b) is some(watch) {
+        first.get(a, b)?.pair == watch.pair or any at, job in jobs {
+          job.verb is :watch(_)
+            and ((a == job.low and b == job.high) or (a == job.high and b == job.low))
+            and (at >= asked.size
+              or (asked[at].low == watch.pair.low and asked[at].high == watch.pair.high))
+        }
+      }
+    }
+  }
+}
+
+spec fn are_verbs_kept(jobs: [Job], asked: [Request]) -> Bool {
+  jobs.size == asked.size and every at, job in jobs { job.verb == asked[at].verb }
 }

@@ -43,7 +43,51 @@ pub spec fn Watches.are_behind(self, graph: Graph, a: Number, b: Number, is_adde
   }
 }
 
-pub proof fn Watches.fall_behind(
+pub proof fn Watches.see_update(
+  self,
+  before: Graph,
+  graph: Graph,
+  a: Number,
+  b: Number,
+  is_added: Bool,
+) {
+  require before.is_sound(), graph.is_sound(), @is_true_to(before)
+  require every x: Number {
+    every y: Number {
+      graph.is_linked(x, y)
+        == if (x == a and y == b) or (x == b and y == a) {
+          is_added
+        } else {
+          before.is_linked(x, y)
+        }
+    }
+  }
+
+  claim if before.is_linked(a, b) == is_added {
+    @is_true_to(graph)
+  } else {
+    @are_behind(graph, a, b, is_added)
+  }
+
+  before.links_are_mutual(a, b)
+  if before.is_linked(a, b) == is_added {
+    @stay_true(before, graph)
+  } else {
+    @fall_behind(before, graph, a, b, is_added)
+  }
+}
+
+pub proof fn Watches.stay_true(self, before: Graph, graph: Graph) {
+  require @is_true_to(before), graph.has_links_of(before)
+  claim @is_true_to(graph)
+}
+
+pub proof fn Watches.need_no_following(self, graph: Graph, a: Number, b: Number) {
+  require @is_true_to(graph)
+  claim @has_followed(self, graph, a, b)
+}
+
+proof fn Watches.fall_behind(
   self,
   before: Graph,
   graph: Graph,
