@@ -242,11 +242,6 @@ pub simd fn Batch.look_up(edit self, edit directory: Directory) {
     }
 
     for at, request in group {
-      invariant if is_fit {
-        extends(directory, old directory)
-          and are_looked_up(@jobs, @requests[..@jobs.size], old directory, directory)
-      }
-
       job = look_up_one(request, guesses[at], edit directory)
 
       @jobs.push(job)

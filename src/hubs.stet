@@ -406,9 +406,6 @@ inline fn Filter.find_suspects(self, contacts: [Number], edit out: [u32]) -> Siz
     while found != 0 {
       invariant at <= done <= min(at + lanes, contacts.size) and 0 <= suspects <= done
       invariant out[..suspects] == contacts[..done].filter(each => perhaps_has(@words, each))
-      invariant every i in at + lanes..contacts.size + lanes {
-        (out[i] == 0) == is_suspect(@words, contacts, i)
-      }
 
       invariant every k in 0..32 {
         is_set(found, k) == (k < lanes and at + k >= done and is_suspect(@words, contacts, at + k))

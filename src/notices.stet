@@ -74,10 +74,6 @@ pub fn Notices.ack(edit self, highest: NoticeNumber) -> Bool {
 
   before = @acked
   while @acked < highest and not @waiting.is_empty() {
-    invariant before <= @acked <= max(before, highest)
-      and @acked + @waiting.size == before + old @waiting.size
-    invariant @waiting.items() == (old @waiting).items()[@acked - before..]
-
     @waiting.pop_front()
     @acked += 1
   }

@@ -170,22 +170,6 @@ proof fn numbers_follow_ids(
   }
 }
 
-proof fn known_ids_have_numbers(
-  jobs: [Job],
-  asked: [Request],
-  before: Directory,
-  after: Directory,
-  done: Int,
-  id: Account,
-) {
-  require before.is_sound(),
-    extends(after, before),
-    are_looked_up(jobs, asked, before, after),
-    0 <= done <= jobs.size
-  require is_known(before, asked[..done], id)
-  claim after.number_of(id) != nobody
-}
-
 // What a job's number is linked to is what its request's id is linked to.
 proof fn job_follows_id(
   jobs: [Job],
@@ -275,8 +259,6 @@ proof fn state_follows_ids(
     )
     if is_linked_after(before, first, asked, a, b) {
       only_known_ids_have_links(before, first, asked, a, b)
-      known_ids_have_numbers(jobs, asked, before, after, jobs.size, a)
-      known_ids_have_numbers(jobs, asked, before, after, jobs.size, b)
     }
   }
 

@@ -70,11 +70,7 @@ pub proof fn Watches.see_update(
   }
 
   before.links_are_mutual(a, b)
-  if before.is_linked(a, b) == is_added {
-    @stay_true(before, graph)
-  } else {
-    @fall_behind(before, graph, a, b, is_added)
-  }
+  if before.is_linked(a, b) != is_added { @fall_behind(before, graph, a, b, is_added) }
 }
 
 pub proof fn Watches.stay_true(self, before: Graph, graph: Graph) {
@@ -112,8 +108,6 @@ proof fn Watches.fall_behind(
 
   claim @are_behind(graph, a, b, is_added)
 
-  graph.links_are_mutual(a, b)
-  before.links_are_mutual(a, b)
   prove every x: Number {
     every y: Number {
       is_changed = counts_toward(graph, a, b, x, y) or counts_toward(graph, b, a, x, y)
@@ -151,12 +145,10 @@ proof fn count_after_link(
   claim graph.true_count(x, y)
     == before.true_count(x, y) + if is_changed { change_of(is_added) } else { 0 }
 
+  // Only this contact can have joined or left those that the two share.
   for_both = if x == a or y == a { b } else { a }
-  before.links_are_mutual(a, b)
   graph.links_are_mutual(a, a)
-  graph.links_are_mutual(b, b)
   graph.links_are_mutual(for_both, x)
-  graph.links_are_mutual(for_both, y)
   count_differs_on(
     for_both,
     each => graph.is_linked(x, each) and graph.is_linked(y, each),
