@@ -48,13 +48,14 @@
   safe to send it again.
 - Programs wait for their turns with no time limit, and say so after 10 s. Loading the file is part
   of a turn. To let others in, a `run` or a `settle` that has been busy for about 200 ms finishes the
-  lines that are under way, and stands back for 4 ms. With bulk input, that's some 20,000 lines.
+  lines that are under way, and stands back for 4 ms. With bulk input, that's some 20,000 lines,
+  however many `checks` each of them takes.
 - A snapshot is taken between turns once the journal is long, and sooner by a program that has changed
   something and is ending. Later requests and the exit wait for it, which no `work` includes. If it
   fails, that's logged, and the updates stand.
 - Now and then an update also regrows a list, a hash table or a filter, which its `work` doesn't
   include. That takes a few milliseconds for an account with a million links, and about 30 ms for
-  each million accounts when their number has doubled.
+  each million accounts when their number has doubled. The tables of watches and notices regrow too.
 - Every command needs permission to write, since any of them may have to recover. After a kill or a
   power cut, that can take room for a second copy of the file, and until there is, even counts fail.
 - An open `run` doesn't notice damage to what it has already read. It goes on reporting updates as

@@ -1,7 +1,8 @@
 # mutuals
 
 A storage engine that keeps exact counts of the contacts that any two accounts share, while links
-are added and removed. Build it with `stet build -o mutuals`.
+are added and removed, and makes a notice when a watched pair reaches its goal. Build it with
+`stet build -o mutuals`.
 
     $ ./mutuals db init --threshold 4 --step 2
     $ printf 'add 1 %s\n' 10 11 12 13 | ./mutuals db run
@@ -19,6 +20,14 @@ are added and removed. Build it with `stet build -o mutuals`.
     4 plan=lookup work=1
     $ ./mutuals db add 13 2
     unchanged
+    $ ./mutuals db watch 1 2 5
+    watching count=4
+    $ printf 'add %s 14\n' 1 2 | ./mutuals db run | tail -1
+    added work=3 moved=0 counts=1 checks=1 notices=1..1
+    $ ./mutuals db notice 0
+    notice=1 a=1 b=2 count=5
+    $ ./mutuals db ack 1
+    acked waiting=0
 
 ## Commands
 Each is `mutuals DB COMMAND`, where DB is a folder. An account is a number from 0 to 2^63 - 1.
@@ -29,24 +38,36 @@ Each is `mutuals DB COMMAND`, where DB is a folder. An account is a number from 
 | `add A B`, `remove A B` | Changes a link, takes one step of any move, and reports the work. |
 | `count A B` | Prints how many contacts the two share, the plan that it used, and its work. |
 | `show A` | Prints an account's class, its links, and how many of them the stored counts cover. |
+| `watch A B N` | Watches a pair for a goal of N shared contacts, from 1 to 1000000000, and prints its count. Another goal starts the watch afresh, and the same one is `unchanged`. |
+| `unwatch A B` | Drops the pair's watch. Its notices stay. |
+| `notice K` | Prints the first waiting notice numbered K or higher, or `none`. K is from 0 to 2^63 - 1. |
+| `ack K` | Drops the waiting notices numbered K or lower, and prints how many are left. |
 | `step`, `settle` | Take one step of a move, or all that are left. Updates do this too. |
-| `stats` | Prints sizes, and the work done since `init`. |
-| `run` | Answers `add`, `remove`, `count`, `show`, `step` and `stats` from standard input, a line for each. |
-| `verify` | Recomputes the stored counts, the classes, the filters and the indexes from the links, and compares. |
+| `stats` | Prints sizes, and the work done since `init`. It ends with `watches=W waiting=Q` while there's a watch or a waiting notice. |
+| `run` | Answers `add`, `remove`, `count`, `show`, `watch`, `unwatch`, `notice`, `ack`, `step` and `stats` from standard input, a line for each. |
+| `verify` | Recomputes the stored counts, the classes, the filters, the indexes and the watches' counts from the links, and compares. |
 | `compact` | Rewrites the file as one snapshot. This also happens by itself. |
-| `export` | Prints every link as input for `run`, as for a database with another threshold. |
+| `export` | Prints every link and then every watch as input for `run`, as for a database with another threshold. It leaves out notices, and whether a watch is armed. |
 
 An update's `work` is 1 for the link, plus the contacts that its step `moved`, plus its changes to
-stored `counts`. Any account that it gave a new class follows, as in `2:promoting`. The exit code is
-2 for a bad request, and 1 if the database or the output fails.
+stored `counts`, plus its `checks` of watches, which are printed unless they're 0. Any notices that
+it made follow, as in `notices=3..5`, and then any account that it gave a new class, as in
+`2:promoting`. The exit code is 2 for a bad request, and 1 if the database or the output fails.
+
+A watch starts *armed*. As soon as its count is at least its goal, even when it's first set, it makes
+one notice and is disarmed. It's armed again once its count is under half its goal. Notices are
+numbered from 1, and those from one update are in the order of their pairs. A watch's accounts need
+no links.
 
 Each command loads the whole database into memory, so a service should keep one `run` open. Other
 commands can use the database meanwhile. On a 4-core test machine, `run` takes 0.3 s to add 5 million
 links among a million accounts, and 0.7 s to reopen them and answer 5 million mixed lines, in 135 MB.
-The file is 53 MB, and opening it takes 40 ms. `slow/load.py` times all that.
+The file is 53 MB, and opening it takes 40 ms. `slow/load.py` times all that. A million watches add
+about 1 s to opening, 25 MB to the file, and 150 to 500 MB of memory, by how many accounts they name.
 
 A file from the first version opens as it is, and `compact` makes it as quick to open as a new one.
-The first version can't read a file once this one has changed it.
+The first version can't read a file once this one has changed it, and a version from before
+watches may refuse a file that has ever had one.
 
 ## How it works
 An account turns *heavy* when it reaches the threshold, and *light* again when it's down to half.
@@ -73,6 +94,10 @@ Those two files are the *plain* engine. The program runs a fast one that does th
 heavy account's contacts through a bitmap or a Bloom filter. When input comes in bulk, five threads
 read, look up, apply, save and print it (src/pipeline.stet).
 
+Each watch keeps its own count (src/watches.stet). A link between A and B changes A's count with each
+of B's other contacts, so an update walks A's watches or B's contacts, whichever are fewer, and then
+does the same the other way round. `checks` is the sum of those two sizes, leaving out the link itself.
+
 The one file, DB/journal, holds a snapshot and then checksummed batches of changes
 (src/journal.stet). A reply is printed only once its batch has been synced.
 
@@ -87,23 +112,36 @@ command starts from one.
   a move. It reports work of at most 3 × threshold + 1. This is for thresholds up to a billion.
 - The links are just what the adds and removes made them. One of those is `unchanged` exactly when
   the link was already as asked.
+- Each watch is left with the exact count for its pair. None is left armed at its goal, or disarmed
+  under half of it.
+- A waiting notice stays as it is unless the batch acks its number or a higher one, and no number is
+  given to a second notice.
+
+**Proved,** for each request (`Batch.perform`, in the words of src/watch_rules.stet):
+- An update makes one notice for each armed watch that it takes to its goal, with the exact count, and
+  no others. They're in the order of their pairs. This holds in any class, and during a move.
+- Notices disarm their watches, and an update arms a watch again just when it's under half its goal.
+- A `watch` with a new goal starts armed, and makes a notice just if the count is at the goal already.
+  With the same goal it changes no watch. `unwatch` drops just that watch, and no notice.
+- `ack` drops just the notices up to its number, and no other request changes a watch or a notice.
 
 **Proved,** for each change and count (src/graph.stet and src/graph_rules.stet):
 - Adding an existing link, or removing a missing one, changes nothing in the graph.
 - An account starts toward heavy just when its real number of links reaches the threshold, and toward
   light just when that's down to half. No two changes in a row can turn it around and back.
-- No count is stored for a pair that has a light account in it, and a count of two heavy accounts
-  reports work of 1.
+- Apart from a watch's, no count is stored for a pair that has a light account in it. A count of two
+  heavy accounts reports work of 1.
 - A change moves at most one step's worth of contacts. The `moved` and `counts` that it reports are
   the numbers of contacts that it moved, and of changes that it made to stored counts.
 - Each `step` takes what it moved off the contacts that are left to move, and no move gets longer
   unless it turns around. So steps alone finish every move.
 - Storing or dropping a contact makes at most 17 of the changes that a heavy account has put off
   (src/hubs.stet). No request calls the functions that list all of its stored contacts, except to
-  regrow its filter.
+  regrow its filter, or when it has fewer links than the watches that an update has to check.
 
 **Proved,** around the engine:
-- Freeing the numbers of accounts that have no links left changes no link.
+- Freeing the numbers of accounts that have no links left changes no link, and takes none from a watch.
+- The search for the first waiting notice from a number on finds just that one.
 - The fast reading of whole request lines gives what the plain one does.
 - `Database.answer` returns a batch that has counted a change only after a record was written and
   synced. That it counts every change, and that the record lists them, is only tested.
@@ -112,9 +150,10 @@ command starts from one.
 
 **Only tested:**
 - That the engine that's read from the file is the one that was saved, and that no reported update
-  is lost. That's tried with simulated kills, power cuts, failing disks and concurrent runs, with real
+  or notice is lost. That's tried with simulated kills, power cuts, failing disks and concurrent runs, with real
   kills during moves and bulk input, and with files from both versions. Of a snapshot, only a hub's
-  history and the rebuilding of the directory are proved, and of a record, only one change's ids.
+  history and the rebuilding of the directory are proved, and of a record, only the numbers that
+  stand for one change.
 - That a damaged file is refused, by changing each byte of one in turn, and pairs of bytes. NOTES.md
   says which damage isn't.
 - That a busy program lets others have their turns.
@@ -126,10 +165,14 @@ command starts from one.
   though never one that's over the threshold.
 - That the fast engine gives the plain one's replies in full, and moves contacts in the same order, on
   generated graphs that fill and drain, with up to 2,400 heavy accounts.
+- The replies about watches and notices, an update's `checks`, and the totals that include them. Those
+  are compared with a model that recounts every watch after each change. That an update's time doesn't
+  grow beyond its `checks` is tried with a million watches and a million links, in test/watches.py.
 - The plain reading of lines, the joining of one that's split between reads, and the way from a
   change's `moved` and `counts` to its reply.
 - The printing of replies, and `show`, `stats`, `export` and `verify`.
 
 **Checked at run time:** every frame's checksum when it's read. `verify` checks that each link is at
 both its ends, and checks the stored counts, the classes, the bitmaps, the Bloom filters, the row
-positions and the numbers of accounts and links against those. It can't check the totals of past work.
+positions, the numbers of accounts and links, and each watch's count and arming against those. It
+can't check the totals of past work, or the notices.

@@ -32,8 +32,8 @@ pub type Batch {
   pub readonly changes: Size = 0,
   pub readonly work: Int = 0,
 
-  // How many of those were a `watch`, an `unwatch` or an `ack`, and the work of their counts, which
-  // isn't reported.
+  // How many of the changes were a `watch`, an `unwatch` or an `ack`, and the work of their counts,
+  // which isn't reported.
   pub readonly watch_changes: Size = 0,
   pub readonly watch_work: Int = 0,
 }

@@ -1,4 +1,5 @@
-// Gives each account that has a link a small number, so that the graph can be kept in plain lists.
+// Gives each account that has a link or a watch a small number, so that the graph can be kept in
+// plain lists.
 part proofs/directory
 
 import masks
