@@ -146,11 +146,11 @@ proof fn count_after_link(
     == before.true_count(x, y) + if is_changed { change_of(is_added) } else { 0 }
 
   // Only this contact can have joined or left those that the two share.
-  for_both = if x == a or y == a { b } else { a }
+  contact = if x == a or y == a { b } else { a }
   graph.links_are_mutual(a, a)
-  graph.links_are_mutual(for_both, x)
+  graph.links_are_mutual(contact, x)
   count_differs_on(
-    for_both,
+    contact,
     each => graph.is_linked(x, each) and graph.is_linked(y, each),
     each => before.is_linked(x, each) and before.is_linked(y, each),
   )
