@@ -1,9 +1,11 @@
 # Notes
 
 ## Open questions about the spec
-- **Should the reply to a line that isn't understood name the four requests about watches?** We
-  assume not, since without watches every answer has to be as before. Only a line that starts with
-  one of their words is told how they're written.
+- **May `count A B N` name nobody when both accounts are heavy?** We assume so, since it's asked for
+  "up to N" and rule 5 has to hold. A stored count doesn't say who it covers. Finding that out would
+  walk a popular account's contacts, and keeping it would store every heavy pair's shared contacts.
+  So a count chooses only from the lists that it compares anyway, and its `work` stays true and the
+  same. That goes by class, so it also holds for a heavy account that has shrunk below the threshold.
 
 ## Rules that must always hold
 1. Every count is exact, whatever classes the two accounts are in, even partway through a move.
@@ -22,6 +24,8 @@
 9. A notice is saved with the request that made it, and waits unaltered until it's acked, through any
    kill or compaction. Its number is never used again.
 10. Without watches or notices, every answer is what it was before there were any, and as fast.
+11. Each account that a count names is a contact of both at that moment, and none is named twice.
+12. A count is the same with N as without it, and one without N pays nothing for names.
 
 ## Other rules
 - A link has no direction. It makes each account a contact of the other, and the count for two
@@ -31,6 +35,13 @@
   numbered in 32 bits there, so 4 billion can have links or watches at once.
 - An account needs no creating, and one with no links is light and shares nothing. It can't be linked
   to itself or counted against itself.
+- A count with N takes no step, writes nothing, and alters no watch, no notice and nothing in `stats`.
+- A count chooses its names from the shared contacts that the pair's stored count doesn't cover. That's
+  all of them if either account is light, none if both are heavy, and otherwise depends on how far
+  the move has got.
+- The reply to a line that isn't understood names neither the requests about watches nor a count's N,
+  and a count with a fourth number gets that reply. A bad N has its own message, and so has a
+  malformed line that starts with a word about watches.
 - The threshold is at least 4, and half of an odd one is rounded down.
 - An update that changes nothing takes no step, isn't written, and isn't counted in `stats`.
 - Half of an odd goal isn't rounded, so a watch for 5 is armed again at 2, and one for 1 at 0.
