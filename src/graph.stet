@@ -212,6 +212,15 @@ pub inline fn Graph.count(edit self, a: Number, b: Number) -> Answer {
   @count_by_parts(small, large)
 }
 
+// The contacts that two accounts share, apart from those that their stored count covers. Like a
+// count, it walks only loose contacts, which are few however popular the two are.
+pub fn Graph.loose_shared(self, a: Number, b: Number) -> List<Number> {
+  (small, large) = @by_degree(a, b)
+  found = @rows.loose(small).filter(each => @rows.has_loose(large, each) or @stores(large, each))
+  if not @rows.heads[small].has_hub() { return found }
+  found + @rows.loose(large).filter(each => @stores(small, each))
+}
+
 // Counts the account's loose contacts that the holder stores.
 inline fn Graph.probe(edit self, account: Number, holder: Number) -> Int {
   claim identical(self, Graph { ..old self, scratch: @scratch })

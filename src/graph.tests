@@ -2,6 +2,7 @@ import random
 import ./comparison { expect_same_state }
 import ./directory { unused }
 import ./engine { Change, Engine, Report }
+import ./plain_replies { nameable }
 
 // Here an account's id is its number.
 fn Graph.apply(edit self, change: Change) -> Report? {
@@ -40,6 +41,8 @@ fn compare(settings: Settings, ids: [Int], popular: Int, turns: Int, seed: Int) 
     other = Pair.of(a, ids[rng.below(ids.size)]) else pair
     for asked in [pair, other] {
       expect graph.count(u32(asked.high), u32(asked.low)) == plain.count(asked)
+      expect graph.loose_shared(u32(asked.high), u32(asked.low)).map(each => Account(each)).sorted()
+        == nameable(plain, asked.low, asked.high)
     }
 
     if turn % (turns / 6) == 0 { expect_same_state(graph, ids_by_number, plain) }
@@ -98,6 +101,7 @@ test "nobody shares nothing, and has no link to remove" {
   expect graph.count(2, nobody) == Answer { count: 0, plan: :intersect, work: 0 }
   expect graph.count(nobody, 1) == Answer { count: 0, plan: :probe, work: 0 }
   for other in [nobody, 1, 2, 9] {
+    expect graph.loose_shared(nobody, other).is_empty()
     expect graph.remove(nobody, other, () => panic("nothing changes")) is none
     expect graph.remove(other, nobody, () => panic("nothing changes")) is none
   }

@@ -25,6 +25,17 @@ pub fn respond(edit engine: Engine, request: Request) -> Text {
   describe_change(change, report)
 }
 
+// The shared contacts that a count may name, in rising order.
+pub fn nameable(engine: Engine, a: Account, b: Account) -> List<Account> {
+  view = engine.view
+  var contacts = List<Account>()
+  if view.loose.rows.get(a) is some(row) { contacts.extend(row.keys()) }
+  if view.stored.rows.get(a) is some(row) { contacts.extend(row.keys()) }
+  contacts.retain(each => view.has_contact(b, each))
+  contacts.retain(each => not (view.stored.has(a, each) and view.stored.has(b, each)))
+  contacts.sorted()
+}
+
 fn describe_change(change: Change, report: Report, checks: Int = 0, notices: Str = "") -> Text {
   verb = match change {
     :add(_) => "added"
