@@ -9,6 +9,7 @@ import ./classes { Class }
 import ./directory { Directory }
 import ./graph { Graph, Work }
 import ./hubs { Hub }
+import ./names { NamedCount, count_and_name }
 import ./numbers { Number, all_numbers, nobody }
 import ./replies {
   Effect, Reply, add_new_notices, describe_change, describe_count, describe_notice,
@@ -27,6 +28,7 @@ pub type Batch {
 
   replies: List<Reply> = [],
   lines: List<Text> = [],
+  named: List<NamedCount> = [],
 
   // How many of the requests changed something, and the sum of the work that they reported.
   pub readonly changes: Size = 0,
@@ -201,7 +203,7 @@ pub fn Batch.answer(
 
   @look_up(edit directory)
 
-  @apply(edit graph, edit watches)
+  @apply(directory, edit graph, edit watches)
   proof if is_fit {
     state_follows_ids(@jobs, @requests, old directory, directory, old graph, graph)
     prove every at, request in @requests {
@@ -299,7 +301,10 @@ inline fn prefetch(jobs: [Job], graph: Graph) {
   }
 }
 
-pub simd fn Batch.apply(edit self, edit graph: Graph, edit watches: Watches) {
+pub fn Batch.asks_for_names(self) -> Bool { @jobs.any(job => job.verb is :count_and_name(_)) }
+
+// It reads the directory only if the batch asks for names.
+pub simd fn Batch.apply(edit self, directory: Directory, edit graph: Graph, edit watches: Watches) {
   // No request goes through all of a heavy account's contacts, but to regrow its filter, or if
   // they're fewer than the watches that an update would have to check instead.
   claim never uses hubs.Order.mentions except [Hub.regrow_filter, Hub.contacts_among]
@@ -329,6 +334,7 @@ pub simd fn Batch.apply(edit self, edit graph: Graph, edit watches: Watches) {
   proof if are_watches_fit { watches.stay_true(old graph, graph) }
   @replies.clear()
   @lines.clear()
+  @named.clear()
   (@watch_changes, @watch_work) = (0, 0)
   (updates_before, work_before) = (graph.totals.updates, graph.totals.work)
   var steps = 0
@@ -349,7 +355,7 @@ pub simd fn Batch.apply(edit self, edit graph: Graph, edit watches: Watches) {
 
     if at % group_size == 0 { prefetch(jobs[at..], graph) }
     spec before = graph
-    reply = @perform(at, job, edit graph, edit watches, edit steps)
+    reply = @perform(at, job, directory, edit graph, edit watches, edit steps)
     proof if is_fit { answers_after(reply, job, old graph, jobs[..at], before) }
 
     @replies.push(reply)
@@ -364,6 +370,7 @@ inline fn Batch.perform(
   edit self,
   at: Size,
   job: Job,
+  directory: Directory,
   edit graph: Graph,
   edit watches: Watches,
   edit steps: Int,
@@ -429,6 +436,10 @@ inline fn Batch.perform(
       } else {
         @write(describe_count(answer), false)
       }
+    }
+    :count_and_name(limit) => {
+      @named.push(count_and_name(directory, edit graph, job.low, job.high, limit))
+      :named(u32(@named.size - 1))
     }
     :show => @write(describe_account(graph, job.low), false)
     :stats => @write(describe_totals(graph, watches), false)
@@ -583,4 +594,4 @@ pub inline fn Batch.each_change(self, visit: fn(Request)) {
   }
 }
 
-pub fn Batch.print(self, edit out: List<u8>) { replies.print(@replies, @lines, edit out) }
+pub fn Batch.print(self, edit out: List<u8>) { replies.print(@replies, @lines, @named, edit out) }

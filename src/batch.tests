@@ -1,17 +1,19 @@
 import random
 import ./comparison { expect_same_state }
 import ./engine { Engine, Settings }
+import ./names { NameLimit }
 import ./plain_replies { respond }
 
 // Account 0 is among these, though a request that names no account has zeros too.
 fn any_request(edit rng: random.Rng, accounts: Int, is_filling: Bool) -> Request {
   (a, b) = (rng.below(5) * (Int.max_value() / 4), rng.below(accounts) * (Int.max_value() / 40))
   {
-    match rng.below(20) {
+    match rng.below(24) {
       0 => Request { verb: :step }
       1 => Request { verb: :stats }
       2 => requests.show(b)
       3..=7 => requests.about_pair(:count, a, b)
+      20..=23 => requests.about_pair(:count_and_name(NameLimit(1 + rng.below(10))), a, b)
       draw => requests.about_pair(if (draw > 8) == is_filling { :add } else { :remove }, a, b)
     }
   } catch reason {
@@ -43,7 +45,7 @@ test "batches print what the plain engine does" (
     }
 
     batch.look_up(edit directory)
-    batch.apply(edit graph, edit watches)
+    batch.apply(directory, edit graph, edit watches)
     var printed = List<u8>(), reported = List<Request>()
     batch.print(edit printed)
     batch.each_change(request => reported.push(request))

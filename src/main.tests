@@ -329,7 +329,7 @@ test "an account that's waiting for its first step has its old class's plan" wit
 }
 
 // Returns input that takes several reads and batches, and the plain engine's replies to it.
-fn long_session(first_account: Int) -> (Text, Text) {
+fn long_session(first_account: Int, has_names: Bool = false) -> (Text, Text) {
   var plain = Engine(Settings { threshold: 20, step_size: 1 }), rng = random.new(1)
   var input = "", replies = ""
   for line in 0..12_000 {
@@ -345,6 +345,14 @@ fn long_session(first_account: Int) -> (Text, Text) {
 
     input.add("{word} {high} {low}\n")
     replies.add("{respond(edit plain, Request { verb, low, high })}\n")
+
+    // Some batches ask for names, and some don't.
+    if has_names and line >= 9000 and line % 3 == 0 {
+      account = if line % 2 == 0 { low } else { high }
+      request = Request { verb: :count_and_name(3), low: account, high: account + 1 }
+      input.add("count {account + 1} {account} 3\n")
+      replies.add("{respond(edit plain, request)}\n")
+    }
   }
 
   (input, replies)
@@ -588,5 +596,109 @@ test "a long session with watches prints the model's replies, in one run or two"
     first = run_command("db run", input: input[..cut + 1])
     second = run_command("db run", input: input[cut + 1..])
     expect first.stdout + second.stdout == replies and ask("verify") == "ok"
+  })
+}
+
+test "a count names the lowest shared contacts, through a promotion and a demotion" with scenarios {
+  scenarios.run(main, autostart: false, () => {
+    ask("init --threshold 6 --step 2")
+    expect_session([
+      ("count 1 2 3", "0 plan=intersect work=0"),
+      ("watch 1 2 5", "watching count=0"),
+      ("add 1 100", "added work=1 moved=0 counts=0"),
+      ("add 2 100", "added work=2 moved=0 counts=0 checks=1"),
+      ("count 1 2 3", "1 plan=intersect work=1 names=100"),
+      ("add 1 9223372036854775807", "added work=1 moved=0 counts=0"),
+      ("add 2 9223372036854775807", "added work=2 moved=0 counts=0 checks=1"),
+      ("add 1 10", "added work=1 moved=0 counts=0"),
+      ("add 2 10", "added work=2 moved=0 counts=0 checks=1"),
+      ("add 1 25", "added work=1 moved=0 counts=0"),
+      ("add 2 25", "added work=2 moved=0 counts=0 checks=1"),
+      ("add 1 9", "added work=1 moved=0 counts=0"),
+      ("count 1 2 10", "4 plan=intersect work=4 names=10,25,100,9223372036854775807"),
+      ("add 2 9", "added work=2 moved=0 counts=0 checks=1 notices=1..1"),
+      ("notice 0", "notice=1 a=1 b=2 count=5"),
+      ("count 1 2 2", "5 plan=intersect work=5 names=9,10"),
+      ("count 2 1 1", "5 plan=intersect work=5 names=9"),
+      ("count 1 2 5", "5 plan=intersect work=5 names=9,10,25,100,9223372036854775807"),
+      ("count 1 2", "5 plan=intersect work=5"),
+      ("count 9 100 10", "2 plan=intersect work=2 names=1,2"),
+      ("count 1 9 10", "0 plan=intersect work=2"),
+      ("count 1 77 1", "0 plan=intersect work=0"),
+      ("remove 2 9", "removed work=2 moved=0 counts=0 checks=1"),
+      ("count 1 2 2", "4 plan=intersect work=4 names=10,25"),
+    ])
+
+    expect_session([
+      ("add 2 0", "added work=1 moved=0 counts=0"),
+      ("add 1 0", "added work=4 moved=2 counts=0 checks=1 1:promoting"),
+      ("show 1", "promoting links=6 stored=2"),
+      ("count 1 2 3", "5 plan=patch work=7 names=0,10,25"),
+      (
+        "stats",
+        "accounts=8 links=11 heavy=0 moving=1 stored_counts=0 updates=13 work=22 max_work=4 "
+          + "promotions=1 demotions=0 threshold=6 step=2 watches=1 waiting=1",
+      ),
+      ("count 2 1 10", "5 plan=patch work=7 names=0,10,25,100,9223372036854775807"),
+      (
+        "stats",
+        "accounts=8 links=11 heavy=0 moving=1 stored_counts=0 updates=13 work=22 max_work=4 "
+          + "promotions=1 demotions=0 threshold=6 step=2 watches=1 waiting=1",
+      ),
+      ("step", "stepped work=2 moved=2 counts=0"),
+      ("step", "stepped work=2 moved=2 counts=0 1:heavy"),
+      ("show 1", "heavy links=6 stored=6"),
+      ("count 1 2 3", "5 plan=probe work=5 names=0,10,25"),
+      ("remove 2 10", "removed work=2 moved=0 counts=0 checks=1"),
+      ("add 1 2", "added work=3 moved=0 counts=0 checks=2"),
+      ("count 2 1 10", "4 plan=probe work=5 names=0,25,100,9223372036854775807"),
+      ("add 3 1", "added work=1 moved=0 counts=0"),
+      ("count 2 3 4", "1 plan=intersect work=1 names=1"),
+      ("count 3 10 1", "1 plan=intersect work=1 names=1"),
+    ])
+
+    ask("compact")
+    expect_session([
+      ("remove 1 0", "removed work=2 moved=0 counts=0 checks=1"),
+      ("remove 1 9", "removed work=1 moved=0 counts=0"),
+      ("remove 1 3", "removed work=1 moved=0 counts=0"),
+      ("remove 1 10", "removed work=1 moved=0 counts=0"),
+      ("remove 1 25", "removed work=4 moved=2 counts=0 checks=1 1:demoting"),
+      ("show 1", "demoting links=3 stored=1"),
+      ("count 1 2 10", "2 plan=patch work=4 names=100,9223372036854775807"),
+      ("remove 1 100", "removed work=2 moved=0 counts=0 checks=1 1:light"),
+      ("count 1 2 10", "1 plan=intersect work=2 names=9223372036854775807"),
+      ("remove 2 9223372036854775807", "removed work=2 moved=0 counts=0 checks=1"),
+      ("count 1 2 10", "0 plan=intersect work=2"),
+    ])
+  })
+}
+
+test "a session refuses a bad N or a fourth number, and answers the rest" with scenarios {
+  with_database(() => {
+    outcome = run_command("db run", input: "count 1 2 0\ncount 1 2 3 4\ncount 1 1 1\ncount 1 2 1\n")
+    expect outcome.exit_code == 2
+    expect outcome.stdout.lines() == [
+      "error: a count names from 1 to 10 contacts",
+      "error: expected add A B, remove A B, count A B, show A, step or stats",
+      "error: the two accounts have to be different",
+      "3 plan=probe work=3 names=10",
+    ]
+  })
+}
+
+const long_naming = long_session(1_000_000_000_000, has_names: true)
+
+test "whatever fails, a long session names the plain engine's contacts" with scenarios {
+  set_time_limit(120s)
+  (input, replies) = long_naming
+  expect replies.count(" names=") > 100
+  scenarios.run(main, autostart: false, () => {
+    ask("init --threshold 20 --step 1")
+    outcome = simulate(() => run_command("db run", input: input))
+    expect replies.starts_with(outcome.stdout)
+    if outcome.exit_code == 0 { expect outcome.stdout == replies }
+    expect updates_in(outcome.stdout) <= saved_updates() <= updates_in(replies)
+    expect ask("verify") == "ok"
   })
 }

@@ -36,6 +36,11 @@ pub fn Model.mutual(self, a: Int, b: Int) -> Int {
   @links.count(ends => ends.0 == a and @links.has((b, ends.1)))
 }
 
+// In rising order.
+pub fn Model.shared(self, a: Int, b: Int) -> List<Int> {
+  @links.filter(ends => ends.0 == a and @links.has((b, ends.1))).map(ends => ends.1).sorted()
+}
+
 pub fn Model.is_popular(self, account: Int) -> Bool { @popular.has(account) }
 
 // This and `unwatch` take the smaller account first. They and `ack` return false if nothing

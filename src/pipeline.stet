@@ -18,7 +18,13 @@ import ./snapshot { State }
 import ./watches { Watches }
 
 // In each turn, the state is lent to the threads that use it, and comes back after the batches.
-type ToApply = graph(Graph, Watches) | batch(Batch) | directory(Directory)
+// A batch that asks for names borrows the directory too, and no other is looked up meanwhile.
+type ToApply =
+  | graph(Graph, Watches)
+  | batch(Batch)
+  | batch_with_names(Batch, Directory)
+  | directory(Directory)
+
 type ToSave = batch(Batch) | state(State)
 
 // Batches go round from `spare` and back to it, so there are never more than this. The queues after
@@ -32,6 +38,7 @@ const waiting_to_apply = 1
 locked port Parsed = Queue<List<Request>> { handle }
 locked port Lent = Queue<State> { handle }
 locked port LookedUp = Queue<ToApply> { handle }
+locked port GivenBack = Queue<Directory> { handle }
 locked port Applied = Queue<ToSave> { handle }
 locked port Saved = Queue<Batch> { handle }
 locked port Spare = Queue<Batch> { handle }
@@ -43,6 +50,10 @@ fn parsed(take call: queue.Request<List<Request>>) -> queue.Response<List<Reques
 fn lent(take call: queue.Request<State>) -> queue.Response<State> { Lent.handle(call) }
 
 fn looked_up(take call: queue.Request<ToApply>) -> queue.Response<ToApply> { LookedUp.handle(call) }
+
+fn given_back(take call: queue.Request<Directory>) -> queue.Response<Directory> {
+  GivenBack.handle(call)
+}
 
 fn applied(take call: queue.Request<ToSave>) -> queue.Response<ToSave> { Applied.handle(call) }
 
@@ -66,6 +77,7 @@ pub fn run(take opened: Database, take source: Input) -> (Database, Input) {
   with Parsed = Queue<List<Request>>.new(waiting_reads),
       Lent = Queue<State>.new(1),
       LookedUp = Queue<ToApply>.new(waiting_to_apply),
+      GivenBack = Queue<Directory>.new(1),
       Applied = Queue<ToSave>.new(batch_count + 1),
       Saved = Queue<Batch>.new(batch_count),
       Spare = Queue<Batch>.new(batch_count),
@@ -134,18 +146,26 @@ fn look_up_all() {
   while queue.pop(lent) is :ok(state) {
     State { directory, graph, watches } = take state
     _ = queue.put(looked_up, :graph(graph, watches))
-    _ = queue.put(looked_up, :directory(look_up_for_a_turn(directory)))
+    extended = look_up_for_a_turn(directory) else break
+    _ = queue.put(looked_up, :directory(extended))
   }
 
   queue.close(looked_up)
 }
 
-fn look_up_for_a_turn(take directory: Directory) -> Directory {
+// Returns none if it's canceled while a batch has the directory.
+fn look_up_for_a_turn(take directory: Directory) -> Directory? {
   (deadline, given_before) = (Clock.monotonic() + longest_stretch, directory.given)
   while Clock.monotonic() < deadline and directory.given - given_before < numbers_per_turn {
     var batch = tasks.limit_waits(longest_idle, next_batch) else break
     batch.look_up(edit directory)
-    _ = queue.put(looked_up, :batch(batch))
+    if batch.asks_for_names() {
+      _ = queue.put(looked_up, :batch_with_names(batch, directory))
+      :ok(returned) = queue.pop(given_back) else return none
+      directory = returned
+    } else {
+      _ = queue.put(looked_up, :batch(batch))
+    }
   }
 
   directory
@@ -153,12 +173,19 @@ fn look_up_for_a_turn(take directory: Directory) -> Directory {
 
 fn apply_all() {
   var graph = State.placeholder().graph, watches = Watches()
+  no_ids = Directory(0)
   while queue.pop(looked_up) is :ok(item) {
     match take item {
       :graph(given, its_watches) => (graph, watches) = (given, its_watches)
       :batch(given) => {
         var batch = given
-        batch.apply(edit graph, edit watches)
+        batch.apply(no_ids, edit graph, edit watches)
+        _ = queue.put(applied, :batch(batch))
+      }
+      :batch_with_names(given, directory) => {
+        var batch = given
+        batch.apply(directory, edit graph, edit watches)
+        _ = queue.put(given_back, directory)
         _ = queue.put(applied, :batch(batch))
       }
       :directory(directory) => {

@@ -15,6 +15,16 @@ pub fn respond(edit engine: Engine, request: Request) -> Text {
       answer = engine.count(Pair { low: request.low, high: request.high })
       return "{answer.count} plan={answer.plan.name} work={answer.work}"
     }
+    :count_and_name(limit) => {
+      var line = respond(edit engine, Request { ..request, verb: :count })
+      for at, name in nameable(engine, request.low, request.high) {
+        if at < limit {
+          line.add(if at == 0 { " names={name}" } else { ",{name}" })
+        }
+      }
+
+      return line
+    }
     :show => return describe_account(engine, request.low)
     :stats => return describe_totals(engine, engine.totals.work, engine.totals.max_work)
     :watch(_) | :unwatch | :notice | :ack => panic("the plain engine has no watches")
@@ -103,7 +113,7 @@ pub fn Watcher.respond(edit self, request: Request) -> Text {
       if @model.goals.is_empty() and @model.waiting.is_empty() { return line }
       "{line} watches={@model.goals.size} waiting={@model.waiting.size}"
     }
-    :count | :show | :step | :refuse(_) => respond(edit @engine, request)
+    :count | :count_and_name(_) | :show | :step | :refuse(_) => respond(edit @engine, request)
   }
 }
 
@@ -126,7 +136,7 @@ pub fn Watcher.any_request(self, edit rng: random.Rng, turn: Int) -> (Request, T
   (low, gap) = (rng.below(7), 1 + rng.below(7))
   (a, b) = (low << 50, min(low + gap, 7) << 50)
   (goal, number) = (Goal(1 + rng.below(4)), max(0, @model.made + 1 - rng.below(6)))
-  match rng.below(20) {
+  match rng.below(22) {
     0 => (Request { verb: :stats }, "stats")
     1 => (Request { verb: :count, low: a, high: b }, "count {a} {b}")
     2 | 3 => (requests.about_notice(:notice, number), "notice {number}")
@@ -135,6 +145,7 @@ pub fn Watcher.any_request(self, edit rng: random.Rng, turn: Int) -> (Request, T
       (Request { verb: :watch(goal), low: a, high: b }, "watch {b} {a} {goal}")
     }
     5..=8 => (Request { verb: :unwatch, low: a, high: b }, "unwatch {a} {b}")
+    20 | 21 => (Request { verb: :count_and_name(2), low: a, high: b }, "count {b} {a} 2")
     draw if (draw > 9) == (turn / 50 % 2 == 0) => {
       (Request { verb: :add, low: a, high: b }, "add {a} {b}")
     }

@@ -1,5 +1,6 @@
 // The line that answers a request. The usual ones stay as numbers until they're printed, so that
 // the engine doesn't spend its time on text.
+import ./names { NamedCount }
 import ./notices { NoticeNumber, Notices }
 import ./requests { BadRequest }
 import ./view { Answer, Plan }
@@ -9,6 +10,7 @@ pub type Effect = added | removed | stepped
 pub type Reply =
   | changed(effect: Effect, moved: u32, counts: u32)
   | counted(plan: Plan, count: u32, work: u32)
+  | named(at: u32)  // It's in a list of counts with names.
   | unchanged
   | refused(BadRequest)
   | written(line: u32, is_change: Bool)  // Its text is in a list of such lines.
@@ -36,10 +38,17 @@ pub fn describe_count(answer: Answer) -> Text {
   "{answer.count} plan={answer.plan.name} work={answer.work}"
 }
 
-fn describe(reply: Reply, lines: [Text]) -> Text {
+fn describe_named(count: NamedCount) -> Text {
+  line = describe_count(count.answer)
+  if count.names.is_empty() { return line }
+  "{line} names={count.names.map(name => "{name}").join(",")}"
+}
+
+fn describe(reply: Reply, lines: [Text], named: [NamedCount]) -> Text {
   match reply {
     :changed(effect, moved, counts) => describe_change(effect, moved, counts)
     :counted(plan, count, work) => describe_count(Answer { count, plan, work })
+    :named(at) => describe_named(named[at])
     :unchanged => "unchanged"
     :refused(reason) => "error: {reason.message}"
     :written(line, _) => lines[line]
@@ -70,7 +79,7 @@ const usual_changes = List.filled_by(3 * few_counts, i => {
 const plans = Plan.all.map(plan => phrase(" plan={plan.name} work="))
 
 // Adds a line for each reply.
-pub simd fn print(replies: [Reply], lines: [Text], edit out: List<u8>) {
+pub simd fn print(replies: [Reply], lines: [Text], named: [NamedCount], edit out: List<u8>) {
   for reply in replies {
     match reply {
       :changed(effect, 0, counts) if counts < few_counts => {
@@ -83,7 +92,7 @@ pub simd fn print(replies: [Reply], lines: [Text], edit out: List<u8>) {
         out.push('\n')
       }
       else => {
-        out.extend(describe(reply, lines))
+        out.extend(describe(reply, lines, named))
         out.push('\n')
       }
     }

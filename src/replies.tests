@@ -1,7 +1,7 @@
 fn expect_plain_text(reply: Reply) {
   var out = List<u8>()
-  print([reply, reply], [], edit out)
-  expect out == "{describe(reply, [])}\n".repeat(2).bytes
+  print([reply, reply], [], [], edit out)
+  expect out == "{describe(reply, [], [])}\n".repeat(2).bytes
 }
 
 test "a change's line is the same from the table" {

@@ -3,6 +3,7 @@ part proofs/requests
 
 import masks
 import ./accounts { Account, Pair }
+import ./names { NameLimit }
 import ./notices { NoticeNumber }
 import ./watches { Goal }
 
@@ -10,6 +11,7 @@ pub type Verb =
   | add
   | remove
   | count
+  | count_and_name(NameLimit)
   | step
   | show
   | stats
@@ -22,11 +24,13 @@ pub type Verb =
 // `show` names its account twice, as `notice` and `ack` do their number, and a verb that names none
 // has zeros. Every request has the same fields, so that reading one needs no branch on its verb.
 pub data Request { verb: Verb, low: Account = 0, high: Account = 0 }
-  where low < high or not (verb is :add | :remove | :count | :watch(_) | :unwatch)
+  where low < high
+    or not (verb is :add | :remove | :count | :count_and_name(_) | :watch(_) | :unwatch)
 
 pub table BadRequest | message: Literal {
   same_account       | "the two accounts have to be different"
   bad_account        | "an account is a number from 0 to 9223372036854775807"
+  bad_name_limit     | "a count names from 1 to 10 contacts"
   bad_goal           | "a goal is a number from 1 to 1000000000"
   bad_notice         | "a notice is a number from 0 to 9223372036854775807"
   unknown            | "expected add A B, remove A B, count A B, show A, step or stats"
@@ -51,6 +55,8 @@ fn parse(line: [u8]) -> Request {
     ["add", a, b] => about_pair(:add, parse_account(a), parse_account(b))
     ["remove", a, b] => about_pair(:remove, parse_account(a), parse_account(b))
     ["count", a, b] => about_pair(:count, parse_account(a), parse_account(b))
+    ["count", a, b, limit] =>
+      about_pair(:count_and_name(parse_name_limit(limit)), parse_account(a), parse_account(b))
     ["show", account] => show(parse_account(account))
     ["step"] => Request { verb: :step }
     ["stats"] => Request { verb: :stats }
@@ -67,6 +73,11 @@ fn parse(line: [u8]) -> Request {
 fn parse_account(word: Str) -> Account {
   number = word.to_int() else fail BadRequest.bad_account
   Account.of(number) else fail BadRequest.bad_account
+}
+
+fn parse_name_limit(word: Str) -> NameLimit {
+  number = word.to_int() else fail BadRequest.bad_name_limit
+  NameLimit.of(number) else fail BadRequest.bad_name_limit
 }
 
 fn parse_goal(word: Str) -> Goal {
@@ -86,6 +97,10 @@ expect parse("count -1 2") fails BadRequest.bad_account
 expect parse("remove 7 007") fails BadRequest.same_account
 expect parse("add 1 2 3") fails BadRequest.unknown
 expect parse([0xff]) fails BadRequest.unknown
+expect parse("count 2 1 10") == Request { verb: :count_and_name(10), low: 1, high: 2 }
+expect parse("count 2 1 {each("-1", "0", "11", "257", "x")}") fails BadRequest.bad_name_limit
+expect parse("count 7 7 1") fails BadRequest.same_account
+expect parse("count 1 2 3 4") fails BadRequest.unknown
 expect parse("watch 2 1 1000000000") == Request { verb: :watch(1_000_000_000), low: 1, high: 2 }
 expect parse("watch 2 1 {each(-1, 0, 1_000_000_001, (1 << 32) + 1)}") fails BadRequest.bad_goal
 expect parse(each("watch 7 7 1", "unwatch 7 7")) fails BadRequest.same_account
