@@ -10,6 +10,7 @@ import ./classes { Threshold }
 import ./database { Database }
 import ./engine { Settings, StepSize }
 import ./journal
+import ./names { NameLimit }
 import ./notices { NoticeNumber }
 import ./requests { BadRequest, Request, about_notice, about_pair }
 import ./session
@@ -22,8 +23,9 @@ type Command =
   | init(Init)                      // make an empty database
   | add(a: Account, b: Account)     // link two accounts
   | remove(a: Account, b: Account)  // unlink two accounts
-  | count(a: Account, b: Account)   // count the contacts that two accounts share
-  | show(account: Account)          // print an account's class and its number of links
+  // count the contacts that two accounts share, and name up to N of them, from 1 to 10
+  | count(a: Account, b: Account, n: NameLimit?)
+  | show(account: Account)  // print an account's class and its number of links
   // make a notice when two accounts share GOAL contacts
   | watch(a: Account, b: Account, goal: Goal)
   | unwatch(a: Account, b: Account)  // stop watching two accounts
@@ -86,7 +88,8 @@ fn perform(folder: Path, command: Command) {
     }
     :add(a, b) => answer(folder, about_pair(:add, a, b))
     :remove(a, b) => answer(folder, about_pair(:remove, a, b))
-    :count(a, b) => answer(folder, about_pair(:count, a, b))
+    :count(a, b, none) => answer(folder, about_pair(:count, a, b))
+    :count(a, b, some(limit)) => answer(folder, about_pair(:count_and_name(limit), a, b))
     :show(account) => answer(folder, requests.show(account))
     :watch(a, b, goal) => answer(folder, about_pair(:watch(goal), a, b))
     :unwatch(a, b) => answer(folder, about_pair(:unwatch, a, b))

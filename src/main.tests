@@ -108,6 +108,7 @@ table Concurrent | arguments: Str {
   promote        | "db add 2 13"
   remove         | "db remove 1 10"
   count          | "db count 1 2"
+  name           | "db count 1 2 2"
   compact        | "db compact"
 }
 
@@ -658,6 +659,7 @@ test "a count names the lowest shared contacts, through a promotion and a demoti
     ])
 
     ask("compact")
+    expect ask("count 2 1 2") == "4 plan=probe work=5 names=0,25"
     expect_session([
       ("remove 1 0", "removed work=2 moved=0 counts=0 checks=1"),
       ("remove 1 9", "removed work=1 moved=0 counts=0"),
@@ -671,6 +673,25 @@ test "a count names the lowest shared contacts, through a promotion and a demoti
       ("remove 2 9223372036854775807", "removed work=2 moved=0 counts=0 checks=1"),
       ("count 1 2 10", "0 plan=intersect work=2"),
     ])
+  })
+}
+
+test "a count with N is a command, which takes no step and writes nothing" with scenarios {
+  with_watches(() => {
+    ask("add 2 13")
+    (file, stats) = (read_file_bytes("db/journal"), ask("stats"))
+
+    // The stored count covers 12 and 13 so far.
+    expect ask("count 1 2 10") == "4 plan=patch work=3 names=10,11"
+    for bad in ["1 2 0", "1 2 11", "1 2 257", "1 2 -1", "1 2 x", "1 2 3 4", "1 1 1"] {
+      outcome = run_command("db count {bad}")
+      expect outcome.exit_code == 2 and outcome.stdout == ""
+    }
+
+    expect read_file_bytes("db/journal") == file and ask("stats") == stats
+    ask("step")
+    expect ask("count 1 2 10") == "4 plan=lookup work=1"
+    expect ask("count --help").contains("count A B [N]")
   })
 }
 
