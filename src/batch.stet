@@ -9,7 +9,7 @@ import ./classes { Class }
 import ./directory { Directory }
 import ./graph { Graph, Work }
 import ./hubs { Hub }
-import ./names { NamedCount, count_and_name }
+import ./names { NamedCount, are_in_order, count_and_name }
 import ./numbers { Number, all_numbers, nobody }
 import ./replies {
   Effect, Reply, add_new_notices, describe_change, describe_count, describe_notice,
@@ -73,6 +73,19 @@ spec fn changes(request: Request, a: Account, b: Account) -> Bool {
     and ((a == request.low and b == request.high) or (a == request.high and b == request.low))
 }
 
+spec fn count_after(
+  directory: Directory,
+  graph: Graph,
+  earlier: [Request],
+  a: Account,
+  b: Account,
+) -> Int {
+  all_accounts().count(
+    each => is_linked_after(directory, graph, earlier, a, each)
+      and is_linked_after(directory, graph, earlier, b, each)
+  )
+}
+
 // The reply is right for a request that comes after `earlier`.
 spec fn is_true_reply(
   reply: Reply,
@@ -82,17 +95,32 @@ spec fn is_true_reply(
   earlier: [Request],
 ) -> Bool {
   (a, b) = (request.low, request.high)
-  shared = all_accounts().count(
-    each => is_linked_after(directory, graph, earlier, a, each)
-      and is_linked_after(directory, graph, earlier, b, each)
-  )
   is_right(
     reply,
     request.verb,
     is_linked_after(directory, graph, earlier, a, b),
-    shared,
+    count_after(directory, graph, earlier, a, b),
     graph.settings.threshold,
   )
+}
+
+// So are a count with N and its names. `count_and_name` says which ones it chooses.
+spec fn is_true_naming(
+  found: NamedCount,
+  limit: Int,
+  request: Request,
+  directory: Directory,
+  graph: Graph,
+  earlier: [Request],
+) -> Bool {
+  (a, b) = (request.low, request.high)
+  found.answer.count == count_after(directory, graph, earlier, a, b)
+    and found.answer.work <= 3 * graph.settings.threshold + 1
+    and are_in_order(found.names, limit)
+    and every name in found.names {
+      is_linked_after(directory, graph, earlier, a, name)
+        and is_linked_after(directory, graph, earlier, b, name)
+    }
 }
 
 // A count is `written` only if its work can be over 4 billion, and that text is only tested.
@@ -192,6 +220,24 @@ pub fn Batch.answer(
     }
   }
 
+  // With N, it's exact too, and names only contacts that both have at that moment, once each.
+  claim if is_fit {
+    every at, request in old @requests {
+      if request.verb is :count_and_name(limit) {
+        @replies[at] is :named(k)
+          and k < @named.size
+          and is_true_naming(
+            @named[k],
+            limit,
+            request,
+            old directory,
+            old graph,
+            (old @requests)[..at],
+          )
+      }
+    }
+  }
+
   claim if is_fit and are_watches_sound(old directory, old graph, old watches) {
     are_watches_sound(directory, graph, watches)
   }
@@ -210,6 +256,27 @@ pub fn Batch.answer(
       is_true_reply(@replies[at], request, old directory, old graph, @requests[..at])
     } by {
       reply_follows_ids(@jobs, @requests, old directory, directory, old graph, at, @replies[at])
+    }
+
+    prove every at, request in @requests {
+      if request.verb is :count_and_name(limit) {
+        @replies[at] is :named(k)
+          and k < @named.size
+          and is_true_naming(@named[k], limit, request, old directory, old graph, @requests[..at])
+      }
+    } by {
+      if request.verb is :count_and_name(limit) and @replies[at] is :named(k) and k < @named.size {
+        names_follow_ids(
+          @jobs,
+          @requests,
+          old directory,
+          directory,
+          old graph,
+          at,
+          @named[k],
+          limit,
+        )
+      }
     }
   }
 }
@@ -321,6 +388,10 @@ pub simd fn Batch.apply(edit self, directory: Directory, edit graph: Graph, edit
     every at, job in @jobs { answers(@replies[at], job, old graph, @jobs[..at]) }
   }
 
+  claim if is_fit and directory.is_sound() {
+    has_namings(@replies, @named, @jobs, directory, old graph)
+  }
+
   spec are_watches_fit = is_fit and (old watches).is_true_to(old graph)
   claim if are_watches_fit {
     watches.is_true_to(graph) and has_pairs_from(watches, old watches, @jobs, @requests)
@@ -345,6 +416,10 @@ pub simd fn Batch.apply(edit self, directory: Directory, edit graph: Graph, edit
       graph.is_sound() and has_links_after(graph, old graph, jobs[..at])
     }
 
+    invariant if is_fit and directory.is_sound() {
+      has_namings(@replies, @named, jobs, directory, old graph)
+    }
+
     invariant if are_watches_fit {
       watches.is_true_to(graph) and has_pairs_from(watches, old watches, jobs[..at], @requests)
     }
@@ -354,9 +429,12 @@ pub simd fn Batch.apply(edit self, directory: Directory, edit graph: Graph, edit
     }
 
     if at % group_size == 0 { prefetch(jobs[at..], graph) }
-    spec before = graph
+    spec (before, named_before) = (graph, @named)
     reply = @perform(at, job, directory, edit graph, edit watches, edit steps)
     proof if is_fit { answers_after(reply, job, old graph, jobs[..at], before) }
+    proof if is_fit and directory.is_sound() {
+      one_more_naming(@replies, reply, @named, named_before, jobs, directory, old graph, before)
+    }
 
     @replies.push(reply)
   }
@@ -395,6 +473,10 @@ inline fn Batch.perform(
       (old graph).true_count(job.low, job.high),
       graph.settings.threshold,
     )
+  }
+
+  claim if is_fit and directory.is_sound() {
+    adds_naming(result, @named, old @named, job, directory, old graph)
   }
 
   spec are_watches_fit = is_fit and (old watches).is_true_to(old graph)

@@ -215,10 +215,38 @@ pub inline fn Graph.count(edit self, a: Number, b: Number) -> Answer {
 // The contacts that two accounts share, apart from those that their stored count covers. Like a
 // count, it walks only loose contacts, which are few however popular the two are.
 pub fn Graph.loose_shared(self, a: Number, b: Number) -> List<Number> {
+  claim if @is_sound() {
+    result.all_distinct(each => each) and every each: Number {
+      result.has(each) == (@is_shared(a, b, each) and not @is_covered(a, b, each))
+    }
+  }
+
   (small, large) = @by_degree(a, b)
+  proof if @is_sound() {
+    @sizes_agree(small)
+    @sizes_agree(large)
+  }
+
   found = @rows.loose(small).filter(each => @rows.has_loose(large, each) or @stores(large, each))
+  prove if @is_sound() {
+    @is_coherent() and found.all_distinct(each => each) and every each: Number {
+      found.has(each) == (@rows.is_loose(small, each) and @is_linked(large, each))
+    }
+  }
+
   if not @rows.heads[small].has_hub() { return found }
-  found + @rows.loose(large).filter(each => @stores(small, each))
+  more = @rows.loose(large).filter(each => @stores(small, each))
+  prove if @is_sound() {
+    more.all_distinct(each => each) and every each: Number {
+      more.has(each) == (@rows.is_loose(large, each) and @rows.is_holder(each, small))
+    }
+  }
+
+  prove if @is_sound() {
+    every each: Number { not (found.has(each) and more.has(each)) }
+  }
+
+  found + more
 }
 
 // Counts the account's loose contacts that the holder stores.

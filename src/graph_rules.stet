@@ -15,6 +15,15 @@ pub spec fn Graph.true_count(self, a: Number, b: Number) -> Int {
   all_numbers().count(each => @is_linked(a, each) and @is_linked(b, each))
 }
 
+pub spec fn Graph.is_shared(self, a: Number, b: Number, contact: Number) -> Bool {
+  @is_linked(a, contact) and @is_linked(b, contact)
+}
+
+// Both accounts store the contact, so it's part of their stored count.
+pub spec fn Graph.is_covered(self, a: Number, b: Number, contact: Number) -> Bool {
+  @rows.is_holder(contact, a) and @rows.is_holder(contact, b)
+}
+
 pub spec fn Graph.class_of(self, account: Number) -> Class { class_for(@rows.standing(account)) }
 
 pub spec fn Graph.has_links_of(self, other: Graph) -> Bool {
@@ -108,6 +117,15 @@ pub proof fn light_accounts_store_nothing(graph: Graph, x: u32, y: u32) {
   claim y < graph.hubs.size and graph.class_of(graph.hubs[y].account) != :light
 
   prove in_both(graph.hubs, x, y) != 0
+}
+
+// So a pair that has a light account in it has all of its shared contacts to choose names from.
+pub proof fn light_pairs_cover_nobody(graph: Graph, a: Number, b: Number) {
+  require graph.is_sound(), graph.class_of(a) is :light or graph.class_of(b) is :light
+  claim every contact: Number { not graph.is_covered(a, b, contact) }
+
+  graph.sizes_agree(a)
+  graph.sizes_agree(b)
 }
 
 // The harm that the two lines are there to prevent: whatever two changes come in a row, they can't

@@ -24,7 +24,7 @@ spec fn Job.changes(self, a: Number, b: Number) -> Bool {
 spec fn Job.is_valid(self) -> Bool {
   match @verb {
     :add | :watch(_) => @low != @high and @low != nobody and @high != nobody
-    :count => @low != @high or @low == nobody
+    :count | :count_and_name(_) => @low != @high or @low == nobody
     else => true
   }
 }
@@ -60,6 +60,88 @@ proof fn answers_after(reply: Reply, job: Job, first: Graph, earlier: [Job], now
     first.settings.threshold,
   )
   claim answers(reply, job, first, earlier)
+}
+
+// A job adds to the counts with names just if it asks for names.
+spec fn adds_naming(
+  reply: Reply,
+  named: [NamedCount],
+  before: [NamedCount],
+  job: Job,
+  directory: Directory,
+  graph: Graph,
+) -> Bool {
+  :count_and_name(limit) = job.verb else return named == before
+  named.last() is some(found)
+    and named == before + [found]
+    and reply is :named(k)
+    and k == before.size
+    and found.answer.count == graph.true_count(job.low, job.high)
+    and found.answer.work <= 3 * graph.settings.threshold + 1
+    and are_in_order(found.names, limit)
+    and every name in found.names {
+      graph.is_shared(job.low, job.high, directory.number_of(name))
+    }
+}
+
+// The count and its names are right for a job that comes after `earlier`.
+spec fn is_naming(
+  found: NamedCount,
+  limit: Int,
+  job: Job,
+  directory: Directory,
+  graph: Graph,
+  earlier: [Job],
+) -> Bool {
+  opaque
+
+  found.answer.count == shared_after(graph, earlier, job.low, job.high)
+    and found.answer.work <= 3 * graph.settings.threshold + 1
+    and are_in_order(found.names, limit)
+    and every name in found.names {
+      has_link_after(graph, earlier, job.low, directory.number_of(name))
+        and has_link_after(graph, earlier, job.high, directory.number_of(name))
+    }
+}
+
+// Each job that has been answered, and asked for names, has the right ones.
+spec fn has_namings(
+  done: [Reply],
+  named: [NamedCount],
+  jobs: [Job],
+  directory: Directory,
+  graph: Graph,
+) -> Bool {
+  opaque
+
+  done.size <= jobs.size and every at, reply in done {
+    if jobs[at].verb is :count_and_name(limit) {
+      reply is :named(k)
+        and k < named.size
+        and is_naming(named[k], limit, jobs[at], directory, graph, jobs[..at])
+    }
+  }
+}
+
+proof fn one_more_naming(
+  done: [Reply],
+  reply: Reply,
+  named: [NamedCount],
+  before: [NamedCount],
+  jobs: [Job],
+  directory: Directory,
+  first: Graph,
+  now: Graph,
+) {
+  require done.size < jobs.size, has_namings(done, before, jobs, directory, first)
+  require has_links_after(now, first, jobs[..done.size]), now.settings == first.settings
+  require adds_naming(reply, named, before, jobs[done.size], directory, now)
+  claim has_namings(done + [reply], named, jobs, directory, first)
+
+  job = jobs[done.size]
+  if job.verb is :count_and_name(limit) {
+    prove is_naming(named[before.size], limit, job, directory, first, jobs[..done.size])
+  }
 }
 
 // The id had a number by the time of the request that follows `earlier`.
@@ -202,6 +284,32 @@ proof fn job_follows_id(
   }
 }
 
+// A job's two numbers share what its request's two ids do.
+proof fn pair_follows_ids(
+  jobs: [Job],
+  asked: [Request],
+  before: Directory,
+  after: Directory,
+  graph: Graph,
+  at: Int,
+) {
+  require is_ready(jobs, asked, before, after, graph), 0 <= at < jobs.size
+
+  claim shared_after(graph, jobs[..at], jobs[at].low, jobs[at].high)
+    == count_after(before, graph, asked[..at], asked[at].low, asked[at].high)
+
+  (job, request) = (jobs[at], asked[at])
+  job_follows_id(jobs, asked, before, after, graph, at, job.low, request.low)
+  job_follows_id(jobs, asked, before, after, graph, at, job.high, request.high)
+  (done, earlier) = (jobs[..at], asked[..at])
+  after.count_by_number(
+    each => has_link_after(graph, done, job.low, each)
+      and has_link_after(graph, done, job.high, each),
+    each => is_linked_after(before, graph, earlier, request.low, each)
+      and is_linked_after(before, graph, earlier, request.high, each),
+  )
+}
+
 proof fn reply_follows_ids(
   jobs: [Job],
   asked: [Request],
@@ -216,16 +324,29 @@ proof fn reply_follows_ids(
     answers(reply, jobs[at], graph, jobs[..at])
   claim is_true_reply(reply, asked[at], before, graph, asked[..at])
 
-  (job, request) = (jobs[at], asked[at])
-  job_follows_id(jobs, asked, before, after, graph, at, job.low, request.low)
-  job_follows_id(jobs, asked, before, after, graph, at, job.high, request.high)
-  (done, earlier) = (jobs[..at], asked[..at])
-  after.count_by_number(
-    each => has_link_after(graph, done, job.low, each)
-      and has_link_after(graph, done, job.high, each),
-    each => is_linked_after(before, graph, earlier, request.low, each)
-      and is_linked_after(before, graph, earlier, request.high, each),
-  )
+  pair_follows_ids(jobs, asked, before, after, graph, at)
+  job_follows_id(jobs, asked, before, after, graph, at, jobs[at].low, asked[at].low)
+  job_follows_id(jobs, asked, before, after, graph, at, jobs[at].high, asked[at].high)
+}
+
+proof fn names_follow_ids(
+  jobs: [Job],
+  asked: [Request],
+  before: Directory,
+  after: Directory,
+  graph: Graph,
+  at: Int,
+  found: NamedCount,
+  limit: Int,
+) {
+  require is_ready(jobs, asked, before, after, graph),
+    0 <= at < jobs.size,
+    is_naming(found, limit, jobs[at], after, graph, jobs[..at])
+  claim is_true_naming(found, limit, asked[at], before, graph, asked[..at])
+
+  pair_follows_ids(jobs, asked, before, after, graph, at)
+  job_follows_id(jobs, asked, before, after, graph, at, jobs[at].low, asked[at].low)
+  job_follows_id(jobs, asked, before, after, graph, at, jobs[at].high, asked[at].high)
 }
 
 proof fn state_follows_ids(
