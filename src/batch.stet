@@ -411,6 +411,7 @@ pub simd fn Batch.apply(edit self, directory: Directory, edit graph: Graph, edit
   var steps = 0
   jobs = @jobs.take()
   for at, job in jobs {
+    // Each claim above holds of the jobs so far. The prover could find some of these by itself.
     invariant @replies.size == at and graph.settings == old graph.settings
     invariant if is_fit {
       graph.is_sound() and has_links_after(graph, old graph, jobs[..at])

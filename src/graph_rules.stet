@@ -123,9 +123,6 @@ pub proof fn light_accounts_store_nothing(graph: Graph, x: u32, y: u32) {
 pub proof fn light_pairs_cover_nobody(graph: Graph, a: Number, b: Number) {
   require graph.is_sound(), graph.class_of(a) is :light or graph.class_of(b) is :light
   claim every contact: Number { not graph.is_covered(a, b, contact) }
-
-  graph.sizes_agree(a)
-  graph.sizes_agree(b)
 }
 
 // The harm that the two lines are there to prevent: whatever two changes come in a row, they can't

@@ -137,11 +137,6 @@ proof fn one_more_naming(
   require has_links_after(now, first, jobs[..done.size]), now.settings == first.settings
   require adds_naming(reply, named, before, jobs[done.size], directory, now)
   claim has_namings(done + [reply], named, jobs, directory, first)
-
-  job = jobs[done.size]
-  if job.verb is :count_and_name(limit) {
-    prove is_naming(named[before.size], limit, job, directory, first, jobs[..done.size])
-  }
 }
 
 // The id had a number by the time of the request that follows `earlier`.
@@ -326,7 +321,6 @@ proof fn reply_follows_ids(
 
   pair_follows_ids(jobs, asked, before, after, graph, at)
   job_follows_id(jobs, asked, before, after, graph, at, jobs[at].low, asked[at].low)
-  job_follows_id(jobs, asked, before, after, graph, at, jobs[at].high, asked[at].high)
 }
 
 proof fn names_follow_ids(
