@@ -25,7 +25,7 @@
    kill or compaction. Its number is never used again.
 10. Without watches or notices, every answer is what it was before there were any, and as fast.
 11. Each account that a count names is a contact of both at that moment, and none is named twice.
-12. A count is the same with N as without it, and one without N pays nothing for names.
+12. A count is the same with N as without it, and one without N is as fast as before there were names.
 
 ## Other rules
 - A link has no direction. It makes each account a contact of the other, and the count for two

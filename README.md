@@ -14,6 +14,8 @@ are added and removed, and makes a notice when a watched pair reaches its goal. 
     added work=5 moved=2 counts=2 2:promoting
     $ ./mutuals db count 1 2
     4 plan=patch work=3
+    $ ./mutuals db count 10 13 5
+    2 plan=intersect work=2 names=1,2
     $ ./mutuals db settle
     settled work=4 steps=1
     $ ./mutuals db count 1 2
@@ -37,6 +39,7 @@ Each is `mutuals DB COMMAND`, where DB is a folder. An account is a number from 
 | `init [--threshold N] [--step N]` | Makes an empty database. The defaults are 1000 and 8. |
 | `add A B`, `remove A B` | Changes a link, takes one step of any move, and reports the work. |
 | `count A B` | Prints how many contacts the two share, the plan that it used, and its work. |
+| `count A B N` | Prints the same, and names up to N of those contacts, where N is from 1 to 10. Two heavy accounts get no names. |
 | `show A` | Prints an account's class, its links, and how many of them the stored counts cover. |
 | `watch A B N` | Watches a pair for a goal of N shared contacts, from 1 to 1000000000, and prints its count. Another goal starts the watch afresh, and the same one is `unchanged`. |
 | `unwatch A B` | Drops the pair's watch. Its notices stay. |
@@ -53,6 +56,12 @@ An update's `work` is 1 for the link, plus the contacts that its step `moved`, p
 stored `counts`, plus its `checks` of watches, which are printed unless they're 0. Any notices that
 it made follow, as in `notices=3..5`, and then any account that it gave a new class, as in
 `2:promoting`. The exit code is 2 for a bad request, and 1 if the database or the output fails.
+
+A count's `names=` lists accounts in rising order, and is left off if it names nobody. If either account
+is light, they're the lowest N of all the shared contacts. But a stored count doesn't say who it
+covers, and finding out would be slow, so those contacts are never named. For two heavy accounts
+that's all of them, and during a move it may be some. So expect fewer names than N, or none, even with
+a large count.
 
 A watch starts *armed*. As soon as its count is at least its goal, even when it's first set, it makes
 one notice and is disarmed. It's armed again once its count is under half its goal. Notices are
@@ -82,7 +91,8 @@ An account turns *heavy* when it reaches the threshold, and *light* again when i
 An account that's still waiting for its move's first step has its old class's plan.
 
 A count's `work` is the size of the shorter of each two lists that it compared, plus 1 if it's a
-`lookup` or a `patch`.
+`lookup` or a `patch`. Names come from those same lists (src/names.stet), so `work` is the same with N.
+Finding and sorting them takes about ten times as long as the count, or 16 µs for 999 shared contacts.
 
 Each of an account's contacts is either covered by the stored counts or not, and a count is exact
 for any such split (src/view.stet). So a move just shifts a few contacts in each step
@@ -110,6 +120,8 @@ command starts from one.
 **Proved,** for any batch of requests (`Batch.answer` in src/batch.stet):
 - Every count is exact for the two ids that it names, whatever their classes are, and at any point in
   a move. It reports work of at most 3 × threshold + 1. This is for thresholds up to a billion.
+- With N it's just as exact, and its work has the same bound. It names at most N accounts, in rising
+  order and none twice, and each is a contact of both at that moment.
 - The links are just what the adds and removes made them. One of those is `unchanged` exactly when
   the link was already as asked.
 - Each watch is left with the exact count for its pair. None is left armed at its goal, or disarmed
@@ -140,6 +152,8 @@ command starts from one.
   regrow its filter, or when it has fewer links than the watches that an update has to check.
 
 **Proved,** around the engine:
+- `count_and_name` names the lowest N of the shared contacts that the pair's stored count doesn't cover,
+  or all of those if they're fewer. A pair that has a light account in it has none that are covered.
 - Freeing the numbers of accounts that have no links left changes no link, and takes none from a watch.
 - The search for the first waiting notice from a number on finds just that one.
 - The fast reading of whole request lines gives what the plain one does.
@@ -168,6 +182,8 @@ command starts from one.
 - The replies about watches and notices, an update's `checks`, and the totals that include them. Those
   are compared with a model that recounts every watch after each change. That an update's time doesn't
   grow beyond its `checks` is tried with a million watches and a million links, in test/watches.py.
+- That a count with N has the plan and the `work` of one without, takes no step and writes nothing.
+  That it's quick for accounts with a million links is tried in test/names.py.
 - The plain reading of lines, the joining of one that's split between reads, and the way from a
   change's `moved` and `counts` to its reply.
 - The printing of replies, and `show`, `stats`, `export` and `verify`.
