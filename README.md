@@ -118,24 +118,29 @@ each request to keep it so. **That an engine read from the file is sound is only
 command starts from one.
 
 **Proved,** for any batch of requests (`Batch.answer` in src/batch.stet):
-- Every count is exact for the two ids that it names, whatever their classes are, and at any point in
-  a move. It reports work of at most 3 × threshold + 1. This is for thresholds up to a billion.
+- Every count is exact, whatever classes its two accounts are in, and at any point in a move. It
+  reports work of at most 3 × threshold + 1. This is for thresholds up to a billion.
 - With N it's just as exact, and its work has the same bound. It names at most N accounts, in rising
-  order and none twice, and each is a contact of both at that moment.
-- The links are just what the adds and removes made them. One of those is `unchanged` exactly when
-  the link was already as asked.
+  order and none twice, and each is a contact of both at that moment. Naming nobody would meet this.
+- The links are just what the adds and removes made them. An add or a remove is `unchanged` exactly
+  when the link was already as asked.
 - Each watch is left with the exact count for its pair. None is left armed at its goal, or disarmed
   under half of it.
 - A waiting notice stays as it is unless the batch acks its number or a higher one, and no number is
   given to a second notice.
 
+The rules in the next three lists are proved of one function at a time. That the program puts those
+functions together rightly is proved as far as the list above goes, and beyond that it's only tested.
+So tests are what show that a batch makes no extra notice, loses no watch and leaves out no name.
+
 **Proved,** for each request (`Batch.perform`, in the words of src/watch_rules.stet):
 - An update makes one notice for each armed watch that it takes to its goal, with the exact count, and
   no others. They're in the order of their pairs. This holds in any class, and during a move.
-- Notices disarm their watches, and an update arms a watch again just when it's under half its goal.
+- A notice disarms its watch, and an update arms it again just when its count is under half its goal.
 - A `watch` with a new goal starts armed, and makes a notice just if the count is at the goal already.
   With the same goal it changes no watch. `unwatch` drops just that watch, and no notice.
-- `ack` drops just the notices up to its number, and no other request changes a watch or a notice.
+- `ack` drops just the notices up to its number.
+- `count`, `show`, `notice`, `step`, `stats` and a refused line change no watch and no notice.
 
 **Proved,** for each change and count (src/graph.stet and src/graph_rules.stet):
 - Adding an existing link, or removing a missing one, changes nothing in the graph.
@@ -147,27 +152,30 @@ command starts from one.
   the numbers of contacts that it moved, and of changes that it made to stored counts.
 - Each `step` takes what it moved off the contacts that are left to move, and no move gets longer
   unless it turns around. So steps alone finish every move.
-- Storing or dropping a contact makes at most 17 of the changes that a heavy account has put off
-  (src/hubs.stet). No request calls the functions that list all of its stored contacts, except to
-  regrow its filter, or when it has fewer links than the watches that an update has to check.
+- A heavy account puts off some bookkeeping, and storing or dropping one contact catches up on at most
+  17 items of it (src/hubs.stet).
+- No request calls the functions that list all of a heavy account's stored contacts, except to regrow
+  its filter, or when it has fewer links than the watches that an update has to check.
 
 **Proved,** around the engine:
-- `count_and_name` names the lowest N of the shared contacts that the pair's stored count doesn't cover,
-  or all of those if they're fewer. A pair that has a light account in it has none that are covered.
-- Freeing the numbers of accounts that have no links left changes no link, and takes none from a watch.
-- The search for the first waiting notice from a number on finds just that one.
-- The fast reading of whole request lines gives what the plain one does.
-- `Database.answer` returns a batch that has counted a change only after a record was written and
-  synced. That it counts every change, and that the record lists them, is only tested.
-- `layout.first_frame` accepts a frame only if its checksum matches.
+- If either account is light, `count_and_name` picks the lowest N of their shared contacts, or all of
+  them if they're fewer. Otherwise it picks the lowest of those that the stored count doesn't cover.
+- Forgetting accounts that have no links left changes no link, and leaves each watch on its own pair.
+- The search behind `notice K` finds the first waiting notice numbered K or higher.
+- The fast parser reads whole request lines just as the plain one does.
+- Outside bulk input, a batch that's marked as having changes is handed back for printing only after a
+  write and a sync (`Database.answer`). That every change is marked, and is in that write, is only tested.
+- A frame, which is one checksummed piece of the file, is accepted only if its checksum matches
+  (`layout.first_frame`).
 - The plain engine keeps the same rules for counts, links and classes.
 
 **Only tested:**
 - That the engine that's read from the file is the one that was saved, and that no reported update
-  or notice is lost. That's tried with simulated kills, power cuts, failing disks and concurrent runs, with real
-  kills during moves and bulk input, and with files from both versions. Of a snapshot, only a hub's
-  history and the rebuilding of the directory are proved, and of a record, only the numbers that
-  stand for one change.
+  or notice is lost. That's tried with simulated kills, power cuts, failing disks and concurrent runs,
+  with real kills during moves and bulk input, and with files from both versions. Only small parts of
+  saving and loading are proved: which contacts a heavy account stores, the rebuilt index of ids, and
+  the numbers that stand for one change. **Updates can be lost if the folder or its file is replaced
+  while a program is using it,** as REVIEWS.md shows.
 - That a damaged file is refused, by changing each byte of one in turn, and pairs of bytes. NOTES.md
   says which damage isn't.
 - That a busy program lets others have their turns.
@@ -184,8 +192,8 @@ command starts from one.
   grow beyond its `checks` is tried with a million watches and a million links, in test/watches.py.
 - That a count with N has the plan and the `work` of one without, takes no step and writes nothing.
   That it's quick for accounts with a million links is tried in test/names.py.
-- The plain reading of lines, the joining of one that's split between reads, and the way from a
-  change's `moved` and `counts` to its reply.
+- The plain parser, the joining of a line that's split between reads, and that a reply carries the
+  `moved` and `counts` that the engine worked out.
 - The printing of replies, and `show`, `stats`, `export` and `verify`.
 
 **Checked at run time:** every frame's checksum when it's read. `verify` checks that each link is at
