@@ -1,10 +1,11 @@
 // These tests run the real main on a simulated machine.
 import codec
 import random
+import sim
 import tasks
 import server/scenarios { CommandResult, check_all_or_nothing, check_concurrent, run_command }
 import server/scenarios { HostProcess, becomes_true, power_loss, start_command }
-import server/scenarios { read_file_bytes, write_file }
+import server/scenarios { main_host, read_file_bytes, write_file }
 import ./engine { Engine }
 import ./model { Model }
 import ./plain_replies { Watcher, respond }
@@ -721,5 +722,28 @@ test "whatever fails, a long session names the plain engine's contacts" with sce
     if outcome.exit_code == 0 { expect outcome.stdout == replies }
     expect updates_in(outcome.stdout) <= saved_updates() <= updates_in(replies)
     expect ask("verify") == "ok"
+  })
+}
+
+test "a database that's moved into place during a compact isn't overwritten" with scenarios {
+  operation = each(1..=60)
+  with_database(() => {
+    for command in ["init --threshold 9", "add 7 8"] { _ = run_command("new {command}") }
+    (_, moved) = sim.pause_at_file_operation(
+      operation,
+      1m,
+      () => run_command("db compact"),
+      _ => {
+        main_host().run_function(() => {
+          io.rename("db", "old")
+          io.rename("new", "db")
+        })
+      },
+    )
+
+    if moved is none { return }
+    expect operation < 60  // So no operation was left out.
+    expect ask("add 9000001 9000002") == "added work=1 moved=0 counts=0"
+    expect ask("stats").contains(" links=2 ") and ask("stats").contains(" threshold=9 ")
   })
 }
