@@ -1,5 +1,6 @@
 // These tests run the real main on a simulated machine.
 import codec
+import file_details
 import random
 import sim
 import tasks
@@ -745,5 +746,92 @@ test "a database that's moved into place during a compact isn't overwritten" wit
     expect operation < 60  // So no operation was left out.
     expect ask("add 9000001 9000002") == "added work=1 moved=0 counts=0"
     expect ask("stats").contains(" links=2 ") and ask("stats").contains(" threshold=9 ")
+  })
+}
+
+// Each way in which a program writes. The churn is bulk input, and enough for a snapshot.
+table Writer | arguments: Str | input: Str = "" {
+  init       | "init --threshold 4"
+  recover    | "count 1 2"
+  add        | "add 5 6"
+  compact    | "compact"
+  churn      | "run"          | "add 5 6\nremove 5 6\n"
+}
+
+table Swap | has_instant: Bool = false {
+  folder
+  link
+  file     | true  // It can come between a snapshot's last look at the file and its rename.
+  locked_file
+}
+
+// Puts the database in `home`/new at `home`/db. The one that was there is then in `home`/old.
+fn swap_in(home: Str, swap: Swap) {
+  (db, old, new): (Path, Path, Path) = ("./{home}/db", "./{home}/old", "./{home}/new")
+  match swap {
+    :folder => {
+      io.rename(db, old)
+      io.rename(new, db)
+    }
+    :link => {
+      io.remove(db)
+      file_details.make_symlink("new", db)
+    }
+    :file | :locked_file => {
+      _lock = if swap is :locked_file { some(io.lock("{db}/")) } else { none }
+      io.make_folders(old)
+      if io.exists("{db}/journal") { file_details.make_hard_link("{db}/journal", "{old}/journal") }
+      io.rename("{new}/journal", "{db}/journal")
+    }
+  }
+}
+
+// Swaps the database just before one of the writer's file operations, in a folder of its own.
+// Returns true if the new one survives, or none if the writer has fewer operations.
+fn survives_swap(writer: Writer, swap: Swap, operation: Int) -> Bool? {
+  home = "try{operation}"
+  first = if swap is :link { "old" } else { "db" }
+  main_host().run_function(() => {
+    io.make_folders("./{home}/{first}")
+    if swap is :link { file_details.make_symlink("old", "./{home}/db") }
+  })
+
+  var old_file = read_file_bytes("db/journal") else panic("init made no file")
+  if writer is :recover { old_file[17] ^= 1 }
+  if writer is not :init { write_file("{home}/{first}/journal", old_file) }
+  write_file("{home}/new/journal", read_file_bytes("new/journal") else panic("init made no file"))
+
+  (outcome, swapped) = sim.pause_at_file_operation(
+    operation,
+    1s,
+    () => run_command("{home}/db {writer.arguments}", input: writer.input.repeat(6000)),
+    _ => main_host().run_function(() => swap_in(home, swap)),
+  )
+
+  try swapped
+  expect outcome.exit_code == 0 or (outcome.exit_code == 1 and outcome.stderr != "")
+  (in_old, in_new) = (run_command("{home}/old export"), run_command("{home}/db export"))
+  expect in_new.exit_code == 0 and (in_old.exit_code == 0 or writer is :init)
+  expect not in_old.stdout.contains("add 7 8\n")
+  if writer is :add and outcome.exit_code == 0 {
+    expect (in_old.stdout + in_new.stdout).count("add 5 6\n") == 1
+  }
+
+  in_new.stdout.trim_prefix("add 5 6\n") == "add 7 8\n"
+}
+
+test "however and whenever a database is swapped, no writer harms it" with scenarios {
+  set_time_limit(120s)
+  (writer, swap) = (each(Writer.all), each(Swap.all))
+  with_database(() => {
+    for command in ["init", "add 7 8"] { _ = run_command("new {command}") }
+    var operation = 1, losses = List<Int>()
+    while survives_swap(writer, swap, operation) is some(survives) {
+      if not survives { losses.push(operation) }
+      operation += 1
+    }
+
+    expect operation > 5
+    expect losses.size <= Int(swap.has_instant and writer is :recover | :compact | :churn)
   })
 }
