@@ -26,6 +26,8 @@
 10. Without watches or notices, every answer is what it was before there were any, and as fast.
 11. Each account that a count names is a contact of both at that moment, and none is named twice.
 12. A count is the same with N as without it, and one without N is as fast as before there were names.
+13. One database is never written over another, or into it. README.md gives the one limit, for a file
+    that's replaced without the lock.
 
 ## Other rules
 - A link has no direction. It makes each account a contact of the other, and the count for two
@@ -57,6 +59,8 @@
   bulk. `settle` saves after every 32 steps.
 - An update that got no reply, because of a kill or a failure, may or may not have been saved. It's
   safe to send it again.
+- A program that's waiting for its turn when a database is swapped in takes it in the new one.
+- A kill during a snapshot can leave DB/.journal.unfinished~, which the next snapshot removes.
 - Programs wait for their turns with no time limit, and say so after 10 s. Loading the file is part
   of a turn. To let others in, a `run` or a `settle` that has been busy for about 200 ms finishes the
   lines that are under way, and stands back for 4 ms. With bulk input, that's some 20,000 lines,

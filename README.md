@@ -78,6 +78,18 @@ A file from the first version opens as it is, and `compact` makes it as quick to
 The first version can't read a file once this one has changed it, and a version from before
 watches may refuse a file that has ever had one.
 
+### Swapping a database
+To put another database in DB's place while programs use it, move the folders, as in
+`mv db old; mv new db`, or repoint DB if it's a symbolic link. Both are safe at any moment. A program
+that's at work finishes its turn in the old database, and takes its next one in the new. So a busy
+`run` may save some more lines in `old`. If it finds no database, it stops with exit code 1.
+
+To replace just the file, end whatever is using `new`, and take a turn as the programs do:
+`flock db mv new/journal db/journal`. Without `flock`, a program looks before each write, and stops
+with exit code 1 if the file isn't its own any more, or skips a snapshot that it can do without.
+**But a file that arrives in the instant between that look and a snapshot's rename is lost.** Never
+`cp` over the file without `flock`, since a copy takes longer than an instant.
+
 ## How it works
 An account turns *heavy* when it reaches the threshold, and *light* again when it's down to half.
 
@@ -174,8 +186,9 @@ So tests are what show that a batch makes no extra notice, loses no watch and le
   or notice is lost. That's tried with simulated kills, power cuts, failing disks and concurrent runs,
   with real kills during moves and bulk input, and with files from both versions. Only small parts of
   saving and loading are proved: which contacts a heavy account stores, the rebuilt index of ids, and
-  the numbers that stand for one change. **Updates can be lost if the folder or its file is replaced
-  while a program is using it,** as REVIEWS.md shows.
+  the numbers that stand for one change.
+- That a database that's swapped in isn't harmed. That's tried before each file operation of each
+  kind of write, and with the built program in test/swaps.py.
 - That a damaged file is refused, by changing each byte of one in turn, and pairs of bytes. NOTES.md
   says which damage isn't.
 - That a busy program lets others have their turns.

@@ -6,6 +6,7 @@
 // is still damage unless it could be the last, since each was synced before the next was written.
 import io
 import ./layout { Header, Position, header_size, wrapping_size }
+import ./place { Place }
 
 pub table Problem | message: LogLine {
   missing         | "there's no database here, so make one with init"
@@ -19,63 +20,32 @@ pub table Problem | message: LogLine {
 pub type Entry = piece([u8]) | last_piece([u8]) | record([u8])
 
 // Other programs wait until this is dropped.
-pub type Turn {
-  folder: Path,
-  lock: io.Lock,
-  file: io.File,
-  header: Header,
-  pub readonly position: Position,
-}
+pub type Turn { place: Place, file: io.File, header: Header, pub readonly position: Position }
 
 fn after(position: Position, record: [u8], checksum: u64) -> Position {
   Position { end: position.end + wrapping_size + record.size, checksum }
 }
 
-fn file_in(folder: Path) -> Path { "{folder}/journal" }
-
-fn open_file(folder: Path) -> io.File {
-  io.open_to_write(file_in(folder), create: false, durable: false)
-}
-
-// `io.lock` tries about once a millisecond, but less often after a second, and would then miss the
-// short pauses of a busy program. So this starts again before that.
-const lock_wait = 500ms
-const waits_before_saying = 20
-
-fn wait_for_lock(folder: Path) -> io.Lock {
-  var waits = 0
-  loop {
-    return io.lock("{folder}/", lock_wait) catch io.Error { reason: :busy, .. } {
-      waits += 1
-      if waits == waits_before_saying { Log.line("mutuals: {folder}: waiting for another program") }
-      continue
-    }
-  }
-}
-
 // `snapshot` passes each of its pieces but the last to its argument, and returns the last.
 pub fn create(folder: Path, snapshot: fn(fn([u8]) fails io.Error) -> List<u8> fails io.Error) {
   io.make_folders(folder)
-  _lock = wait_for_lock(folder)
-  if io.exists(file_in(folder)) { fail Problem.exists }
-  _ = write_new_file(folder, snapshot)
+  place = Place(folder)
+  if place.has_file() { fail Problem.exists }
+  _ = place.create_file(add => { _ = write_snapshot(snapshot, add) })
 }
 
 // The mark starts at 0, since a kill could come before the file's name is durable. The next turn
 // makes sure of that.
-fn write_new_file(
-  folder: Path,
+fn write_snapshot(
   snapshot: fn(fn([u8]) fails io.Error) -> List<u8> fails io.Error,
+  add: fn([u8]) fails io.Error,
 ) -> Position {
   salt = Random.bytes(8).le64(0) else panic("asked for 8 random bytes")
   header = Header { salt, synced_size: 0 }
   var position = header.start()
-  io.save_with(file_in(folder), add => {
-    add(header.encode())
-    last = snapshot(piece => write_frame(edit position, piece, true, add))
-    write_frame(edit position, last, false, add)
-  })
-
+  add(header.encode())
+  last = snapshot(piece => write_frame(edit position, piece, true, add))
+  write_frame(edit position, last, false, add)
   position
 }
 
@@ -95,13 +65,18 @@ fn write_frame(
 // Waits for a turn, and passes on what has been saved since `known`. All of that is durable if this
 // returns, and none of it can be trusted if it fails.
 pub fn take_turn<E>(folder: Path, known: Position?, receive: fn(Entry) fails E) -> Turn {
-  if not io.exists(file_in(folder)) { fail Problem.missing }
-  lock = wait_for_lock(folder)
-  file = open_file(folder)
+  (place, file) = {
+    found = Place(folder)
+    opened = found.open_file()
+    (found, opened)
+  } catch io.Error { reason: :missing | :not_folder, .. } {
+    fail Problem.missing
+  }
+
   header_bytes = file.read_exact(0, header_size) else fail Problem.unknown_format
   header = Header.decode(header_bytes) else fail Problem.unknown_format
 
-  var turn = Turn { folder, lock, file, header, position: header.start() }
+  var turn = Turn { place, file, header, position: header.start() }
   if known is some(position) and turn.has(position) { turn.position = position }
   turn.read_on(header_bytes.ends_with(header.mark()), receive)
   turn
@@ -110,6 +85,12 @@ pub fn take_turn<E>(folder: Path, known: Position?, receive: fn(Entry) fails E) 
 // Returns false if the file has been replaced since it had this position.
 fn Turn.has(self, position: Position) -> Bool {
   @file.read_exact(position.end - 8, 8) is some(last) and last.le64(0) == position.checksum
+}
+
+// Fails if someone who ignores the lock has replaced the file during this turn, or copied over it.
+fn Turn.check_unchanged(self) {
+  if @file.size() != @position.end or not @has(@position) { fail @file.error(:changed) }
+  @place.check_holds(@file)
 }
 
 fn Turn.read_on<E>(edit self, has_mark: Bool, receive: fn(Entry) fails E) {
@@ -139,7 +120,7 @@ fn Turn.read_on<E>(edit self, has_mark: Bool, receive: fn(Entry) fails E) {
 
   if @position.end > durable_size { @save_again() }
   if @position.end > @header.synced_size {
-    io.sync(@folder)
+    @place.sync_name()
     @mark_synced()
   }
 }
@@ -172,8 +153,7 @@ fn Window.reach_frame(edit self, file: io.File, file_size: Size, at: Size) {
 // Whole frames past the mark may have been reported, so they're kept. But their sync may also have
 // failed, and then they read back although only a new file can save them.
 fn Turn.save_again(edit self) {
-  io.save(file_in(@folder), @file.read_all())
-  @file = open_file(@folder)
+  @file = @place.replace_file(() => @check_unchanged(), add => add(@file.read_all()))
 }
 
 // The record is durable when this returns. If it fails, the next turn finds all of it or none.
@@ -184,11 +164,12 @@ pub fn Turn.append(edit self, record: [u8]) {
 
   wrapping = layout.wrap(record, @position.checksum)
   frame = concat([wrapping.prefix, record, wrapping.checksum.le_bytes()])
+  @check_unchanged()
   @file.write_at(@position.end, frame)
   @file.sync() catch failure {
     // This spares the next turn a copy, for which there may be no room. A handle whose sync has
     // failed can't do it. If this fails too, the first failure is the one to report.
-    open_file(@folder).resize(@position.end) catch _ {}
+    @place.reopen(@file).resize(@position.end) catch _ {}
     fail failure
   }
 
@@ -207,5 +188,11 @@ pub fn Turn.replace_with(
   take self,
   snapshot: fn(fn([u8]) fails io.Error) -> List<u8> fails io.Error,
 ) -> Position {
-  write_new_file(@folder, snapshot)
+  var position = @position
+  _ = @place.replace_file(
+    () => @check_unchanged(),
+    add => { position = write_snapshot(snapshot, add) },
+  )
+
+  position
 }

@@ -1,3 +1,4 @@
+import file_details
 import system { FakeDisk }
 
 with Fs, Disk, FileInfo, FileControl = FakeDisk.new()
@@ -163,4 +164,33 @@ test "a snapshot that lacks a piece is refused, though no mark covers it yet" {
   }
 
   expect news_since(none) fails Problem.damaged
+}
+
+test "a turn writes nothing to a file that was copied over its own, or moved away" {
+  create("new", _ => concat([each("other", "longer")]))
+  create_with("start")
+  var turn = take_turn("db", none, _ => {})
+  if each(false, true) {
+    io.open_to_write("db/journal").write_at(0, io.read("new/journal"))
+  } else {
+    io.rename("db/journal", "new/journal")
+  }
+
+  before = copy Fs.files
+  expect turn.append("one") fails io.Error { reason: :changed, .. }
+  expect turn.replace_with(_ => concat(["fresh"])) fails io.Error { reason: :changed, .. }
+  expect Fs.files == before
+}
+
+test "the file may be a link to elsewhere in its folder, and stays one" {
+  target = each("kept", "a/b/kept")
+  create_with("start")
+  folder = io.Folder.open_to_edit("db")
+  folder.make_folders("a/b")
+  folder.rename("journal", target)
+  file_details.make_symlink_below(folder, "journal", target)
+  _ = take_turn("db", none, _ => {}).replace_with(_ => concat(["fresh"]))
+  append("one")
+  expect news_since(none) == "[fresh] one"
+  expect file_details.link_target("db/journal") == target.bytes
 }
