@@ -835,3 +835,15 @@ test "however and whenever a database is swapped, no writer harms it" with scena
     expect losses.size <= Int(swap.has_instant and writer is :recover | :compact | :churn)
   })
 }
+
+test "a count after init leaves the file as it was, and so does a verify after compact"
+    with scenarios {
+  (write, read) = each(("init", "count 1 2"), ("compact", "verify"))
+  scenarios.run(main, autostart: false, () => {
+    if write != "init" { ask("init") }
+    ask(write)
+    before = read_file_bytes("db/journal")
+    ask(read)
+    expect read_file_bytes("db/journal") == before
+  })
+}
