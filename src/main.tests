@@ -847,3 +847,57 @@ test "a count after init leaves the file as it was, and so does a verify after c
     expect read_file_bytes("db/journal") == before
   })
 }
+
+table Write | arguments: Str | input: Str = "" {
+  add       | "add 1 2"
+  remove    | "remove 1 2"
+  watch     | "watch 1 3 1"
+  ack       | "ack 1"
+  settle    | "settle"
+  compact   | "compact"
+  session   | "run"          | "add 3 2\nadd 3 4\nadd 3 5\nadd 3 6\n"
+}
+
+// A churn ends with a snapshot that nobody asked for. A failure is a kill after a record's write.
+type Event = write(Write) | churn | failure
+
+const readers: List<Text> = [
+  "count 1 2", "count 1 3 5", "show 1", "notice 0", "stats", "verify", "export", "run",
+]
+
+fn journal_bytes() -> List<u8> {
+  read_file_bytes("db/journal") else panic("init made no file")
+}
+
+fn expect_readers_write_nothing() {
+  before = main_host().edit_disk(disk => (copy disk.files, disk.changes_tried))
+  for reader in readers { ask(reader) }
+  expect main_host().edit_disk(disk => (copy disk.files, disk.changes_tried)) == before
+}
+
+test "after any clean end, and after one recovery, reading neither writes nor syncs" (
+  events: List<Event>,
+) with scenarios {
+  scenarios.run(main, autostart: false, () => {
+    ask("init --threshold 4 --step 1")
+    expect_readers_write_nothing()
+    for at, event in events.first_items(6) {
+      match event {
+        :write(write) => {
+          expect run_command("db {write.arguments}", input: write.input).exit_code == 0
+        }
+        :churn => {
+          expect run_command("db run", input: "add 8 9\nremove 8 9\n".repeat(6000)).exit_code == 0
+        }
+        :failure => {
+          before = journal_bytes()
+          ask("add 7 {100 + at}")
+          write_file("db/journal", before + journal_bytes()[before.size..])
+          expect ask("show {100 + at}").starts_with("light links=1 ")
+        }
+      }
+
+      expect_readers_write_nothing()
+    }
+  })
+}
