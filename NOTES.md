@@ -1,11 +1,9 @@
 # Notes
 
 ## Open questions about the spec
-- **May `count A B N` name nobody when both accounts are heavy?** We assume so, since it's asked for
-  "up to N" and rule 5 has to hold. A stored count doesn't say who it covers. Finding that out would
-  walk a popular account's contacts, and keeping it would store every heavy pair's shared contacts.
-  So a count chooses only from the lists that it compares anyway, and its `work` stays true and the
-  same. That goes by class, so it also holds for a heavy account that has shrunk below the threshold.
+- **Is it recovery if the power fails just after a clean exit?** We assume so. The header's mark has no
+  sync of its own, so it can be lost for as long as the system holds writes back, and then the next
+  reader writes once. Ruling that out would double the syncs of each `add` command.
 
 ## Rules that must always hold
 1. Every count is exact, whatever classes the two accounts are in, even partway through a move.
@@ -28,6 +26,9 @@
 12. A count is the same with N as without it, and one without N is as fast as before there were names.
 13. One database is never written over another, or into it. README.md gives the one limit, for a file
     that's replaced without the lock.
+14. Reading a cleanly closed database never changes it. If the last program to write ended cleanly,
+    `count`, `show`, `notice`, `stats`, `verify` and `export` leave every byte alone. Recovery may
+    write, once, and so may opening an earlier version's file.
 
 ## Other rules
 - A link has no direction. It makes each account a contact of the other, and the count for two
@@ -40,7 +41,7 @@
 - A count with N takes no step, writes nothing, and alters no watch, no notice and nothing in `stats`.
 - A count chooses its names from the shared contacts that the pair's stored count doesn't cover. That's
   all of them if either account is light, none if both are heavy, and otherwise depends on how far
-  the move has got.
+  the move has got. It goes by class, even for a heavy account that has shrunk below the threshold.
 - The reply to a line that isn't understood names neither the requests about watches nor a count's N,
   and a count with a fourth number gets that reply. A bad N has its own message, and so has a
   malformed line that starts with a word about watches.

@@ -191,6 +191,7 @@ So tests are what show that a batch makes no extra notice, loses no watch and le
   kind of write, and with the built program in test/swaps.py.
 - That a damaged file is refused, by changing each byte of one in turn, and pairs of bytes. NOTES.md
   says which damage isn't.
+- That reading a cleanly closed database writes nothing, after generated histories of every writer.
 - That a busy program lets others have their turns.
 - That the five threads of bulk input act as `Batch.answer` does, and print only what's saved. They
   call the same two proved stages.

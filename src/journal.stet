@@ -31,17 +31,25 @@ pub fn create(folder: Path, snapshot: fn(fn([u8]) fails io.Error) -> List<u8> fa
   io.make_folders(folder)
   place = Place(folder)
   if place.has_file() { fail Problem.exists }
-  _ = place.create_file(add => { _ = write_snapshot(snapshot, add) })
+  header = new_header()
+  file = place.create_file(add => { _ = write_snapshot(header, snapshot, add) })
+  write_mark(file, Header { ..header, synced_size: file.size() })
 }
 
-// The mark starts at 0, since a kill could come before the file's name is durable. The next turn
-// makes sure of that.
+// The mark starts at 0, and is only set once the file's name is durable. After a kill in between,
+// the next turn sees to both.
+fn new_header() -> Header {
+  Header { salt: Random.bytes(8).le64(0) else panic("asked for 8 random bytes"), synced_size: 0 }
+}
+
+// The mark needs no sync of its own: if it's lost, the next turn just recovers.
+fn write_mark(file: io.File, header: Header) { file.write_at(layout.mark_offset, header.mark()) }
+
 fn write_snapshot(
+  header: Header,
   snapshot: fn(fn([u8]) fails io.Error) -> List<u8> fails io.Error,
   add: fn([u8]) fails io.Error,
 ) -> Position {
-  salt = Random.bytes(8).le64(0) else panic("asked for 8 random bytes")
-  header = Header { salt, synced_size: 0 }
   var position = header.start()
   add(header.encode())
   last = snapshot(piece => write_frame(edit position, piece, true, add))
@@ -177,10 +185,9 @@ pub fn Turn.append(edit self, record: [u8]) {
   @mark_synced()
 }
 
-// The mark needs no sync of its own: if it's lost, the next turn just saves the file again.
 fn Turn.mark_synced(edit self) {
   @header.synced_size = @position.end
-  @file.write_at(layout.mark_offset, @header.mark())
+  write_mark(@file, @header)
 }
 
 // Replaces the whole file with one snapshot, or else leaves it as it was. This ends the turn.
@@ -188,11 +195,13 @@ pub fn Turn.replace_with(
   take self,
   snapshot: fn(fn([u8]) fails io.Error) -> List<u8> fails io.Error,
 ) -> Position {
-  var position = @position
-  _ = @place.replace_file(
+  header = new_header()
+  var position = header.start()
+  file = @place.replace_file(
     () => @check_unchanged(),
-    add => { position = write_snapshot(snapshot, add) },
+    add => { position = write_snapshot(header, snapshot, add) },
   )
 
+  write_mark(file, Header { ..header, synced_size: position.end })
   position
 }

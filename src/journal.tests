@@ -156,6 +156,8 @@ test "pieces and records are read whole, wherever the reads end" {
 test "a snapshot that lacks a piece is refused, though no mark covers it yet" {
   create_in_pieces(["a", "b"])
   expect Fs.files["db/journal"].size == 85
+  header = try Header.decode(Fs.files["db/journal"])
+  io.open_to_write("db/journal").write_at(0, Header { ..header, synced_size: 0 }.encode())
   at = each(32..85)
   if each(false, true) {
     Fs.files["db/journal"].truncate(at)

@@ -870,9 +870,9 @@ fn journal_bytes() -> List<u8> {
 }
 
 fn expect_readers_write_nothing() {
-  before = main_host().edit_disk(disk => (copy disk.files, disk.changes_tried))
+  before = (journal_bytes(), main_host().edit_disk(disk => disk.changes_tried))
   for reader in readers { ask(reader) }
-  expect main_host().edit_disk(disk => (copy disk.files, disk.changes_tried)) == before
+  expect (journal_bytes(), main_host().edit_disk(disk => disk.changes_tried)) == before
 }
 
 test "after any clean end, and after one recovery, reading neither writes nor syncs" (
