@@ -51,6 +51,35 @@ def start_with(lines, *options):
     ask("db", "compact")
 
 
-start_with([*(f"add 2 {n}\nwatch 1 {n} 5\n" for n in range(10, 10 + MILLION)),
-            *(f"add {n} {n + 1}\n" for n in range(2 * MILLION, 6 * MILLION))])
-check("checks", ["add 1 2\n", "remove 1 2\n"] * 120)
+def chain(links):
+    """These make a snapshot costly, so that none is taken just for the file's size."""
+    return [f"add {n} {n + 1}\n" for n in range(2 * MILLION, 2 * MILLION + links)]
+
+
+def flips(links):
+    return [f"{verb} {a} {b}\n" for a, b in links for verb in ["remove", "add"]]
+
+
+def checks(others=4 * MILLION, lines=240):
+    start_with([*(f"add 2 {n}\nwatch 1 {n} 5\n" for n in range(10, 10 + MILLION)), *chain(others)])
+    check("checks", ["add 1 2\n", "remove 1 2\n"] * (lines // 2))
+
+
+def stored_counts(heavy=3500, lines=20_000):
+    """Many heavy accounts share one contact. The input is long enough for the pipeline."""
+    start_with([f"add {a} {b}\n" for a in range(10, 10 + heavy)
+                for b in [1, *range(MILLION + 3 * a, MILLION + 3 * a + 3)]], "--threshold", "4")
+    check("changes to stored counts", flips((10 + 7 * n % heavy, 1) for n in range(lines // 2)))
+
+
+def new_watches(others=2 * MILLION, lines=135):
+    """Each of these counts two long lists, and reports no work."""
+    start_with([*(f"add {a} {10 + n * step % MILLION}\n" for a, step in [(1, 7919), (2, 104_729)]
+                  for n in range(MILLION)), *chain(others)], "--threshold", str(2 * MILLION))
+    check("new watches", [f"watch 1 2 {2 * MILLION + n}\n" for n in range(lines)])
+
+
+if __name__ == "__main__":
+    checks()
+    stored_counts()
+    new_watches()
