@@ -29,6 +29,8 @@
 14. Reading a cleanly closed database never changes it. If the last program to write ended cleanly,
     `count`, `show`, `notice`, `stats`, `verify` and `export` leave every byte alone. Recovery may
     write, once, and so may opening an earlier version's file.
+15. Beside an idle `run`, or after one has ended cleanly, a count takes at most three times what it
+    takes after `compact`, plus 2 s.
 
 ## Other rules
 - A link has no direction. It makes each account a contact of the other, and the count for two
@@ -67,8 +69,11 @@
   lines that are under way, and stands back for 4 ms. With bulk input, that's some 20,000 lines,
   however many `checks` each of them takes.
 - A snapshot is taken between turns once the journal is long, and sooner by a program that has changed
-  something and is ending. Later requests and the exit wait for it, which no `work` includes. If it
-  fails, that's logged, and the updates stand.
+  something and is ending. A `run` also takes one whenever it would otherwise wait for input with a
+  file that's slow to open, even one that it found that way after a kill. Later requests and the exit
+  wait for it, which no `work` includes. If it fails, that's logged, and the updates stand.
+- Commands can still be slow beside bulk input that never pauses for 50 ms, or after a kill or a failed
+  snapshot, until the next `run`, change or `compact`.
 - Now and then an update also regrows a list, a hash table or a filter, which its `work` doesn't
   include. That takes a few milliseconds for an account with a million links, and about 30 ms for
   each million accounts when their number has doubled. The tables of watches and notices regrow too.

@@ -69,8 +69,11 @@ numbered from 1, and those from one update are in the order of their pairs. A wa
 no links.
 
 Each command loads the whole database into memory, so a service should keep one `run` open. Other
-commands can use the database meanwhile. On a 4-core test machine, `run` takes 0.3 s to add 5 million
-links among a million accounts, and 0.7 s to reopen them and answer 5 million mixed lines, in 135 MB.
+commands can use the database meanwhile. While the `run` is idle, and once it has ended cleanly, a
+count takes at most three times what it takes after `compact`, plus 2 s.
+
+On a 4-core test machine, `run` takes 0.3 s to add 5 million links among a million accounts, and
+0.7 s to reopen them and answer 5 million mixed lines, in 135 MB.
 The file is 53 MB, and opening it takes 40 ms. `slow/load.py` times all that. A million watches add
 about 1 s to opening, 25 MB to the file, and 150 to 500 MB of memory, by how many accounts they name.
 
@@ -193,6 +196,8 @@ So tests are what show that a batch makes no extra notice, loses no watch and le
   says which damage isn't.
 - That reading a cleanly closed database writes nothing, after generated histories of every writer.
 - That a busy program lets others have their turns.
+- That a count is quick beside an idle `run`, in test/idle.py and slow/idle_large.py. That rests on
+  estimates of how long a replay takes (src/backlog.stet), which a much slower machine could exceed.
 - That the five threads of bulk input act as `Batch.answer` does, and print only what's saved. They
   call the same two proved stages.
 - That no request panics or hangs.

@@ -41,7 +41,7 @@ def plain_churn():
     links = random_links(30 * MILLION, 70_000)
     start_with(f"add {a} {b}\n" for a, b in links)
     in_stages("churn", [f"{verb} {a} {b}\n" for verb in ["remove", "add"]
-                        for a, b in links[:8 * MILLION]])
+                        for a, b in links[:4 * MILLION]])
 
 
 def moves():

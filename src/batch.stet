@@ -33,6 +33,10 @@ pub type Batch {
   // How many of the requests changed something, and the sum of the work that they reported.
   pub readonly changes: Size = 0,
   pub readonly work: Int = 0,
+  pub readonly checks: Int = 0,  // The part of that work that was checks of watches.
+
+  // The sum of the `search_size` of both ends of each link that changed, which isn't reported.
+  pub readonly searched: Int = 0,
 
   // How many of the changes were a `watch`, an `unwatch` or an `ack`, and the work of their counts,
   // which isn't reported.
@@ -406,7 +410,7 @@ pub simd fn Batch.apply(edit self, directory: Directory, edit graph: Graph, edit
   @replies.clear()
   @lines.clear()
   @named.clear()
-  (@watch_changes, @watch_work) = (0, 0)
+  (@checks, @searched, @watch_changes, @watch_work) = (0, 0, 0, 0)
   (updates_before, work_before) = (graph.totals.updates, graph.totals.work)
   var steps = 0
   jobs = @jobs.take()
@@ -561,6 +565,10 @@ inline fn Batch.finish_update(
 
   claim watches.notices.extends(old watches.notices)
 
+  if outcome is not none {
+    @searched += graph.rows.heads[job.low].search_size() + graph.rows.heads[job.high].search_size()
+  }
+
   if outcome is some(work) and not watches.by_numbers.is_empty() {
     return @check_watches(effect, job, work, edit graph, edit watches)
   }
@@ -581,6 +589,7 @@ fn Batch.check_watches(
   checks = watches.follow(graph, job.low, job.high, effect is :added)
   if checks == 0 { return @report(effect, work, edit graph) }
   graph.add_checks(work, checks)
+  @checks += checks
   var line = describe_change(effect, work.moved, work.counts, checks)
   add_new_notices(edit line, watches.notices, last_number)
   @report_in_full(line, graph.new_classes.take())

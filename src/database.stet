@@ -4,6 +4,7 @@
 // later record lists the changes of one batch, so a link is saved together with its step.
 import io
 import tasks
+import ./backlog { Backlog }
 import ./batch { Batch }
 import ./engine { Settings }
 import ./journal { Problem, Turn }
@@ -22,8 +23,7 @@ pub type Database {
   // next one reads everything again.
   position: Position? = none,
 
-  // What it would take to replay the changes since the snapshot, in the units of a report's work.
-  replay_cost: Int = 0,
+  backlog: Backlog,
   has_saved_changes: Bool = false,
 
   // Its latest turns, if they came one straight after another.
@@ -34,33 +34,6 @@ pub type Database {
 
 data Stretch { start: MonotonicTime, end: MonotonicTime }
 
-// Apart from its work, a change costs about this much to read and to look up.
-const cost_of_change = 16
-
-// A change to the watches costs this much more, for its hash tables.
-const cost_of_watch_change = 48
-
-// Each byte of the first version's snapshot costs about this much, so it's soon replaced.
-const cost_of_converting = 8
-
-// Below this, a replay is too quick to be worth a snapshot.
-const min_replay_cost = 200_000
-
-// About how many bytes a snapshot would have now. Writing one costs about half a unit for each.
-fn Database.snapshot_size(self) -> Int {
-  (graph, watches) = (@state.graph, @state.watches)
-  graph.rows.heads.size
-    + 10 * (graph.account_count + graph.totals.links + graph.counts.size)
-    + 25 * (watches.by_numbers.size + watches.notices.waiting.size)
-}
-
-// While it's busy, a program lets the journal run longer, so that growth alone never stops it for
-// a snapshot. When it's done, it takes one if that's quicker than the next program's replay.
-fn Database.is_snapshot_due(self, is_done: Bool) -> Bool {
-  limit = if is_done { @snapshot_size() / 2 } else { 2 * @snapshot_size() }
-  @replay_cost >= max(min_replay_cost, limit)
-}
-
 pub fn create(folder: Path, settings: Settings) {
   journal.create(folder, add => State(settings, 0).save(add))
 }
@@ -68,7 +41,8 @@ pub fn create(folder: Path, settings: Settings) {
 // Reads nothing until its first turn, so that a command with one request needs only one.
 pub fn Database.new(folder: Path) -> Database {
   seed = Random.bytes(8).le64(0) else panic("asked for 8 random bytes")
-  Database { folder, seed, state: State.placeholder() }
+  state = State.placeholder()
+  Database { folder, seed, backlog: Backlog(state), state }
 }
 
 pub fn open(folder: Path) -> Database {
@@ -86,7 +60,7 @@ fn Database.catch_up(edit self) -> Turn {
     :last_piece(piece) => {
       is_first_version = loader.is_empty()
       @state = replace(edit loader, Loader()).finish(piece, @seed)
-      @replay_cost = if is_first_version { cost_of_converting * piece.size } else { 0 }
+      @backlog = Backlog(@state, if is_first_version { piece.size } else { 0 })
     }
     :record(record) => {
       if not records.decode(record, edit batch.requests) { fail Problem.unknown_format }
@@ -106,18 +80,11 @@ const min_replay_batch = 1024
 fn Database.replay(edit self, edit batch: Batch) {
   batch.answer(edit @state.directory, edit @state.graph, edit @state.watches)
   @state.forget_emptied()
-  @replay_cost += replay_cost_of(batch)
+  @backlog.add(batch)
 
   // Only changes that did something are saved.
   if batch.changes != batch.requests.size { fail Problem.damaged }
   batch.requests.clear()
-}
-
-fn replay_cost_of(batch: Batch) -> Int {
-  cost_of_change * batch.changes
-    + batch.work
-    + cost_of_watch_change * batch.watch_changes
-    + batch.watch_work
 }
 
 // A program that's waiting for its turn tries about once a millisecond. So one that always has more
@@ -138,52 +105,64 @@ fn Database.stand_back_if_due(edit self) {
 
 // Runs `work` on the latest state, while other programs wait. It has to pass each batch that it
 // applies to `save`, in order. The batches of one call are saved all or nothing, and are durable
-// when it returns. If they changed nothing, nothing is written.
+// when it returns. If they changed nothing, no record is written.
+//
+// If the file has become slow to open, and `may_go_idle` says so, it takes a snapshot before it
+// lets anyone else in.
 pub fn Database.take_turn(
   edit self,
   work: fn(edit State, fn([Batch]) fails io.Error) fails io.Error,
+  may_go_idle: fn() -> Bool,
 ) {
   @stand_back_if_due()
-  var turn = @catch_up(), cost = 0, record = @record.take()
+  var turn = @catch_up(), backlog = @backlog, record = @record.take()
   start = @busy?.start else Clock.monotonic()
   work(edit @state, batches => if batches.any(batch => batch.changes > 0) {
     records.encode(batches, edit record)
     turn.append(record)
-    cost += batches.sum(replay_cost_of)
+    for batch in batches { backlog.add(batch) }
   })
 
   @state.forget_emptied()
-  (@position, @record) = (turn.position, record)
-  if cost > 0 {
-    (@has_saved_changes, @replay_cost) = (true, @replay_cost + cost)
-    if @is_snapshot_due(false) {
-      @save_snapshot(turn) catch e { warn(e) }
-    }
+  has_saved = backlog.changes > @backlog.changes
+  (@position, @record, @backlog) = (turn.position, record, backlog)
+  if has_saved { @has_saved_changes = true }
+  if (has_saved and @backlog.is_worth_a_snapshot(@state, false))
+      or (@backlog.is_slow_to_open(@state) and may_go_idle()) {
+    @save_snapshot(turn) catch e { warn(e) }
   }
 
   @busy = Stretch { start, end: Clock.monotonic() }
 }
 
-// Answers one batch in a turn of its own, and returns it once it's durable.
-pub fn Database.answer(edit self, take batch: Batch) -> Batch {
+// Answers one batch in a turn of its own, and returns it once it's durable. Pass `may_go_idle` if
+// the program might then wait for input, and not go on to `finish`.
+pub fn Database.answer(edit self, take batch: Batch, may_go_idle: Bool = false) -> Batch {
   claim if succeeds and result.changes > 0 { Turn.append returned _ }
 
   var batches = [batch]
-  @take_turn((edit state, save) => {
-    batches[0].answer(edit state.directory, edit state.graph, edit state.watches)
-    save(batches)
-  })
+  @take_turn(
+    (edit state, save) => {
+      batches[0].answer(edit state.directory, edit state.graph, edit state.watches)
+      save(batches)
+    },
+    () => may_go_idle,
+  )
 
   replace(edit batches[0], Batch())
 }
 
+fn Database.is_last_snapshot_due(self) -> Bool {
+  @backlog.is_worth_a_snapshot(@state, true) or @backlog.is_slow_to_open(@state)
+}
+
 // Call this after the last batch. A program that has changed nothing writes nothing here.
 pub fn Database.finish(edit self) {
-  if not (@has_saved_changes and @is_snapshot_due(true)) { return }
+  if not (@has_saved_changes and @is_last_snapshot_due()) { return }
   {
     turn = @catch_up()
     @position = turn.position
-    if @is_snapshot_due(true) { @save_snapshot(turn) }
+    if @is_last_snapshot_due() { @save_snapshot(turn) }
   } catch e {
     match e {
       io.Error(error) => warn(error)
@@ -200,6 +179,6 @@ pub fn Database.compact(edit self) { @save_snapshot(@catch_up()) }
 
 fn Database.save_snapshot(edit self, take turn: Turn) {
   // This comes first, so that a full disk isn't tried again after every batch.
-  @replay_cost = 0
+  @backlog = Backlog(@state)
   @position = turn.replace_with(add => @state.save(add))
 }

@@ -184,7 +184,7 @@ type Millis = Int where 1 <= it <= 3000
 // Takes one turn straight after another.
 fn Database.stay_busy(edit self, turn: Duration, until: MonotonicTime) {
   while Clock.monotonic() < until {
-    @take_turn((edit _state, _save) => { _ = tasks.sleep(turn) })
+    @take_turn((edit _state, _save) => { _ = tasks.sleep(turn) }, () => false)
   }
 }
 

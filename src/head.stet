@@ -53,6 +53,9 @@ const last_scanned_class = 10
 
 inline fn Head.is_indexed(self) -> Bool { @words[class_word] > last_scanned_class }
 
+// A search of the row takes about as long as scanning this many contacts, at worst.
+pub inline fn Head.search_size(self) -> Size { min(@loose_size(), capacity(last_scanned_class)) }
+
 // What a head says about its account's class.
 pub spec data Standing { degree: Int, loose: Int, hub: u32?, is_popular: Bool }
 

@@ -5,7 +5,7 @@ import ./requests { Request }
 pub type Input {
   reader: io.Reader,      // In a file, it stops at the size that the file had at first.
   unread: List<u8> = [],  // The start of a line.
-  has_ended: Bool = false,
+  pub readonly has_ended: Bool = false,
   expected_lines: Size = 0,
   pub readonly last_read_size: Size = 0,
   pub readonly refused: Int = 0,

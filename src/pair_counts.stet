@@ -2,7 +2,7 @@
 
 // Hubs are numbered from 0 and are usually few, so pairs of the first ones are in a triangle of at
 // most 8 MB. A low threshold can make far more, most of whose pairs share nothing.
-const max_dense_hubs = 2048
+pub const max_dense_hubs = 2048
 
 pub type PairCounts {
   dense: List<u32> = [],

@@ -72,6 +72,14 @@ locked port HeldInput = Slot<Input> { swap }
 // A read that fails is reported after the replies to the lines before it.
 locked port ReadFailure = Slot<io.Error> { swap }
 
+type End { has_come: Bool = false }
+
+fn End.reach(edit self) { @has_come = true }
+
+fn End.is_reached(self) -> Bool { @has_come }
+
+locked port InputEnd = End { reach, is_reached }
+
 // Returns once the input has ended or slowed to a trickle, and all that was read is answered.
 pub fn run(take opened: Database, take source: Input) -> (Database, Input) {
   with Parsed = Queue<List<Request>>.new(waiting_reads),
@@ -83,7 +91,8 @@ pub fn run(take opened: Database, take source: Input) -> (Database, Input) {
       Spare = Queue<Batch>.new(batch_count),
       HeldDatabase = Slot<Database> { value: opened },
       HeldInput = Slot<Input> { value: source },
-      ReadFailure = Slot<io.Error> { value: none } {
+      ReadFailure = Slot<io.Error> { value: none },
+      InputEnd = End {} {
     cores.each(5, thread => match thread {
       0 => save_all()
       1 => read_all()
@@ -114,6 +123,7 @@ fn read_all() {
     _ = ReadFailure.swap(failure)
   }
 
+  if source.has_ended { InputEnd.reach() }
   _ = HeldInput.swap(source)
   queue.close(parsed)
 }
@@ -222,10 +232,18 @@ fn finish_printing() {
 }
 
 fn take_turns(edit opened: Database) {
-  // A turn doesn't start until it can get somewhere.
-  while queue.wait_for_item(parsed) and queue.wait_for_item(spare) {
-    opened.take_turn(lend_and_save)
-  }
+  while wait_for_work() { opened.take_turn(lend_and_save, may_go_idle) }
+}
+
+// A turn doesn't start until it can get somewhere.
+fn wait_for_work() -> Bool { queue.wait_for_item(parsed) and queue.wait_for_item(spare) }
+
+// Bulk input has to pause for this long to count as idle.
+const idle_pause = 50ms
+
+// Once the input has ended, a snapshot is left to `finish`, where it can use all the cores.
+fn may_go_idle() -> Bool {
+  not tasks.limit_waits(idle_pause, wait_for_work) and not InputEnd.is_reached()
 }
 
 fn lend_and_save(edit state: State, save: fn([Batch]) fails io.Error) {

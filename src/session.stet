@@ -4,7 +4,7 @@
 // that waits for each reply the quickest answer. If input piles up, src/pipeline.stet takes over.
 import io
 import ./batch { Batch }
-import ./database
+import ./database { Database }
 import ./input { Input }
 import ./pipeline
 
@@ -19,10 +19,14 @@ pub Refused is Shown {
 const long_read = 32 * 1024
 
 pub fn run(folder: Path) {
-  var opened = database.open(folder), source = Input()
+  // A program that was killed, or an earlier version, may have left the file slow to open.
+  var opened = Database(folder)
+  _ = opened.answer(Batch(), may_go_idle: true)
+
+  var source = Input()
   while source.read() is some(lines) {
     var text = List<u8>()
-    opened.answer(Batch(lines)).print(edit text)
+    opened.answer(Batch(lines), may_go_idle: true).print(edit text)
     io.write_stdout(text)
     if source.last_read_size >= long_read { (opened, source) = pipeline.run(opened, source) }
   }
