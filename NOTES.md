@@ -63,7 +63,7 @@
 - An update that got no reply, because of a kill or a failure, may or may not have been saved. It's
   safe to send it again.
 - A program that's waiting for its turn when a database is swapped in takes it in the new one.
-- A kill during a snapshot can leave DB/.journal.unfinished~, which the next snapshot removes.
+- A kill during a snapshot can leave hidden files in DB, which the next snapshot removes.
 - Programs wait for their turns with no time limit, and say so after 10 s. Loading the file is part
   of a turn. To let others in, a `run` or a `settle` that has been busy for about 200 ms finishes the
   lines that are under way, and stands back for 4 ms. With bulk input, that's some 20,000 lines,

@@ -196,3 +196,12 @@ test "the file may be a link to elsewhere in its folder, and stays one" {
   expect news_since(none) == "[fresh] one"
   expect file_details.link_target("db/journal") == target.bytes
 }
+
+test "a snapshot keeps the file's permissions, and clears away an unfinished one" {
+  create_with("start")
+  file_details.chmod("db/journal", 0o640)
+  Fs.files["db/.journal.unfinished~"] = []
+  _ = take_turn("db", none, _ => {}).replace_with(_ => concat(["fresh"]))
+  expect (try file_details.metadata("db/journal", true)).mode & 0o777 == 0o640
+  expect io.list_names("db") == ["journal"]
+}

@@ -88,9 +88,12 @@ fn Place.save(
   fill: fn(fn([u8]) fails io.Error) fails io.Error,
   rename: fn() fails io.Error,
 ) -> io.File {
+  // The empty draft passes on the old file's permissions. Saving over it is quicker than staging
+  // the contents, since a save sends them to the disk as they come.
   @folder.remove(draft_name, durable: false)
-  @folder.stage_with(@name, draft_name, fill: add => fill(add))
+  @folder.stage(@name, [], draft_name, durable: false)
   file = {
+    @folder.save_with(draft_name, fill: add => fill(add))
     draft = @folder.open_to_write(draft_name, create: false, durable: false)
     rename()
     io.File.of(draft.into_handle(), @folder.name_of(@name))
