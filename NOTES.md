@@ -31,6 +31,9 @@
     write, once, and so may opening an earlier version's file.
 15. Beside an idle `run`, or after one has ended cleanly, a count takes at most three times what it
     takes after `compact`, plus 2 s.
+16. What a failed or killed `run` has saved is a leading part of its input, including every answered
+    line. Every line is taken as new. Sending the unanswered ones again, within README.md's limit, adds
+    no notice and loses none.
 
 ## Other rules
 - A link has no direction. It makes each account a contact of the other, and the count for two
@@ -60,8 +63,6 @@
   as that went at the start.
 - The lines that `run` gets in one read are saved together, and with later ones if input comes in
   bulk. `settle` saves after every 32 steps.
-- An update that got no reply, because of a kill or a failure, may or may not have been saved. It's
-  safe to send it again.
 - A program that's waiting for its turn when a database is swapped in takes it in the new one.
 - A kill during a snapshot can leave hidden files in DB, which the next snapshot removes.
 - Programs wait for their turns with no time limit, and say so after 10 s. Loading the file is part

@@ -81,6 +81,25 @@ A file from the first version opens as it is, and `compact` makes it as quick to
 The first version can't read a file once this one has changed it, and a version from before
 watches may refuse a file that has ever had one.
 
+### Sending lines again
+What a failed or killed `run` has saved is always a leading part of its input, including every line
+that it answered. It may have saved some unanswered lines too, and it takes every line as new. So it's
+safe to send the unanswered lines again, in order, only within this limit:
+- No two of them change the same link or the same watch. Any `add` or `remove` of a link counts, and
+  any `watch` or `unwatch` of a pair, even one that would have been `unchanged`.
+- Each `ack` is for a notice that has already been reported.
+- Nobody else has changed anything meanwhile.
+
+Links, watches and notices then end as they would have with no failure. The replies may differ: a line
+that was saved is now `unchanged`, and a count may see later lines. Use `notice K` to find the notices
+whose replies were lost.
+
+Beyond that limit, you can get a false or repeated notice, or lose one. After `watch 1 2 1`, say that
+`add 1 10`, `remove 1 10` and `add 2 10` are saved but not answered. Sent again, the first makes a
+notice, though the two would never have shared anyone. An `ack` that ran ahead of the notices can
+drop one that nobody has seen, and any line can undo someone else's change. To stay within the limit,
+wait for a line's reply before you send another about the same link or watch.
+
 ### Swapping a database
 To put another database in DB's place while programs use it, move the folders, as in
 `mv db old; mv new db`, or repoint DB if it's a symbolic link. Both are safe at any moment. A program
@@ -194,6 +213,8 @@ So tests are what show that a batch makes no extra notice, loses no watch and le
   kind of write, and with the built program in test/swaps.py.
 - That a damaged file is refused, by changing each byte of one in turn, and pairs of bytes. NOTES.md
   says which damage isn't.
+- That a failed `run` has saved a leading part of its input, and that sending lines again within the
+  limit changes no link, watch or notice. That's tried on generated lines, and in test/resend.py.
 - That reading a cleanly closed database writes nothing, after generated histories of every writer.
 - That a busy program lets others have their turns.
 - That a count is quick beside an idle `run`, in test/idle.py and slow/idle_large.py. That rests on
