@@ -1073,3 +1073,12 @@ test "whatever fails, a session has saved a leading part of its input, with ever
     expect saved.stdout.count("\n") >= outcome.stdout.count("\n")
   })
 }
+
+test "a number that's far out of range is told the true range" with scenarios {
+  with_database(() => {
+    expect run_command("db count 1 2 {each(1000, -1)}")
+      == refusal(2, "N must be 1 to 10 (see --help)")
+    expect run_command("db watch 1 2 {each(5_000_000_000, -1)}")
+      == refusal(2, "GOAL must be 1 to 1000000000 (see --help)")
+  })
+}
