@@ -1082,3 +1082,50 @@ test "a number that's far out of range is told the true range" with scenarios {
       == refusal(2, "GOAL must be 1 to 1000000000 (see --help)")
   })
 }
+
+// Every number on the command line, where # stands. The ranges are README.md's.
+table Operand | command: Str         | low: Int | high: Int = Int.max_value() {
+  threshold   | "init --threshold=#" | 4
+  step        | "init --step=#"      | 1
+  add         | "add # 5"            | 0
+  remove      | "remove 5 #"         | 0
+  count       | "count # 5"          | 0
+  names       | "count 1 2 #"        | 1        | 10
+  show        | "show #"             | 0
+  watch       | "watch 5 # 1"        | 0
+  goal        | "watch 1 2 #"        | 1        | 1_000_000_000
+  unwatch     | "unwatch # 5"        | 0
+  notice      | "notice #"           | 0
+  ack         | "ack #"              | 0
+}
+
+test "each number is refused just outside its range, and no message gives another range"
+    with scenarios {
+  operand = each(Operand.all)
+  (low, high) = (i128(operand.low), i128(operand.high))
+  var numbers: List<i128> = [low - 1, low, high, high + 1]
+  for bits in [7, 8, 15, 16, 31, 32, 63, 64, 100] {
+    edge = i128(1) << bits
+    numbers.extend([-edge - 1, -edge, edge - 1, edge])
+  }
+
+  range = if operand.high == Int.max_value() { "at least {low}" } else { "{low} to {high}" }
+  scenarios.run(
+    main,
+    autostart: false,
+    () => for number in numbers {
+      outcome = run_command("db {operand.command.replace("#", "{number}")}")
+      expect (outcome.exit_code == 2) == (number < low or number > high)
+      if outcome.exit_code == 2 {
+        is_an_int = Int.min_value() <= number <= Int.max_value()
+        expect outcome.stderr.ends_with(
+          if is_an_int {
+            " must be {range} (see --help)\n"
+          } else {
+            " is out of range (see --help)\n"
+          }
+        )
+      }
+    },
+  )
+}
