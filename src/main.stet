@@ -24,10 +24,10 @@ type Command =
   | add(a: Account, b: Account)     // link two accounts
   | remove(a: Account, b: Account)  // unlink two accounts
   // count the contacts that two accounts share, and name up to N of them, from 1 to 10
-  | count(a: Account, b: Account, n: NameLimit?)
+  | count(a: Account, b: Account, n: GivenLimit?)
   | show(account: Account)  // print an account's class and its number of links
   // make a notice when two accounts share GOAL contacts
-  | watch(a: Account, b: Account, goal: Goal)
+  | watch(a: Account, b: Account, goal: GivenGoal)
   | unwatch(a: Account, b: Account)  // stop watching two accounts
   | notice(number: NoticeNumber)     // print the first waiting notice from NUMBER on
   | ack(number: NoticeNumber)        // drop the waiting notices up to NUMBER
@@ -38,6 +38,11 @@ type Command =
   | compact                          // rewrite the file as one snapshot, as happens now and then
   | verify                           // check every stored count, class and watch against the links
   | export                           // print every link and watch, as input for run
+
+// A NameLimit and a Goal, as Ints. Of a narrower type, cli would give that type's range in an
+// error.
+type GivenLimit = Int where 1 <= it <= 10
+type GivenGoal = Int where 1 <= it <= 1_000_000_000
 
 data Init {
   threshold: Threshold = 1000,  // an account turns heavy at N links, and light again at half that
@@ -89,9 +94,9 @@ fn perform(folder: Path, command: Command) {
     :add(a, b) => answer(folder, about_pair(:add, a, b))
     :remove(a, b) => answer(folder, about_pair(:remove, a, b))
     :count(a, b, none) => answer(folder, about_pair(:count, a, b))
-    :count(a, b, some(limit)) => answer(folder, about_pair(:count_and_name(limit), a, b))
+    :count(a, b, some(limit)) => answer(folder, about_pair(:count_and_name(NameLimit(limit)), a, b))
     :show(account) => answer(folder, requests.show(account))
-    :watch(a, b, goal) => answer(folder, about_pair(:watch(goal), a, b))
+    :watch(a, b, goal) => answer(folder, about_pair(:watch(Goal(goal)), a, b))
     :unwatch(a, b) => answer(folder, about_pair(:unwatch, a, b))
     :notice(number) => answer(folder, about_notice(:notice, number))
     :ack(number) => answer(folder, about_notice(:ack, number))
