@@ -73,8 +73,8 @@
   something and is ending. A `run` also takes one whenever it would otherwise wait for input with a
   file that's slow to open, even one that it found that way after a kill. Later requests and the exit
   wait for it, which no `work` includes. If it fails, that's logged, and the updates stand.
-- Commands can still be slow beside bulk input that never pauses for 50 ms, or after a kill or a failed
-  snapshot, until the next `run`, change or `compact`.
+- Commands can be slow beside bulk input that never pauses for 50 ms. So can they after a kill or a
+  failed snapshot, until the next `compact`, command that changes something, or new `run`.
 - Now and then an update also regrows a list, a hash table or a filter, which its `work` doesn't
   include. That takes a few milliseconds for an account with a million links, and about 30 ms for
   each million accounts when their number has doubled. The tables of watches and notices regrow too.

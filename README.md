@@ -73,13 +73,13 @@ commands can use the database meanwhile. While the `run` is idle, and once it ha
 count takes at most three times what it takes after `compact`, plus 2 s.
 
 On a 4-core test machine, `run` takes 0.3 s to add 5 million links among a million accounts, and
-0.7 s to reopen them and answer 5 million mixed lines, in 135 MB.
-The file is 53 MB, and opening it takes 40 ms. `slow/load.py` times all that. A million watches add
-about 1 s to opening, 25 MB to the file, and 150 to 500 MB of memory, by how many accounts they name.
+0.7 s to reopen them and answer 5 million mixed lines, in 135 MB. The file is 53 MB, and opening it
+takes 40 ms. `slow/load.py` times all that. A million watches add about 1 s to opening, 25 MB to the
+file, and 150 to 500 MB of memory, by how many accounts they name.
 
 A file from the first version opens as it is, and `compact` makes it as quick to open as a new one.
-The first version can't read a file once this one has changed it, and a version from before
-watches may refuse a file that has ever had one.
+So does `run`, if the file is large. The first version can't read a file once this one has changed it,
+and a version from before watches may refuse a file that has ever had one.
 
 ### Sending lines again
 What a failed or killed `run` has saved is always a leading part of its input, including every line
@@ -98,7 +98,8 @@ Beyond that limit, you can get a false or repeated notice, or lose one. After `w
 `add 1 10`, `remove 1 10` and `add 2 10` are saved but not answered. Sent again, the first makes a
 notice, though the two would never have shared anyone. An `ack` that ran ahead of the notices can
 drop one that nobody has seen, and any line can undo someone else's change. To stay within the limit,
-wait for a line's reply before you send another about the same link or watch.
+wait for a line's reply before you send another about the same link or watch, and ack only notices
+that you've seen.
 
 ### Swapping a database
 To put another database in DB's place while programs use it, move the folders, as in

@@ -796,7 +796,7 @@ fn survives_swap(writer: Writer, swap: Swap, operation: Int) -> Bool? {
     if swap is :link { file_details.make_symlink("old", "./{home}/db") }
   })
 
-  var old_file = read_file_bytes("db/journal") else panic("init made no file")
+  var old_file = journal_bytes()
   if writer is :recover { old_file[17] ^= 1 }
   if writer is not :init { write_file("{home}/{first}/journal", old_file) }
   write_file("{home}/new/journal", read_file_bytes("new/journal") else panic("init made no file"))
