@@ -83,7 +83,7 @@ fn Backlog.slowest_replay_ns(self, state: State) -> Int {
     + 1500 * @watch_changes
     + 60 * @watch_work
     + 50 * (state.watches.notices.acked - @acked_before)
-    + 100 * @to_convert
+    + 15 * @to_convert
 }
 
 fn quickest_load_ns(state: State) -> Int {
