@@ -1,5 +1,6 @@
 #!/usr/bin/env python3
 """Swaps a database in while the built program compacts the old one, or is busy with it."""
+import contextlib
 import fcntl
 import os
 import shutil
@@ -34,12 +35,10 @@ def move_file_under_lock():
 
 
 def keep_busy(writer, stop):
-    try:
+    """The pipe has to be buffered, or else a write may stop partway through a line."""
+    with contextlib.suppress(BrokenPipeError), writer.stdin:
         while not stop.is_set():
             writer.stdin.write(CHURN)
-    except BrokenPipeError:
-        pass
-    writer.stdin.close()
 
 
 def try_swap(command, original, swap, delay):
@@ -49,7 +48,7 @@ def try_swap(command, original, swap, delay):
     ask("try/new", "init", "--threshold", "4")
     ask("try/new", "add", "7", "8")
 
-    writer = subprocess.Popen([PROGRAM, "try/db", command], bufsize=0, stdin=subprocess.PIPE,
+    writer = subprocess.Popen([PROGRAM, "try/db", command], stdin=subprocess.PIPE,
                               stdout=subprocess.DEVNULL, stderr=subprocess.PIPE)
     stop = threading.Event()
     feeder = threading.Thread(target=keep_busy, args=(writer, stop))

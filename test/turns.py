@@ -28,7 +28,7 @@ def keep_busy():
 
 def count_replies():
     global answered
-    while replies := session.stdout.read(1 << 20):
+    while replies := session.stdout.read1(1 << 20):
         answered += replies.count(b"\n")
 
 
@@ -55,8 +55,7 @@ ask("init", "--threshold", str(2 * CONTACTS))
 ask("run", lines=[f"add {a} {10 + n}\n" for a in [1, 2] for n in range(CONTACTS)])
 
 answered = 0
-session = subprocess.Popen([PROGRAM, "db", "run"], stdin=subprocess.PIPE, stdout=subprocess.PIPE,
-                           bufsize=0)
+session = subprocess.Popen([PROGRAM, "db", "run"], stdin=subprocess.PIPE, stdout=subprocess.PIPE)
 try:
     for job in [keep_busy, count_replies]:
         threading.Thread(target=job).start()
