@@ -1,39 +1,35 @@
 # Notes
 
-## Open questions about the spec
-- **Is it recovery if the power fails just after a clean exit?** We assume so. The header's mark has no
-  sync of its own, so it can be lost for as long as the system holds writes back, and then the next
-  reader writes once. Ruling that out would double the syncs of each `add` command.
-
 ## Rules that must always hold
 1. Every count is exact, whatever classes the two accounts are in, even partway through a move.
-2. An update that was reported is never lost, and after a kill or a power cut a move goes on from
-   its last saved step.
+2. A change that was reported is never lost. What a failed or killed `run` has saved is a leading part
+   of its input, including every answered line, and after a kill or a power cut a move goes on from its
+   last saved step. Every line is taken as new. Sending the unanswered ones again, within README.md's
+   limit, adds no notice and loses none.
 3. An account that hovers near the threshold never flips back and forth with each link.
-4. Adding a link that's already there changes nothing, and nor does removing one that isn't.
+4. Adding a link that's already there changes nothing, and nor does removing one that isn't. Neither
+   takes a step, is written, or is counted in `stats`.
 5. Popular accounts are neither slow to ask about nor costly to store: a count never walks a long
    list of contacts, and nothing is stored for a pair that has a light account in it, unless that
    pair is watched.
-6. No update pays for a whole move, and the work that it reports is the work that it did. Beyond its
-   `checks`, its time doesn't grow with an account's watches or links.
-7. A damaged file is refused, and never turned into a wrong count.
+6. No update pays for a whole move, and the work that it reports is the work that it did. Its time
+   grows with its `counts` and its `checks`, and beyond those not with an account's links or watches.
+7. A damaged file is refused and left as it is, and never turned into a wrong count.
 8. Each time an armed watch reaches its goal there is exactly one notice, with the exact count, and
    there are no others, whatever the classes and even during a move.
 9. A notice is saved with the request that made it, and waits unaltered until it's acked, through any
    kill or compaction. Its number is never used again.
-10. Without watches or notices, every answer is what it was before there were any, and as fast.
-11. Each account that a count names is a contact of both at that moment, and none is named twice.
-12. A count is the same with N as without it, and one without N is as fast as before there were names.
-13. One database is never written over another, or into it. README.md gives the one limit, for a file
+10. A count is the same with N as without it. It takes no step, writes nothing, and alters no watch, no
+    notice and nothing in `stats`. Each account that it names is a contact of both at that moment, and
+    none is named twice.
+11. One database is never written over another, or into it. README.md gives the one limit, for a file
     that's replaced without the lock.
-14. Reading a cleanly closed database never changes it. If the last program to write ended cleanly,
+12. Reading a cleanly closed database never changes it. If the last program to write ended cleanly,
     `count`, `show`, `notice`, `stats`, `verify` and `export` leave every byte alone. Recovery may
-    write, once, and so may opening an earlier version's file.
-15. Beside an idle `run`, or after one has ended cleanly, a count takes at most three times what it
+    write, once, and so may opening an earlier version's file. A power cut just after a clean exit can
+    lose the header's mark, and the next reader's one write then counts as recovery.
+13. Beside an idle `run`, or after one has ended cleanly, a count takes at most three times what it
     takes after `compact`, plus 2 s.
-16. What a failed or killed `run` has saved is a leading part of its input, including every answered
-    line. Every line is taken as new. Sending the unanswered ones again, within README.md's limit, adds
-    no notice and loses none.
 
 ## Other rules
 - A link has no direction. It makes each account a contact of the other, and the count for two
@@ -43,15 +39,12 @@
   numbered in 32 bits there, so 4 billion can have links or watches at once.
 - An account needs no creating, and one with no links is light and shares nothing. It can't be linked
   to itself or counted against itself.
-- A count with N takes no step, writes nothing, and alters no watch, no notice and nothing in `stats`.
-- A count chooses its names from the shared contacts that the pair's stored count doesn't cover. That's
-  all of them if either account is light, none if both are heavy, and otherwise depends on how far
-  the move has got. It goes by class, even for a heavy account that has shrunk below the threshold.
-- The reply to a line that isn't understood names neither the requests about watches nor a count's N,
-  and a count with a fourth number gets that reply. A bad N has its own message, and so has a
-  malformed line that starts with a word about watches.
+- Which contacts a count can name goes by class, even for a heavy account that has shrunk below the
+  threshold.
+- A line that isn't understood, such as a count with a fourth number, gets
+  `error: expected add A B, remove A B, count A B, show A, step or stats`. A bad N has its own message,
+  and so has a malformed line that starts with a word about watches.
 - The threshold is at least 4, and half of an odd one is rounded down.
-- An update that changes nothing takes no step, isn't written, and isn't counted in `stats`.
 - Half of an odd goal isn't rounded, so a watch for 5 is armed again at 2, and one for 1 at 0.
 - A watch on the link's own two accounts counts among the watches of each, for `checks`.
 - `watch`, `unwatch` and `ack` are saved as updates are. They alter no class, move, `stored_counts`
@@ -82,7 +75,6 @@
   power cut, that can take room for a second copy of the file, and until there is, even counts fail.
 - An open `run` doesn't notice damage to what it has already read. It goes on reporting updates as
   saved, to a file that every later program refuses, and nothing repairs one.
-- A damaged file is refused and left as it is. But the header's mark of how much is saved can be lost,
-  to damage or to a power cut just after a batch, since it has no sync of its own. Alone, that's mended.
-  If the file's end is damaged or cut off too, that looks like an unfinished write, and it's dropped
-  from the first bad batch on.
+- The header's mark of how much is saved can be lost, to damage or to a power cut just after a batch,
+  since it has no sync of its own. Alone, that's mended. If the file's end is damaged or cut off too,
+  that isn't refused: it looks like an unfinished write, and it's dropped from the first bad batch on.

@@ -1,5 +1,5 @@
 #!/usr/bin/env python3
-"""Holds the built program to rule 6 in NOTES.md by the clock, and not by the work that it reports.
+"""Checks that no update pays for a whole move, by the clock and not by the work that it reports.
 
 An account with a million links loses most of them and is demoted. Each stretch of requests reports
 about the same work as the others, so none may take much longer than they do.
