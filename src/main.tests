@@ -11,21 +11,54 @@ import ./engine { Engine }
 import ./model { Model }
 import ./plain_replies { Watcher, respond }
 
-// Runs a command that has to succeed, and returns what it printed.
-fn ask(command: Str) -> ignorable Text {
-  outcome = run_command("db {command}")
-  expect outcome.exit_code == 0 and outcome.stderr == ""
-  outcome.stdout.trim_suffix("\n")
-}
+// Runs a test on a simulated machine that has the program, and no database yet.
+pub fn with_program(scene: fn()) { scenarios.run(main, autostart: false, scene) }
 
 // Account 1 is heavy and knows 10 to 13. Account 2 knows 10 to 12, so one more link promotes it.
-fn with_database(scene: fn()) {
-  scenarios.run(main, autostart: false, () => {
+pub fn with_database(scene: fn()) {
+  with_program(() => {
     ask("init --threshold 4 --step 2")
     for contact in 10..14 { ask("add 1 {contact}") }
     for contact in 10..13 { ask("add {contact} 2") }
     scene()
   })
+}
+
+// Notice 1 is waiting, and the link that promotes account 2 will make notice 2.
+pub fn with_watches(scene: fn()) {
+  with_database(() => {
+    ask("watch 10 11 2")
+    ask("watch 1 2 4")
+    scene()
+  })
+}
+
+// Runs a command that has to succeed, and returns the lines that it printed, less the last newline.
+pub fn ask(command: Str, input: Str = "", folder: Str = "db") -> ignorable Text {
+  outcome = run_command("{folder} {command}", input: input)
+  expect outcome.exit_code == 0 and outcome.stderr == ""
+  expect outcome.stdout == "" or outcome.stdout.ends_with("\n")
+  outcome.stdout.trim_suffix("\n")
+}
+
+// Asks one `run` for each request, and expects the reply that's beside it.
+pub fn expect_session(exchanges: [(Text, Text)]) {
+  replies = ask("run", exchanges.map(each => "{each.0}\n").join(""))
+  expect replies == exchanges.map(each => each.1).join("\n")
+}
+
+// Types into a `run` that stays open, and waits until its output ends with the reply.
+pub fn expect_reply(session: HostProcess, typed: Str, reply: Str) {
+  session.type_text(typed)
+  expect becomes_true(1s, () => session.stdout().ends_with("{reply}\n"))
+}
+
+pub fn refusal(exit_code: Int, message: Str) -> CommandResult {
+  CommandResult { exit_code, stderr: "mutuals: {message}\n" }
+}
+
+pub fn journal_bytes(folder: Str = "db") -> List<u8> {
+  read_file_bytes("{folder}/journal") else panic("init made no file")
 }
 
 const reads: List<Text> = ["db count 1 2", "db show 2", "db stats", "db verify"]
@@ -56,14 +89,10 @@ test "an account goes from light to heavy and back, and its count stays exact" w
 test "adding an existing link leaves the file as it was" with scenarios {
   with_database(() => {
     ask("add 2 13")
-    before = read_file_bytes("db/journal")
+    before = journal_bytes()
     expect ask("add 13 2") == "unchanged" and ask("remove 5 6") == "unchanged"
-    expect read_file_bytes("db/journal") == before
+    expect journal_bytes() == before
   })
-}
-
-fn refusal(exit_code: Int, message: Str) -> CommandResult {
-  CommandResult { exit_code, stderr: "mutuals: {message}\n" }
 }
 
 test "each mistake has its message and exit code" with scenarios {
@@ -76,7 +105,7 @@ test "each mistake has its message and exit code" with scenarios {
       expect run_command("other {bad}").exit_code == 2
     }
 
-    var file = read_file_bytes("db/journal") else panic("init made no file")
+    var file = journal_bytes()
     file[file.size - 12] ^= 1
     write_file("db/journal", file)
     expect run_command("db count 1 2") == refusal(1, "db: its file is damaged")
@@ -103,7 +132,7 @@ test "whatever fails, compacting in the middle of a move changes no answer" with
 }
 
 test "whatever fails, init makes a whole database or none" with scenarios {
-  scenarios.run(main, autostart: false, () => check_all_or_nothing("db init", reads: ["db stats"]))
+  with_program(() => check_all_or_nothing("db init", reads: ["db stats"]))
 }
 
 table Concurrent | arguments: Str {
@@ -143,11 +172,9 @@ test "a session's replies match the model's" (lines: List<(Verb, Few, Offset)>) 
     })
   }
 
-  scenarios.run(main, autostart: false, () => {
+  with_program(() => {
     ask("init --threshold 4 --step 1")
-    outcome = run_command("db run", input: input)
-    expect outcome.exit_code == 0
-    expect first_words(outcome.stdout) == expected
+    expect first_words(ask("run", input)) == expected
     expect ask("verify") == "ok"
   })
 }
@@ -169,8 +196,8 @@ test "a session refuses a bad or unfinished line, and answers the rest" with sce
 test "a session answers step and stats as the commands do" with scenarios {
   with_database(() => {
     ask("add 2 13")
-    outcome = run_command("db run", input: "step\nstats\n")
-    expect outcome.stdout.lines() == ["stepped work=4 moved=2 counts=2 2:heavy", ask("stats")]
+    replies = ask("run", "step\nstats\n")
+    expect replies.lines() == ["stepped work=4 moved=2 counts=2 2:heavy", ask("stats")]
   })
 }
 
@@ -179,7 +206,7 @@ test "whichever byte of a real file is damaged, a count is refused or right" wit
     ask("add 2 13")
     ask("compact")
     ask("remove 1 10")
-    file = read_file_bytes("db/journal") else panic("init made no file")
+    file = journal_bytes()
     for at in 0..file.size {
       var damaged = copy file
       damaged[at] ^= 1
@@ -196,18 +223,13 @@ test "whichever byte of a real file is damaged, a count is refused or right" wit
 
 test "damage to the mark doesn't hide damage to an early update" with scenarios {
   with_database(() => {
-    var file = read_file_bytes("db/journal") else panic("init made no file")
+    var file = journal_bytes()
     file[17] ^= 1
     file[file.size - 180] ^= 1  // In the second of the seven records.
     write_file("db/journal", file)
     expect run_command("db count 1 2") == refusal(1, "db: its file is damaged")
-    expect read_file_bytes("db/journal") == file
+    expect journal_bytes() == file
   })
-}
-
-fn expect_reply(session: HostProcess, typed: Str, reply: Str) {
-  session.type_text(typed)
-  expect becomes_true(1s, () => session.stdout().ends_with("{reply}\n"))
 }
 
 test "an open session sees others' updates, and its own outlast a power cut" with scenarios {
@@ -248,18 +270,18 @@ test "export makes the input for a database with another threshold" with scenari
     links = ask("export")
     expect links == "add 1 10\nadd 1 12\nadd 1 13\nadd 2 10\nadd 2 11\nadd 2 12\nadd 2 13"
 
-    expect run_command("other init").exit_code == 0
-    expect run_command("other run", input: "{links}\n").exit_code == 0
-    expect run_command("other count 1 2").stdout == "3 plan=intersect work=3\n"
+    ask("init", folder: "other")
+    ask("run", "{links}\n", folder: "other")
+    expect ask("count 1 2", folder: "other") == "3 plan=intersect work=3"
   })
 }
 
 test "counts are exact wherever a long move is cut off, and settle finishes it" with scenarios {
-  scenarios.run(main, autostart: false, () => {
+  with_program(() => {
     ask("init --threshold 40 --step 1")
     var input = ""
     for contact in 100..140 { input.add("add 1 {contact}\nadd 2 {contact}\n") }
-    expect run_command("db run", input: input).exit_code == 0
+    ask("run", input)
     expect ask("show 1") == "promoting links=40 stored=2"
 
     _ = simulate(() => run_command("db settle"))
@@ -281,7 +303,7 @@ const first_version_file =
     + "YgECQPZWK3INKt4jAAAAAAAAAIFj7GPBb86C0CUghAELwEvdwU0pgtAlIIQCH/////////9/GExr+ktaCrI="
 
 test "a file from the first version opens, and takes changes" with scenarios {
-  scenarios.run(main, autostart: false, () => {
+  with_program(() => {
     ask("init")
     write_file("db/journal", codec.from_base64(first_version_file) else panic("bad base64"))
     expect ask("stats")
@@ -307,7 +329,7 @@ const second_version_file =
     + "AAAAAQAAAAAAAAAAAAAAAAAAAAAAAAAAAAAAAAAAAAAAAAAAAAAAAAAAAAsAAAAAAAAAAQAAAAAAAABYergVClyffA=="
 
 test "a file from the second version opens in the state that it was left in" with scenarios {
-  scenarios.run(main, autostart: false, () => {
+  with_program(() => {
     ask("init")
     write_file("db/journal", codec.from_base64(second_version_file) else panic("bad base64"))
     expect ask("stats")
@@ -319,7 +341,7 @@ test "a file from the second version opens in the state that it was left in" wit
 }
 
 test "an account that's waiting for its first step has its old class's plan" with scenarios {
-  scenarios.run(main, autostart: false, () => {
+  with_program(() => {
     ask("init --threshold 4 --step 1")
     for contact in 10..14 {
       for account in [1, 2] { ask("add {account} {contact}") }
@@ -372,7 +394,7 @@ fn saved_updates() -> Int {
 test "whatever fails, a long session prints the plain engine's replies, and only saved ones"
     with scenarios {
   set_time_limit(120s)
-  scenarios.run(main, autostart: false, () => {
+  with_program(() => {
     ask("init --threshold 20 --step 1")
     outcome = simulate(() => run_command("db run", input: long.0))
     expect long.1.starts_with(outcome.stdout)
@@ -383,7 +405,7 @@ test "whatever fails, a long session prints the plain engine's replies, and only
 }
 
 test "long sessions at once each get their own answers, and lose nothing" with scenarios {
-  scenarios.run(main, autostart: false, () => {
+  with_program(() => {
     ask("init --threshold 20 --step 1")
     sessions = [long, long_session(100)]
     outcomes = tasks.map(sessions, session => run_command("db run", input: session.0))
@@ -399,7 +421,7 @@ test "long sessions at once each get their own answers, and lose nothing" with s
 fn first_words(replies: Str) -> List<Text> { replies.lines().map(line => copy line.cut(' ').0) }
 
 test "a session lets others in after bulk input, and goes on line by line" with scenarios {
-  scenarios.run(main, autostart: false, () => {
+  with_program(() => {
     ask("init --threshold 20 --step 1")
     session = start_command("db run")
     expect_reply(session, long.0, long.1.trim_suffix("\n"))
@@ -416,14 +438,8 @@ test "a session lets others in after bulk input, and goes on line by line" with 
   })
 }
 
-// Gives the requests to one `run`.
-fn expect_session(exchanges: [(Text, Text)]) {
-  outcome = run_command("db run", input: exchanges.map(each => "{each.0}\n").join(""))
-  expect outcome.stdout == exchanges.map(each => "{each.1}\n").join("") and outcome.exit_code == 0
-}
-
 test "watches make their notices through promotions, restarts and a compaction" with scenarios {
-  scenarios.run(main, autostart: false, () => {
+  with_program(() => {
     ask("init --threshold 4 --step 2")
     expect_session([
       ("watch 2 1 2", "watching count=0"),
@@ -525,7 +541,7 @@ test "each request about watches is a command, and writes only if it changes som
     expect ask("watch 2 1 3") == "watching count=3 notices=1..1"
     expect ask("watch 1 2 2") == "watching count=3 notices=2..2"
     expect ask("ack 1") == "acked waiting=1"
-    before = read_file_bytes("db/journal")
+    before = journal_bytes()
     for command in ["watch 2 1 2", "unwatch 1 10", "unwatch 98 99", "ack 1"] {
       expect ask(command) == "unchanged"
     }
@@ -535,21 +551,12 @@ test "each request about watches is a command, and writes only if it changes som
       expect run_command("db {bad}").exit_code == 2
     }
 
-    expect read_file_bytes("db/journal") == before
+    expect journal_bytes() == before
     expect ask("unwatch 2 1") == "unwatched"
       and ask("stats").ends_with("step=2 watches=0 waiting=1")
     expect ask("ack 2") == "acked waiting=0" and ask("stats").ends_with("step=2")
     ask("compact")
     expect ask("watch 1 2 1") == "watching count=3 notices=3..3"
-  })
-}
-
-// Notice 1 is waiting, and the link that promotes account 2 will make notice 2.
-fn with_watches(scene: fn()) {
-  with_database(() => {
-    ask("watch 10 11 2")
-    ask("watch 1 2 4")
-    scene()
   })
 }
 
@@ -594,7 +601,7 @@ test "a long session with watches prints the model's replies, in one run or two"
   (input, replies) = long_watching
   expect replies.count(" notices=") > 100
   cut = input.bytes[..each(input.size / 2, input.size)].find_last('\n') else panic("it has lines")
-  scenarios.run(main, autostart: false, () => {
+  with_program(() => {
     ask("init --threshold 4 --step 1")
     first = run_command("db run", input: input[..cut + 1])
     second = run_command("db run", input: input[cut + 1..])
@@ -603,7 +610,7 @@ test "a long session with watches prints the model's replies, in one run or two"
 }
 
 test "a count names the lowest shared contacts, through a promotion and a demotion" with scenarios {
-  scenarios.run(main, autostart: false, () => {
+  with_program(() => {
     ask("init --threshold 6 --step 2")
     expect_session([
       ("count 1 2 3", "0 plan=intersect work=0"),
@@ -681,7 +688,7 @@ test "a count names the lowest shared contacts, through a promotion and a demoti
 test "a count with N is a command, which takes no step and writes nothing" with scenarios {
   with_watches(() => {
     ask("add 2 13")
-    (file, stats) = (read_file_bytes("db/journal"), ask("stats"))
+    (file, stats) = (journal_bytes(), ask("stats"))
 
     // The stored count covers 12 and 13 so far.
     expect ask("count 1 2 10") == "4 plan=patch work=3 names=10,11"
@@ -690,7 +697,7 @@ test "a count with N is a command, which takes no step and writes nothing" with 
       expect outcome.exit_code == 2 and outcome.stdout == ""
     }
 
-    expect read_file_bytes("db/journal") == file and ask("stats") == stats
+    expect journal_bytes() == file and ask("stats") == stats
     ask("step")
     expect ask("count 1 2 10") == "4 plan=lookup work=1"
     expect ask("count --help").contains("count A B [N]")
@@ -716,7 +723,7 @@ test "whatever fails, a long session names the plain engine's contacts" with sce
   set_time_limit(120s)
   (input, replies) = long_naming
   expect replies.count(" names=") > 100
-  scenarios.run(main, autostart: false, () => {
+  with_program(() => {
     ask("init --threshold 20 --step 1")
     outcome = simulate(() => run_command("db run", input: input))
     expect replies.starts_with(outcome.stdout)
@@ -729,7 +736,7 @@ test "whatever fails, a long session names the plain engine's contacts" with sce
 test "a database that's moved into place during a compact isn't overwritten" with scenarios {
   operation = each(1..=60)
   with_database(() => {
-    for command in ["init --threshold 9", "add 7 8"] { _ = run_command("new {command}") }
+    for command in ["init --threshold 9", "add 7 8"] { ask(command, folder: "new") }
     (_, moved) = sim.pause_at_file_operation(
       operation,
       1m,
@@ -799,7 +806,7 @@ fn survives_swap(writer: Writer, swap: Swap, operation: Int) -> Bool? {
   var old_file = journal_bytes()
   if writer is :recover { old_file[17] ^= 1 }
   if writer is not :init { write_file("{home}/{first}/journal", old_file) }
-  write_file("{home}/new/journal", read_file_bytes("new/journal") else panic("init made no file"))
+  write_file("{home}/new/journal", journal_bytes("new"))
 
   (outcome, swapped) = sim.pause_at_file_operation(
     operation,
@@ -824,7 +831,7 @@ test "however and whenever a database is swapped, no writer harms it" with scena
   set_time_limit(120s)
   (writer, swap) = (each(Writer.all), each(Swap.all))
   with_database(() => {
-    for command in ["init", "add 7 8"] { _ = run_command("new {command}") }
+    for command in ["init", "add 7 8"] { ask(command, folder: "new") }
     var operation = 1, losses = List<Int>()
     while survives_swap(writer, swap, operation) is some(survives) {
       if not survives { losses.push(operation) }
@@ -839,12 +846,12 @@ test "however and whenever a database is swapped, no writer harms it" with scena
 test "a count after init leaves the file as it was, and so does a verify after compact"
     with scenarios {
   (write, read) = each(("init", "count 1 2"), ("compact", "verify"))
-  scenarios.run(main, autostart: false, () => {
+  with_program(() => {
     if write != "init" { ask("init") }
     ask(write)
-    before = read_file_bytes("db/journal")
+    before = journal_bytes()
     ask(read)
-    expect read_file_bytes("db/journal") == before
+    expect journal_bytes() == before
   })
 }
 
@@ -865,10 +872,6 @@ const readers: List<Text> = [
   "count 1 2", "count 1 3 5", "show 1", "notice 0", "stats", "verify", "export", "run",
 ]
 
-fn journal_bytes() -> List<u8> {
-  read_file_bytes("db/journal") else panic("init made no file")
-}
-
 fn expect_readers_write_nothing() {
   before = (journal_bytes(), main_host().edit_disk(disk => disk.changes_tried))
   for reader in readers { ask(reader) }
@@ -878,7 +881,7 @@ fn expect_readers_write_nothing() {
 test "after any clean end, and after one recovery, reading neither writes nor syncs" (
   events: List<Event>,
 ) with scenarios {
-  scenarios.run(main, autostart: false, () => {
+  with_program(() => {
     ask("init --threshold 4 --step 1")
     expect_readers_write_nothing()
     for at, event in events.first_items(6) {
@@ -929,7 +932,7 @@ fn has_new_snapshot(before: [u8]) -> Bool { not journal_bytes().starts_with(befo
 test "a session takes a snapshot before it idles on a slow file, in bulk or not" with scenarios {
   // In bulk, the last turns change nothing.
   padding = "count 3 4\n".repeat(each(0, 50_000))
-  scenarios.run(main, autostart: false, () => {
+  with_program(() => {
     before = large_database()
     session = start_command("db run")
     expect_reply(session, "add 1 2\nremove 1 2\nshow 7\n", "light links=0 stored=0")
@@ -943,7 +946,7 @@ test "a session takes a snapshot before it idles on a slow file, in bulk or not"
 
 test "a slow file that a kill leaves is mended by a session or a change, and by no reader"
     with scenarios {
-  scenarios.run(main, autostart: false, () => {
+  with_program(() => {
     before = large_database()
     main_host().run_function(() => {
       var killed = Database("db"), batch = Batch()
@@ -959,7 +962,7 @@ test "a slow file that a kill leaves is mended by a session or a change, and by 
 }
 
 test "every line is taken as new, even if it was sent before" with scenarios {
-  scenarios.run(main, autostart: false, () => {
+  with_program(() => {
     ask("init")
     expect_session([
       ("watch 1 2 2", "watching count=0"),
@@ -1000,12 +1003,6 @@ test "every line is taken as new, even if it was sent before" with scenarios {
   })
 }
 
-fn give(folder: Str, lines: [Text]) -> ignorable Text {
-  outcome = run_command("{folder} run", input: lines.join(""))
-  expect outcome.exit_code == 0
-  outcome.stdout
-}
-
 // Returns a history, and then lines that are within README.md's limit for sending again.
 fn lines_to_resend(seed: Int) -> (List<Text>, List<Text>) {
   var watcher = Watcher(Settings { threshold: 4, step_size: 1 }), rng = random.new(seed)
@@ -1033,10 +1030,10 @@ fn lines_to_resend(seed: Int) -> (List<Text>, List<Text>) {
 
 // Linking everyone makes the armed watches show themselves.
 fn links_watches_and_notices(folder: Str) -> List<Text> {
-  notices = List.filled_by(200, number => "notice {number}\n")
-  (exported, waiting) = (run_command("{folder} export").stdout, give(folder, notices))
-  give(folder, List.filled_by(80, n => "add {(n % 8) << 50} {1 + n / 8}\n"))
-  [exported, waiting, give(folder, notices)]
+  notices = List.filled_by(200, number => "notice {number}\n").join("")
+  (exported, waiting) = (ask("export", folder: folder), ask("run", notices, folder))
+  ask("run", List.filled_by(80, n => "add {(n % 8) << 50} {1 + n / 8}\n").join(""), folder)
+  [exported, waiting, ask("run", notices, folder)]
 }
 
 test "within the limit, sending the unanswered lines again adds no notice and loses none" (
@@ -1047,14 +1044,11 @@ test "within the limit, sending the unanswered lines again adds no notice and lo
   (history, lines) = lines_to_resend(seed)
   saved = first_cut % (lines.size + 1)
   answered = second_cut % (saved + 1)
-  scenarios.run(main, autostart: false, () => {
-    for folder in ["unfailed", "failed"] {
-      expect run_command("{folder} init --threshold 4 --step 1").exit_code == 0
-    }
-
-    give("unfailed", history + lines)
-    give("failed", history + lines[..saved])
-    give("failed", lines[answered..])
+  with_program(() => {
+    for folder in ["unfailed", "failed"] { ask("init --threshold 4 --step 1", folder: folder) }
+    ask("run", (history + lines).join(""), "unfailed")
+    ask("run", (history + lines[..saved]).join(""), "failed")
+    ask("run", lines[answered..].join(""), "failed")
     expect links_watches_and_notices("failed") == links_watches_and_notices("unfailed")
   })
 }
@@ -1065,7 +1059,7 @@ const distinct_links = List.filled_by(12_000, n => "add {n} {1_000_000_000_000 +
 test "whatever fails, a session has saved a leading part of its input, with every answered line"
     with scenarios {
   set_time_limit(120s)
-  scenarios.run(main, autostart: false, () => {
+  with_program(() => {
     ask("init")
     outcome = simulate(() => run_command("db run", input: distinct_links))
     saved = run_command("db export")
@@ -1110,9 +1104,7 @@ test "each number is refused just outside its range, and no message gives anothe
   }
 
   range = if operand.high == Int.max_value() { "at least {low}" } else { "{low} to {high}" }
-  scenarios.run(
-    main,
-    autostart: false,
+  with_program(
     () => for number in numbers {
       outcome = run_command("db {operand.command.replace("#", "{number}")}")
       expect (outcome.exit_code == 2) == (number < low or number > high)
@@ -1126,6 +1118,6 @@ test "each number is refused just outside its range, and no message gives anothe
           }
         )
       }
-    },
+    }
   )
 }
