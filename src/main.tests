@@ -61,6 +61,29 @@ pub fn journal_bytes(folder: Str = "db") -> List<u8> {
   read_file_bytes("{folder}/journal") else panic("init made no file")
 }
 
+// The commands that tests race, interrupt and put in sequences. Their accounts are those of
+// `with_database`. `fill` makes the same links in a new database, and leaves a move unfinished.
+// `churn` is bulk input, and enough for a snapshot.
+pub table Action | arguments: Str | lines: Str = ""         | repeats: Size = 1 {
+  init           | "init --threshold 4"
+  count          | "count 1 2"
+  name           | "count 1 2 2"
+  add            | "add 5 6"
+  promote        | "add 2 13"
+  remove         | "remove 1 10"
+  watch          | "watch 1 2 3"
+  unwatch        | "unwatch 1 2"
+  ack            | "ack 2"
+  settle         | "settle"
+  compact        | "compact"
+  fill           | "run"          | "add 2 10\nadd 2 11\nadd 2 12\nadd 1 10\nadd 1 11\nadd 1 12\nadd 1 13\n"
+  churn          | "run"          | "add 5 6\nremove 5 6\n" | 6000
+}
+
+pub fn Action.command(self, folder: Str = "db") -> Text { "{folder} {@arguments}" }
+
+pub fn Action.input(self) -> Text { @lines.repeat(@repeats) }
+
 const reads: List<Text> = ["db count 1 2", "db show 2", "db stats", "db verify"]
 
 test "an account goes from light to heavy and back, and its count stays exact" with scenarios {
@@ -135,20 +158,12 @@ test "whatever fails, init makes a whole database or none" with scenarios {
   with_program(() => check_all_or_nothing("db init", reads: ["db stats"]))
 }
 
-table Concurrent | arguments: Str {
-  promote        | "db add 2 13"
-  remove         | "db remove 1 10"
-  count          | "db count 1 2"
-  name           | "db count 1 2 2"
-  compact        | "db compact"
-}
+type Racer = Action where it is :promote | :remove | :count | :name | :compact
 
-test "two commands at once act as if one ran after the other" (
-  first: Concurrent,
-  second: Concurrent,
-) with scenarios {
+test "two commands at once act as if one ran after the other" (first: Racer, second: Racer)
+    with scenarios {
   set_time_limit(120s)  // The second tries the lock each millisecond while the first is paused.
-  with_database(() => check_concurrent(first.arguments, second.arguments, reads: reads))
+  with_database(() => check_concurrent(first.command(), second.command(), reads: reads))
 }
 
 type Few = Int where 0 <= it < 7
@@ -384,6 +399,7 @@ fn long_session(first_account: Int, has_names: Bool = false) -> (Text, Text) {
 }
 
 const long = long_session(1_000_000_000_000)
+const long_naming = long_session(1_000_000_000_000, has_names: true)
 
 fn updates_in(replies: Str) -> Int { replies.count(" moved=") }
 
@@ -391,17 +407,27 @@ fn saved_updates() -> Int {
   ask("stats").cut_text("updates=").1?.cut(' ').0.to_int() else panic("stats has no updates")
 }
 
+fn expect_saved_replies_whatever_fails(input: Str, replies: Str) {
+  with_program(() => {
+    ask("init --threshold 20 --step 1")
+    outcome = simulate(() => run_command("db run", input: input))
+    expect replies.starts_with(outcome.stdout)
+    if outcome.exit_code == 0 { expect outcome.stdout == replies }
+    expect updates_in(outcome.stdout) <= saved_updates() <= updates_in(replies)
+    expect ask("verify") == "ok"
+  })
+}
+
 test "whatever fails, a long session prints the plain engine's replies, and only saved ones"
     with scenarios {
   set_time_limit(120s)
-  with_program(() => {
-    ask("init --threshold 20 --step 1")
-    outcome = simulate(() => run_command("db run", input: long.0))
-    expect long.1.starts_with(outcome.stdout)
-    if outcome.exit_code == 0 { expect outcome.stdout == long.1 }
-    expect updates_in(outcome.stdout) <= saved_updates() <= updates_in(long.1)
-    expect ask("verify") == "ok"
-  })
+  expect_saved_replies_whatever_fails(long.0, long.1)
+}
+
+test "whatever fails, a long session names the plain engine's contacts" with scenarios {
+  set_time_limit(120s)
+  expect long_naming.1.count(" names=") > 100
+  expect_saved_replies_whatever_fails(long_naming.0, long_naming.1)
 }
 
 test "long sessions at once each get their own answers, and lose nothing" with scenarios {
@@ -562,24 +588,18 @@ test "each request about watches is a command, and writes only if it changes som
 
 const watch_reads: List<Text> = ["db stats", "db notice 0", "db notice 2", "db export", "db verify"]
 
-table WatchChange | arguments: Str {
-  reach_goal      | "db add 2 13"
-  watch           | "db watch 1 2 3"
-  unwatch         | "db unwatch 1 2"
-  ack             | "db ack 2"
-  compact         | "db compact"
-}
+const watch_changes: List<Action> = [:promote, :watch, :unwatch, :ack, :compact]
 
 test "whatever fails, a request and its notices are saved together" with scenarios {
   set_time_limit(120s)
-  change = each(WatchChange.all)
-  with_watches(() => check_all_or_nothing(change.arguments, reads: watch_reads))
+  change = each(watch_changes)
+  with_watches(() => check_all_or_nothing(change.command(), reads: watch_reads))
 }
 
 test "a command that races the link that reaches a goal comes before it or after" with scenarios {
   set_time_limit(120s)
-  other = each(WatchChange.all)
-  with_watches(() => check_concurrent("db add 2 13", other.arguments, reads: watch_reads))
+  other = each(watch_changes)
+  with_watches(() => check_concurrent("db add 2 13", other.command(), reads: watch_reads))
 }
 
 // Returns input that's long enough for the pipeline, and the model's replies to it.
@@ -717,22 +737,6 @@ test "a session refuses a bad N or a fourth number, and answers the rest" with s
   })
 }
 
-const long_naming = long_session(1_000_000_000_000, has_names: true)
-
-test "whatever fails, a long session names the plain engine's contacts" with scenarios {
-  set_time_limit(120s)
-  (input, replies) = long_naming
-  expect replies.count(" names=") > 100
-  with_program(() => {
-    ask("init --threshold 20 --step 1")
-    outcome = simulate(() => run_command("db run", input: input))
-    expect replies.starts_with(outcome.stdout)
-    if outcome.exit_code == 0 { expect outcome.stdout == replies }
-    expect updates_in(outcome.stdout) <= saved_updates() <= updates_in(replies)
-    expect ask("verify") == "ok"
-  })
-}
-
 test "a database that's moved into place during a compact isn't overwritten" with scenarios {
   operation = each(1..=60)
   with_database(() => {
@@ -756,14 +760,8 @@ test "a database that's moved into place during a compact isn't overwritten" wit
   })
 }
 
-// Each way in which a program writes. The churn is bulk input, and enough for a snapshot.
-table Writer | arguments: Str | input: Str = "" {
-  init       | "init --threshold 4"
-  recover    | "count 1 2"
-  add        | "add 5 6"
-  compact    | "compact"
-  churn      | "run"          | "add 5 6\nremove 5 6\n"
-}
+// Each way in which a program writes. The count is given a file that it has to recover.
+const writers: List<Action> = [:init, :count, :add, :compact, :churn]
 
 table Swap | has_instant: Bool = false {
   folder
@@ -795,7 +793,7 @@ fn swap_in(home: Str, swap: Swap) {
 
 // Swaps the database just before one of the writer's file operations, in a folder of its own.
 // Returns true if the new one survives, or none if the writer has fewer operations.
-fn survives_swap(writer: Writer, swap: Swap, operation: Int) -> Bool? {
+fn survives_swap(writer: Action, swap: Swap, operation: Int) -> Bool? {
   home = "try{operation}"
   first = if swap is :link { "old" } else { "db" }
   main_host().run_function(() => {
@@ -804,14 +802,14 @@ fn survives_swap(writer: Writer, swap: Swap, operation: Int) -> Bool? {
   })
 
   var old_file = journal_bytes()
-  if writer is :recover { old_file[17] ^= 1 }
+  if writer is :count { old_file[17] ^= 1 }
   if writer is not :init { write_file("{home}/{first}/journal", old_file) }
   write_file("{home}/new/journal", journal_bytes("new"))
 
   (outcome, swapped) = sim.pause_at_file_operation(
     operation,
     1s,
-    () => run_command("{home}/db {writer.arguments}", input: writer.input.repeat(6000)),
+    () => run_command(writer.command("{home}/db"), input: writer.input()),
     _ => main_host().run_function(() => swap_in(home, swap)),
   )
 
@@ -829,7 +827,7 @@ fn survives_swap(writer: Writer, swap: Swap, operation: Int) -> Bool? {
 
 test "however and whenever a database is swapped, no writer harms it" with scenarios {
   set_time_limit(120s)
-  (writer, swap) = (each(Writer.all), each(Swap.all))
+  (writer, swap) = (each(writers), each(Swap.all))
   with_database(() => {
     for command in ["init", "add 7 8"] { ask(command, folder: "new") }
     var operation = 1, losses = List<Int>()
@@ -839,7 +837,7 @@ test "however and whenever a database is swapped, no writer harms it" with scena
     }
 
     expect operation > 5
-    expect losses.size <= Int(swap.has_instant and writer is :recover | :compact | :churn)
+    expect losses.size <= Int(swap.has_instant and writer is :count | :compact | :churn)
   })
 }
 
@@ -855,15 +853,7 @@ test "a count after init leaves the file as it was, and so does a verify after c
   })
 }
 
-table Write | arguments: Str | input: Str = "" {
-  add       | "add 1 2"
-  remove    | "remove 1 2"
-  watch     | "watch 1 3 1"
-  ack       | "ack 1"
-  settle    | "settle"
-  compact   | "compact"
-  session   | "run"          | "add 3 2\nadd 3 4\nadd 3 5\nadd 3 6\n"
-}
+type Write = Action where it is :promote | :remove | :watch | :ack | :settle | :compact | :fill
 
 // A churn ends with a snapshot that nobody asked for. A failure is a kill after a record's write.
 type Event = write(Write) | churn | failure
@@ -886,12 +876,8 @@ test "after any clean end, and after one recovery, reading neither writes nor sy
     expect_readers_write_nothing()
     for at, event in events.first_items(6) {
       match event {
-        :write(write) => {
-          expect run_command("db {write.arguments}", input: write.input).exit_code == 0
-        }
-        :churn => {
-          expect run_command("db run", input: "add 8 9\nremove 8 9\n".repeat(6000)).exit_code == 0
-        }
+        :write(write) => ask(write.arguments, write.input())
+        :churn => ask("run", Action.churn.input())
         :failure => {
           before = journal_bytes()
           ask("add 7 {100 + at}")
