@@ -8,7 +8,6 @@ import server/scenarios { CommandResult, check_all_or_nothing, check_concurrent,
 import server/scenarios { HostProcess, becomes_true, power_loss, start_command }
 import server/scenarios { main_host, read_file_bytes, write_file }
 import ./engine { Engine }
-import ./model { Model }
 import ./plain_replies { Watcher, respond }
 
 // Runs a test on a simulated machine that has the program, and no database yet.
@@ -57,6 +56,8 @@ pub fn refusal(exit_code: Int, message: Str) -> CommandResult {
   CommandResult { exit_code, stderr: "mutuals: {message}\n" }
 }
 
+pub fn first_words(replies: Str) -> List<Text> { replies.lines().map(line => copy line.cut(' ').0) }
+
 pub fn journal_bytes(folder: Str = "db") -> List<u8> {
   read_file_bytes("{folder}/journal") else panic("init made no file")
 }
@@ -84,56 +85,14 @@ pub fn Action.command(self, folder: Str = "db") -> Text { "{folder} {@arguments}
 
 pub fn Action.input(self) -> Text { @lines.repeat(@repeats) }
 
-const reads: List<Text> = ["db count 1 2", "db show 2", "db stats", "db verify"]
+// These print the state of `with_database`, and of `with_watches`.
+pub const reads: List<Text> = ["db count 1 2", "db show 2", "db stats", "db verify"]
 
-test "an account goes from light to heavy and back, and its count stays exact" with scenarios {
-  with_database(() => {
-    expect ask("count 1 2") == "3 plan=probe work=3"
-    expect ask("count 10 13") == "1 plan=intersect work=1"
-    expect ask("count 1 99") == "0 plan=probe work=0"
+pub const watch_reads: List<Text> = [
+  "db stats", "db notice 0", "db notice 2", "db export", "db verify",
+]
 
-    expect ask("add 2 13") == "added work=5 moved=2 counts=2 2:promoting"
-    expect ask("show 2") == "promoting links=4 stored=2"
-    expect ask("count 2 1") == "4 plan=patch work=3"
-    expect ask("step") == "stepped work=4 moved=2 counts=2 2:heavy"
-    expect ask("step") == "unchanged"
-    expect ask("count 1 2") == "4 plan=lookup work=1"
-    expect ask("stats")
-      == "accounts=6 links=8 heavy=2 moving=0 stored_counts=1 updates=8 work=20 max_work=5 "
-        + "promotions=2 demotions=0 threshold=4 step=2"
-
-    expect ask("remove 2 13") == "removed work=2 moved=0 counts=1"
-    expect ask("remove 2 12") == "removed work=6 moved=2 counts=3 2:demoting 2:light"
-    expect ask("count 1 2") == "2 plan=probe work=2"
-    expect ask("show 99") == "light links=0 stored=0"
-  })
-}
-
-test "adding an existing link leaves the file as it was" with scenarios {
-  with_database(() => {
-    ask("add 2 13")
-    before = journal_bytes()
-    expect ask("add 13 2") == "unchanged" and ask("remove 5 6") == "unchanged"
-    expect journal_bytes() == before
-  })
-}
-
-test "each mistake has its message and exit code" with scenarios {
-  with_database(() => {
-    expect run_command("db add 3 3") == refusal(2, "the two accounts have to be different")
-    expect run_command("db init") == refusal(1, "db: there's a database here already")
-    expect run_command("other stats")
-      == refusal(1, "other: there's no database here, so make one with init")
-    for bad in ["add -1 2", "add 1 9223372036854775808", "init --threshold 3", "init --step 0"] {
-      expect run_command("other {bad}").exit_code == 2
-    }
-
-    var file = journal_bytes()
-    file[file.size - 12] ^= 1
-    write_file("db/journal", file)
-    expect run_command("db count 1 2") == refusal(1, "db: its file is damaged")
-  })
-}
+pub const watch_changes: List<Action> = [:promote, :watch, :unwatch, :ack, :compact]
 
 test "whatever fails, a link and the step that it starts are saved together" with scenarios {
   with_database(() => check_all_or_nothing("db add 2 13", reads: reads))
@@ -164,56 +123,6 @@ test "two commands at once act as if one ran after the other" (first: Racer, sec
     with scenarios {
   set_time_limit(120s)  // The second tries the lock each millisecond while the first is paused.
   with_database(() => check_concurrent(first.command(), second.command(), reads: reads))
-}
-
-type Few = Int where 0 <= it < 7
-type Offset = Int where 1 <= it < 7
-type Verb = add | remove | count
-
-test "a session's replies match the model's" (lines: List<(Verb, Few, Offset)>) with scenarios {
-  // Begin with a full graph whose moves aren't finished.
-  var script = List<(Verb, Int, Int)>(), model = Model(4), input = "", expected = List<Text>()
-  for high in 0..7 {
-    for low in 0..high { script.push((:add, low, high)) }
-  }
-
-  for (verb, a, offset) in lines { script.push((verb, a, (a + offset) % 7)) }
-  for (verb, a, b) in script {
-    input.add("{verb.name} {a} {b}\n")
-    expected.push(match verb {
-      :add => if model.set_link(a, b, true) { "added" } else { "unchanged" }
-      :remove => if model.set_link(a, b, false) { "removed" } else { "unchanged" }
-      :count => "{model.mutual(a, b)}"
-    })
-  }
-
-  with_program(() => {
-    ask("init --threshold 4 --step 1")
-    expect first_words(ask("run", input)) == expected
-    expect ask("verify") == "ok"
-  })
-}
-
-test "a session refuses a bad or unfinished line, and answers the rest" with scenarios {
-  with_database(() => {
-    outcome = run_command("db run", input: "add 5 x\n\nshow 2\r\nadd 2 1")
-    expect outcome.stdout.lines() == [
-      "error: an account is a number from 0 to 9223372036854775807",
-      "error: expected add A B, remove A B, count A B, show A, step or stats",
-      "light links=3 stored=0",
-      "error: the last line has no newline, so it may have been cut short",
-    ]
-    expect outcome.exit_code == 2 and outcome.stderr == "mutuals: refused 3 of the input's lines\n"
-    expect ask("show 2") == "light links=3 stored=0"
-  })
-}
-
-test "a session answers step and stats as the commands do" with scenarios {
-  with_database(() => {
-    ask("add 2 13")
-    replies = ask("run", "step\nstats\n")
-    expect replies.lines() == ["stepped work=4 moved=2 counts=2 2:heavy", ask("stats")]
-  })
 }
 
 test "whichever byte of a real file is damaged, a count is refused or right" with scenarios {
@@ -247,18 +156,6 @@ test "damage to the mark doesn't hide damage to an early update" with scenarios 
   })
 }
 
-test "an open session sees others' updates, and its own outlast a power cut" with scenarios {
-  with_database(() => {
-    session = start_command("db run")
-    expect_reply(session, "count 1 2\nadd 2 1", "3 plan=probe work=3")
-    ask("remove 1 10")
-    expect_reply(session, "3\n", "added work=5 moved=2 counts=2 2:promoting")
-    power_loss()
-    expect ask("show 2") == "promoting links=4 stored=2"
-    expect ask("count 1 2") == "3 plan=patch work=3"
-  })
-}
-
 test "several sessions at once lose nothing, whatever fails" with scenarios {
   with_database(() => {
     outcomes = simulate(() => tasks.map_index(3, i => {
@@ -275,19 +172,6 @@ test "several sessions at once lose nothing, whatever fails" with scenarios {
     }
 
     expect ask("count 1 2").starts_with("{shared} ")
-  })
-}
-
-test "export makes the input for a database with another threshold" with scenarios {
-  with_database(() => {
-    ask("add 2 13")
-    ask("remove 1 11")
-    links = ask("export")
-    expect links == "add 1 10\nadd 1 12\nadd 1 13\nadd 2 10\nadd 2 11\nadd 2 12\nadd 2 13"
-
-    ask("init", folder: "other")
-    ask("run", "{links}\n", folder: "other")
-    expect ask("count 1 2", folder: "other") == "3 plan=intersect work=3"
   })
 }
 
@@ -352,115 +236,6 @@ test "a file from the second version opens in the state that it was left in" wit
         + "promotions=3 demotions=1 threshold=6 step=1"
     expect ask("show 1") == "demoting links=2 stored=1" and ask("verify") == "ok"
     expect ask("count 1 2") == "2 plan=patch work=2" and ask("settle") == "settled work=3 steps=1"
-  })
-}
-
-test "an account that's waiting for its first step has its old class's plan" with scenarios {
-  with_program(() => {
-    ask("init --threshold 4 --step 1")
-    for contact in 10..14 {
-      for account in [1, 2] { ask("add {account} {contact}") }
-    }
-
-    expect ask("show 2") == "promoting links=4 stored=0"
-    expect ask("count 2 10") == "0 plan=intersect work=2"
-    expect ask("count 1 10") == "0 plan=patch work=5"
-  })
-}
-
-// Returns input that takes several reads and batches, and the plain engine's replies to it.
-fn long_session(first_account: Int, has_names: Bool = false) -> (Text, Text) {
-  var plain = Engine(Settings { threshold: 20, step_size: 1 }), rng = random.new(1)
-  var input = "", replies = ""
-  for line in 0..12_000 {
-    (low, high) = (first_account + rng.below(4), first_account + 4 + rng.below(40))
-    is_add = (rng.below(8) > 0) == (line / 500 % 2 == 0)
-    (word, verb): (Str, requests.Verb) = if line % 5 == 0 {
-      ("count", :count)
-    } else if is_add {
-      ("add", :add)
-    } else {
-      ("remove", :remove)
-    }
-
-    input.add("{word} {high} {low}\n")
-    replies.add("{respond(edit plain, Request { verb, low, high })}\n")
-
-    // Some batches ask for names, and some don't.
-    if has_names and line >= 9000 and line % 3 == 0 {
-      account = if line % 2 == 0 { low } else { high }
-      request = Request { verb: :count_and_name(3), low: account, high: account + 1 }
-      input.add("count {account + 1} {account} 3\n")
-      replies.add("{respond(edit plain, request)}\n")
-    }
-  }
-
-  (input, replies)
-}
-
-const long = long_session(1_000_000_000_000)
-const long_naming = long_session(1_000_000_000_000, has_names: true)
-
-fn updates_in(replies: Str) -> Int { replies.count(" moved=") }
-
-fn saved_updates() -> Int {
-  ask("stats").cut_text("updates=").1?.cut(' ').0.to_int() else panic("stats has no updates")
-}
-
-fn expect_saved_replies_whatever_fails(input: Str, replies: Str) {
-  with_program(() => {
-    ask("init --threshold 20 --step 1")
-    outcome = simulate(() => run_command("db run", input: input))
-    expect replies.starts_with(outcome.stdout)
-    if outcome.exit_code == 0 { expect outcome.stdout == replies }
-    expect updates_in(outcome.stdout) <= saved_updates() <= updates_in(replies)
-    expect ask("verify") == "ok"
-  })
-}
-
-test "whatever fails, a long session prints the plain engine's replies, and only saved ones"
-    with scenarios {
-  set_time_limit(120s)
-  expect_saved_replies_whatever_fails(long.0, long.1)
-}
-
-test "whatever fails, a long session names the plain engine's contacts" with scenarios {
-  set_time_limit(120s)
-  expect long_naming.1.count(" names=") > 100
-  expect_saved_replies_whatever_fails(long_naming.0, long_naming.1)
-}
-
-test "long sessions at once each get their own answers, and lose nothing" with scenarios {
-  with_program(() => {
-    ask("init --threshold 20 --step 1")
-    sessions = [long, long_session(100)]
-    outcomes = tasks.map(sessions, session => run_command("db run", input: session.0))
-    for i, outcome in outcomes {
-      expect outcome.exit_code == 0
-      expect first_words(outcome.stdout) == first_words(sessions[i].1)
-    }
-
-    expect saved_updates() == 2 * updates_in(long.1) and ask("verify") == "ok"
-  })
-}
-
-fn first_words(replies: Str) -> List<Text> { replies.lines().map(line => copy line.cut(' ').0) }
-
-test "a session lets others in after bulk input, and goes on line by line" with scenarios {
-  with_program(() => {
-    ask("init --threshold 20 --step 1")
-    session = start_command("db run")
-    expect_reply(session, long.0, long.1.trim_suffix("\n"))
-    for contact in 1..=80 {
-      ask("add 100 {contact}")
-      expect_reply(session, "count {contact} 200\nshow 2", "0 plan=intersect work=0")
-      expect_reply(session, "00\n", "light links=0 stored=0")
-    }
-
-    session.type_text("count 1 2\n".repeat(10_000))
-    expect_reply(session, "count 79 80\nadd 3 3\n", "have to be different")
-    expect session.stdout().count("1 plan=intersect work=1\n")
-      == long.1.count("1 plan=intersect work=1\n") + 10_001
   })
 }
 
@@ -586,10 +361,6 @@ test "each request about watches is a command, and writes only if it changes som
   })
 }
 
-const watch_reads: List<Text> = ["db stats", "db notice 0", "db notice 2", "db export", "db verify"]
-
-const watch_changes: List<Action> = [:promote, :watch, :unwatch, :ack, :compact]
-
 test "whatever fails, a request and its notices are saved together" with scenarios {
   set_time_limit(120s)
   change = each(watch_changes)
@@ -600,33 +371,6 @@ test "a command that races the link that reaches a goal comes before it or after
   set_time_limit(120s)
   other = each(watch_changes)
   with_watches(() => check_concurrent("db add 2 13", other.command(), reads: watch_reads))
-}
-
-// Returns input that's long enough for the pipeline, and the model's replies to it.
-fn long_watching_session() -> (Text, Text) {
-  var watcher = Watcher(Settings { threshold: 4, step_size: 1 }), rng = random.new(1)
-  var input = "", replies = ""
-  for turn in 0..6000 {
-    (request, line) = watcher.any_request(edit rng, turn)
-    input.add("{line}\n")
-    replies.add("{watcher.respond(request)}\n")
-  }
-
-  (input, replies)
-}
-
-const long_watching = long_watching_session()
-
-test "a long session with watches prints the model's replies, in one run or two" with scenarios {
-  (input, replies) = long_watching
-  expect replies.count(" notices=") > 100
-  cut = input.bytes[..each(input.size / 2, input.size)].find_last('\n') else panic("it has lines")
-  with_program(() => {
-    ask("init --threshold 4 --step 1")
-    first = run_command("db run", input: input[..cut + 1])
-    second = run_command("db run", input: input[cut + 1..])
-    expect first.stdout + second.stdout == replies and ask("verify") == "ok"
-  })
 }
 
 test "a count names the lowest shared contacts, through a promotion and a demotion" with scenarios {
@@ -721,19 +465,6 @@ test "a count with N is a command, which takes no step and writes nothing" with 
     ask("step")
     expect ask("count 1 2 10") == "4 plan=lookup work=1"
     expect ask("count --help").contains("count A B [N]")
-  })
-}
-
-test "a session refuses a bad N or a fourth number, and answers the rest" with scenarios {
-  with_database(() => {
-    outcome = run_command("db run", input: "count 1 2 0\ncount 1 2 3 4\ncount 1 1 1\ncount 1 2 1\n")
-    expect outcome.exit_code == 2
-    expect outcome.stdout.lines() == [
-      "error: a count names from 1 to 10 contacts",
-      "error: expected add A B, remove A B, count A B, show A, step or stats",
-      "error: the two accounts have to be different",
-      "3 plan=probe work=3 names=10",
-    ]
   })
 }
 
@@ -1052,58 +783,4 @@ test "whatever fails, a session has saved a leading part of its input, with ever
     expect saved.exit_code == 0 and distinct_links.starts_with(saved.stdout)
     expect saved.stdout.count("\n") >= outcome.stdout.count("\n")
   })
-}
-
-test "a number that's far out of range is told the true range" with scenarios {
-  with_database(() => {
-    expect run_command("db count 1 2 {each(1000, -1)}")
-      == refusal(2, "N must be 1 to 10 (see --help)")
-    expect run_command("db watch 1 2 {each(5_000_000_000, -1)}")
-      == refusal(2, "GOAL must be 1 to 1000000000 (see --help)")
-  })
-}
-
-// Every number on the command line, where # stands. The ranges are README.md's.
-table Operand | command: Str         | low: Int | high: Int = Int.max_value() {
-  threshold   | "init --threshold=#" | 4
-  step        | "init --step=#"      | 1
-  add         | "add # 5"            | 0
-  remove      | "remove 5 #"         | 0
-  count       | "count # 5"          | 0
-  names       | "count 1 2 #"        | 1        | 10
-  show        | "show #"             | 0
-  watch       | "watch 5 # 1"        | 0
-  goal        | "watch 1 2 #"        | 1        | 1_000_000_000
-  unwatch     | "unwatch # 5"        | 0
-  notice      | "notice #"           | 0
-  ack         | "ack #"              | 0
-}
-
-test "each number is refused just outside its range, and no message gives another range"
-    with scenarios {
-  operand = each(Operand.all)
-  (low, high) = (i128(operand.low), i128(operand.high))
-  var numbers: List<i128> = [low - 1, low, high, high + 1]
-  for bits in [7, 8, 15, 16, 31, 32, 63, 64, 100] {
-    edge = i128(1) << bits
-    numbers.extend([-edge - 1, -edge, edge - 1, edge])
-  }
-
-  range = if operand.high == Int.max_value() { "at least {low}" } else { "{low} to {high}" }
-  with_program(
-    () => for number in numbers {
-      outcome = run_command("db {operand.command.replace("#", "{number}")}")
-      expect (outcome.exit_code == 2) == (number < low or number > high)
-      if outcome.exit_code == 2 {
-        is_an_int = Int.min_value() <= number <= Int.max_value()
-        expect outcome.stderr.ends_with(
-          if is_an_int {
-            " must be {range} (see --help)\n"
-          } else {
-            " is out of range (see --help)\n"
-          }
-        )
-      }
-    }
-  )
 }
