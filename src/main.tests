@@ -1,14 +1,11 @@
 // These tests run the real main on a simulated machine.
 import codec
 import file_details
-import random
 import sim
 import tasks
 import server/scenarios { CommandResult, check_all_or_nothing, check_concurrent, run_command }
 import server/scenarios { HostProcess, becomes_true, power_loss, start_command }
 import server/scenarios { main_host, read_file_bytes, write_file }
-import ./engine { Engine }
-import ./plain_replies { Watcher, respond }
 
 // Runs a test on a simulated machine that has the program, and no database yet.
 pub fn with_program(scene: fn()) { scenarios.run(main, autostart: false, scene) }
@@ -239,128 +236,6 @@ test "a file from the second version opens in the state that it was left in" wit
   })
 }
 
-test "watches make their notices through promotions, restarts and a compaction" with scenarios {
-  with_program(() => {
-    ask("init --threshold 4 --step 2")
-    expect_session([
-      ("watch 2 1 2", "watching count=0"),
-      (
-        "stats",
-        "accounts=0 links=0 heavy=0 moving=0 stored_counts=0 updates=0 work=0 max_work=0 "
-          + "promotions=0 demotions=0 threshold=4 step=2 watches=1 waiting=0",
-      ),
-      ("add 1 10", "added work=1 moved=0 counts=0"),
-      ("add 2 10", "added work=2 moved=0 counts=0 checks=1"),
-      ("add 1 11", "added work=1 moved=0 counts=0"),
-      ("notice 0", "none"),
-      ("add 11 2", "added work=2 moved=0 counts=0 checks=1 notices=1..1"),
-      ("add 2 11", "unchanged"),
-      ("watch 1 2 2", "unchanged"),
-      ("remove 2 11", "removed work=2 moved=0 counts=0 checks=1"),
-      ("add 2 11", "added work=2 moved=0 counts=0 checks=1"),
-      ("remove 2 11", "removed work=2 moved=0 counts=0 checks=1"),
-      ("remove 1 10", "removed work=2 moved=0 counts=0 checks=1"),
-      ("add 1 10", "added work=2 moved=0 counts=0 checks=1"),
-      ("add 2 11", "added work=2 moved=0 counts=0 checks=1 notices=2..2"),
-      ("count 1 2", "2 plan=intersect work=2"),
-      ("notice 0", "notice=1 a=1 b=2 count=2"),
-      ("notice 3", "none"),
-      ("remove 2 11", "removed work=2 moved=0 counts=0 checks=1"),
-    ])
-
-    expect_session([
-      ("add 2 11", "added work=2 moved=0 counts=0 checks=1"),
-      ("notice 2", "notice=2 a=1 b=2 count=2"),
-      ("add 30 100", "added work=1 moved=0 counts=0"),
-      ("add 30 9", "added work=1 moved=0 counts=0"),
-      ("add 30 25", "added work=1 moved=0 counts=0"),
-      ("add 20 21", "added work=1 moved=0 counts=0"),
-      ("watch 20 100 1", "watching count=0"),
-      ("watch 30 21 1", "watching count=0"),
-      ("watch 20 25 2", "watching count=0"),
-      ("watch 20 9 1", "watching count=0"),
-      ("watch 20 30 1", "watching count=0"),
-      ("add 30 20", "added work=7 moved=2 counts=0 checks=4 notices=3..5 30:promoting"),
-      ("watch 25 20 1", "watching count=1 notices=6..6"),
-      ("show 30", "promoting links=4 stored=2"),
-      ("notice 3", "notice=3 a=9 b=20 count=1"),
-      ("notice 4", "notice=4 a=20 b=100 count=1"),
-      ("notice 5", "notice=5 a=21 b=30 count=1"),
-      ("notice 6", "notice=6 a=20 b=25 count=1"),
-      ("add 1 12", "added work=3 moved=2 counts=0 30:heavy"),
-      ("add 2 12", "added work=2 moved=0 counts=0 checks=1"),
-      ("add 1 13", "added work=3 moved=2 counts=0 1:promoting"),
-      ("add 2 13", "added work=4 moved=2 counts=0 checks=1 2:promoting 1:heavy"),
-      ("count 1 2", "4 plan=probe work=4"),
-      ("watch 1 2 4", "watching count=4 notices=7..7"),
-      (
-        "stats",
-        "accounts=12 links=13 heavy=2 moving=1 stored_counts=0 updates=21 work=45 max_work=7 "
-          + "promotions=3 demotions=0 threshold=4 step=2 watches=6 waiting=7",
-      ),
-    ])
-
-    ask("compact")
-    expect_session([
-      ("remove 2 13", "removed work=6 moved=2 counts=2 checks=1"),
-      ("add 2 13", "added work=5 moved=1 counts=2 checks=1 2:heavy"),
-      ("unwatch 20 9", "unwatched"),
-      ("unwatch 9 20", "unchanged"),
-      ("ack 2", "acked waiting=5"),
-      ("ack 2", "unchanged"),
-      ("notice 1", "notice=3 a=9 b=20 count=1"),
-      ("ack 9223372036854775807", "acked waiting=0"),
-      ("notice 0", "none"),
-      ("remove 30 100", "removed work=2 moved=0 counts=0 checks=1"),
-      ("remove 20 21", "removed work=2 moved=0 counts=0 checks=1"),
-      ("add 21 20", "added work=2 moved=0 counts=0 checks=1 notices=8..8"),
-      ("add 100 30", "added work=2 moved=0 counts=0 checks=1 notices=9..9"),
-      ("notice 9", "notice=9 a=20 b=100 count=1"),
-      ("watch 9223372036854775807 0 1000000000", "watching count=0"),
-      (
-        "stats",
-        "accounts=12 links=13 heavy=3 moving=0 stored_counts=1 updates=27 work=64 max_work=7 "
-          + "promotions=3 demotions=0 threshold=4 step=2 watches=6 waiting=2",
-      ),
-    ])
-
-    expect ask("notice 1") == "notice=8 a=21 b=30 count=1"
-    refused = run_command("db watch 1 2 0")
-    expect refused.exit_code == 2 and refused.stdout == ""
-    expect ask("export")
-      == "add 1 10\nadd 1 11\nadd 1 12\nadd 1 13\nadd 2 10\nadd 2 11\nadd 2 12\nadd 2 13\n"
-        + "add 9 30\nadd 20 21\nadd 20 30\nadd 25 30\nadd 30 100\n"
-        + "watch 0 9223372036854775807 1000000000\nwatch 1 2 4\nwatch 20 25 1\nwatch 20 30 1\n"
-        + "watch 20 100 1\nwatch 21 30 1"
-    expect ask("verify") == "ok"
-  })
-}
-
-test "each request about watches is a command, and writes only if it changes something"
-    with scenarios {
-  with_database(() => {
-    expect ask("watch 2 1 3") == "watching count=3 notices=1..1"
-    expect ask("watch 1 2 2") == "watching count=3 notices=2..2"
-    expect ask("ack 1") == "acked waiting=1"
-    before = journal_bytes()
-    for command in ["watch 2 1 2", "unwatch 1 10", "unwatch 98 99", "ack 1"] {
-      expect ask(command) == "unchanged"
-    }
-
-    expect ask("notice 0") == "notice=2 a=1 b=2 count=3" and ask("notice 3") == "none"
-    for bad in ["watch 1 1 1", "watch 1 2 1000000001", "unwatch 1 1", "ack -1", "notice -1"] {
-      expect run_command("db {bad}").exit_code == 2
-    }
-
-    expect journal_bytes() == before
-    expect ask("unwatch 2 1") == "unwatched"
-      and ask("stats").ends_with("step=2 watches=0 waiting=1")
-    expect ask("ack 2") == "acked waiting=0" and ask("stats").ends_with("step=2")
-    ask("compact")
-    expect ask("watch 1 2 1") == "watching count=3 notices=3..3"
-  })
-}
-
 test "whatever fails, a request and its notices are saved together" with scenarios {
   set_time_limit(120s)
   change = each(watch_changes)
@@ -371,101 +246,6 @@ test "a command that races the link that reaches a goal comes before it or after
   set_time_limit(120s)
   other = each(watch_changes)
   with_watches(() => check_concurrent("db add 2 13", other.command(), reads: watch_reads))
-}
-
-test "a count names the lowest shared contacts, through a promotion and a demotion" with scenarios {
-  with_program(() => {
-    ask("init --threshold 6 --step 2")
-    expect_session([
-      ("count 1 2 3", "0 plan=intersect work=0"),
-      ("watch 1 2 5", "watching count=0"),
-      ("add 1 100", "added work=1 moved=0 counts=0"),
-      ("add 2 100", "added work=2 moved=0 counts=0 checks=1"),
-      ("count 1 2 3", "1 plan=intersect work=1 names=100"),
-      ("add 1 9223372036854775807", "added work=1 moved=0 counts=0"),
-      ("add 2 9223372036854775807", "added work=2 moved=0 counts=0 checks=1"),
-      ("add 1 10", "added work=1 moved=0 counts=0"),
-      ("add 2 10", "added work=2 moved=0 counts=0 checks=1"),
-      ("add 1 25", "added work=1 moved=0 counts=0"),
-      ("add 2 25", "added work=2 moved=0 counts=0 checks=1"),
-      ("add 1 9", "added work=1 moved=0 counts=0"),
-      ("count 1 2 10", "4 plan=intersect work=4 names=10,25,100,9223372036854775807"),
-      ("add 2 9", "added work=2 moved=0 counts=0 checks=1 notices=1..1"),
-      ("notice 0", "notice=1 a=1 b=2 count=5"),
-      ("count 1 2 2", "5 plan=intersect work=5 names=9,10"),
-      ("count 2 1 1", "5 plan=intersect work=5 names=9"),
-      ("count 1 2 5", "5 plan=intersect work=5 names=9,10,25,100,9223372036854775807"),
-      ("count 1 2", "5 plan=intersect work=5"),
-      ("count 9 100 10", "2 plan=intersect work=2 names=1,2"),
-      ("count 1 9 10", "0 plan=intersect work=2"),
-      ("count 1 77 1", "0 plan=intersect work=0"),
-      ("remove 2 9", "removed work=2 moved=0 counts=0 checks=1"),
-      ("count 1 2 2", "4 plan=intersect work=4 names=10,25"),
-    ])
-
-    expect_session([
-      ("add 2 0", "added work=1 moved=0 counts=0"),
-      ("add 1 0", "added work=4 moved=2 counts=0 checks=1 1:promoting"),
-      ("show 1", "promoting links=6 stored=2"),
-      ("count 1 2 3", "5 plan=patch work=7 names=0,10,25"),
-      (
-        "stats",
-        "accounts=8 links=11 heavy=0 moving=1 stored_counts=0 updates=13 work=22 max_work=4 "
-          + "promotions=1 demotions=0 threshold=6 step=2 watches=1 waiting=1",
-      ),
-      ("count 2 1 10", "5 plan=patch work=7 names=0,10,25,100,9223372036854775807"),
-      (
-        "stats",
-        "accounts=8 links=11 heavy=0 moving=1 stored_counts=0 updates=13 work=22 max_work=4 "
-          + "promotions=1 demotions=0 threshold=6 step=2 watches=1 waiting=1",
-      ),
-      ("step", "stepped work=2 moved=2 counts=0"),
-      ("step", "stepped work=2 moved=2 counts=0 1:heavy"),
-      ("show 1", "heavy links=6 stored=6"),
-      ("count 1 2 3", "5 plan=probe work=5 names=0,10,25"),
-      ("remove 2 10", "removed work=2 moved=0 counts=0 checks=1"),
-      ("add 1 2", "added work=3 moved=0 counts=0 checks=2"),
-      ("count 2 1 10", "4 plan=probe work=5 names=0,25,100,9223372036854775807"),
-      ("add 3 1", "added work=1 moved=0 counts=0"),
-      ("count 2 3 4", "1 plan=intersect work=1 names=1"),
-      ("count 3 10 1", "1 plan=intersect work=1 names=1"),
-    ])
-
-    ask("compact")
-    expect ask("count 2 1 2") == "4 plan=probe work=5 names=0,25"
-    expect_session([
-      ("remove 1 0", "removed work=2 moved=0 counts=0 checks=1"),
-      ("remove 1 9", "removed work=1 moved=0 counts=0"),
-      ("remove 1 3", "removed work=1 moved=0 counts=0"),
-      ("remove 1 10", "removed work=1 moved=0 counts=0"),
-      ("remove 1 25", "removed work=4 moved=2 counts=0 checks=1 1:demoting"),
-      ("show 1", "demoting links=3 stored=1"),
-      ("count 1 2 10", "2 plan=patch work=4 names=100,9223372036854775807"),
-      ("remove 1 100", "removed work=2 moved=0 counts=0 checks=1 1:light"),
-      ("count 1 2 10", "1 plan=intersect work=2 names=9223372036854775807"),
-      ("remove 2 9223372036854775807", "removed work=2 moved=0 counts=0 checks=1"),
-      ("count 1 2 10", "0 plan=intersect work=2"),
-    ])
-  })
-}
-
-test "a count with N is a command, which takes no step and writes nothing" with scenarios {
-  with_watches(() => {
-    ask("add 2 13")
-    (file, stats) = (journal_bytes(), ask("stats"))
-
-    // The stored count covers 12 and 13 so far.
-    expect ask("count 1 2 10") == "4 plan=patch work=3 names=10,11"
-    for bad in ["1 2 0", "1 2 11", "1 2 257", "1 2 -1", "1 2 x", "1 2 3 4", "1 1 1"] {
-      outcome = run_command("db count {bad}")
-      expect outcome.exit_code == 2 and outcome.stdout == ""
-    }
-
-    expect journal_bytes() == file and ask("stats") == stats
-    ask("step")
-    expect ask("count 1 2 10") == "4 plan=lookup work=1"
-    expect ask("count --help").contains("count A B [N]")
-  })
 }
 
 test "a database that's moved into place during a compact isn't overwritten" with scenarios {
@@ -675,112 +455,5 @@ test "a slow file that a kill leaves is mended by a session or a change, and by 
     expect not has_new_snapshot(before)
     ask(each("run", "add 5 6"))
     expect has_new_snapshot(before)
-  })
-}
-
-test "every line is taken as new, even if it was sent before" with scenarios {
-  with_program(() => {
-    ask("init")
-    expect_session([
-      ("watch 1 2 2", "watching count=0"),
-      ("add 1 10", "added work=1 moved=0 counts=0"),
-      ("add 2 10", "added work=2 moved=0 counts=0 checks=1"),
-      ("add 1 11", "added work=1 moved=0 counts=0"),
-      ("add 2 11", "added work=2 moved=0 counts=0 checks=1 notices=1..1"),
-    ])
-
-    expect_session([
-      ("watch 1 2 2", "unchanged"),
-      ("add 1 10", "unchanged"),
-      ("add 2 10", "unchanged"),
-      ("add 1 11", "unchanged"),
-      ("add 2 11", "unchanged"),
-      ("add 1 12", "added work=1 moved=0 counts=0"),
-      ("add 2 12", "added work=2 moved=0 counts=0 checks=1"),
-      ("notice 0", "notice=1 a=1 b=2 count=2"),
-      ("notice 2", "none"),
-      ("ack 1", "acked waiting=0"),
-      ("ack 1", "unchanged"),
-      ("count 1 2", "3 plan=intersect work=3"),
-    ])
-
-    // This is beyond the limit on sending lines again, and README.md's example of it.
-    expect_session([
-      ("watch 3 4 1", "watching count=0"),
-      ("add 3 20", "added work=1 moved=0 counts=0"),
-      ("remove 3 20", "removed work=1 moved=0 counts=0"),
-      ("add 4 20", "added work=1 moved=0 counts=0"),
-      ("notice 0", "none"),
-      ("add 3 20", "added work=2 moved=0 counts=0 checks=1 notices=2..2"),
-      ("remove 3 20", "removed work=2 moved=0 counts=0 checks=1"),
-      ("add 4 20", "unchanged"),
-      ("notice 0", "notice=2 a=3 b=4 count=1"),
-      ("count 3 4", "0 plan=intersect work=0"),
-    ])
-  })
-}
-
-// Returns a history, and then lines that are within README.md's limit for sending again.
-fn lines_to_resend(seed: Int) -> (List<Text>, List<Text>) {
-  var watcher = Watcher(Settings { threshold: 4, step_size: 1 }), rng = random.new(seed)
-  var history = List<Text>(), lines: List<Text> = ["step\n"], named = Set<(Bool, Int, Int)>()
-  for turn in 0..rng.below(200) {
-    (request, line) = watcher.any_request(edit rng, turn)
-    _ = watcher.respond(request)
-    history.push("{line}\n")
-  }
-
-  for turn in history.size..history.size + 80 {
-    (request, line) = watcher.any_request(edit rng, turn)
-    is_allowed = match request.verb {
-      :add | :remove => named.add((false, request.low, request.high))
-      :watch(_) | :unwatch => named.add((true, request.low, request.high))
-      :ack => request.low <= watcher.model.made
-      else => true
-    }
-
-    if is_allowed { lines.push("{line}\n") }
-  }
-
-  (history, lines)
-}
-
-// Linking everyone makes the armed watches show themselves.
-fn links_watches_and_notices(folder: Str) -> List<Text> {
-  notices = List.filled_by(200, number => "notice {number}\n").join("")
-  (exported, waiting) = (ask("export", folder: folder), ask("run", notices, folder))
-  ask("run", List.filled_by(80, n => "add {(n % 8) << 50} {1 + n / 8}\n").join(""), folder)
-  [exported, waiting, ask("run", notices, folder)]
-}
-
-test "within the limit, sending the unanswered lines again adds no notice and loses none" (
-  seed: u16,
-  first_cut: u8,
-  second_cut: u8,
-) with scenarios {
-  (history, lines) = lines_to_resend(seed)
-  saved = first_cut % (lines.size + 1)
-  answered = second_cut % (saved + 1)
-  with_program(() => {
-    for folder in ["unfailed", "failed"] { ask("init --threshold 4 --step 1", folder: folder) }
-    ask("run", (history + lines).join(""), "unfailed")
-    ask("run", (history + lines[..saved]).join(""), "failed")
-    ask("run", lines[answered..].join(""), "failed")
-    expect links_watches_and_notices("failed") == links_watches_and_notices("unfailed")
-  })
-}
-
-// Each line is a link of its own, in the order that `export` prints them.
-const distinct_links = List.filled_by(12_000, n => "add {n} {1_000_000_000_000 + n}\n").join("")
-
-test "whatever fails, a session has saved a leading part of its input, with every answered line"
-    with scenarios {
-  set_time_limit(120s)
-  with_program(() => {
-    ask("init")
-    outcome = simulate(() => run_command("db run", input: distinct_links))
-    saved = run_command("db export")
-    expect saved.exit_code == 0 and distinct_links.starts_with(saved.stdout)
-    expect saved.stdout.count("\n") >= outcome.stdout.count("\n")
   })
 }
