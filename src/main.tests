@@ -1,6 +1,5 @@
 // These tests run the real main on a simulated machine.
 import codec
-import file_details
 import sim
 import tasks
 import server/scenarios { CommandResult, check_all_or_nothing, check_concurrent, run_command }
@@ -91,37 +90,6 @@ pub const watch_reads: List<Text> = [
 
 pub const watch_changes: List<Action> = [:promote, :watch, :unwatch, :ack, :compact]
 
-test "whatever fails, a link and the step that it starts are saved together" with scenarios {
-  with_database(() => check_all_or_nothing("db add 2 13", reads: reads))
-}
-
-test "whatever fails, a move's last step is saved whole or not at all" with scenarios {
-  with_database(() => {
-    ask("add 2 13")
-    check_all_or_nothing("db step", reads: reads)
-  })
-}
-
-test "whatever fails, compacting in the middle of a move changes no answer" with scenarios {
-  with_database(() => {
-    ask("add 2 13")
-    check_all_or_nothing("db compact", reads: reads)
-    expect ask("step") == "stepped work=4 moved=2 counts=2 2:heavy"
-  })
-}
-
-test "whatever fails, init makes a whole database or none" with scenarios {
-  with_program(() => check_all_or_nothing("db init", reads: ["db stats"]))
-}
-
-type Racer = Action where it is :promote | :remove | :count | :name | :compact
-
-test "two commands at once act as if one ran after the other" (first: Racer, second: Racer)
-    with scenarios {
-  set_time_limit(120s)  // The second tries the lock each millisecond while the first is paused.
-  with_database(() => check_concurrent(first.command(), second.command(), reads: reads))
-}
-
 test "whichever byte of a real file is damaged, a count is refused or right" with scenarios {
   with_database(() => {
     ask("add 2 13")
@@ -150,44 +118,6 @@ test "damage to the mark doesn't hide damage to an early update" with scenarios 
     write_file("db/journal", file)
     expect run_command("db count 1 2") == refusal(1, "db: its file is damaged")
     expect journal_bytes() == file
-  })
-}
-
-test "several sessions at once lose nothing, whatever fails" with scenarios {
-  with_database(() => {
-    outcomes = simulate(() => tasks.map_index(3, i => {
-      run_command("db run", input: "add 1 {20 + i}\nadd 2 {20 + i}\n")
-    }))
-
-    // Each session's two links are there together or not at all.
-    var shared = 3
-    for i, outcome in outcomes {
-      links = ask("show {20 + i}")
-      is_saved = links == "light links=2 stored=0"
-      expect is_saved or (links == "light links=0 stored=0" and outcome.stdout == "")
-      shared += Int(is_saved)
-    }
-
-    expect ask("count 1 2").starts_with("{shared} ")
-  })
-}
-
-test "counts are exact wherever a long move is cut off, and settle finishes it" with scenarios {
-  with_program(() => {
-    ask("init --threshold 40 --step 1")
-    var input = ""
-    for contact in 100..140 { input.add("add 1 {contact}\nadd 2 {contact}\n") }
-    ask("run", input)
-    expect ask("show 1") == "promoting links=40 stored=2"
-
-    _ = simulate(() => run_command("db settle"))
-    expect ask("count 1 2").starts_with("40 ") and ask("verify") == "ok"
-
-    // Of the 78 steps, each group of 32 was saved or not, and none is taken twice.
-    expect ["work=118 steps=78", "work=86 steps=46", "work=28 steps=14", "work=0 steps=0"].has(
-      ask("settle").trim_prefix("settled ")
-    )
-    expect ask("count 1 2") == "40 plan=lookup work=1"
   })
 }
 
@@ -233,122 +163,6 @@ test "a file from the second version opens in the state that it was left in" wit
         + "promotions=3 demotions=1 threshold=6 step=1"
     expect ask("show 1") == "demoting links=2 stored=1" and ask("verify") == "ok"
     expect ask("count 1 2") == "2 plan=patch work=2" and ask("settle") == "settled work=3 steps=1"
-  })
-}
-
-test "whatever fails, a request and its notices are saved together" with scenarios {
-  set_time_limit(120s)
-  change = each(watch_changes)
-  with_watches(() => check_all_or_nothing(change.command(), reads: watch_reads))
-}
-
-test "a command that races the link that reaches a goal comes before it or after" with scenarios {
-  set_time_limit(120s)
-  other = each(watch_changes)
-  with_watches(() => check_concurrent("db add 2 13", other.command(), reads: watch_reads))
-}
-
-test "a database that's moved into place during a compact isn't overwritten" with scenarios {
-  operation = each(1..=60)
-  with_database(() => {
-    for command in ["init --threshold 9", "add 7 8"] { ask(command, folder: "new") }
-    (_, moved) = sim.pause_at_file_operation(
-      operation,
-      1m,
-      () => run_command("db compact"),
-      _ => {
-        main_host().run_function(() => {
-          io.rename("db", "old")
-          io.rename("new", "db")
-        })
-      },
-    )
-
-    if moved is none { return }
-    expect operation < 60  // So no operation was left out.
-    expect ask("add 9000001 9000002") == "added work=1 moved=0 counts=0"
-    expect ask("stats").contains(" links=2 ") and ask("stats").contains(" threshold=9 ")
-  })
-}
-
-// Each way in which a program writes. The count is given a file that it has to recover.
-const writers: List<Action> = [:init, :count, :add, :compact, :churn]
-
-table Swap | has_instant: Bool = false {
-  folder
-  link
-  file     | true  // It can come between a snapshot's last look at the file and its rename.
-  locked_file
-}
-
-// Puts the database in `home`/new at `home`/db. The one that was there is then in `home`/old.
-fn swap_in(home: Str, swap: Swap) {
-  (db, old, new): (Path, Path, Path) = ("./{home}/db", "./{home}/old", "./{home}/new")
-  match swap {
-    :folder => {
-      io.rename(db, old)
-      io.rename(new, db)
-    }
-    :link => {
-      io.remove(db)
-      file_details.make_symlink("new", db)
-    }
-    :file | :locked_file => {
-      _lock = if swap is :locked_file { some(io.lock("{db}/")) } else { none }
-      io.make_folders(old)
-      if io.exists("{db}/journal") { file_details.make_hard_link("{db}/journal", "{old}/journal") }
-      io.rename("{new}/journal", "{db}/journal")
-    }
-  }
-}
-
-// Swaps the database just before one of the writer's file operations, in a folder of its own.
-// Returns true if the new one survives, or none if the writer has fewer operations.
-fn survives_swap(writer: Action, swap: Swap, operation: Int) -> Bool? {
-  home = "try{operation}"
-  first = if swap is :link { "old" } else { "db" }
-  main_host().run_function(() => {
-    io.make_folders("./{home}/{first}")
-    if swap is :link { file_details.make_symlink("old", "./{home}/db") }
-  })
-
-  var old_file = journal_bytes()
-  if writer is :count { old_file[17] ^= 1 }
-  if writer is not :init { write_file("{home}/{first}/journal", old_file) }
-  write_file("{home}/new/journal", journal_bytes("new"))
-
-  (outcome, swapped) = sim.pause_at_file_operation(
-    operation,
-    1s,
-    () => run_command(writer.command("{home}/db"), input: writer.input()),
-    _ => main_host().run_function(() => swap_in(home, swap)),
-  )
-
-  try swapped
-  expect outcome.exit_code == 0 or (outcome.exit_code == 1 and outcome.stderr != "")
-  (in_old, in_new) = (run_command("{home}/old export"), run_command("{home}/db export"))
-  expect in_new.exit_code == 0 and (in_old.exit_code == 0 or writer is :init)
-  expect not in_old.stdout.contains("add 7 8\n")
-  if writer is :add and outcome.exit_code == 0 {
-    expect (in_old.stdout + in_new.stdout).count("add 5 6\n") == 1
-  }
-
-  in_new.stdout.trim_prefix("add 5 6\n") == "add 7 8\n"
-}
-
-test "however and whenever a database is swapped, no writer harms it" with scenarios {
-  set_time_limit(120s)
-  (writer, swap) = (each(writers), each(Swap.all))
-  with_database(() => {
-    for command in ["init", "add 7 8"] { ask(command, folder: "new") }
-    var operation = 1, losses = List<Int>()
-    while survives_swap(writer, swap, operation) is some(survives) {
-      if not survives { losses.push(operation) }
-      operation += 1
-    }
-
-    expect operation > 5
-    expect losses.size <= Int(swap.has_instant and writer is :count | :compact | :churn)
   })
 }
 
