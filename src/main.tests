@@ -1,9 +1,5 @@
 // What the tests in src/scenarios/ share. They run the real main on a simulated machine.
-import sim
-import tasks
-import server/scenarios { CommandResult, check_all_or_nothing, check_concurrent, run_command }
-import server/scenarios { HostProcess, becomes_true, power_loss, start_command }
-import server/scenarios { main_host, read_file_bytes, write_file }
+import server/scenarios { CommandResult, HostProcess, becomes_true, read_file_bytes, run_command }
 
 // Runs a test on a simulated machine that has the program, and no database yet.
 pub fn with_program(scene: fn()) { scenarios.run(main, autostart: false, scene) }
@@ -87,4 +83,5 @@ pub const watch_reads: List<Text> = [
   "db stats", "db notice 0", "db notice 2", "db export", "db verify",
 ]
 
+// The commands that can alter those watches and notices, or rewrite them.
 pub const watch_changes: List<Action> = [:promote, :watch, :unwatch, :ack, :compact]
