@@ -1,11 +1,10 @@
 #!/usr/bin/env python3
 """Checks that no command is slower than building the database, if its accounts share a lot."""
-import os
 import random
 import resource
-import subprocess
 
-PROGRAM = os.environ["PROGRAM"]
+from helpers import tell
+
 rng = random.Random(1)
 
 # Each has a threshold and its links. Stored counts are kept another way past 2,048 heavy accounts.
@@ -19,8 +18,7 @@ SHAPES = {
 def seconds(folder, *arguments, lines=()):
     """Returns a command's processor time, which other work on the machine changes little."""
     before = resource.getrusage(resource.RUSAGE_CHILDREN).ru_utime
-    subprocess.run([PROGRAM, folder, *arguments], input="".join(lines), text=True,
-                   stdout=subprocess.DEVNULL, check=True)
+    tell(*arguments, lines=lines, folder=folder)
     return resource.getrusage(resource.RUSAGE_CHILDREN).ru_utime - before
 
 

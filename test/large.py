@@ -1,26 +1,12 @@
 #!/usr/bin/env python3
 """Runs the built program on a skewed graph under churn, and compares its counts with sets."""
 import collections
-import os
 import random
-import subprocess
-import time
 
-PROGRAM = os.environ["PROGRAM"]
+from helpers import ask, fields, stats
+
 ACCOUNTS, UPDATES, THRESHOLD, STEP = 200_000, 1_000_000, 1000, 8  # The last two are the defaults.
 rng = random.Random(1)
-
-
-def ask(*arguments, lines=()):
-    start = time.monotonic()
-    done = subprocess.run([PROGRAM, "db", *arguments], input="".join(lines), text=True,
-                          stdout=subprocess.PIPE, check=True)
-    print(f"{arguments[0]}: {time.monotonic() - start:.2f} s")
-    return done.stdout.splitlines()
-
-
-def fields(reply):
-    return dict(field.split("=") for field in reply.split() if "=" in field)
 
 
 def skewed():
@@ -61,12 +47,12 @@ assert max(int(count["work"]) for count in counts) <= 3 * THRESHOLD + 1
 updates = [fields(reply) for reply in replies if "moved=" in reply]
 assert max(int(update["moved"]) for update in updates) == STEP
 
-stats = {name: int(value) for name, value in fields(ask("stats")[0]).items()}
-print(stats)
-assert stats["links"] == len(links) and stats["demotions"] > 0
-assert stats["accounts"] == sum(1 for known in contacts.values() if known)
-assert stats["work"] == sum(int(update["work"]) for update in updates)
-assert stats["stored_counts"] <= (stats["heavy"] + stats["moving"]) ** 2 // 2
+totals = stats()
+print(totals)
+assert totals["links"] == len(links) and totals["demotions"] > 0
+assert totals["accounts"] == sum(1 for known in contacts.values() if known)
+assert totals["work"] == sum(int(update["work"]) for update in updates)
+assert totals["stored_counts"] <= (totals["heavy"] + totals["moving"]) ** 2 // 2
 
 ask("settle")
 ask("compact")

@@ -1,9 +1,8 @@
 #!/usr/bin/env python3
 """Checks that `run` ends if its replies are added to the file that it's reading."""
-import os
 import subprocess
 
-PROGRAM = os.environ["PROGRAM"]
+from helpers import PROGRAM, tell
 
 # Enough lines to be bulk input, too.
 for size in [1, 50_000]:
@@ -12,7 +11,7 @@ for size in [1, 50_000]:
         file.write(requests)
 
     folder = f"db{size}"
-    subprocess.run([PROGRAM, folder, "init", "--threshold", "100000"], check=True)
+    tell("init", "--threshold", "100000", folder=folder)
     with open("lines") as source, open("lines", "a") as replies:
         subprocess.run([PROGRAM, folder, "run"], stdin=source, stdout=replies, check=True,
                        timeout=10)

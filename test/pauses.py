@@ -7,18 +7,13 @@ about the same work as the others, so none may take much longer than they do.
 import os
 import shutil
 import statistics
-import subprocess
 
-PROGRAM = os.environ["PROGRAM"]
+from helpers import start_session, tell
+
 LINKS, THRESHOLD, STRETCH = 1_000_000, 600_000, 2000
 
 # Regrowing a hash table takes up to 10 times a usual stretch, and replaying every contact 100.
 MAX_RATIO = 30
-
-
-def ask(folder, *arguments, lines=()):
-    subprocess.run([PROGRAM, folder, *arguments], input="".join(lines), text=True,
-                   stdout=subprocess.DEVNULL, check=True)
 
 
 def processor_time(pid):
@@ -29,8 +24,7 @@ def processor_time(pid):
 
 def time_stretches():
     shutil.copytree("full", "db", dirs_exist_ok=True)
-    session = subprocess.Popen([PROGRAM, "db", "run"], stdin=subprocess.PIPE,
-                               stdout=subprocess.PIPE)
+    session = start_session()
 
     def answer(lines):
         session.stdin.write("".join(lines).encode())
@@ -59,9 +53,9 @@ if not os.path.exists("/proc/self/schedstat"):
         reason.write("this system doesn't report a program's processor time in /proc")
     raise SystemExit
 
-ask("full", "init", "--threshold", str(THRESHOLD))
-ask("full", "run", lines=[f"add 0 {contact}\n" for contact in range(1, LINKS + 1)])
-ask("full", "compact")
+tell("init", "--threshold", str(THRESHOLD), folder="full")
+tell("run", lines=[f"add 0 {contact}\n" for contact in range(1, LINKS + 1)], folder="full")
+tell("compact", folder="full")
 
 # A pause of the program's own comes at the same place in every run, and the machine's don't.
 runs = [time_stretches() for _ in range(3)]

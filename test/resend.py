@@ -1,24 +1,19 @@
 #!/usr/bin/env python3
 """Stops the built program in bulk input, by a kill or by failing its output, and sends again."""
-import os
 import random
 import shutil
 import subprocess
 
-PROGRAM = os.environ["PROGRAM"]
+from helpers import PROGRAM, ask
+
 PAIRS = 60_000
 rng = random.Random(1)
 
 # No two lines name the same link or watch. Each pair makes one notice, at its third line.
 LINES = [line for n in range(0, 3 * PAIRS, 3)
          for line in [f"watch {n} {n + 1} 1\n", f"add {n} {n + 2}\n", f"add {n + 1} {n + 2}\n"]]
-NOTICES = [f"notice={k + 1} a={3 * k} b={3 * k + 1} count=1\n" for k in range(PAIRS)]
-
-
-def ask(*arguments, lines=()):
-    done = subprocess.run([PROGRAM, "db", *arguments], input="".join(lines), text=True,
-                          stdout=subprocess.PIPE, check=True)
-    return done.stdout.splitlines(keepends=True)
+EXPORTED = [line.rstrip() for line in LINES]
+NOTICES = [f"notice={k + 1} a={3 * k} b={3 * k + 1} count=1" for k in range(PAIRS)]
 
 
 def run_until(failure):
@@ -43,9 +38,9 @@ for failure in ["full"] + ["kill", "closed"] * 6:
     ask("init")
     answered = run_until(failure)
     saved = ask("export")
-    assert len(saved) >= answered and set(saved) == set(LINES[:len(saved)]), failure
+    assert len(saved) >= answered and set(saved) == set(EXPORTED[:len(saved)]), failure
 
     ask("run", lines=LINES[answered:])
-    assert sorted(ask("export")) == sorted(LINES)
-    assert ask("run", lines=[f"notice {k + 1}\n" for k in range(PAIRS + 1)]) == [*NOTICES, "none\n"]
+    assert sorted(ask("export")) == sorted(EXPORTED)
+    assert ask("run", lines=[f"notice {k + 1}\n" for k in range(PAIRS + 1)]) == [*NOTICES, "none"]
     shutil.rmtree("db")

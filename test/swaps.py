@@ -8,13 +8,9 @@ import subprocess
 import threading
 import time
 
-PROGRAM = os.environ["PROGRAM"]
+from helpers import PROGRAM, ask
+
 CHURN = "".join(f"{verb} 1 {n}\n" for verb in ["add", "remove"] for n in range(10, 20_010)).encode()
-
-
-def ask(folder, *arguments, lines=()):
-    return subprocess.run([PROGRAM, folder, *arguments], input="".join(lines), text=True,
-                          stdout=subprocess.PIPE, check=True).stdout.strip()
 
 
 def move_folder():
@@ -45,8 +41,8 @@ def try_swap(command, original, swap, delay):
     shutil.copytree(original, "try/old" if swap is repoint_link else "try/db")
     if swap is repoint_link:
         os.symlink("old", "try/db")
-    ask("try/new", "init", "--threshold", "4")
-    ask("try/new", "add", "7", "8")
+    ask("init", "--threshold", "4", folder="try/new")
+    ask("add", "7", "8", folder="try/new")
 
     writer = subprocess.Popen([PROGRAM, "try/db", command], stdin=subprocess.PIPE,
                               stdout=subprocess.DEVNULL, stderr=subprocess.PIPE)
@@ -56,7 +52,7 @@ def try_swap(command, original, swap, delay):
     try:
         time.sleep(delay)
         swap()
-        assert ask("try/db", "add", "9000001", "9000002").startswith("added ")
+        assert ask("add", "9000001", "9000002", folder="try/db")[0].startswith("added ")
     finally:
         stop.set()
         feeder.join()
@@ -64,15 +60,16 @@ def try_swap(command, original, swap, delay):
     assert writer.wait() == 0 or (writer.returncode == 1 and message), message
 
     # A `run` may have gone on with the new database, and been stopped partway through its churn.
-    links = [line for line in ask("try/db", "export").splitlines() if not line.startswith("add 1 ")]
+    links = [line for line in ask("export", folder="try/db") if not line.startswith("add 1 ")]
     assert links == ["add 7 8", "add 9000001 9000002"], (command, swap.__name__, links[:3])
-    assert " threshold=4 " in ask("try/db", "stats") and ask("try/db", "verify") == "ok"
+    assert " threshold=4 " in ask("stats", folder="try/db")[0]
+    assert ask("verify", folder="try/db") == ["ok"]
     shutil.rmtree("try")
 
 
-ask("small", "init")
-ask("large", "init")
-ask("large", "run", lines=[f"add 0 {n}\n" for n in range(1, 2_000_001)])
+ask("init", folder="small")
+ask("init", folder="large")
+ask("run", lines=[f"add 0 {n}\n" for n in range(1, 2_000_001)], folder="large")
 for swap in [move_folder, repoint_link, move_file_under_lock]:
     for delay in [0.005, 0.01, 0.02, 0.04, 0.08]:
         try_swap("compact", "large", swap, delay)

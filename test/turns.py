@@ -1,21 +1,16 @@
 #!/usr/bin/env python3
 """Checks that a command gets its turn while a `run` is kept busy with costly lines in bulk."""
-import os
 import statistics
 import subprocess
 import threading
 import time
 
-PROGRAM = os.environ["PROGRAM"]
+from helpers import PROGRAM, start_session, tell
+
 CONTACTS = 5000
 
 # A command may wait for this long, and then for this many lines that were under way.
 SECONDS, LINES_UNDER_WAY = 1, 30_000
-
-
-def ask(*arguments, lines=()):
-    subprocess.run([PROGRAM, "db", *arguments], input="".join(lines), text=True,
-                   stdout=subprocess.DEVNULL, check=True, timeout=60)
 
 
 def keep_busy():
@@ -51,11 +46,11 @@ def lines_past_the_limit():
 
 
 # Both accounts stay light, so each count compares their lists.
-ask("init", "--threshold", str(2 * CONTACTS))
-ask("run", lines=[f"add {a} {10 + n}\n" for a in [1, 2] for n in range(CONTACTS)])
+tell("init", "--threshold", str(2 * CONTACTS), timeout=60)
+tell("run", lines=[f"add {a} {10 + n}\n" for a in [1, 2] for n in range(CONTACTS)], timeout=60)
 
 answered = 0
-session = subprocess.Popen([PROGRAM, "db", "run"], stdin=subprocess.PIPE, stdout=subprocess.PIPE)
+session = start_session()
 try:
     for job in [keep_busy, count_replies]:
         threading.Thread(target=job).start()

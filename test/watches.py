@@ -1,11 +1,8 @@
 #!/usr/bin/env python3
 """Runs the built program with a million watches on one account, and as many waiting notices."""
-import os
-import subprocess
-import time
+from helpers import MILLION, ask, start_session, time_to_answer
 
-PROGRAM = os.environ["PROGRAM"]
-MILLION, STRETCH = 1_000_000, 2000
+STRETCH = 2000
 
 # Account 0 is watched with each of PARTNERS, and STAR is linked to each.
 STAR, PARTNERS, STRANGERS = 1, range(10, 10 + MILLION), range(2 * MILLION, 3 * MILLION)
@@ -14,31 +11,15 @@ STAR, PARTNERS, STRANGERS = 1, range(10, 10 + MILLION), range(2 * MILLION, 3 * M
 MAX_RATIO = 30
 
 
-def ask(*arguments, lines=()):
-    start = time.monotonic()
-    done = subprocess.run([PROGRAM, "db", *arguments], input="".join(lines), text=True,
-                          stdout=subprocess.PIPE, check=True)
-    print(f"{arguments[0]}: {time.monotonic() - start:.2f} s")
-    return done.stdout.splitlines()
-
-
 def time_to_flip(session, a, b, checks):
-    """Adds and removes a link again and again. Returns the best of a few stretches, in seconds."""
-    times = []
-    for _ in range(10):
-        start = time.monotonic()
-        session.stdin.write(f"add {a} {b}\nremove {a} {b}\n".encode() * (STRETCH // 2))
-        session.stdin.flush()
-        replies = [session.stdout.readline() for _ in range(STRETCH)]
-        times.append(time.monotonic() - start)
-        assert all(reply.endswith(f" checks={checks}\n".encode() if checks else b" counts=0\n")
-                   for reply in replies), replies[:2]
-    return min(times)
+    """Adds and removes a link again and again."""
+    ending = f" checks={checks}\n" if checks else " counts=0\n"
+    return time_to_answer(session, [f"add {a} {b}\n", f"remove {a} {b}\n"] * (STRETCH // 2),
+                          lambda reply: reply.endswith(ending))
 
 
 def check_times(flips):
-    with subprocess.Popen([PROGRAM, "db", "run"], stdin=subprocess.PIPE,
-                          stdout=subprocess.PIPE) as session:
+    with start_session() as session:
         plain = time_to_flip(session, STRANGERS[0], STRANGERS[1], 0)
         for a, b, checks in flips:
             ratio = time_to_flip(session, a, b, checks) / plain
