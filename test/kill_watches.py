@@ -2,55 +2,25 @@
 """Kills the built program while it makes notices, and checks what it kept."""
 import collections
 import itertools
-import os
 import random
-import subprocess
 
-PROGRAM = os.environ["PROGRAM"]
+from helpers import ask, stats
+from kill_helpers import kill_in_bulk, swings
+
 HUBS, GOAL, LINES = range(6), 40, 100_000
 PAIRS = list(itertools.combinations(HUBS, 2))
 rng = random.Random(1)
 
-
-def ask(*arguments, lines=()):
-    done = subprocess.run([PROGRAM, "db", *arguments], input="".join(lines), text=True,
-                          stdout=subprocess.PIPE, check=True)
-    return done.stdout.splitlines()
-
-
-def stats():
-    return {name: int(value) for name, value in (f.split("=") for f in ask("stats")[0].split())}
-
-
-def updates():
-    """Swings the hubs across both lines, and each pair of them past its goal and back to 0."""
-    while True:
-        links = [(hub, other) for hub in HUBS for other in rng.sample(range(10, 110), 80)]
-        for verb in ["add", "remove"]:
-            rng.shuffle(links)
-            yield from ((verb, hub, other) for hub, other in links)
-
-
-def kill_in_bulk(lines):
-    """Returns how many of the lines were answered."""
-    with open("input", "w") as file:
-        file.writelines(lines)
-    with open("input") as file:
-        session = subprocess.Popen([PROGRAM, "db", "run"], stdin=file, stdout=subprocess.PIPE)
-    printed = session.stdout.read(rng.randrange(1, 2_000_000))
-    session.kill()
-    printed += session.stdout.read()
-    session.wait()
-    return printed.count(b"\n")
-
-
 ask("init", "--threshold", "60", "--step", "1")
 ask("run", lines=[f"watch {a} {b} {GOAL}\n" for a, b in PAIRS])
 contacts, disarmed, notices = collections.defaultdict(set), set(), []
-source, waiting, saved, acked = updates(), [], 0, 0
+
+# The hubs swing across both lines, and each pair of them past its goal and back to 0.
+source, waiting, saved, acked = swings(rng, HUBS, range(10, 110), 80), [], 0, 0
 for _ in range(12):
     waiting += itertools.islice(source, LINES - len(waiting))
-    reported = kill_in_bulk([f"{verb} {a} {b}\n" for verb, a, b in waiting])
+    reported = kill_in_bulk([f"{verb} {a} {b}\n" for verb, a, b in waiting],
+                            rng.randrange(1, 2_000_000))
     kept = stats()["updates"] - saved
     assert reported <= kept <= len(waiting), (reported, kept)
     for verb, hub, other in waiting[:kept]:
