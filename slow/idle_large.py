@@ -12,7 +12,8 @@ import tempfile
 
 sys.dont_write_bytecode = True
 sys.path.insert(0, os.path.join(os.path.dirname(os.path.abspath(__file__)), "..", "test"))
-from idle import MILLION, chain, check, checks, flips, start_with, stored_counts
+from helpers import MILLION
+from idle_helpers import chain, check, checks, flips, start_with, stored_counts
 
 rng = random.Random(1)
 

@@ -1,9 +1,11 @@
 #!/usr/bin/env python3
-"""Times builds of the program on TICKET.md's load, and checks that they all print the same.
+"""Times builds of the program on a large load, and checks that they all print the same.
 
     slow/load.py FOLDER PROGRAM...
 
-The two inputs are written to FOLDER the first time, and take 450 MB.
+One `run` adds 5 million links among a million accounts, another answers 5 million mixed lines, and
+then a `count` times opening the file. The two inputs are written to FOLDER the first time, and take
+450 MB.
 """
 import hashlib
 import itertools
