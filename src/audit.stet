@@ -3,7 +3,7 @@
 import ./classes { is_popular }
 import ./graph { Graph }
 import ./numbers { Number, nobody }
-import ./snapshot { State }
+import ./state { State }
 import ./watches { Watches }
 
 pub table Flaw | message: LogLine {

@@ -1,7 +1,7 @@
 // What opening the file has to do beyond loading a snapshot, and when that calls for a new one.
 import ./batch { Batch }
 import ./pair_counts { max_dense_hubs }
-import ./snapshot { State }
+import ./state { State }
 
 // Sums over the batches since the snapshot, as `Batch` counts them.
 pub type Backlog {

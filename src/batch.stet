@@ -15,6 +15,7 @@ import ./replies {
   Effect, Reply, add_new_notices, describe_change, describe_count, describe_notice,
 }
 import ./requests { Request, Verb }
+import ./state { are_sound, are_watches_sound, is_linked }
 import ./watches { Goal, Watch, Watches }
 
 // A request whose accounts have been looked up.
@@ -45,19 +46,6 @@ pub type Batch {
 }
 
 pub fn Batch.new(take requests: List<Request> = []) -> Batch { Batch { requests } }
-
-// Both are sound, and each number that has a link has an id.
-pub spec fn are_sound(directory: Directory, graph: Graph) -> Bool {
-  directory.is_sound() and graph.is_sound() and every n: Number {
-    every m: Number {
-      if graph.is_linked(n, m) { directory.id_of(n) >= 0 }
-    }
-  }
-}
-
-pub spec fn is_linked(directory: Directory, graph: Graph, a: Account, b: Account) -> Bool {
-  graph.is_linked(directory.number_of(a), directory.number_of(b))
-}
 
 // What requests mean. Two accounts are linked if the last add or remove that named both was an add.
 spec fn is_linked_after(
@@ -146,18 +134,6 @@ spec fn is_right(reply: Reply, verb: Verb, was_linked: Bool, shared: Int, thresh
       reply is :unchanged
     }
     else => true
-  }
-}
-
-// Each watch has the exact count, and is kept under the numbers of its pair.
-pub spec fn are_watches_sound(directory: Directory, graph: Graph, watches: Watches) -> Bool {
-  watches.is_true_to(graph) and every a: Number {
-    every b: Number {
-      if watches.get(a, b) is some(watch) {
-        (one, other) = (directory.id_of(a), directory.id_of(b))
-        watch.pair.low == min(one, other) and watch.pair.high == max(one, other)
-      }
-    }
   }
 }
 

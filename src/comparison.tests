@@ -7,7 +7,7 @@ import ./hubs { Hub }
 import ./numbers { Number }
 import ./relation { Relation }
 import ./rows { Rows }
-import ./snapshot { State }
+import ./state { State }
 import ./watches { Watches }
 
 fn named(numbers: [Number], ids: [Int]) -> List<Account> {

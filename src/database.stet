@@ -10,7 +10,8 @@ import ./engine { Settings }
 import ./journal { Problem, Turn }
 import ./layout { Position }
 import ./records
-import ./snapshot { Loader, State, UnknownFormat }
+import ./snapshot { Loader, UnknownFormat }
+import ./state { State }
 
 pub type Database {
   folder: Path,
@@ -35,7 +36,7 @@ pub type Database {
 data Stretch { start: MonotonicTime, end: MonotonicTime }
 
 pub fn create(folder: Path, settings: Settings) {
-  journal.create(folder, add => State(settings, 0).save(add))
+  journal.create(folder, add => snapshot.save(State(settings, 0), add))
 }
 
 // Reads nothing until its first turn, so that a command with one request needs only one.
@@ -180,5 +181,5 @@ pub fn Database.compact(edit self) { @save_snapshot(@catch_up()) }
 fn Database.save_snapshot(edit self, take turn: Turn) {
   // This comes first, so that a full disk isn't tried again after every batch.
   @backlog = Backlog(@state)
-  @position = turn.replace_with(add => @state.save(add))
+  @position = turn.replace_with(add => snapshot.save(@state, add))
 }

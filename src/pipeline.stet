@@ -14,7 +14,7 @@ import ./directory { Directory }
 import ./graph { Graph }
 import ./input { Input }
 import ./requests { Request }
-import ./snapshot { State }
+import ./state { State }
 import ./watches { Watches }
 
 // In each turn, the state is lent to the threads that use it, and comes back after the batches.

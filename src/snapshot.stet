@@ -1,8 +1,7 @@
 // Saves a graph, its directory and its watches in pieces, and puts them together again.
 import bytes { Bytes }
 import parallel
-import ./accounts { Account, Pair }
-import ./batch { are_sound, are_watches_sound, is_linked }
+import ./accounts { Account }
 import ./directory { Directory, unused }
 import ./engine { Engine, Settings, Totals }
 import ./graph { Graph }
@@ -11,9 +10,8 @@ import ./notices { Notice, NoticeNumber, Notices }
 import ./numbers { Number, nobody }
 import ./pair_counts { PairCount }
 import ./rows { PackedRows, Rows }
+import ./state { State }
 import ./watches { Watch, Watches }
-
-pub data State { directory: Directory, graph: Graph, watches: Watches }
 
 // After `start` come the accounts in the order of their numbers, with an id for each that has a
 // link, and then the hubs in the order of theirs. Each of the last three is left out if it has
@@ -50,150 +48,94 @@ fn map_group<T: Any, U, E>(group: [T], f: pure fn(T) -> U fails E) -> List<U> {
   if group.size < pieces_at_once { group.map(f) } else { parallel.map(group, f) }
 }
 
-pub fn State.new(settings: Settings, seed: u64) -> State {
-  claim are_sound(result.directory, result.graph)
-  claim are_watches_sound(result.directory, result.graph, result.watches)
-  claim every a: Account {
-    every b: Account { not is_linked(result.directory, result.graph, a, b) }
-  }
-
-  State { directory: Directory(seed), graph: Graph(settings), watches: Watches() }
-}
-
-// Stands in for a state that hasn't been read yet, or that other threads have.
-pub fn State.placeholder() -> State { State(Settings { threshold: 4, step_size: 1 }, 0) }
-
-// Frees the numbers of accounts that are left with no link and no watch. No batch may be under way.
-pub fn State.forget_emptied(edit self) {
-  spec is_fit = are_sound(old @directory, old @graph)
-  claim if is_fit { are_sound(@directory, @graph) }
-  claim if is_fit and are_watches_sound(old @directory, old @graph, old @watches) {
-    are_watches_sound(@directory, @graph, @watches)
-  }
-
-  claim every a: Account {
-    every b: Account {
-      if is_fit {
-        is_linked(@directory, @graph, a, b) == is_linked(old @directory, old @graph, a, b)
-      }
-    }
-  } by {
-    @graph.links_are_mutual(@directory.number_of(a), @directory.number_of(b))
-    @graph.links_are_mutual((old @directory).number_of(a), (old @directory).number_of(b))
-  }
-
-  emptied = @graph.emptied.take() + @watches.emptied.take()
-  for number in emptied {
-    invariant if is_fit {
-      every n: Number {
-        @directory.id_of(n) < 0 or @directory.id_of(n) == (old @directory).id_of(n)
-      }
-    }
-
-    if @graph.has_no_links(number) and not @watches.partners.has(number) {
-      @directory.forget(number)
-    }
-  }
-}
-
-// Returns every link once, in order.
-pub fn State.links(self) -> List<Pair> {
-  var links = List<Pair>()
-  for number, low in @directory.ids {
-    for contact in @graph.contacts(u32(number)) {
-      high = @directory.ids[contact]
-      if low < high { links.push(Pair { low, high }) }
-    }
-  }
-
-  links.sort_by_int(link => link.high)
-  links.sort_by_int(link => link.low)
-  links
-}
-
-// What goes in a piece.
-type Part =
+// Which of the state's items are to go in one piece. Choosing them is quick, so that the cores can
+// then share the work of copying them.
+type Selection =
   | accounts(first: Size, end: Size)
   | hubs(first: Size, end: Size)
   | watches(first: Size, end: Size)
   | acked
   | notices(first: Size, end: Size)
 
-fn State.parts(self, numbers: Size) -> List<Part> {
-  var parts = List<Part>(), first_hub = 0, contacts = 0
+fn graph_selections(graph: Graph, numbers: Size) -> List<Selection> {
+  var selections = List<Selection>(), first_hub = 0, contacts = 0
   for first in 0..numbers by accounts_per_piece {
-    parts.push(:accounts(first, min(first + accounts_per_piece, numbers)))
+    selections.push(:accounts(first, min(first + accounts_per_piece, numbers)))
   }
 
-  last_hub = @graph.hubs.find_last_where(hub => hub.account != nobody) else return parts
-  for at, hub in @graph.hubs[..last_hub + 1] {
-    contacts += 1 + @graph.rows.heads[hub.account].stored_size()
+  last_hub = graph.hubs.find_last_where(hub => hub.account != nobody) else return selections
+  for at, hub in graph.hubs[..last_hub + 1] {
+    contacts += 1 + graph.rows.heads[hub.account].stored_size()
     if contacts >= contacts_per_piece or at == last_hub {
-      parts.push(:hubs(first_hub, at + 1))
+      selections.push(:hubs(first_hub, at + 1))
       (first_hub, contacts) = (at + 1, 0)
     }
   }
 
-  parts
+  selections
 }
 
-fn State.watch_parts(self) -> List<Part> {
-  (watch_count, waiting) = (@watches.by_numbers.size, @watches.notices.waiting.size)
-  var parts = List<Part>()
+fn watch_selections(watches: Watches) -> List<Selection> {
+  (watch_count, waiting) = (watches.by_numbers.size, watches.notices.waiting.size)
+  var selections = List<Selection>()
   for first in 0..watch_count by watches_per_piece {
-    parts.push(:watches(first, min(first + watches_per_piece, watch_count)))
+    selections.push(:watches(first, min(first + watches_per_piece, watch_count)))
   }
 
-  if @watches.notices.acked > 0 { parts.push(:acked) }
+  if watches.notices.acked > 0 { selections.push(:acked) }
   for first in 0..waiting by notices_per_piece {
-    parts.push(:notices(first, min(first + notices_per_piece, waiting)))
+    selections.push(:notices(first, min(first + notices_per_piece, waiting)))
   }
 
-  parts
+  selections
 }
 
-fn State.piece(self, part: Part) -> Piece {
-  heads = @graph.rows.heads[..]
-  match part {
+fn piece_of(state: State, selection: Selection) -> Piece {
+  (graph, watches) = (state.graph, state.watches)
+  heads = graph.rows.heads[..]
+  match selection {
     :accounts(first, end) => {
       var ids = List<Account>()
       for number in first..end {
-        if heads[number].degree() > 0 { ids.push(Account(@directory.ids[number])) }
+        if heads[number].degree() > 0 { ids.push(Account(state.directory.ids[number])) }
       }
 
-      :accounts(ids, @graph.rows.pack(first, end))
+      :accounts(ids, graph.rows.pack(first, end))
     }
-    :hubs(first, end) => :hubs(@graph.hubs[first..end].map(hub => SavedHub {
+    :hubs(first, end) => :hubs(graph.hubs[first..end].map(hub => SavedHub {
       account: hub.account,
       id: hub.id,
       is_popular: heads[hub.account].is_popular(),
       history: hub.history(),
     }))
     :watches(first, end) => {
-      :watches(List.filled_by(end - first, at => @watches.by_numbers.value_at(first + at)))
+      :watches(List.filled_by(end - first, at => watches.by_numbers.value_at(first + at)))
     }
-    :acked => :acked(@watches.notices.acked)
+    :acked => :acked(watches.notices.acked)
     :notices(first, end) => {
-      :notices(List.filled_by(end - first, at => @watches.notices.waiting[first + at]))
+      :notices(List.filled_by(end - first, at => watches.notices.waiting[first + at]))
     }
   }
 }
 
 // Passes each piece but the last to `add`, and returns the last.
-pub fn State.save<E>(self, add: fn([u8]) fails E) -> List<u8> {
+pub fn save<E>(state: State, add: fn([u8]) fails E) -> List<u8> {
+  graph = state.graph
+
   // Free numbers at the end are left out, and any other takes a byte.
-  numbers = 1 + (@graph.rows.heads.find_last_where(head => head.degree() > 0) else 0)
-  sizes = Sizes { numbers, accounts_per_piece, pool: @graph.rows.pool_size() }
+  numbers = 1 + (graph.rows.heads.find_last_where(head => head.degree() > 0) else 0)
+  sizes = Sizes { numbers, accounts_per_piece, pool: graph.rows.pool_size() }
   add(bytes.encode(Piece.start(sizes)))
-  for parts in (@parts(numbers) + @watch_parts()).chunks(pieces_at_once) {
-    for piece in map_group(parts, part => bytes.encode(@piece(part))) { add(piece) }
+  selections = graph_selections(graph, numbers) + watch_selections(state.watches)
+  for group in selections.chunks(pieces_at_once) {
+    for piece in map_group(group, each => bytes.encode(piece_of(state, each))) { add(piece) }
   }
 
   bytes.encode(Summary {
-    settings: @graph.settings,
-    totals: @graph.totals,
-    counts: @graph.counts.list(),
-    moving: @graph.moving.keys(),
+    settings: graph.settings,
+    totals: graph.totals,
+    counts: graph.counts.list(),
+    moving: graph.moving.keys(),
   })
 }
 
@@ -278,18 +220,19 @@ pub fn Loader.finish(take self, last_piece: [u8], seed: u64) -> State {
   }
 
   var state = State { directory, graph, watches: Watches(take @notices) }
-  state.restore(@watches)
+  restore_watches(edit state, @watches)
   state
 }
 
 // Watches are saved by id, so an account that has no links gets a new number here.
-fn State.restore(edit self, saved: [Watch]) {
+fn restore_watches(edit state: State, saved: [Watch]) {
   for watch in saved {
-    (a, b) = (@directory.find_or_add(watch.pair.low), @directory.find_or_add(watch.pair.high))
-    @watches.put(a, b, watch)
+    a = state.directory.find_or_add(watch.pair.low)
+    b = state.directory.find_or_add(watch.pair.high)
+    state.watches.put(a, b, watch)
   }
 
-  @graph.grow_to(@directory.ids.size)
+  state.graph.grow_to(state.directory.ids.size)
 }
 
 fn Loader.take_graph(edit self, summary: Summary) -> Graph {

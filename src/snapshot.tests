@@ -5,7 +5,7 @@ import ./comparison { expect_same_state, two_stars }
 
 fn State.reloaded(self) -> State {
   var loader = Loader()
-  last = @save(piece => loader.add(piece))
+  last = save(self, piece => loader.add(piece))
   loader.finish(last, 7)
 }
 
@@ -92,7 +92,7 @@ test "a piece of another kind is refused" {
   expect Loader().finish([], 1) fails UnknownFormat {}
 
   var loader = Loader()
-  last = State.placeholder().save(piece => loader.add(piece))
+  last = save(State.placeholder(), piece => loader.add(piece))
   expect (copy loader).finish([], 1) fails UnknownFormat {}
   loader.add(bytes.encode(Engine(Settings { threshold: 4, step_size: 1 })))
   expect loader.finish(last, 1) fails UnknownFormat {}
@@ -107,7 +107,7 @@ test "a graph that has been emptied takes no room" {
     }
   }
 
-  last = state.save(piece => size += piece.size)
+  last = save(state, piece => size += piece.size)
   expect size + last.size < 200
   state.reloaded().expect_same(plain)
 }
