@@ -3,7 +3,7 @@ import ./accounts { Pair }
 import ./comparison { two_stars, with_parts }
 import ./engine { Engine, Settings }
 import ./hubs { Hub }
-import ./snapshot { Loader }
+import ./loader { Loader }
 import ./watches { Watch }
 
 test "a link has to be at both ends, once" {
@@ -34,13 +34,13 @@ test "a count that's wrong, missing or extra is found" {
 test "an account on the wrong side of the threshold is found" {
   var engine = Engine(Settings { threshold: 201, step_size: 1 })
   for high in 1..=5 { _ = engine.apply(:add(Pair { low: 0, high })) }
-  check(Loader().finish(bytes.encode(engine), 1))
+  check(Loader().finish(bytes.encode(engine), 1).state)
 
   // Lower the threshold to 4 behind the engine's back.
   var saved = bytes.encode(engine)
   at = try saved.find_bytes(bytes.encode(201))
   saved = concat([saved[..at], bytes.encode(4), saved[at + 2..]])
-  expect check(Loader().finish(saved, 1)) fails Flaw.classes
+  expect check(Loader().finish(saved, 1).state) fails Flaw.classes
 }
 
 test "a hub with the wrong id or size is found" {

@@ -9,8 +9,9 @@ import ./batch { Batch }
 import ./engine { Settings }
 import ./journal { Problem, Turn }
 import ./layout { Position }
+import ./loader { Loaded, Loader, UnknownFormat }
 import ./records
-import ./snapshot { Loader, UnknownFormat }
+import ./snapshot
 import ./state { State }
 
 pub type Database {
@@ -59,9 +60,9 @@ fn Database.catch_up(edit self) -> Turn {
   turn = journal.take_turn(folder, known, entry => match entry {
     :piece(piece) => loader.add(piece)
     :last_piece(piece) => {
-      is_first_version = loader.is_empty()
-      @state = replace(edit loader, Loader()).finish(piece, @seed)
-      @backlog = Backlog(@state, if is_first_version { piece.size } else { 0 })
+      Loaded { state, converted_bytes } = take replace(edit loader, Loader()).finish(piece, @seed)
+      @state = state
+      @backlog = Backlog(@state, converted_bytes)
     }
     :record(record) => {
       if not records.decode(record, edit batch.requests) { fail Problem.unknown_format }

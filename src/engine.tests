@@ -1,7 +1,7 @@
 import random
 import ./audit
 import ./model { Model }
-import ./snapshot { Loader }
+import ./loader { Loader }
 
 fn pair(a: Int, b: Int) -> Pair { Pair.of(a, b) else panic("a test named one account twice") }
 
@@ -88,7 +88,7 @@ test "the engine agrees with the model as the graph fills and drains" (
   }
 
   expect engine.totals.work == work
-  audit.check(Loader().finish(bytes.encode(engine), 1))
+  audit.check(Loader().finish(bytes.encode(engine), 1).state)
   engine.settle()
   expect_same(engine, model)
 }

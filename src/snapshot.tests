@@ -2,11 +2,24 @@ import random
 import ./accounts { Pair }
 import ./audit
 import ./comparison { expect_same_state, two_stars }
+import ./directory { unused }
+import ./engine { Engine }
+import ./loader { Loader, UnknownFormat }
 
 fn State.reloaded(self) -> State {
   var loader = Loader()
   last = save(self, piece => loader.add(piece))
-  loader.finish(last, 7)
+  loaded = loader.finish(last, 7)
+  expect loaded.converted_bytes == 0
+  loaded.state
+}
+
+// The first version's snapshot is the plain engine.
+fn converted(plain: Engine) -> State {
+  saved = bytes.encode(plain)
+  loaded = Loader().finish(saved, 2)
+  expect loaded.converted_bytes == saved.size
+  loaded.state
 }
 
 // Makes the same change to both, and frees the number of any account that it empties.
@@ -41,7 +54,7 @@ test "a graph goes on as it was from a snapshot of either version" (
     state.change(edit plain, pair, (rng.below(20) > 0) == (turn < 15 * threshold))
     match rng.below(40) {
       0 => state = state.reloaded()
-      1 => state = Loader().finish(bytes.encode(plain), 2)
+      1 => state = converted(plain)
       else => continue
     }
 
@@ -130,7 +143,7 @@ test "thousands of heavy accounts go through snapshots, demotions and new promot
       if at % 4000 == 3999 { state = state.reloaded() }
     }
 
-    state = if is_add { state.reloaded() } else { Loader().finish(bytes.encode(plain), 2) }
+    state = if is_add { state.reloaded() } else { converted(plain) }
     state.expect_same(plain)
     audit.check(state)
     for pair in links {
