@@ -5,15 +5,12 @@
 part proofs/batch
 
 import ./accounts { Account, Pair, all_accounts }
-import ./classes { Class }
 import ./directory { Directory }
 import ./graph { Graph, Work }
 import ./hubs { Hub }
 import ./names { NamedCount, are_in_order, count_and_name }
 import ./numbers { Number, all_numbers, nobody }
-import ./replies {
-  Effect, Reply, add_new_notices, describe_change, describe_count, describe_notice,
-}
+import ./replies { Effect, Reply }
 import ./requests { Request, Verb }
 import ./state { are_sound, are_watches_sound, is_linked }
 import ./watches { Goal, Watch, Watches }
@@ -497,24 +494,24 @@ inline fn Batch.perform(
       if u32.of(answer.work) is some(work) {
         Reply.counted(answer.plan, u32(answer.count), work)
       } else {
-        @write(describe_count(answer), false)
+        @write(replies.describe_count(answer), false)
       }
     }
     :count_and_name(limit) => {
       @named.push(count_and_name(directory, edit graph, job.low, job.high, limit))
       :named(u32(@named.size - 1))
     }
-    :show => @write(describe_account(graph, job.low), false)
-    :stats => @write(describe_totals(graph, watches), false)
+    :show => @write(replies.describe_account(graph, job.low), false)
+    :stats => @write(replies.describe_totals(graph, watches), false)
     :watch(goal) => @watch(job, @ids(at), goal, edit graph, edit watches)
     :unwatch => {
       if not watches.stop(job.low, job.high) { return :unchanged }
-      @report_watch_change("unwatched")
+      @report_watch_change(replies.describe_unwatch())
     }
-    :notice => @write(describe_notice(watches.notices, @requests[at].low), false)
+    :notice => @write(replies.describe_notice(watches.notices, @requests[at].low), false)
     :ack => {
       if not watches.ack(@requests[at].low) { return :unchanged }
-      @report_watch_change("acked waiting={watches.notices.waiting.size}")
+      @report_watch_change(replies.describe_ack(watches.notices))
     }
     :refuse(reason) => :refused(reason)
   }
@@ -566,9 +563,9 @@ fn Batch.check_watches(
   if checks == 0 { return @report(effect, work, edit graph) }
   graph.add_checks(work, checks)
   @checks += checks
-  var line = describe_change(effect, work.moved, work.counts, checks)
-  add_new_notices(edit line, watches.notices, last_number)
-  @report_in_full(line, graph.new_classes.take())
+  var line = replies.describe_change(effect, work.moved, work.counts, checks)
+  replies.add_new_notices(edit line, watches.notices, last_number)
+  @report_in_full(line, edit graph)
 }
 
 fn Batch.watch(
@@ -583,9 +580,7 @@ fn Batch.watch(
   (answer, last_number) = (graph.count(job.low, job.high), watches.notices.last_number())
   watches.start(job.low, job.high, pair, goal, answer.count)
   @watch_work += answer.work
-  var line = "watching count={answer.count}"
-  add_new_notices(edit line, watches.notices, last_number)
-  @report_watch_change(line)
+  @report_watch_change(replies.describe_watch(answer.count, watches.notices, last_number))
 }
 
 fn Batch.report_watch_change(edit self, take line: Text) -> Reply {
@@ -612,11 +607,11 @@ inline fn Batch.report(edit self, effect: Effect, outcome: Work?, edit graph: Gr
     return :changed(effect, moved, counts)
   }
 
-  @report_in_full(describe_change(effect, work.moved, work.counts), graph.new_classes.take())
+  @report_in_full(replies.describe_change(effect, work.moved, work.counts), edit graph)
 }
 
-fn Batch.report_in_full(edit self, take line: Text, new_classes: [(Account, Class)]) -> Reply {
-  for (account, class) in new_classes { line.add(" {account}:{class.name}") }
+fn Batch.report_in_full(edit self, take line: Text, edit graph: Graph) -> Reply {
+  replies.add_new_classes(edit line, graph.new_classes.take())
   @write(line, true)
 }
 
@@ -627,32 +622,6 @@ inline fn Batch.ids(self, at: Size) -> Pair {
 fn Batch.write(edit self, take line: Text, is_change: Bool) -> Reply {
   @lines.push(line)
   :written(u32(@lines.size - 1), is_change)
-}
-
-fn describe_account(graph: Graph, account: Number) -> Text {
-  head = graph.rows.heads[account]
-  "{graph.class(account).name} links={head.degree()} stored={head.stored_size()}"
-}
-
-fn describe_totals(graph: Graph, watches: Watches) -> Text {
-  var fields: List<Text> = [
-    "accounts={graph.account_count}",
-    "links={graph.totals.links}",
-    "heavy={graph.hubs.count(hub => graph.class(hub.account) is :heavy)}",
-    "moving={graph.moving.size}",
-    "stored_counts={graph.counts.size}",
-    "updates={graph.totals.updates}",
-    "work={graph.totals.work}",
-    "max_work={graph.totals.max_work}",
-    "promotions={graph.totals.promotions}",
-    "demotions={graph.totals.demotions}",
-    "threshold={graph.settings.threshold}",
-    "step={graph.settings.step_size}",
-  ]
-
-  (watch_count, waiting) = (watches.by_numbers.size, watches.notices.waiting.size)
-  if watch_count > 0 or waiting > 0 { fields.push("watches={watch_count} waiting={waiting}") }
-  fields.join(" ")
 }
 
 // Passes on each request that changed something.

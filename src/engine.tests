@@ -1,7 +1,7 @@
 import random
 import ./audit
-import ./model { Model }
 import ./loader { Loader }
+import ./model { Model }
 
 fn pair(a: Int, b: Int) -> Pair { Pair.of(a, b) else panic("a test named one account twice") }
 

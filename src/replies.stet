@@ -1,9 +1,14 @@
 // The line that answers a request. The usual ones stay as numbers until they're printed, so that
 // the engine doesn't spend its time on text.
+import ./accounts { Account }
+import ./classes { Class }
+import ./graph { Graph }
 import ./names { NamedCount }
 import ./notices { NoticeNumber, Notices }
+import ./numbers { Number }
 import ./requests { BadRequest }
 import ./view { Answer, Plan }
+import ./watches { Watches }
 
 pub type Effect = added | removed | stepped
 
@@ -29,6 +34,21 @@ pub fn add_new_notices(edit line: Text, notices: Notices, last_number: Int) {
   }
 }
 
+pub fn add_new_classes(edit line: Text, new_classes: [(Account, Class)]) {
+  for (account, class) in new_classes { line.add(" {account}:{class.name}") }
+}
+
+// `last_number` was the latest notice's before the watch was set.
+pub fn describe_watch(count: Int, notices: Notices, last_number: Int) -> Text {
+  var line = "watching count={count}"
+  add_new_notices(edit line, notices, last_number)
+  line
+}
+
+pub fn describe_unwatch() -> Text { "unwatched" }
+
+pub fn describe_ack(notices: Notices) -> Text { "acked waiting={notices.waiting.size}" }
+
 pub fn describe_notice(notices: Notices, lowest: NoticeNumber) -> Text {
   (number, notice) = notices.first_from(lowest) else return "none"
   "notice={number} a={notice.pair.low} b={notice.pair.high} count={notice.count}"
@@ -42,6 +62,32 @@ fn describe_named(count: NamedCount) -> Text {
   line = describe_count(count.answer)
   if count.names.is_empty() { return line }
   "{line} names={count.names.map(name => "{name}").join(",")}"
+}
+
+pub fn describe_account(graph: Graph, account: Number) -> Text {
+  head = graph.rows.heads[account]
+  "{graph.class(account).name} links={head.degree()} stored={head.stored_size()}"
+}
+
+pub fn describe_totals(graph: Graph, watches: Watches) -> Text {
+  var fields: List<Text> = [
+    "accounts={graph.account_count}",
+    "links={graph.totals.links}",
+    "heavy={graph.hubs.count(hub => graph.class(hub.account) is :heavy)}",
+    "moving={graph.moving.size}",
+    "stored_counts={graph.counts.size}",
+    "updates={graph.totals.updates}",
+    "work={graph.totals.work}",
+    "max_work={graph.totals.max_work}",
+    "promotions={graph.totals.promotions}",
+    "demotions={graph.totals.demotions}",
+    "threshold={graph.settings.threshold}",
+    "step={graph.settings.step_size}",
+  ]
+
+  (watch_count, waiting) = (watches.by_numbers.size, watches.notices.waiting.size)
+  if watch_count > 0 or waiting > 0 { fields.push("watches={watch_count} waiting={waiting}") }
+  fields.join(" ")
 }
 
 fn describe(reply: Reply, lines: [Text], named: [NamedCount]) -> Text {
