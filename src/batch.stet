@@ -10,7 +10,7 @@ import ./graph { Graph, Work }
 import ./hubs { Hub }
 import ./names { NamedCount, are_in_order, count_and_name }
 import ./numbers { Number, all_numbers, nobody }
-import ./replies { Effect, Reply }
+import ./replies { Reply }
 import ./requests { Request, Verb }
 import ./state { are_sound, are_watches_sound, is_linked }
 import ./watches { Goal, Watch, Watches }

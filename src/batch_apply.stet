@@ -154,7 +154,7 @@ inline fn Batch.perform(
         watches.see_update(old graph, graph, job.low, job.high, true)
       }
 
-      @finish_update(:added, job, outcome, edit graph, edit watches)
+      @finish_update(job, outcome, edit graph, edit watches)
     }
     :remove => {
       outcome = graph.remove(job.low, job.high, () => @ids(at))
@@ -162,11 +162,11 @@ inline fn Batch.perform(
         watches.see_update(old graph, graph, job.low, job.high, false)
       }
 
-      @finish_update(:removed, job, outcome, edit graph, edit watches)
+      @finish_update(job, outcome, edit graph, edit watches)
     }
     :step => {
       steps += Int(not graph.moving.is_empty())
-      @report(:stepped, graph.step(), edit graph)
+      @report(graph.step(), edit graph)
     }
     :count => {
       answer = graph.count(job.low, job.high)
@@ -198,17 +198,16 @@ inline fn Batch.perform(
 
 inline fn Batch.finish_update(
   edit self,
-  effect: Effect,
   job: Job,
   outcome: Work?,
   edit graph: Graph,
   edit watches: Watches,
 ) -> Reply {
   spec is_fit = (old graph).is_sound()
-    and if outcome is none {
-      (old watches).is_true_to(old graph)
+    and if outcome is some(work) {
+      (old watches).are_behind(old graph, job.low, job.high, work.effect is :added)
     } else {
-      (old watches).are_behind(old graph, job.low, job.high, effect is :added)
+      (old watches).is_true_to(old graph)
     }
 
   claim if is_fit {
@@ -222,27 +221,27 @@ inline fn Batch.finish_update(
   }
 
   if outcome is some(work) and not watches.by_numbers.is_empty() {
-    return @check_watches(effect, job, work, edit graph, edit watches)
+    return @check_watches(job, work, edit graph, edit watches)
   }
 
   proof if is_fit { watches.need_no_following(graph, job.low, job.high) }
-  @report(effect, outcome, edit graph)
+  @report(outcome, edit graph)
 }
 
 fn Batch.check_watches(
   edit self,
-  effect: Effect,
   job: Job,
   work: Work,
   edit graph: Graph,
   edit watches: Watches,
 ) -> Reply {
   last_number = watches.notices.last_number()
-  checks = watches.follow(graph, job.low, job.high, effect is :added)
-  if checks == 0 { return @report(effect, work, edit graph) }
-  graph.add_checks(work, checks)
+  checks = watches.follow(graph, job.low, job.high, work.effect is :added)
+  if checks == 0 { return @report(work, edit graph) }
+  checked = Work { ..work, checks }
+  graph.add_checks(checked)
   @checks += checks
-  var line = replies.describe_change(effect, work.moved, work.counts, checks)
+  var line = replies.describe_change(checked)
   replies.add_new_notices(edit line, watches.notices, last_number)
   @report_in_full(line, edit graph)
 }
@@ -267,12 +266,12 @@ fn Batch.report_watch_change(edit self, take line: Text) -> Reply {
   @write(line, true)
 }
 
-inline fn Batch.report(edit self, effect: Effect, outcome: Work?, edit graph: Graph) -> Reply {
+inline fn Batch.report(edit self, outcome: Work?, edit graph: Graph) -> Reply {
   claim if (old graph).is_sound() { graph.is_sound() and graph.has_links_of(old graph) }
-  claim if outcome is none {
-    result is :unchanged
+  claim if outcome is some(work) {
+    (result is :changed(said, _, _) and said == work.effect) or result is :written(_, true)
   } else {
-    (result is :changed(said, _, _) and said == effect) or result is :written(_, true)
+    result is :unchanged
   }
 
   claim if outcome is some(work) and result is :changed(_, moved, counts) {
@@ -283,10 +282,10 @@ inline fn Batch.report(edit self, effect: Effect, outcome: Work?, edit graph: Gr
   if graph.new_classes.is_empty()
       and u32.of(work.moved) is some(moved)
       and u32.of(work.counts) is some(counts) {
-    return :changed(effect, moved, counts)
+    return :changed(work.effect, moved, counts)
   }
 
-  @report_in_full(replies.describe_change(effect, work.moved, work.counts), edit graph)
+  @report_in_full(replies.describe_change(work), edit graph)
 }
 
 fn Batch.report_in_full(edit self, take line: Text, edit graph: Graph) -> Reply {

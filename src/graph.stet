@@ -15,8 +15,13 @@ import ./pair_counts { PairCount, PairCounts }
 import ./rows { Rows, Standing }
 import ./view { Answer }
 
-// What one change did, apart from adding or removing its link.
-pub data Work { moved: Int = 0, counts: Int = 0 }
+pub type Effect = added | removed | stepped
+
+// What one change did. The graph leaves `checks` of watches to its caller.
+pub data Work { effect: Effect, moved: Int = 0, counts: Int = 0, checks: Int = 0 }
+
+// The `work` that's reported, and that the totals count. A link that's added or removed is 1.
+pub inline fn Work.total(self) -> Int { Int(@effect is not :stepped) + @moved + @counts + @checks }
 
 pub type Graph {
   pub readonly settings: Settings,
@@ -327,6 +332,7 @@ pub inline fn Graph.add(edit self, low: Number, high: Number, ids: fn() -> Pair)
   claim if is_fit { @is_sound() and @has_relinked(old self, low, high, true) }
   claim if is_fit { (result is none) == (old self).is_linked(low, high) }
   claim if result is none { identical(self, old self) }
+  claim if result is some(work) { work.effect is :added }
   claim if result is some(work) { is_one_step(work, self) }
   claim if result is some(work) { is_true(work) }
   claim if is_fit {
@@ -350,7 +356,7 @@ pub inline fn Graph.add(edit self, low: Number, high: Number, ids: fn() -> Pair)
     prove @has_relinked(old self, low, high, true)
   }
 
-  work = @finish_update(low, high, ids, counts, degrees, @settings.threshold)
+  work = @finish_update(:added, low, high, ids, counts, degrees, @settings.threshold)
   proof if is_fit { update_is_fair(old self, linked, self, low, high, 1) }
   work
 }
@@ -360,6 +366,7 @@ pub inline fn Graph.remove(edit self, low: Number, high: Number, ids: fn() -> Pa
   claim if is_fit { @is_sound() and @has_relinked(old self, low, high, false) }
   claim if is_fit { (result is none) == not (old self).is_linked(low, high) }
   claim if result is none { identical(self, old self) }
+  claim if result is some(work) { work.effect is :removed }
   claim if result is some(work) { is_one_step(work, self) }
   claim if result is some(work) { is_true(work) }
   claim if is_fit {
@@ -387,7 +394,7 @@ pub inline fn Graph.remove(edit self, low: Number, high: Number, ids: fn() -> Pa
     prove @has_relinked(old self, low, high, false)
   }
 
-  work = @finish_update(low, high, ids, counts, degrees, @settings.threshold / 2)
+  work = @finish_update(:removed, low, high, ids, counts, degrees, @settings.threshold / 2)
   proof if is_fit {
     prove @has_relinked(old self, low, high, false)
     update_is_fair(old self, unlinked, self, low, high, -1)
@@ -407,8 +414,8 @@ pub fn Graph.step(edit self) -> Work? {
   claim if (old self).is_sound() and result is some(work) { @has_stepped(old self, work.moved) }
 
   if @moving.is_empty() { return none }
-  work = @take_step(0)
-  @add_to_totals(work.moved + work.counts)
+  work = @take_step(:stepped, 0)
+  @add_to_totals(work.total())
   work
 }
 
@@ -420,6 +427,7 @@ fn Graph.note_emptied(edit self, account: Number) {
 // Unless an account is moving, classes change only when a degree has just reached the `line`.
 inline fn Graph.finish_update(
   edit self,
+  effect: Effect,
   low: Number,
   high: Number,
   ids: fn() -> Pair,
@@ -433,16 +441,16 @@ inline fn Graph.finish_update(
     and (old self).can_only_turn_at(low, line)
     and (old self).can_only_turn_at(high, line)
   claim if is_fit { @has_finished(old self, low, high) }
-  claim is_one_step(result, self)
+  claim result.effect == effect and is_one_step(result, self)
   claim result.counts == counts + PairCounts.add.calls.size
     and result.moved == Graph.move_one.calls.size
 
-  var work = Work { counts }
+  var work = Work { effect, counts }
   if degrees.0 == line or degrees.1 == line or not @moving.is_empty() {
     @reclassify(low, ids().low)
     @reclassify(high, ids().high)
     prove if is_fit { @has_finished(old self, low, high) }
-    work = @take_step(counts)
+    work = @take_step(effect, counts)
   } else {
     prove if is_fit { @is_in_order(low) and @is_in_order(high) }
   }
@@ -450,16 +458,16 @@ inline fn Graph.finish_update(
   prove if is_fit { @has_finished(old self, low, high) }
 
   @totals.updates += 1
-  @add_to_totals(1 + work.moved + work.counts)
+  @add_to_totals(work.total())
   work
 }
 
 // Counts an update's checks of watches in the totals, where the rest of its work is already.
-pub fn Graph.add_checks(edit self, work: Work, checks: Int) {
+pub fn Graph.add_checks(edit self, work: Work) {
   claim if (old self).is_sound() { @is_sound() and @has_links_of(old self) }
 
-  @totals.work += checks
-  @totals.max_work = max(@totals.max_work, 1 + work.moved + work.counts + checks)
+  @totals.work += work.checks
+  @totals.max_work = max(@totals.max_work, work.total())
 }
 
 inline fn Graph.add_to_totals(edit self, work: Int) {

@@ -63,13 +63,13 @@ inline fn Graph.new_hub(edit self, account: Number, id: Account) -> u32 {
   hub
 }
 
-fn Graph.take_step(edit self, counts: Int) -> Work {
+fn Graph.take_step(edit self, effect: Effect, counts: Int) -> Work {
   claim if (old self).is_sound() { @has_stepped(old self, result.moved) }
-  claim is_one_step(result, self)
+  claim result.effect == effect and is_one_step(result, self)
   claim result.counts == counts + PairCounts.add.calls.size
     and result.moved == Graph.move_one.calls.size
 
-  var work = Work { counts }
+  var work = Work { effect, counts }
   while work.moved < @settings.step_size and not @moving.is_empty() {
     work.counts += @move_one(@moving.key_at(0))
     work.moved += 1

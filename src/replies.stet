@@ -2,15 +2,13 @@
 // the engine doesn't spend its time on text.
 import ./accounts { Account }
 import ./classes { Class }
-import ./graph { Graph }
+import ./graph { Effect, Graph, Work }
 import ./names { NamedCount }
 import ./notices { NoticeNumber, Notices }
 import ./numbers { Number }
 import ./requests { BadRequest }
 import ./view { Answer, Plan }
 import ./watches { Watches }
-
-pub type Effect = added | removed | stepped
 
 pub type Reply =
   | changed(effect: Effect, moved: u32, counts: u32)
@@ -20,10 +18,9 @@ pub type Reply =
   | refused(BadRequest)
   | written(line: u32, is_change: Bool)  // Its text is in a list of such lines.
 
-pub fn describe_change(effect: Effect, moved: Int, counts: Int, checks: Int = 0) -> Text {
-  work = Int(effect is not :stepped) + moved + counts + checks
-  var line = "{effect.name} work={work} moved={moved} counts={counts}"
-  if checks > 0 { line.add(" checks={checks}") }
+pub fn describe_change(work: Work) -> Text {
+  var line = "{work.effect.name} work={work.total()} moved={work.moved} counts={work.counts}"
+  if work.checks > 0 { line.add(" checks={work.checks}") }
   line
 }
 
@@ -92,7 +89,7 @@ pub fn describe_totals(graph: Graph, watches: Watches) -> Text {
 
 fn describe(reply: Reply, lines: [Text], named: [NamedCount]) -> Text {
   match reply {
-    :changed(effect, moved, counts) => describe_change(effect, moved, counts)
+    :changed(effect, moved, counts) => describe_change(Work { effect, moved, counts })
     :counted(plan, count, work) => describe_count(Answer { count, plan, work })
     :named(at) => describe_named(named[at])
     :unchanged => "unchanged"
@@ -119,7 +116,8 @@ inline fn put(edit out: List<u8>, words: Phrase) {
 const few_counts = 9
 
 const usual_changes = List.filled_by(3 * few_counts, i => {
-  phrase("{describe_change(Effect.all[i / few_counts], 0, i % few_counts)}\n")
+  work = Work { effect: Effect.all[i / few_counts], counts: i % few_counts }
+  phrase("{describe_change(work)}\n")
 })
 
 const plans = Plan.all.map(plan => phrase(" plan={plan.name} work="))
