@@ -1,33 +1,17 @@
 // What opening the file has to do beyond loading a snapshot, and when that calls for a new one.
-import ./batch { Batch }
 import ./pair_counts { max_dense_hubs }
 import ./state { State }
+import ./tally { Tally }
 
-// Sums over the batches since the snapshot, as `Batch` counts them.
 pub type Backlog {
-  pub readonly changes: Int = 0,
-  work: Int = 0,
-  checks: Int = 0,
-  searched: Int = 0,
-  watch_changes: Int = 0,
-  watch_work: Int = 0,
-
-  acked_before: Int,  // The last notice that the snapshot had dropped.
-  to_convert: Size,   // The snapshot's size, if it's the first version's.
+  pub tally: Tally = Tally {},  // Of the batches since the snapshot.
+  acked_before: Int,            // The last notice that the snapshot had dropped.
+  to_convert: Size,             // The snapshot's size, if it's the first version's.
 }
 
 // `state` is the snapshot's.
 pub fn Backlog.new(state: State, to_convert: Size = 0) -> Backlog {
   Backlog { acked_before: state.watches.notices.acked, to_convert }
-}
-
-pub fn Backlog.add(edit self, batch: Batch) {
-  @changes += batch.changes
-  @work += batch.work
-  @checks += batch.checks
-  @searched += batch.searched
-  @watch_changes += batch.watch_changes
-  @watch_work += batch.watch_work
 }
 
 // Apart from its work, a change costs about this much to read and to look up.
@@ -44,10 +28,10 @@ const min_replay_cost = 200_000
 
 // What a replay usually takes, in the units of a report's work.
 fn Backlog.replay_cost(self) -> Int {
-  cost_of_change * @changes
-    + @work
-    + cost_of_watch_change * @watch_changes
-    + @watch_work
+  cost_of_change * @tally.changes
+    + @tally.work
+    + cost_of_watch_change * @tally.watch_changes
+    + @tally.watch_work
     + cost_of_converting * @to_convert
 }
 
@@ -76,12 +60,12 @@ pub fn Backlog.is_slow_to_open(self, state: State) -> Bool {
 // nearly every lookup misses the cache. A notice that has been acked may have been loaded first.
 fn Backlog.slowest_replay_ns(self, state: State) -> Int {
   work_ns = if state.graph.hubs.size <= max_dense_hubs { 15 } else { 300 }
-  200 * @changes
-    + @searched / 2
-    + work_ns * (@work - @checks)
-    + 400 * @checks
-    + 1500 * @watch_changes
-    + 60 * @watch_work
+  200 * @tally.changes
+    + @tally.searched / 2
+    + work_ns * (@tally.work - @tally.checks)
+    + 400 * @tally.checks
+    + 1500 * @tally.watch_changes
+    + 60 * @tally.watch_work
     + 50 * (state.watches.notices.acked - @acked_before)
     + 15 * @to_convert
 }

@@ -13,6 +13,7 @@ import ./numbers { Number, all_numbers, nobody }
 import ./replies { Reply }
 import ./requests { Request, Verb }
 import ./state { are_sound, are_watches_sound, is_linked }
+import ./tally { Tally }
 import ./watches { Goal, Watch, Watches }
 
 // A request whose accounts have been looked up.
@@ -28,18 +29,7 @@ pub type Batch {
   lines: List<Text> = [],
   named: List<NamedCount> = [],
 
-  // How many of the requests changed something, and the sum of the work that they reported.
-  pub readonly changes: Size = 0,
-  pub readonly work: Int = 0,
-  pub readonly checks: Int = 0,  // The part of that work that was checks of watches.
-
-  // The sum of the `search_size` of both ends of each link that changed, which isn't reported.
-  pub readonly searched: Int = 0,
-
-  // How many of the changes were a `watch`, an `unwatch` or an `ack`, and the work of their counts,
-  // which isn't reported.
-  pub readonly watch_changes: Size = 0,
-  pub readonly watch_work: Int = 0,
+  pub readonly tally: Tally = Tally {},
 }
 
 pub fn Batch.new(take requests: List<Request> = []) -> Batch { Batch { requests } }
@@ -135,7 +125,7 @@ pub fn Batch.answer(
 // Passes on each request that changed something.
 pub inline fn Batch.each_change(self, visit: fn(Request)) {
   for at, reply in @replies {
-    if reply is :changed(_, _, _) | :written(_, true) { visit(@requests[at]) }
+    if reply.is_change() { visit(@requests[at]) }
   }
 }
 

@@ -50,7 +50,8 @@ test "batches print what the plain engine does" (
     batch.print(edit printed)
     batch.each_change(request => reported.push(request))
     expect printed.utf8() == expected and reported == changes
-    expect batch.changes == changes.size and batch.work == plain.totals.work - work_before
+    expect batch.tally.changes == changes.size
+    expect batch.tally.work == plain.totals.work - work_before
     expect_same_state(graph, directory.ids, plain)
   }
 }

@@ -36,6 +36,7 @@ pub simd fn Batch.apply(edit self, directory: Directory, edit graph: Graph, edit
 
   spec is_fit = (old graph).is_sound() and every job in old @jobs { job.is_valid() }
   claim @jobs == old @jobs and @replies.size == @jobs.size
+  claim @tally.changes == @replies.count(reply => reply.is_change())
   claim if is_fit {
     graph.is_sound() and has_links_after(graph, old graph, @jobs)
   }
@@ -62,13 +63,14 @@ pub simd fn Batch.apply(edit self, directory: Directory, edit graph: Graph, edit
   @replies.clear()
   @lines.clear()
   @named.clear()
-  (@checks, @searched, @watch_changes, @watch_work) = (0, 0, 0, 0)
-  (updates_before, work_before) = (graph.totals.updates, graph.totals.work)
-  var steps = 0
+  @tally = Tally {}
+  work_before = graph.totals.work
+  var changes = 0
   jobs = @jobs.take()
   for at, job in jobs {
     // Each claim above holds of the jobs so far. The prover could find some of these by itself.
     invariant @replies.size == at and graph.settings == old graph.settings
+    invariant changes == @replies.count(each => each.is_change())
     invariant if is_fit {
       graph.is_sound() and has_links_after(graph, old graph, jobs[..at])
     }
@@ -87,18 +89,18 @@ pub simd fn Batch.apply(edit self, directory: Directory, edit graph: Graph, edit
 
     if at % group_size == 0 { prefetch(jobs[at..], graph) }
     spec (before, named_before) = (graph, @named)
-    reply = @perform(at, job, directory, edit graph, edit watches, edit steps)
+    reply = @perform(at, job, directory, edit graph, edit watches)
     proof if is_fit { answers_after(reply, job, old graph, jobs[..at], before) }
     proof if is_fit and directory.is_sound() {
       one_more_naming(@replies, reply, @named, named_before, jobs, directory, old graph, before)
     }
 
+    changes += Int(reply.is_change())
     @replies.push(reply)
   }
 
   @jobs = jobs
-  @changes = graph.totals.updates - updates_before + steps + @watch_changes
-  @work = graph.totals.work - work_before
+  (@tally.changes, @tally.work) = (changes, graph.totals.work - work_before)
 }
 
 inline fn Batch.perform(
@@ -108,7 +110,6 @@ inline fn Batch.perform(
   directory: Directory,
   edit graph: Graph,
   edit watches: Watches,
-  edit steps: Int,
 ) -> Reply {
   spec is_fit = (old graph).is_sound() and job.is_valid()
   claim graph.settings == old graph.settings
@@ -164,10 +165,7 @@ inline fn Batch.perform(
 
       @finish_update(job, outcome, edit graph, edit watches)
     }
-    :step => {
-      steps += Int(not graph.moving.is_empty())
-      @report(graph.step(), edit graph)
-    }
+    :step => @report(graph.step(), edit graph)
     :count => {
       answer = graph.count(job.low, job.high)
       if u32.of(answer.work) is some(work) {
@@ -217,7 +215,8 @@ inline fn Batch.finish_update(
   claim watches.notices.extends(old watches.notices)
 
   if outcome is not none {
-    @searched += graph.rows.heads[job.low].search_size() + graph.rows.heads[job.high].search_size()
+    @tally.searched += graph.rows.heads[job.low].search_size()
+      + graph.rows.heads[job.high].search_size()
   }
 
   if outcome is some(work) and not watches.by_numbers.is_empty() {
@@ -240,7 +239,7 @@ fn Batch.check_watches(
   if checks == 0 { return @report(work, edit graph) }
   checked = Work { ..work, checks }
   graph.add_checks(checked)
-  @checks += checks
+  @tally.checks += checks
   var line = replies.describe_change(checked)
   replies.add_new_notices(edit line, watches.notices, last_number)
   @report_in_full(line, edit graph)
@@ -257,12 +256,12 @@ fn Batch.watch(
   if watches.get(job.low, job.high)?.goal == goal { return :unchanged }
   (answer, last_number) = (graph.count(job.low, job.high), watches.notices.last_number())
   watches.start(job.low, job.high, pair, goal, answer.count)
-  @watch_work += answer.work
+  @tally.watch_work += answer.work
   @report_watch_change(replies.describe_watch(answer.count, watches.notices, last_number))
 }
 
 fn Batch.report_watch_change(edit self, take line: Text) -> Reply {
-  @watch_changes += 1
+  @tally.watch_changes += 1
   @write(line, true)
 }
 

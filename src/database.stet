@@ -82,10 +82,10 @@ const min_replay_batch = 1024
 fn Database.replay(edit self, edit batch: Batch) {
   batch.answer(edit @state.directory, edit @state.graph, edit @state.watches)
   @state.forget_emptied()
-  @backlog.add(batch)
+  @backlog.tally.add(batch.tally)
 
   // Only changes that did something are saved.
-  if batch.changes != batch.requests.size { fail Problem.damaged }
+  if batch.tally.changes != batch.requests.size { fail Problem.damaged }
   batch.requests.clear()
 }
 
@@ -119,14 +119,14 @@ pub fn Database.take_turn(
   @stand_back_if_due()
   var turn = @catch_up(), backlog = @backlog, record = @record.take()
   start = @busy?.start else Clock.monotonic()
-  work(edit @state, batches => if batches.any(batch => batch.changes > 0) {
+  work(edit @state, batches => if batches.any(batch => batch.tally.changes > 0) {
     records.encode(batches, edit record)
     turn.append(record)
-    for batch in batches { backlog.add(batch) }
+    for batch in batches { backlog.tally.add(batch.tally) }
   })
 
   @state.forget_emptied()
-  has_saved = backlog.changes > @backlog.changes
+  has_saved = backlog.tally.changes > @backlog.tally.changes
   (@position, @record, @backlog) = (turn.position, record, backlog)
   if has_saved { @has_saved_changes = true }
   if (has_saved and @backlog.is_worth_a_snapshot(@state, false))
@@ -140,7 +140,7 @@ pub fn Database.take_turn(
 // Answers one batch in a turn of its own, and returns it once it's durable. Pass `may_go_idle` if
 // the program might then wait for input, and not go on to `finish`.
 pub fn Database.answer(edit self, take batch: Batch, may_go_idle: Bool = false) -> Batch {
-  claim if succeeds and result.changes > 0 { Turn.append returned _ }
+  claim if succeeds and result.tally.changes > 0 { Turn.append returned _ }
 
   var batches = [batch]
   @take_turn(

@@ -67,8 +67,8 @@ fn settle(folder: Path) {
   var batch = Batch(List.filled(steps_per_save, Request { verb: :step }))
   loop {
     batch = opened.answer(batch)
-    steps += batch.changes
-    work += batch.work
+    steps += batch.tally.changes
+    work += batch.tally.work
     if opened.state.graph.moving.is_empty() { break }
   }
 

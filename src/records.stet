@@ -18,8 +18,10 @@ const watch_tag: u64 = 1 << 63
 const unwatch_tag = watch_tag + 1
 const ack_tag = watch_tag + 2
 
+// The record is sized first, from the tallies, which is quicker than letting it grow. A tally is
+// proved to count the replies that `each_change` goes by.
 pub fn encode(batches: [Batch], edit record: List<u8>) {
-  size = 1 + change_size * batches.sum(batch => batch.changes + batch.watch_changes)
+  size = 1 + change_size * batches.sum(batch => batch.tally.changes + batch.tally.watch_changes)
   record.grow_to(size, 0)
   record.truncate(size)
   edit out = record[..]
@@ -39,6 +41,8 @@ pub fn encode(batches: [Batch], edit record: List<u8>) {
       at += change_size
     })
   }
+
+  if at != size { panic("a batch has miscounted its changes to the watches") }
 }
 
 inline fn ids_of(change: Request) -> (u64, u64) {

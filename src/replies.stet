@@ -18,6 +18,9 @@ pub type Reply =
   | refused(BadRequest)
   | written(line: u32, is_change: Bool)  // Its text is in a list of such lines.
 
+// Whether its request changed something, and so has to be saved.
+pub inline fn Reply.is_change(self) -> Bool { self is :changed(_, _, _) | :written(_, true) }
+
 pub fn describe_change(work: Work) -> Text {
   var line = "{work.effect.name} work={work.total()} moved={work.moved} counts={work.counts}"
   if work.checks > 0 { line.add(" checks={work.checks}") }
