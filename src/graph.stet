@@ -410,7 +410,7 @@ pub fn Graph.step(edit self) -> Work? {
   claim if result is some(work) { is_true(work) }
   claim if (old self).is_sound() { turns_only_at_lines(old self, self) }
 
-  // It changes no link, and what it reports as moved comes off the backlog.
+  // It changes no link, and what it reports as moved comes off the contacts that are left to move.
   claim if (old self).is_sound() and result is some(work) { @has_stepped(old self, work.moved) }
 
   if @moving.is_empty() { return none }

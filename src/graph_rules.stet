@@ -33,7 +33,7 @@ pub spec fn Graph.has_links_of(self, other: Graph) -> Bool {
 }
 
 // How many contacts the moves that are under way have yet to take.
-pub spec fn Graph.backlog(self) -> Int {
+pub spec fn Graph.contacts_to_move(self) -> Int {
   all_numbers().sum(each => left_to_move(@rows.standing(each)))
 }
 
@@ -73,7 +73,7 @@ spec fn is_one_step(work: Work, after: Graph) -> Bool {
 spec fn Graph.has_stepped(self, before: Graph, moved: Int) -> Bool {
   @is_sound()
     and @has_links_of(before)
-    and @backlog() == before.backlog() - moved
+    and @contacts_to_move() == before.contacts_to_move() - moved
     and every a: Number {
       (now, was) = (@rows.standing(a), before.rows.standing(a))
       now.degree == was.degree
@@ -135,10 +135,10 @@ pub proof fn never_flips_back(first: Graph, second: Graph, third: Graph, account
     or third.rows.standing(account).is_popular == between
 }
 
-// Each step takes at least one contact off the backlog, so moves finish.
-pub proof fn moves_end_with_the_backlog(graph: Graph) {
+// Each step leaves fewer contacts to move, so moves finish.
+pub proof fn moves_end_with_their_last_contact(graph: Graph) {
   require graph.is_sound()
-  claim graph.backlog() >= 0 and (graph.backlog() == 0) == graph.moving.is_empty()
+  claim graph.contacts_to_move() >= 0 and (graph.contacts_to_move() == 0) == graph.moving.is_empty()
 
   if graph.moving.size > 0 {
     first = graph.moving.key_at(0)
