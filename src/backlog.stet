@@ -1,79 +1,119 @@
-// What opening the file has to do beyond loading a snapshot, and when that calls for a new one.
+// Decides when a snapshot is due, by weighing what the next program would have to replay against a
+// fresh snapshot.
 import ./pair_counts { max_dense_hubs }
 import ./state { State }
 import ./tally { Tally }
 
+// What opening the file has to do beyond loading a snapshot.
 pub type Backlog {
   pub tally: Tally = Tally {},  // Of the batches since the snapshot.
   acked_before: Int,            // The last notice that the snapshot had dropped.
-  to_convert: Size,             // The snapshot's size, if it's the first version's.
+  bytes_to_convert: Size,       // The snapshot's size, if it's the first version's.
 }
 
 // `state` is the snapshot's.
-pub fn Backlog.new(state: State, to_convert: Size = 0) -> Backlog {
-  Backlog { acked_before: state.watches.notices.acked, to_convert }
+pub fn Backlog.new(state: State, bytes_to_convert: Size = 0) -> Backlog {
+  Backlog { acked_before: state.watches.notices.acked, bytes_to_convert }
 }
 
-// Apart from its work, a change costs about this much to read and to look up.
-const cost_of_change = 16
+// The moments at which a program asks.
+pub type Occasion = turn_without_changes | turn_with_changes | exit_after_changes
 
-// A change to the watches costs this much more, for its hash tables.
-const cost_of_watch_change = 48
+// `if_idle` means that it's due unless the program has more to do straight away.
+pub type Due = not_yet | if_idle | now
 
-// Each byte of the first version's snapshot costs about this much, so it's soon replaced.
-const cost_of_converting = 8
-
-// Below this, a replay is too quick to be worth a snapshot.
-const min_replay_cost = 200_000
-
-// What a replay usually takes, in the units of a report's work.
-fn Backlog.replay_cost(self) -> Int {
-  cost_of_change * @tally.changes
-    + @tally.work
-    + cost_of_watch_change * @tally.watch_changes
-    + @tally.watch_work
-    + cost_of_converting * @to_convert
-}
-
-// About how many bytes a snapshot would have now. Writing one costs about half a unit for each.
-fn snapshot_size(state: State) -> Int {
-  (graph, watches) = (state.graph, state.watches)
-  graph.rows.heads.size
-    + 10 * (graph.account_count + graph.totals.links + graph.counts.size)
-    + 25 * (watches.by_numbers.size + watches.notices.waiting.size)
-}
-
-// While it's busy, a program lets the journal run longer, so that growth alone never stops it for
-// a snapshot. When it's done, it takes one if that's quicker than the next program's replay.
-pub fn Backlog.is_worth_a_snapshot(self, state: State, is_done: Bool) -> Bool {
-  limit = if is_done { snapshot_size(state) / 2 } else { 2 * snapshot_size(state) }
-  @replay_cost() >= max(min_replay_cost, limit)
-}
+// Below this size, a replay is too quick to be worth a snapshot.
+const min_replay_size = 200_000
 
 // A program that stops or goes idle mustn't leave a file that takes longer to open than three times
-// a fresh snapshot, plus 2 s. This keeps one of those seconds in hand.
-pub fn Backlog.is_slow_to_open(self, state: State) -> Bool {
-  @slowest_replay_ns(state) > 2 * quickest_load_ns(state) + 1_000_000_000
+// a fresh snapshot, plus 2 s. That leaves the replay twice the load, and one second is kept in
+// hand.
+const loads_per_replay = 2
+const allowance_ns = 1_000_000_000
+
+pub fn Backlog.snapshot_due(self, state: State, occasion: Occasion) -> Due {
+  (replay, snapshot) = (@replay_price(state), snapshot_price(state))
+  is_slow_to_open = replay.ns > loads_per_replay * snapshot.ns + allowance_ns
+  match occasion {
+    // A busy program lets the journal run long, so that growth alone never stops it for a snapshot.
+    :turn_with_changes if replay.size >= max(min_replay_size, 2 * snapshot.size) => :now
+
+    // One that's done takes a snapshot if that's quicker than the next program's replay.
+    :exit_after_changes if replay.size >= max(min_replay_size, snapshot.size / 2) => :now
+
+    // Whatever a snapshot costs, nobody is left with a file that's slow to open.
+    :exit_after_changes if is_slow_to_open => :now
+    else => if is_slow_to_open { :if_idle } else { :not_yet }
+  }
 }
 
-// This and the next were measured on the test machine, and slow/idle_large.py checks them. Here,
-// nearly every lookup misses the cache. A notice that has been acked may have been loaded first.
-fn Backlog.slowest_replay_ns(self, state: State) -> Int {
-  work_ns = if state.graph.hubs.size <= max_dense_hubs { 15 } else { 300 }
-  200 * @tally.changes
-    + @tally.searched / 2
-    + work_ns * (@tally.work - @tally.checks)
-    + 400 * @tally.checks
-    + 1500 * @tally.watch_changes
-    + 60 * @tally.watch_work
-    + 50 * (state.watches.notices.acked - @acked_before)
-    + 15 * @to_convert
+// Everything has two prices, since there are two questions.
+// - `size` is for whether a snapshot pays. A replay's is its usual cost, in the units of a report's
+//   work. A snapshot's is about its bytes, and writing one costs half a unit for each.
+// - `ns` is for the bound on opening. It's a replay at its slowest, when nearly every lookup misses
+//   the cache, and a snapshot's load at its quickest. These were measured on the test machine, and
+//   slow/idle_large.py checks them.
+data Price { size: Int, ns: Int }
+
+// What a replay does, and the price of each.
+table Replayed      | size: Int | ns: Int {
+  change            | 16        | 200  // Reading it and looking it up, apart from its work.
+  two_searched      | 0         | 1    // Two of the contacts that an update searches through.
+  work              | 1         | 15   // A unit of reported work that isn't a check.
+  work_of_many_hubs | 1         | 300  // The same, once some stored counts are in a hash table.
+  check             | 1         | 400
+  watch_change      | 48        | 1500  // This is on top of `change`, for its hash tables.
+  watch_work        | 1         | 60
+  acked_notice      | 0         | 50  // It may have been loaded, only to be dropped.
+  converted_byte    | 8         | 15  // So the first version's snapshot is soon replaced.
 }
 
-fn quickest_load_ns(state: State) -> Int {
-  (graph, watches) = (state.graph, state.watches)
-  15 * graph.account_count
-    + 5 * graph.totals.links
-    + 20 * (graph.counts.size + watches.notices.waiting.size)
-    + 400 * watches.by_numbers.size
+fn Backlog.amount(self, state: State, kind: Replayed) -> Int {
+  has_many_hubs = state.graph.hubs.size > max_dense_hubs
+  match kind {
+    :change => @tally.changes
+    :two_searched => @tally.searched / 2
+    :work => if has_many_hubs { 0 } else { @tally.work - @tally.checks }
+    :work_of_many_hubs => if has_many_hubs { @tally.work - @tally.checks } else { 0 }
+    :check => @tally.checks
+    :watch_change => @tally.watch_changes
+    :watch_work => @tally.watch_work
+    :acked_notice => state.watches.notices.acked - @acked_before
+    :converted_byte => @bytes_to_convert
+  }
+}
+
+fn Backlog.replay_price(self, state: State) -> Price {
+  Price {
+    size: Replayed.all.sum(kind => kind.size * @amount(state, kind)),
+    ns: Replayed.all.sum(kind => kind.ns * @amount(state, kind)),
+  }
+}
+
+// What a snapshot holds, and the price of each.
+table Stored | size: Int | ns: Int {
+  number     | 1         | 0  // Whether or not it's an account's.
+  account    | 10        | 15
+  link       | 10        | 5
+  count      | 10        | 20
+  watch      | 25        | 400
+  notice     | 25        | 20
+}
+
+fn amount_stored(state: State, kind: Stored) -> Int {
+  match kind {
+    :number => state.graph.rows.heads.size
+    :account => state.graph.account_count
+    :link => state.graph.totals.links
+    :count => state.graph.counts.size
+    :watch => state.watches.by_numbers.size
+    :notice => state.watches.notices.waiting.size
+  }
+}
+
+fn snapshot_price(state: State) -> Price {
+  Price {
+    size: Stored.all.sum(kind => kind.size * amount_stored(state, kind)),
+    ns: Stored.all.sum(kind => kind.ns * amount_stored(state, kind)),
+  }
 }

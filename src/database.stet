@@ -4,7 +4,7 @@
 // later record lists the changes of one batch, so a link is saved together with its step.
 import io
 import tasks
-import ./backlog { Backlog }
+import ./backlog { Backlog, Occasion }
 import ./batch { Batch }
 import ./engine { Settings }
 import ./journal { Problem, Turn }
@@ -109,8 +109,8 @@ fn Database.stand_back_if_due(edit self) {
 // applies to `save`, in order. The batches of one call are saved all or nothing, and are durable
 // when it returns. If they changed nothing, no record is written.
 //
-// If the file has become slow to open, and `may_go_idle` says so, it takes a snapshot before it
-// lets anyone else in.
+// It takes any snapshot that's due before it lets anyone else in. If that depends on whether the
+// program is going idle, it calls `may_go_idle`.
 pub fn Database.take_turn(
   edit self,
   work: fn(edit State, fn([Batch]) fails io.Error) fails io.Error,
@@ -129,8 +129,14 @@ pub fn Database.take_turn(
   has_saved = backlog.tally.changes > @backlog.tally.changes
   (@position, @record, @backlog) = (turn.position, record, backlog)
   if has_saved { @has_saved_changes = true }
-  if (has_saved and @backlog.is_worth_a_snapshot(@state, false))
-      or (@backlog.is_slow_to_open(@state) and may_go_idle()) {
+  occasion: Occasion = if has_saved { :turn_with_changes } else { :turn_without_changes }
+  is_due = match @backlog.snapshot_due(@state, occasion) {
+    :not_yet => false
+    :if_idle => may_go_idle()
+    :now => true
+  }
+
+  if is_due {
     @save_snapshot(turn) catch e { warn(e) }
   }
 
@@ -155,12 +161,12 @@ pub fn Database.answer(edit self, take batch: Batch, may_go_idle: Bool = false) 
 }
 
 fn Database.is_last_snapshot_due(self) -> Bool {
-  @backlog.is_worth_a_snapshot(@state, true) or @backlog.is_slow_to_open(@state)
+  @has_saved_changes and @backlog.snapshot_due(@state, :exit_after_changes) is :now
 }
 
 // Call this after the last batch. A program that has changed nothing writes nothing here.
 pub fn Database.finish(edit self) {
-  if not (@has_saved_changes and @is_last_snapshot_due()) { return }
+  if not @is_last_snapshot_due() { return }
   {
     turn = @catch_up()
     @position = turn.position
