@@ -110,11 +110,11 @@ fn Database.stand_back_if_due(edit self) {
 // when it returns. If they changed nothing, no record is written.
 //
 // It takes any snapshot that's due before it lets anyone else in. If that depends on whether the
-// program is going idle, it calls `may_go_idle`.
+// program is going idle, it calls `wait_for_idle`, which may take a moment to find out.
 pub fn Database.take_turn(
   edit self,
   work: fn(edit State, fn([Batch]) fails io.Error) fails io.Error,
-  may_go_idle: fn() -> Bool,
+  wait_for_idle: fn() -> Bool,
 ) {
   @stand_back_if_due()
   var turn = @catch_up(), backlog = @backlog, record = @record.take()
@@ -132,7 +132,7 @@ pub fn Database.take_turn(
   occasion: Occasion = if has_saved { :turn_with_changes } else { :turn_without_changes }
   is_due = match @backlog.snapshot_due(@state, occasion) {
     :not_yet => false
-    :if_idle => may_go_idle()
+    :if_idle => wait_for_idle()
     :now => true
   }
 
@@ -143,9 +143,11 @@ pub fn Database.take_turn(
   @busy = Stretch { start, end: Clock.monotonic() }
 }
 
-// Answers one batch in a turn of its own, and returns it once it's durable. Pass `may_go_idle` if
-// the program might then wait for input, and not go on to `finish`.
-pub fn Database.answer(edit self, take batch: Batch, may_go_idle: Bool = false) -> Batch {
+// What a program does after a batch. Unless it waits for input, it goes on towards `finish`.
+pub type Afterward = go_on | wait_for_input
+
+// Answers one batch in a turn of its own, and returns it once it's durable.
+pub fn Database.answer(edit self, take batch: Batch, afterward: Afterward = :go_on) -> Batch {
   claim if succeeds and result.tally.changes > 0 { Turn.append returned _ }
 
   var batches = [batch]
@@ -154,7 +156,7 @@ pub fn Database.answer(edit self, take batch: Batch, may_go_idle: Bool = false) 
       batches[0].answer(edit state.directory, edit state.graph, edit state.watches)
       save(batches)
     },
-    () => may_go_idle,
+    () => afterward is :wait_for_input,
   )
 
   replace(edit batches[0], Batch())

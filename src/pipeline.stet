@@ -67,18 +67,18 @@ type Slot<T: Owned> { value: T? }
 fn Slot.swap<T: Owned>(edit self, take value: T?) -> T? { replace(edit @value, value) }
 
 locked port HeldDatabase = Slot<Database> { swap }
-locked port HeldInput = Slot<Input> { swap }
+
+// The reading thread has the input for as long as it reads, and then gives it back.
+type InputSlot { source: Input? }
+
+fn InputSlot.swap(edit self, take source: Input?) -> Input? { replace(edit @source, source) }
+
+fn InputSlot.has_ended(self) -> Bool { @source is some(source) and source.has_ended }
+
+locked port HeldInput = InputSlot { swap, has_ended }
 
 // A read that fails is reported after the replies to the lines before it.
 locked port ReadFailure = Slot<io.Error> { swap }
-
-type End { has_come: Bool = false }
-
-fn End.reach(edit self) { @has_come = true }
-
-fn End.is_reached(self) -> Bool { @has_come }
-
-locked port InputEnd = End { reach, is_reached }
 
 // Returns once the input has ended or slowed to a trickle, and all that was read is answered.
 pub fn run(take opened: Database, take source: Input) -> (Database, Input) {
@@ -90,9 +90,8 @@ pub fn run(take opened: Database, take source: Input) -> (Database, Input) {
       Saved = Queue<Batch>.new(batch_count),
       Spare = Queue<Batch>.new(batch_count),
       HeldDatabase = Slot<Database> { value: opened },
-      HeldInput = Slot<Input> { value: source },
-      ReadFailure = Slot<io.Error> { value: none },
-      InputEnd = End {} {
+      HeldInput = InputSlot { source },
+      ReadFailure = Slot<io.Error> { value: none } {
     cores.each(5, thread => match thread {
       0 => save_all()
       1 => read_all()
@@ -123,7 +122,6 @@ fn read_all() {
     _ = ReadFailure.swap(failure)
   }
 
-  if source.has_ended { InputEnd.reach() }
   _ = HeldInput.swap(source)
   queue.close(parsed)
 }
@@ -232,7 +230,7 @@ fn finish_printing() {
 }
 
 fn take_turns(edit opened: Database) {
-  while wait_for_work() { opened.take_turn(lend_and_save, may_go_idle) }
+  while wait_for_work() { opened.take_turn(lend_and_save, wait_for_idle) }
 }
 
 // A turn doesn't start until it can get somewhere.
@@ -241,9 +239,10 @@ fn wait_for_work() -> Bool { queue.wait_for_item(parsed) and queue.wait_for_item
 // Bulk input has to pause for this long to count as idle.
 const idle_pause = 50ms
 
-// Once the input has ended, a snapshot is left to `finish`, where it can use all the cores.
-fn may_go_idle() -> Bool {
-  not tasks.limit_waits(idle_pause, wait_for_work) and not InputEnd.is_reached()
+// Waits up to `idle_pause` for more to do, and returns true if none comes. The end of the input
+// doesn't count, since a snapshot is then left to `finish`, where it can use all the cores.
+fn wait_for_idle() -> Bool {
+  not tasks.limit_waits(idle_pause, wait_for_work) and not HeldInput.has_ended()
 }
 
 fn lend_and_save(edit state: State, save: fn([Batch]) fails io.Error) {

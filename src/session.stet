@@ -21,12 +21,12 @@ const long_read = 32 * 1024
 pub fn run(folder: Path) {
   // A program that was killed, or an earlier version, may have left the file slow to open.
   var opened = Database(folder)
-  _ = opened.answer(Batch(), may_go_idle: true)
+  _ = opened.answer(Batch(), :wait_for_input)
 
   var source = Input()
   while source.read() is some(lines) {
     var text = List<u8>()
-    opened.answer(Batch(lines), may_go_idle: true).print(edit text)
+    opened.answer(Batch(lines), :wait_for_input).print(edit text)
     io.write_stdout(text)
     if source.last_read_size >= long_read { (opened, source) = pipeline.run(opened, source) }
   }
