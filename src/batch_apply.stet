@@ -26,8 +26,13 @@ inline fn prefetch(jobs: [Job], graph: Graph) {
 
 pub fn Batch.asks_for_names(self) -> Bool { @jobs.any(job => job.verb is :count_and_name(_)) }
 
-// It reads the directory only if the batch asks for names.
-pub simd fn Batch.apply(edit self, directory: Directory, edit graph: Graph, edit watches: Watches) {
+// It needs the directory only if the batch asks for names.
+pub simd fn Batch.apply(
+  edit self,
+  directory: read Directory?,
+  edit graph: Graph,
+  edit watches: Watches,
+) {
   // No request goes through all of a heavy account's contacts, but to regrow its filter, or if
   // they're fewer than the watches that an update would have to check instead.
   claim never uses hubs.Order.mentions except [Hub.regrow_filter, Hub.contacts_among]
@@ -45,8 +50,8 @@ pub simd fn Batch.apply(edit self, directory: Directory, edit graph: Graph, edit
     every at, job in @jobs { answers(@replies[at], job, old graph, @jobs[..at]) }
   }
 
-  claim if is_fit and directory.is_sound() {
-    has_namings(@replies, @named, @jobs, directory, old graph)
+  claim if is_fit and directory is some(lent) and lent.is_sound() {
+    has_namings(@replies, @named, @jobs, lent, old graph)
   }
 
   spec are_watches_fit = is_fit and (old watches).is_true_to(old graph)
@@ -75,8 +80,8 @@ pub simd fn Batch.apply(edit self, directory: Directory, edit graph: Graph, edit
       graph.is_sound() and has_links_after(graph, old graph, jobs[..at])
     }
 
-    invariant if is_fit and directory.is_sound() {
-      has_namings(@replies, @named, jobs, directory, old graph)
+    invariant if is_fit and directory is some(lent) and lent.is_sound() {
+      has_namings(@replies, @named, jobs, lent, old graph)
     }
 
     invariant if are_watches_fit {
@@ -91,8 +96,8 @@ pub simd fn Batch.apply(edit self, directory: Directory, edit graph: Graph, edit
     spec (before, named_before) = (graph, @named)
     reply = @perform(at, job, directory, edit graph, edit watches)
     proof if is_fit { answers_after(reply, job, old graph, jobs[..at], before) }
-    proof if is_fit and directory.is_sound() {
-      one_more_naming(@replies, reply, @named, named_before, jobs, directory, old graph, before)
+    proof if is_fit and directory is some(lent) and lent.is_sound() {
+      one_more_naming(@replies, reply, @named, named_before, jobs, lent, old graph, before)
     }
 
     changes += Int(reply.is_change())
@@ -107,7 +112,7 @@ inline fn Batch.perform(
   edit self,
   at: Size,
   job: Job,
-  directory: Directory,
+  directory: read Directory?,
   edit graph: Graph,
   edit watches: Watches,
 ) -> Reply {
@@ -133,8 +138,8 @@ inline fn Batch.perform(
     )
   }
 
-  claim if is_fit and directory.is_sound() {
-    adds_naming(result, @named, old @named, job, directory, old graph)
+  claim if is_fit and directory is some(lent) and lent.is_sound() {
+    adds_naming(result, @named, old @named, job, lent, old graph)
   }
 
   spec are_watches_fit = is_fit and (old watches).is_true_to(old graph)
@@ -175,7 +180,8 @@ inline fn Batch.perform(
       }
     }
     :count_and_name(limit) => {
-      @named.push(count_and_name(directory, edit graph, job.low, job.high, limit))
+      lent = directory else panic("a batch that asks for names was given no directory")
+      @named.push(count_and_name(lent, edit graph, job.low, job.high, limit))
       :named(u32(@named.size - 1))
     }
     :show => @write(replies.describe_account(graph, job.low), false)

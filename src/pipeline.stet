@@ -19,11 +19,7 @@ import ./watches { Watches }
 
 // In each turn, the state is lent to the threads that use it, and comes back after the batches.
 // A batch that asks for names borrows the directory too, and no other is looked up meanwhile.
-type ToApply =
-  | graph(Graph, Watches)
-  | batch(Batch)
-  | batch_with_names(Batch, Directory)
-  | directory(Directory)
+type ToApply = graph(Graph, Watches) | batch(Batch, borrowed: Directory?) | directory(Directory)
 
 type ToSave = batch(Batch) | state(State)
 
@@ -168,11 +164,11 @@ fn look_up_for_a_turn(take directory: Directory) -> Directory? {
     var batch = tasks.limit_waits(longest_idle, next_batch) else break
     batch.look_up(edit directory)
     if batch.asks_for_names() {
-      _ = queue.put(looked_up, :batch_with_names(batch, directory))
+      _ = queue.put(looked_up, :batch(batch, directory))
       :ok(returned) = queue.pop(given_back) else return none
       directory = returned
     } else {
-      _ = queue.put(looked_up, :batch(batch))
+      _ = queue.put(looked_up, :batch(batch, none))
     }
   }
 
@@ -181,19 +177,13 @@ fn look_up_for_a_turn(take directory: Directory) -> Directory? {
 
 fn apply_all() {
   var graph = State.placeholder().graph, watches = Watches()
-  no_ids = Directory(0)
   while queue.pop(looked_up) is :ok(item) {
     match take item {
       :graph(given, its_watches) => (graph, watches) = (given, its_watches)
-      :batch(given) => {
+      :batch(given, borrowed) => {
         var batch = given
-        batch.apply(no_ids, edit graph, edit watches)
-        _ = queue.put(applied, :batch(batch))
-      }
-      :batch_with_names(given, directory) => {
-        var batch = given
-        batch.apply(directory, edit graph, edit watches)
-        _ = queue.put(given_back, directory)
+        batch.apply(borrowed, edit graph, edit watches)
+        if take borrowed is some(directory) { _ = queue.put(given_back, directory) }
         _ = queue.put(applied, :batch(batch))
       }
       :directory(directory) => {
