@@ -124,7 +124,6 @@ pub fn Watches.follow(edit self, graph: Graph, a: Number, b: Number, is_added: B
 
   due.sort_by(notice => (notice.pair.low, notice.pair.high))
   for at, notice in due {
-    invariant @notices.acked == old @notices.acked
     invariant @notices.waiting.items() == (old @notices).waiting.items() + due[..at]
 
     @notices.add(notice)

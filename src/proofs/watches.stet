@@ -147,8 +147,6 @@ proof fn count_after_link(
 
   // Only this contact can have joined or left those that the two share.
   contact = if x == a or y == a { b } else { a }
-  graph.links_are_mutual(a, a)
-  graph.links_are_mutual(contact, x)
   count_differs_on(
     contact,
     each => graph.is_linked(x, each) and graph.is_linked(y, each),
