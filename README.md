@@ -101,6 +101,14 @@ drop one that nobody has seen, and any line can undo someone else's change. To s
 wait for a line's reply before you send another about the same link or watch, and ack only notices
 that you've seen.
 
+### Copying a database
+A copy made with hard links, as by `cp -al`, isn't a backup. The two folders share one file, so a
+change to either can alter both.
+
+To change the threshold, `init` a new database and give its `run` the old one's `export`. That copies
+the links and the watches, but no notices. So waiting notices are gone, acked ones can come again, and
+their numbers start again at 1.
+
 ### Swapping a database
 To put another database in DB's place while programs use it, move the folders, as in
 `mv db old; mv new db`, or repoint DB if it's a symbolic link. Both are safe at any moment. A program
@@ -133,6 +141,9 @@ Each of an account's contacts is either covered by the stored counts or not, and
 for any such split (src/view.stet). So a move just shifts a few contacts in each step
 (src/engine.stet). A lower threshold makes counts cheaper, and updates and storage dearer. The square
 root of the number of links is a fair choice.
+
+Heavy accounts that share one contact store a count for each pair of them, so 10,000 of them store
+50 million. Removing one of that contact's links then changes thousands of counts.
 
 Those two files are the *plain* engine. The program runs a fast one that does the same
 (src/graph.stet). It knows accounts by small numbers, keeps most in one cache line each, and finds a
