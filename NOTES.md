@@ -32,13 +32,9 @@
     takes after `compact`, plus 2 s.
 
 ## Other rules
-- A link has no direction. It makes each account a contact of the other, and the count for two
-  accounts is the number of accounts that are linked to both.
-- The threshold is one number, chosen when the database is made.
-- The files are the durable copy, and a running program holds all of it in memory. Accounts are
-  numbered in 32 bits there, so 4 billion can have links or watches at once.
-- An account needs no creating, and one with no links is light and shares nothing. It can't be linked
-  to itself or counted against itself.
+- Accounts are numbered in 32 bits in memory, so 4 billion can have links or watches at once.
+- An account with no links is light and shares nothing. No account can be linked to itself or counted
+  against itself.
 - Which contacts a count can name goes by class, even for a heavy account that has shrunk below the
   threshold.
 - A line that isn't understood, such as a count with a fourth number, gets

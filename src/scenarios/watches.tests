@@ -2,6 +2,25 @@
 import server/scenarios { run_command }
 import ../main { ask, expect_session, journal_bytes, with_database, with_program }
 
+test "README.md's first session goes as shown" with scenarios {
+  with_program(() => {
+    expect ask("init") == ""
+    expect ask("add 1 10") == "added work=1 moved=0 counts=0"
+    expect ask("add 2 10") == "added work=1 moved=0 counts=0"
+    expect ask("count 1 2") == "1 plan=intersect work=1"
+    expect ask("watch 1 2 2") == "watching count=1"
+    expect_session([
+      ("add 1 11", "added work=1 moved=0 counts=0"),
+      ("add 2 11", "added work=2 moved=0 counts=0 checks=1 notices=1..1"),
+      ("count 1 2 5", "2 plan=intersect work=2 names=10,11"),
+    ])
+
+    expect ask("notice 0") == "notice=1 a=1 b=2 count=2"
+    expect ask("ack 1") == "acked waiting=0"
+    expect ask("notice 0") == "none"
+  })
+}
+
 test "watches make their notices through promotions, restarts and a compaction" with scenarios {
   with_program(() => {
     ask("init --threshold 4 --step 2")
